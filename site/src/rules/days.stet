@@ -1,0 +1,85 @@
+// Days as whole numbers, counted from 1 January 1970, which makes ages and gaps plain sums. This
+// file turns them into dates and words.
+import time
+
+// A day that a plan can hold, from 2000 to 2099.
+pub type Day = Int where 10_957 <= it <= 47_481, "Choose a date from 2000 to 2099."
+
+// The days from `first` to `last`, including both.
+pub data Span { first: Int, last: Int }
+
+pub fn Span.has(self, day: Int) -> Bool { @first <= day <= @last }
+
+pub fn Span.length(self) -> Int { @last - @first + 1 }
+
+const weekday_names: List<Text> = [
+  "Monday", "Tuesday", "Wednesday", "Thursday", "Friday", "Saturday", "Sunday",
+]
+
+const month_names: List<Text> = [
+  "January", "February", "March", "April", "May", "June", "July", "August", "September",
+  "October", "November", "December",
+]
+
+pub fn date(day: Int) -> time.Date { time.Date.from_day_number(day) }
+
+pub fn of(year: Int, month: Int, day_of_month: Int) -> Int {
+  (time.Date.of(year, month, day_of_month) else panic("there's no such date")).day_number()
+}
+
+// The same date some months later, or the last of that month if it's too short.
+pub fn plus_months(day: Int, months: Int) -> Int {
+  (date(day).plus_months(months) else panic("plans stay well inside the calendar")).day_number()
+}
+
+// The whole month that a day is in.
+pub fn month_of(day: Int) -> Span {
+  first = day - date(day).day + 1
+  Span { first, last: plus_months(first, 1) - 1 }
+}
+
+// Each whole month that has a day of the span in it.
+pub fn Span.months(self) -> List<Span> {
+  var months = List<Span>(), day = @first
+  while day <= @last {
+    month = month_of(day)
+    months.push(month)
+    day = month.last + 1
+  }
+
+  months
+}
+
+// Monday is 0, and Sunday is 6.
+pub fn weekday(day: Int) -> Int { (day + 3).floor_mod(7) }
+
+pub fn is_weekend(day: Int) -> Bool { weekday(day) >= 5 }
+
+pub fn weekday_name(day: Int) -> Text { weekday_names[weekday(day)] }
+
+pub fn month_name(day: Int) -> Text { month_names[date(day).month - 1] }
+
+pub fn short_month_name(day: Int) -> Text { month_name(day).first_bytes(3) }
+
+// As in "March 2027".
+pub fn month_label(day: Int) -> Text { "{month_name(day)} {date(day).year}" }
+
+// As in "16 Mar".
+pub fn short_label(day: Int) -> Text { "{date(day).day} {short_month_name(day)}" }
+
+// As in "Tue 16 Mar".
+pub fn label(day: Int) -> Text { "{weekday_name(day).first_bytes(3)} {short_label(day)}" }
+
+// As in "Tue 16 Mar 2027".
+pub fn full_label(day: Int) -> Text { "{label(day)} {date(day).year}" }
+
+pub fn Span.label(self) -> Text {
+  if @first == @last { return short_label(@first) }
+  "{short_label(@first)} to {short_label(@last)}"
+}
+
+expect Day.of(of(2000, 1, 1)) is not none and Day.of(of(1999, 12, 31)) is none
+expect Day.of(of(2099, 12, 31)) is not none and Day.of(of(2100, 1, 1)) is none
+expect full_label(of(2027, 3, 16)) == "Tue 16 Mar 2027"
+expect month_of(of(2028, 2, 10)).label() == "1 Feb to 29 Feb"
+expect is_weekend(of(2027, 1, 9)) and not is_weekend(of(2027, 1, 8))

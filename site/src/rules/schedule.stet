@@ -1,0 +1,130 @@
+// A village's repeating visits. They go on for ever in both directions, and each has a number that
+// it keeps however it's moved.
+import ./days { Day, Span }
+
+// `weeks` is 0 for the rhythms that follow the months.
+pub table Rhythm  | label: Str                     | weeks: Int {
+  every_week      | "Every week"                   | 1
+  every_2_weeks   | "Every 2 weeks"                | 2
+  every_3_weeks   | "Every 3 weeks"                | 3
+  every_4_weeks   | "Every 4 weeks"                | 4
+  every_5_weeks   | "Every 5 weeks"                | 5
+  every_6_weeks   | "Every 6 weeks"                | 6
+  every_8_weeks   | "Every 8 weeks"                | 8
+  monthly_weekday | "Monthly, on the same weekday" | 0
+  monthly_date    | "Monthly, on the same date"    | 0
+}
+
+// Which visits come along when one is moved.
+pub table Reach | label: Str {
+  every_visit   | "Every visit"
+  onward        | "This and later"
+  single        | "Only this one"
+}
+
+// These limits are far beyond any real plan, and keep a damaged file's dates inside the calendar.
+const max_total_shift = 20_000
+type VisitNumber = Int where -20_000 <= it <= 20_000
+type ShiftDays = Int where -max_total_shift <= it <= max_total_shift
+
+// A move by hand, of one visit, or of that one and all those after it.
+pub data Shift { visit: VisitNumber, days: ShiftDays, is_onward: Bool }
+
+// Before any shifts, visit number `anchor_visit` falls on `anchor`.
+pub data Schedule {
+  rhythm: Rhythm,
+  anchor: Day,
+  anchor_visit: VisitNumber = 0,
+  shifts: List<Shift> = [],
+} where total_shift(shifts) <= max_total_shift
+
+pub data Visit { number: Int, day: Int }
+
+fn total_shift(shifts: [Shift]) -> Int { shifts.sum(shift => shift.days.abs()) }
+
+pub fn Schedule.day_of(self, number: Int) -> Int { @usual_day_of(number) + @shift_of(number) }
+
+fn Schedule.usual_day_of(self, number: Int) -> Int {
+  steps = number - @anchor_visit
+  match @rhythm {
+    :monthly_date => days.plus_months(@anchor, steps)
+    :monthly_weekday => same_weekday_in(days.month_of(days.plus_months(@anchor, steps)), @anchor)
+    else => @anchor + steps * @rhythm.weeks * 7
+  }
+}
+
+// If `model` is its month's second Tuesday, this is `month`'s. A fifth one stands for the last.
+fn same_weekday_in(month: Span, model: Int) -> Int {
+  earliest = month.first + (model - month.first).floor_mod(7)
+  day = earliest + week_of_month(model) * 7
+  if day > month.last { day - 7 } else { day }
+}
+
+fn week_of_month(day: Int) -> Int { (days.date(day).day - 1) / 7 }
+
+// How many days a visit has been moved by hand.
+pub fn Schedule.shift_of(self, number: Int) -> Int {
+  @shifts.sum(shift => {
+    applies = shift.visit == number or (shift.is_onward and shift.visit < number)
+    if applies { shift.days } else { 0 }
+  })
+}
+
+// The number of a visit whose usual day is less than one step of the rhythm from `day`.
+fn Schedule.number_near(self, day: Int) -> Int {
+  if @rhythm.weeks > 0 {
+    return @anchor_visit + (day - @anchor).floor_div(@rhythm.weeks * 7)
+  }
+
+  (from, to) = (days.date(@anchor), days.date(day))
+  @anchor_visit + (Int(to.year) - from.year) * 12 + to.month - from.month
+}
+
+// The visits that fall in a span, earliest first.
+pub fn Schedule.visits_in(self, span: Span) -> List<Visit> {
+  margin = total_shift(@shifts)
+  var visits = List<Visit>()
+  for number in @number_near(span.first - margin)..=@number_near(span.last + margin) {
+    day = @day_of(number)
+    if span.has(day) { visits.push(Visit { number, day }) }
+  }
+
+  visits.sort_by(visit => visit.day)
+  visits
+}
+
+// The schedule with one visit moved to `day`, or none if that's beyond what a plan can hold.
+pub fn Schedule.moved(self, number: Int, day: Int, reach: Reach) -> Schedule? {
+  distance = day - @day_of(number)
+  if distance == 0 { return self }
+  visit = try VisitNumber.of(number)
+  if reach == :every_visit {
+    return Schedule { ..self, anchor: try Day.of(day - @shift_of(number)), anchor_visit: visit }
+  }
+
+  is_onward = reach == :onward
+  var shifts = @shifts.filter(shift => shift.visit != visit or shift.is_onward != is_onward)
+  earlier = @shifts.first_where(shift => shift.visit == visit and shift.is_onward == is_onward)
+  total = try ShiftDays.of(distance + (earlier?.days else 0))
+  if total != 0 { shifts.push(Shift { visit, days: total, is_onward }) }
+  if total_shift(shifts) > max_total_shift { return none }
+  Schedule { ..self, shifts }
+}
+
+// As in "Every 4 weeks, Tuesdays" or "Second Tuesday of the month".
+pub fn Schedule.label(self) -> Text {
+  weekday = days.weekday_name(@anchor)
+  match @rhythm {
+    :monthly_date => "Day {days.date(@anchor).day} of the month"
+    :monthly_weekday => "{week_name(week_of_month(@anchor))} {weekday} of the month"
+    else => "{@rhythm.label}, {weekday}s"
+  }
+}
+
+table week_name(week: Int) -> Str {
+  0    => "First"
+  1    => "Second"
+  2    => "Third"
+  3    => "Fourth"
+  else => "Last"
+}

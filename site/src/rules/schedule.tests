@@ -1,0 +1,62 @@
+const spring = Span { first: days.of(2027, 1, 1), last: days.of(2027, 4, 30) }
+
+fn from_january(rhythm: Rhythm, day_of_month: Int) -> Schedule {
+  Schedule { rhythm, anchor: days.of(2027, 1, day_of_month) }
+}
+
+fn dates(schedule: Schedule?) -> Text {
+  visits = (schedule else panic("the move was refused")).visits_in(spring)
+  visits.map(visit => days.short_label(visit.day)).join(", ")
+}
+
+test "visits repeat before their anchor as well as after it" {
+  expect dates(from_january(:every_4_weeks, 30)) == "2 Jan, 30 Jan, 27 Feb, 27 Mar, 24 Apr"
+}
+
+test "a date that a month hasn't got becomes its last" {
+  expect dates(from_january(:monthly_date, 31)) == "31 Jan, 28 Feb, 31 Mar, 30 Apr"
+}
+
+test "monthly visits keep their weekday and their week" {
+  expect dates(from_january(:monthly_weekday, 14)) == "14 Jan, 11 Feb, 11 Mar, 8 Apr"
+  expect from_january(:monthly_weekday, 14).label() == "Second Thursday of the month"
+  expect dates(from_january(:monthly_weekday, 29)) == "29 Jan, 26 Feb, 26 Mar, 30 Apr"
+  expect from_january(:monthly_weekday, 29).label() == "Last Friday of the month"
+}
+
+test "a move takes along every visit, the later ones or none" {
+  schedule = from_january(:every_4_weeks, 12)
+  to = days.of(2027, 2, 11)
+  expect dates(schedule) == "12 Jan, 9 Feb, 9 Mar, 6 Apr"
+  expect dates(schedule.moved(1, to, :every_visit)) == "14 Jan, 11 Feb, 11 Mar, 8 Apr"
+  expect dates(schedule.moved(1, to, :onward)) == "12 Jan, 11 Feb, 11 Mar, 8 Apr"
+  expect dates(schedule.moved(1, to, :single)) == "12 Jan, 11 Feb, 9 Mar, 6 Apr"
+}
+
+test "moving a visit back leaves no trace" {
+  schedule = from_january(:every_4_weeks, 12)
+  reach = each(Reach.single, Reach.onward)
+  away = schedule.moved(1, days.of(2027, 3, 20), reach) else panic("refused")
+  expect away.moved(1, days.of(2027, 2, 9), reach) == schedule
+}
+
+type Small = Int where 0 <= it <= 12
+type DayOfYear = Int where 0 <= it < 365
+
+test "after any moves, a visit is where it was put and none goes missing" (
+  rhythm: Rhythm,
+  moves: List<(Small, DayOfYear, Reach)>,
+) {
+  var schedule = from_january(rhythm, 31)
+  for (number, offset, reach) in moves[..min(moves.size, 6)] {
+    schedule = schedule.moved(number, spring.first + offset, reach) else panic("refused")
+    expect schedule.day_of(number) == spring.first + offset
+  }
+
+  var expected = List<Int>()
+  for number in -700..700 {
+    if spring.has(schedule.day_of(number)) { expected.push(schedule.day_of(number)) }
+  }
+
+  expect schedule.visits_in(spring).map(visit => visit.day) == expected.sorted()
+}
