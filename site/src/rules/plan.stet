@@ -1,0 +1,106 @@
+// Everything that the nurse enters. All that the page shows is worked out from this.
+import json { Json }
+import ./course { Course }
+import ./days { Day, Span }
+import ./register { Turnout }
+import ./schedule { Reach, Schedule }
+
+// One motorbike can't reach more villages than a month has days.
+pub const max_villages = 31
+
+pub type Name = Text where not it.is_blank() and it.size <= 60, "Give a short name."
+pub type MonthlyBirths = Int where 0 <= it <= 500, "Give a whole number from 0 to 500."
+pub type VialSize = Int where 1 <= it <= 50, "Give a whole number from 1 to 50."
+pub type SparePercent = Int where 0 <= it <= 100, "Give a percentage from 0 to 100."
+
+pub data Village {
+  key id: Int,
+  name: Name,
+  monthly_births: MonthlyBirths,
+  turnout: Turnout = 100,
+  schedule: Schedule,
+}
+
+// Days on which the road to a village is closed, or every road if `village` is none.
+pub data Closure { key id: Int, village: Int?, first: Day, last: Day } where first <= last
+
+pub data Vaccine { name: Name, course: Course, vial_size: VialSize, spare_percent: SparePercent }
+
+// The plan covers twelve whole months, from the one that `start` is in.
+pub data Plan {
+  start: Day,
+  vaccine: Vaccine,
+  villages: List<Village> = [],
+  closures: List<Closure> = [],
+} where villages.size <= max_villages
+
+pub Plan is Json
+
+// Reads a saved plan, or gives none if the text isn't one.
+pub fn from_json(text: Str) -> Plan? {
+  plan = try json.try_decode<Plan>(text)
+  if not are_distinct(plan.villages.map(village => village.id)) { return none }
+  if not are_distinct(plan.closures.map(closure => closure.id)) { return none }
+  plan
+}
+
+fn are_distinct(ids: [Int]) -> Bool { Set.of(ids).size == ids.size }
+
+fn unused_id(used: [Int]) -> Int {
+  var id = 1
+  while used.has(id) { id += 1 }
+  id
+}
+
+pub fn Plan.year(self) -> Span {
+  first = days.month_of(@start).first
+  Span { first, last: days.plus_months(first, 12) - 1 }
+}
+
+pub fn Plan.village(self, id: Int) -> Village? { @villages.first_where(it => it.id == id) }
+
+pub fn Plan.closure(self, id: Int) -> Closure? { @closures.first_where(it => it.id == id) }
+
+pub fn Plan.new_village_id(self) -> Int { unused_id(@villages.map(village => village.id)) }
+
+pub fn Plan.new_closure_id(self) -> Int { unused_id(@closures.map(closure => closure.id)) }
+
+// Adds the village, or replaces the one that has its id.
+pub fn Plan.put_village(edit self, village: Village) {
+  match @villages.find_where(other => other.id == village.id) {
+    some(at) => @villages[at] = village
+    none => @villages.push(village)
+  }
+}
+
+// The closures of the village's own road go with it.
+pub fn Plan.remove_village(edit self, id: Int) {
+  @villages.retain(village => village.id != id)
+  @closures.retain(closure => closure.village != id)
+}
+
+// Adds the closure, or replaces the one that has its id.
+pub fn Plan.put_closure(edit self, closure: Closure) {
+  match @closures.find_where(other => other.id == closure.id) {
+    some(at) => @closures[at] = closure
+    none => @closures.push(closure)
+  }
+}
+
+pub fn Plan.remove_closure(edit self, id: Int) { @closures.retain(closure => closure.id != id) }
+
+// Does nothing if the village has gone, or the move is beyond what a plan can hold.
+pub fn Plan.move_visit(edit self, village_id: Int, number: Int, day: Int, reach: Reach) {
+  at = @villages.find_where(village => village.id == village_id) else return
+  schedule = @villages[at].schedule.moved(number, day, reach) else return
+  @villages[at].schedule = schedule
+}
+
+pub fn Closure.span(self) -> Span { Span { first: @first, last: @last } }
+
+// The same closure on other days, or none if a plan can't hold those.
+pub fn Closure.during(self, span: Span) -> Closure? {
+  (first, last) = (try Day.of(span.first), try Day.of(span.last))
+  if first > last { return none }
+  Closure { ..self, first, last }
+}

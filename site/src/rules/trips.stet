@@ -1,0 +1,76 @@
+// Which of the planned visits are really made, given the roads and the one motorbike.
+import ./days { Span }
+import ./plan { Closure, Plan }
+
+pub type Outcome = made | road_closed | bike_taken
+
+pub data PlannedVisit { village: Int, number: Int, day: Int }
+pub data Trip { visit: PlannedVisit, outcome: Outcome }
+
+// Every village's visits in a span. They're listed village by village, and then by day.
+pub fn for_plan(plan: Plan, span: Span) -> List<Trip> {
+  var visits = List<PlannedVisit>()
+  for village in plan.villages {
+    for visit in village.schedule.visits_in(span) {
+      visits.push(PlannedVisit { village: village.id, number: visit.number, day: visit.day })
+    }
+  }
+
+  decide(visits, plan.closures, plan.year())
+}
+
+pub fn is_road_closed(closures: [Closure], village: Int, day: Int) -> Bool {
+  claim result == any closure in closures {
+    closure.first <= day <= closure.last and (closure.village is none or closure.village == village)
+  }
+
+  closures.any(closure => closure.span().has(day) and (closure.village else village) == village)
+}
+
+// When two visits want the motorbike on one day, the first in the list has it. A clash outside
+// `year` couldn't be seen or mended on the calendar, so there it's assumed to be sorted out.
+fn decide(visits: [PlannedVisit], closures: [Closure], year: Span) -> List<Trip> {
+  claim result.map(trip => trip.visit) == visits
+
+  // Nobody rides down a closed road, and no open one is taken for closed.
+  claim every trip in result {
+    (trip.outcome == :road_closed) == is_road_closed(closures, trip.visit.village, trip.visit.day)
+  }
+
+  // The motorbike is never in two places on one day.
+  claim every day in year.first..=year.last { count_made_on(result, day) <= 1 }
+
+  // A visit is only refused the motorbike if another really has it.
+  claim every trip in result {
+    trip.outcome != :bike_taken or count_made_on(result, trip.visit.day) == 1
+  }
+
+  var trips = List<Trip>(), days_taken = Set<Int>()
+  for visit in visits {
+    invariant every day in days_taken { year.has(day) }
+    invariant every day in year.first..=year.last {
+      count_made_on(trips, day) == if days_taken.has(day) { 1 } else { 0 }
+    }
+
+    invariant every trip in trips {
+      trip.outcome != :bike_taken or days_taken.has(trip.visit.day)
+    }
+
+    var outcome = Outcome.made
+    if is_road_closed(closures, visit.village, visit.day) {
+      outcome = :road_closed
+    } else if days_taken.has(visit.day) {
+      outcome = :bike_taken
+    } else if year.has(visit.day) {
+      days_taken.add(visit.day)
+    }
+
+    trips.push(Trip { visit, outcome })
+  }
+
+  trips
+}
+
+spec fn count_made_on(trips: [Trip], day: Int) -> Int {
+  trips.count(trip => trip.outcome == :made and trip.visit.day == day)
+}

@@ -1,0 +1,24 @@
+import ./samples { on, plan_of, village }
+
+fn outcomes_in_january(plan: Plan) -> List<Outcome> {
+  for_plan(plan, Span { first: on(1, 1), last: on(1, 31) }).map(trip => trip.outcome)
+}
+
+test "a closure includes its first and last days" {
+  closure = Closure { id: 1, village: 1, first: on(1, 12), last: on(1, 19) }
+  plan = plan_of([village(1, :every_week, on(1, 5))], closures: [closure])
+  expect outcomes_in_january(plan) == [:made, :road_closed, :road_closed, :made]
+}
+
+test "closing every road stops every village's visit" {
+  villages = [village(1, :monthly_date, on(1, 5)), village(2, :monthly_date, on(1, 6))]
+  closure = Closure { id: 1, village: none, first: on(1, 1), last: on(1, 9) }
+  expect outcomes_in_january(plan_of(villages, closures: [closure])) == [:road_closed, :road_closed]
+}
+
+test "the first village has the motorbike, unless its road is closed" {
+  var plan = plan_of([village(1, :monthly_date, on(1, 5)), village(2, :monthly_date, on(1, 5))])
+  expect outcomes_in_january(plan) == [:made, :bike_taken]
+  plan.put_closure(Closure { id: 1, village: 1, first: on(1, 5), last: on(1, 5) })
+  expect outcomes_in_january(plan) == [:road_closed, :made]
+}
