@@ -53,6 +53,8 @@ pub fn Register.drop_finished(edit self) {
   @groups.retain(group => group.doses.size < dose_count)
 }
 
+pub fn Group.doses_by(self, day: Int) -> Int { @doses.count(given => given <= day) }
+
 pub fn Group.is_due(self, course: Course, day: Int) -> Bool {
   claim result == course.allows(@born, @doses, @doses.size, day)
 
