@@ -1,0 +1,92 @@
+// The days that children spend due for a dose without getting it, and what each day is down to.
+import ./days { Span }
+import ./register { Group, Register }
+import ./trips { Outcome, Trip }
+
+pub table Cause | label: Str {
+  spacing       | "Between visits"
+  absence       | "Stayed at home"
+  too_soon      | "Visit too soon"
+  closure       | "Road closed"
+  clash         | "Motorbike elsewhere"
+}
+
+// A visit is slightly too soon if a gap has up to this many days left to run. It's only worth
+// pointing out if the children then wait for longer than this, which spares weekly visits.
+pub const near_miss_days = 7
+
+// `group` is a position in the register. `visit` is the number of the visit that's to blame, and
+// is none if the children are only waiting for the next one.
+pub data Wait { group: Int, children: Int, span: Span, cause: Cause, visit: Int? }
+
+pub fn Wait.child_days_in(self, span: Span) -> Int {
+  @children * max(0, min(@span.last, span.last) - max(@span.first, span.first) + 1)
+}
+
+// Every wait up to the end of `last_day`. `trips` are the village's own, earliest first.
+pub fn in_register(register: Register, trips: [Trip], last_day: Int) -> List<Wait> {
+  var waits = List<Wait>()
+  for position, group in register.groups {
+    for number in 0..=group.doses.size {
+      due = register.course.next_due(group.born, group.doses[..number]) else break
+      span = Span { first: due, last: (group.doses.get(number) else last_day + 1) - 1 }
+      if span.length() <= 0 { continue }
+
+      gap = gap_before(register, group, number)
+      visit = visit_too_soon(trips, due, gap)
+      cause = if visit is none { Cause.spacing } else { Cause.too_soon }
+      whole = Wait { group: position, children: group.size, span, cause, visit }
+      split_at_visits(whole, trips, edit waits)
+    }
+  }
+
+  waits
+}
+
+// The days after the dose before, on which the gap hasn't yet passed. A first dose has none.
+fn gap_before(register: Register, group: Group, number: Int) -> Span? {
+  if number == 0 { return none }
+  previous = group.doses[number - 1]
+  Span { first: previous + 1, last: previous + register.course.doses[number].min_gap - 1 }
+}
+
+// The number of the visit that turned children away just before they were `due`, if there is one.
+fn visit_too_soon(trips: [Trip], due: Int, gap: Span?) -> Int? {
+  unfinished_gap = try gap
+  next = trips.partition_point(trip => trip.visit.day < due)
+  if trips.get(next) is some(trip) and trip.visit.day - due <= near_miss_days { return none }
+
+  latest = try trips[..next].last_where(trip => trip.outcome == :made)
+  if due - latest.visit.day > near_miss_days or not unfinished_gap.has(latest.visit.day) {
+    return none
+  }
+
+  latest.visit.number
+}
+
+// Each planned visit that passes without a dose takes the blame from that day on.
+fn split_at_visits(whole: Wait, trips: [Trip], edit waits: List<Wait>) {
+  var rest = whole
+  for at in trips.partition_point(trip => trip.visit.day < whole.span.first)..trips.size {
+    visit = trips[at].visit
+    if visit.day > whole.span.last { break }
+
+    // Of two visits on one day, only the first could have been made.
+    if at > 0 and trips[at - 1].visit.day == visit.day { continue }
+    if visit.day > rest.span.first {
+      waits.push(Wait { ..rest, span: Span { first: rest.span.first, last: visit.day - 1 } })
+    }
+
+    rest.span.first = visit.day
+    rest.cause = cause_of_missing(trips[at].outcome)
+    rest.visit = visit.number
+  }
+
+  waits.push(rest)
+}
+
+table cause_of_missing(outcome: Outcome) -> Cause {
+  :made        => :absence
+  :road_closed => :closure
+  :bike_taken  => :clash
+}
