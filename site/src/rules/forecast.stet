@@ -1,0 +1,107 @@
+// Puts the rules together, to say what a plan leads to for each village and each visit.
+import ./days { Span }
+import ./delay { Delay }
+import ./packing { Pack }
+import ./plan { Plan, Village }
+import ./progress { Session }
+import ./register { Register }
+import ./trips { Outcome, PlannedVisit, Trip }
+import ./waits { Cause, Wait }
+
+// The calendar looks this far past the year's end, to say when the next trip will be.
+const look_ahead_days = 200
+
+pub data TurnedAway { children: Int, days_short: Int }
+
+// A planned visit in the year, and what comes of it. `due` has a count for each dose. The trips
+// before and after it are the nearest that are really made.
+pub data Stop {
+  visit: PlannedVisit,
+  outcome: Outcome,
+  due: List<Int>,
+  given: Int,
+  pack: Pack,
+  previous_trip: Int?,
+  next_trip: Int?,
+  turned_away: TurnedAway?,
+}
+
+pub data Outlook {
+  village: Village,
+  register: Register,
+  stops: List<Stop>,
+  waits: List<Wait>,
+  delay: Delay,
+}
+
+pub data Forecast { outlooks: List<Outlook>, delay: Delay }
+
+pub fn of_plan(plan: Plan) -> Forecast {
+  all_trips = trips_of(plan)
+  outlooks = plan.villages.map(village => outlook_with(all_trips, plan, village))
+  Forecast { delay: delay.combined(outlooks.map(outlook => outlook.delay)), outlooks }
+}
+
+fn trips_of(plan: Plan) -> List<Trip> {
+  year = plan.year()
+  first = progress.lead_in_start(plan.vaccine.course, year)
+  trips.for_plan(plan, Span { first, last: year.last + look_ahead_days })
+}
+
+fn outlook_with(all_trips: [Trip], plan: Plan, village: Village) -> Outlook {
+  year = plan.year()
+  own_trips = all_trips.filter(trip => trip.visit.village == village.id)
+  followed = progress.of_village(village, plan.vaccine.course, own_trips, year)
+  all_waits = waits.in_register(followed.register, own_trips, year.last + look_ahead_days)
+  stops = followed.sessions.map(session => stop_of(session, plan, own_trips, all_waits))
+  Outlook {
+    village,
+    stops,
+    delay: delay.of_waits(all_waits, year, 12 * village.monthly_births),
+    waits: all_waits,
+    register: followed.register,
+  }
+}
+
+fn stop_of(session: Session, plan: Plan, trips: [Trip], waits: [Wait]) -> Stop {
+  Trip { visit, outcome } = session.trip
+  made_days = trips.filter(trip => trip.outcome == :made).map(trip => trip.visit.day)
+  Stop {
+    visit,
+    outcome,
+    due: session.due,
+    given: session.given,
+    pack: packing.for_children(if outcome == :made { session.due.sum() } else { 0 }, plan.vaccine),
+    previous_trip: made_days.last_where(day => day < visit.day),
+    next_trip: made_days.first_where(day => day > visit.day),
+    turned_away: turned_away_at(visit, waits),
+  }
+}
+
+fn turned_away_at(visit: PlannedVisit, waits: [Wait]) -> TurnedAway? {
+  caused = waits.filter(wait => wait.cause == :too_soon and wait.visit == visit.number)
+  all_due = try caused.map(wait => wait.span.first).max()
+  TurnedAway { children: caused.sum(wait => wait.children), days_short: all_due - visit.day }
+}
+
+// What has gone wrong with a visit, if anything has.
+pub fn Stop.problem(self) -> Cause? {
+  match @outcome {
+    :road_closed => :closure
+    :bike_taken => :clash
+    :made => if @turned_away is none { none } else { :too_soon }
+  }
+}
+
+pub fn Outlook.stop(self, number: Int) -> Stop? {
+  @stops.first_where(stop => stop.visit.number == number)
+}
+
+pub fn Forecast.outlook(self, village: Int) -> read Outlook? {
+  @outlooks.first_where(outlook => outlook.village.id == village)
+}
+
+// Every village's visits, earliest first.
+pub fn Forecast.stops(self) -> List<Stop> {
+  @outlooks.flat_map(outlook => outlook.stops).sorted_by(stop => stop.visit.day)
+}
