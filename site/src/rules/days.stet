@@ -12,6 +12,11 @@ pub fn Span.has(self, day: Int) -> Bool { @first <= day <= @last }
 
 pub fn Span.length(self) -> Int { @last - @first + 1 }
 
+// How many days are in both spans.
+pub fn Span.overlap(self, other: Span) -> Int {
+  max(0, min(@last, other.last) - max(@first, other.first) + 1)
+}
+
 const weekday_names: List<Text> = [
   "Monday", "Tuesday", "Wednesday", "Thursday", "Friday", "Saturday", "Sunday",
 ]
@@ -54,6 +59,9 @@ pub fn Span.months(self) -> List<Span> {
 pub fn weekday(day: Int) -> Int { (day + 3).floor_mod(7) }
 
 pub fn is_weekend(day: Int) -> Bool { weekday(day) >= 5 }
+
+// Malawi's rains usually last from November to April.
+pub fn is_rainy_season(day: Int) -> Bool { date(day).month is not 5..=10 }
 
 pub fn weekday_name(day: Int) -> Text { weekday_names[weekday(day)] }
 

@@ -19,9 +19,7 @@ pub const near_miss_days = 7
 // is none if the children are only waiting for the next one.
 pub data Wait { group: Int, children: Int, span: Span, cause: Cause, visit: Int? }
 
-pub fn Wait.child_days_in(self, span: Span) -> Int {
-  @children * max(0, min(@span.last, span.last) - max(@span.first, span.first) + 1)
-}
+pub fn Wait.child_days_in(self, span: Span) -> Int { @children * @span.overlap(span) }
 
 // Every wait up to the end of `last_day`. `trips` are the village's own, earliest first.
 pub fn in_register(register: Register, trips: [Trip], last_day: Int) -> List<Wait> {

@@ -1,0 +1,23 @@
+// Helpers for the page tests. Their clock says Monday 1 March 2027.
+import json
+import test_tabs { BrowserTab, css, open_tab }
+import ./rules/plan { Plan }
+import ./rules/samples { on, plan_of, village }
+
+// One village, visited every fourth Tuesday from 12 January, where 30 children are born a month.
+pub fn one_village() -> Plan {
+  var plan = plan_of([village(1, :every_4_weeks, on(1, 12), births: 30)])
+  plan.villages[0].name = "Chisale"
+  plan
+}
+
+pub fn open_with(plan: Plan) -> BrowserTab {
+  tab = open_tab("/")
+  tab.store(:local, "plan", json.encode(plan))
+  tab.reload()
+  tab
+}
+
+pub fn text(tab: BrowserTab, selector: Str) -> Text { tab.texts(css(selector)).join(" | ") }
+
+pub fn gaps(tab: BrowserTab) -> Text { tab.texts(css(".gap")).join(" ") }

@@ -1,0 +1,31 @@
+.scroller { overflow-x: auto }
+.calendar { min-width: calc(var(--heading-width) + 54rem); user-select: none }
+
+.line { display: grid; grid-template-columns: var(--heading-width) minmax(0, 1fr); padding-right: 0.9rem; border-bottom: 1px solid var(--rule) }
+
+.heading {
+  position: sticky; left: 0; z-index: 3;
+  display: flex; align-items: center; justify-content: space-between; gap: 0.5rem;
+  padding-inline: 1rem 0.9rem; background: var(--sheet);
+}
+.months .heading, .all-roads { color: var(--muted-foreground); font-size: 0.78rem }
+
+.village { display: grid; min-width: 0; line-height: 1.3; text-align: start }
+.village strong { overflow: hidden; text-overflow: ellipsis; white-space: nowrap }
+small { color: var(--muted-foreground); font-size: 0.72rem }
+
+.village-delay { display: grid; justify-items: end; line-height: 1.2; font-variant-numeric: tabular-nums }
+.village-delay strong { font-size: 1.1rem }
+
+.month-names { position: relative; display: flex; font-size: 0.78rem; line-height: 1.75rem }
+.month-names span { padding-left: 0.4rem; border-left: 1px solid var(--rule); font-weight: 550 }
+.month-names .rainy { color: var(--rain); background: color-mix(in srgb, var(--rain) 9%, transparent) }
+.today { position: absolute; bottom: 0; translate: -50%; border: 5px solid transparent; border-bottom: 6px solid var(--foreground) }
+
+@media (max-width: 700px) {
+  .heading { padding-inline: 0.6rem }
+  [role="group"] .heading { flex-direction: column; align-items: stretch; justify-content: center; gap: 0 }
+  .village small { display: none }
+  .village-delay { display: block }
+  .village-delay strong { font-size: 0.9rem }
+}

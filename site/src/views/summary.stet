@@ -1,0 +1,29 @@
+// The figure that the whole plan is judged by, and what it's made of.
+import ../rules/waits { Cause }
+import ../state/shown
+
+pub view Summary() {
+  live delay = shown.forecast.delay
+
+  <section class="summary" aria-label="Summary">
+    <div class="headline">
+      <p class="figure"><strong>{@delay.average().to_fixed(1)}</strong>" days"</p>
+      <p class="muted">"is how long the average child waits for doses that are already due"</p>
+    </div>
+    <div class="causes">
+      <div class="bar" aria-hidden="true">
+        for cause in Cause.all if @delay.average_for(cause) > 0.0 {
+          <span data-cause={cause.name} style.flex-grow={@delay.average_for(cause)}></span>
+        }
+      </div>
+      <ul>
+        for cause in Cause.all {
+          <li data-cause={cause.name}>
+            "{cause.label} "
+            <strong>{@delay.average_for(cause).to_fixed(1)}</strong>
+          </li>
+        }
+      </ul>
+    </div>
+  </section>
+}
