@@ -1,6 +1,6 @@
 // Helpers for the page tests. Their clock says Monday 1 March 2027.
 import json
-import test_tabs { BrowserTab, css, open_tab }
+import test_tabs { BrowserTab, css, open_blank_tab }
 import ./rules/plan { Plan }
 import ./rules/samples { on, plan_of, village }
 
@@ -11,10 +11,11 @@ pub fn one_village() -> Plan {
   plan
 }
 
-pub fn open_with(plan: Plan) -> BrowserTab {
-  tab = open_tab("/")
+pub fn open_with(plan: Plan, has_touch: Bool = false) -> BrowserTab {
+  tab = open_blank_tab()
+  if has_touch { tab.add_touch_screen() }
   tab.store(:local, "plan", json.encode(plan))
-  tab.reload()
+  tab.visit("/")
   tab
 }
 

@@ -12,6 +12,9 @@ pub fn Span.has(self, day: Int) -> Bool { @first <= day <= @last }
 
 pub fn Span.length(self) -> Int { @last - @first + 1 }
 
+// The day of the span that's closest to this one.
+pub fn Span.nearest(self, day: Int) -> Int { day.clamp(@first, @last) }
+
 // How many days are in both spans.
 pub fn Span.overlap(self, other: Span) -> Int {
   max(0, min(@last, other.last) - max(@first, other.first) + 1)

@@ -1,15 +1,62 @@
 // The plan, which is saved in this browser. Other files change it only through the functions here.
 import locale
 import storage
+import extra/undo { History }
 import ../rules/days { Day }
 import ../rules/example
 import ../rules/plan { Plan, from_json }
 
 pub var today = local_day()
 
-live store = storage.slot("plan", example.clinic(@today), from_text: from_json)
+var history = History<Plan>.new(max_steps: 200)
+
+// The plan as it was before the latest change, to compare with.
+pub var before: Plan? = none
+
+live store = storage.slot(
+  "plan",
+  example.clinic(@today),
+  from_text: from_json,
+  on.outside_change: forget_history(),
+)
 
 pub live saved = @store.value
+pub live can_undo = @history.can_undo()
+pub live can_redo = @history.can_redo()
+
+// Makes a change as one step to undo, and saves it.
+pub fn change(make_change: pure fn(edit Plan)) {
+  earlier = @store.change(plan => {
+    unchanged = copy plan
+    make_change(edit plan)
+    unchanged
+  })
+
+  if earlier == @saved { return }
+  @before = earlier
+  @history.record(earlier)
+}
+
+pub fn undo() {
+  var plan = copy @saved
+  if @history.undo(edit plan) { restore(plan) }
+}
+
+pub fn redo() {
+  var plan = copy @saved
+  if @history.redo(edit plan) { restore(plan) }
+}
+
+fn restore(plan: Plan) {
+  @before = @saved
+  @store.set(plan)
+}
+
+// Once another tab has changed the plan, Undo here would erase that tab's work.
+fn forget_history() {
+  @history.clear()
+  @before = none
+}
 
 // A device whose clock has been reset still gets a calendar.
 fn local_day() -> Day {

@@ -4,7 +4,7 @@
 .line { display: grid; grid-template-columns: var(--heading-width) minmax(0, 1fr); padding-right: 0.9rem; border-bottom: 1px solid var(--rule) }
 
 .heading {
-  position: sticky; left: 0; z-index: 3;
+  position: sticky; left: 0; z-index: 5;
   display: flex; align-items: center; justify-content: space-between; gap: 0.5rem;
   padding-inline: 1rem 0.9rem; background: var(--sheet);
 }

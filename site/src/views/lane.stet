@@ -2,9 +2,10 @@
 import ../rules/days
 import ../rules/delay
 import ../rules/forecast { Outlook, Stop }
-import ../rules/plan { Closure }
 import ../rules/waits { Cause }
+import ../state/dragging
 import ../state/shown
+import ./pieces { ClosureBand, ClosureEcho, Marker }
 import ./scale
 import ./shapes
 import ./words
@@ -17,7 +18,8 @@ pub view VillageLane(outlook: Outlook) {
   <Lane village={outlook.village.id}>
     <Backlog outlook={outlook}/>
     <div class="road"></div>
-    for stop in outlook.stops key stop.visit.number {
+    // In this order, a visit that's dragged past another isn't taken out of the page.
+    for stop in outlook.stops.sorted_by(stop => stop.visit.number) key stop.visit.number {
       <Gap stop={stop}/>
       <Marker stop={stop} village_name={outlook.village.name}/>
     }
@@ -25,7 +27,24 @@ pub view VillageLane(outlook: Outlook) {
 }
 
 view Lane(village: Int?, children: view()) {
-  <div class="lane" class.thin={village is none} data-road={village else 0}>
+  fn pixels_per_day(event: PointerEvent) -> F64 { event.width / F64(shown.year.length()) }
+
+  fn press(event: PointerEvent) {
+    day = shown.year.first + (event.x / pixels_per_day(event)).floor().to_int_clamped(0, 366)
+    dragging.begin(:road(village, day), event)
+  }
+
+  <div
+    class="lane"
+    class.thin={village is none}
+    class.finger-draws={dragging.finger_draws}
+    data-road={village else 0}
+    on.pointerdown={press(event)}
+    on.pointermove={dragging.follow(event, pixels_per_day(event))}
+    on.pointerup={dragging.finish(event)}
+    on.pointercancel={dragging.cancel()}
+    on.lostpointercapture={if event.target_is_self { dragging.cancel() }}
+  >
     for month in shown.year.months() key month.first {
       <div class="month" style.width="{scale.width(shown.year, month)}%"></div>
     }
@@ -33,11 +52,7 @@ view Lane(village: Int?, children: view()) {
       if closure.village == village {
         <ClosureBand closure={closure}/>
       } else if closure.village is none {
-        <div
-          class="closure echo"
-          style.left="{scale.left(shown.year, closure.span())}%"
-          style.width="{scale.width(shown.year, closure.span())}%"
-        ></div>
+        <ClosureEcho closure={closure}/>
       }
     }
     children()
@@ -81,30 +96,4 @@ view Gap(stop: Stop) {
   >
     "{stop.visit.day - previous}"
   </span>
-}
-
-view Marker(stop: Stop, village_name: Str) {
-  <button
-    class="plain visit"
-    data-cause={stop.problem()?.name}
-    aria-label={words.visit_name(stop, village_name)}
-    style.left="{scale.middle(shown.year, stop.visit.day)}%"
-  >
-    <span class="dot" aria-hidden="true">
-      match stop.problem() {
-        some(:too_soon) => "!"
-        some(_) => "×"
-        none => ""
-      }
-    </span>
-  </button>
-}
-
-view ClosureBand(closure: Closure) {
-  <button
-    class="plain closure"
-    aria-label="{words.closed_road(shown.plan, closure)}, {closure.span().label()}"
-    style.left="{scale.left(shown.year, closure.span())}%"
-    style.width="{scale.width(shown.year, closure.span())}%"
-  ></button>
 }

@@ -13,3 +13,6 @@ p { margin: 0 }
 ul { display: flex; flex-wrap: wrap; gap: 0.1rem 1.1rem; margin: 0.45rem 0 0; padding: 0; list-style: none; font-size: 0.82rem }
 li { margin: 0; white-space: nowrap; font-variant-numeric: tabular-nums }
 li::before { content: ""; display: inline-block; width: 0.7em; height: 0.7em; margin-right: 0.4em; border-radius: 3px; background: var(--fill) }
+
+/* It keeps its room while it's empty, so that nothing moves under a drag. */
+.change { width: 7.5rem; min-height: 1.6rem }

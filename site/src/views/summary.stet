@@ -9,6 +9,7 @@ pub view Summary() {
     <div class="headline">
       <p class="figure"><strong>{@delay.average().to_fixed(1)}</strong>" days"</p>
       <p class="muted">"is how long the average child waits for doses that are already due"</p>
+      <Change/>
     </div>
     <div class="causes">
       <div class="bar" aria-hidden="true">
@@ -26,4 +27,20 @@ pub view Summary() {
       </ul>
     </div>
   </section>
+}
+
+// Says whether a drag, or the latest change, has helped.
+view Change() {
+  <p class="change" role="status">
+    if shown.earlier_delay is some(earlier)
+        and earlier.births > 0
+        and shown.forecast.delay.births > 0 {
+      change = shown.forecast.delay.average() - earlier.average()
+      if change <= -0.05 {
+        <span class="badge success">"{change.abs().to_fixed(1)} days better"</span>
+      } else if change >= 0.05 {
+        <span class="badge danger">"{change.to_fixed(1)} days worse"</span>
+      }
+    }
+  </p>
 }
