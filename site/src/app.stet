@@ -4,6 +4,7 @@ import widgets/tooltips
 import ./state/dragging
 import ./views/calendar { Calendar }
 import ./views/commands
+import ./views/inspector { Inspector }
 import ./views/summary { Summary }
 import ./views/toolbar { Toolbar }
 import ./views/top_bar { TopBar }
@@ -29,6 +30,7 @@ view Page() {
       <section class="sheet" aria-label="Calendar">
         <Toolbar/>
         <Calendar/>
+        <Inspector/>
       </section>
     </main>
     <tooltips.Tooltips/>

@@ -1,5 +1,5 @@
 import test_tabs { css, open_tab }
-import ./pages { gaps, one_village, open_with, text }
+import ./pages { gaps, one_village, one_visit_put_off, open_with, text }
 import ./rules/plan { Closure }
 import ./rules/samples { on }
 
@@ -14,8 +14,7 @@ test "the first screen has an example, with each kind of trouble" {
 }
 
 test "the calendar shows the days between the trips that are made" {
-  var plan = one_village()
-  plan.move_visit(1, 5, on(6, 4), :single)
+  var plan = one_visit_put_off()
   plan.put_closure(Closure { id: 1, village: 1, first: on(2, 1), last: on(2, 20) })
   tab = open_with(plan)
   expect gaps(tab) == "56 28 28 31 25 28 28 28 28 28 28"

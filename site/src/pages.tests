@@ -22,3 +22,10 @@ pub fn open_with(plan: Plan, has_touch: Bool = false) -> BrowserTab {
 pub fn text(tab: BrowserTab, selector: Str) -> Text { tab.texts(css(selector)).join(" | ") }
 
 pub fn gaps(tab: BrowserTab) -> Text { tab.texts(css(".gap")).join(" ") }
+
+// The same village, with the visit of 1 June put off by three days.
+pub fn one_visit_put_off() -> Plan {
+  var plan = one_village()
+  plan.move_visit(1, 5, on(6, 4), :single)
+  plan
+}

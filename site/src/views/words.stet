@@ -7,6 +7,8 @@ pub fn children(count: Int) -> Text { count.with_noun("child", "children") }
 
 pub fn day_count(count: Int) -> Text { count.with_noun("day", "days") }
 
+pub fn child_days(count: Int) -> Text { count.with_noun("child-day", "child-days") }
+
 // As in "Chisale, Tue 29 Jun, too soon".
 pub fn visit_name(stop: Stop, village_name: Str) -> Text {
   problem = match stop.problem() {

@@ -1,0 +1,69 @@
+import test_tabs { css }
+import ./pages { gaps, one_village, one_visit_put_off, open_with, text }
+import ./rules/plan { Closure }
+import ./rules/samples { on }
+
+with test_tabs
+
+// Thirty children are born a month: one a day in April and June, and on every day but the 16th in
+// March and May.
+
+test "a visit says who is due, and what to pack" {
+  tab = open_with(one_village())
+  tab.click("Chisale, Tue 27 Jul")
+
+  // Dose 1 is for those born from 19 May to 15 June, and dose 2 from 21 April to 18 May.
+  expect text(tab, ".counts dd") == "28 | 27 | 28 | 100"
+  expect text(tab, ".story p") == "This trip goes ahead. 83 children will be due."
+}
+
+test "with a low turnout, some are expected to stay due" {
+  var plan = one_village()
+  plan.vaccine.course.doses.truncate(1)
+  plan.villages[0].turnout = 50
+  tab = open_with(plan)
+  tab.click("Chisale, Tue 27 Jul")
+
+  // At half turnout, it's the 28 who are new, half of the 27 before them, a quarter of the 28
+  // before those, and so on.
+  expect text(tab, ".story p")
+    == "This trip goes ahead. Of 55 children due, about 27 will come. The rest stay due for the next trip."
+}
+
+test "a visit that's too soon says what that costs, and a click mends it" {
+  tab = open_with(one_visit_put_off())
+  tab.click("Chisale, Tue 29 Jun, too soon")
+
+  // On 4 June, dose 1 went to the 31 born from 24 March to 23 April, and dose 2 to the 27 born
+  // from 24 February to 23 March.
+  expect text(tab, ".story p")
+    == "3 days too soon. The gap since the last dose hasn't passed for "
+      + "58 children. The next chance is 28 days later, on Tue 27 Jul."
+  expect text(tab, ".counts dd") == "24 | 0 | 0 | 30"
+  tab.double_click(css(".remedy.primary", showing: "Move it to Fri 2 Jul, with later visits"))
+  expect gaps(tab) == "28 28 28 28 31 28 28 28 28 28 28 28"
+  expect text(tab, ".story h2") == "Chisale, Fri 2 Jul" and tab.count(css(".remedy")) == 0
+  expect text(tab, ".change").ends_with("days better")
+}
+
+test "a closure says what it stops, and its visit says who stays due" {
+  var plan = one_village()
+  plan.put_closure(Closure { id: 1, village: none, first: on(7, 20), last: on(8, 24) })
+  tab = open_with(plan)
+  tab.click("Chisale, Tue 27 Jul, road closed")
+  expect text(tab, ".story p")
+    == "The road is closed. 83 children will stay due. The next chance is 56 days later, on Tue 21 Sep."
+  expect text(tab, ".pack dd") == "0"
+  tab.click("All roads closed, 20 Jul to 24 Aug")
+  expect text(tab, ".story p")
+    == "It lasts 36 days, and stops 2 visits. The children stay due for the next."
+  tab.click("Remove closure")
+  expect tab.is_visible("Chisale, Tue 27 Jul") and tab.is_visible("Pick a visit to see who is due")
+}
+
+test "the buttons beside a visit move it by a day" {
+  tab = open_with(one_village())
+  tab.click("Chisale, Tue 27 Jul")
+  for button in ["A day later", "A day later", "A day earlier"] { tab.click(button) }
+  expect text(tab, ".story h2") == "Chisale, Wed 28 Jul"
+}

@@ -1,0 +1,47 @@
+import ./example
+import ./plan { Closure }
+import ./samples { on, plan_of, village }
+
+fn changes_for(plan: Plan, village: Int, day: Int) -> List<Change> {
+  now = forecast.of_plan(plan)
+  stop = now.stops().first_where(stop => stop.visit.village == village and stop.visit.day == day)
+  for_stop(plan, now, stop else panic("no visit that day")).map(remedy => remedy.change)
+}
+
+test "a visit that's too soon is put off with the later ones, or the next would be too soon" {
+  var plan = plan_of([village(1, :every_4_weeks, on(6, 1))])
+  plan.move_visit(1, 0, on(6, 4), :single)
+  expect changes_for(plan, 1, on(6, 29))[0] == :move(on(7, 2), :onward)
+}
+
+test "three-weekly visits are best made four-weekly" {
+  plan = plan_of([village(1, :every_3_weeks, on(6, 1))])
+  expect changes_for(plan, 1, on(6, 1))[0] == :repeat(:every_4_weeks)
+}
+
+test "a remedy avoids closed roads, weekends and the motorbike's other trips" {
+  // The road is closed until Friday 4 June, and village 2 has the motorbike on the Monday.
+  closure = Closure { id: 1, village: 1, first: on(5, 5), last: on(6, 4) }
+  villages = [village(1, :every_4_weeks, on(6, 1)), village(2, :every_4_weeks, on(6, 7))]
+  expect changes_for(plan_of(villages, closures: [closure]), 1, on(6, 1))[0]
+    == :move(on(6, 8), :onward)
+}
+
+test "nothing is offered for a visit that's fine, or when the road never opens" {
+  var plan = plan_of([village(1, :every_4_weeks, on(6, 1))])
+  expect changes_for(plan, 1, on(6, 1)).is_empty()
+  plan.put_closure(Closure { id: 1, village: none, first: on(1, 1), last: on(12, 31) })
+  expect changes_for(plan, 1, on(6, 1)).is_empty()
+}
+
+test "each remedy in the example saves what it says, and has its visit made" {
+  plan = example.clinic(on(1, 1))
+  now = forecast.of_plan(plan)
+  for remedy in now.stops().flat_map(stop => for_stop(plan, now, stop)) {
+    var changed = copy plan
+    apply(edit changed, remedy.visit, remedy.change)
+    after = forecast.of_plan(changed)
+    expect now.delay.total() - after.delay.total() == remedy.child_days_saved
+    expect after.outlook(remedy.visit.village)?.stop(remedy.visit.number)?.outcome == :made
+  }
+}

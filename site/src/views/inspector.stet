@@ -1,0 +1,56 @@
+// The strip under the calendar, which explains whatever is picked.
+import icons { Icon }
+import ../rules/plan { Closure }
+import ../rules/forecast { Stop }
+import ../rules/trips
+import ../state/selection
+import ../state/shown
+import ./pieces
+import ./visit_details { VisitDetails }
+import ./words
+
+pub view Inspector() {
+  <section class="inspector" aria-label="Details">
+    if selection.selected is some(:visit(village, number))
+        and shown.forecast.outlook(village) is some(outlook)
+        and outlook.stop(number) is some(stop) {
+      <VisitDetails stop={stop} village_name={outlook.village.name}/>
+    } else if selection.selected is some(:closure(id)) and shown.plan.closure(id) is some(closure) {
+      <ClosureDetails closure={closure}/>
+    } else {
+      <div class="story">
+        <h2>"Pick a visit to see who is due"</h2>
+        <p>
+          "Each dot is a visit, and the numbers are the days between trips. "
+          "The hills above a road are the children who are due for a dose and haven't had it."
+        </p>
+      </div>
+    }
+  </section>
+}
+
+view ClosureDetails(closure: Closure) {
+  live stopped = shown.forecast.stops().count(stop => is_stopped_by(stop, closure))
+
+  <div class="story" data-cause="closure">
+    <h2>"{words.closed_road(shown.plan, closure)}, {closure.span().label()}"</h2>
+    <p>
+      "It lasts {words.day_count(closure.span().length())}, and "
+      if @stopped == 0 {
+        "no visit falls in it."
+      } else {
+        "stops {@stopped.with_noun("visit", "visits")}. The children stay due for the next."
+      }
+    </p>
+  </div>
+  <div class="row">
+    <button class="small" on.click={pieces.remove_closure(closure.id)}>
+      <Icon name={icons.trash_2}/>
+      "Remove closure"
+    </button>
+  </div>
+}
+
+fn is_stopped_by(stop: Stop, closure: Closure) -> Bool {
+  trips.is_road_closed([closure], stop.visit.village, stop.visit.day)
+}

@@ -1,0 +1,110 @@
+// What a visit finds, what has gone wrong with it, and what would help.
+import icons { Icon }
+import ../rules/days
+import ../rules/forecast { Stop }
+import ../rules/remedies { Change }
+import ../state/dragging
+import ../state/planner
+import ../state/shown
+import ./words
+
+pub view VisitDetails(stop: Stop, village_name: Str) {
+  fn move_by(distance: Int) {
+    dragging.pull(:visit(stop.visit.village, stop.visit.number, dragging.reach), distance)
+  }
+
+  <div class="story" data-cause={stop.problem()?.name}>
+    <div class="row">
+      <h2>"{village_name}, {days.label(stop.visit.day)}"</h2>
+      <button
+        class="ghost icon small"
+        aria-label="A day earlier"
+        data-tip="A day earlier"
+        on.click={move_by(-1)}
+      >
+        <Icon name={icons.chevron_left}/>
+      </button>
+      <button
+        class="ghost icon small"
+        aria-label="A day later"
+        data-tip="A day later"
+        on.click={move_by(1)}
+      >
+        <Icon name={icons.chevron_right}/>
+      </button>
+    </div>
+    <p><strong>{verdict(stop)}</strong>" {consequence(stop)}"</p>
+  </div>
+  <dl class="counts">
+    for number, due in stop.due key number {
+      <div><dt>"Dose {number + 1} due"</dt><dd>"{due}"</dd></div>
+    }
+    <div class="pack"><dt>"Doses to pack"</dt><dd>"{stop.pack.doses}"</dd></div>
+  </dl>
+  if stop.problem() is not none and not shown.is_dragging { <Remedies stop={stop}/> }
+}
+
+view Remedies(stop: Stop) {
+  live offered = remedies.for_stop(shown.plan, shown.forecast, stop)
+
+  <div class="remedies">
+    for position, remedy in @offered key position {
+      <button
+        class="remedy"
+        class.primary={position == 0}
+        on.click={
+          // A remedy can bring up another in its place, which a double click mustn't take too.
+          if event.click_count > 1 { return }
+          planner.change(plan => remedies.apply(edit plan, remedy.visit, remedy.change))
+        }
+      >
+        <span>{describe(remedy.change)}</span>
+        " "
+        <small>"saves {words.child_days(remedy.child_days_saved)}"</small>
+      </button>
+    }
+    if @offered.is_empty() {
+      <p class="muted">"None of the usual moves would help here."</p>
+    }
+  </div>
+}
+
+fn describe(change: Change) -> Text {
+  match change {
+    :move(day, :single) => "Move it to {days.label(day)}"
+    :move(day, _) => "Move it to {days.label(day)}, with later visits"
+    :repeat(rhythm) => "Visit {rhythm.label.lower_ascii()} all year"
+  }
+}
+
+fn verdict(stop: Stop) -> Text {
+  if stop.turned_away is some(turned_away) {
+    return "{words.day_count(turned_away.days_short)} too soon."
+  }
+
+  match stop.outcome {
+    :made => "This trip goes ahead."
+    :road_closed => "The road is closed."
+    :bike_taken => "The motorbike has another trip that day."
+  }
+}
+
+fn consequence(stop: Stop) -> Text {
+  due = stop.due.sum()
+  if stop.turned_away is some(turned_away) {
+    "The gap since the last dose hasn't passed for {words.children(turned_away.children)}. {next_chance(stop)}"
+  } else if due == 0 {
+    "Nobody is due."
+  } else if stop.outcome != :made {
+    "{words.children(due)} will stay due. {next_chance(stop)}"
+  } else if stop.given < due {
+    "Of {words.children(due)} due, about {stop.given} will come. The rest stay due for the next trip."
+  } else {
+    "{words.children(due)} will be due."
+  }
+}
+
+fn next_chance(stop: Stop) -> Text {
+  next = stop.next_trip else return "No later trip gets through."
+  "The next chance is {words.day_count(next - stop.visit.day)} later, on {days.label(next)}."
+}
