@@ -34,6 +34,10 @@ html, body { background: var(--paper) }
 
 .sheet { background: var(--sheet); border: 1px solid var(--rule); border-radius: 12px; overflow: clip }
 
+/* These are shared by the forms. */
+.pair { display: grid; grid-template-columns: repeat(auto-fit, minmax(11rem, 1fr)); align-items: start; gap: 1rem }
+form footer .remove { margin-inline-end: auto }
+
 @media (max-width: 700px) {
   :root { --heading-width: 7rem }
   .page { padding-inline: 0.6rem }

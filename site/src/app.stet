@@ -1,9 +1,11 @@
 // A planner for a clinic's village visits, which shows how they delay a course of vaccine doses.
 import widgets/shortcuts
+import widgets/toasts
 import widgets/tooltips
 import ./state/dragging
 import ./views/calendar { Calendar }
 import ./views/commands
+import ./views/forms { Forms }
 import ./views/inspector { Inspector }
 import ./views/summary { Summary }
 import ./views/toolbar { Toolbar }
@@ -33,6 +35,8 @@ view Page() {
         <Inspector/>
       </section>
     </main>
+    <Forms/>
+    <toasts.ToastList/>
     <tooltips.Tooltips/>
   </div>
 }

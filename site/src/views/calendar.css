@@ -11,6 +11,9 @@
 .months .heading, .all-roads { color: var(--muted-foreground); font-size: 0.78rem }
 
 .village { display: grid; min-width: 0; line-height: 1.3; text-align: start }
+.name { display: flex; align-items: center; gap: 0.35rem; min-width: 0 }
+.name :global(svg) { flex: none; width: 0.75rem; height: 0.75rem; color: var(--muted-foreground) }
+.village:hover strong { text-decoration: underline }
 .village strong { overflow: hidden; text-overflow: ellipsis; white-space: nowrap }
 small { color: var(--muted-foreground); font-size: 0.72rem }
 

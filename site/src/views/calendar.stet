@@ -1,6 +1,8 @@
 // The year across the page, with a lane for each village's road.
+import icons { Icon }
 import ../rules/days
 import ../rules/forecast { Outlook }
+import ../state/editing
 import ../state/planner
 import ../state/shown
 import ./lane { AllRoadsLane, VillageLane }
@@ -25,6 +27,12 @@ pub view Calendar() {
       }
     </div>
   </div>
+  if shown.plan.villages.is_empty() {
+    <div class="empty">
+      <p>"Add the first village that the motorbike goes to."</p>
+      <button class="primary" on.click={editing.open(:village(none))}>"Add a village"</button>
+    </div>
+  }
 }
 
 pub view Months() {
@@ -47,10 +55,15 @@ view VillageHeading(outlook: Outlook) {
   village = outlook.village
 
   <div class="heading">
-    <div class="village">
-      <strong>{village.name}</strong>
+    <button
+      class="plain village"
+      aria-label="Change {village.name}"
+      on.click={editing.open(:village(village))}
+    >
+      <span class="name"><strong>{village.name}</strong><Icon name={icons.pencil}/></span>
       <small>{village.schedule.label()}</small>
-    </div>
+      <small>"{village.monthly_births.with_noun("birth", "births")} a month"</small>
+    </button>
     <div class="village-delay">
       <strong>{outlook.delay.average().to_fixed(1)}</strong>
       " "

@@ -3,6 +3,7 @@ import icons { Icon }
 import ../rules/plan { Closure }
 import ../rules/forecast { Stop }
 import ../rules/trips
+import ../state/editing
 import ../state/selection
 import ../state/shown
 import ./pieces
@@ -44,6 +45,10 @@ view ClosureDetails(closure: Closure) {
     </p>
   </div>
   <div class="row">
+    <button class="small" on.click={editing.open(:closure(closure))}>
+      <Icon name={icons.pencil}/>
+      "Change dates"
+    </button>
     <button class="small" on.click={pieces.remove_closure(closure.id)}>
       <Icon name={icons.trash_2}/>
       "Remove closure"

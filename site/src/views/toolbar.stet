@@ -2,6 +2,7 @@
 import icons { Icon }
 import ../rules/schedule { Reach }
 import ../state/dragging
+import ../state/editing
 
 pub view Toolbar() {
   <div class="toolbar">
@@ -25,6 +26,14 @@ pub view Toolbar() {
     >
       <Icon name={icons.pencil_line}/>
       "Draw a closure"
+    </button>
+    <button class="small" on.click={editing.open(:closure(none))}>
+      <Icon name={icons.cloud_rain}/>
+      "Add closure"
+    </button>
+    <button class="small" on.click={editing.open(:village(none))}>
+      <Icon name={icons.plus}/>
+      "Add village"
     </button>
   </div>
 }

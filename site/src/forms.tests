@@ -1,0 +1,94 @@
+import test_tabs { css, open_tab, role }
+import ./pages { gaps, one_village, one_visit_put_off, open_with, text }
+import ./rules/samples { plan_of }
+
+with test_tabs
+
+test "a first village is added to an empty plan" {
+  tab = open_with(plan_of([]))
+  tab.click("Add a village")
+  tab.type("Name", " Mpando ")
+  tab.type("Births a month", "12")
+  tab.type("Visits repeat", "Monthly, on the same weekday")
+  tab.type("Date of one visit", "2027-03-17")
+  tab.click("Save")
+  expect text(tab, ".village > *") == "Mpando | Third Wednesday of the month | 12 births a month"
+  expect tab.is_visible("Mpando, Wed 20 Jan") and tab.count(css(".visit")) == 12
+}
+
+test "a village that's half filled in is refused, and Cancel leaves the plan alone" {
+  tab = open_with(one_village())
+  tab.click("Add village")
+  tab.click("Save")
+  expect tab.texts(role(:alert)) == ["Give the village a short name."]
+  tab.type("Name", "chisale")
+  tab.click("Save")
+  expect tab.texts(role(:alert)) == ["Give the number of births in a month."]
+  tab.type("Births a month", "5")
+  tab.click("Save")
+  expect tab.texts(role(:alert)) == ["Another village has that name."]
+  tab.click("Cancel")
+  expect text(tab, ".village strong") == "Chisale" and tab.is_disabled("Undo")
+}
+
+test "births that aren't a whole number in range aren't saved" {
+  tab = open_with(one_village())
+  tab.click("Change Chisale")
+  tab.type("Births a month", each("-1", "501", "2.5", "many"))
+  tab.click("Save")
+  expect tab.is_visible(role(:dialog))
+  tab.press("escape")
+  expect tab.is_visible("30 births a month")
+}
+
+test "a village keeps its moved visits, unless its pattern is changed" {
+  tab = open_with(one_visit_put_off())
+  tab.click("Change Chisale")
+  tab.type("Births a month", "0")
+  tab.click("Save")
+  expect tab.is_visible("Chisale, Fri 4 Jun") and text(tab, ".figure") == "0.0 days"
+  tab.click("Change Chisale")
+  tab.type("Visits repeat", "Every 8 weeks")
+  expect tab.has_text(css(".rhythm"), "moved by hand will go back")
+  tab.click("Save")
+  expect gaps(tab) == "56 56 56 56 56 56"
+}
+
+test "a village that's removed comes back with its closures" {
+  tab = open_tab("/")
+  tab.click("Change Mpando")
+  tab.click("Remove village")
+  expect text(tab, ".village strong") == "Chisale | Nkhwazi | Kalimba | Thondo"
+
+  // Mpando no longer has the motorbike on that day.
+  expect tab.is_visible("Thondo, Wed 14 Apr")
+  tab.click("Undo")
+  expect tab.is_visible("Road to Mpando closed, 28 Jan to 23 Mar")
+}
+
+test "a closure is added and changed by its dates" {
+  tab = open_with(one_village())
+  tab.click("Add closure")
+  tab.type("Road", "To Chisale")
+  tab.type("First day closed", "2027-02-09")
+  tab.type("Last day closed", "2027-02-08")
+  tab.click("Save")
+  expect tab.texts(role(:alert)) == ["The last day can't be before the first."]
+  tab.type("Last day closed", "2027-02-09")
+  tab.click("Save")
+  expect text(tab, ".story h2") == "Road to Chisale closed, 9 Feb"
+  tab.click("Change dates")
+  tab.type("Road", "All roads")
+  tab.type("Last day closed", "2027-03-09")
+  tab.click("Save")
+  expect tab.is_visible("Chisale, Tue 9 Mar, road closed") and tab.count(css("button.closure")) == 1
+}
+
+test "a closure that the calendar couldn't show is refused" {
+  tab = open_with(one_village())
+  tab.click("Add closure")
+  tab.type("First day closed", "2028-02-01")
+  tab.type("Last day closed", "2028-02-08")
+  tab.click("Save")
+  expect tab.texts(role(:alert)) == ["The calendar only shows January 2027 to December 2027."]
+}

@@ -1,0 +1,25 @@
+import widgets/dialog
+import ../state/editing
+
+// The frame that the forms share. A click outside doesn't close it, since that would lose typing.
+// `extra` is for a button at the start of the footer.
+pub view FormDialog(
+  title: Str,
+  problem: Str?,
+  on.save,
+  children: view(),
+  extra: view() = view() {},
+) {
+  <dialog.AlertDialog role="dialog" aria-label={title} on.close={editing.close()}>
+    <form on.submit={on.save()}>
+      <h2>{title}</h2>
+      children()
+      if problem is some(message) { <p class="alert danger" role="alert">{message}</p> }
+      <footer>
+        extra()
+        <button type="button" on.click={editing.close()}>"Cancel"</button>
+        <button class="primary">"Save"</button>
+      </footer>
+    </form>
+  </dialog.AlertDialog>
+}

@@ -1,0 +1,13 @@
+import ../state/editing
+import ./closure_form { ClosureForm }
+import ./village_form { VillageForm }
+
+// Draws whichever form is open.
+pub view Forms() {
+  form = editing.form else return
+
+  match form {
+    :village(existing) => <VillageForm key={existing?.id else 0} existing={existing}/>
+    :closure(existing) => <ClosureForm key={existing?.id else 0} existing={existing}/>
+  }
+}
