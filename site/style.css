@@ -28,9 +28,12 @@ html, body { background: var(--paper) }
 .page { max-width: 96rem; margin-inline: auto; padding: 0 1.5rem 2rem }
 .page > main { display: grid; grid-template-columns: minmax(0, 1fr); gap: 1rem }
 
-.top { display: flex; flex-wrap: wrap; align-items: center; gap: 0.5rem 1rem; padding-block: 0.75rem }
+.top { display: flex; flex-wrap: wrap; align-items: center; gap: 0.5rem; padding-block: 0.75rem }
 .top h1 { display: flex; align-items: center; gap: 0.6rem; margin: 0 auto 0 0; font-size: 1.35rem }
 .top h1 svg { color: var(--made) }
+
+.top .row { --gap: 0.1rem }
+.setting { height: auto; background: var(--sheet); font-weight: 400; text-align: start; white-space: normal }
 
 .sheet { background: var(--sheet); border: 1px solid var(--rule); border-radius: 12px; overflow: clip }
 

@@ -92,3 +92,52 @@ test "a closure that the calendar couldn't show is refused" {
   tab.click("Save")
   expect tab.texts(role(:alert)) == ["The calendar only shows January 2027 to December 2027."]
 }
+
+test "a gap of 30 days makes every four-weekly visit too soon" {
+  tab = open_with(one_village())
+  expect text(tab, ".course") == "Penta from 6, 10 and 14 weeks, at least 4 weeks apart"
+  tab.click(css(".course"))
+  tab.type("Dose 2 gap", "30")
+  tab.type("Dose 2 gap unit", "days")
+  tab.click("Save")
+  expect text(tab, ".course") == "Penta from 6, 10 and 14 weeks, at least 30 and 28 days apart"
+  expect tab.count(css(".visit[data-cause='too_soon']")) == 13
+  tab.click(css(".course"))
+  expect tab.value("Dose 2 gap") == "30" and tab.value("Dose 3 gap") == "4"
+}
+
+test "a new dose needs an age and a gap" {
+  tab = open_with(one_village())
+  tab.click(css(".course"))
+  tab.click("Add a dose")
+  tab.click("Save")
+  expect tab.texts(role(:alert)) == ["Dose 4 needs a minimum age, of up to 260 weeks."]
+  tab.type("Dose 4 age", "39")
+  tab.type("Dose 4 gap", "0")
+  tab.click("Save")
+  expect tab.texts(role(:alert)) == ["Dose 4 needs a gap, from 1 day to 260 weeks."]
+  tab.type("Dose 4 gap", "4")
+  tab.click("Save")
+  expect text(tab, ".course") == "Penta from 6, 10, 14 and 39 weeks, at least 4 weeks apart"
+}
+
+test "a course can be cut to one dose, in vials of one with no spare" {
+  tab = open_with(one_village())
+  tab.click(css(".course"))
+  for _ in 0..2 { tab.click("Remove the last") }
+  expect tab.is_disabled("Remove the last")
+  tab.type("Doses in a vial", "1")
+  tab.type("Spare to pack, %", "0")
+  tab.click("Save")
+  tab.click("Chisale, Tue 27 Jul")
+  expect text(tab, ".course") == "Penta from 6 weeks" and text(tab, ".counts dd") == "28 | 28"
+}
+
+test "the year can start in any month, and the visits carry on into it" {
+  tab = open_with(one_village())
+  tab.click("2027")
+  tab.type("First month", "July")
+  tab.click("Save")
+  expect tab.is_visible("Jul 2027 to Jun 2028") and tab.is_visible("Chisale, Tue 27 Jun")
+  expect tab.texts(css(".month-names span"))[0] == "Jul"
+}

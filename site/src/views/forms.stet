@@ -1,6 +1,8 @@
 import ../state/editing
 import ./closure_form { ClosureForm }
+import ./vaccine_form { VaccineForm }
 import ./village_form { VillageForm }
+import ./year_form { YearForm }
 
 // Draws whichever form is open.
 pub view Forms() {
@@ -9,5 +11,7 @@ pub view Forms() {
   match form {
     :village(existing) => <VillageForm key={existing?.id else 0} existing={existing}/>
     :closure(existing) => <ClosureForm key={existing?.id else 0} existing={existing}/>
+    :vaccine => <VaccineForm/>
+    :year => <YearForm/>
   }
 }

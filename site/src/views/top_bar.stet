@@ -1,10 +1,27 @@
 import icons { Icon }
+import ../state/editing
 import ../state/planner
+import ../state/shown
 import ./commands
+import ./words
 
 pub view TopBar() {
   <header class="top">
     <h1><Icon name={icons.motorbike}/>"Village Outreach Calendar"</h1>
+    <button
+      class="setting course"
+      data-tip="Change the ages and gaps"
+      on.click={editing.open(:vaccine)}
+    >
+      <Icon name={icons.syringe}/>
+      <span>
+        <strong>{shown.plan.vaccine.name}</strong>" {words.course(shown.plan.vaccine.course)}"
+      </span>
+    </button>
+    <button class="setting year" data-tip="Change the months" on.click={editing.open(:year)}>
+      <Icon name={icons.calendar_range}/>
+      {words.year(shown.year)}
+    </button>
     <div class="row">
       <button
         class="ghost icon"

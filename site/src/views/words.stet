@@ -1,5 +1,7 @@
 // Phrases that several views share.
-import ../rules/days
+import ../rules/course { Course }
+import ../rules/days { Span }
+import ../rules/lengths
 import ../rules/forecast { Stop }
 import ../rules/plan { Closure, Plan }
 
@@ -24,4 +26,28 @@ pub fn visit_name(stop: Stop, village_name: Str) -> Text {
 pub fn closed_road(plan: Plan, closure: Closure) -> Text {
   id = closure.village else return "All roads closed"
   "Road to {plan.village(id)?.name else "a removed village"} closed"
+}
+
+// As in "from 6, 10 and 14 weeks, at least 4 weeks apart".
+pub fn course(course: Course) -> Text {
+  ages = "from {list_of_lengths(course.doses.map(dose => dose.min_age))}"
+  gaps: List<Int> = course.doses[1..].map(dose => dose.min_gap)
+  first_gap = gaps.first() else return ages
+  are_alike = gaps.all(gap => gap == first_gap)
+  "{ages}, at least {if are_alike { lengths.label(first_gap) } else { list_of_lengths(gaps) }} apart"
+}
+
+// As in "6, 10 and 14 weeks". They're all in days, unless they're all whole weeks.
+fn list_of_lengths(in_days: [Int]) -> Text {
+  if in_days is [only] { return lengths.label(only) }
+  unit = if in_days.all(length => length % 7 == 0) { lengths.Unit.weeks } else { lengths.Unit.days }
+  counts = in_days.map(length => "{length / unit.day_count}")
+  "{counts[..counts.size - 1].join(", ")} and {counts[counts.size - 1]} {unit.name}"
+}
+
+// As in "2027" or "Jul 2027 to Jun 2028".
+pub fn year(span: Span) -> Text {
+  (first, last) = (days.date(span.first).year, days.date(span.last).year)
+  if first == last { return "{first}" }
+  "{days.short_month_name(span.first)} {first} to {days.short_month_name(span.last)} {last}"
 }

@@ -1,0 +1,113 @@
+import icons { Icon }
+import unicode
+import ../rules/course { Age, Course, Dose, Gap, longest_course, max_doses }
+import ../rules/lengths { Length, Unit }
+import ../rules/plan { Name, SparePercent, Vaccine, VialSize }
+import ../state/editing
+import ../state/planner
+import ./form_dialog { FormDialog }
+
+data DoseEntry { age: Length, gap: Length }
+type BadEntry { message: Text }
+
+pub view VaccineForm() {
+  var name: Text = planner.saved.vaccine.name
+  var entries = planner.saved.vaccine.course.doses.map(entry_for)
+  var vial_size: VialSize? = planner.saved.vaccine.vial_size
+  var spare_percent: SparePercent? = planner.saved.vaccine.spare_percent
+  var problem: Text? = none
+
+  fn entered() -> Vaccine {
+    Vaccine {
+      name: Name.of(unicode.trim(@name))
+        else fail BadEntry { message: "Give the vaccine a short name." },
+      course: course_for(@entries),
+      vial_size: @vial_size else fail BadEntry { message: "Give the number of doses in a vial." },
+      spare_percent: @spare_percent
+        else fail BadEntry { message: "Give the spare, or 0 for none." },
+    }
+  }
+
+  fn save() {
+    vaccine = entered() catch bad {
+      @problem = bad.message
+      return
+    }
+
+    planner.change(plan => plan.vaccine = copy vaccine)
+    editing.close()
+  }
+
+  // The new dose's age is left blank, since only the nurse knows it.
+  fn add_dose() {
+    @entries.push(DoseEntry { age: Length { count: none, unit: :weeks }, gap: lengths.of_days(28) })
+  }
+
+  <FormDialog title="Your program's course" problem={@problem} on.save={save()}>
+    <label>"Vaccine" <input autocomplete="off" value={edit @name}/></label>
+    <div class="doses">
+      <span></span>
+      <span>"Minimum age"</span>
+      <span>"Minimum gap since the last"</span>
+      for at, _ in @entries key at {
+        <strong>"Dose {at + 1}"</strong>
+        <LengthField label="Dose {at + 1} age" length={edit @entries[at].age}/>
+        if at == 0 {
+          <span></span>
+        } else {
+          <LengthField label="Dose {at + 1} gap" length={edit @entries[at].gap}/>
+        }
+      }
+    </div>
+    <div class="row">
+      <button
+        type="button"
+        class="small"
+        disabled={@entries.size >= max_doses}
+        on.click={add_dose()}
+      >
+        <Icon name={icons.plus}/>
+        "Add a dose"
+      </button>
+      <button
+        type="button"
+        class="small ghost"
+        disabled={@entries.size <= 1}
+        on.click={@entries.pop()}
+      >
+        "Remove the last"
+      </button>
+    </div>
+    <div class="pair">
+      <label>"Doses in a vial" <input inputmode="numeric" value={edit @vial_size}/></label>
+      <label>"Spare to pack, %" <input inputmode="numeric" value={edit @spare_percent}/></label>
+    </div>
+  </FormDialog>
+}
+
+view LengthField(label: Str, edit length: Length) {
+  <div class="length">
+    <input aria-label={label} inputmode="numeric" value={edit @length.count}/>
+    <select aria-label="{label} unit" value={edit @length.unit}>
+      for unit in Unit.all { <option value={unit.name}>{unit.name}</option> }
+    </select>
+  </div>
+}
+
+fn entry_for(dose: Dose) -> DoseEntry {
+  DoseEntry { age: lengths.of_days(dose.min_age), gap: lengths.of_days(dose.min_gap) }
+}
+
+fn course_for(entries: [DoseEntry]) -> Course {
+  limit = lengths.label(longest_course)
+  var doses = List<Dose>()
+  for at, entry in entries {
+    min_age = Age.of(entry.age.in_days() else -1)
+      else fail BadEntry { message: "Dose {at + 1} needs a minimum age, of up to {limit}." }
+    min_gap = Gap.of(entry.gap.in_days() else -1)
+      else fail BadEntry { message: "Dose {at + 1} needs a gap, from 1 day to {limit}." }
+    doses.push(Dose { min_age, min_gap })
+  }
+
+  Course { doses }
+}
