@@ -37,6 +37,9 @@ html, body { background: var(--paper) }
 
 .sheet { background: var(--sheet); border: 1px solid var(--rule); border-radius: 12px; overflow: clip }
 
+.results { padding: 0.25rem 1rem 1rem }
+.results [role="tabpanel"] { padding-top: 1rem }
+
 /* These are shared by the forms. */
 .pair { display: grid; grid-template-columns: repeat(auto-fit, minmax(11rem, 1fr)); align-items: start; gap: 1rem }
 form footer .remove { margin-inline-end: auto }

@@ -7,6 +7,7 @@ import ./views/calendar { Calendar }
 import ./views/commands
 import ./views/forms { Forms }
 import ./views/inspector { Inspector }
+import ./views/results { Results }
 import ./views/summary { Summary }
 import ./views/toolbar { Toolbar }
 import ./views/top_bar { TopBar }
@@ -34,6 +35,7 @@ view Page() {
         <Calendar/>
         <Inspector/>
       </section>
+      <Results/>
     </main>
     <Forms/>
     <toasts.ToastList/>

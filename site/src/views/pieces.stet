@@ -15,6 +15,7 @@ pub view Marker(stop: Stop, village_name: Str) {
   live grip = Grip.visit(stop.visit.village, stop.visit.number, dragging.reach)
 
   <button
+    id="visit-{stop.visit.village}-{stop.visit.number}"
     class="plain visit"
     data-cause={stop.problem()?.name}
     aria-label={words.visit_name(stop, village_name)}

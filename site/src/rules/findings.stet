@@ -1,0 +1,35 @@
+// The plan's troubles, ranked by the waiting that they cause.
+import ./days { Span }
+import ./forecast { Forecast, Outlook, Stop }
+import ./waits { Cause }
+
+// All of one village's visits that have one kind of problem. `worst` costs the most of them.
+pub data Finding { village_name: Text, cause: Cause, visits: Int, child_days: Int, worst: Stop }
+
+pub fn in_forecast(forecast: Forecast, year: Span) -> List<Finding> {
+  forecast.outlooks
+    .flat_map(outlook => Cause.all.filter_map(cause => finding_for(outlook, cause, year)))
+    .sorted_by(finding => -finding.child_days)
+}
+
+fn finding_for(outlook: Outlook, cause: Cause, year: Span) -> Finding? {
+  stops = outlook.stops.filter(stop => stop.problem() == cause)
+  Finding {
+    village_name: outlook.village.name,
+    cause,
+    visits: stops.size,
+    child_days: stops.sum(stop => cost_of(stop, outlook, year)),
+    worst: try stops.max_by(stop => cost_of(stop, outlook, year)),
+  }
+}
+
+fn cost_of(stop: Stop, outlook: Outlook, year: Span) -> Int {
+  cause = stop.problem()
+  outlook.waits.sum(wait => {
+    if wait.visit == stop.visit.number and wait.cause == cause {
+      wait.child_days_in(year)
+    } else {
+      0
+    }
+  })
+}

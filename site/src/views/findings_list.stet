@@ -1,0 +1,50 @@
+import icons { Icon }
+import ../rules/findings { Finding }
+import ../state/selection
+import ../state/shown
+import ./words
+
+pub view FindingsList() {
+  live all = findings.in_forecast(shown.forecast, shown.year)
+
+  if shown.plan.villages.is_empty() {
+    <p class="empty">"Once there are visits, any that go wrong are listed here."</p>
+  } else if @all.is_empty() {
+    <p class="empty">
+      <Icon name={icons.circle_check}/>
+      "Every trip this year goes ahead, and none is slightly too soon."
+    </p>
+  } else {
+    <ul class="findings">
+      for finding in @all key "{finding.worst.visit.village} {finding.cause.name}" {
+        <li data-cause={finding.cause.name}>
+          <button class="plain finding" on.click={show(finding)}>
+            <strong>{finding.village_name}</strong>
+            " "
+            <span class="trouble">{trouble(finding)}</span>
+            " "
+            <span class="cost">{words.child_days(finding.child_days)}</span>
+          </button>
+        </li>
+      }
+    </ul>
+    <p class="muted note">
+      "A child-day is one child going one day without a dose that's due. Pick a line to see its worst visit."
+    </p>
+  }
+}
+
+fn trouble(finding: Finding) -> Text {
+  visits = finding.visits.with_noun("visit", "visits")
+  match finding.cause {
+    :too_soon => "{visits} slightly too soon"
+    :closure => "{visits} lost to closed roads"
+    else => "{visits} without the motorbike"
+  }
+}
+
+fn show(finding: Finding) {
+  visit = finding.worst.visit
+  selection.select(:visit(visit.village, visit.number))
+  Window.focus("visit-{visit.village}-{visit.number}")
+}
