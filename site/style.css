@@ -10,6 +10,7 @@
   --rule: light-dark(#e6dfd1, #3a352e);
   --road: light-dark(#a8987c, #7d705b);
   --made: light-dark(#1f6b4f, #62c49c);
+  --on-track: light-dark(#c3ddcf, #31503f);
   --rain: light-dark(#2b6fae, #74b2ea);
   --alarm: light-dark(#c4391f, #ff8a6e);
   --heading-width: 15.5rem;

@@ -4,6 +4,14 @@ pub type Selection = visit(village: Int, number: Int) | closure(id: Int)
 
 pub var selected: Selection? = none
 
-pub fn select(selection: Selection) { @selected = selection }
+// The village whose children are followed.
+pub var village: Int? = none
+
+pub fn select(selection: Selection) {
+  @selected = selection
+  if selection is :visit(id, _) { follow(id) }
+}
+
+pub fn follow(id: Int) { @village = id }
 
 pub fn clear() { @selected = none }

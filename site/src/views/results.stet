@@ -1,10 +1,12 @@
 // What the plan leads to, in tabs under the calendar.
 import widgets/tabs
+import ./children { Children }
 import ./findings_list { FindingsList }
 import ./packing_list { PackingList }
 
 table Tab  | label: Str {
   findings | "Biggest delays"
+  children | "Follow the children"
   packing  | "Packing list"
 }
 
@@ -24,6 +26,7 @@ pub view Results() {
     <tabs.Panel id="results">
       match @open {
         :findings => <FindingsList/>
+        :children => <Children/>
         :packing => <PackingList/>
       }
     </tabs.Panel>
