@@ -1,4 +1,4 @@
-import test_tabs { css, open_tab, wait }
+import test_tabs { BrowserTab, css, open_tab, wait }
 import ./pages { one_visit_put_off, open_with, text }
 import ./rules/samples { on, plan_of }
 
@@ -70,4 +70,27 @@ test "with no villages, there's nobody to follow" {
   tab = open_with(plan_of([]))
   tab.click("Follow the children")
   expect tab.is_visible("Add a village to follow its children.")
+}
+
+test "a journey runs from birth to the last dose, with its waits in their causes' colors" {
+  var plan = one_visit_put_off()
+  plan.villages[0].monthly_births = 1
+  tab = open_with(plan)
+  tab.click("Follow the children")
+
+  // Four are carried over, so the child born on 15 April, day 104, is in row 7. They're due on 27
+  // May, have dose 1 on 4 June, are turned away on 29 June, and finish on 24 August, day 235.
+  expect tab.name_of(css(".journeys svg")) == "The year of 16 children in Chisale"
+  expect path_of(tab, ".courses").contains("M104 7h132v1h-132z")
+  expect path_of(tab, ".doses").contains("M154 7v1M207 7v1M235 7v1")
+  expect path_of(tab, "[data-cause='spacing']").contains("M146 7h8v1h-8z")
+  expect path_of(tab, "[data-cause='too_soon']") == "M182 6h25v1h-25zM182 7h25v1h-25z"
+
+  // The calendar shows the same two children, and nobody else is overdue then.
+  expect tab.attribute(css(".backlog [data-cause='too_soon']"), "d")?.contains("H182V-2H207V0")
+    == true
+}
+
+fn path_of(tab: BrowserTab, selector: Str) -> Text {
+  tab.attribute(css(".journeys {selector}"), "d") else panic("there's no such path")
 }

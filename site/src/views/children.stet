@@ -5,6 +5,7 @@ import ../state/playback
 import ../state/selection
 import ../state/shown
 import ./census_table { CensusTable }
+import ./journeys { Journeys }
 import ./piles { Piles }
 
 pub view Children() {
@@ -29,6 +30,7 @@ pub view Children() {
   </div>
   <div class="pictures">
     <Piles key={outlook.village.id} outlook={outlook} day={playback.day}/>
+    <Journeys outlook={outlook} day={playback.day}/>
   </div>
   <CensusTable day={playback.day}/>
   <p class="muted note">
