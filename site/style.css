@@ -26,8 +26,8 @@
 
 html, body { background: var(--paper) }
 
-.page { max-width: 96rem; margin-inline: auto; padding: 0 1.5rem 2rem }
-.page > main { display: grid; grid-template-columns: minmax(0, 1fr); gap: 1rem }
+.page { max-width: 96rem; margin-inline: auto; padding-inline: 1.5rem }
+main { padding-bottom: 2rem; display: grid; grid-template-columns: minmax(0, 1fr); gap: 1rem }
 
 .top { display: flex; flex-wrap: wrap; align-items: center; gap: 0.5rem; padding-block: 0.75rem }
 .top h1 { display: flex; align-items: center; gap: 0.6rem; margin: 0 auto 0 0; font-size: 1.35rem }

@@ -1,4 +1,5 @@
 // A planner for a clinic's village visits, which shows how they delay a course of vaccine doses.
+import site
 import widgets/shortcuts
 import widgets/toasts
 import widgets/tooltips
@@ -7,10 +8,14 @@ import ./views/calendar { Calendar }
 import ./views/commands
 import ./views/forms { Forms }
 import ./views/inspector { Inspector }
+import ./views/notices { Notices }
 import ./views/results { Results }
 import ./views/summary { Summary }
 import ./views/toolbar { Toolbar }
 import ./views/top_bar { TopBar }
+
+// Once it has been loaded, the page opens without a network.
+const config = site.Config { base: "./", offline: site.Offline {} }
 
 // A button that's let go in another window is never reported.
 task cancel_drag_on_leaving {
@@ -23,12 +28,10 @@ task cancel_drag_on_leaving {
 view Page() {
   var listener = shortcuts.Listener()
 
-  <div
-    class="page"
-    on.keydown={if @listener.press(event, commands.commands) is some(id) { commands.run(id) }}
-  >
+  <div on.keydown={if @listener.press(event, commands.commands) is some(id) { commands.run(id) }}>
+    <Notices/>
     <TopBar/>
-    <main>
+    <main class="page">
       <Summary/>
       <section class="sheet" aria-label="Calendar">
         <Toolbar/>

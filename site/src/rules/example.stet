@@ -16,10 +16,13 @@ pub fn blank(today: Day) -> Plan {
   Plan { start: days.of(days.date(today).year, 1, 1), vaccine }
 }
 
+// The example's visit that comes three days too soon, as its village and its number.
+pub const visit_to_see_first = (1, 6)
+
 // A made-up clinic with one of each kind of trouble. Its days are counted from the year's first
 // Monday, so that it tells much the same story in any year.
 pub fn clinic(today: Day) -> Plan {
-  var plan = blank(today)
+  var plan = Plan { ..blank(today), is_example: true }
   monday = plan.start + (7 - days.weekday(plan.start)) % 7
 
   var chisale = Schedule { rhythm: :every_4_weeks, anchor: monday + 8 }

@@ -32,6 +32,7 @@ pub data Plan {
   vaccine: Vaccine,
   villages: List<Village> = [],
   closures: List<Closure> = [],
+  is_example: Bool = false,
 } where villages.size <= max_villages
 
 pub Plan is Json

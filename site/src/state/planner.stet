@@ -21,6 +21,7 @@ live store = storage.slot(
 )
 
 pub live saved = @store.value
+pub live is_unreadable = @store.is_unreadable
 pub live can_undo = @history.can_undo()
 pub live can_redo = @history.can_redo()
 
@@ -52,10 +53,12 @@ fn restore(plan: Plan) {
   @store.set(plan)
 }
 
+pub fn stop_comparing() { @before = none }
+
 // Once another tab has changed the plan, Undo here would erase that tab's work.
 fn forget_history() {
   @history.clear()
-  @before = none
+  stop_comparing()
 }
 
 // A device whose clock has been reset still gets a calendar.

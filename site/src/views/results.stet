@@ -1,5 +1,6 @@
 // What the plan leads to, in tabs under the calendar.
 import widgets/tabs
+import ./about { About }
 import ./children { Children }
 import ./findings_list { FindingsList }
 import ./packing_list { PackingList }
@@ -8,6 +9,7 @@ table Tab  | label: Str {
   findings | "Biggest delays"
   children | "Follow the children"
   packing  | "Packing list"
+  about    | "How it works"
 }
 
 pub view Results() {
@@ -28,6 +30,7 @@ pub view Results() {
         :findings => <FindingsList/>
         :children => <Children/>
         :packing => <PackingList/>
+        :about => <About/>
       }
     </tabs.Panel>
   </section>

@@ -3,10 +3,11 @@ import ../state/editing
 import ../state/planner
 import ../state/shown
 import ./commands
+import ./plan_menu { PlanMenu }
 import ./words
 
 pub view TopBar() {
-  <header class="top">
+  <header class="page top">
     <h1><Icon name={icons.motorbike}/>"Village Outreach Calendar"</h1>
     <button
       class="setting course"
@@ -41,6 +42,7 @@ pub view TopBar() {
       >
         <Icon name={icons.redo_2}/>
       </button>
+      <PlanMenu/>
     </div>
   </header>
 }

@@ -1,0 +1,71 @@
+import test_tabs { BrowserTab, css, open_blank_tab, open_tab, role }
+import ./pages { one_visit_put_off, open_with, text }
+
+with test_tabs
+
+fn choose(tab: BrowserTab, item: Str) {
+  tab.click("Plan")
+  tab.click(item)
+}
+
+fn open_file(tab: BrowserTab, contents: Str) {
+  tab.add_file("plan.json", "application/json", contents.bytes)
+  choose(tab, "Open a file…")
+  tab.type(css("input[type=file]"), "plan.json")
+}
+
+test "the example says that it is one, and gives way to a plan of one's own" {
+  tab = open_tab("/")
+  expect text(tab, ".story h2") == "Chisale, Tue 29 Jun" and tab.is_visible(css(".example"))
+  tab.click("Start your own plan")
+  tab.reload()
+  expect tab.is_visible("Add a village") and not tab.is_visible(css(".example"))
+  choose(tab, "Load the example")
+  tab.click("Keep this one")
+  expect tab.count(css(".village")) == 5 and not tab.is_visible(css(".example"))
+}
+
+test "a new plan can be undone" {
+  tab = open_with(one_visit_put_off())
+  choose(tab, "Start a new plan")
+  expect tab.count(css(".village")) == 0
+  tab.click("Undo")
+  expect tab.is_visible("Chisale, Fri 4 Jun")
+}
+
+test "a plan is carried to another device in a file" {
+  laptop = open_with(one_visit_put_off())
+  choose(laptop, "Save a copy to a file")
+  phone = open_tab("/", browser: "phone")
+  open_file(phone, laptop.downloads()[0].text())
+  expect text(phone, ".village strong") == "Chisale"
+  expect phone.is_visible("Chisale, Tue 29 Jun, too soon") and text(phone, ".change") == ""
+}
+
+test "a file that isn't a plan changes nothing" {
+  tab = open_with(one_visit_put_off())
+  open_file(tab, each("", "Date,Village", `{"start":1}`))
+  expect tab.has_text(css(".toast"), "That file isn't a plan")
+  expect tab.is_visible("Chisale, Fri 4 Jun") and tab.is_disabled("Undo")
+}
+
+test "a saved plan that's damaged is reported" {
+  tab = open_blank_tab()
+  tab.store(:local, "plan", `{"start":`)
+  tab.visit("/")
+  expect tab.has_text(role(:alert), "couldn't be read")
+}
+
+test "when the browser can't save, the page says so" {
+  tab = open_with(one_visit_put_off())
+  tab.set_storage_full(true)
+  tab.press_in("Chisale, Fri 4 Jun", "left")
+  expect tab.screen().contains("couldn't be saved")
+}
+
+test "the page opens again with no network" {
+  tab = open_with(one_visit_put_off())
+  tab.set_network(:offline)
+  tab.reload()
+  expect tab.is_visible("Chisale, Fri 4 Jun")
+}
