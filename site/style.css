@@ -7,6 +7,7 @@
   --font-heading: "Iowan Old Style", "Palatino Linotype", Palatino, Georgia, serif;
   --paper: light-dark(#f6f1e7, #171512);
   --sheet: light-dark(#fffdf9, #221f1b);
+  --background: var(--sheet);
   --rule: light-dark(#e6dfd1, #3a352e);
   --road: light-dark(#a8987c, #7d705b);
   --made: light-dark(#1f6b4f, #62c49c);
@@ -34,7 +35,7 @@ main { padding-bottom: 2rem; display: grid; grid-template-columns: minmax(0, 1fr
 .top h1 svg { color: var(--made) }
 
 .top .row { --gap: 0.1rem }
-.setting { height: auto; background: var(--sheet); font-weight: 400; text-align: start; white-space: normal }
+.setting { height: auto; padding-block: 0.3rem; background: var(--sheet); font-weight: 400; text-align: start; white-space: normal }
 
 .sheet { background: var(--sheet); border: 1px solid var(--rule); border-radius: 12px; overflow: clip }
 
@@ -48,5 +49,16 @@ form footer .remove { margin-inline-end: auto }
 @media (max-width: 700px) {
   :root { --heading-width: 7rem }
   .page { padding-inline: 0.6rem }
-  .top h1 { font-size: 1.15rem }
+  .top h1 { flex-basis: 100%; font-size: 1.15rem }
+  .top .course { flex-basis: 100%; justify-content: start; font-size: 0.82rem }
+  .top .year { margin-right: auto }
+  .results { padding-inline: 0.6rem }
+}
+
+/* On paper, there's only the course and whichever tab is open, which is usually the packing list. */
+@media print {
+  html, body { background: none }
+  .summary, .example, .top .row, .sheet:not(.results), .results [role="tablist"] { display: none !important }
+  .sheet { border: 0; overflow: visible; background: none }
+  main { display: block }
 }

@@ -44,3 +44,23 @@ test "the delay is split by its causes" {
   // By 30 April, the 29 born after 1 March and all 30 of April's are waiting.
   expect tab.name_of(css(".backlog")) == "At worst, 59 children overdue in Chisale"
 }
+
+test "nothing but the calendar and the tables scrolls sideways on a phone" {
+  tab = open_tab("/")
+  tab.resize(360, 740)
+  for name in ["Biggest delays", "Follow the children", "Packing list", "How it works"] {
+    tab.click(name)
+    expect not tab.overflows_horizontally(css("html"))
+  }
+
+  tab.click(css(".course"))
+  expect not tab.overflows_horizontally(css("dialog"))
+}
+
+test "the printed packing list has every trip, and not the calendar" {
+  tab = open_tab("/")
+  tab.click("Packing list")
+  expect text(tab, ".totals").ends_with("for 59 trips") and tab.is_visible(css(".calendar"))
+  tab.set_printing(true)
+  expect tab.texts(css("tbody tr")).size == 59 and not tab.is_visible(css(".calendar"))
+}

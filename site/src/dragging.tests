@@ -40,15 +40,14 @@ test "dragging a visit moves every visit, and is one step to undo" {
 
 test "the cost of a drag shows before it's let go, and Escape takes it back" {
   tab = open_with(one_village())
-  before = text(tab, ".figure")
   tab.click("Only this one")
   hold_and_move(tab, on(6, 1), on(6, 4), on_visits)
   expect tab.is_visible("Chisale, Tue 29 Jun, too soon")
-  expect text(tab, ".change").ends_with("days worse") and text(tab, ".figure") != before
+  expect text(tab, ".figure") == "18.0 days" and text(tab, ".change") == "4.5 days worse"
   tab.press("escape")
   tab.pointer_up()
   expect tab.is_visible("Chisale, Tue 1 Jun") and tab.is_disabled("Undo")
-  expect text(tab, ".figure") == before
+  expect text(tab, ".figure") == "13.5 days"
 }
 
 test "one visit can be dragged past the next" {

@@ -26,6 +26,10 @@ pub fn for_stop(plan: Plan, now: Forecast, stop: Stop) -> List<Remedy> {
 
   remedies.sort_by(remedy => -remedy.child_days_saved)
   remedies.truncate(most_offered)
+
+  // A change that saves far less than the best one has only moved the trouble somewhere else.
+  most_saved = remedies.first()?.child_days_saved else 0
+  remedies.retain(remedy => remedy.child_days_saved * 4 >= most_saved)
   remedies
 }
 
@@ -52,7 +56,11 @@ fn ideas(plan: Plan, now: Forecast, stop: Stop) -> List<Change> {
   var changes = List<Change>()
   for (from, step) in starts {
     free = free_day(plan, now, stop.visit.village, from, step) else continue
-    changes += [Change.move(free, :single), Change.move(free, :onward)]
+    changes.push(:move(free, :single))
+
+    // Bringing the later visits back past an earlier one would slip an extra trip into the year.
+    earlier = plan.village(stop.visit.village)?.schedule.day_of(stop.visit.number - 1)
+    if free > (earlier else free) { changes.push(:move(free, :onward)) }
   }
 
   if stop.turned_away is not none and better_rhythm(plan, stop.visit) is some(rhythm) {

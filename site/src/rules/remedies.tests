@@ -11,7 +11,7 @@ fn changes_for(plan: Plan, village: Int, day: Int) -> List<Change> {
 test "a visit that's too soon is put off with the later ones, or the next would be too soon" {
   var plan = plan_of([village(1, :every_4_weeks, on(6, 1))])
   plan.move_visit(1, 0, on(6, 4), :single)
-  expect changes_for(plan, 1, on(6, 29))[0] == :move(on(7, 2), :onward)
+  expect changes_for(plan, 1, on(6, 29)) == [Change.move(on(7, 2), :onward)]
 }
 
 test "three-weekly visits are best made four-weekly" {
@@ -44,4 +44,9 @@ test "each remedy in the example saves what it says, and has its visit made" {
     expect now.delay.total() - after.delay.total() == remedy.child_days_saved
     expect after.outlook(remedy.visit.village)?.stop(remedy.visit.number)?.outcome == :made
   }
+}
+
+test "later visits aren't brought back past an earlier one" {
+  changes = changes_for(example.clinic(on(1, 1)), 2, on(3, 10))
+  expect not changes.is_empty() and not changes.has(:move(on(1, 27), :onward))
 }

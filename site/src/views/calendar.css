@@ -10,7 +10,7 @@
 }
 .months .heading, .all-roads { color: var(--muted-foreground); font-size: 0.78rem }
 
-.village { display: grid; min-width: 0; line-height: 1.3; text-align: start }
+.village { display: grid; grid-template-columns: minmax(0, 1fr); gap: 0; min-width: 0; line-height: 1.3; text-align: start }
 .name { display: flex; align-items: center; gap: 0.35rem; min-width: 0 }
 .name :global(svg) { flex: none; width: 0.75rem; height: 0.75rem; color: var(--muted-foreground) }
 .village:hover strong { text-decoration: underline }
@@ -20,10 +20,12 @@ small { color: var(--muted-foreground); font-size: 0.72rem }
 .village-delay { display: grid; justify-items: end; line-height: 1.2; font-variant-numeric: tabular-nums }
 .village-delay strong { font-size: 1.1rem }
 
-.month-names { position: relative; display: flex; font-size: 0.78rem; line-height: 1.75rem }
+.month-names { container-type: inline-size; position: relative; display: flex; font-size: 0.78rem; line-height: 1.75rem }
 .month-names span { padding-left: 0.4rem; border-left: 1px solid var(--rule); font-weight: 550 }
 .month-names .rainy { color: var(--rain); background: color-mix(in srgb, var(--rain) 9%, transparent) }
 .today { position: absolute; bottom: 0; translate: -50%; border: 5px solid transparent; border-bottom: 6px solid var(--foreground) }
+
+@container (max-width: 30rem) { .month-names span { padding-left: 0; font-size: 0.62rem; text-align: center } }
 
 @media (max-width: 700px) {
   .heading { padding-inline: 0.6rem }

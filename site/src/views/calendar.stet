@@ -1,15 +1,25 @@
 // The year across the page, with a lane for each village's road.
 import icons { Icon }
+import page
 import ../rules/days
 import ../rules/forecast { Outlook }
 import ../state/editing
 import ../state/planner
+import ../state/selection
 import ../state/shown
 import ./lane { AllRoadsLane, VillageLane }
 import ./scale
 
 pub view Calendar() {
-  <div class="scroller">
+  // A narrow screen shows only a few months, so it starts at those that matter.
+  task scroll_to_start {
+    await next_draw()
+    lanes = page.rect("#calendar .month-names") else return
+    left = lanes.width * scale.middle(shown.year, day_to_start_at()) / 100.0 - 120.0
+    Window.scroll("calendar", left.to_int_clamped(0, 10_000), 0)
+  }
+
+  <div id="calendar" class="scroller">
     <div class="calendar">
       <div class="line months">
         <div class="heading"><span>"Village"</span><span>"Delay"</span></div>
@@ -33,6 +43,14 @@ pub view Calendar() {
       <button class="primary" on.click={editing.open(:village(none))}>"Add a village"</button>
     </div>
   }
+}
+
+fn day_to_start_at() -> Int {
+  if selection.selected is some(:visit(id, number)) and shown.plan.village(id) is some(village) {
+    return village.schedule.day_of(number)
+  }
+
+  if shown.year.has(planner.today) { planner.today } else { shown.year.first }
 }
 
 pub view Months() {

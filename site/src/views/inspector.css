@@ -3,3 +3,8 @@
 .inspector :global(.story) { flex: 1 1 20rem; padding-left: 0.8rem; border-left: 4px solid var(--fill, var(--rule)) }
 .inspector :global(h2) { margin: 0; font-size: 1.1rem }
 .inspector :global(p) { margin: 0.15rem 0 0; max-width: 44rem; font-size: 0.9rem; line-height: 1.4 }
+
+/* With many villages, the details stay in sight while the calendar scrolls. */
+@media (min-width: 1100px) and (min-height: 700px) {
+  .inspector { position: sticky; bottom: 0; z-index: 6; background: var(--sheet); box-shadow: 0 -1px var(--rule) }
+}

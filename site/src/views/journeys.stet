@@ -12,7 +12,7 @@ pub view Journeys(outlook: Outlook, day: Int) {
   <figure class="journeys">
     <figcaption>
       <strong>"Each child's way through the course."</strong>
-      " A row runs from birth to the last dose. Dark lines are doses, and pale green is time that the program requires."
+      " A row runs from birth to the last dose. Upright lines are doses, and plain green is a wait that the program requires."
     </figcaption>
     <Months/>
     <div class="plot">

@@ -1,18 +1,23 @@
-.summary { display: flex; flex-wrap: wrap; align-items: center; gap: 0.5rem 2.5rem }
+/* Nothing here may change height with its figures, or the calendar would move under a drag. */
+.summary { display: flex; flex-wrap: wrap; align-items: center; gap: 0.6rem 2rem }
 p { margin: 0 }
 
-.headline { display: flex; align-items: center; gap: 1rem }
-.headline .muted { max-width: 16rem; line-height: 1.3 }
-.figure { font: 1.2rem var(--font-heading); white-space: nowrap }
+.headline { display: flex; flex: 0 1 35rem; align-items: center; gap: 1rem }
+.headline .muted { flex: 1; font-size: 0.9rem; line-height: 1.3 }
+.figure { min-width: 7.6rem; font: 1.2rem var(--font-heading); white-space: nowrap }
 .figure strong { font-size: 2.9rem; line-height: 1; font-variant-numeric: lining-nums tabular-nums }
+.change { flex: none; width: 7.5rem; height: 1.6rem }
 
-.causes { flex: 1 1 30rem; min-width: 0 }
-.bar { display: flex; gap: 2px; height: 14px; border-radius: 7px; overflow: hidden }
-.bar span { background: var(--fill); flex-basis: 0; transition: flex-grow 0.2s }
+.causes { flex: 1 1 36rem; min-width: 0 }
+.bar { display: flex; gap: 2px; height: 10px; border-radius: 5px; overflow: hidden }
+.bar span { flex-basis: 0; background: var(--fill); transition: flex-grow 0.2s }
 
-ul { display: flex; flex-wrap: wrap; gap: 0.1rem 1.1rem; margin: 0.45rem 0 0; padding: 0; list-style: none; font-size: 0.82rem }
-li { margin: 0; white-space: nowrap; font-variant-numeric: tabular-nums }
-li::before { content: ""; display: inline-block; width: 0.7em; height: 0.7em; margin-right: 0.4em; border-radius: 3px; background: var(--fill) }
+ul { display: grid; grid-template-columns: repeat(5, auto); gap: 0.3rem 0.8rem; margin: 0.4rem 0 0; padding: 0; list-style: none }
+li { margin: 0; padding-left: 0.45rem; border-left: 5px solid var(--fill); color: var(--muted-foreground); font-size: 0.76rem; line-height: 1.25; white-space: nowrap }
+li strong { display: block; color: var(--foreground); font-size: 0.9rem; font-variant-numeric: tabular-nums }
 
-/* It keeps its room while it's empty, so that nothing moves under a drag. */
-.change { width: 7.5rem; min-height: 1.6rem }
+@media (max-width: 700px) {
+  .headline { display: grid; grid-template: "figure change" "words words" / 1fr auto; gap: 0.1rem }
+  .headline .muted { grid-area: words; font-size: 0.8rem }
+  ul { grid-template-columns: repeat(3, auto) }
+}

@@ -35,7 +35,8 @@ view Change() {
     if shown.earlier_delay is some(earlier)
         and earlier.births > 0
         and shown.forecast.delay.births > 0 {
-      change = shown.forecast.delay.average() - earlier.average()
+      // Both are rounded first, so that this is the difference between the figures that were shown.
+      change = to_a_tenth(shown.forecast.delay.average()) - to_a_tenth(earlier.average())
       if change <= -0.05 {
         <span class="badge success">"{change.abs().to_fixed(1)} days better"</span>
       } else if change >= 0.05 {
@@ -44,3 +45,5 @@ view Change() {
     }
   </p>
 }
+
+fn to_a_tenth(days: F64) -> F64 { days.to_fixed(1).to_float() else days }

@@ -48,7 +48,7 @@ pub view VaccineForm() {
     <div class="doses">
       <span></span>
       <span>"Minimum age"</span>
-      <span>"Minimum gap since the last"</span>
+      <span>"Minimum gap"</span>
       for at, _ in @entries key at {
         <strong>"Dose {at + 1}"</strong>
         <LengthField label="Dose {at + 1} age" length={edit @entries[at].age}/>

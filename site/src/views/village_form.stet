@@ -54,7 +54,7 @@ pub view VillageForm(existing: Village?) {
       <label>
         "Turnout, %"
         <input aria-label="Turnout, %" inputmode="numeric" value={edit @turnout}/>
-        <small>"How many of those due will come."</small>
+        <small>"Of the children who are due."</small>
       </label>
     </div>
     <div class="pair">
