@@ -14,7 +14,11 @@ test "a visit says who is due, and what to pack" {
 
   // Dose 1 is for those born from 19 May to 15 June, and dose 2 from 21 April to 18 May.
   expect text(tab, ".counts dd") == "28 | 27 | 28 | 100"
-  expect text(tab, ".story p") == "This trip goes ahead. 83 children will be due."
+
+  // Those born from 16 to 22 June turn six weeks old in the week after.
+  expect text(tab, ".story p")
+    == "This trip goes ahead. 83 children will be due. "
+      + "It's up to a week too early for 7 children, whose next chance is Tue 24 Aug."
 }
 
 test "with a low turnout, some are expected to stay due" {
@@ -27,7 +31,8 @@ test "with a low turnout, some are expected to stay due" {
   // At half turnout, it's the 28 who are new, half of the 27 before them, a quarter of the 28
   // before those, and so on.
   expect text(tab, ".story p")
-    == "This trip goes ahead. Of 55 children due, about 27 will come. The rest stay due for the next trip."
+    == "This trip goes ahead. Of 55 children due, about 27 will come. The rest stay due for the next trip. "
+      + "It's up to a week too early for 7 children, whose next chance is Tue 24 Aug."
 }
 
 test "a visit that's too soon says what that costs, and a click mends it" {

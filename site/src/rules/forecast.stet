@@ -6,7 +6,7 @@ import ./plan { Plan, Village }
 import ./progress { Session }
 import ./register { Register }
 import ./trips { Outcome, PlannedVisit, Trip }
-import ./waits { Cause, Wait }
+import ./waits { Cause, Wait, near_miss_days }
 
 // The calendar looks this far past the year's end, to say when the next trip will be.
 const look_ahead_days = 200
@@ -14,7 +14,8 @@ const look_ahead_days = 200
 pub data TurnedAway { children: Int, days_short: Int }
 
 // A planned visit in the year, and what comes of it. `due` has a count for each dose. The trips
-// before and after it are the nearest that are really made.
+// before and after it are the nearest that are really made. `nearly_due` counts the children who
+// come due in the week after it, and are left to wait.
 pub data Stop {
   visit: PlannedVisit,
   outcome: Outcome,
@@ -24,6 +25,7 @@ pub data Stop {
   previous_trip: Int?,
   next_trip: Int?,
   turned_away: TurnedAway?,
+  nearly_due: Int,
 }
 
 pub data Outlook {
@@ -75,6 +77,7 @@ fn stop_of(session: Session, plan: Plan, trips: [Trip], waits: [Wait]) -> Stop {
     previous_trip: made_days.last_where(day => day < visit.day),
     next_trip: made_days.first_where(day => day > visit.day),
     turned_away: turned_away_at(visit, waits),
+    nearly_due: nearly_due_at(visit, waits),
   }
 }
 
@@ -82,6 +85,15 @@ fn turned_away_at(visit: PlannedVisit, waits: [Wait]) -> TurnedAway? {
   caused = waits.filter(wait => wait.cause == :too_soon and wait.visit == visit.number)
   all_due = try caused.map(wait => wait.span.first).max()
   TurnedAway { children: caused.sum(wait => wait.children), days_short: all_due - visit.day }
+}
+
+fn nearly_due_at(visit: PlannedVisit, waits: [Wait]) -> Int {
+  week_after = Span { first: visit.day + 1, last: visit.day + near_miss_days }
+  waits.sum(wait => if wait.cause == :spacing and week_after.has(wait.span.first) {
+    wait.children
+  } else {
+    0
+  })
 }
 
 // What has gone wrong with a visit, if anything has.

@@ -33,7 +33,7 @@ pub view VisitDetails(stop: Stop, village_name: Str) {
         <Icon name={icons.chevron_right}/>
       </button>
     </div>
-    <p><strong>{verdict(stop)}</strong>" {consequence(stop)}"</p>
+    <p><strong>{verdict(stop)}</strong>" {consequence(stop)}{near_miss(stop)}"</p>
   </div>
   <dl class="counts">
     for number, due in stop.due key number {
@@ -102,6 +102,14 @@ fn consequence(stop: Stop) -> Text {
   } else {
     "{words.children(due)} will be due."
   }
+}
+
+// Some child is nearly always a little too young, so this is mentioned but isn't marked as a
+// problem.
+fn near_miss(stop: Stop) -> Text {
+  next = stop.next_trip else return ""
+  if stop.problem() is not none or stop.nearly_due == 0 { return "" }
+  " It's up to a week too early for {words.children(stop.nearly_due)}, whose next chance is {days.label(next)}."
 }
 
 fn next_chance(stop: Stop) -> Text {
