@@ -39,6 +39,14 @@ pub data Outlook {
 pub data Forecast { outlooks: List<Outlook>, delay: Delay }
 
 pub fn of_plan(plan: Plan) -> Forecast {
+  // A register keeps to the ages and gaps of its course, so this ties those to what was entered.
+  claim every outlook in result.outlooks { outlook.register.course == plan.vaccine.course }
+
+  // No trip sets out with fewer doses than there are children due.
+  claim every outlook in result.outlooks {
+    every stop in outlook.stops { stop.outcome != :made or stop.pack.doses >= stop.due.sum() }
+  }
+
   all_trips = trips_of(plan)
   outlooks = plan.villages.map(village => outlook_with(all_trips, plan, village))
   Forecast { delay: delay.combined(outlooks.map(outlook => outlook.delay)), outlooks }

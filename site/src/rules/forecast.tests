@@ -2,6 +2,7 @@ import ./births
 import ./census { Census }
 import ./course { Course, Dose }
 import ./plan { Closure }
+import ./register { Turnout }
 import ./samples { on, plan_of, village }
 import ./schedule { Rhythm }
 
@@ -127,4 +128,26 @@ test "the forecast matches a model that follows each child through each day" (sc
     expect overdue.sum(counts => counts[offset]) == model.overdue[offset]
     expect census.on_day(outlook.register, year.first + offset) == model.censuses[offset]
   }
+}
+
+test "at any turnout, each child is accounted for and each overdue day is counted once" (
+  scenario: Scenario,
+  turnout: Turnout,
+  offset: DayOfYear,
+) {
+  var plan = scenario.plan()
+  plan.villages[0].turnout = turnout
+  (year, outlook) = (plan.year(), of_plan(plan).outlooks[0])
+  day = year.first + offset
+  born = births.during(Span { ..year, last: day }, scenario.births).sum(births => births.count)
+  carried_over = census.on_day(outlook.register, year.first - 1)
+  expect carried_over.finished == 0
+  expect census.on_day(outlook.register, day).total() == carried_over.total() + born
+
+  overdue = outlook.register.groups.sum(group => {
+    child = Child { born: group.born, doses: group.doses.filter(given => given <= day) }
+    if child.is_due(plan.vaccine.course, day) { group.size } else { 0 }
+  })
+
+  expect delay.overdue_by_day(outlook.waits, year).sum(counts => counts[offset]) == overdue
 }
