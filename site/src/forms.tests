@@ -116,6 +116,9 @@ test "a new dose needs an age and a gap" {
   tab.type("Dose 4 gap", "0")
   tab.click("Save")
   expect tab.texts(role(:alert)) == ["Dose 4 needs a gap, from 1 day to 260 weeks."]
+  tab.type("Dose 4 gap", "250")
+  tab.click("Save")
+  expect tab.texts(role(:alert)) == ["The course has to end by the age of 260 weeks."]
   tab.type("Dose 4 gap", "4")
   tab.click("Save")
   expect text(tab, ".course") == "Penta from 6, 10, 14 and 39 weeks, at least 4 weeks apart"

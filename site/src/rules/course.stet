@@ -43,6 +43,9 @@ pub fn Course.shortest_length(self) -> Int {
   given.last() else panic("a course has a dose")
 }
 
+// Ages and gaps that are each allowed can still add up to too long.
+pub fn Course.is_too_long(self) -> Bool { @shortest_length() > longest_course }
+
 // Doses at 6, 10 and 14 weeks of age, at least four weeks apart.
 pub fn six_ten_fourteen() -> Course {
   Course { doses: [Dose { min_age: 42 }, Dose { min_age: 70 }, Dose { min_age: 98 }] }

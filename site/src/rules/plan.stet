@@ -42,7 +42,11 @@ pub fn from_json(text: Str) -> Plan? {
   plan = try json.try_decode<Plan>(text)
   if not are_distinct(plan.villages.map(village => village.id)) { return none }
   if not are_distinct(plan.closures.map(closure => closure.id)) { return none }
-  plan
+  if plan.closures.any(closure => closure.village is some(id) and plan.village(id) is none) {
+    return none
+  }
+
+  if plan.vaccine.course.is_too_long() { none } else { plan }
 }
 
 fn are_distinct(ids: [Int]) -> Bool { Set.of(ids).size == ids.size }

@@ -30,6 +30,8 @@ test "a file that breaks a rule isn't read" {
     (`"id":2,"name"`, `"id":1,"name"`),
     (`"min_gap":28`, `"min_gap":0`),
     (`"monthly_births":10`, `"monthly_births":-1`),
+    (`"min_gap":28`, `"min_gap":1000`),
+    (`"village":1`, `"village":9`),
     (`"vial_size":10`, `"vial_size":0`),
     (`"first":20850`, `"first":20900`),
   )

@@ -109,5 +109,10 @@ fn course_for(entries: [DoseEntry]) -> Course {
     doses.push(Dose { min_age, min_gap })
   }
 
-  Course { doses }
+  course = Course { doses }
+  if course.is_too_long() {
+    fail BadEntry { message: "The course has to end by the age of {limit}." }
+  }
+
+  course
 }
