@@ -1,7 +1,7 @@
 import test_tabs { css, open_tab }
 import ./pages { gaps, one_village, one_visit_put_off, open_with, text }
 import ./rules/plan { Closure }
-import ./rules/samples { on }
+import ./rules/samples { on, village }
 
 with test_tabs
 
@@ -43,6 +43,22 @@ test "the delay is split by its causes" {
 
   // By 30 April, the 29 born after 1 March and all 30 of April's are waiting.
   expect tab.name_of(css(".backlog")) == "At worst, 59 children overdue in Chisale"
+}
+
+test "each village has its own delay, and the clinic's is weighted by their births" {
+  // Children wait (28 - 1) / 2 days for a four-weekly visit, and (7 - 1) / 2 for a weekly one.
+  var plan = one_village()
+  plan.put_village(village(2, :every_week, on(1, 4), births: 60))
+  tab = open_with(plan)
+  expect text(tab, ".village-delay strong") == "13.5 | 3.0"
+  expect text(tab, ".figure") == "6.5 days"
+}
+
+test "a visit is drawn on its own day" {
+  tab = open_with(one_village())
+  (visit, june) =
+    (tab.bounding_box("Chisale, Tue 1 Jun"), tab.bounding_box(css("span", text: "Jun")))
+  expect june.x <= visit.x + visit.width / 2.0 <= june.x + june.width / 30.0
 }
 
 test "nothing but the calendar and the tables scrolls sideways on a phone" {

@@ -40,6 +40,15 @@ test "every village's children add up, all through the year" {
   }
 }
 
+test "the dots of those who have finished stand over that pile's name" {
+  tab = open_tab("/")
+  tab.click("Follow the children")
+  pile = tab.bounding_box(css(".piles > div", showing: "Finished"))
+  dots = tab.bounding_boxes(css("circle.finished"))
+  expect text(tab, ".piles > div:last-child") == "Finished {dots.size}"
+  expect dots.all(dot => pile.x <= dot.x + dot.width / 2.0 <= pile.x + pile.width)
+}
+
 test "playing stops at the year's end, and then starts from its beginning" {
   tab = open_with(one_visit_put_off())
   tab.click("Follow the children")

@@ -51,6 +51,21 @@ test "a visit that's too soon says what that costs, and a click mends it" {
   expect text(tab, ".change").ends_with("days better")
 }
 
+test "a remedy saves what its button says" {
+  tab = open_with(one_visit_put_off())
+  tab.click("Chisale, Tue 29 Jun, too soon")
+  promised = number_in(text(tab, ".remedy.primary small"))
+  tab.click(css(".remedy.primary"))
+
+  // The change is for one child of the year's 360, and is rounded.
+  expect (promised / 360.0 - number_in(text(tab, ".change"))).abs() <= 0.1
+}
+
+fn number_in(words: Str) -> F64 {
+  numbers = words.replace(",", "").split(' ').list().filter_map(word => word.to_float())
+  numbers.first() else panic("there's no number")
+}
+
 test "a closure says what it stops, and its visit says who stays due" {
   var plan = one_village()
   plan.put_closure(Closure { id: 1, village: none, first: on(7, 20), last: on(8, 24) })

@@ -20,6 +20,21 @@ test "the delays are ranked by their cost, and each leads to its worst visit" {
   expect text(tab, ".story h2") == "Chisale, Tue 29 Jun"
 }
 
+test "the second of two visits that are rained off is the worse, since more are due by then" {
+  var plan = one_village()
+  plan.put_closure(Closure { id: 1, village: 1, first: on(10, 1), last: on(11, 30) })
+  tab = open_with(plan)
+  tab.click(css(".finding", showing: "2 visits lost to closed roads"))
+  expect text(tab, ".story h2") == "Chisale, Tue 16 Nov"
+}
+
+test "nothing is packed for the children whom a visit turns away" {
+  tab = open_with(one_visit_put_off())
+  tab.click("Packing list")
+  tab.type("Trips in", "June 2027")
+  expect tab.texts(css("tbody tr"))[1] == "Tue 29 Jun 2027 Chisale 24 0 0 24 30 3"
+}
+
 test "a plan with no troubles says so" {
   tab = open_with(one_village())
   expect tab.is_visible("Every trip this year goes ahead, and none is slightly too soon.")

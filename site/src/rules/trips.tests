@@ -22,3 +22,9 @@ test "the first village has the motorbike, unless its road is closed" {
   plan.put_closure(Closure { id: 1, village: 1, first: on(1, 5), last: on(1, 5) })
   expect outcomes_in_january(plan) == [:road_closed, :made]
 }
+
+test "a clash before the year is taken as sorted out" {
+  plan = plan_of([village(1, :monthly_date, on(1, 5)), village(2, :monthly_date, on(1, 5))])
+  december = Span { first: on(1, 1) - 31, last: on(1, 1) - 1 }
+  expect for_plan(plan, december).map(trip => trip.outcome) == [:made, :made]
+}
