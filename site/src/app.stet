@@ -1,5 +1,6 @@
 // A planner for a clinic's village visits, which shows how they delay a course of vaccine doses.
 import site
+import widgets/dialog
 import widgets/shortcuts
 import widgets/toasts
 import widgets/tooltips
@@ -41,6 +42,7 @@ view Page() {
       <Results/>
     </main>
     <Forms/>
+    <dialog.ConfirmDialog/>
     <toasts.ToastList/>
     <tooltips.Tooltips/>
   </div>

@@ -25,9 +25,13 @@ test "the example says that it is one, and gives way to a plan of one's own" {
   expect tab.count(css(".village")) == 5 and not tab.is_visible(css(".example"))
 }
 
-test "a new plan can be undone" {
+test "a plan of one's own is only replaced after a question, and that can be undone" {
   tab = open_with(one_visit_put_off())
+  choose(tab, "Load the example")
+  tab.click("Cancel")
+  expect text(tab, ".village strong") == "Chisale"
   choose(tab, "Start a new plan")
+  tab.click("Replace")
   expect tab.count(css(".village")) == 0
   tab.click("Undo")
   expect tab.is_visible("Chisale, Fri 4 Jun")

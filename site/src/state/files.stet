@@ -1,6 +1,7 @@
 // Replaces the whole plan, and carries it to and from a file.
 import browser
 import json
+import widgets/dialog
 import widgets/toasts
 import ../rules/example
 import ../rules/plan { Plan, from_json }
@@ -25,12 +26,27 @@ pub action open(file: File) {
   }
 }
 
-pub fn start_blank() {
-  replace_plan(example.blank(planner.today), "This is a new plan.")
+pub action start_blank() {
+  skip if running
+
+  if await may_replace() { replace_plan(example.blank(planner.today), "This is a new plan.") }
 }
 
-pub fn load_example() {
-  replace_plan(example.clinic(planner.today), "This is the example.")
+pub action load_example() {
+  skip if running
+
+  if await may_replace() { replace_plan(example.clinic(planner.today), "This is the example.") }
+}
+
+// Undo doesn't outlast the page, so a plan of the nurse's own isn't replaced without asking.
+fn may_replace() -> Bool {
+  if planner.saved.is_example or planner.saved.villages.is_empty() { return true }
+  await dialog.confirm(
+    "Replace your plan?",
+    detail: "Undo can bring it back only until this page is closed. To keep it, save a copy first.",
+    accept: "Replace",
+    is_destructive: true,
+  )
 }
 
 fn replace_plan(replacement: Plan, news: Str) {
