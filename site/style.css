@@ -53,6 +53,7 @@ form footer .remove { margin-inline-end: auto }
   .top .course { flex-basis: 100%; justify-content: start; font-size: 0.82rem }
   .top .year { margin-right: auto }
   .results { padding-inline: 0.6rem }
+  .results [role="tablist"] { flex-wrap: wrap; row-gap: 0 }
 }
 
 /* On paper, there's only the course and whichever tab is open, which is usually the packing list. */

@@ -29,13 +29,17 @@ pub action open(file: File) {
 pub action start_blank() {
   skip if running
 
-  if await may_replace() { replace_plan(example.blank(planner.today), "This is a new plan.") }
+  if await may_replace() {
+    replace_plan(example.blank(planner.today), "This is a new plan.")
+  }
 }
 
 pub action load_example() {
   skip if running
 
-  if await may_replace() { replace_plan(example.clinic(planner.today), "This is the example.") }
+  if await may_replace() {
+    replace_plan(example.clinic(planner.today), "This is the example.")
+  }
 }
 
 // Undo doesn't outlast the page, so a plan of the nurse's own isn't replaced without asking.

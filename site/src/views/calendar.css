@@ -6,7 +6,7 @@
 .heading {
   position: sticky; left: 0; z-index: 5;
   display: flex; align-items: center; justify-content: space-between; gap: 0.5rem;
-  padding-inline: 1rem 0.9rem; background: var(--sheet);
+  padding-inline: 1rem 0.9rem; background: var(--sheet); box-shadow: 1px 0 var(--rule);
 }
 .months .heading, .all-roads { color: var(--muted-foreground); font-size: 0.78rem }
 

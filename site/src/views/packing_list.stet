@@ -53,13 +53,7 @@ pub view PackingList() {
     </button>
     <button class="small" on.click={Window.print()}><Icon name={icons.printer}/>"Print"</button>
   </div>
-  <data_table.Table
-    table={@table}
-    label="Packing list"
-    empty="No trips go ahead."
-    cards={false}
-    class="packing"
-  >
+  <data_table.Table table={@table} label="Packing list" empty="No trips go ahead." class="packing">
     view cell(row, field) {
       match field {
         "date" => "{days.full_label(row.date.day_number())}"
@@ -95,7 +89,8 @@ fn rows_in(forecast: Forecast, span: days.Span) -> List<Row> {
 
 fn columns_for(dose_count: Int) -> List<Column> {
   var columns: List<Column> = [
-    data_table.column("date", "Date"), data_table.column("village", "Village"),
+    data_table.column("date", "Date"),
+    data_table.column("village", "Village", cell_class: "card-top"),
   ]
   for number in 0..dose_count {
     columns.push(

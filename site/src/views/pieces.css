@@ -19,7 +19,7 @@ button.closure { box-shadow: inset 2px 0 var(--rain), inset -2px 0 var(--rain) }
 .visit[aria-pressed="true"] { z-index: 3 }
 .visit[aria-pressed="true"] .dot { outline: 2px solid var(--foreground); outline-offset: 2px }
 
-button.closure { cursor: grab }
+button.closure { z-index: 1; cursor: grab }
 button.closure[aria-pressed="true"] { box-shadow: inset 0 0 0 2px var(--rain); touch-action: none }
 
 /* The ends reach mostly outward, so that a short closure still has a middle to hold. */

@@ -3,4 +3,8 @@
 
 @media not (any-pointer: coarse) { .by-finger { display: none } }
 @media (pointer: coarse) { .hint { display: none } }
-@media (max-width: 700px) { .toolbar { padding-inline: 0.6rem } }
+@media (max-width: 700px) {
+  .toolbar { gap: 0.4rem; padding-inline: 0.6rem }
+  .toolbar > button { padding-inline: 0.5rem; font-size: 0.8rem }
+  .toolbar > button :global(svg) { display: none }
+}
