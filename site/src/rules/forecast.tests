@@ -1,10 +1,12 @@
 import ./births
-import ./census { Census }
-import ./course { Course, Dose }
-import ./plan { Closure }
+import ./census
+import ./course { Course, Dose, max_doses }
+import ./example
+import ./model { Call, Child }
+import ./plan { Closure, SparePercent, VialSize, max_villages }
 import ./register { Turnout }
 import ./samples { on, plan_of, village }
-import ./schedule { Rhythm }
+import ./schedule { Reach, Rhythm }
 
 fn average_delay(rhythm: Rhythm) -> Int {
   average = of_plan(plan_of([village(1, rhythm, on(1, 5), births: 300)])).delay.average()
@@ -37,78 +39,108 @@ test "nothing is packed for a trip that isn't made" {
   expect stops[0].due.sum() > 0 and stops[0].pack.doses == 0
 }
 
-// The rest of this file checks the forecast against a slow model, which takes one child and one day
-// at a time, and has its own idea of who is due.
-
-data Child { born: Int, doses: List<Int> = [] }
-
-fn Child.is_due(self, course: Course, day: Int) -> Bool {
-  dose = course.doses.get(@doses.size) else return false
-  day - @born >= dose.min_age and @doses.all(given => day - given >= dose.min_gap)
+test "children who stayed at home before the year are carried over, and packed for in January" {
+  // There's one dose, at birth, and a visit on the 30th. Each month adds 40 children and half of
+  // those due come, so it settles at 80 due and 40 left over. One more is born on 31 December.
+  var plan = plan_of([village(1, :monthly_date, on(1, 30), births: 40)])
+  plan.vaccine.course = Course { doses: [Dose { min_age: 0 }] }
+  (turnout, carried_over, due, doses) = each((100, 1, 40, 50), (50, 41, 80, 90))
+  plan.villages[0].turnout = turnout
+  outlook = of_plan(plan).outlooks[0]
+  expect census.on_day(outlook.register, on(1, 1) - 1).total() == carried_over
+  expect outlook.stops[0].due == [due] and outlook.stops[0].pack.doses == doses
 }
 
-data Model { due_at_trips: List<Int> = [], overdue: List<Int> = [], censuses: List<Census> = [] }
+// The rest of this file checks the forecast against the slow model, in model.tests.
 
-fn model_of(plan: Plan) -> Model {
-  (village, course, year) = (plan.villages[0], plan.vaccine.course, plan.year())
-  span = Span { first: progress.lead_in_start(course, year), last: year.last }
-  visit_days = village.schedule.visits_in(span).map(visit => visit.day)
-  var children = List<Child>(), model = Model {}
-  var unborn = births.during(span, village.monthly_births).reversed()
-  for day in span.first..=span.last {
-    if day == year.first {
-      children.retain(child => child.doses.size < course.doses.size)
+fn expect_same_as_model(plan: Plan) {
+  (year, forecast, stories) = (plan.year(), of_plan(plan), model.of_clinic(plan))
+  expect (year.first, year.last) == model.first_and_last_day(plan)
+  expect forecast.outlooks.map(outlook => outlook.village) == plan.villages
+  for at, story in stories {
+    outlook = forecast.outlooks[at]
+    expect outlook.stops.map(as_call) == story.calls
+    expect census.on_day(outlook.register, year.first - 1).total() == story.carried_over
+    expect outlook.delay.total() == story.evenings.sum(evening => evening.overdue)
+
+    overdue = delay.overdue_by_day(outlook.waits, year)
+    for offset, evening in story.evenings {
+      expect overdue.sum(counts => counts[offset]) == evening.overdue
+      expect census.on_day(outlook.register, year.first + offset) == evening.census
     }
-
-    if unborn.last()?.day == day and unborn.pop() is some(born) {
-      children.grow_by(born.count, Child { born: day })
-    }
-
-    if visit_days.has(day) and plan.closures.all(it => day < it.first or day > it.last) {
-      due = children.count(child => child.is_due(course, day))
-      if day >= year.first { model.due_at_trips.push(due) }
-      for edit child in children {
-        if child.is_due(course, day) { child.doses.push(day) }
-      }
-    }
-
-    if day < year.first { continue }
-    model.overdue.push(children.count(child => child.is_due(course, day)))
-    model.censuses.push(Census {
-      waiting: children.count(child => child.doses.is_empty()),
-      partway: children.count(child => 0 < child.doses.size < course.doses.size),
-      finished: children.count(child => child.doses.size == course.doses.size),
-    })
   }
 
-  model
+  evenings = stories.flat_map(story => story.evenings)
+  expect forecast.delay.total() == evenings.sum(evening => evening.overdue)
+  expect forecast.delay.births
+    == stories.sum(story => story.evenings[year.length() - 1].census.total() - story.carried_over)
+}
+
+fn as_call(stop: Stop) -> Call {
+  Call {
+    number: stop.visit.number,
+    day: stop.visit.day,
+    outcome: stop.outcome,
+    due: stop.due,
+    given: stop.given,
+    vials: stop.pack.vials,
+  }
 }
 
 type Few = Int where 0 <= it <= 8
 type DayOfYear = Int where 0 <= it < 365
 type Interval = Int where 1 <= it <= 90
 
-data Scenario {
+// With over 31 births in a month, children share birthdays, and a visit can split their group.
+type SomeBirths = Int where 0 <= it <= 70
+
+// The villages' anchors are close together, so that their visits often clash.
+data Place {
   rhythm: Rhythm,
-  births: Few,
-  first_age: DayOfYear,
-  later_doses: List<(DayOfYear, Interval)>,
-  moves: List<(Few, DayOfYear)>,
-  closures: List<(DayOfYear, Interval)>,
+  anchor: Few,
+  births: SomeBirths,
+  turnout: Turnout?,
+  moves: List<(Few, DayOfYear, Reach)>,
 }
 
+// A closure of one village's road, by its place in the list, or of every road.
+data Rain { place: Few?, start: DayOfYear, length: Interval }
+
+data Scenario {
+  start: DayOfYear,
+  first_place: Place,
+  other_places: List<Place>,
+  first_age: DayOfYear,
+  later_doses: List<(DayOfYear, Interval)>,
+  vial_size: VialSize,
+  spare_percent: SparePercent,
+  rains: List<Rain>,
+}
+
+fn at_most<T: Copy>(count: Size, items: [T]) -> [T] { items[..min(items.size, count)] }
+
 fn Scenario.plan(self) -> Plan {
-  var plan = plan_of([village(1, @rhythm, on(1, 31), births: @births)])
-  later = @later_doses[..min(@later_doses.size, 3)]
-  plan.vaccine.course = Course {
-    doses: [Dose { min_age: @first_age }]
-      + later.map(((min_age, min_gap)) => Dose { min_age, min_gap }),
+  var plan = Plan { ..plan_of([]), start: on(1, 1) + @start }
+  first_day = plan.year().first
+  later =
+    at_most(max_doses - 1, @later_doses).map(((min_age, min_gap)) => Dose { min_age, min_gap })
+  plan.vaccine.course = Course { doses: [Dose { min_age: @first_age }] + later }
+  (plan.vaccine.vial_size, plan.vaccine.spare_percent) = (@vial_size, @spare_percent)
+
+  // The ids go down, so that one can't be mistaken for a place in the list.
+  for at, place in [@first_place] + at_most(3, @other_places) {
+    added = village(9 - at, place.rhythm, first_day + 30 - place.anchor, births: place.births)
+    plan.put_village(Village { ..added, turnout: place.turnout else 100 })
+    for (number, offset, reach) in at_most(8, place.moves) {
+      plan.move_visit(added.id, number, first_day + offset, reach)
+    }
   }
 
-  for (number, day) in @moves { plan.move_visit(1, number, on(1, 1) + day, :single) }
-  for id, (day, length) in @closures[..min(@closures.size, 3)] {
-    first = on(1, 1) - 30 + day
-    plan.put_closure(Closure { id, village: 1, first, last: first + length })
+  // A closure can begin before the year, or end after it.
+  for id, rain in at_most(4, @rains) {
+    road = rain.place.map(place => plan.villages[place % plan.villages.size].id)
+    first = first_day - 60 + rain.start * 5 / 4
+    plan.put_closure(Closure { id, village: road, first, last: first + rain.length - 1 })
   }
 
   plan
@@ -116,18 +148,30 @@ fn Scenario.plan(self) -> Plan {
 
 test "the forecast matches a model that follows each child through each day" (scenario: Scenario) {
   set_time_limit(120s)
-  plan = scenario.plan()
-  (year, model, outlook) = (plan.year(), model_of(plan), of_plan(plan).outlooks[0])
-  made = outlook.stops.filter(stop => stop.outcome == :made)
-  expect made.map(stop => stop.due.sum()) == model.due_at_trips
-  expect made.map(stop => stop.given) == model.due_at_trips
-  expect outlook.delay.total() == model.overdue.sum()
+  expect_same_as_model(scenario.plan())
+}
 
-  overdue = delay.overdue_by_day(outlook.waits, year)
-  for offset in 0..year.length() {
-    expect overdue.sum(counts => counts[offset]) == model.overdue[offset]
-    expect census.on_day(outlook.register, year.first + offset) == model.censuses[offset]
+test "the example matches the model" { expect_same_as_model(example.clinic(on(1, 1))) }
+
+test "the most villages, with up to the most births, match the model" {
+  set_time_limit(120s)
+  var plan =
+    plan_of([], closures: [Closure { id: 1, village: none, first: on(2, 1), last: on(3, 9) }])
+  for id in 0..max_villages {
+    rhythm = Rhythm.all[Rhythm.all.size - 1 - id % Rhythm.all.size]
+    added = village(id, rhythm, on(1, 1) + id, births: 500 * id / (max_villages - 1))
+    plan.put_village(Village { ..added, turnout: 100 - id % 4 * 33 })
   }
+
+  expect_same_as_model(plan)
+}
+
+test "the longest course matches the model" {
+  set_time_limit(120s)
+  var plan = plan_of([Village { ..village(1, :every_8_weeks, on(1, 5), births: 40), turnout: 60 }])
+  plan.vaccine.course.doses = List.filled(max_doses, Dose { min_age: 0, min_gap: 52 * 7 })
+  expect plan.vaccine.course.shortest_length() == course.longest_course
+  expect_same_as_model(plan)
 }
 
 test "at any turnout, each child is accounted for and each overdue day is counted once" (
@@ -139,10 +183,11 @@ test "at any turnout, each child is accounted for and each overdue day is counte
   plan.villages[0].turnout = turnout
   (year, outlook) = (plan.year(), of_plan(plan).outlooks[0])
   day = year.first + offset
-  born = births.during(Span { ..year, last: day }, scenario.births).sum(births => births.count)
+  born = births.during(Span { ..year, last: day }, scenario.first_place.births)
   carried_over = census.on_day(outlook.register, year.first - 1)
   expect carried_over.finished == 0
-  expect census.on_day(outlook.register, day).total() == carried_over.total() + born
+  expect census.on_day(outlook.register, day).total()
+    == carried_over.total() + born.sum(births => births.count)
 
   overdue = outlook.register.groups.sum(group => {
     child = Child { born: group.born, doses: group.doses.filter(given => given <= day) }

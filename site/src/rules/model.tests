@@ -1,0 +1,159 @@
+// A slow model of a whole clinic, which takes one child and one day at a time. It's written from
+// README.md, and all that it asks of the real code is the date of a numbered visit. Keep it that
+// way, or one slip would change both.
+import time
+import ./census { Census }
+import ./course { Course }
+import ./plan { Plan, Village }
+import ./trips { Outcome }
+
+// `stayed_home` has an entry for each visit at which the child was due.
+pub data Child { born: Int, doses: List<Int> = [], stayed_home: List<Bool> = [] }
+
+pub data Call {
+  number: Int,
+  day: Int,
+  outcome: Outcome,
+  due: List<Int> = [],
+  given: Int = 0,
+  vials: Int = 0,
+}
+
+// How things stand at the end of a day.
+pub data Evening { census: Census, overdue: Int }
+
+// A village's year. It has a call for each planned visit, and an evening for each day.
+pub data Story { carried_over: Int = 0, calls: List<Call> = [], evenings: List<Evening> = [] }
+
+pub fn of_clinic(plan: Plan) -> List<Story> {
+  var stories = List<Story>(), days_taken = Set<Int>()
+  for village in plan.villages {
+    stories.push(story_of(plan, village, calls_to(plan, village, edit days_taken)))
+  }
+
+  stories
+}
+
+pub fn first_and_last_day(plan: Plan) -> (Int, Int) {
+  start = time.Date.from_day_number(plan.start)
+  next = time.Date.of(start.year + 1, start.month, 1) else panic("there's no such month")
+  (start.with_day(1).day_number(), next.day_number() - 1)
+}
+
+// The visits of at least eight years to each side of the village's anchor, earliest first.
+fn calls_to(plan: Plan, village: Village, edit days_taken: Set<Int>) -> List<Call> {
+  (first, last) = first_and_last_day(plan)
+  var calls = List<Call>()
+  for number in village.schedule.anchor_visit - 450..village.schedule.anchor_visit + 450 {
+    day = village.schedule.day_of(number)
+    is_closed = plan.closures.any(closure => {
+      (closure.village is none or closure.village == village.id)
+        and closure.first <= day <= closure.last
+    })
+
+    outcome: Outcome =
+      if is_closed { :road_closed } else if days_taken.has(day) { :bike_taken } else { :made }
+    if outcome == :made and first <= day <= last { days_taken.add(day) }
+    calls.push(Call { number, day, outcome })
+  }
+
+  calls.sorted_by(call => call.day)
+}
+
+fn story_of(plan: Plan, village: Village, calls: [Call]) -> Story {
+  (first, last) = first_and_last_day(plan)
+  course = plan.vaccine.course
+  var story = Story {}, children = List<Child>(), absence = 0
+  for day in first - 365 - youngest_finish(course)..=last {
+    if day == first {
+      children.retain(child => child.doses.size < course.doses.size)
+      story.carried_over = children.size
+    }
+
+    children.grow_by(births_on(day, village.monthly_births), Child { born: day })
+    for planned in calls {
+      if planned.day != day { continue }
+      var call = Call { ..planned, due: due_by_dose(children, course, day) }
+      if call.outcome == :made {
+        call.given = vaccinate(edit children, edit absence, course, village.turnout, day)
+        needed = call.due.sum() * (100 + plan.vaccine.spare_percent)
+        while call.vials * plan.vaccine.vial_size * 100 < needed { call.vials += 1 }
+      }
+
+      if day >= first { story.calls.push(call) }
+    }
+
+    if day >= first { story.evenings.push(evening_of(children, course, day)) }
+  }
+
+  story
+}
+
+fn youngest_finish(course: Course) -> Int {
+  var child = Child { born: 0 }, day = -1
+  while child.doses.size < course.doses.size {
+    day += 1
+    if child.is_due(course, day) { child.doses.push(day) }
+  }
+
+  day
+}
+
+// A month's children are born at the middles of equal parts of it.
+fn births_on(day: Int, monthly: Int) -> Int {
+  date = time.Date.from_day_number(day)
+  length = Int(date.with_day(31).day)
+  var count = 0
+  for child in 0..monthly {
+    if ((2 * child + 1) * length).ceil_div(2 * monthly) == date.day { count += 1 }
+  }
+
+  count
+}
+
+pub fn Child.is_due(self, course: Course, day: Int) -> Bool {
+  dose = course.doses.get(@doses.size) else return false
+  day - @born >= dose.min_age and @doses.all(given => day - given >= dose.min_gap)
+}
+
+fn due_by_dose(children: [Child], course: Course, day: Int) -> List<Int> {
+  List.filled_by(course.doses.size, had => {
+    children.count(child => child.doses.size == had and child.is_due(course, day))
+  })
+}
+
+// Going down the line, a child stays at home whenever the shortfall in turnout adds up to a whole
+// one. The oldest are first in line, and of those born on one day, the ones who came soonest.
+fn vaccinate(
+  edit children: List<Child>,
+  edit absence: Int,
+  course: Course,
+  turnout: Int,
+  day: Int,
+) -> Int {
+  var given = 0
+  for edit child in children {
+    if not child.is_due(course, day) { continue }
+    absence += 100 - turnout
+    child.stayed_home.push(absence >= 100)
+    if absence >= 100 {
+      absence -= 100
+    } else {
+      child.doses.push(day)
+      given += 1
+    }
+  }
+
+  children.sort_by(child => (child.born, child.stayed_home[..]))
+  given
+}
+
+fn evening_of(children: [Child], course: Course, day: Int) -> Evening {
+  census = Census {
+    waiting: children.count(child => child.doses.is_empty()),
+    partway: children.count(child => 0 < child.doses.size < course.doses.size),
+    finished: children.count(child => child.doses.size == course.doses.size),
+  }
+
+  Evening { census, overdue: children.count(child => child.is_due(course, day)) }
+}
