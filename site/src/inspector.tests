@@ -1,5 +1,6 @@
 import test_tabs { css }
 import ./pages { gaps, one_village, one_visit_put_off, open_with, text }
+import ./rules/days
 import ./rules/plan { Closure }
 import ./rules/samples { on }
 
@@ -79,6 +80,15 @@ test "a closure says what it stops, and its visit says who stays due" {
     == "It lasts 36 days, and stops 2 visits. The children stay due for the next."
   tab.click("Remove closure")
   expect tab.is_visible("Chisale, Tue 27 Jul") and tab.is_visible("Pick a visit to see who is due")
+}
+
+test "a road that's closed far into later years still has a next chance" {
+  // Visits come every 28 days from 14 December, so the 14th is on 9 January 2029.
+  var plan = one_village()
+  plan.put_closure(Closure { id: 1, village: 1, first: on(12, 1), last: days.of(2028, 12, 31) })
+  tab = open_with(plan)
+  tab.click("Chisale, Tue 14 Dec, road closed")
+  expect text(tab, ".story p").ends_with("The next chance is 392 days later, on Tue 9 Jan 2029.")
 }
 
 test "the buttons beside a visit move it by a day" {

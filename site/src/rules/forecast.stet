@@ -8,8 +8,9 @@ import ./register { Register }
 import ./trips { Outcome, PlannedVisit, Trip }
 import ./waits { Cause, Wait, near_miss_days }
 
-// The calendar looks this far past the year's end, to say when the next trip will be.
-const look_ahead_days = 200
+// To judge the year's last visit, it takes a week for children to come due, and another to see
+// whether they're then left waiting.
+const look_ahead_days = 2 * near_miss_days
 
 pub data TurnedAway { children: Int, days_short: Int }
 
@@ -23,7 +24,7 @@ pub data Stop {
   given: Int,
   pack: Pack,
   previous_trip: Int?,
-  next_trip: Int?,
+  next_trip: Int,
   turned_away: TurnedAway?,
   nearly_due: Int,
 }
@@ -63,7 +64,8 @@ fn outlook_with(all_trips: [Trip], plan: Plan, village: Village) -> Outlook {
   own_trips = all_trips.filter(trip => trip.visit.village == village.id)
   followed = progress.of_village(village, plan.vaccine.course, own_trips, year)
   all_waits = waits.in_register(followed.register, own_trips, year.last + look_ahead_days)
-  stops = followed.sessions.map(session => stop_of(session, plan, own_trips, all_waits))
+  next_year = trips.first_open_after(year.last, village, plan.closures)
+  stops = followed.sessions.map(session => stop_of(session, plan, own_trips, all_waits, next_year))
   Outlook {
     village,
     stops,
@@ -73,7 +75,8 @@ fn outlook_with(all_trips: [Trip], plan: Plan, village: Village) -> Outlook {
   }
 }
 
-fn stop_of(session: Session, plan: Plan, trips: [Trip], waits: [Wait]) -> Stop {
+// `next_year` is the day of the village's first trip after the year.
+fn stop_of(session: Session, plan: Plan, trips: [Trip], waits: [Wait], next_year: Int) -> Stop {
   Trip { visit, outcome } = session.trip
   made_days = trips.filter(trip => trip.outcome == :made).map(trip => trip.visit.day)
   Stop {
@@ -83,7 +86,7 @@ fn stop_of(session: Session, plan: Plan, trips: [Trip], waits: [Wait]) -> Stop {
     given: session.given,
     pack: packing.for_children(if outcome == :made { session.due.sum() } else { 0 }, plan.vaccine),
     previous_trip: made_days.last_where(day => day < visit.day),
-    next_trip: made_days.first_where(day => day > visit.day),
+    next_trip: made_days.first_where(day => day > visit.day) else next_year,
     turned_away: turned_away_at(visit, waits),
     nearly_due: nearly_due_at(visit, waits),
   }

@@ -33,10 +33,38 @@ test "putting one visit off by three days makes the next one too soon" {
   expect forecast.delay.child_days[Int(Cause.too_soon)] == 58 * 25
 }
 
+test "a visit on the year's last day is too soon, unless one follows within a week of the gap" {
+  // The 28 days from the visit of 10 December are up on 7 January.
+  var plan = plan_of([village(1, :monthly_date, on(12, 10), births: 30)])
+  (following, days_short) = each((14, none), (15, some(7)))
+  plan.move_visit(1, 1, on(12, 31), :single)
+  plan.move_visit(1, 2, days.of(2028, 1, following), :single)
+  expect of_plan(plan).stops()[12].turned_away?.days_short == days_short
+}
+
 test "nothing is packed for a trip that isn't made" {
   closure = Closure { id: 1, village: none, first: on(1, 1), last: on(1, 31) }
   stops = of_plan(plan_of([village(1, :monthly_date, on(1, 5))], closures: [closure])).stops()
   expect stops[0].due.sum() > 0 and stops[0].pack.doses == 0
+}
+
+test "a late visit's next chance is found, however long its road is closed" {
+  (reopens, next_trip) = each(
+    (days.of(2028, 1, 5), days.of(2028, 1, 5)),
+    (days.of(2028, 1, 6), days.of(2028, 2, 5)),
+    (days.of(2028, 4, 30), days.of(2028, 5, 5)),
+    (days.of(2028, 8, 1), days.of(2028, 8, 5)),
+    (days.of(2100, 1, 1), days.of(2100, 1, 5)),
+  )
+  closure = Closure { id: 1, village: 1, first: on(12, 1), last: reopens - 1 }
+  stops = of_plan(plan_of([village(1, :monthly_date, on(1, 5))], closures: [closure])).stops()
+  expect stops[10].next_trip == next_trip and stops[11].next_trip == next_trip
+}
+
+test "a late visit's next chance is found when next year's visits have been put off" {
+  var plan = plan_of([village(1, :monthly_date, on(1, 5))])
+  plan.move_visit(1, 12, days.of(2028, 12, 5), :onward)
+  expect of_plan(plan).stops()[11].next_trip == days.of(2028, 12, 5)
 }
 
 test "children who stayed at home before the year are carried over, and packed for in January" {
@@ -84,6 +112,8 @@ fn as_call(stop: Stop) -> Call {
     due: stop.due,
     given: stop.given,
     vials: stop.pack.vials,
+    previous_trip: stop.previous_trip,
+    next_trip: stop.next_trip,
   }
 }
 
@@ -104,7 +134,7 @@ data Place {
 }
 
 // A closure of one village's road, by its place in the list, or of every road.
-data Rain { place: Few?, start: DayOfYear, length: Interval }
+data Rain { place: Few?, start: DayOfYear, length: Interval, is_long: Bool }
 
 data Scenario {
   start: DayOfYear,
@@ -140,7 +170,8 @@ fn Scenario.plan(self) -> Plan {
   for id, rain in at_most(4, @rains) {
     road = rain.place.map(place => plan.villages[place % plan.villages.size].id)
     first = first_day - 60 + rain.start * 5 / 4
-    plan.put_closure(Closure { id, village: road, first, last: first + rain.length - 1 })
+    last = first + rain.length * (if rain.is_long { 8 } else { 1 }) - 1
+    plan.put_closure(Closure { id, village: road, first, last })
   }
 
   plan

@@ -17,6 +17,8 @@ pub data Call {
   due: List<Int> = [],
   given: Int = 0,
   vials: Int = 0,
+  previous_trip: Int? = none,
+  next_trip: Int? = none,
 }
 
 // How things stand at the end of a day.
@@ -64,7 +66,9 @@ fn story_of(plan: Plan, village: Village, calls: [Call]) -> Story {
   (first, last) = first_and_last_day(plan)
   course = plan.vaccine.course
   var story = Story {}, children = List<Child>(), absence = 0
-  for day in first - 365 - youngest_finish(course)..=last {
+  start = first - 365 - youngest_finish(course)
+  trip_days = calls.filter(call => call.outcome == :made and call.day >= start).map(call => call.day)
+  for day in start..=last {
     if day == first {
       children.retain(child => child.doses.size < course.doses.size)
       story.carried_over = children.size
@@ -74,6 +78,8 @@ fn story_of(plan: Plan, village: Village, calls: [Call]) -> Story {
     for planned in calls {
       if planned.day != day { continue }
       var call = Call { ..planned, due: due_by_dose(children, course, day) }
+      call.previous_trip = trip_days.filter(other => other < day).max()
+      call.next_trip = trip_days.filter(other => other > day).min()
       if call.outcome == :made {
         call.given = vaccinate(edit children, edit absence, course, village.turnout, day)
         needed = call.due.sum() * (100 + plan.vaccine.spare_percent)

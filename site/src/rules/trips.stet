@@ -1,6 +1,6 @@
 // Which of the planned visits are really made, given the roads and the one motorbike.
 import ./days { Span }
-import ./plan { Closure, Plan }
+import ./plan { Closure, Plan, Village }
 
 pub type Outcome = made | road_closed | bike_taken
 
@@ -17,6 +17,19 @@ pub fn for_plan(plan: Plan, span: Span) -> List<Trip> {
   }
 
   decide(visits, plan.closures, plan.year())
+}
+
+// The first later day on which the village has a visit and its road is open. There always is one,
+// since visits repeat for ever and closures end, but it can be years away.
+pub fn first_open_after(day: Int, village: Village, closures: [Closure]) -> Int {
+  var span = Span { first: day + 1, last: day + 8 * 7 }
+  loop {
+    for visit in village.schedule.visits_in(span) {
+      if not is_road_closed(closures, village.id, visit.day) { return visit.day }
+    }
+
+    span = Span { first: span.last + 1, last: span.last + 2 * span.length() }
+  }
 }
 
 pub fn is_road_closed(closures: [Closure], village: Int, day: Int) -> Bool {

@@ -107,12 +107,16 @@ fn consequence(stop: Stop) -> Text {
 // Some child is nearly always a little too young, so this is mentioned but isn't marked as a
 // problem.
 fn near_miss(stop: Stop) -> Text {
-  next = stop.next_trip else return ""
   if stop.problem() is not none or stop.nearly_due == 0 { return "" }
-  " It's up to a week too early for {words.children(stop.nearly_due)}, whose next chance is {days.label(next)}."
+  " It's up to a week too early for {words.children(stop.nearly_due)}, whose next chance is {next_date(stop)}."
 }
 
 fn next_chance(stop: Stop) -> Text {
-  next = stop.next_trip else return "No later trip gets through."
-  "The next chance is {words.day_count(next - stop.visit.day)} later, on {days.label(next)}."
+  "The next chance is {words.day_count(stop.next_trip - stop.visit.day)} later, on {next_date(stop)}."
+}
+
+// Without its year, a date that's a year or more away would be taken for a nearer one.
+fn next_date(stop: Stop) -> Text {
+  next = stop.next_trip
+  if next - stop.visit.day < 365 { days.label(next) } else { days.full_label(next) }
 }
