@@ -2,7 +2,7 @@ import ./births
 import ./census
 import ./course { Course, Dose, max_doses }
 import ./example
-import ./model { Call, Child }
+import ./model { Call, Child, Evening }
 import ./plan { Closure, SparePercent, VialSize, max_villages }
 import ./register { Turnout }
 import ./samples { on, plan_of, village }
@@ -89,19 +89,22 @@ fn expect_same_as_model(plan: Plan) {
     outlook = forecast.outlooks[at]
     expect outlook.stops.map(as_call) == story.calls
     expect census.on_day(outlook.register, year.first - 1).total() == story.carried_over
-    expect outlook.delay.total() == story.evenings.sum(evening => evening.overdue)
+    expect outlook.delay.child_days == child_days_by_cause(story.evenings)
 
     overdue = delay.overdue_by_day(outlook.waits, year)
     for offset, evening in story.evenings {
-      expect overdue.sum(counts => counts[offset]) == evening.overdue
+      expect overdue.map(counts => counts[offset]) == evening.overdue
       expect census.on_day(outlook.register, year.first + offset) == evening.census
     }
   }
 
-  evenings = stories.flat_map(story => story.evenings)
-  expect forecast.delay.total() == evenings.sum(evening => evening.overdue)
+  expect forecast.delay.child_days == child_days_by_cause(stories.flat_map(story => story.evenings))
   expect forecast.delay.births
     == stories.sum(story => story.evenings[year.length() - 1].census.total() - story.carried_over)
+}
+
+fn child_days_by_cause(evenings: [Evening]) -> List<Int> {
+  Cause.all.map(cause => evenings.sum(evening => evening.overdue[Int(cause)]))
 }
 
 fn as_call(stop: Stop) -> Call {
@@ -114,6 +117,9 @@ fn as_call(stop: Stop) -> Call {
     vials: stop.pack.vials,
     previous_trip: stop.previous_trip,
     next_trip: stop.next_trip,
+    turned_away: stop.turned_away?.children else 0,
+    days_short: stop.turned_away?.days_short else 0,
+    nearly_due: stop.nearly_due,
   }
 }
 

@@ -6,9 +6,11 @@ import ./census { Census }
 import ./course { Course }
 import ./plan { Plan, Village }
 import ./trips { Outcome }
+import ./waits { Cause }
 
-// `stayed_home` has an entry for each visit at which the child was due.
-pub data Child { born: Int, doses: List<Int> = [], stayed_home: List<Bool> = [] }
+// `stayed_home` has an entry for each visit at which the child was due. `blame` is what's keeping
+// them from a dose, while one is due.
+pub data Child { born: Int, doses: List<Int> = [], stayed_home: List<Bool> = [], blame: Cause? = none }
 
 pub data Call {
   number: Int,
@@ -19,10 +21,13 @@ pub data Call {
   vials: Int = 0,
   previous_trip: Int? = none,
   next_trip: Int? = none,
+  turned_away: Int = 0,
+  days_short: Int = 0,
+  nearly_due: Int = 0,
 }
 
-// How things stand at the end of a day.
-pub data Evening { census: Census, overdue: Int }
+// How things stand at the end of a day. `overdue` has a count for each cause.
+pub data Evening { census: Census, overdue: List<Int> }
 
 // A village's year. It has a call for each planned visit, and an evening for each day.
 pub data Story { carried_over: Int = 0, calls: List<Call> = [], evenings: List<Evening> = [] }
@@ -65,9 +70,11 @@ fn calls_to(plan: Plan, village: Village, edit days_taken: Set<Int>) -> List<Cal
 fn story_of(plan: Plan, village: Village, calls: [Call]) -> Story {
   (first, last) = first_and_last_day(plan)
   course = plan.vaccine.course
-  var story = Story {}, children = List<Child>(), absence = 0
   start = first - 365 - youngest_finish(course)
-  trip_days = calls.filter(call => call.outcome == :made and call.day >= start).map(call => call.day)
+  trip_days =
+    calls.filter(call => call.outcome == :made and call.day >= start).map(call => call.day)
+
+  var story = Story {}, children = List<Child>(), absence = 0
   for day in start..=last {
     if day == first {
       children.retain(child => child.doses.size < course.doses.size)
@@ -75,8 +82,8 @@ fn story_of(plan: Plan, village: Village, calls: [Call]) -> Story {
     }
 
     children.grow_by(births_on(day, village.monthly_births), Child { born: day })
-    for planned in calls {
-      if planned.day != day { continue }
+    come_due(edit children, edit story.calls, course, calls, day)
+    for at, planned in calls.filter(call => call.day == day) {
       var call = Call { ..planned, due: due_by_dose(children, course, day) }
       call.previous_trip = trip_days.filter(other => other < day).max()
       call.next_trip = trip_days.filter(other => other > day).min()
@@ -86,13 +93,51 @@ fn story_of(plan: Plan, village: Village, calls: [Call]) -> Story {
         while call.vials * plan.vaccine.vial_size * 100 < needed { call.vials += 1 }
       }
 
+      if at == 0 { blame_those_left(edit children, call.outcome) }
       if day >= first { story.calls.push(call) }
     }
 
-    if day >= first { story.evenings.push(evening_of(children, course, day)) }
+    if day >= first { story.evenings.push(evening_of(children, course)) }
   }
 
+  // The year's last visits are judged by the children who come due in the week after it.
+  for day in last + 1..=last + 7 { come_due(edit children, edit story.calls, course, calls, day) }
   story
+}
+
+// Begins the wait of each child who is due from today, and notes it on the past week's visits.
+fn come_due(edit children: List<Child>, edit past: List<Call>, course: Course, calls: [Call], day: Int) {
+  latest_trip =
+    calls.last_where(call => call.outcome == :made and day - 7 <= call.day < day)?.day
+  visit_days = calls.map(call => call.day).filter(other => day <= other <= day + 7)
+  for edit child in children {
+    if child.blame is not none or not child.is_due(course, day) { continue }
+    is_too_soon = visit_days.is_empty()
+      and latest_trip is some(trip)
+      and child.doses.last() is some(dose)
+      and 0 < trip - dose < course.doses[child.doses.size].min_gap
+    child.blame = if is_too_soon { Cause.too_soon } else { Cause.spacing }
+
+    for edit call in past {
+      if is_too_soon and call.outcome == :made and call.day == latest_trip {
+        call.turned_away += 1
+        call.days_short = day - call.day
+      } else if not is_too_soon and not visit_days.has(day) and day - call.day <= 7 {
+        call.nearly_due += 1
+      }
+    }
+  }
+}
+
+fn blame_those_left(edit children: List<Child>, outcome: Outcome) {
+  for edit child in children {
+    if child.blame is none { continue }
+    child.blame = match outcome {
+      :made => Cause.absence
+      :road_closed => Cause.closure
+      :bike_taken => Cause.clash
+    }
+  }
 }
 
 fn youngest_finish(course: Course) -> Int {
@@ -146,6 +191,7 @@ fn vaccinate(
       absence -= 100
     } else {
       child.doses.push(day)
+      child.blame = none
       given += 1
     }
   }
@@ -154,12 +200,12 @@ fn vaccinate(
   given
 }
 
-fn evening_of(children: [Child], course: Course, day: Int) -> Evening {
+fn evening_of(children: [Child], course: Course) -> Evening {
   census = Census {
     waiting: children.count(child => child.doses.is_empty()),
     partway: children.count(child => 0 < child.doses.size < course.doses.size),
     finished: children.count(child => child.doses.size == course.doses.size),
   }
 
-  Evening { census, overdue: children.count(child => child.is_due(course, day)) }
+  Evening { census, overdue: Cause.all.map(cause => children.count(child => child.blame == cause)) }
 }
