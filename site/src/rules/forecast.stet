@@ -17,17 +17,19 @@ pub data TurnedAway { children: Int, days_short: Int }
 // A planned visit in the year, and what comes of it. `due` has a count for each dose. The trips
 // before and after it are the nearest that are really made. `nearly_due` counts the children who
 // come due in the week after it, and are left to wait.
-pub data Stop {
-  visit: PlannedVisit,
-  outcome: Outcome,
-  due: List<Int>,
-  given: Int,
-  pack: Pack,
-  previous_trip: Int?,
-  next_trip: Int,
-  turned_away: TurnedAway?,
-  nearly_due: Int,
+pub type Stop {
+  pub readonly visit: PlannedVisit,
+  pub readonly outcome: Outcome,
+  pub readonly due: List<Int>,
+  pub readonly given: Int,
+  pub readonly pack: Pack,
+  pub readonly previous_trip: Int?,
+  pub readonly next_trip: Int,
+  pub readonly turned_away: TurnedAway?,
+  pub readonly nearly_due: Int,
 }
+  // No trip sets out with fewer doses than there are children due.
+  claim @outcome != :made or @pack.doses >= @due.sum()
 
 pub data Outlook {
   village: Village,
@@ -42,11 +44,6 @@ pub data Forecast { outlooks: List<Outlook>, delay: Delay }
 pub fn of_plan(plan: Plan) -> Forecast {
   // A register keeps to the ages and gaps of its course, so this ties those to what was entered.
   claim every outlook in result.outlooks { outlook.register.course == plan.vaccine.course }
-
-  // No trip sets out with fewer doses than there are children due.
-  claim every outlook in result.outlooks {
-    every stop in outlook.stops { stop.outcome != :made or stop.pack.doses >= stop.due.sum() }
-  }
 
   all_trips = trips_of(plan)
   outlooks = plan.villages.map(village => outlook_with(all_trips, plan, village))

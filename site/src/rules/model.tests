@@ -10,7 +10,12 @@ import ./waits { Cause }
 
 // `stayed_home` has an entry for each visit at which the child was due. `blame` is what's keeping
 // them from a dose, while one is due.
-pub data Child { born: Int, doses: List<Int> = [], stayed_home: List<Bool> = [], blame: Cause? = none }
+pub data Child {
+  born: Int,
+  doses: List<Int> = [],
+  stayed_home: List<Bool> = [],
+  blame: Cause? = none,
+}
 
 pub data Call {
   number: Int,
@@ -58,8 +63,14 @@ fn calls_to(plan: Plan, village: Village, edit days_taken: Set<Int>) -> List<Cal
         and closure.first <= day <= closure.last
     })
 
-    outcome: Outcome =
-      if is_closed { :road_closed } else if days_taken.has(day) { :bike_taken } else { :made }
+    outcome: Outcome = if is_closed {
+      :road_closed
+    } else if days_taken.has(day) {
+      :bike_taken
+    } else {
+      :made
+    }
+
     if outcome == :made and first <= day <= last { days_taken.add(day) }
     calls.push(Call { number, day, outcome })
   }
@@ -101,14 +112,22 @@ fn story_of(plan: Plan, village: Village, calls: [Call]) -> Story {
   }
 
   // The year's last visits are judged by the children who come due in the week after it.
-  for day in last + 1..=last + 7 { come_due(edit children, edit story.calls, course, calls, day) }
+  for day in last + 1..=last + 7 {
+    come_due(edit children, edit story.calls, course, calls, day)
+  }
+
   story
 }
 
 // Begins the wait of each child who is due from today, and notes it on the past week's visits.
-fn come_due(edit children: List<Child>, edit past: List<Call>, course: Course, calls: [Call], day: Int) {
-  latest_trip =
-    calls.last_where(call => call.outcome == :made and day - 7 <= call.day < day)?.day
+fn come_due(
+  edit children: List<Child>,
+  edit past: List<Call>,
+  course: Course,
+  calls: [Call],
+  day: Int,
+) {
+  latest_trip = calls.last_where(call => call.outcome == :made and day - 7 <= call.day < day)?.day
   visit_days = calls.map(call => call.day).filter(other => day <= other <= day + 7)
   for edit child in children {
     if child.blame is not none or not child.is_due(course, day) { continue }

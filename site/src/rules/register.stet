@@ -69,6 +69,19 @@ pub spec fn count_born_by(groups: [Group], day: Int) -> Int {
   groups.sum(group => if group.born <= day { group.size } else { 0 })
 }
 
+// Looking back, the children who could have had dose `number` on `day`, and hadn't had it before.
+pub spec fn count_due_for(groups: [Group], course: Course, number: Int, day: Int) -> Int {
+  groups.sum(group => if group.was_due_for(course, number, day) { group.size } else { 0 })
+}
+
+spec fn Group.was_due_for(self, course: Course, number: Int, day: Int) -> Bool {
+  course.allows(@born, @doses, number, day) and (number == @doses.size or @doses[number] >= day)
+}
+
+pub spec fn count_given_on(groups: [Group], day: Int) -> Int {
+  groups.sum(group => group.size * group.doses.count(given => given == day))
+}
+
 spec fn count_doses(groups: [Group]) -> Int { groups.sum(group => group.size * group.doses.size) }
 
 // Gives the next dose to those who are due and who come. Returns how many that is.
@@ -78,6 +91,20 @@ pub fn Register.hold_visit(edit self, day: Int, turnout: Turnout) -> Int {
   // The turnout is met to within one child, and each child who comes has one dose.
   claim -100 < result * 100 - due * turnout < 100
   claim count_doses(@groups) == count_doses(old @groups) + result
+
+  // The doses are dated that day, and nothing changes who was due up to then.
+  claim every other: Int {
+    count_given_on(@groups, other)
+      == count_given_on(old @groups, other) + if other == day { result } else { 0 }
+  }
+
+  claim every number in 0..@course.doses.size {
+    every earlier: Int {
+      earlier > day
+        or count_due_for(@groups, @course, number, earlier)
+          == count_due_for(old @groups, @course, number, earlier)
+    }
+  }
 
   // Whoever misses the visit is still due, that day and on every day after it.
   claim count_due(@groups, @course, day) == due - result
@@ -99,6 +126,18 @@ pub fn Register.hold_visit(edit self, day: Int, turnout: Turnout) -> Int {
     invariant count_doses(groups) == count_doses(seen) + given
     invariant count_due(groups, @course, day) == due_so_far - given
     invariant every by: Int { count_born_by(groups, by) == count_born_by(seen, by) }
+    invariant every other: Int {
+      count_given_on(groups, other)
+        == count_given_on(seen, other) + if other == day { given } else { 0 }
+    }
+
+    invariant every number in 0..@course.doses.size {
+      every earlier: Int {
+        earlier > day
+          or count_due_for(groups, @course, number, earlier)
+            == count_due_for(seen, @course, number, earlier)
+      }
+    }
 
     if not group.is_due(@course, day) {
       groups.push(group)
@@ -127,6 +166,12 @@ pub fn Register.hold_visit(edit self, day: Int, turnout: Turnout) -> Int {
 pub fn Register.due_by_dose(self, day: Int) -> List<Int> {
   claim result.size == @course.doses.size
   claim result.sum() == count_due(@groups, @course, day)
+
+  // Until a visit is held that day or later, they're also who was due as the day began.
+  claim if every visited in @visit_days { visited < day } {
+    count_given_on(@groups, day) == 0
+      and every number, due in result { due == count_due_for(@groups, @course, number, day) }
+  }
 
   var due = List.filled(@course.doses.size, 0)
   for group in @groups {

@@ -87,3 +87,14 @@ fn decide(visits: [PlannedVisit], closures: [Closure], year: Span) -> List<Trip>
 spec fn count_made_on(trips: [Trip], day: Int) -> Int {
   trips.count(trip => trip.outcome == :made and trip.visit.day == day)
 }
+
+// One village's trips are earliest first, and of those on one day, only the first can be made.
+pub spec fn are_in_order(trips: [Trip]) -> Bool {
+  every later in 0..trips.size {
+    every earlier in 0..later { trips[earlier].comes_before(trips[later]) }
+  }
+}
+
+pub spec fn Trip.comes_before(self, later: Trip) -> Bool {
+  @visit.day < later.visit.day or (@visit.day == later.visit.day and later.outcome != :made)
+}
