@@ -1,12 +1,66 @@
 // Turns a village's estimate of births in a month into whole children with birthdays.
-import ./days { Span }
+import ./days { Span, is_first_of_month, month_number }
 import ./register { Headcount }
 
 pub data Births { day: Int, count: Headcount }
 
 // The births on the days of a span. A day on which nobody is born is left out.
 pub fn during(span: Span, monthly: Size) -> List<Births> {
-  span.months().flat_map(month => in_month(month, monthly)).filter(births => span.has(births.day))
+  claim every births in result { span.has(births.day) }
+
+  // From the start of one month to the start of another, each month has the estimate.
+  claim every day in span.first..=span.last + 1 {
+    if is_first_of_month(span.first) and is_first_of_month(day) {
+      count_by(result, day - 1) == (month_number(day) - month_number(span.first)) * monthly
+    }
+  }
+
+  var all = List<Births>()
+  for at, month in span.months() {
+    invariant every births in all { month_number(births.day) >= month_number(span.first) }
+    invariant every day in span.first..=span.last + 1 {
+      if is_first_of_month(day) {
+        count_by(all, day - 1) == min(month_number(day) - month_number(span.first), at) * monthly
+      }
+    }
+
+    newborns = in_month(month, monthly)
+    prove month_number(month.first) == month_number(span.first) + at
+    prove every day in span.first..=span.last + 1 {
+      if is_first_of_month(day) {
+        (day <= month.first and month_number(day) <= month_number(month.first))
+          or (day > month.last and month_number(day) > month_number(month.first))
+      }
+    }
+
+    prove every day: Int {
+      if day <= month.first { count_by(newborns, day - 1) == 0 }
+    }
+
+    prove every day: Int {
+      if day > month.last { count_by(newborns, day - 1) == monthly }
+    }
+
+    prove every day in span.first..=span.last + 1 {
+      if is_first_of_month(day) {
+        count_by(newborns, day - 1)
+          == if month_number(day) - month_number(span.first) > at { monthly } else { 0 }
+      }
+    }
+
+    all.append(newborns)
+  }
+
+  prove if is_first_of_month(span.first) {
+    every births in all { births.day >= span.first }
+  }
+
+  all.filter(births => span.has(births.day))
+}
+
+// How many have been born by the end of a day.
+pub spec fn count_by(all: [Births], day: Int) -> Int {
+  all.sum(births => if births.day <= day { births.count } else { 0 })
 }
 
 // Spreads a month's births evenly over its days.

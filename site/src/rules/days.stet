@@ -20,6 +20,9 @@ pub fn Span.overlap(self, other: Span) -> Int {
   max(0, min(@last, other.last) - max(@first, other.first) + 1)
 }
 
+// 1 January of the year 0, where Stet's calendar begins.
+const earliest_day = -719_528
+
 const weekday_names: List<Text> = [
   "Monday", "Tuesday", "Wednesday", "Thursday", "Friday", "Saturday", "Sunday",
 ]
@@ -35,21 +38,71 @@ pub fn of(year: Int, month: Int, day_of_month: Int) -> Int {
   (time.Date.of(year, month, day_of_month) else panic("there's no such date")).day_number()
 }
 
+// The month that a day is in, by Stet's own calendar, as a count from January of the year 0.
+pub spec fn month_number(day: Int) -> Int {
+  opaque
+
+  on_calendar = time.date_of_epoch_day(day)
+  if day < earliest_day { 0 } else { on_calendar.year * 12 + on_calendar.month }
+}
+
+pub spec fn is_first_of_month(day: Int) -> Bool { month_number(day) == month_number(day - 1) + 1 }
+
+// The span is `count` whole months, from the one that has this number.
+pub spec fn Span.is_months(self, number: Int, count: Int) -> Bool {
+  is_first_of_month(@first)
+    and month_number(@first) == number
+    and is_first_of_month(@last + 1)
+    and month_number(@last + 1) == number + count
+}
+
+pub proof fn months_are_in_order(earlier: Int, later: Int) {
+  about month_number(earlier), month_number(later)
+  claim if earlier <= later { month_number(earlier) <= month_number(later) }
+
+  time.date_round_trip_from_day(earlier)
+  time.date_round_trip_from_day(later)
+  time.epoch_day_is_monotonic(time.date_of_epoch_day(later), time.date_of_epoch_day(earlier))
+}
+
+proof fn months_begin_on_the_first(day: time.DayNumber) {
+  about is_first_of_month(day)
+  claim is_first_of_month(day) == (time.date_of_epoch_day(day).day == 1)
+
+  time.date_round_trip_from_day(day)
+  time.date_round_trip_from_day(day - 1)
+}
+
 // The same date some months later, or the last of that month if it's too short.
 pub fn plus_months(day: Int, months: Int) -> Int {
+  claim month_number(result) == month_number(day) + months
+  claim if is_first_of_month(day) { is_first_of_month(result) }
+
   (date(day).plus_months(months) else panic("plans stay well inside the calendar")).day_number()
 }
 
 // The whole month that a day is in.
 pub fn month_of(day: Int) -> Span {
+  claim result.has(day) and result.is_months(month_number(day), 1)
+
   first = day - date(day).day + 1
+  prove time.date_of_epoch_day(first) == date(day).with_day(1)
   Span { first, last: plus_months(first, 1) - 1 }
 }
 
 // Each whole month that has a day of the span in it.
 pub fn Span.months(self) -> List<Span> {
+  claim if @first <= @last {
+    result.size == month_number(@last) - month_number(@first) + 1
+  }
+
+  claim every at, month in result { month.is_months(month_number(@first) + at, 1) }
+
   var months = List<Span>(), day = @first
   while day <= @last {
+    invariant month_number(day) == month_number(@first) + months.size
+    invariant months.is_empty() or month_number(day) <= month_number(@last) + 1
+
     month = month_of(day)
     months.push(month)
     day = month.last + 1

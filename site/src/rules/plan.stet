@@ -1,7 +1,7 @@
 // Everything that the nurse enters. All that the page shows is worked out from this.
 import json { Json }
 import ./course { Course }
-import ./days { Day, Span }
+import ./days { Day, Span, month_number }
 import ./register { Turnout }
 import ./schedule { Reach, Schedule }
 
@@ -58,6 +58,8 @@ fn unused_id(used: [Int]) -> Int {
 }
 
 pub fn Plan.year(self) -> Span {
+  claim result.is_months(month_number(@start), 12)
+
   first = days.month_of(@start).first
   Span { first, last: days.plus_months(first, 12) - 1 }
 }

@@ -37,7 +37,7 @@ fn follow(start: Register, newborns: [Births], trips: [Trip], turnout: Turnout) 
   // On any day, the register has the children that it began with and those who were born since.
   claim every day: Int {
     count_born_by(result.register.groups, day)
-      == count_born_by(start.groups, day) + count_births_by(newborns, day)
+      == count_born_by(start.groups, day) + births.count_by(newborns, day)
   }
 
   // Each trip has a session, and a visit is held on just those that are made.
@@ -120,10 +120,6 @@ fn follow(start: Register, newborns: [Births], trips: [Trip], turnout: Turnout) 
   }
 
   Progress { register, sessions }
-}
-
-spec fn count_births_by(newborns: [Births], day: Int) -> Int {
-  newborns.sum(born => if born.day <= day { born.count } else { 0 })
 }
 
 // A village's second visit on one day only finds those whom the first left, so it's let off.
