@@ -1,6 +1,6 @@
 // A village's repeating visits. They go on for ever in both directions, and each has a number that
 // it keeps however it's moved.
-import ./days { Day, Span }
+import ./days { Day, Span, month_number }
 
 // `weeks` is 0 for the rhythms that follow the months.
 pub table Rhythm  | label: Str                     | weeks: Int {
@@ -44,7 +44,18 @@ fn total_shift(shifts: [Shift]) -> Int { shifts.sum(shift => shift.days.abs()) }
 
 pub fn Schedule.day_of(self, number: Int) -> Int { @usual_day_of(number) + @shift_of(number) }
 
+// `day_of` panics for a number that's beyond the calendar, and there's no such visit.
+pub spec fn Schedule.has_visit(self, number: Int, day: Int) -> Bool {
+  @day_of(number) returns _ and @day_of(number) == day
+}
+
 fn Schedule.usual_day_of(self, number: Int) -> Int {
+  claim if @rhythm.weeks > 0 {
+    result == @anchor + (number - @anchor_visit) * @rhythm.weeks * 7
+  } else {
+    month_number(result) == month_number(@anchor) + number - @anchor_visit
+  }
+
   steps = number - @anchor_visit
   match @rhythm {
     :monthly_date => days.plus_months(@anchor, steps)
@@ -64,6 +75,8 @@ fn week_of_month(day: Int) -> Int { (days.date(day).day - 1) / 7 }
 
 // How many days a visit has been moved by hand.
 pub fn Schedule.shift_of(self, number: Int) -> Int {
+  claim -total_shift(@shifts) <= result <= total_shift(@shifts)
+
   @shifts.sum(shift => {
     applies = shift.visit == number or (shift.is_onward and shift.visit < number)
     if applies { shift.days } else { 0 }
@@ -72,6 +85,12 @@ pub fn Schedule.shift_of(self, number: Int) -> Int {
 
 // The number of a visit whose usual day is less than one step of the rhythm from `day`.
 fn Schedule.number_near(self, day: Int) -> Int {
+  claim every number: Int {
+    if @usual_day_of(number) returns usual {
+      (number >= result or usual < day) and (number <= result or usual > day)
+    }
+  }
+
   if @rhythm.weeks > 0 {
     return @anchor_visit + (day - @anchor).floor_div(@rhythm.weeks * 7)
   }
@@ -82,9 +101,32 @@ fn Schedule.number_near(self, day: Int) -> Int {
 
 // The visits that fall in a span, earliest first.
 pub fn Schedule.visits_in(self, span: Span) -> List<Visit> {
+  claim every visit in result { span.has(visit.day) and @has_visit(visit.number, visit.day) }
+  claim every later in 0..result.size {
+    every earlier in 0..later {
+      result[earlier].day <= result[later].day and result[earlier].number != result[later].number
+    }
+  }
+
+  // None is missed, however far it has been moved.
+  claim every visit: Visit {
+    if span.has(visit.day) and @has_visit(visit.number, visit.day) { result.has(visit) }
+  }
+
   margin = total_shift(@shifts)
   var visits = List<Visit>()
   for number in @number_near(span.first - margin)..=@number_near(span.last + margin) {
+    invariant every visit in visits { visit.number < number }
+    invariant every later in 0..visits.size {
+      every earlier in 0..later { visits[earlier].number != visits[later].number }
+    }
+
+    invariant every visit: Visit {
+      if visit.number < number and span.has(visit.day) and @has_visit(visit.number, visit.day) {
+        visits.has(visit)
+      }
+    }
+
     day = @day_of(number)
     if span.has(day) { visits.push(Visit { number, day }) }
   }

@@ -1,3 +1,5 @@
+import time
+
 const spring = Span { first: days.of(2027, 1, 1), last: days.of(2027, 4, 30) }
 
 fn from_january(rhythm: Rhythm, day_of_month: Int) -> Schedule {
@@ -59,4 +61,37 @@ test "after any moves, a visit is where it was put and none goes missing" (
   }
 
   expect schedule.visits_in(spring).map(visit => visit.day) == expected.sorted()
+}
+
+// Whether a day fits the rhythm, going by the calendar alone.
+fn fits(rhythm: Rhythm, anchor: Int, day: Int) -> Bool {
+  (wanted, date) = (time.Date.from_day_number(anchor), time.Date.from_day_number(day))
+  days_left = time.days_in_month(date.year, date.month) - date.day
+  match rhythm {
+    :monthly_date => date.day == wanted.day or (date.day < wanted.day and days_left == 0)
+    :monthly_weekday => date.weekday() == wanted.weekday()
+      and if wanted.day > 28 {
+        days_left < 7
+      } else {
+        date.day.ceil_div(7) == wanted.day.ceil_div(7)
+      }
+    else => (day - anchor) % (7 * weeks_between(rhythm)) == 0
+  }
+}
+
+// This goes by the words that the nurse chooses from.
+fn weeks_between(rhythm: Rhythm) -> Int {
+  rhythm.label.words().list().filter_map(word => word.to_int()).first() else 1
+}
+
+test "in any year, visits fall on just the days that fit their rhythm" (anchor: Day, first: Day) {
+  rhythm = Rhythm.all[each(0..Rhythm.all.size)]
+  span = Span { first, last: first + 400 }
+  found = Schedule { rhythm, anchor }.visits_in(span).map(visit => visit.day)
+  var expected = List<Int>()
+  for day in span.first..=span.last {
+    if fits(rhythm, anchor, day) { expected.push(day) }
+  }
+
+  expect found == expected
 }
