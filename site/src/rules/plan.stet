@@ -39,14 +39,25 @@ pub Plan is Json
 
 // Reads a saved plan, or gives none if the text isn't one.
 pub fn from_json(text: Str) -> Plan? {
+  claim if result is some(plan) { plan.has_distinct_villages() }
+
   plan = try json.try_decode<Plan>(text)
-  if not are_distinct(plan.villages.map(village => village.id)) { return none }
+  if not plan.has_distinct_villages() { return none }
   if not are_distinct(plan.closures.map(closure => closure.id)) { return none }
   if plan.closures.any(closure => closure.village is some(id) and plan.village(id) is none) {
     return none
   }
 
   if plan.vaccine.course.is_too_long() { none } else { plan }
+}
+
+// Trips and closures name a village by its id, so two that shared one would get each other's.
+pub fn Plan.has_distinct_villages(self) -> Bool {
+  claim result == every later in 0..@villages.size {
+    every earlier in 0..later { @villages[earlier].id != @villages[later].id }
+  }
+
+  are_distinct(@villages.map(village => village.id))
 }
 
 fn are_distinct(ids: [Int]) -> Bool { Set.of(ids).size == ids.size }
@@ -68,12 +79,20 @@ pub fn Plan.village(self, id: Int) -> Village? { @villages.first_where(it => it.
 
 pub fn Plan.closure(self, id: Int) -> Closure? { @closures.first_where(it => it.id == id) }
 
-pub fn Plan.new_village_id(self) -> Int { unused_id(@villages.map(village => village.id)) }
+pub fn Plan.new_village_id(self) -> Int {
+  claim every village in @villages { village.id != result }
+
+  unused_id(@villages.map(village => village.id))
+}
 
 pub fn Plan.new_closure_id(self) -> Int { unused_id(@closures.map(closure => closure.id)) }
 
 // Adds the village, or replaces the one that has its id.
 pub fn Plan.put_village(edit self, village: Village) {
+  claim @villages.has(village)
+  claim every other in old @villages { other.id == village.id or @villages.has(other) }
+  claim if (old self).has_distinct_villages() { @has_distinct_villages() }
+
   match @villages.find_where(other => other.id == village.id) {
     some(at) => @villages[at] = village
     none => @villages.push(village)

@@ -9,27 +9,78 @@ pub data Trip { visit: PlannedVisit, outcome: Outcome }
 
 // Every village's visits in a span. They're listed village by village, and then by day.
 pub fn for_plan(plan: Plan, span: Span) -> List<Trip> {
+  require plan.has_distinct_villages()
+  claim lists_each_visit(result.map(trip => trip.visit), plan.villages, span)
+
+  decide(planned_in(plan, span), plan.closures, plan.year())
+}
+
+fn planned_in(plan: Plan, span: Span) -> List<PlannedVisit> {
+  proved require plan.has_distinct_villages()
+  claim lists_each_visit(result, plan.villages, span)
+
   var visits = List<PlannedVisit>()
-  for village in plan.villages {
-    for visit in village.schedule.visits_in(span) {
-      visits.push(PlannedVisit { village: village.id, number: visit.number, day: visit.day })
-    }
+  for at, village in plan.villages {
+    invariant lists_each_visit(visits, plan.villages[..at], span)
+
+    own = village.schedule.visits_in(span)
+    visits.append(own.map(visit => PlannedVisit {
+      village: village.id,
+      number: visit.number,
+      day: visit.day,
+    }))
   }
 
-  decide(visits, plan.closures, plan.year())
+  visits
+}
+
+// Each village's visits in the span are there, once each and earliest first, and there are no
+// others.
+spec fn lists_each_visit(visits: [PlannedVisit], villages: [Village], span: Span) -> Bool {
+  (every visit in visits {
+    span.has(visit.day) and any village in villages { is_visit_to(village, visit) }
+  })
+    and (every village in villages {
+      every visit: PlannedVisit {
+        if span.has(visit.day) and is_visit_to(village, visit) { visits.has(visit) }
+      }
+    })
+    and (every later in 0..visits.size {
+      every earlier in 0..later {
+        visits[earlier].village != visits[later].village
+          or (visits[earlier].day <= visits[later].day
+            and visits[earlier].number != visits[later].number)
+      }
+    })
+}
+
+pub spec fn is_visit_to(village: Village, visit: PlannedVisit) -> Bool {
+  visit.village == village.id and village.schedule.has_visit(visit.number, visit.day)
 }
 
 // The first later day on which the village has a visit and its road is open. There always is one,
 // since visits repeat for ever and closures end, but it can be years away.
 pub fn first_open_after(day: Int, village: Village, closures: [Closure]) -> Int {
+  claim result > day and can_reach(village, closures, result)
+  claim every earlier in day + 1..result { not can_reach(village, closures, earlier) }
+
   var span = Span { first: day + 1, last: day + 8 * 7 }
   loop {
+    invariant day < span.first <= span.last
+    invariant every earlier in day + 1..span.first { not can_reach(village, closures, earlier) }
+
     for visit in village.schedule.visits_in(span) {
       if not is_road_closed(closures, village.id, visit.day) { return visit.day }
     }
 
     span = Span { first: span.last + 1, last: span.last + 2 * span.length() }
   }
+}
+
+// The village has a visit planned for this day, and its road is open.
+pub spec fn can_reach(village: Village, closures: [Closure], day: Int) -> Bool {
+  not is_road_closed(closures, village.id, day)
+    and any number: Int { village.schedule.has_visit(number, day) }
 }
 
 pub fn is_road_closed(closures: [Closure], village: Int, day: Int) -> Bool {
