@@ -1,12 +1,14 @@
 // Puts the rules together, to say what a plan leads to for each village and each visit.
-import ./days { Span }
+import ./days { Span, is_first_of_month, month_number }
 import ./delay { Delay }
 import ./packing { Pack }
-import ./plan { Plan, Village }
-import ./progress { Session }
-import ./register { Register }
-import ./trips { Outcome, PlannedVisit, Trip }
+import ./plan { Closure, Plan, Vaccine, Village }
+import ./progress { Session, matches }
+import ./register { Register, count_born_by }
+import ./trips { Outcome, PlannedVisit, Trip, can_reach, is_road_closed, is_visit_to }
 import ./waits { Cause, Wait, near_miss_days }
+
+part proofs/forecast
 
 // To judge the year's last visit, it takes a week for children to come due, and another to see
 // whether they're then left waiting.
@@ -31,38 +33,104 @@ pub type Stop {
   // No trip sets out with fewer doses than there are children due.
   claim @outcome != :made or @pack.doses >= @due.sum()
 
-pub data Outlook {
-  village: Village,
-  register: Register,
-  stops: List<Stop>,
-  waits: List<Wait>,
-  delay: Delay,
+pub type Outlook {
+  pub readonly village: Village,
+  pub readonly register: Register,
+  pub readonly stops: List<Stop>,
+  pub readonly waits: List<Wait>,
+  pub readonly delay: Delay,
 }
+  // The stops are the village's own visits, once each and earliest first.
+  claim every stop in @stops { is_visit_to(@village, stop.visit) }
+  claim every later in 0..@stops.size {
+    every earlier in 0..later { @stops[earlier].visit.comes_before(@stops[later].visit) }
+  }
+  // A stop's children due, dose by dose, and its doses given, are those of the register.
+  claim every stop in @stops {
+    matches(@register, stop.visit.day, stop.outcome, stop.due, stop.given)
+  }
+  // A trip that's made gives doses to the turnout's share of those due, to within one child.
+  claim every stop in @stops {
+    if stop.outcome == :made {
+      -100 < stop.given * 100 - stop.due.sum() * @village.turnout < 100
+    } else {
+      stop.given == 0
+    }
+  }
+  // Whoever is left without a dose is still due at the next stop.
+  claim every at in 1..@stops.size {
+    @stops[at].due.sum() >= @stops[at - 1].due.sum() - @stops[at - 1].given
+  }
 
 pub data Forecast { outlooks: List<Outlook>, delay: Delay }
 
 pub fn of_plan(plan: Plan) -> Forecast {
+  require plan.has_distinct_villages()
+
+  // Each village has an outlook, in the plan's order.
+  claim result.outlooks.map(outlook => outlook.village) == plan.villages
+
   // A register keeps to the ages and gaps of its course, so this ties those to what was entered.
   claim every outlook in result.outlooks { outlook.register.course == plan.vaccine.course }
 
-  all_trips = trips_of(plan)
-  outlooks = plan.villages.map(village => outlook_with(all_trips, plan, village))
+  claim every outlook in result.outlooks { outlook.has_its_births(plan.year()) }
+  claim every outlook in result.outlooks { outlook.has_each_visit_in(plan.year()) }
+  claim every outlook in result.outlooks { outlook.keeps_off_closed_roads(plan.closures) }
+  claim every outlook in result.outlooks { outlook.has_doses_only_at_stops(plan.year()) }
+  claim every outlook in result.outlooks {
+    every stop in outlook.stops { stop.is_packed_for(plan.vaccine) }
+  }
+
+  claim have_one_trip_a_day(result.outlooks)
+  claim lose_the_motorbike_only_to_a_trip(result.outlooks)
+
+  span = span_to_play(plan)
+  all_trips = trips.for_plan(plan, span)
+  outlooks = plan.villages.map(village => {
+    proof trips.each_village_has_its_own(all_trips, plan, span, village)
+    outlook_of(village, all_trips.filter(trip => trip.visit.village == village.id), plan)
+  })
+
+  proof one_motorbike_is_shared(outlooks, all_trips, plan, span)
   Forecast { delay: delay.combined(outlooks.map(outlook => outlook.delay)), outlooks }
 }
 
-fn trips_of(plan: Plan) -> List<Trip> {
+fn span_to_play(plan: Plan) -> Span {
+  claim result.first <= plan.year().first and plan.year().last <= result.last
+
   year = plan.year()
-  first = progress.lead_in_start(plan.vaccine.course, year)
-  trips.for_plan(plan, Span { first, last: year.last + look_ahead_days })
+  Span {
+    first: progress.lead_in_start(plan.vaccine.course, year),
+    last: year.last + look_ahead_days,
+  }
 }
 
-fn outlook_with(all_trips: [Trip], plan: Plan, village: Village) -> Outlook {
+fn outlook_of(village: Village, own_trips: [Trip], plan: Plan) -> Outlook {
+  proved require trips.are_trips_to(village, own_trips, plan, span_to_play(plan))
+  claim result.village == village and result.register.course == plan.vaccine.course
+  claim result.has_its_births(plan.year())
+  claim result.has_each_visit_in(plan.year())
+  claim result.keeps_off_closed_roads(plan.closures)
+  claim result.has_doses_only_at_stops(plan.year())
+  claim every stop in result.stops { stop.is_packed_for(plan.vaccine) }
+  claim result.has_stops_for(own_trips, plan.year())
+
   year = plan.year()
-  own_trips = all_trips.filter(trip => trip.visit.village == village.id)
   followed = progress.of_village(village, plan.vaccine.course, own_trips, year)
   all_waits = waits.in_register(followed.register, own_trips, year.last + look_ahead_days)
   next_year = trips.first_open_after(year.last, village, plan.closures)
   stops = followed.sessions.map(session => stop_of(session, plan, own_trips, all_waits, next_year))
+  spec in_year = own_trips.filter(trip => year.has(trip.visit.day))
+  prove stops.size == in_year.size
+  prove every at, stop in stops { in_year[at] == stop.trip() }
+
+  prove every trip in own_trips {
+    if year.has(trip.visit.day) {
+      any stop in stops { stop.visit == trip.visit and stop.outcome == trip.outcome }
+    }
+  }
+
+  prove every day in followed.register.visit_days { can_reach(village, plan.closures, day) }
   Outlook {
     village,
     stops,
@@ -74,6 +142,10 @@ fn outlook_with(all_trips: [Trip], plan: Plan, village: Village) -> Outlook {
 
 // `next_year` is the day of the village's first trip after the year.
 fn stop_of(session: Session, plan: Plan, trips: [Trip], waits: [Wait], next_year: Int) -> Stop {
+  claim result.visit == session.trip.visit and result.outcome == session.trip.outcome
+  claim result.due == session.due and result.given == session.given
+  claim result.is_packed_for(plan.vaccine)
+
   Trip { visit, outcome } = session.trip
   made_days = trips.filter(trip => trip.outcome == :made).map(trip => trip.visit.day)
   Stop {
@@ -124,4 +196,95 @@ pub fn Forecast.outlook(self, village: Int) -> read Outlook? {
 // Every village's visits, earliest first.
 pub fn Forecast.stops(self) -> List<Stop> {
   @outlooks.flat_map(outlook => outlook.stops).sorted_by(stop => stop.visit.day)
+}
+
+// The rest of this file spells out what `of_plan` claims.
+
+// The children who are born in the year are added to those carried over, and all stay counted.
+pub spec fn Outlook.has_its_births(self, year: Span) -> Bool {
+  every day in year.first..=year.last {
+    born = count_born_by(@register.groups, day) - count_born_by(@register.groups, year.first - 1)
+    months = month_number(day + 1) - month_number(year.first)
+    not is_first_of_month(day + 1) or born == months * @village.monthly_births
+  }
+}
+
+// Each of the village's visits in the year has a stop, and no other does.
+pub spec fn Outlook.has_each_visit_in(self, year: Span) -> Bool {
+  (every stop in @stops { year.has(stop.visit.day) }) and every visit: PlannedVisit {
+    if is_visit_to(@village, visit) and year.has(visit.day) {
+      any stop in @stops { stop.visit == visit }
+    }
+  }
+}
+
+// A stop is lost to a closure just if its road is closed. Even before the year, no dose is counted
+// but on a day when the village has a visit and its road is open.
+pub spec fn Outlook.keeps_off_closed_roads(self, closures: [Closure]) -> Bool {
+  (every stop in @stops {
+    (stop.outcome == :road_closed) == is_road_closed(closures, @village.id, stop.visit.day)
+  })
+    and every group in @register.groups {
+      every day in group.doses { can_reach(@village, closures, day) }
+    }
+}
+
+pub spec fn Outlook.has_doses_only_at_stops(self, year: Span) -> Bool {
+  every group in @register.groups {
+    every day in group.doses {
+      day < year.first or any stop in @stops { stop.is_made_on(day) }
+    }
+  }
+}
+
+// A trip has the fewest whole vials that cover the children due and the spare.
+pub spec fn Stop.is_packed_for(self, vaccine: Vaccine) -> Bool {
+  children = if @outcome == :made { @due.sum() } else { 0 }
+  hundredths_needed = children * (100 + vaccine.spare_percent)
+  @pack.doses == @pack.vials * vaccine.vial_size
+    and (@pack.doses - vaccine.vial_size) * 100 < hundredths_needed <= @pack.doses * 100
+}
+
+// The motorbike is never in two places on one day.
+pub spec fn have_one_trip_a_day(outlooks: [Outlook]) -> Bool {
+  every outlook in outlooks {
+    every other in outlooks {
+      every stop in outlook.stops {
+        every rival in other.stops {
+          if stop.outcome == :made and rival.is_made_on(stop.visit.day) {
+            rival.visit == stop.visit
+          }
+        }
+      }
+    }
+  }
+}
+
+// A visit is only refused the motorbike if another really has it.
+pub spec fn lose_the_motorbike_only_to_a_trip(outlooks: [Outlook]) -> Bool {
+  every outlook in outlooks {
+    every stop in outlook.stops {
+      stop.outcome != :bike_taken or have_trip_on(outlooks, stop.visit.day)
+    }
+  }
+}
+
+spec fn have_trip_on(outlooks: [Outlook], day: Int) -> Bool {
+  any outlook in outlooks {
+    any stop in outlook.stops { stop.is_made_on(day) }
+  }
+}
+
+spec fn Stop.is_made_on(self, day: Int) -> Bool { @outcome == :made and @visit.day == day }
+
+spec fn Stop.trip(self) -> Trip { Trip { visit: @visit, outcome: @outcome } }
+
+// The stops are just those of the trips that go to this village in the year.
+spec fn Outlook.has_stops_for(self, trips: [Trip], year: Span) -> Bool {
+  (every stop in @stops { trips.has(stop.trip()) and year.has(stop.visit.day) })
+    and every trip in trips {
+      if trip.visit.village == @village.id and year.has(trip.visit.day) {
+        any stop in @stops { stop.trip() == trip }
+      }
+    }
 }

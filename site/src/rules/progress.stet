@@ -4,7 +4,7 @@ import ./course { Course }
 import ./days { Span }
 import ./plan { Village }
 import ./register { Register, Turnout, count_born_by, count_due, count_due_for, count_given_on }
-import ./trips { Trip, are_in_order }
+import ./trips { Outcome, Trip, are_in_order }
 
 // What a planned visit found. `due` has a count for each dose of the course, even if the trip
 // wasn't made.
@@ -20,11 +20,41 @@ pub fn lead_in_start(course: Course, year: Span) -> Int {
 
 // `trips` are the village's own, earliest first.
 pub fn of_village(village: Village, course: Course, trips: [Trip], year: Span) -> Progress {
+  spec in_year = trips.filter(trip => year.has(trip.visit.day))
+  proved require year.first <= year.last and are_in_order(in_year)
   claim result.register.course == course
+
+  // The year's births are added to the children who are carried over, and nobody is lost after.
+  claim every day in year.first..=year.last {
+    count_born_by(result.register.groups, day)
+      == count_born_by(result.register.groups, year.first - 1)
+        + births.count_by(births.during(year, village.monthly_births), day)
+  }
+
+  // Each trip in the year has a session, and no visit is held but on a trip that's made.
+  claim result.sessions.map(session => session.trip) == in_year
+  claim every day in result.register.visit_days {
+    day <= year.last and trips.any(trip => trip.is_made_on(day))
+  }
+
+  claim result.matches_register() and result.keeps_turnout(village.turnout)
+  claim result.keeps_the_missed_due()
+
+  // The village's turnout holds before the year too.
+  claim before follow(_, _, _, turnout) { turnout == village.turnout }
 
   lead_in = Span { first: lead_in_start(course, year), last: year.first - 1 }
   var carried_over = follow_during(lead_in, Register(course), village, trips).register
   carried_over.drop_finished()
+  prove every day in carried_over.visit_days {
+    day < year.first and trips.any(trip => trip.is_made_on(day))
+  }
+
+  prove every group in carried_over.groups { group.born < year.first }
+  prove every day in year.first..=year.last {
+    count_born_by(carried_over.groups, day) == count_born_by(carried_over.groups, year.first - 1)
+  }
+
   follow_during(year, carried_over, village, trips)
 }
 
@@ -40,42 +70,27 @@ fn follow(start: Register, newborns: [Births], trips: [Trip], turnout: Turnout) 
       == count_born_by(start.groups, day) + births.count_by(newborns, day)
   }
 
+  claim every group in result.register.groups {
+    start.groups.any(earlier => earlier.born == group.born)
+      or newborns.any(born => born.day == group.born)
+  }
+
   // Each trip has a session, and a visit is held on just those that are made.
   claim result.sessions.map(session => session.trip) == trips
   claim every day: Int {
     result.register.visit_days.has(day)
-      == (start.visit_days.has(day)
-        or trips.any(trip => trip.outcome == :made and trip.visit.day == day))
+      == (start.visit_days.has(day) or trips.any(trip => trip.is_made_on(day)))
   }
 
-  // A trip that's made gives doses to the turnout's share of those due, to within one child.
-  claim every session in result.sessions {
-    session.trip.outcome != :made or -100 < session.given * 100 - session.due.sum() * turnout < 100
-  }
+  claim result.keeps_turnout(turnout)
+  claim result.register.course == start.course
 
-  // The sessions' figures are those of the children in the register.
+  // Before the year, where clashes are taken as sorted out, two trips can be made on one day.
   spec is_in_order = are_in_order(trips) and every day in start.visit_days {
     every trip in trips { day < trip.visit.day }
   }
 
-  claim if is_in_order {
-    every session in result.sessions { session.agrees_with(result.register) }
-  }
-
-  // Whoever is left without a dose is still due at the next visit.
-  claim if is_in_order {
-    every at in 1..result.sessions.size {
-      result.sessions[at].due.sum()
-        >= result.sessions[at - 1].due.sum() - result.sessions[at - 1].given
-    }
-  }
-
-  // No other trip gives any, and none gives more than there are children due.
-  claim every session in result.sessions {
-    session.given <= session.due.sum() and (session.trip.outcome == :made or session.given == 0)
-  }
-
-  claim result.register.course == start.course
+  claim if is_in_order { result.matches_register() and result.keeps_the_missed_due() }
 
   var register = start
   for born in newborns { register.add_births(born.day, born.count) }
@@ -85,12 +100,11 @@ fn follow(start: Register, newborns: [Births], trips: [Trip], turnout: Turnout) 
     invariant sessions.map(session => session.trip) == trips[..at]
     invariant every day: Int {
       register.visit_days.has(day)
-        == (start.visit_days.has(day)
-          or trips[..at].any(trip => trip.outcome == :made and trip.visit.day == day))
+        == (start.visit_days.has(day) or trips[..at].any(trip => trip.is_made_on(day)))
     }
 
     invariant if is_in_order {
-      every session in sessions { session.agrees_with(register) }
+      every session in sessions { session.matches(register) }
     }
 
     invariant if sessions.last() is some(last) {
@@ -112,23 +126,56 @@ fn follow(start: Register, newborns: [Births], trips: [Trip], turnout: Turnout) 
     due = register.due_by_dose(trip.visit.day)
     given = if trip.outcome == :made { register.hold_visit(trip.visit.day, turnout) } else { 0 }
     prove if is_in_order {
-      every session in sessions { session.agrees_with(register) }
+      every session in sessions { session.matches(register) }
     }
 
-    prove if is_in_order { Session { trip, due, given }.agrees_with(register) }
+    prove if is_in_order { Session { trip, due, given }.matches(register) }
     sessions.push(Session { trip, due, given })
   }
 
   Progress { register, sessions }
 }
 
-// A village's second visit on one day only finds those whom the first left, so it's let off.
-spec fn Session.agrees_with(self, register: Register) -> Bool {
-  day = @trip.visit.day
-  if @trip.outcome != :made and register.visit_days.has(day) { return true }
-  @given == count_given_on(register.groups, day)
-    and @due.size == register.course.doses.size
-    and every number, due in @due {
-      due == count_due_for(register.groups, register.course, number, day)
+// A trip that's made gives doses to the turnout's share of those due, to within one child, and
+// never to more than are due. No other gives any.
+pub spec fn Progress.keeps_turnout(self, turnout: Turnout) -> Bool {
+  every session in @sessions {
+    session.given <= session.due.sum()
+      and if session.trip.outcome == :made {
+        -100 < session.given * 100 - session.due.sum() * turnout < 100
+      } else {
+        session.given == 0
+      }
+  }
+}
+
+pub spec fn Progress.keeps_the_missed_due(self) -> Bool {
+  every at in 1..@sessions.size {
+    @sessions[at].due.sum() >= @sessions[at - 1].due.sum() - @sessions[at - 1].given
+  }
+}
+
+pub spec fn Progress.matches_register(self) -> Bool {
+  every session in @sessions { session.matches(@register) }
+}
+
+spec fn Session.matches(self, register: Register) -> Bool {
+  matches(register, @trip.visit.day, @trip.outcome, @due, @given)
+}
+
+// A visit's figures are those of the children in the register. A village's second visit on one day
+// only finds those whom the first left, so it's let off.
+pub spec fn matches(
+  register: Register,
+  day: Int,
+  outcome: Outcome,
+  due: [Int],
+  given: Int,
+) -> Bool {
+  if outcome != :made and register.visit_days.has(day) { return true }
+  given == count_given_on(register.groups, day)
+    and due.size == register.course.doses.size
+    and every number, count in due {
+      count == count_due_for(register.groups, register.course, number, day)
     }
 }

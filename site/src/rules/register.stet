@@ -114,6 +114,7 @@ pub fn Register.hold_visit(edit self, day: Int, turnout: Turnout) -> Int {
 
   // No child is lost, invented, or given another birthday.
   claim every by: Int { count_born_by(@groups, by) == count_born_by(old @groups, by) }
+  claim every group in @groups { (old @groups).any(earlier => earlier.born == group.born) }
   claim @course == old @course and @visit_days == old @visit_days + [day]
 
   var groups = List<Group>(), given = 0, carried = @absence_carried

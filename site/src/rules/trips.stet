@@ -2,6 +2,8 @@
 import ./days { Span }
 import ./plan { Closure, Plan, Village }
 
+part proofs/trips
+
 pub type Outcome = made | road_closed | bike_taken
 
 pub data PlannedVisit { village: Int, number: Int, day: Int }
@@ -11,6 +13,7 @@ pub data Trip { visit: PlannedVisit, outcome: Outcome }
 pub fn for_plan(plan: Plan, span: Span) -> List<Trip> {
   require plan.has_distinct_villages()
   claim lists_each_visit(result.map(trip => trip.visit), plan.villages, span)
+  claim are_well_decided(result, plan.closures, plan.year())
 
   decide(planned_in(plan, span), plan.closures, plan.year())
 }
@@ -34,30 +37,6 @@ fn planned_in(plan: Plan, span: Span) -> List<PlannedVisit> {
   visits
 }
 
-// Each village's visits in the span are there, once each and earliest first, and there are no
-// others.
-spec fn lists_each_visit(visits: [PlannedVisit], villages: [Village], span: Span) -> Bool {
-  (every visit in visits {
-    span.has(visit.day) and any village in villages { is_visit_to(village, visit) }
-  })
-    and (every village in villages {
-      every visit: PlannedVisit {
-        if span.has(visit.day) and is_visit_to(village, visit) { visits.has(visit) }
-      }
-    })
-    and (every later in 0..visits.size {
-      every earlier in 0..later {
-        visits[earlier].village != visits[later].village
-          or (visits[earlier].day <= visits[later].day
-            and visits[earlier].number != visits[later].number)
-      }
-    })
-}
-
-pub spec fn is_visit_to(village: Village, visit: PlannedVisit) -> Bool {
-  visit.village == village.id and village.schedule.has_visit(visit.number, visit.day)
-}
-
 // The first later day on which the village has a visit and its road is open. There always is one,
 // since visits repeat for ever and closures end, but it can be years away.
 pub fn first_open_after(day: Int, village: Village, closures: [Closure]) -> Int {
@@ -77,12 +56,6 @@ pub fn first_open_after(day: Int, village: Village, closures: [Closure]) -> Int 
   }
 }
 
-// The village has a visit planned for this day, and its road is open.
-pub spec fn can_reach(village: Village, closures: [Closure], day: Int) -> Bool {
-  not is_road_closed(closures, village.id, day)
-    and any number: Int { village.schedule.has_visit(number, day) }
-}
-
 pub fn is_road_closed(closures: [Closure], village: Int, day: Int) -> Bool {
   claim result == any closure in closures {
     closure.first <= day <= closure.last and (closure.village is none or closure.village == village)
@@ -95,6 +68,7 @@ pub fn is_road_closed(closures: [Closure], village: Int, day: Int) -> Bool {
 // `year` couldn't be seen or mended on the calendar, so there it's assumed to be sorted out.
 fn decide(visits: [PlannedVisit], closures: [Closure], year: Span) -> List<Trip> {
   claim result.map(trip => trip.visit) == visits
+  claim are_well_decided(result, closures, year)
 
   // Nobody rides down a closed road, and no open one is taken for closed.
   claim every trip in result {
@@ -111,6 +85,11 @@ fn decide(visits: [PlannedVisit], closures: [Closure], year: Span) -> List<Trip>
 
   var trips = List<Trip>(), days_taken = Set<Int>()
   for visit in visits {
+    invariant are_well_decided(trips, closures, year)
+    invariant every day: Int {
+      days_taken.has(day) == (year.has(day) and trips.any(trip => trip.is_made_on(day)))
+    }
+
     invariant every day in days_taken { year.has(day) }
     invariant every day in year.first..=year.last {
       count_made_on(trips, day) == if days_taken.has(day) { 1 } else { 0 }
@@ -134,6 +113,75 @@ fn decide(visits: [PlannedVisit], closures: [Closure], year: Span) -> List<Trip>
 
   trips
 }
+
+// The rest of this file spells out what's claimed of the trips.
+
+// Each village's visits in the span are there, once each and earliest first, and there are no
+// others.
+pub spec fn lists_each_visit(visits: [PlannedVisit], villages: [Village], span: Span) -> Bool {
+  (every visit in visits {
+    span.has(visit.day) and any village in villages { is_visit_to(village, visit) }
+  })
+    and (every village in villages {
+      every visit: PlannedVisit {
+        if span.has(visit.day) and is_visit_to(village, visit) { visits.has(visit) }
+      }
+    })
+    and (every later in 0..visits.size {
+      every earlier in 0..later {
+        visits[earlier].village != visits[later].village
+          or visits[earlier].comes_before(visits[later])
+      }
+    })
+}
+
+// These are all of one village's trips in the span, in order, and stopped just by its own closures.
+pub spec fn are_trips_to(village: Village, trips: [Trip], plan: Plan, span: Span) -> Bool {
+  (every trip in trips {
+    is_visit_to(village, trip.visit)
+      and (trip.outcome == :road_closed)
+        == is_road_closed(plan.closures, village.id, trip.visit.day)
+  })
+    and (every visit: PlannedVisit {
+      if span.has(visit.day) and is_visit_to(village, visit) {
+        any trip in trips { trip.visit == visit }
+      }
+    })
+    and every later in 0..trips.size {
+      every earlier in 0..later {
+        trips[earlier].visit.comes_before(trips[later].visit)
+          and (trips[earlier].comes_before(trips[later])
+            or not plan.year().has(trips[later].visit.day))
+      }
+    }
+}
+
+pub spec fn PlannedVisit.comes_before(self, later: PlannedVisit) -> Bool {
+  @day <= later.day and @number != later.number
+}
+
+pub spec fn is_visit_to(village: Village, visit: PlannedVisit) -> Bool {
+  visit.village == village.id and village.schedule.has_visit(visit.number, visit.day)
+}
+
+// The village has a visit planned for this day, and its road is open.
+pub spec fn can_reach(village: Village, closures: [Closure], day: Int) -> Bool {
+  not is_road_closed(closures, village.id, day)
+    and any number: Int { village.schedule.has_visit(number, day) }
+}
+
+// A trip is made unless its road is closed, or one before it in the list has the motorbike.
+pub spec fn are_well_decided(trips: [Trip], closures: [Closure], year: Span) -> Bool {
+  every at, trip in trips {
+    day = trip.visit.day
+    is_closed = is_road_closed(closures, trip.visit.village, day)
+    is_taken = year.has(day) and any earlier in 0..at { trips[earlier].is_made_on(day) }
+    (trip.outcome == :road_closed) == is_closed
+      and (trip.outcome == :made) == not (is_closed or is_taken)
+  }
+}
+
+pub spec fn Trip.is_made_on(self, day: Int) -> Bool { @outcome == :made and @visit.day == day }
 
 spec fn count_made_on(trips: [Trip], day: Int) -> Int {
   trips.count(trip => trip.outcome == :made and trip.visit.day == day)
