@@ -7,6 +7,7 @@ import ./progress { Session, matches }
 import ./register { Register, count_born_by }
 import ./trips { Outcome, PlannedVisit, Trip, can_reach, is_road_closed, is_visit_to }
 import ./waits { Cause, Wait, near_miss_days }
+import ./births
 
 part proofs/forecast
 
@@ -205,7 +206,8 @@ pub spec fn Outlook.has_its_births(self, year: Span) -> Bool {
   every day in year.first..=year.last {
     born = count_born_by(@register.groups, day) - count_born_by(@register.groups, year.first - 1)
     months = month_number(day + 1) - month_number(year.first)
-    not is_first_of_month(day + 1) or born == months * @village.monthly_births
+    born == births.count_by(births.during(year, @village.monthly_births), day)
+      and (not is_first_of_month(day + 1) or born == months * @village.monthly_births)
   }
 }
 

@@ -181,3 +181,13 @@ pub fn Register.due_by_dose(self, day: Int) -> List<Int> {
 
   due
 }
+
+// The harms that the rules are there to prevent, said without `allows`: no child has a dose before
+// they're born, two doses on one day, or more doses than the course has.
+pub proof fn no_child_is_overdosed(register: Register) {
+  claim every group in register.groups {
+    group.doses.size <= register.course.doses.size and every later, day in group.doses {
+      day >= group.born and every earlier in 0..later { group.doses[earlier] < day }
+    }
+  }
+}

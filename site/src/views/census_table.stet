@@ -1,8 +1,7 @@
 // Accounts for every village's children on one day.
 import fields
 import extra/data_table
-import ../rules/births
-import ../rules/census
+import ../rules/accounts { Account }
 import ../rules/days { Span }
 import ../rules/forecast { Outlook }
 import ../state/shown
@@ -20,8 +19,7 @@ data Row {
 Row is fields.Fields
 
 pub view CensusTable(day: Int) {
-  live rows =
-    shown.forecast.outlooks.map(outlook => row_for(outlook, Span { ..shown.year, last: day }))
+  live rows = shown.forecast.outlooks.map(outlook => row_for(outlook, shown.year, day))
   live columns = [
     data_table.column("village", "Village"),
     data_table.column("carried_over", "Carried over"),
@@ -35,16 +33,15 @@ pub view CensusTable(day: Int) {
   <data_table.Table table={@table} label="Children on {days.label(day)}"/>
 }
 
-// The births are counted afresh, and not from the census, so that a reader can check the sum.
-fn row_for(outlook: Outlook, so_far: Span) -> Row {
-  counted = census.on_day(outlook.register, so_far.last)
+fn row_for(outlook: Outlook, year: Span, day: Int) -> Row {
+  Account { carried_over, born, census } = accounts.on_day(outlook, year, day)
   Row {
     id: outlook.village.id,
     village: outlook.village.name,
-    carried_over: census.on_day(outlook.register, so_far.first - 1).total(),
-    born: births.during(so_far, outlook.village.monthly_births).sum(born => born.count),
-    waiting: counted.waiting,
-    partway: counted.partway,
-    finished: counted.finished,
+    carried_over,
+    born,
+    waiting: census.waiting,
+    partway: census.partway,
+    finished: census.finished,
   }
 }
