@@ -1,4 +1,5 @@
 // Puts the rules together, to say what a plan leads to for each village and each visit.
+import ./births
 import ./days { Span, is_first_of_month, month_number }
 import ./delay { Delay }
 import ./packing { Pack }
@@ -7,7 +8,6 @@ import ./progress { Session, matches }
 import ./register { Register, count_born_by }
 import ./trips { Outcome, PlannedVisit, Trip, can_reach, is_road_closed, is_visit_to }
 import ./waits { Cause, Wait, near_miss_days }
-import ./births
 
 part proofs/forecast
 
@@ -19,7 +19,7 @@ pub data TurnedAway { children: Int, days_short: Int }
 
 // A planned visit in the year, and what comes of it. `due` has a count for each dose. The trips
 // before and after it are the nearest that are really made. `nearly_due` counts the children who
-// come due in the week after it, and are left to wait.
+// come due in the week after it, and are left to wait for the next trip.
 pub type Stop {
   pub readonly visit: PlannedVisit,
   pub readonly outcome: Outcome,
@@ -149,6 +149,7 @@ fn stop_of(session: Session, plan: Plan, trips: [Trip], waits: [Wait], next_year
 
   Trip { visit, outcome } = session.trip
   made_days = trips.filter(trip => trip.outcome == :made).map(trip => trip.visit.day)
+  next_trip = made_days.first_where(day => day > visit.day) else next_year
   Stop {
     visit,
     outcome,
@@ -156,9 +157,9 @@ fn stop_of(session: Session, plan: Plan, trips: [Trip], waits: [Wait], next_year
     given: session.given,
     pack: packing.for_children(if outcome == :made { session.due.sum() } else { 0 }, plan.vaccine),
     previous_trip: made_days.last_where(day => day < visit.day),
-    next_trip: made_days.first_where(day => day > visit.day) else next_year,
+    next_trip,
     turned_away: turned_away_at(visit, waits),
-    nearly_due: nearly_due_at(visit, waits),
+    nearly_due: nearly_due_at(visit, next_trip, waits),
   }
 }
 
@@ -168,8 +169,8 @@ fn turned_away_at(visit: PlannedVisit, waits: [Wait]) -> TurnedAway? {
   TurnedAway { children: caused.sum(wait => wait.children), days_short: all_due - visit.day }
 }
 
-fn nearly_due_at(visit: PlannedVisit, waits: [Wait]) -> Int {
-  week_after = Span { first: visit.day + 1, last: visit.day + near_miss_days }
+fn nearly_due_at(visit: PlannedVisit, next_trip: Int, waits: [Wait]) -> Int {
+  week_after = Span { first: visit.day + 1, last: min(visit.day + near_miss_days, next_trip) }
   waits.sum(wait => if wait.cause == :spacing and week_after.has(wait.span.first) {
     wait.children
   } else {

@@ -42,6 +42,17 @@ test "a visit on the year's last day is too soon, unless one follows within a we
   expect of_plan(plan).stops()[12].turned_away?.days_short == days_short
 }
 
+test "a trip is only just too early for children whom the next one can dose" {
+  // One child a day was born in April, so one a day turns six weeks old from 13 May. The trip on
+  // 17 May is the next chance for those who are due on the 15th and 16th, but not after the 17th.
+  var plan = plan_of([village(1, :every_4_weeks, on(5, 14), births: 30)])
+  plan.vaccine.course.doses.truncate(1)
+  plan.move_visit(1, 1, on(5, 17), :single)
+  outlook = of_plan(plan).outlooks[0]
+  expect outlook.stop(0)?.next_trip == on(5, 17) and outlook.stop(0)?.nearly_due == 2
+  expect outlook.stop(1)?.nearly_due == 7
+}
+
 test "nothing is packed for a trip that isn't made" {
   closure = Closure { id: 1, village: none, first: on(1, 1), last: on(1, 31) }
   stops = of_plan(plan_of([village(1, :monthly_date, on(1, 5))], closures: [closure])).stops()
