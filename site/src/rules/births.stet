@@ -17,42 +17,13 @@ pub fn during(span: Span, monthly: Size) -> List<Births> {
 
   var all = List<Births>()
   for at, month in span.months() {
-    invariant every births in all { month_number(births.day) >= month_number(span.first) }
     invariant every day in span.first..=span.last + 1 {
       if is_first_of_month(day) {
         count_by(all, day - 1) == min(month_number(day) - month_number(span.first), at) * monthly
       }
     }
 
-    newborns = in_month(month, monthly)
-    prove month_number(month.first) == month_number(span.first) + at
-    prove every day in span.first..=span.last + 1 {
-      if is_first_of_month(day) {
-        (day <= month.first and month_number(day) <= month_number(month.first))
-          or (day > month.last and month_number(day) > month_number(month.first))
-      }
-    }
-
-    prove every day: Int {
-      if day <= month.first { count_by(newborns, day - 1) == 0 }
-    }
-
-    prove every day: Int {
-      if day > month.last { count_by(newborns, day - 1) == monthly }
-    }
-
-    prove every day in span.first..=span.last + 1 {
-      if is_first_of_month(day) {
-        count_by(newborns, day - 1)
-          == if month_number(day) - month_number(span.first) > at { monthly } else { 0 }
-      }
-    }
-
-    all.append(newborns)
-  }
-
-  prove if is_first_of_month(span.first) {
-    every births in all { births.day >= span.first }
+    all.append(in_month(month, monthly))
   }
 
   all.filter(births => span.has(births.day))

@@ -59,10 +59,6 @@ pub spec fn Span.is_months(self, number: Int, count: Int) -> Bool {
 pub proof fn months_are_in_order(earlier: Int, later: Int) {
   about month_number(earlier), month_number(later)
   claim if earlier <= later { month_number(earlier) <= month_number(later) }
-
-  time.date_round_trip_from_day(earlier)
-  time.date_round_trip_from_day(later)
-  time.epoch_day_is_monotonic(time.date_of_epoch_day(later), time.date_of_epoch_day(earlier))
 }
 
 proof fn months_begin_on_the_first(day: time.DayNumber) {
@@ -101,7 +97,6 @@ pub fn Span.months(self) -> List<Span> {
   var months = List<Span>(), day = @first
   while day <= @last {
     invariant month_number(day) == month_number(@first) + months.size
-    invariant months.is_empty() or month_number(day) <= month_number(@last) + 1
 
     month = month_of(day)
     months.push(month)

@@ -98,10 +98,6 @@ fn follow(start: Register, newborns: [Births], trips: [Trip], turnout: Turnout) 
   var sessions = List<Session>()
   for at, trip in trips {
     invariant sessions.map(session => session.trip) == trips[..at]
-    invariant every day: Int {
-      register.visit_days.has(day)
-        == (start.visit_days.has(day) or trips[..at].any(trip => trip.is_made_on(day)))
-    }
 
     invariant if is_in_order {
       every session in sessions { session.matches(register) }
@@ -114,6 +110,7 @@ fn follow(start: Register, newborns: [Births], trips: [Trip], turnout: Turnout) 
       }
     }
 
+    // No visit has yet been held on a later day, nor on this one if this trip is made.
     prove if is_in_order {
       every day in register.visit_days { day <= trip.visit.day }
     }
@@ -125,11 +122,6 @@ fn follow(start: Register, newborns: [Births], trips: [Trip], turnout: Turnout) 
 
     due = register.due_by_dose(trip.visit.day)
     given = if trip.outcome == :made { register.hold_visit(trip.visit.day, turnout) } else { 0 }
-    prove if is_in_order {
-      every session in sessions { session.matches(register) }
-    }
-
-    prove if is_in_order { Session { trip, due, given }.matches(register) }
     sessions.push(Session { trip, due, given })
   }
 

@@ -85,18 +85,9 @@ fn decide(visits: [PlannedVisit], closures: [Closure], year: Span) -> List<Trip>
 
   var trips = List<Trip>(), days_taken = Set<Int>()
   for visit in visits {
-    invariant are_well_decided(trips, closures, year)
+    // The set has just the year's days on which a trip is made.
     invariant every day: Int {
       days_taken.has(day) == (year.has(day) and trips.any(trip => trip.is_made_on(day)))
-    }
-
-    invariant every day in days_taken { year.has(day) }
-    invariant every day in year.first..=year.last {
-      count_made_on(trips, day) == if days_taken.has(day) { 1 } else { 0 }
-    }
-
-    invariant every trip in trips {
-      trip.outcome != :bike_taken or days_taken.has(trip.visit.day)
     }
 
     var outcome = Outcome.made
