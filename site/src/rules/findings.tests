@@ -1,0 +1,25 @@
+import ./course { Course, Dose }
+import ./plan { Closure, Plan, Village }
+import ./samples { on, plan_of, village }
+
+fn costs_in(plan: Plan) -> List<(Cause, Int)> {
+  in_forecast(forecast.of_plan(plan), plan.year()).map(found => (found.cause, found.child_days))
+}
+
+test "a late closure only costs the days that are left in the year" {
+  // The 29 children born from 21 November to 20 December wait for the year's last 12 days.
+  closure = Closure { id: 1, village: 1, first: on(12, 20), last: on(12, 20) }
+  var plan = plan_of([village(1, :monthly_date, on(1, 20), births: 30)], closures: [closure])
+  plan.vaccine.course = Course { doses: [Dose { min_age: 0 }] }
+  expect costs_in(plan) == [(Cause.closure, 29 * 12)]
+}
+
+test "a visit that's too soon isn't charged for the children who stay at home" {
+  // Those whom it turns away on 6 July wait from the 9th until 3 August, which is 25 days.
+  var plan = plan_of([Village { ..village(1, :every_4_weeks, on(6, 8), births: 30), turnout: 50 }])
+  plan.move_visit(1, 0, on(6, 11), :single)
+  stop = forecast.of_plan(plan).outlooks[0].stop(1) else panic("there's no visit in July")
+  turned_away = stop.turned_away else panic("it isn't too soon")
+  expect stop.given < stop.due.sum()
+  expect costs_in(plan) == [(Cause.too_soon, turned_away.children * 25)]
+}
