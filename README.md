@@ -23,15 +23,33 @@ stet release                      # writes the site to site/dist
 
 ## The rules that it keeps
 
-These are proved, for every input, of the code in site/src/rules that works out the figures.
+### Proved
 
-- **A dose is never counted before the minimum age or gap has passed,** by the course that was entered. A child is due from the first day that both allow. (course, register, forecast)
-- **Children who miss a visit stay due,** that day and every later one, until a visit gives them the dose. A visit that's held gives one dose each to the share of those due that the turnout says, to within one child. (register)
-- **Each village's children are accounted for.** A visit loses and invents nobody, and on any day the waiting, the partway and the finished add up to the children in the register who've been born. A month's births add up to the estimate. Handing those births to the register, month by month, is only tested. (register, progress, census, births)
-- **No trip is made down a closed road, and there's at most one on any day of the plan's year.** Doses are only counted on trips that are made. Working out the visits' dates, and handing each village its own, is only tested. (trips, progress)
-- **A trip packs a dose for every child who is due,** in the fewest whole vials that cover them and the spare. Splitting those children by dose is only tested. (packing, forecast)
+These hold of the forecast that the page draws (`forecast.of_plan`, in site/src/rules), for every plan. Each says where its proof stops.
 
-The rest is only tested: the delays and their causes, which visits are too soon, the remedies, dragging, saving, and all that's drawn. For one village at full turnout, the children due, the days overdue and each day's census are compared with a slow model that takes one child and one day at a time. Page tests read figures and drawings back, and compare them with answers that were worked out by hand. Nothing proves that the page never panics.
+- **A dose is never counted before the minimum age or gap has passed,** by the course that was entered. So no child has a dose before birth, two in a day, or more than the course has. (course, register, forecast)
+- **A visit's children due are just those whom the course allows a dose that day, and who haven't had it,** dose by dose. If a village has a second visit on the day of a trip, that visit's counts are only tested. (register, progress, forecast)
+- **A trip that's made gives its doses,** to the share of those due that the village's turnout says, to within one child. The visits before the year are played at that turnout too. Which of the children stay at home is only tested. (register, progress, forecast)
+- **Children who miss a visit stay due,** that day and every later one, until a visit gives them the dose. Each visit finds at least as many due as the one before left. (register, forecast)
+- **Each village's children are accounted for.** Every village is in the forecast, and each of the year's twelve months adds the births that were entered for it. On any day of the year, the children carried over and those born since add up to the waiting, who've had no dose, the finished, who've had them all, and the partway. How many are carried over, and which days of a month the births fall on, are only tested. (births, census, accounts, forecast)
+- **Each village has all its own visits in the year, once each, and no others.** No dose is counted on a day when it has no visit or its road is closed, and in the year, only on a trip that's made. The date that a rhythm and its moves give each visit is only tested. (schedule, trips, forecast)
+- **A trip is made unless its road is closed or another trip has the motorbike,** and there's at most one on any day of the year. That the higher village wins is only tested. (trips, forecast)
+- **A trip packs a dose for every child who is due,** in the fewest whole vials that cover them and the spare. Nothing is packed for a trip that isn't made. (packing, forecast)
+
+The proofs are about calls that return. Nothing proves that the page never panics or always finishes, and no claim covers what a form hands to the rules or what a view draws.
+
+### Checked as it runs
+
+The proofs need each village to have an id of its own. Every forecast checks that first, and panics rather than mix two villages up. Opening a file and saving a village are proved to keep the ids apart.
+
+### Only tested
+
+That's all the rest: the delays and their causes, which visits are too soon, each visit's next chance, the ranking of troubles, the remedies, dragging, saving, and all that's drawn.
+
+- A slow model (model.tests) takes a whole clinic one child and one day at a time, and borrows only the visits' dates. It's compared with each visit's outcome, counts, pack, near misses and trips before and after, and with each day's census and overdue children by cause. That's done for generated plans of up to four villages at any turnout, for 31 villages of up to 500 births, and for the longest course.
+- The rhythms' dates are compared with a walk through the calendar, in any year.
+- Page tests read figures and drawings back, and compare them with answers that were worked out by hand. For one clinic, the packing list, its file, the census and the piles are compared with the model.
+- No test starts the service worker, so opening without a network has only been tried by hand.
 
 ## What it assumes
 
@@ -39,14 +57,15 @@ The brief leaves these open, so check that they suit your clinic.
 
 - The motorbike goes to one village in a day. If two want it, the one higher in the list has it, and the other visit isn't counted.
 - Births are spread evenly through each month, and children have doses only at these visits. A village's turnout is the share of those due who come, and it's 100% unless you change it.
-- The same visits were being made before the year began, so it opens with children already partway. Closures count on their own dates, even outside the year, and don't repeat. Clashes outside the year are taken as sorted out.
+- The same visits were being made before the year began, so it opens with children already partway. They're played from a year and a whole course earlier, so at a very low turnout the real backlog could be larger. Closures count on their own dates, even outside the year, and don't repeat. Clashes outside the year are taken as sorted out.
 - The delay is the days that children spend due for a dose without having it, during the year, divided by the year's births. A remedy's saving is for that year too.
-- A visit is marked as too soon if it turns children away up to 7 days before they're due, because a gap hasn't passed, and they then wait over a week. Children who are only a little too young are mentioned but not marked, since some nearly always are.
+- A visit is marked as too soon if it turns children away up to 7 days before they're due, because a gap hasn't passed, and no visit is planned in the week after they come due. Children who are only a little too young are mentioned but not marked, since some nearly always are. Those born after the year aren't among them.
+- Visits repeat for ever, so each has a next chance, even if a closure puts it years off.
 - A plan has one course, of up to six doses that end by 260 weeks of age. Ages and gaps are in days or weeks, since months vary. It has up to 31 villages, of up to 500 births a month.
 
 ## The code
 
-site/src/rules has the plain functions and their claims, and forecast.stet there is the place to start. site/src/state has the saved plan and what's being done to it, and site/src/views draws it.
+site/src/rules has the plain functions and their claims, and forecast.stet there is the place to start. The longer lemmas are in its proofs folder. site/src/state has the saved plan and what's being done to it, and site/src/views draws it.
 
 It uses Stet's look, icons, data table, undo, dialogs, menus, tabs, toasts, tooltips, shortcuts and file button. It leaves these:
 
