@@ -37,6 +37,16 @@ test "a plan of one's own is only replaced after a question, and that can be und
   expect tab.is_visible("Chisale, Fri 4 Jun")
 }
 
+test "a course that was entered before any village isn't thrown away without a question" {
+  tab = open_tab("/")
+  tab.click("Start your own plan")
+  tab.click(css(".course"))
+  tab.type("Vaccine", "Rota")
+  tab.click("Save")
+  choose(tab, "Load the example")
+  expect text(tab, ".course strong") == "Rota" and tab.is_visible("Replace your plan?")
+}
+
 test "a plan is carried to another device in a file" {
   laptop = open_with(one_visit_put_off())
   choose(laptop, "Save a copy to a file")
