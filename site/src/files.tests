@@ -1,3 +1,4 @@
+import json
 import test_tabs { BrowserTab, css, open_blank_tab, open_tab, role }
 import ./pages { one_visit_put_off, open_with, text }
 
@@ -45,6 +46,55 @@ test "a course that was entered before any village isn't thrown away without a q
   tab.click("Save")
   choose(tab, "Load the example")
   expect text(tab, ".course strong") == "Rota" and tab.is_visible("Replace your plan?")
+}
+
+type Work = village | closure | course | months
+
+fn do_some(tab: BrowserTab, work: Work) {
+  match work {
+    :village => {
+      tab.click("Add village")
+      tab.type("Name", "Mbalame")
+      tab.type("Births a month", "7")
+    }
+    :closure => {
+      tab.click("Add closure")
+      tab.type("First day closed", "2027-03-01")
+      tab.type("Last day closed", "2027-03-02")
+    }
+    :course => {
+      tab.click(css(".course"))
+      tab.type("Doses in a vial", "5")
+    }
+    :months => {
+      tab.click(css(".year"))
+      tab.type("First month", "July")
+    }
+  }
+
+  tab.click("Save")
+}
+
+test "any work on any plan is kept until the nurse agrees to replace it" {
+  set_time_limit(120s)
+  tab = open_tab("/")
+  if each(true, false) { tab.click("Start your own plan") }
+  do_some(tab, Work.all[each(0..Work.all.size)])
+  tab.reload()
+  saved = tab.stored(:local, "plan")
+  expect saved is not none
+
+  for way in ["Start a new plan", "Load the example", "Open a file…"] {
+    if way == "Open a file…" {
+      open_file(tab, json.encode(one_visit_put_off()))
+    } else {
+      choose(tab, way)
+    }
+
+    expect tab.stored(:local, "plan") == saved
+    tab.click("Cancel")
+    expect tab.stored(:local, "plan") == saved
+  }
 }
 
 test "a plan is carried to another device in a file" {
