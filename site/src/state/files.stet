@@ -20,7 +20,7 @@ pub action open(file: File) {
 
   text = if Files.size(file) > max_file_bytes { none } else { await Files.read_text(file) }
   match from_json(text else "") {
-    some(opened) => replace_plan(opened, "The plan was opened.")
+    some(opened) => await replace_plan(opened, "The plan was opened.")
     none =>
       toasts.show("That file isn't a plan from this page, so nothing was changed.", kind: :error)
   }
@@ -29,34 +29,32 @@ pub action open(file: File) {
 pub action start_blank() {
   skip if running
 
-  if await may_replace() {
-    replace_plan(example.blank(planner.today), "This is a new plan.")
-  }
+  await replace_plan(example.blank(planner.today), "This is a new plan.")
 }
 
 pub action load_example() {
   skip if running
 
-  if await may_replace() {
-    replace_plan(example.clinic(planner.today), "This is the example.")
-  }
+  await replace_plan(example.clinic(planner.today), "This is the example.")
 }
 
-// Undo doesn't outlast the page, so a plan of the nurse's own isn't replaced without asking.
+fn replace_plan(replacement: Plan, news: Str) {
+  if replacement == planner.saved { return toasts.show(news) }
+  if not await may_replace() { return }
+
+  selection.clear()
+  planner.change(plan => plan = copy replacement)
+  planner.stop_comparing()
+  toasts.show("{news} Undo brings back the one before.")
+}
+
+// Undo doesn't outlast the page, so only a plan that the page could make again goes without asking.
 fn may_replace() -> Bool {
-  if planner.saved.is_example or planner.saved.villages.is_empty() { return true }
+  if [example.blank(planner.today), example.clinic(planner.today)].has(planner.saved) { return true }
   await dialog.confirm(
     "Replace your plan?",
     detail: "Undo can bring it back only until this page is closed. To keep it, save a copy first.",
     accept: "Replace",
     is_destructive: true,
   )
-}
-
-fn replace_plan(replacement: Plan, news: Str) {
-  selection.clear()
-  if replacement == planner.saved { return toasts.show(news) }
-  planner.change(plan => plan = copy replacement)
-  planner.stop_comparing()
-  toasts.show("{news} Undo brings back the one before.")
 }
