@@ -1,6 +1,9 @@
 // The plan is the same in every tab, and what's done in one mustn't wipe out another's work.
-import test_tabs { open_tab }
+import json
+import test_tabs { BrowserTab, css, open_tab, role }
 import ./pages { one_village, open_with }
+import ./rules/plan { Closure, Plan }
+import ./rules/samples { on }
 
 with test_tabs
 
@@ -12,4 +15,52 @@ test "a village's form that was left open doesn't take back another tab's moves"
   first.type("Births a month", "12")
   first.press_in("Births a month", "enter")
   expect second.is_visible("Chisale, Wed 2 Jun")
+}
+
+fn with_a_closure() -> Plan {
+  var plan = one_village()
+  plan.put_closure(Closure { id: 1, village: 1, first: on(2, 1), last: on(2, 20) })
+  plan
+}
+
+// Each of these buttons writes back something that its form read when it was opened.
+type Button = save_village | remove_village | save_closure | save_course
+
+fn open_form_with(tab: BrowserTab, button: Button) -> Text {
+  match button {
+    :save_village | :remove_village => tab.click("Change Chisale")
+    :save_course => tab.click(css(".course"))
+    :save_closure => {
+      tab.press_in(css("button.closure"), "enter")
+      tab.click("Change dates")
+    }
+  }
+
+  if button == :remove_village { "Remove village" } else { "Save" }
+}
+
+test "no form writes over what has changed since it was opened" {
+  set_time_limit(120s)
+  tab = open_with(with_a_closure())
+  button = open_form_with(tab, Button.all[each(0..Button.all.size)])
+
+  // Another tab opens a different clinic's plan, which has the same ids.
+  var other = with_a_closure()
+  (other.villages[0].name, other.closures[0].last, other.vaccine.vial_size) =
+    ("Mpando", on(3, 9), 5)
+  tab.store(:local, "plan", json.encode(other))
+  if not tab.is_disabled(button) { tab.click(button) }
+  expect tab.stored(:local, "plan") == json.encode(other)
+  expect tab.has_text(role(:alert), "changed in another tab")
+}
+
+test "a form is still saved if another tab changes something else, and both changes are kept" {
+  first = open_with(with_a_closure())
+  second = open_tab("/")
+  first.click("Change Chisale")
+  first.type("Births a month", "12")
+  second.press_in(css("button.closure"), "right")
+  first.click("Save")
+  expect second.is_visible("12 births a month")
+  expect second.is_visible("Road to Chisale closed, 2 Feb to 21 Feb")
 }
