@@ -1,10 +1,19 @@
 // The form that's open, if any. A form changes the plan only when it's saved.
-import ../rules/plan { Closure, Village }
+import ../rules/plan { Closure, Vaccine, Village }
+import ./planner
 
-// A village's or a closure's form holds what it began with, or none if it's adding one.
-pub type Form = village(Village?) | closure(Closure?) | vaccine | year
+// A form holds what it began with, or none if it's adding something.
+pub type Form = village(Village?) | closure(Closure?) | vaccine(Vaccine) | year
 
 pub var form: Form? = none
+
+// Another tab has changed what the form began with, so saving it would wipe out that change.
+pub live is_outdated = match @form {
+  some(:village(some(village))) => not planner.saved.villages.has(village)
+  some(:closure(some(closure))) => not planner.saved.closures.has(closure)
+  some(:vaccine(vaccine)) => planner.saved.vaccine != vaccine
+  some(:village(none) | :closure(none) | :year) | none => false
+}
 
 pub fn open(chosen: Form) { @form = chosen }
 

@@ -14,11 +14,17 @@ pub view FormDialog(
     <form on.submit={on.save()}>
       <h2>{title}</h2>
       children()
-      if problem is some(message) { <p class="alert danger" role="alert">{message}</p> }
+      if editing.is_outdated {
+        <p class="alert danger" role="alert">
+          "This has been changed in another tab. Cancel, and open it again to see how it is now."
+        </p>
+      } else if problem is some(message) {
+        <p class="alert danger" role="alert">{message}</p>
+      }
       <footer>
         extra()
         <button type="button" on.click={editing.close()}>"Cancel"</button>
-        <button class="primary">"Save"</button>
+        <button class="primary" disabled={editing.is_outdated}>"Save"</button>
       </footer>
     </form>
   </dialog.AlertDialog>

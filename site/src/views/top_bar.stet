@@ -12,7 +12,7 @@ pub view TopBar() {
     <button
       class="setting course"
       data-tip="Change the ages and gaps"
-      on.click={editing.open(:vaccine)}
+      on.click={editing.open(:vaccine(planner.saved.vaccine))}
     >
       <Icon name={icons.syringe}/>
       <span>

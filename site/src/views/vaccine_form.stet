@@ -10,11 +10,11 @@ import ./form_dialog { FormDialog }
 data DoseEntry { age: Length, gap: Length }
 type BadEntry { message: Text }
 
-pub view VaccineForm() {
-  var name: Text = planner.saved.vaccine.name
-  var entries = planner.saved.vaccine.course.doses.map(entry_for)
-  var vial_size: VialSize? = planner.saved.vaccine.vial_size
-  var spare_percent: SparePercent? = planner.saved.vaccine.spare_percent
+pub view VaccineForm(existing: Vaccine) {
+  var name: Text = existing.name
+  var entries = existing.course.doses.map(entry_for)
+  var vial_size: VialSize? = existing.vial_size
+  var spare_percent: SparePercent? = existing.spare_percent
   var problem: Text? = none
 
   fn entered() -> Vaccine {
