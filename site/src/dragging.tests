@@ -114,6 +114,18 @@ test "a finger only draws a closure when it's asked to" {
   }
 }
 
+test "a closure that is being drawn goes with its village, and the plan can still be read" {
+  tab = open_with(one_village())
+  other = open_tab("/")
+  hold_and_move(tab, on(2, 1), on(2, 25), above_visits)
+  other.click("Change Chisale")
+  other.click("Remove village")
+  tab.point_at(css(".lane.thin"), 200.0, above_visits)
+  tab.pointer_up()
+  tab.reload()
+  expect text(tab, ".course strong") == "Penta" and tab.count(css(".closure")) == 0
+}
+
 test "two tabs share the plan, and neither can undo the other's work" {
   first = open_with(one_village())
   second = open_tab("/")
