@@ -39,16 +39,25 @@ pub Plan is Json
 
 // Reads a saved plan, or gives none if the text isn't one.
 pub fn from_json(text: Str) -> Plan? {
-  claim if result is some(plan) { plan.has_distinct_villages() }
+  claim if result is some(plan) { plan.has_distinct_villages() and plan.has_known_roads() }
 
   plan = try json.try_decode<Plan>(text)
-  if not plan.has_distinct_villages() { return none }
-  if not are_distinct(plan.closures.map(closure => closure.id)) { return none }
-  if plan.closures.any(closure => closure.village is some(id) and plan.village(id) is none) {
-    return none
-  }
+  if plan.is_sound() { plan } else { none }
+}
 
-  if plan.vaccine.course.is_too_long() { none } else { plan }
+// A plan has to be like this to be read, so no other may be saved.
+pub fn Plan.is_sound(self) -> Bool {
+  @has_distinct_villages()
+    and are_distinct(@closures.map(closure => closure.id))
+    and @has_known_roads()
+    and not @vaccine.course.is_too_long()
+}
+
+pub fn Plan.has_known_roads(self) -> Bool { @closures.all(closure => @has_road(closure.village)) }
+
+// A closure's road is a village's, or none for every road.
+fn Plan.has_road(self, road: Int?) -> Bool {
+  road is none or @villages.any(village => village.id == road)
 }
 
 // Trips and closures name a village by its id, so two that shared one would get each other's.
@@ -92,6 +101,7 @@ pub fn Plan.put_village(edit self, village: Village) {
   claim @villages.has(village)
   claim every other in old @villages { other.id == village.id or @villages.has(other) }
   claim if (old self).has_distinct_villages() { @has_distinct_villages() }
+  claim if (old self).has_known_roads() { @has_known_roads() }
 
   match @villages.find_where(other => other.id == village.id) {
     some(at) => @villages[at] = village
@@ -101,12 +111,16 @@ pub fn Plan.put_village(edit self, village: Village) {
 
 // The closures of the village's own road go with it.
 pub fn Plan.remove_village(edit self, id: Int) {
+  claim if (old self).has_known_roads() { @has_known_roads() }
+
   @villages.retain(village => village.id != id)
   @closures.retain(closure => closure.village != id)
 }
 
 // Adds the closure, or replaces the one that has its id.
 pub fn Plan.put_closure(edit self, closure: Closure) {
+  claim if (old self).has_known_roads() { @has_known_roads() }
+
   match @closures.find_where(other => other.id == closure.id) {
     some(at) => @closures[at] = closure
     none => @closures.push(closure)

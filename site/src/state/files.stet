@@ -50,7 +50,10 @@ fn replace_plan(replacement: Plan, news: Str) {
 
 // Undo doesn't outlast the page, so only a plan that the page could make again goes without asking.
 fn may_replace() -> Bool {
-  if [example.blank(planner.today), example.clinic(planner.today)].has(planner.saved) { return true }
+  if [example.blank(planner.today), example.clinic(planner.today)].has(planner.saved) {
+    return true
+  }
+
   await dialog.confirm(
     "Replace your plan?",
     detail: "Undo can bring it back only until this page is closed. To keep it, save a copy first.",

@@ -30,6 +30,7 @@ pub fn change(make_change: pure fn(edit Plan)) {
   earlier = @store.change(plan => {
     unchanged = copy plan
     make_change(edit plan)
+    if not plan.is_sound() { panic("the changed plan couldn't be read back") }
     unchanged
   })
 

@@ -76,7 +76,12 @@ pub view VillageForm(existing: Village?) {
     }
     view extra() {
       if existing is some(village) {
-        <button type="button" class="ghost danger remove" disabled={editing.is_outdated} on.click={remove(village)}>
+        <button
+          type="button"
+          class="ghost danger remove"
+          disabled={editing.is_outdated}
+          on.click={remove(village)}
+        >
           "Remove village"
         </button>
       }
