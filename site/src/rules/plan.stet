@@ -117,10 +117,12 @@ pub fn Plan.remove_village(edit self, id: Int) {
   @closures.retain(closure => closure.village != id)
 }
 
-// Adds the closure, or replaces the one that has its id.
+// Adds the closure, or replaces the one that has its id. Does nothing if its village has gone.
 pub fn Plan.put_closure(edit self, closure: Closure) {
   claim if (old self).has_known_roads() { @has_known_roads() }
+  claim if @has_road(closure.village) { @closures.has(closure) }
 
+  if not @has_road(closure.village) { return }
   match @closures.find_where(other => other.id == closure.id) {
     some(at) => @closures[at] = closure
     none => @closures.push(closure)
