@@ -1,6 +1,6 @@
 import json
 import test_tabs { BrowserTab, css, open_blank_tab, open_tab, role }
-import ./pages { one_visit_put_off, open_with, text }
+import ./pages { one_village, one_visit_put_off, open_with, text }
 
 with test_tabs
 
@@ -111,6 +111,14 @@ test "a file that isn't a plan changes nothing" {
   open_file(tab, each("", "Date,Village", `{"start":1}`))
   expect tab.has_text(css(".toast"), "That file isn't a plan")
   expect tab.is_visible("Chisale, Fri 4 Jun") and tab.is_disabled("Undo")
+}
+
+// A page test can't kill the browser, so this looks in the one area that outlasts that.
+test "a change is kept where a power cut can't take it back" {
+  tab = open_with(one_village())
+  tab.click("Only this one")
+  for day in ["Tue 1", "Wed 2", "Thu 3"] { tab.press_in("Chisale, {day} Jun", "right") }
+  expect tab.stored(:unsent, "plan") == json.encode(one_visit_put_off())
 }
 
 test "a saved plan that's damaged is reported" {
