@@ -1,5 +1,5 @@
 import json
-import test_tabs { BrowserTab, css, open_blank_tab, open_tab, role }
+import test_tabs { BrowserTab, TabStorageArea, css, open_blank_tab, open_tab, role }
 import ./pages { one_village, one_visit_put_off, open_with, text }
 
 with test_tabs
@@ -81,7 +81,7 @@ test "any work on any plan is kept until the nurse agrees to replace it" {
   if each(true, false) { tab.click("Start your own plan") }
   do_some(tab, Work.all[each(0..Work.all.size)])
   tab.reload()
-  saved = tab.stored(:local, "plan")
+  saved = tab.stored(:unsent, "plan")
   expect saved is not none
 
   for way in ["Start a new plan", "Load the example", "Open a file…"] {
@@ -91,9 +91,9 @@ test "any work on any plan is kept until the nurse agrees to replace it" {
       choose(tab, way)
     }
 
-    expect tab.stored(:local, "plan") == saved
+    expect tab.stored(:unsent, "plan") == saved
     tab.click("Cancel")
-    expect tab.stored(:local, "plan") == saved
+    expect tab.stored(:unsent, "plan") == saved
   }
 }
 
@@ -121,10 +121,19 @@ test "a change is kept where a power cut can't take it back" {
   expect tab.stored(:unsent, "plan") == json.encode(one_visit_put_off())
 }
 
-test "a saved plan that's damaged is reported" {
+test "a plan that an earlier release saved is opened, and its changes are kept" {
   tab = open_blank_tab()
-  tab.store(:local, "plan", `{"start":`)
+  tab.store(:local, "plan", json.encode(one_visit_put_off()))
   tab.visit("/")
+  tab.press_in("Chisale, Fri 4 Jun", "left")
+  tab.reload()
+  expect tab.is_visible("Chisale, Thu 3 Jun") and text(tab, ".course strong") == "Penta"
+}
+
+test "a saved plan that's damaged is reported" {
+  tab = open_tab("/")
+  tab.store(each(TabStorageArea.unsent, TabStorageArea.local), "plan", `{"start":`)
+  tab.reload()
   expect tab.has_text(role(:alert), "couldn't be read")
 }
 

@@ -14,8 +14,9 @@ pub fn one_village() -> Plan {
 pub fn open_with(plan: Plan, has_touch: Bool = false) -> BrowserTab {
   tab = open_blank_tab()
   if has_touch { tab.add_touch_screen() }
-  tab.store(:local, "plan", json.encode(plan))
   tab.visit("/")
+  tab.store(:unsent, "plan", json.encode(plan))
+  tab.reload()
   tab
 }
 

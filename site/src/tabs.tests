@@ -48,9 +48,9 @@ test "no form writes over what has changed since it was opened" {
   var other = with_a_closure()
   (other.villages[0].name, other.closures[0].last, other.vaccine.vial_size) =
     ("Mpando", on(3, 9), 5)
-  tab.store(:local, "plan", json.encode(other))
+  tab.store(:unsent, "plan", json.encode(other))
   if not tab.is_disabled(button) { tab.click(button) }
-  expect tab.stored(:local, "plan") == json.encode(other)
+  expect tab.stored(:unsent, "plan") == json.encode(other)
   expect tab.has_text(role(:alert), "changed in another tab")
 }
 

@@ -13,15 +13,24 @@ var history = History<Plan>.new(max_steps: 200)
 // The plan as it was before the latest change, to compare with.
 pub var before: Plan? = none
 
+// Earlier releases kept the plan here. It stands in until the first change is saved.
+var earlier_text = Storage.get(:local, "plan")
+live earlier_plan = from_json(@earlier_text else "")
+
+// `:unsent` is the one area that outlasts a power cut.
 live store = storage.slot(
   "plan",
-  example.clinic(@today),
+  @earlier_plan else example.clinic(@today),
   from_text: from_json,
+  area: :unsent,
   on.outside_change: forget_history(),
 )
 
 pub live saved = @store.value
+
 pub live is_unreadable = @store.is_unreadable
+  or (@store.found is none and @earlier_text is not none and @earlier_plan is none)
+
 pub live can_undo = @history.can_undo()
 pub live can_redo = @history.can_redo()
 
