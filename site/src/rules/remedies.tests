@@ -50,3 +50,9 @@ test "later visits aren't brought back past an earlier one" {
   changes = changes_for(example.clinic(on(1, 1)), 2, on(3, 10))
   expect not changes.is_empty() and not changes.has(:move(on(1, 27), :onward))
 }
+
+test "a visit whose number is beyond what a plan can hold has no remedy" {
+  var plan = plan_of([village(1, :every_3_weeks, on(6, 1))])
+  plan.villages[0].schedule.anchor_visit = 20_000
+  expect changes_for(plan, 1, on(6, 22)).is_empty()
+}
