@@ -1,6 +1,9 @@
+import ./days { Day }
 import ./example
-import ./plan { Closure }
+import ./grips
+import ./plan { Closure, Village }
 import ./samples { on, plan_of, village }
+import ./schedule { Schedule }
 
 fn changes_for(plan: Plan, village: Int, day: Int) -> List<Change> {
   now = forecast.of_plan(plan)
@@ -55,4 +58,21 @@ test "a visit whose number is beyond what a plan can hold has no remedy" {
   var plan = plan_of([village(1, :every_3_weeks, on(6, 1))])
   plan.villages[0].schedule.anchor_visit = 20_000
   expect changes_for(plan, 1, on(6, 22)).is_empty()
+}
+
+test "whatever schedule a file has, each remedy has its visit made" (
+  schedule: Schedule,
+  start: Day,
+  is_closed: Bool,
+) {
+  set_time_limit(120s)
+  var plan = Plan { ..plan_of([Village { ..village(1, :every_week, start), schedule }]), start }
+  if is_closed { grips.pull(edit plan, :road(1, start), 60) }
+  now = forecast.of_plan(plan)
+  stop = now.stops().last_where(stop => stop.problem() is not none) else return
+  for remedy in for_stop(plan, now, stop) {
+    var changed = copy plan
+    apply(edit changed, remedy.visit, remedy.change)
+    expect forecast.of_plan(changed).outlooks[0].stop(stop.visit.number)?.outcome == :made
+  }
 }
