@@ -38,8 +38,7 @@ pub fn apply(edit plan: Plan, visit: PlannedVisit, change: Change) {
     :move(day, reach) => plan.move_visit(visit.village, visit.number, day, reach)
     :repeat(rhythm) => {
       var village = plan.village(visit.village) else return
-      anchor = days.Day.of(visit.day) else return
-      village.schedule = schedule.Schedule { rhythm, anchor, anchor_visit: visit.number }
+      village.schedule = schedule.through(visit.number, visit.day, rhythm) else return
       plan.put_village(village)
     }
   }

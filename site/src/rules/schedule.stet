@@ -40,6 +40,11 @@ pub data Schedule {
 
 pub data Visit { number: Int, day: Int }
 
+// The unmoved schedule that has a visit on `day`, or none if that's beyond what a plan can hold.
+pub fn through(number: Int, day: Int, rhythm: Rhythm) -> Schedule? {
+  Schedule { rhythm, anchor: try Day.of(day), anchor_visit: try VisitNumber.of(number) }
+}
+
 fn total_shift(shifts: [Shift]) -> Int { shifts.sum(shift => shift.days.abs()) }
 
 pub fn Schedule.day_of(self, number: Int) -> Int { @usual_day_of(number) + @shift_of(number) }
