@@ -91,6 +91,17 @@ test "a road that's closed far into later years still has a next chance" {
   expect text(tab, ".story p").ends_with("The next chance is 392 days later, on Tue 9 Jan 2029.")
 }
 
+test "a closure that runs into later years says so, and counts the visits that it stops there" {
+  // Visits come every 28 days from 14 December, so there are 13 from 11 January to 12 December.
+  var plan = one_village()
+  plan.put_closure(Closure { id: 1, village: 1, first: on(12, 20), last: days.of(2028, 12, 23) })
+  tab = open_with(plan)
+  tab.click(css("button.closure"))
+  expect text(tab, ".story p")
+    == "It lasts 370 days, and stops 13 visits. The children stay due for the next."
+  expect text(tab, ".story h2") == "Road to Chisale closed, 20 Dec 2027 to 23 Dec 2028"
+}
+
 test "the buttons beside a visit move it by a day" {
   tab = open_with(one_village())
   tab.click("Chisale, Tue 27 Jul")
