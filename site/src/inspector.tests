@@ -2,7 +2,7 @@ import test_tabs { css }
 import ./pages { gaps, one_village, one_visit_put_off, open_with, text }
 import ./rules/days
 import ./rules/plan { Closure }
-import ./rules/samples { on, village }
+import ./rules/samples { on }
 
 with test_tabs
 
@@ -100,39 +100,6 @@ test "a closure that runs into later years says so, and counts the visits that i
   expect text(tab, ".story p")
     == "It lasts 370 days, and stops 13 visits. The children stay due for the next."
   expect text(tab, ".story h2") == "Road to Chisale closed, 20 Dec 2027 to 23 Dec 2028"
-}
-
-type Offset = Int where -400 <= it < 365
-type Length = Int where 1 <= it <= 800
-
-test "any closure's words give its own last day, and all the visits that it stops" (
-  offset: Offset,
-  length: Length,
-  road: Bool,
-) {
-  set_time_limit(120s)
-  first = on(1, 1) + offset
-  last = max(first + length - 1, on(1, 1))
-  var plan = one_village()
-  plan.put_village(village(2, :every_2_weeks, on(1, 6), births: 1))
-  plan.put_closure(Closure { id: 1, village: if road { 1 } else { none }, first, last })
-  tab = open_with(plan)
-  tab.press_in(css("button.closure"), "enter")
-
-  // A reader takes a date that has no year for the next such date.
-  (_, ending) = text(tab, ".story h2").cut_text("closed, ")
-  said = (ending else "").split_text(" to ").list().last() else ""
-  var day = first, stopped = 0
-  while not "{days.short_label(day)} {days.date(day).year} ".starts_with("{said} ") { day += 1 }
-  expect day == last
-
-  for closed in first..=last {
-    if (closed - on(1, 12)) % 28 == 0 or (not road and (closed - on(1, 6)) % 14 == 0) {
-      stopped += 1
-    }
-  }
-
-  expect text(tab, ".story p").contains(if stopped == 0 { "no visit" } else { "stops {stopped} " })
 }
 
 test "the buttons beside a visit move it by a day" {

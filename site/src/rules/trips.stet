@@ -64,6 +64,12 @@ pub fn is_road_closed(closures: [Closure], village: Int, day: Int) -> Bool {
   closures.any(closure => closure.span().has(day) and (closure.village else village) == village)
 }
 
+// How many visits fall in a closure, including any outside the plan's year.
+pub fn count_stopped_by(closure: Closure, villages: [Village]) -> Int {
+  cut_off = villages.filter(village => is_road_closed([closure], village.id, closure.first))
+  cut_off.sum(village => village.schedule.visits_in(closure.span()).size)
+}
+
 // When two visits want the motorbike on one day, the first in the list has it. A clash outside
 // `year` couldn't be seen or mended on the calendar, so there it's assumed to be sorted out.
 fn decide(visits: [PlannedVisit], closures: [Closure], year: Span) -> List<Trip> {

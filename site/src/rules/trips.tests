@@ -28,3 +28,31 @@ test "a clash before the year is taken as sorted out" {
   december = Span { first: on(1, 1) - 31, last: on(1, 1) - 1 }
   expect for_plan(plan, december).map(trip => trip.outcome) == [:made, :made]
 }
+
+type Offset = Int where -400 <= it < 365
+type Length = Int where 1 <= it <= 800
+
+test "any closure's label gives its own last day, and all the visits in it are counted" (
+  offset: Offset,
+  length: Length,
+  is_one_road: Bool,
+) {
+  first = on(1, 1) + offset
+  last = first + length - 1
+  closure = Closure { id: 1, village: if is_one_road { 1 } else { none }, first, last }
+
+  // A reader takes a date that has no year for the next such date.
+  said = closure.span().label().split_text(" to ").list().last() else ""
+  var day: Int = first
+  while not "{days.short_label(day)} {days.date(day).year} ".starts_with("{said} ") { day += 1 }
+  expect day == last
+
+  var stopped = 0
+  for closed in first..=last {
+    if (closed - on(1, 12)) % 28 == 0 { stopped += 1 }
+    if (closed - on(1, 6)) % 14 == 0 and not is_one_road { stopped += 1 }
+  }
+
+  villages = [village(1, :every_4_weeks, on(1, 12)), village(2, :every_2_weeks, on(1, 6))]
+  expect count_stopped_by(closure, villages) == stopped
+}

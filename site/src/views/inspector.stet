@@ -1,7 +1,6 @@
 // The strip under the calendar, which explains whatever is picked.
 import icons { Icon }
 import ../rules/plan { Closure }
-import ../rules/forecast { Stop }
 import ../rules/trips
 import ../state/editing
 import ../state/selection
@@ -31,7 +30,7 @@ pub view Inspector() {
 }
 
 view ClosureDetails(closure: Closure) {
-  live stopped = shown.forecast.stops().count(stop => is_stopped_by(stop, closure))
+  live stopped = trips.count_stopped_by(closure, shown.plan.villages)
 
   <div class="story" data-cause="closure">
     <h2>"{words.closed_road(shown.plan, closure)}, {closure.span().label()}"</h2>
@@ -54,8 +53,4 @@ view ClosureDetails(closure: Closure) {
       "Remove closure"
     </button>
   </div>
-}
-
-fn is_stopped_by(stop: Stop, closure: Closure) -> Bool {
-  trips.is_road_closed([closure], stop.visit.village, stop.visit.day)
 }
