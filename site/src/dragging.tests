@@ -94,6 +94,16 @@ test "the arrow keys move a visit by a day, or a week with Shift" {
   expect gaps(tab) == "28 36 28 28 28 28 28 28 28 28 28 28"
 }
 
+test "a village whose visits have all been moved isn't said to be visited on its old weekday" {
+  tab = open_with(one_village())
+  tab.click("This and later")
+  tab.press_in("Chisale, Tue 12 Jan", "right")
+  expect text(tab, ".village small") == "Every 4 weeks, 13 moved | 30 births a month"
+  tab.click("Change Chisale")
+  expect text(tab, ".rhythm")
+    == "Every 4 weeks, Tuesdays. Some visits have been moved from this pattern by hand."
+}
+
 test "a touch that's interrupted changes nothing" {
   tab = open_with(one_village())
   tab.finger_down(road, x_of(tab, on(6, 1)), on_visits)
