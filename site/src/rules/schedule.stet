@@ -168,6 +168,9 @@ pub fn Schedule.label(self) -> Text {
   }
 }
 
+// The same, for the visits in a span.
+pub fn Schedule.label_in(self, span: Span) -> Text { @label() }
+
 table week_name(week: Int) -> Str {
   0    => "First"
   1    => "Second"

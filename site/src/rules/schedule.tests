@@ -63,6 +63,22 @@ test "after any moves, a visit is where it was put and none goes missing" (
   expect schedule.visits_in(spring).map(visit => visit.day) == expected.sorted()
 }
 
+test "after any moves, a label names a day only if each visit is on it" (
+  rhythm: Rhythm,
+  moves: List<(Small, DayOfYear, Reach)>,
+) {
+  var schedule = from_january(rhythm, 12)
+  for (number, offset, reach) in moves[..min(moves.size, 3)] {
+    schedule = schedule.moved(number, spring.first + offset, reach) else panic("refused")
+  }
+
+  if schedule.label_in(spring) == schedule.label() {
+    expect schedule.visits_in(spring).all(visit => fits(rhythm, schedule.anchor, visit.day))
+  } else {
+    expect not schedule.shifts.is_empty() and not schedule.label_in(spring).contains("day")
+  }
+}
+
 // Whether a day fits the rhythm, going by the calendar alone.
 fn fits(rhythm: Rhythm, anchor: Int, day: Int) -> Bool {
   (wanted, date) = (time.Date.from_day_number(anchor), time.Date.from_day_number(day))

@@ -79,7 +79,7 @@ view VillageHeading(outlook: Outlook) {
       on.click={editing.open(:village(village))}
     >
       <span class="name"><strong>{village.name}</strong><Icon name={icons.pencil}/></span>
-      <small>{village.schedule.label()}</small>
+      <small>{village.schedule.label_in(shown.year)}</small>
       <small>"{village.monthly_births.with_noun("birth", "births")} a month"</small>
     </button>
     <div class="village-delay">
