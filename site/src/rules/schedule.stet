@@ -168,8 +168,12 @@ pub fn Schedule.label(self) -> Text {
   }
 }
 
-// The same, for the visits in a span.
-pub fn Schedule.label_in(self, span: Span) -> Text { @label() }
+// The same, unless visits in the span have been moved off those days, as in "Monthly, 2 moved".
+pub fn Schedule.label_in(self, span: Span) -> Text {
+  moved = @visits_in(span).count(visit => @shift_of(visit.number) != 0)
+  if moved == 0 { return @label() }
+  "{if @rhythm.weeks == 0 { "Monthly" } else { @rhythm.label }}, {moved} moved"
+}
 
 table week_name(week: Int) -> Str {
   0    => "First"

@@ -69,7 +69,9 @@ pub view VillageForm(existing: Village?) {
     if @chosen_schedule is some(schedule) {
       <p class="muted rhythm">
         "{schedule.label()}."
-        if existing is some(village) and village.schedule.shifts != schedule.shifts {
+        if not schedule.shifts.is_empty() {
+          " Some visits have been moved from this pattern by hand."
+        } else if existing is some(village) and not village.schedule.shifts.is_empty() {
           " Visits that were moved by hand will go back to this pattern."
         }
       </p>
