@@ -90,6 +90,27 @@ test "children who stayed at home before the year are carried over, and packed f
   expect outlook.stops[0].due == [due] and outlook.stops[0].pack.doses == doses
 }
 
+// Village 1 has the motorbike on 14 December 2027, and their next visits are on different days.
+fn with_a_december_clash() -> Plan {
+  plan_of([
+    village(1, :monthly_date, on(12, 14)),
+    village(2, :every_4_weeks, on(12, 14), births: 30),
+  ])
+}
+
+test "children who miss the year's last visit to a clash are packed for in the next year" {
+  // Dose 1 is due for the 55 born from 6 October to 30 November. The 28 and the 27 before them
+  // are still due for doses 2 and 3.
+  plan = Plan { ..with_a_december_clash(), start: each(on(7, 1), days.of(2028, 1, 1)) }
+  stop = of_plan(plan).outlooks[1].stop(1) else panic("there's no such visit")
+  expect stop.visit.day == days.of(2028, 1, 11) and stop.due.sum() == 110 and stop.pack.doses == 130
+}
+
+test "a visit after the year isn't a next chance if another village has the motorbike" {
+  plan = Plan { ..with_a_december_clash(), start: days.of(2026, 12, 1) }
+  expect of_plan(plan).outlooks[1].stop(-1)?.next_trip == days.of(2028, 1, 11)
+}
+
 // The rest of this file checks the forecast against the slow model, in model.tests.
 
 fn expect_same_as_model(plan: Plan) {
