@@ -84,6 +84,7 @@ pub fn of_plan(plan: Plan) -> Forecast {
 
   claim have_one_trip_a_day(result.outlooks)
   claim lose_the_motorbike_only_to_a_trip(result.outlooks)
+  claim are_dosed_on_different_days(result.outlooks)
 
   span = span_to_play(plan)
   all_trips = trips.for_plan(plan, span)
@@ -258,6 +259,17 @@ pub spec fn have_one_trip_a_day(outlooks: [Outlook]) -> Bool {
             rival.visit == stop.visit
           }
         }
+      }
+    }
+  }
+}
+
+// Even before the year, no two villages have doses counted on one day.
+pub spec fn are_dosed_on_different_days(outlooks: [Outlook]) -> Bool {
+  every outlook in outlooks {
+    every other in outlooks {
+      every day in outlook.register.visit_days {
+        other.village.id == outlook.village.id or not other.register.visit_days.has(day)
       }
     }
   }

@@ -54,7 +54,6 @@ pub fn first_and_last_day(plan: Plan) -> (Int, Int) {
 
 // The visits of at least eight years to each side of the village's anchor, earliest first.
 fn calls_to(plan: Plan, village: Village, edit days_taken: Set<Int>) -> List<Call> {
-  (first, last) = first_and_last_day(plan)
   var calls = List<Call>()
   for number in village.schedule.anchor_visit - 450..village.schedule.anchor_visit + 450 {
     day = village.schedule.day_of(number)
@@ -71,7 +70,7 @@ fn calls_to(plan: Plan, village: Village, edit days_taken: Set<Int>) -> List<Cal
       :made
     }
 
-    if outcome == :made and first <= day <= last { days_taken.add(day) }
+    if outcome == :made { days_taken.add(day) }
     calls.push(Call { number, day, outcome })
   }
 
@@ -82,8 +81,13 @@ fn story_of(plan: Plan, village: Village, calls: [Call]) -> Story {
   (first, last) = first_and_last_day(plan)
   course = plan.vaccine.course
   start = first - 365 - youngest_finish(course)
-  trip_days =
-    calls.filter(call => call.outcome == :made and call.day >= start).map(call => call.day)
+
+  // A next trip is looked for until a year after the first later visit whose road is open.
+  reopens = calls.first_where(call => call.day > last and call.outcome != :road_closed)?.day
+  horizon = (reopens else panic("the model has too few visits")) + 365
+  trip_days = calls
+    .filter(call => call.outcome == :made and start <= call.day <= horizon)
+    .map(call => call.day)
 
   var story = Story {}, children = List<Child>(), absence = 0
   for day in start..=last {

@@ -82,7 +82,7 @@ fn decide(visits: [PlannedVisit], closures: [Closure], year: Span) -> List<Trip>
   }
 
   // The motorbike is never in two places on one day.
-  claim every day in year.first..=year.last { count_made_on(result, day) <= 1 }
+  claim every day: Int { count_made_on(result, day) <= 1 }
 
   // A visit is only refused the motorbike if another really has it.
   claim every trip in result {
