@@ -2,7 +2,7 @@ import test_tabs { css }
 import ./pages { gaps, one_village, one_visit_put_off, open_with, text }
 import ./rules/days
 import ./rules/plan { Closure }
-import ./rules/samples { on }
+import ./rules/samples { on, village }
 
 with test_tabs
 
@@ -100,6 +100,16 @@ test "a closure that runs into later years says so, and counts the visits that i
   expect text(tab, ".story p")
     == "It lasts 370 days, and stops 13 visits. The children stay due for the next."
   expect text(tab, ".story h2") == "Road to Chisale closed, 20 Dec 2027 to 23 Dec 2028"
+}
+
+test "a village that never has the motorbike isn't promised a next chance" {
+  var plan = one_village()
+  plan.put_village(village(2, :every_8_weeks, on(1, 12)))
+  tab = open_with(plan)
+  tab.click("Village 2, Tue 14 Dec, motorbike elsewhere")
+  expect text(tab, ".story p").ends_with("will stay due. No trip gets through for over a year.")
+  tab.click(css(".remedy.primary", showing: "with every visit"))
+  expect text(tab, "li[data-cause='clash']") == "Motorbike elsewhere 0.0"
 }
 
 test "the buttons beside a visit move it by a day" {

@@ -18,8 +18,9 @@ const look_ahead_days = 2 * near_miss_days
 pub data TurnedAway { children: Int, days_short: Int }
 
 // A planned visit in the year, and what comes of it. `due` has a count for each dose. The trips
-// before and after it are the nearest that are really made. `nearly_due` counts the children who
-// come due in the week after it, and are left to wait for the next trip.
+// before and after it are the nearest that are really made, and `next_trip` is none only if there's
+// none for over a year. `nearly_due` counts the children who come due in the week after it, and are
+// left to wait for the next trip.
 pub type Stop {
   pub readonly visit: PlannedVisit,
   pub readonly outcome: Outcome,
@@ -27,7 +28,7 @@ pub type Stop {
   pub readonly given: Int,
   pub readonly pack: Pack,
   pub readonly previous_trip: Int?,
-  pub readonly next_trip: Int,
+  pub readonly next_trip: Int?,
   pub readonly turned_away: TurnedAway?,
   pub readonly nearly_due: Int,
 }
@@ -116,11 +117,13 @@ fn outlook_of(village: Village, own_trips: [Trip], plan: Plan) -> Outlook {
   claim result.has_doses_only_at_stops(plan.year())
   claim every stop in result.stops { stop.is_packed_for(plan.vaccine) }
   claim result.has_stops_for(own_trips, plan.year())
+  claim result.is_visited_only_by(own_trips)
 
   year = plan.year()
   followed = progress.of_village(village, plan.vaccine.course, own_trips, year)
   all_waits = waits.in_register(followed.register, own_trips, year.last + look_ahead_days)
-  next_year = trips.first_open_after(year.last, village, plan.closures)
+  higher = plan.villages[..plan.villages.find(village) else panic("the village is in the plan")]
+  next_year = trips.first_made_after(year.last, village, higher, plan.closures)
   stops = followed.sessions.map(session => stop_of(session, plan, own_trips, all_waits, next_year))
   spec in_year = own_trips.filter(trip => year.has(trip.visit.day))
   prove stops.size == in_year.size
@@ -143,7 +146,7 @@ fn outlook_of(village: Village, own_trips: [Trip], plan: Plan) -> Outlook {
 }
 
 // `next_year` is the day of the village's first trip after the year.
-fn stop_of(session: Session, plan: Plan, trips: [Trip], waits: [Wait], next_year: Int) -> Stop {
+fn stop_of(session: Session, plan: Plan, trips: [Trip], waits: [Wait], next_year: Int?) -> Stop {
   claim result.visit == session.trip.visit and result.outcome == session.trip.outcome
   claim result.due == session.due and result.given == session.given
   claim result.is_packed_for(plan.vaccine)
@@ -170,8 +173,9 @@ fn turned_away_at(visit: PlannedVisit, waits: [Wait]) -> TurnedAway? {
   TurnedAway { children: caused.sum(wait => wait.children), days_short: all_due - visit.day }
 }
 
-fn nearly_due_at(visit: PlannedVisit, next_trip: Int, waits: [Wait]) -> Int {
-  week_after = Span { first: visit.day + 1, last: min(visit.day + near_miss_days, next_trip) }
+fn nearly_due_at(visit: PlannedVisit, next_trip: Int?, waits: [Wait]) -> Int {
+  week_later = visit.day + near_miss_days
+  week_after = Span { first: visit.day + 1, last: min(week_later, next_trip else week_later) }
   waits.sum(wait => if wait.cause == :spacing and week_after.has(wait.span.first) {
     wait.children
   } else {
@@ -293,6 +297,12 @@ spec fn have_trip_on(outlooks: [Outlook], day: Int) -> Bool {
 spec fn Stop.is_made_on(self, day: Int) -> Bool { @outcome == :made and @visit.day == day }
 
 spec fn Stop.trip(self) -> Trip { Trip { visit: @visit, outcome: @outcome } }
+
+spec fn Outlook.is_visited_only_by(self, trips: [Trip]) -> Bool {
+  every day in @register.visit_days {
+    any trip in trips { trip.visit.village == @village.id and trip.is_made_on(day) }
+  }
+}
 
 // The stops are just those of the trips that go to this village in the year.
 spec fn Outlook.has_stops_for(self, trips: [Trip], year: Span) -> Bool {

@@ -21,7 +21,7 @@ pub fn lead_in_start(course: Course, year: Span) -> Int {
 // `trips` are the village's own, earliest first.
 pub fn of_village(village: Village, course: Course, trips: [Trip], year: Span) -> Progress {
   spec in_year = trips.filter(trip => year.has(trip.visit.day))
-  proved require year.first <= year.last and are_in_order(in_year)
+  proved require year.first <= year.last and are_in_order(trips)
   claim result.register.course == course
 
   // The year's births are added to the children who are carried over, and nobody is lost after.
@@ -59,11 +59,18 @@ pub fn of_village(village: Village, course: Course, trips: [Trip], year: Span) -
 }
 
 fn follow_during(span: Span, take register: Register, village: Village, trips: [Trip]) -> Progress {
+  proved require are_in_order(trips) and every day in register.visit_days { day < span.first }
+
   newborns = births.during(span, village.monthly_births)
   follow(register, newborns, trips.filter(trip => span.has(trip.visit.day)), village.turnout)
 }
 
 fn follow(start: Register, newborns: [Births], trips: [Trip], turnout: Turnout) -> Progress {
+  proved require are_in_order(trips)
+  proved require every day in start.visit_days {
+    every trip in trips { day < trip.visit.day }
+  }
+
   // On any day, the register has the children that it began with and those who were born since.
   claim every day: Int {
     count_born_by(result.register.groups, day)
@@ -84,13 +91,7 @@ fn follow(start: Register, newborns: [Births], trips: [Trip], turnout: Turnout) 
 
   claim result.keeps_turnout(turnout)
   claim result.register.course == start.course
-
-  // Before the year, where clashes are taken as sorted out, two trips can be made on one day.
-  spec is_in_order = are_in_order(trips) and every day in start.visit_days {
-    every trip in trips { day < trip.visit.day }
-  }
-
-  claim if is_in_order { result.matches_register() and result.keeps_the_missed_due() }
+  claim result.matches_register() and result.keeps_the_missed_due()
 
   var register = start
   for born in newborns { register.add_births(born.day, born.count) }
@@ -99,9 +100,7 @@ fn follow(start: Register, newborns: [Births], trips: [Trip], turnout: Turnout) 
   for at, trip in trips {
     invariant sessions.map(session => session.trip) == trips[..at]
 
-    invariant if is_in_order {
-      every session in sessions { session.matches(register) }
-    }
+    invariant every session in sessions { session.matches(register) }
 
     invariant if sessions.last() is some(last) {
       every later: Int {
@@ -111,14 +110,9 @@ fn follow(start: Register, newborns: [Births], trips: [Trip], turnout: Turnout) 
     }
 
     // No visit has yet been held on a later day, nor on this one if this trip is made.
-    prove if is_in_order {
-      every day in register.visit_days { day <= trip.visit.day }
-    }
-
-    prove if is_in_order and trip.outcome == :made { not register.visit_days.has(trip.visit.day) }
-    prove if is_in_order {
-      every session in sessions { session.trip.comes_before(trip) }
-    }
+    prove every day in register.visit_days { day <= trip.visit.day }
+    prove if trip.outcome == :made { not register.visit_days.has(trip.visit.day) }
+    prove every session in sessions { session.trip.comes_before(trip) }
 
     due = register.due_by_dose(trip.visit.day)
     given = if trip.outcome == :made { register.hold_visit(trip.visit.day, turnout) } else { 0 }

@@ -60,6 +60,9 @@ fn ideas(plan: Plan, now: Forecast, stop: Stop) -> List<Change> {
     // Bringing the later visits back past an earlier one would slip an extra trip into the year.
     earlier = plan.village(stop.visit.village)?.schedule.day_of(stop.visit.number - 1)
     if free > (earlier else free) { changes.push(:move(free, :onward)) }
+
+    // Two villages that share a day have always shared it, so the earlier visits clash too.
+    if stop.outcome == :bike_taken { changes.push(:move(free, :every_visit)) }
   }
 
   if stop.turned_away is not none and better_rhythm(plan, stop.visit) is some(rhythm) {

@@ -30,6 +30,11 @@ test "a remedy avoids closed roads, weekends and the motorbike's other trips" {
     == :move(on(6, 8), :onward)
 }
 
+test "a village that shares each of its days with another is best given a new one" {
+  plan = plan_of([village(1, :every_4_weeks, on(1, 12)), village(2, :every_4_weeks, on(1, 12))])
+  expect changes_for(plan, 2, on(1, 12))[0] is :move(_, :every_visit)
+}
+
 test "nothing is offered for a visit that's fine, or when the road never opens" {
   var plan = plan_of([village(1, :every_4_weeks, on(6, 1))])
   expect changes_for(plan, 1, on(6, 1)).is_empty()

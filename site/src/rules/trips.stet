@@ -13,9 +13,9 @@ pub data Trip { visit: PlannedVisit, outcome: Outcome }
 pub fn for_plan(plan: Plan, span: Span) -> List<Trip> {
   require plan.has_distinct_villages()
   claim lists_each_visit(result.map(trip => trip.visit), plan.villages, span)
-  claim are_well_decided(result, plan.closures, plan.year())
+  claim are_well_decided(result, plan.closures)
 
-  decide(planned_in(plan, span), plan.closures, plan.year())
+  decide(planned_in(plan, span), plan.closures)
 }
 
 fn planned_in(plan: Plan, span: Span) -> List<PlannedVisit> {
@@ -37,9 +37,40 @@ fn planned_in(plan: Plan, span: Span) -> List<PlannedVisit> {
   visits
 }
 
+// The first later day on which a trip to the village is made. `higher` has the villages above it in
+// the list. They could have the motorbike every time, so this gives up after a year of that.
+pub fn first_made_after(
+  day: Int,
+  village: Village,
+  higher: [Village],
+  closures: [Closure],
+) -> Int? {
+  claim if result is some(made) { made > day and gets_through(village, higher, closures, made) }
+  claim every earlier in day + 1..(result else day + 366) {
+    not gets_through(village, higher, closures, earlier)
+  }
+
+  first = first_open_after(day, village, closures)
+  for visit in village.schedule.visits_in(Span { first, last: first + 365 }) {
+    if not is_road_closed(closures, village.id, visit.day)
+        and not higher.any(rival => wants_the_motorbike(rival, closures, visit.day)) {
+      return visit.day
+    }
+  }
+
+  none
+}
+
+fn wants_the_motorbike(village: Village, closures: [Closure], day: Int) -> Bool {
+  claim result == can_reach(village, closures, day)
+
+  not is_road_closed(closures, village.id, day)
+    and not village.schedule.visits_in(Span { first: day, last: day }).is_empty()
+}
+
 // The first later day on which the village has a visit and its road is open. There always is one,
 // since visits repeat for ever and closures end, but it can be years away.
-pub fn first_open_after(day: Int, village: Village, closures: [Closure]) -> Int {
+fn first_open_after(day: Int, village: Village, closures: [Closure]) -> Int {
   claim result > day and can_reach(village, closures, result)
   claim every earlier in day + 1..result { not can_reach(village, closures, earlier) }
 
@@ -70,11 +101,10 @@ pub fn count_stopped_by(closure: Closure, villages: [Village]) -> Int {
   cut_off.sum(village => village.schedule.visits_in(closure.span()).size)
 }
 
-// When two visits want the motorbike on one day, the first in the list has it. A clash outside
-// `year` couldn't be seen or mended on the calendar, so there it's assumed to be sorted out.
-fn decide(visits: [PlannedVisit], closures: [Closure], year: Span) -> List<Trip> {
+// When two visits want the motorbike on one day, the first in the list has it.
+fn decide(visits: [PlannedVisit], closures: [Closure]) -> List<Trip> {
   claim result.map(trip => trip.visit) == visits
-  claim are_well_decided(result, closures, year)
+  claim are_well_decided(result, closures)
 
   // Nobody rides down a closed road, and no open one is taken for closed.
   claim every trip in result {
@@ -91,9 +121,9 @@ fn decide(visits: [PlannedVisit], closures: [Closure], year: Span) -> List<Trip>
 
   var trips = List<Trip>(), days_taken = Set<Int>()
   for visit in visits {
-    // The set has just the year's days on which a trip is made.
+    // The set has just the days on which a trip is made.
     invariant every day: Int {
-      days_taken.has(day) == (year.has(day) and trips.any(trip => trip.is_made_on(day)))
+      days_taken.has(day) == trips.any(trip => trip.is_made_on(day))
     }
 
     var outcome = Outcome.made
@@ -101,7 +131,7 @@ fn decide(visits: [PlannedVisit], closures: [Closure], year: Span) -> List<Trip>
       outcome = :road_closed
     } else if days_taken.has(visit.day) {
       outcome = :bike_taken
-    } else if year.has(visit.day) {
+    } else {
       days_taken.add(visit.day)
     }
 
@@ -147,8 +177,7 @@ pub spec fn are_trips_to(village: Village, trips: [Trip], plan: Plan, span: Span
     and every later in 0..trips.size {
       every earlier in 0..later {
         trips[earlier].visit.comes_before(trips[later].visit)
-          and (trips[earlier].comes_before(trips[later])
-            or not plan.year().has(trips[later].visit.day))
+          and trips[earlier].comes_before(trips[later])
       }
     }
 }
@@ -167,12 +196,17 @@ pub spec fn can_reach(village: Village, closures: [Closure], day: Int) -> Bool {
     and any number: Int { village.schedule.has_visit(number, day) }
 }
 
+spec fn gets_through(village: Village, higher: [Village], closures: [Closure], day: Int) -> Bool {
+  can_reach(village, closures, day)
+    and every rival in higher { not can_reach(rival, closures, day) }
+}
+
 // A trip is made unless its road is closed, or one before it in the list has the motorbike.
-pub spec fn are_well_decided(trips: [Trip], closures: [Closure], year: Span) -> Bool {
+pub spec fn are_well_decided(trips: [Trip], closures: [Closure]) -> Bool {
   every at, trip in trips {
     day = trip.visit.day
     is_closed = is_road_closed(closures, trip.visit.village, day)
-    is_taken = year.has(day) and any earlier in 0..at { trips[earlier].is_made_on(day) }
+    is_taken = any earlier in 0..at { trips[earlier].is_made_on(day) }
     (trip.outcome == :road_closed) == is_closed
       and (trip.outcome == :made) == not (is_closed or is_taken)
   }

@@ -23,10 +23,10 @@ test "the first village has the motorbike, unless its road is closed" {
   expect outcomes_in_january(plan) == [:road_closed, :made]
 }
 
-test "a clash before the year is taken as sorted out" {
+test "a clash before the year counts too" {
   plan = plan_of([village(1, :monthly_date, on(1, 5)), village(2, :monthly_date, on(1, 5))])
   december = Span { first: on(1, 1) - 31, last: on(1, 1) - 1 }
-  expect for_plan(plan, december).map(trip => trip.outcome) == [:made, :made]
+  expect for_plan(plan, december).map(trip => trip.outcome) == [:made, :bike_taken]
 }
 
 type Offset = Int where -400 <= it < 365

@@ -25,7 +25,7 @@ pub view About() {
           "Births are spread evenly through each month, and children have doses only at these visits."
         </li>
         <li>
-          "The same visits were made before the year began, so it opens with children already partway."
+          "The same visits were made before the year began, so it opens with children already partway. Earlier closures and clashes count too, and you can change the months to see them."
         </li>
         <li>
           "The motorbike makes one trip in a day. If two visits want it, the village higher in the list has it."

@@ -72,7 +72,8 @@ view Remedies(stop: Stop) {
 fn describe(change: Change) -> Text {
   match change {
     :move(day, :single) => "Move it to {days.label(day)}"
-    :move(day, _) => "Move it to {days.label(day)}, with later visits"
+    :move(day, :every_visit) => "Move it to {days.label(day)}, with every visit"
+    :move(day, :onward) => "Move it to {days.label(day)}, with later visits"
     :repeat(rhythm) => "Visit {rhythm.label.lower_ascii()} all year"
   }
 }
@@ -108,15 +109,17 @@ fn consequence(stop: Stop) -> Text {
 // problem.
 fn near_miss(stop: Stop) -> Text {
   if stop.problem() is not none or stop.nearly_due == 0 { return "" }
-  " It's up to a week too early for {words.children(stop.nearly_due)}, whose next chance is {next_date(stop)}."
+  too_early = " It's up to a week too early for {words.children(stop.nearly_due)}"
+  next = stop.next_trip else return "{too_early}. {next_chance(stop)}"
+  "{too_early}, whose next chance is {later_date(next, stop)}."
 }
 
 fn next_chance(stop: Stop) -> Text {
-  "The next chance is {words.day_count(stop.next_trip - stop.visit.day)} later, on {next_date(stop)}."
+  next = stop.next_trip else return "No trip gets through for over a year."
+  "The next chance is {words.day_count(next - stop.visit.day)} later, on {later_date(next, stop)}."
 }
 
 // Without its year, a date that's a year or more away would be taken for a nearer one.
-fn next_date(stop: Stop) -> Text {
-  next = stop.next_trip
+fn later_date(next: Int, stop: Stop) -> Text {
   if next - stop.visit.day < 365 { days.label(next) } else { days.full_label(next) }
 }

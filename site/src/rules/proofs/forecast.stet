@@ -4,18 +4,16 @@ part of forecast
 proof fn one_motorbike_is_shared(outlooks: [Outlook], all_trips: [Trip], plan: Plan, span: Span) {
   require outlooks.map(outlook => outlook.village) == plan.villages
   require every outlook in outlooks { outlook.has_stops_for(all_trips, plan.year()) }
+  require every outlook in outlooks { outlook.is_visited_only_by(all_trips) }
   require trips.lists_each_visit(all_trips.map(trip => trip.visit), plan.villages, span)
-  require trips.are_well_decided(all_trips, plan.closures, plan.year())
+  require trips.are_well_decided(all_trips, plan.closures)
   claim have_one_trip_a_day(outlooks)
   claim lose_the_motorbike_only_to_a_trip(outlooks)
+  claim are_dosed_on_different_days(outlooks)
 
   prove every trip in all_trips {
     every rival in all_trips {
-      if plan.year().has(trip.visit.day)
-          and trip.is_made_on(rival.visit.day)
-          and rival.outcome == :made {
-        rival == trip
-      }
+      if trip.is_made_on(rival.visit.day) and rival.outcome == :made { rival == trip }
     }
   }
 
@@ -30,6 +28,8 @@ proof fn one_motorbike_is_shared(outlooks: [Outlook], all_trips: [Trip], plan: P
   }
 
   prove every trip in all_trips {
-    if trip.outcome == :bike_taken { have_trip_on(outlooks, trip.visit.day) }
+    if plan.year().has(trip.visit.day) and trip.outcome == :bike_taken {
+      have_trip_on(outlooks, trip.visit.day)
+    }
   }
 }

@@ -4,15 +4,14 @@ part of trips
 pub proof fn each_village_has_its_own(all: [Trip], plan: Plan, span: Span, village: Village) {
   require plan.has_distinct_villages() and plan.villages.has(village)
   require lists_each_visit(all.map(trip => trip.visit), plan.villages, span)
-  require are_well_decided(all, plan.closures, plan.year())
+  require are_well_decided(all, plan.closures)
   claim are_trips_to(village, all.filter(trip => trip.visit.village == village.id), plan, span)
 
   prove every other in plan.villages { other.id != village.id or other == village }
   prove every later in 0..all.size {
     every earlier in 0..later {
       if all[earlier].visit.village == all[later].visit.village {
-        all[earlier].visit.comes_before(all[later].visit)
-          and (all[earlier].comes_before(all[later]) or not plan.year().has(all[later].visit.day))
+        all[earlier].visit.comes_before(all[later].visit) and all[earlier].comes_before(all[later])
       }
     }
   }
