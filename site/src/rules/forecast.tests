@@ -90,6 +90,15 @@ test "children who stayed at home before the year are carried over, and packed f
   expect outlook.stops[0].due == [due] and outlook.stops[0].pack.doses == doses
 }
 
+test "a visit isn't too early for children who aren't born yet, in June or in December" {
+  var plan = plan_of([village(1, :monthly_date, on(1, 28), births: 60)])
+  plan.vaccine.course = Course { doses: [Dose { min_age: 3 }] }
+
+  // Two a day were born on the 26th, 27th and 28th, and come due in the three days after.
+  stops = of_plan(plan).stops()
+  expect [stops[5].nearly_due, stops[11].nearly_due] == [6, 6]
+}
+
 // Village 1 has the motorbike on 14 December 2027, and their next visits are on different days.
 fn with_a_december_clash() -> Plan {
   plan_of([
