@@ -229,6 +229,24 @@ test "the forecast matches a model that follows each child through each day" (sc
   expect_same_as_model(scenario.plan())
 }
 
+type Later = Int where 1 <= it <= 11
+
+test "a visit has the same figures whichever twelve months are shown" (
+  scenario: Scenario,
+  months: Later,
+) {
+  // A turnout is rounded to whole children, and a village that's cut off for a year before the
+  // calendar begins has a backlog from further back than is played. So neither is drawn here.
+  var plan = Plan { ..scenario.plan(), closures: [] }
+  plan.villages = [Village { ..plan.villages[0], turnout: 100 }]
+  plan.villages[0].schedule.shifts.clear()
+  shifted = of_plan(Plan { ..plan, start: days.plus_months(plan.start, months) }).outlooks[0]
+  for stop in of_plan(plan).stops() {
+    again = shifted.stop(stop.visit.number) else continue
+    expect Call { ..as_call(again), previous_trip: stop.previous_trip } == as_call(stop)
+  }
+}
+
 test "the example matches the model" { expect_same_as_model(example.clinic(on(1, 1))) }
 
 test "the most villages, with up to the most births, match the model" {
