@@ -19,8 +19,8 @@ pub data TurnedAway { children: Int, days_short: Int }
 
 // A planned visit in the year, and what comes of it. `due` has a count for each dose. The trips
 // before and after it are the nearest that are really made, and `next_trip` is none only if there's
-// none for over a year. `nearly_due` counts the children who come due in the week after it, and are
-// left to wait for the next trip.
+// none for over a year. `nearly_due` counts the children, born by then, who come due in the week
+// after it, and are left to wait for the next trip.
 pub type Stop {
   pub readonly visit: PlannedVisit,
   pub readonly outcome: Outcome,
@@ -176,10 +176,9 @@ fn turned_away_at(visit: PlannedVisit, waits: [Wait]) -> TurnedAway? {
 fn nearly_due_at(visit: PlannedVisit, next_trip: Int?, waits: [Wait]) -> Int {
   week_later = visit.day + near_miss_days
   week_after = Span { first: visit.day + 1, last: min(week_later, next_trip else week_later) }
-  waits.sum(wait => if wait.cause == :spacing and week_after.has(wait.span.first) {
-    wait.children
-  } else {
-    0
+  waits.sum(wait => {
+    is_near = wait.cause == :spacing and week_after.has(wait.span.first)
+    if is_near and wait.born <= visit.day { wait.children } else { 0 }
   })
 }
 

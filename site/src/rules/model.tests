@@ -146,7 +146,7 @@ fn come_due(
         call.turned_away += 1
         call.days_short = day - call.day
       } else if not is_too_soon and not visit_days.has(day) and day - call.day <= 7 {
-        if call.day >= (latest_trip else call.day) { call.nearly_due += 1 }
+        if call.day >= max(child.born, latest_trip else call.day) { call.nearly_due += 1 }
       }
     }
   }

@@ -17,7 +17,7 @@ pub const near_miss_days = 7
 
 // `group` is a position in the register. `visit` is the number of the visit that's to blame, and
 // is none if the children are only waiting for the next one.
-pub data Wait { group: Int, children: Int, span: Span, cause: Cause, visit: Int? }
+pub data Wait { group: Int, born: Int, children: Int, span: Span, cause: Cause, visit: Int? }
 
 pub fn Wait.child_days_in(self, span: Span) -> Int { @children * @span.overlap(span) }
 
@@ -33,7 +33,7 @@ pub fn in_register(register: Register, trips: [Trip], last_day: Int) -> List<Wai
       gap = gap_before(register, group, number)
       visit = visit_too_soon(trips, due, gap)
       cause = if visit is none { Cause.spacing } else { Cause.too_soon }
-      whole = Wait { group: position, children: group.size, span, cause, visit }
+      whole = Wait { group: position, born: group.born, children: group.size, span, cause, visit }
       split_at_visits(whole, trips, edit waits)
     }
   }
