@@ -270,6 +270,13 @@ test "the longest course matches the model" {
   expect_same_as_model(plan)
 }
 
+test "the longest course, with weekly visits that few come to, takes little memory" {
+  set_time_limit(120s)
+  var plan = plan_of([Village { ..village(1, :every_week, on(1, 5), births: 500), turnout: 1 }])
+  plan.vaccine.course.doses = List.filled(max_doses, Dose { min_age: 0, min_gap: 52 * 7 })
+  expect of_plan(plan).outlooks[0].waits.size < 50_000
+}
+
 test "at any turnout, each child is accounted for and each overdue day is counted once" (
   scenario: Scenario,
   turnout: Turnout,
