@@ -277,6 +277,16 @@ test "the longest course, with weekly visits that few come to, takes little memo
   expect of_plan(plan).outlooks[0].waits.size < 50_000
 }
 
+test "the waits grow with the children and their doses, and not with the visits that they miss" (
+  scenario: Scenario,
+) {
+  // With one village and no rain, a dose is waited for between visits, and then at home.
+  var plan = Plan { ..scenario.plan(), closures: [] }
+  plan.villages.truncate(1)
+  outlook = of_plan(plan).outlooks[0]
+  expect outlook.waits.size <= 2 * outlook.register.groups.sum(group => group.doses.size + 1)
+}
+
 test "at any turnout, each child is accounted for and each overdue day is counted once" (
   scenario: Scenario,
   turnout: Turnout,
