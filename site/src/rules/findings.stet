@@ -23,13 +23,16 @@ fn finding_for(outlook: Outlook, cause: Cause, year: Span) -> Finding? {
   }
 }
 
+// A visit that isn't made is charged for the days until the next one that's planned.
 fn cost_of(stop: Stop, outlook: Outlook, year: Span) -> Int {
   cause = stop.problem()
-  outlook.waits.sum(wait => {
-    if wait.visit == stop.visit.number and wait.cause == cause {
-      wait.child_days_in(year)
-    } else {
-      0
-    }
-  })
+  if cause == :too_soon {
+    caused = outlook.waits.filter(wait => wait.visit == stop.visit.number)
+    return caused.sum(wait => wait.child_days_in(year))
+  }
+
+  at = outlook.stops.find(stop) else panic("the stop is this village's")
+  until = outlook.stops.get(at + 1)?.visit.day else year.last + 1
+  charged = Span { first: stop.visit.day, last: until - 1 }
+  outlook.waits.sum(wait => if wait.cause == cause { wait.child_days_in(charged) } else { 0 })
 }

@@ -23,3 +23,13 @@ test "a visit that's too soon isn't charged for the children who stay at home" {
   expect stop.given < stop.due.sum()
   expect costs_in(plan) == [(Cause.too_soon, turned_away.children * 25)]
 }
+
+test "each of a run of closed visits is charged for its own days" {
+  // April's visit keeps the 30 born since 1 March waiting for 30 days. May's keeps those and 30
+  // more waiting for 31.
+  closure = Closure { id: 1, village: 1, first: on(4, 1), last: on(5, 1) }
+  var plan = plan_of([village(1, :monthly_date, on(1, 1), births: 30)], closures: [closure])
+  plan.vaccine.course = Course { doses: [Dose { min_age: 0 }] }
+  [found] = in_forecast(forecast.of_plan(plan), plan.year()) else panic("not just one")
+  expect found.child_days == 30 * 30 + 60 * 31 and found.worst.visit.day == on(5, 1)
+}

@@ -121,7 +121,8 @@ fn outlook_of(village: Village, own_trips: [Trip], plan: Plan) -> Outlook {
 
   year = plan.year()
   followed = progress.of_village(village, plan.vaccine.course, own_trips, year)
-  all_waits = waits.in_register(followed.register, own_trips, year.last + look_ahead_days)
+  period = Span { ..year, last: year.last + look_ahead_days }
+  all_waits = waits.in_register(followed.register, own_trips, period)
   higher = plan.villages[..plan.villages.find(village) else panic("the village is in the plan")]
   next_year = trips.first_made_after(year.last, village, higher, plan.closures)
   stops = followed.sessions.map(session => stop_of(session, plan, own_trips, all_waits, next_year))

@@ -15,26 +15,26 @@ pub table Cause | label: Str {
 // pointing out if the children then wait for longer than this, which spares weekly visits.
 pub const near_miss_days = 7
 
-// `group` is a position in the register. `visit` is the number of the visit that's to blame, and
-// is none if the children are only waiting for the next one.
+// `group` is a position in the register. `visit` is the number of the visit that came too soon, if
+// that's the cause.
 pub data Wait { group: Int, born: Int, children: Int, span: Span, cause: Cause, visit: Int? }
 
 pub fn Wait.child_days_in(self, span: Span) -> Int { @children * @span.overlap(span) }
 
-// Every wait up to the end of `last_day`. `trips` are the village's own, earliest first.
-pub fn in_register(register: Register, trips: [Trip], last_day: Int) -> List<Wait> {
+// The waits that reach into a period, up to its end. `trips` are the village's own, earliest first.
+pub fn in_register(register: Register, trips: [Trip], period: Span) -> List<Wait> {
   var waits = List<Wait>()
   for position, group in register.groups {
     for number in 0..=group.doses.size {
       due = register.course.next_due(group.born, group.doses[..number]) else break
-      span = Span { first: due, last: (group.doses.get(number) else last_day + 1) - 1 }
-      if span.length() <= 0 { continue }
+      span = Span { first: due, last: (group.doses.get(number) else period.last + 1) - 1 }
+      if span.overlap(period) == 0 { continue }
 
       gap = gap_before(register, group, number)
       visit = visit_too_soon(trips, due, gap)
       cause = if visit is none { Cause.spacing } else { Cause.too_soon }
       whole = Wait { group: position, born: group.born, children: group.size, span, cause, visit }
-      split_at_visits(whole, trips, edit waits)
+      split_at_visits(whole, trips, period.first, edit waits)
     }
   }
 
@@ -62,22 +62,21 @@ fn visit_too_soon(trips: [Trip], due: Int, gap: Span?) -> Int? {
   latest.visit.number
 }
 
-// Each planned visit that passes without a dose takes the blame from that day on.
-fn split_at_visits(whole: Wait, trips: [Trip], edit waits: List<Wait>) {
+// Each planned visit that passes without a dose gives the cause from that day on. A run of visits
+// with one cause makes one wait, since a group can miss hundreds.
+fn split_at_visits(whole: Wait, trips: [Trip], first_day: Int, edit waits: List<Wait>) {
   var rest = whole
   for at in trips.partition_point(trip => trip.visit.day < whole.span.first)..trips.size {
-    visit = trips[at].visit
-    if visit.day > whole.span.last { break }
+    (day, cause) = (trips[at].visit.day, cause_of_missing(trips[at].outcome))
+    if day > whole.span.last { break }
 
     // Of two visits on one day, only the first could have been made.
-    if at > 0 and trips[at - 1].visit.day == visit.day { continue }
-    if visit.day > rest.span.first {
-      waits.push(Wait { ..rest, span: Span { first: rest.span.first, last: visit.day - 1 } })
+    if cause == rest.cause or (at > 0 and trips[at - 1].visit.day == day) { continue }
+    if day > max(rest.span.first, first_day) {
+      waits.push(Wait { ..rest, span: Span { first: rest.span.first, last: day - 1 } })
     }
 
-    rest.span.first = visit.day
-    rest.cause = cause_of_missing(trips[at].outcome)
-    rest.visit = visit.number
+    rest = Wait { ..rest, span: Span { ..rest.span, first: day }, cause, visit: none }
   }
 
   waits.push(rest)

@@ -11,7 +11,7 @@ fn waits_with(visits: [(Int, Outcome)], turnout: Turnout = 100, last_day: Int = 
     if outcome == :made { _ = register.hold_visit(day, turnout) }
   }
 
-  in_register(register, trips, last_day).map(wait => {
+  in_register(register, trips, Span { first: 0, last: last_day }).map(wait => {
     "{wait.children} {wait.cause.name} {wait.span.first}-{wait.span.last}"
   })
 }
