@@ -90,6 +90,13 @@ test "children who stayed at home before the year are carried over, and packed f
   expect outlook.stops[0].due == [due] and outlook.stops[0].pack.doses == doses
 }
 
+test "at a low turnout, January finds the whole backlog that the same visits have left" {
+  // Each month has to give 3 doses for each of its 100 births. If a fifth of those due come, it
+  // settles at 1,500 due. A few in a thousand would be from before the days that are played.
+  plan = plan_of([Village { ..village(1, :monthly_date, on(1, 5), births: 100), turnout: 20 }])
+  expect 1_485 <= of_plan(plan).stops()[0].due.sum() <= 1_515
+}
+
 test "a visit isn't too early for children who aren't born yet, in June or in December" {
   var plan = plan_of([village(1, :monthly_date, on(1, 28), births: 60)])
   plan.vaccine.course = Course { doses: [Dose { min_age: 3 }] }
