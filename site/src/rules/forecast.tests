@@ -254,6 +254,26 @@ test "a visit has the same figures whichever twelve months are shown" (
   }
 }
 
+type FairTurnout = Int where 30 <= it <= 100
+type DoseCount = Int where 1 <= it <= max_doses
+
+test "the year's first visit finds much the same backlog if the calendar begins earlier" (
+  rhythm: Rhythm,
+  turnout: FairTurnout,
+  dose_count: DoseCount,
+) {
+  // At a lower turnout, some would still be unfinished at five, which is as far back as is played.
+  set_time_limit(120s)
+  var plan = plan_of([Village { ..village(1, rhythm, on(1, 5), births: 200), turnout }])
+  plan.vaccine.course.doses = List.filled(dose_count, Dose { min_age: 42 })
+  due = of_plan(plan).stops().first_where(stop => stop.visit.number == 0)?.due.sum() else 0
+  earlier = of_plan(Plan { ..plan, start: days.of(2026, 2, 1) }).outlooks[0].stop(0)
+  settled = earlier?.due.sum() else panic("that calendar ends with January")
+
+  // Turnout is rounded to whole children at each visit, which leaves a few either way.
+  expect (due - settled).abs() <= settled / 50 + 2 * dose_count
+}
+
 test "the example matches the model" { expect_same_as_model(example.clinic(on(1, 1))) }
 
 test "the most villages, with up to the most births, match the model" {
