@@ -48,3 +48,13 @@ test "only the children who have finished are dropped" {
   register.drop_finished()
   expect register.groups == [Group { born: 20, size: 3, doses: [70, 98] }]
 }
+
+test "half turnout is half of those due for each dose, however they stand in line" {
+  // By birthday, the children who have had dose 1 alternate with those who stayed at home.
+  var register = Register(course.six_ten_fourteen())
+  for born in 0..20 { register.add_births(born, 1) }
+  _ = register.hold_visit(100, 50)
+  expect register.due_by_dose(128) == [10, 10, 0]
+  _ = register.hold_visit(128, 50)
+  expect register.due_by_dose(128) == [5, 5, 0]
+}
