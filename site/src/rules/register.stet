@@ -65,6 +65,15 @@ pub spec fn count_due(groups: [Group], course: Course, day: Int) -> Int {
   groups.sum(group => if group.is_due(course, day) { group.size } else { 0 })
 }
 
+// Those of them who have had `had` doses.
+spec fn count_due_after(groups: [Group], course: Course, had: Int, day: Int) -> Int {
+  groups.sum(group => if group.doses.size == had and group.is_due(course, day) {
+    group.size
+  } else {
+    0
+  })
+}
+
 pub spec fn count_born_by(groups: [Group], day: Int) -> Int {
   groups.sum(group => if group.born <= day { group.size } else { 0 })
 }
@@ -91,6 +100,12 @@ pub fn Register.hold_visit(edit self, day: Int, turnout: Turnout) -> Int {
   // The turnout is met to within one child, and each child who comes has one dose.
   claim -100 < result * 100 - due * turnout < 100
   claim count_doses(@groups) == count_doses(old @groups) + result
+
+  // It's met for each dose too, so no dose's children are left at home in place of another's.
+  claim every had in 0..@course.doses.size {
+    were_due = count_due_after(old @groups, @course, had, day)
+    -100 < count_due_after(@groups, @course, had, day) * 100 - were_due * (100 - turnout) < 100
+  }
 
   // The doses are dated that day, and nothing changes who was due up to then.
   claim every other: Int {
