@@ -197,7 +197,8 @@ fn due_by_dose(children: [Child], course: Course, day: Int) -> List<Int> {
 }
 
 // Going down the line, a child stays at home whenever the shortfall in turnout adds up to a whole
-// one. The oldest are first in line, and of those born on one day, the ones who came soonest.
+// one. Those who want dose 1 go first, and so on. For each dose, the oldest are first in line, and
+// of those born on one day, the ones who came soonest.
 fn vaccinate(
   edit children: List<Child>,
   edit absence: Int,
@@ -206,8 +207,13 @@ fn vaccinate(
   day: Int,
 ) -> Int {
   var given = 0
-  for edit child in children {
-    if not child.is_due(course, day) { continue }
+  var line = List<Int>()
+  for at, child in children {
+    if child.is_due(course, day) { line.push(at) }
+  }
+
+  for at in line.sorted_by(at => children[at].doses.size) {
+    edit child = children[at]
     absence += 100 - turnout
     child.stayed_home.push(absence >= 100)
     if absence >= 100 {

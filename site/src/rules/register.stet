@@ -16,7 +16,7 @@ pub type Register {
   pub readonly visit_days: List<Int>,
 
   // Turnout seldom comes to a whole number of children, so the fraction of a child who should
-  // have stayed at home is carried to the next group, in hundredths.
+  // have stayed at home is carried to the next visit, in hundredths.
   absence_carried: Int,
 }
   // No dose is ever counted before the minimum age or gap has passed, or beyond the course's last.
@@ -132,13 +132,23 @@ pub fn Register.hold_visit(edit self, day: Int, turnout: Turnout) -> Int {
   claim every group in @groups { (old @groups).any(earlier => earlier.born == group.born) }
   claim @course == old @course and @visit_days == old @visit_days + [day]
 
-  var groups = List<Group>(), given = 0, carried = @absence_carried
+  // Each dose has a line of its own, which takes up the count of absences where the last one's
+  // ends. In a single line, the children who stayed at home before would fall in step with that
+  // count.
+  due_by_dose = @due_by_dose(day)
+  starts = running_totals(@absence_carried, due_by_dose, 100 - turnout)
+  var groups = List<Group>(), given = 0, reached: List<Int> = copy starts[..due_by_dose.size]
   for at, group in @groups {
     spec seen = @groups[..at]
     spec due_so_far = count_due(seen, @course, day)
 
-    invariant 0 <= carried < 100
-    invariant given * 100 - due_so_far * turnout == carried - @absence_carried
+    invariant reached.size == due_by_dose.size
+    invariant due_so_far - given == whole_children(reached) - whole_children(starts[..reached.size])
+    invariant every had in 0..reached.size {
+      reached[had] == starts[had] + count_due_after(seen, @course, had, day) * (100 - turnout)
+        and count_due_after(groups, @course, had, day) == reached[had] / 100 - starts[had] / 100
+    }
+
     invariant count_doses(groups) == count_doses(seen) + given
     invariant count_due(groups, @course, day) == due_so_far - given
     invariant every by: Int { count_born_by(groups, by) == count_born_by(seen, by) }
@@ -160,28 +170,101 @@ pub fn Register.hold_visit(edit self, day: Int, turnout: Turnout) -> Int {
       continue
     }
 
-    hundredths = carried + group.size * (100 - turnout)
-    absent = hundredths / 100
-    carried = hundredths % 100
-    present = group.size - absent
-    if present > 0 {
-      groups.push(Group { ..group, size: present, doses: group.doses + [day] })
-    }
+    absent = count_off(edit reached, group.doses.size, group.size, turnout)
+    groups.append(group.after_visit(@course, day, absent))
+    given += group.size - absent
+  }
 
-    if absent > 0 { groups.push(Group { ..group, size: absent }) }
-    given += present
+  prove reached == starts[1..]
+  prove whole_children(starts[1..]) + starts[0] / 100 == whole_children(starts)
+  prove whole_children(starts[..reached.size]) + starts[reached.size] / 100
+    == whole_children(starts)
+  prove due - given == (@absence_carried + due * (100 - turnout)) / 100
+  prove every had in 0..reached.size {
+    count_due_after(groups, @course, had, day) == starts[had + 1] / 100 - starts[had] / 100
+      and starts[had + 1] - starts[had]
+        == count_due_after(@groups, @course, had, day) * (100 - turnout)
   }
 
   @visit_days.push(day)
   @groups = groups
-  @absence_carried = carried
+  @absence_carried = starts[due_by_dose.size] % 100
   given
 }
+
+// A group that's due parts into those who have their dose and those who stay at home.
+fn Group.after_visit(self, course: Course, day: Int, absent: Int) -> List<Group> {
+  proved require 0 <= absent <= @size and @is_due(course, day)
+  claim every group in result { group.born == @born }
+  claim every by: Int {
+    count_born_by(result, by) == if @born <= by { @size } else { 0 }
+  }
+
+  claim count_doses(result) == @size * @doses.size + @size - absent
+  claim count_due(result, course, day) == absent
+  claim every had: Int {
+    count_due_after(result, course, had, day) == if had == @doses.size { absent } else { 0 }
+  }
+
+  claim every other: Int {
+    count_given_on(result, other)
+      == count_given_on([self], other) + if other == day { @size - absent } else { 0 }
+  }
+
+  claim every number in 0..course.doses.size {
+    every earlier: Int {
+      earlier > day
+        or count_due_for(result, course, number, earlier)
+          == count_due_for([self], course, number, earlier)
+    }
+  }
+
+  var parts = List<Group>()
+  if absent < @size {
+    parts.push(Group { ..self, size: @size - absent, doses: @doses + [day] })
+  }
+
+  if absent > 0 { parts.push(Group { ..self, size: absent }) }
+  parts
+}
+
+// Moves one line's count of absences on by a group, and returns how many whole children that
+// passes.
+fn count_off(edit reached: List<Int>, line: Int, size: Headcount, turnout: Turnout) -> Int {
+  require 0 <= line < reached.size and reached[line] >= 0
+  claim 0 <= result <= size and reached.size == (old reached).size
+  claim whole_children(reached) == whole_children(old reached) + result
+  claim reached[line] == (old reached)[line] + size * (100 - turnout)
+  claim reached[line] / 100 == (old reached)[line] / 100 + result
+  claim every other in 0..reached.size { other == line or reached[other] == (old reached)[other] }
+
+  before = reached[line]
+  reached[line] += size * (100 - turnout)
+  reached[line] / 100 - before / 100
+}
+
+// `first`, and then the total after each count has been added, times `weight`.
+fn running_totals(first: Int, counts: [Int], weight: Int) -> List<Int> {
+  claim result.size == counts.size + 1 and result[0] == first
+  claim every at, count in counts { result[at + 1] == result[at] + count * weight }
+  claim if first >= 0 and weight >= 0 and counts.all(count => count >= 0) {
+    result.all(total => total >= 0)
+  }
+
+  claim result[counts.size] == first + counts.sum() * weight
+
+  var totals: List<Int> = [first]
+  for at, count in counts { totals.push(totals[at] + count * weight) }
+  totals
+}
+
+spec fn whole_children(hundredths: [Int]) -> Int { hundredths.sum(count => count / 100) }
 
 // How many children are due for each dose of the course on this day.
 pub fn Register.due_by_dose(self, day: Int) -> List<Int> {
   claim result.size == @course.doses.size
   claim result.sum() == count_due(@groups, @course, day)
+  claim every had, due in result { due == count_due_after(@groups, @course, had, day) }
 
   // Until a visit is held that day or later, they're also who was due as the day began.
   claim if every visited in @visit_days { visited < day } {
