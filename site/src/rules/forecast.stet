@@ -18,9 +18,9 @@ const look_ahead_days = 2 * near_miss_days
 pub data TurnedAway { children: Int, days_short: Int }
 
 // A planned visit in the year, and what comes of it. `due` has a count for each dose. The trips
-// before and after it are the nearest that are really made, and `next_trip` is none only if there's
-// none for over a year. `nearly_due` counts the children, born by then, who come due in the week
-// after it, and are left to wait for the next trip.
+// before and after it are the nearest that are really made. `previous_trip` is in the year, and
+// `next_trip` is none only if there's none for over a year. `nearly_due` counts the children, born
+// by then, who come due in the week after it, and are left to wait for the next trip.
 pub type Stop {
   pub readonly visit: PlannedVisit,
   pub readonly outcome: Outcome,
@@ -102,10 +102,8 @@ fn span_to_play(plan: Plan) -> Span {
   claim result.first <= plan.year().first and plan.year().last <= result.last
 
   year = plan.year()
-  Span {
-    first: progress.lead_in_start(plan.vaccine.course, year),
-    last: year.last + look_ahead_days,
-  }
+  starts = plan.villages.map(village => progress.lead_in_start(village, plan.vaccine.course, year))
+  Span { first: starts.min() else year.first, last: year.last + look_ahead_days }
 }
 
 fn outlook_of(village: Village, own_trips: [Trip], plan: Plan) -> Outlook {
@@ -154,6 +152,7 @@ fn stop_of(session: Session, plan: Plan, trips: [Trip], waits: [Wait], next_year
 
   Trip { visit, outcome } = session.trip
   made_days = trips.filter(trip => trip.outcome == :made).map(trip => trip.visit.day)
+  first_day = plan.year().first
   next_trip = made_days.first_where(day => day > visit.day) else next_year
   Stop {
     visit,
@@ -161,7 +160,7 @@ fn stop_of(session: Session, plan: Plan, trips: [Trip], waits: [Wait], next_year
     due: session.due,
     given: session.given,
     pack: packing.for_children(if outcome == :made { session.due.sum() } else { 0 }, plan.vaccine),
-    previous_trip: made_days.last_where(day => day < visit.day),
+    previous_trip: made_days.last_where(day => first_day <= day < visit.day),
     next_trip,
     turned_away: turned_away_at(visit, waits),
     nearly_due: nearly_due_at(visit, next_trip, waits),

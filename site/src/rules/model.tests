@@ -80,13 +80,13 @@ fn calls_to(plan: Plan, village: Village, edit days_taken: Set<Int>) -> List<Cal
 fn story_of(plan: Plan, village: Village, calls: [Call]) -> Story {
   (first, last) = first_and_last_day(plan)
   course = plan.vaccine.course
-  start = first - 365 - youngest_finish(course)
+  start = first - days_played_before(village, course)
 
   // A next trip is looked for until a year after the first later visit whose road is open.
   reopens = calls.first_where(call => call.day > last and call.outcome != :road_closed)?.day
   horizon = (reopens else panic("the model has too few visits")) + 365
   trip_days = calls
-    .filter(call => call.outcome == :made and start <= call.day <= horizon)
+    .filter(call => call.outcome == :made and first <= call.day <= horizon)
     .map(call => call.day)
 
   var story = Story {}, children = List<Child>(), absence = 0
@@ -161,6 +161,18 @@ fn blame_those_left(edit children: List<Child>, outcome: Outcome) {
       :bike_taken => Cause.clash
     }
   }
+}
+
+fn days_played_before(village: Village, course: Course) -> Int {
+  weeks = if village.schedule.rhythm.label.starts_with("Monthly") {
+    5
+  } else {
+    village.schedule.rhythm.weeks
+  }
+
+  at_home = 7 * weeks * (course.doses.size + 4) * (100 - village.turnout) / village.turnout
+  at_least = 365 + youngest_finish(course)
+  if at_least >= 260 * 7 { at_least } else { min(at_least + at_home, 260 * 7) }
 }
 
 fn youngest_finish(course: Course) -> Int {

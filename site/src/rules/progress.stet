@@ -1,6 +1,6 @@
 // Follows one village's children through the plan's year.
 import ./births { Births }
-import ./course { Course }
+import ./course { Course, longest_course }
 import ./days { Span }
 import ./plan { Village }
 import ./register { Register, Turnout, count_born_by, count_due, count_due_for, count_given_on }
@@ -13,9 +13,18 @@ pub data Session { trip: Trip, due: List<Int>, given: Int }
 pub data Progress { register: Register, sessions: List<Session> }
 
 // A year doesn't open on an empty village: some children are already waiting or partway. To
-// estimate them, the visits are played from this day, a year and a whole course earlier.
-pub fn lead_in_start(course: Course, year: Span) -> Int {
-  year.first - course.shortest_length() - 365
+// estimate them, the visits are played from this day, a year and a whole course earlier. Children
+// who stay at home take longer, so that goes back further, until the oldest would be five.
+pub fn lead_in_start(village: Village, course: Course, year: Span) -> Int {
+  claim result < year.first
+
+  usual = course.shortest_length() + 365
+
+  // For each dose, the average child misses (100 - turnout) / turnout visits. Allowing for four
+  // more doses than the course has leaves time for all but a few children in a thousand.
+  days_apart = village.schedule.rhythm.longest_step()
+  missed = (course.doses.size + 4) * days_apart * (100 - village.turnout) / village.turnout
+  year.first - max(usual, min(usual + missed, longest_course))
 }
 
 // `trips` are the village's own, earliest first.
@@ -43,7 +52,7 @@ pub fn of_village(village: Village, course: Course, trips: [Trip], year: Span) -
   // The village's turnout holds before the year too.
   claim before follow(_, _, _, turnout) { turnout == village.turnout }
 
-  lead_in = Span { first: lead_in_start(course, year), last: year.first - 1 }
+  lead_in = Span { first: lead_in_start(village, course, year), last: year.first - 1 }
   var carried_over = follow_during(lead_in, Register(course), village, trips).register
   carried_over.drop_finished()
   prove every day in carried_over.visit_days {

@@ -6,7 +6,11 @@ import ./samples { on, plan_of, village }
 fn four_weekly(closures: List<Closure> = []) -> Progress {
   plan = plan_of([village(1, :every_4_weeks, on(6, 11), births: 30)], closures: closures)
   course = plan.vaccine.course
-  span = Span { first: lead_in_start(course, plan.year()), last: plan.year().last }
+  span = Span {
+    first: lead_in_start(plan.villages[0], course, plan.year()),
+    last: plan.year().last,
+  }
+
   of_village(plan.villages[0], course, trips.for_plan(plan, span), plan.year())
 }
 

@@ -15,6 +15,11 @@ pub table Rhythm  | label: Str                     | weeks: Int {
   monthly_date    | "Monthly, on the same date"    | 0
 }
 
+// How many days apart its visits can be.
+pub fn Rhythm.longest_step(self) -> Int {
+  if @weeks > 0 { @weeks * 7 } else { 35 }
+}
+
 // Which visits come along when one is moved.
 pub table Reach | label: Str {
   every_visit   | "Every visit"

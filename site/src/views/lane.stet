@@ -83,7 +83,7 @@ view Backlog(outlook: Outlook) {
 view Gap(stop: Stop) {
   previous = stop.previous_trip else return
 
-  if stop.outcome != :made or not shown.year.has(previous) { return }
+  if stop.outcome != :made { return }
 
   between = days.Span { first: previous, last: stop.visit.day }
 
