@@ -35,6 +35,15 @@ test "a village that shares each of its days with another is best given a new on
   expect changes_for(plan, 2, on(1, 12))[0] is :move(_, :every_visit)
 }
 
+test "a visit that was dropped on its own village's last isn't offered a move that takes both" {
+  var plan = plan_of([village(1, :every_5_weeks, on(1, 12), births: 30)])
+  plan.move_visit(1, 2, on(2, 16), :single)
+  now = forecast.of_plan(plan)
+  offered = for_stop(plan, now, now.outlooks[0].stop(2) else panic("it's in February"))
+  expect not offered.is_empty()
+    and offered.all(remedy => remedy.change is not :move(_, :every_visit))
+}
+
 test "nothing is offered for a visit that's fine, or when the road never opens" {
   var plan = plan_of([village(1, :every_4_weeks, on(6, 1))])
   expect changes_for(plan, 1, on(6, 1)).is_empty()
