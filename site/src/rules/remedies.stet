@@ -18,8 +18,10 @@ pub fn for_stop(plan: Plan, now: Forecast, stop: Stop) -> List<Remedy> {
   for change in ideas(plan, now, stop) {
     var changed = copy plan
     apply(edit changed, stop.visit, change)
-    child_days_saved = now.delay.total() - forecast.of_plan(changed).delay.total()
-    if child_days_saved > 0 {
+    after = forecast.of_plan(changed)
+    outcome = after.outlook(stop.visit.village)?.stop(stop.visit.number)?.outcome
+    child_days_saved = now.delay.total() - after.delay.total()
+    if outcome == :made and child_days_saved > 0 {
       remedies.push(Remedy { visit: stop.visit, change, child_days_saved })
     }
   }
