@@ -3,6 +3,7 @@ import ./births
 import ./census { Census }
 import ./days { Span }
 import ./forecast { Outlook }
+import ./register { count_born_by }
 
 // The children who were unfinished when the year began, those born since, and where they all are.
 pub data Account { carried_over: Int, born: Int, census: Census }
@@ -15,6 +16,10 @@ pub fn on_day(outlook: Outlook, year: Span, day: Int) -> Account {
     result.carried_over + result.born
       == result.census.waiting + result.census.partway + result.census.finished
   }
+
+  // The three are the register's own, as `census.on_day` claims them.
+  claim result.census == census.on_day(outlook.register, day)
+  claim result.carried_over == count_born_by(outlook.register.groups, year.first - 1)
 
   newborns = births.during(year, outlook.village.monthly_births)
   Account {

@@ -107,7 +107,7 @@ fn span_to_play(plan: Plan) -> Span {
 }
 
 fn outlook_of(village: Village, own_trips: [Trip], plan: Plan) -> Outlook {
-  proved require trips.are_trips_to(village, own_trips, plan, span_to_play(plan))
+  proved require trips.are_trips_to(village, own_trips, plan, plan.year())
   claim result.village == village and result.register.course == plan.vaccine.course
   claim result.has_its_births(plan.year())
   claim result.has_each_visit_in(plan.year())
@@ -127,6 +127,11 @@ fn outlook_of(village: Village, own_trips: [Trip], plan: Plan) -> Outlook {
   spec in_year = own_trips.filter(trip => year.has(trip.visit.day))
   prove stops.size == in_year.size
   prove every at, stop in stops { in_year[at] == stop.trip() }
+  prove every later in 0..in_year.size {
+    every earlier in 0..later { in_year[earlier].visit.comes_before(in_year[later].visit) }
+  }
+
+  prove every at, stop in stops { stop.visit == in_year[at].visit }
 
   prove every trip in own_trips {
     if year.has(trip.visit.day) {
