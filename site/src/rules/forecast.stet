@@ -139,6 +139,13 @@ fn outlook_of(village: Village, own_trips: [Trip], plan: Plan) -> Outlook {
     }
   }
 
+  prove every stop in stops { own_trips.has(stop.trip()) and year.has(stop.visit.day) }
+  prove every trip in own_trips {
+    if year.has(trip.visit.day) {
+      any stop in stops { stop.trip() == trip }
+    }
+  }
+
   prove every day in followed.register.visit_days { can_reach(village, plan.closures, day) }
   Outlook {
     village,
