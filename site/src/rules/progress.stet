@@ -109,6 +109,7 @@ fn follow(start: Register, newborns: [Births], trips: [Trip], turnout: Turnout) 
   for at, trip in trips {
     invariant sessions.map(session => session.trip) == trips[..at]
 
+    // A later visit doesn't change who was due at an earlier one.
     invariant every session in sessions { session.matches(register) }
 
     invariant if sessions.last() is some(last) {

@@ -7,7 +7,6 @@ pub proof fn each_village_has_its_own(all: [Trip], plan: Plan, span: Span, villa
   require are_well_decided(all, plan.closures)
   claim are_trips_to(village, all.filter(trip => trip.visit.village == village.id), plan, span)
 
-  prove every other in plan.villages { other.id != village.id or other == village }
   prove every later in 0..all.size {
     every earlier in 0..later {
       if all[earlier].visit.village == all[later].visit.village {
