@@ -27,6 +27,12 @@ pub fn for_stop(plan: Plan, now: Forecast, stop: Stop) -> List<Remedy> {
   }
 
   remedies.sort_by(remedy => -remedy.child_days_saved)
+
+  // Moving every visit either way saves much the same, and the two would crowd out a smaller move.
+  best_for_every_visit = remedies.first_where(remedy => remedy.change is :move(_, :every_visit))
+  remedies.retain(
+    remedy => remedy.change is not :move(_, :every_visit) or remedy == best_for_every_visit
+  )
   remedies.truncate(most_offered)
 
   // A change that saves far less than the best one has only moved the trouble somewhere else.

@@ -90,3 +90,8 @@ test "whatever schedule a file has, each remedy has its visit made" (
     expect forecast.of_plan(changed).outlooks[0].stop(stop.visit.number)?.outcome == :made
   }
 }
+
+test "a clash is offered a smaller move as well as one of every visit" {
+  changes = changes_for(example.clinic(on(1, 1)), 5, on(4, 14))
+  expect changes.map(change => change is :move(_, :every_visit)) == [true, false]
+}
