@@ -150,3 +150,44 @@ test "the page opens again with no network" {
   tab.reload()
   expect tab.is_visible("Chisale, Fri 4 Jun")
 }
+
+// A release wrote this, and showed these figures for it, before a village's rhythm could change.
+const earlier_plan = `{"start":20819,"vaccine":{"name":"Penta","course":{"doses":[`
+  + `{"min_age":42,"min_gap":28},{"min_age":70,"min_gap":28},{"min_age":98,"min_gap":28}]},`
+  + `"vial_size":10,"spare_percent":10},"villages":[`
+  + `{"id":1,"name":"Village 1","monthly_births":30,"turnout":100,"schedule":`
+  + `{"rhythm":"every_8_weeks","anchor":20830,"anchor_visit":0,"shifts":[`
+  + `{"visit":1,"days":3,"is_onward":false},{"visit":3,"days":-4,"is_onward":true}]}},`
+  + `{"id":2,"name":"Village 2","monthly_births":20,"turnout":60,"schedule":`
+  + `{"rhythm":"monthly_weekday","anchor":20847,"anchor_visit":0,"shifts":[`
+  + `{"visit":8,"days":4,"is_onward":true}]}}],`
+  + `"closures":[{"id":1,"village":2,"first":20850,"last":20918}],"is_example":false}`
+
+test "a plan or a file from an earlier release has the same visits, delays and packing list" {
+  tab = open_tab("/")
+  if each(true, false) {
+    open_file(tab, earlier_plan)
+  } else {
+    tab.store(:unsent, "plan", earlier_plan)
+    tab.reload()
+  }
+
+  expect text(tab, ".figure") == "98.9 days"
+    and text(tab, ".village-delay strong") == "79.9 | 127.3"
+  expect text(tab, ".village small")
+    == "Every 8 weeks, 5 moved | 30 births a month | Monthly, 3 moved | 20 births a month"
+  tab.click("Packing list")
+  expect tab.texts(css("tbody tr"))[..11] == [
+    "Tue 12 Jan 2027 Village 1 55 55 55 165 190 19",
+    "Fri 29 Jan 2027 Village 2 36 32 32 100 110 11",
+    "Fri 12 Mar 2027 Village 1 57 55 55 167 190 19",
+    "Fri 30 Apr 2027 Village 2 75 33 33 141 160 16",
+    "Tue 4 May 2027 Village 1 54 57 55 166 190 19",
+    "Fri 28 May 2027 Village 2 49 58 34 141 160 16",
+    "Fri 25 Jun 2027 Village 1 52 54 57 163 180 18",
+    "Fri 30 Jul 2027 Village 2 60 53 49 162 180 18",
+    "Fri 20 Aug 2027 Village 1 55 52 54 161 180 18",
+    "Fri 27 Aug 2027 Village 2 42 57 52 151 170 17",
+    "Tue 28 Sep 2027 Village 2 38 47 56 141 160 16",
+  ]
+}
