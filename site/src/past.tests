@@ -2,6 +2,7 @@
 // Monday 1 March 2027.
 import test_tabs { BrowserTab, css }
 import ./pages { one_village, open_with, text }
+import ./rules/schedule { Reach }
 
 with test_tabs
 
@@ -11,6 +12,10 @@ const past_has_moved = "Past visits have moved too. Undo puts them back."
 fn trips(tab: BrowserTab) -> List<Text> {
   tab.click("Packing list")
   tab.texts(css("tbody tr"))
+}
+
+fn past_trips(tab: BrowserTab) -> List<Text> {
+  trips(tab).filter(row => row.contains(" Jan ") or row.contains(" Feb "))
 }
 
 test "bringing a coming visit forward leaves February's trip, and so is a day too soon" {
@@ -35,4 +40,47 @@ test "moving every visit corrects the past ones too, says so, and is one step to
   expect text(tab, ".counts dd") == "27 | 27 | 28 | 100"
   tab.click("Undo")
   expect planned.size == 13 and trips(tab) == planned and tab.is_disabled("Undo")
+}
+
+type Way = button | key | drag
+
+fn put_off(tab: BrowserTab, visit: Str, way: Way) {
+  tab.click(visit)
+  match way {
+    :button => tab.click("A day later")
+    :key => tab.press_in(visit, "right")
+    :drag => {
+      (lane, dot) = (tab.bounding_box(css("[data-road='1']")), tab.bounding_box(visit))
+      (x, y) = (dot.x + dot.width / 2.0 - lane.x, dot.y + dot.height / 2.0 - lane.y)
+      tab.point_at(css("[data-road='1']"), x, y)
+      tab.pointer_down()
+      tab.point_at(css("[data-road='1']"), x + 10.0, y)
+      tab.pointer_up()
+    }
+  }
+}
+
+test "however a visit is moved, the page speaks up just if another past trip has moved" {
+  set_time_limit(120s)
+  way = Way.all[each(0..Way.all.size)]
+  tab = open_with(one_village())
+  for reach in [Reach.onward, Reach.single, Reach.every_visit] {
+    for day in ["Tue 12 Jan", "Tue 9 Feb", "Tue 9 Mar"] {
+      tab.reload()
+      tab.click(reach.label)
+      others = past_trips(tab).map(row => row.cut_text(" 2027").0).filter(other => other != day)
+      put_off(tab, "Chisale, {day}", way)
+      is_told = tab.is_visible(past_has_moved)
+      now = past_trips(tab)
+      expect is_told == others.any(other => not now.any(row => row.starts_with(other)))
+      tab.click("Undo")
+    }
+  }
+}
+
+test "on a page that's just been opened, no way of moving a coming visit changes a past trip" {
+  tab = open_with(one_village())
+  made = past_trips(tab)
+  put_off(tab, "Chisale, Tue 9 Mar", Way.all[each(0..Way.all.size)])
+  expect not tab.is_disabled("Undo") and made.size == 2 and past_trips(tab) == made
 }
