@@ -26,8 +26,9 @@ fn drag(tab: BrowserTab, from: Int, to: Int, y: F64) {
   tab.pointer_up()
 }
 
-test "dragging a visit moves every visit, and is one step to undo" {
+test "dragging a visit can move every visit, and is one step to undo" {
   tab = open_with(one_village())
+  tab.click("Every visit")
   drag(tab, on(6, 1), on(6, 10), on_visits)
   expect tab.is_visible("Chisale, Thu 10 Jun") and tab.is_visible("Chisale, Thu 21 Jan")
   expect tab.is_visible("Every 4 weeks, Thursdays")

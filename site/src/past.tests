@@ -1,6 +1,6 @@
 // What has already happened stays as it was, unless the nurse sets out to correct it. Today is
 // Monday 1 March 2027.
-import test_tabs { BrowserTab, css }
+import test_tabs { BrowserTab, css, wait }
 import ./pages { one_village, open_with, text }
 import ./rules/schedule { Reach }
 
@@ -83,4 +83,15 @@ test "on a page that's just been opened, no way of moving a coming visit changes
   made = past_trips(tab)
   put_off(tab, "Chisale, Tue 9 Mar", Way.all[each(0..Way.all.size)])
   expect not tab.is_disabled("Undo") and made.size == 2 and past_trips(tab) == made
+}
+
+test "a run of key presses says once that past visits have moved" {
+  tab = open_with(one_village())
+  tab.press_in("Chisale, Tue 12 Jan", "right")
+  for _ in 0..2 { tab.press("right") }
+  expect tab.count(css(".toast")) == 1
+  wait(10s)
+  expect not tab.is_visible(past_has_moved)
+  tab.press("right")
+  expect tab.is_visible(past_has_moved)
 }

@@ -23,6 +23,7 @@ test "a clinic with a trip on every weekday can still be planned" {
   set_time_limit(120s)
   tab = open_with(busy_clinic())
   expect tab.count(css(".visit")) == 261
+  tab.click("Every visit")
   tab.press_in("Village 5, Fri 8 Jan", "right")
   tab.press("right")
   tab.press("right")

@@ -20,6 +20,13 @@ pub fn Span.overlap(self, other: Span) -> Int {
   max(0, min(@last, other.last) - max(@first, other.first) + 1)
 }
 
+// Every day that can matter to a plan: those that it can hold, and the years that are played to
+// either side of them. It's from 1990 to 2109.
+pub const all_time = Span { first: 7_305, last: 51_133 }
+
+// A visit is past if its day is before today.
+pub fn past(today: Int) -> Span { Span { ..all_time, last: today - 1 } }
+
 // 1 January of the year 0, where Stet's calendar begins.
 const earliest_day = -719_528
 
@@ -147,6 +154,7 @@ pub fn Span.label(self) -> Text {
 
 expect Day.of(of(2000, 1, 1)) is not none and Day.of(of(1999, 12, 31)) is none
 expect Day.of(of(2099, 12, 31)) is not none and Day.of(of(2100, 1, 1)) is none
+expect all_time == Span { first: of(1990, 1, 1), last: of(2109, 12, 31) }
 expect full_label(of(2027, 3, 16)) == "Tue 16 Mar 2027"
 expect month_of(of(2028, 2, 10)).label() == "1 Feb to 29 Feb"
 expect is_weekend(of(2027, 1, 9)) and not is_weekend(of(2027, 1, 8))

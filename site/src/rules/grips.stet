@@ -2,7 +2,7 @@
 // the arrow keys both come here.
 import ./days { Span }
 import ./plan { Closure, Plan }
-import ./schedule { Reach }
+import ./schedule { Reach, Visit }
 
 pub type Part = whole | first_day | last_day
 
@@ -32,6 +32,13 @@ pub fn pull(edit plan: Plan, grip: Grip, distance: Int) {
       plan.put_closure(blank.during(Span { first: min(from, to), last: max(from, to) }) else return)
     }
   }
+}
+
+// The past visits that pulling a grip could take along with the one that's held.
+pub fn other_past_visits(plan: Plan, grip: Grip, today: Int) -> List<Visit> {
+  :visit(id, number, _) = grip else return []
+  village = plan.village(id) else return []
+  village.schedule.visits_in(days.past(today)).filter(visit => visit.number != number)
 }
 
 fn pulled_span(span: Span, part: Part, distance: Int, year: Span) -> Span {

@@ -1,5 +1,6 @@
 // A drag on the calendar. The saved plan isn't touched until the pointer is let go, so a drag
 // that's interrupted leaves nothing behind, and one that's finished is one step to undo.
+import widgets/toasts
 import ../rules/grips { Grip }
 import ../rules/plan { Plan }
 import ../rules/schedule { Reach }
@@ -9,13 +10,15 @@ import ./selection
 // A day is only about three pixels wide, so a shaky click mustn't count as a drag.
 const slack_pixels = 4.0
 
+const time_to_read = 8s
+
 // `distance` is in days, and is none until the pointer has really moved.
 data Drag { grip: Grip, pointer: Int, start_x: F64, distance: Int? = none }
 
 var drag: Drag? = none
 
 // Which visits come along with the one that's moved.
-pub var reach = Reach.every_visit
+pub var reach = Reach.onward
 
 // A finger on an empty road scrolls the calendar, unless this is on.
 pub var finger_draws = false
@@ -71,5 +74,15 @@ pub fn cancel() { @drag = none }
 // Moves a grip at once, as an arrow key does.
 pub fn pull(grip: Grip, days: Int) {
   cancel()
+  past = grips.other_past_visits(planner.saved, grip, planner.today)
   planner.change(plan => grips.pull(edit plan, grip, days))
+  if grips.other_past_visits(planner.saved, grip, planner.today) != past { tell_of_the_past() }
+}
+
+// While the notice is up, a run of key presses doesn't pile more on top of it.
+action tell_of_the_past() {
+  skip if running
+
+  toasts.show("Past visits have moved too. Undo puts them back.", duration: time_to_read)
+  await sleep(time_to_read)
 }
