@@ -2,7 +2,9 @@
 // Monday 1 March 2027.
 import test_tabs { BrowserTab, css, wait }
 import ./pages { one_village, open_with, text }
-import ./rules/schedule { Reach }
+import ./rules/plan { Plan }
+import ./rules/samples { on }
+import ./rules/schedule { Reach, Schedule }
 
 with test_tabs
 
@@ -94,4 +96,33 @@ test "a run of key presses says once that past visits have moved" {
   expect not tab.is_visible(past_has_moved)
   tab.press("right")
   expect tab.is_visible(past_has_moved)
+}
+
+// Chisale is visited every third Thursday from 7 January.
+fn three_weekly() -> Plan {
+  var plan = one_village()
+  plan.villages[0].schedule = Schedule { rhythm: :every_3_weeks, anchor: on(1, 7) }
+  plan
+}
+
+fn first_days(tab: BrowserTab, count: Int) -> Text {
+  trips(tab)[..count].map(row => row.cut_text(" 2027").0[4..]).join(", ")
+}
+
+fn expect_four_weekly_from_11_march(tab: BrowserTab) {
+  expect first_days(tab, 6) == "7 Jan, 28 Jan, 18 Feb, 11 Mar, 8 Apr, 6 May"
+  expect trips(tab)[4] == "Thu 8 Apr 2027 Chisale 30 41 41 112 130 13"
+}
+
+fn choose_pattern(tab: BrowserTab, rhythm: Str, date: Str) {
+  tab.click("Change Chisale")
+  tab.type("Visits repeat", rhythm)
+  tab.type("Date of one visit", date)
+}
+
+test "a new rhythm in the village's form begins today" {
+  tab = open_with(three_weekly())
+  choose_pattern(tab, "Every 4 weeks", "2027-03-11")
+  tab.click("Save")
+  expect_four_weekly_from_11_march(tab)
 }
