@@ -3,8 +3,8 @@
 import test_tabs { BrowserTab, css, wait }
 import ./pages { one_village, open_with, text }
 import ./rules/plan { Plan }
-import ./rules/samples { on }
-import ./rules/schedule { Reach, Schedule }
+import ./rules/samples { on, village }
+import ./rules/schedule { Reach, Rhythm, Schedule }
 
 with test_tabs
 
@@ -125,4 +125,23 @@ test "a new rhythm in the village's form begins today" {
   choose_pattern(tab, "Every 4 weeks", "2027-03-11")
   tab.click("Save")
   expect_four_weekly_from_11_march(tab)
+}
+
+test "no run of new patterns changes a past trip, or what it found and packed" {
+  set_time_limit(120s)
+
+  // The turnout is low, one visit was made early and another is overdue, and the two villages
+  // have often clashed.
+  var plan = three_weekly()
+  plan.villages[0].turnout = 40
+  plan.move_visit(1, 1, on(3, 19), :single)
+  plan.move_visit(1, 4, on(2, 23), :single)
+  plan.put_village(village(2, :every_week, on(1, 7)))
+  tab = open_with(plan)
+  made = past_trips(tab)
+  for at, rhythm in Rhythm.all {
+    choose_pattern(tab, rhythm.label, "2027-0{at + 1}-11")
+    tab.click("Save")
+    expect made.size == 9 and past_trips(tab) == made
+  }
 }
