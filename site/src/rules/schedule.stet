@@ -36,11 +36,21 @@ type ShiftDays = Int where -max_total_shift <= it <= max_total_shift
 pub data Shift { visit: VisitNumber, days: ShiftDays, is_onward: Bool }
 
 // Before any shifts, visit number `anchor_visit` falls on `anchor`.
+pub data Pattern { rhythm: Rhythm, anchor: Day, anchor_visit: VisitNumber = 0 }
+
+// A pattern that gave the visits up to one, until another took over.
+pub data Ended { pattern: Pattern, last_visit: VisitNumber }
+
+// The first three fields are the latest pattern, and `earlier` has those before it, oldest first.
+// A visit that had been moved past later ones can be replaced while they're kept, and then its
+// number is `dropped`.
 pub data Schedule {
   rhythm: Rhythm,
   anchor: Day,
   anchor_visit: VisitNumber = 0,
   shifts: List<Shift> = [],
+  earlier: List<Ended> = [],
+  dropped: List<Int> = [],
 } where total_shift(shifts) <= max_total_shift
 
 pub data Visit { number: Int, day: Int }
@@ -52,14 +62,29 @@ pub fn through(number: Int, day: Int, rhythm: Rhythm) -> Schedule? {
 
 fn total_shift(shifts: [Shift]) -> Int { shifts.sum(shift => shift.days.abs()) }
 
-pub fn Schedule.day_of(self, number: Int) -> Int { @usual_day_of(number) + @shift_of(number) }
+// The patterns are counted from the oldest, so the latest is at `earlier.size`.
+fn Schedule.pattern(self, at: Int) -> Pattern {
+  @earlier.get(at)?.pattern
+    else Pattern { rhythm: @rhythm, anchor: @anchor, anchor_visit: @anchor_visit }
+}
+
+// Which of the patterns gives a visit.
+fn Schedule.source_of(self, number: Int) -> Int {
+  @earlier.find_where(ended => number <= ended.last_visit) else @earlier.size
+}
+
+pub fn Schedule.pattern_of(self, number: Int) -> Pattern { @pattern(@source_of(number)) }
+
+pub fn Schedule.day_of(self, number: Int) -> Int {
+  @pattern_of(number).day_of(number) + @shift_of(number)
+}
 
 // `day_of` panics for a number that's beyond the calendar, and there's no such visit.
 pub spec fn Schedule.has_visit(self, number: Int, day: Int) -> Bool {
-  @day_of(number) returns _ and @day_of(number) == day
+  not @dropped.has(number) and @day_of(number) returns _ and @day_of(number) == day
 }
 
-fn Schedule.usual_day_of(self, number: Int) -> Int {
+fn Pattern.day_of(self, number: Int) -> Int {
   claim if @rhythm.weeks > 0 {
     result == @anchor + (number - @anchor_visit) * @rhythm.weeks * 7
   } else {
@@ -93,10 +118,10 @@ pub fn Schedule.shift_of(self, number: Int) -> Int {
   })
 }
 
-// The number of a visit whose usual day is less than one step of the rhythm from `day`.
-fn Schedule.number_near(self, day: Int) -> Int {
+// The number of a visit that's less than one step of the rhythm from `day`.
+fn Pattern.number_near(self, day: Int) -> Int {
   claim every number: Int {
-    if @usual_day_of(number) returns usual {
+    if @day_of(number) returns usual {
       (number >= result or usual < day) and (number <= result or usual > day)
     }
   }
@@ -107,6 +132,12 @@ fn Schedule.number_near(self, day: Int) -> Int {
 
   (from, to) = (days.date(@anchor), days.date(day))
   @anchor_visit + (Int(to.year) - from.year) * 12 + to.month - from.month
+}
+
+// The number of the first visit that's on or after `day`.
+fn Pattern.first_from(self, day: Int) -> Int {
+  near = @number_near(day)
+  if @day_of(near) < day { near + 1 } else { near }
 }
 
 // The visits that fall in a span, earliest first.
@@ -123,26 +154,66 @@ pub fn Schedule.visits_in(self, span: Span) -> List<Visit> {
     if span.has(visit.day) and @has_visit(visit.number, visit.day) { result.has(visit) }
   }
 
-  margin = total_shift(@shifts)
   var visits = List<Visit>()
-  for number in @number_near(span.first - margin)..=@number_near(span.last + margin) {
+  for source in 0..=@earlier.size { visits.append(@visits_from(source, span)) }
+  visits.sort_by(visit => visit.day)
+  visits
+}
+
+// Those of them that one pattern gives, in the order of their numbers.
+fn Schedule.visits_from(self, source: Int, span: Span) -> List<Visit> {
+  (pattern, margin) = (@pattern(source), total_shift(@shifts))
+  var visits = List<Visit>()
+  for number in pattern.number_near(span.first - margin)..=pattern.number_near(span.last + margin) {
     invariant every visit in visits { visit.number < number }
     invariant every later in 0..visits.size {
       every earlier in 0..later { visits[earlier].number != visits[later].number }
     }
 
     invariant every visit: Visit {
-      if visit.number < number and span.has(visit.day) and @has_visit(visit.number, visit.day) {
+      if visit.number < number
+          and @source_of(visit.number) == source
+          and span.has(visit.day)
+          and @has_visit(visit.number, visit.day) {
         visits.has(visit)
       }
     }
 
+    if @source_of(number) != source or @dropped.has(number) { continue }
     day = @day_of(number)
     if span.has(day) { visits.push(Visit { number, day }) }
   }
 
-  visits.sort_by(visit => visit.day)
   visits
+}
+
+// The visits before `day` stay, with their moves, and a new pattern gives all those from then on.
+// It's none if that's beyond what a plan can hold.
+pub fn Schedule.changed_from(self, day: Int, rhythm: Rhythm, anchor: Day) -> Schedule? {
+  visits = @visits_in(days.all_time)
+  last_kept = try visits.filter(visit => visit.day < day).map(visit => visit.number).max()
+  replaced = visits.filter(visit => visit.day >= day).map(visit => visit.number)
+  ended = Ended { pattern: @pattern_of(last_kept), last_visit: try VisitNumber.of(last_kept) }
+  first_new = last_kept + 1
+  Schedule {
+    rhythm,
+    anchor,
+    anchor_visit: try VisitNumber.of(first_new - Pattern { rhythm, anchor }.first_from(day)),
+    shifts: try stopped_at(try VisitNumber.of(first_new), @shifts),
+    earlier: @earlier[..@source_of(last_kept)] + [ended],
+    dropped: (@dropped + replaced).filter(number => number < last_kept),
+  }
+}
+
+// Shifts that move the visits before this one as `shifts` do, and none from it on.
+fn stopped_at(visit: VisitNumber, shifts: [Shift]) -> List<Shift>? {
+  var kept = shifts.filter(shift => shift.visit < visit)
+  carried = kept.sum(shift => if shift.is_onward { shift.days } else { 0 })
+  if carried != 0 {
+    kept.push(Shift { visit, days: try ShiftDays.of(-carried), is_onward: true })
+  }
+
+  if total_shift(kept) > max_total_shift { none } else { kept }
 }
 
 // The schedule with one visit moved to `day`, or none if that's beyond what a plan can hold.
@@ -150,9 +221,7 @@ pub fn Schedule.moved(self, number: Int, day: Int, reach: Reach) -> Schedule? {
   distance = day - @day_of(number)
   if distance == 0 { return self }
   visit = try VisitNumber.of(number)
-  if reach == :every_visit {
-    return Schedule { ..self, anchor: try Day.of(day - @shift_of(number)), anchor_visit: visit }
-  }
+  if reach == :every_visit { return @all_moved(visit, distance) }
 
   is_onward = reach == :onward
   var shifts = @shifts.filter(shift => shift.visit != visit or shift.is_onward != is_onward)
@@ -161,6 +230,22 @@ pub fn Schedule.moved(self, number: Int, day: Int, reach: Reach) -> Schedule? {
   if total != 0 { shifts.push(Shift { visit, days: total, is_onward }) }
   if total_shift(shifts) > max_total_shift { return none }
   Schedule { ..self, shifts }
+}
+
+// The visit's own pattern is set by its new day, and each other is moved as far.
+fn Schedule.all_moved(self, visit: VisitNumber, distance: Int) -> Schedule? {
+  var patterns = List<Pattern>()
+  for source in 0..=@earlier.size {
+    pattern = @pattern(source)
+    anchor_visit = if source == @source_of(visit) { visit } else { pattern.anchor_visit }
+    anchor = try Day.of(pattern.day_of(anchor_visit) + distance)
+    patterns.push(Pattern { ..pattern, anchor, anchor_visit })
+  }
+
+  var moved = Schedule { ..self, anchor: patterns[@earlier.size].anchor }
+  moved.anchor_visit = patterns[@earlier.size].anchor_visit
+  for at, edit ended in moved.earlier { ended.pattern = patterns[at] }
+  moved
 }
 
 // As in "Every 4 weeks, Tuesdays" or "Second Tuesday of the month".

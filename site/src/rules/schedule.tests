@@ -111,3 +111,71 @@ test "in any year, visits fall on just the days that fit their rhythm" (anchor: 
 
   expect found == expected
 }
+
+fn from_march(schedule: Schedule?, rhythm: Rhythm, day_of_month: Int) -> Schedule? {
+  (try schedule).changed_from(days.of(2027, 3, 1), rhythm, days.of(2027, 3, day_of_month))
+}
+
+test "a new pattern gives every visit from its day on, even those before its date" {
+  expect dates(from_march(from_january(:every_3_weeks, 7), :every_2_weeks, 29))
+    == "7 Jan, 28 Jan, 18 Feb, 1 Mar, 15 Mar, 29 Mar, 12 Apr, 26 Apr"
+}
+
+test "a visit is kept for the day that it was moved to, and its move doesn't carry on" {
+  schedule = from_january(:every_4_weeks, 12)
+  (number, to, reach, kept) = each(
+    (1, days.of(2027, 2, 11), Reach.onward, "12 Jan, 11 Feb"),
+    (1, days.of(2027, 3, 1), Reach.single, "12 Jan"),
+    (0, days.of(2027, 3, 5), Reach.single, "9 Feb"),
+    (4, days.of(2027, 2, 28), Reach.single, "12 Jan, 9 Feb, 28 Feb"),
+  )
+  expect dates(from_march(schedule.moved(number, to, reach), :monthly_date, 20))
+    == "{kept}, 20 Mar, 20 Apr"
+}
+
+test "a move reaches across a change of rhythm" {
+  schedule = from_march(from_january(:every_3_weeks, 7), :every_4_weeks, 11) else panic("refused")
+  expect dates(schedule.moved(3, days.of(2027, 3, 10), :every_visit))
+    == "6 Jan, 27 Jan, 17 Feb, 10 Mar, 7 Apr"
+  expect dates(schedule.moved(1, days.of(2027, 1, 29), :every_visit))
+    == "8 Jan, 29 Jan, 19 Feb, 12 Mar, 9 Apr"
+  expect dates(schedule.moved(2, days.of(2027, 3, 2), :onward))
+    == "7 Jan, 28 Jan, 2 Mar, 23 Mar, 20 Apr"
+}
+
+type Edit = move(Small, DayOfYear, Reach) | change(from: DayOfYear, Rhythm, anchor: DayOfYear)
+
+const some_years = Span { first: days.of(2024, 1, 1), last: days.of(2030, 12, 31) }
+
+test "through any moves and new patterns, the past stays and no visit is lost or doubled" (
+  first_rhythm: Rhythm,
+  edits: List<Edit>,
+) {
+  var schedule = from_january(first_rhythm, 31)
+  for step in edits[..min(edits.size, 8)] {
+    visits = schedule.visits_in(some_years)
+    match step {
+      :move(number, offset, reach) => {
+        if not visits.any(visit => visit.number == number) { continue }
+        schedule = schedule.moved(number, spring.first + offset, reach) else panic("refused")
+        after = schedule.visits_in(days.all_time)
+        expect after.has(Visit { number, day: spring.first + offset })
+        expect visits.all(visit => after.count(other => other.number == visit.number) == 1)
+      }
+      :change(offset, rhythm, anchor_offset) => {
+        (from, anchor) = (spring.first + offset, spring.first + anchor_offset)
+        schedule = schedule.changed_from(from, rhythm, anchor) else panic("refused")
+        expect schedule.visits_in(Span { ..some_years, last: from - 1 })
+          == visits.filter(visit => visit.day < from)
+
+        var expected = List<Int>()
+        for day in from..=some_years.last {
+          if fits(rhythm, anchor, day) { expected.push(day) }
+        }
+
+        expect schedule.visits_in(Span { ..some_years, first: from }).map(visit => visit.day)
+          == expected
+      }
+    }
+  }
+}
