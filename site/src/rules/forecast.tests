@@ -185,6 +185,7 @@ data Place {
   births: SomeBirths,
   turnout: Turnout?,
   moves: List<(Few, DayOfYear, Reach)>,
+  new_patterns: List<(DayOfYear, Rhythm, Few)>,
 }
 
 // A closure of one village's road, by its place in the list, or of every road.
@@ -218,6 +219,13 @@ fn Scenario.plan(self) -> Plan {
     for (number, offset, reach) in at_most(8, place.moves) {
       plan.move_visit(added.id, number, first_day + offset, reach)
     }
+
+    // A pattern can take over before the year, in it, or after it.
+    for (offset, rhythm, anchor) in at_most(3, place.new_patterns) {
+      edit schedule = plan.villages[at].schedule
+      from = first_day - 200 + 2 * offset
+      schedule = schedule.changed_from(from, rhythm, first_day + 30 - anchor) else panic("refused")
+    }
   }
 
   // A closure can begin before the year, or end after it.
@@ -236,6 +244,26 @@ test "the forecast matches a model that follows each child through each day" (sc
   expect_same_as_model(scenario.plan())
 }
 
+test "a new pattern changes nothing that any village's earlier visits found or packed" (
+  scenario: Scenario,
+  place: Few,
+  offset: DayOfYear,
+  rhythm: Rhythm,
+) {
+  set_time_limit(120s)
+  var plan = scenario.plan()
+  today = plan.year().first + offset
+  past = stops_before(today, plan)
+  edit schedule = plan.villages[place % plan.villages.size].schedule
+  schedule = schedule.changed_from(today, rhythm, on(1, 5)) else panic("refused")
+  expect stops_before(today, plan) == past
+}
+
+fn stops_before(day: Int, plan: Plan) -> List<(PlannedVisit, Outcome, List<Int>, Int, Pack)> {
+  stops = of_plan(plan).stops().filter(stop => stop.visit.day < day)
+  stops.map(stop => (stop.visit, stop.outcome, stop.due, stop.given, stop.pack))
+}
+
 type Later = Int where 1 <= it <= 11
 
 test "a visit has the same figures whichever twelve months are shown" (
@@ -244,9 +272,10 @@ test "a visit has the same figures whichever twelve months are shown" (
 ) {
   // A turnout is rounded to whole children, and a village that's cut off for a year before the
   // calendar begins has a backlog from further back than is played. So neither is drawn here.
-  var plan = Plan { ..scenario.plan(), closures: [] }
+  var unshifted = copy scenario
+  unshifted.first_place.moves.retain(move => move.2 == :every_visit)
+  var plan = Plan { ..unshifted.plan(), closures: [] }
   plan.villages = [Village { ..plan.villages[0], turnout: 100 }]
-  plan.villages[0].schedule.shifts.clear()
   shifted = of_plan(Plan { ..plan, start: days.plus_months(plan.start, months) }).outlooks[0]
   for stop in of_plan(plan).stops() {
     again = shifted.stop(stop.visit.number) else continue

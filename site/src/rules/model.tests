@@ -1,6 +1,6 @@
 // A slow model of a whole clinic, which takes one child and one day at a time. It's written from
-// README.md, and all that it asks of the real code is the date of a numbered visit. Keep it that
-// way, or one slip would change both.
+// README.md, and all that it asks of the real code is the date and rhythm of a numbered visit. Keep
+// it that way, or one slip would change both.
 import time
 import ./census { Census }
 import ./course { Course }
@@ -56,6 +56,7 @@ pub fn first_and_last_day(plan: Plan) -> (Int, Int) {
 fn calls_to(plan: Plan, village: Village, edit days_taken: Set<Int>) -> List<Call> {
   var calls = List<Call>()
   for number in village.schedule.anchor_visit - 450..village.schedule.anchor_visit + 450 {
+    if village.schedule.dropped.has(number) { continue }
     day = village.schedule.day_of(number)
     is_closed = plan.closures.any(closure => {
       (closure.village is none or closure.village == village.id)
@@ -80,7 +81,7 @@ fn calls_to(plan: Plan, village: Village, edit days_taken: Set<Int>) -> List<Cal
 fn story_of(plan: Plan, village: Village, calls: [Call]) -> Story {
   (first, last) = first_and_last_day(plan)
   course = plan.vaccine.course
-  start = first - days_played_before(village, course)
+  start = first - days_played_before(first, village, course, calls)
 
   // A next trip is looked for until a year after the first later visit whose road is open.
   reopens = calls.first_where(call => call.day > last and call.outcome != :road_closed)?.day
@@ -163,11 +164,11 @@ fn blame_those_left(edit children: List<Child>, outcome: Outcome) {
   }
 }
 
-fn days_played_before(village: Village, course: Course) -> Int {
-  weeks = if village.schedule.rhythm.label.starts_with("Monthly") {
-    5
-  } else {
-    village.schedule.rhythm.weeks
+fn days_played_before(first: Int, village: Village, course: Course, calls: [Call]) -> Int {
+  var weeks = 0
+  for call in calls.filter(call => first - 260 * 7 <= call.day < first) {
+    rhythm = village.schedule.pattern_of(call.number).rhythm
+    weeks = max(weeks, if rhythm.label.starts_with("Monthly") { 5 } else { rhythm.weeks })
   }
 
   at_home = 7 * weeks * (course.doses.size + 4) * (100 - village.turnout) / village.turnout

@@ -22,7 +22,9 @@ pub fn lead_in_start(village: Village, course: Course, year: Span) -> Int {
 
   // For each dose, the average child misses (100 - turnout) / turnout visits. Allowing for four
   // more doses than the course has leaves time for all but a few children in a thousand.
-  days_apart = village.schedule.rhythm.longest_step()
+  // A rhythm that begins later has no say, or it would change what the past trips found.
+  five_years = Span { first: year.first - longest_course, last: year.first - 1 }
+  days_apart = village.schedule.longest_step_in(five_years)
   missed = (course.doses.size + 4) * days_apart * (100 - village.turnout) / village.turnout
   year.first - max(usual, min(usual + missed, longest_course))
 }

@@ -16,7 +16,7 @@ pub table Rhythm  | label: Str                     | weeks: Int {
 }
 
 // How many days apart its visits can be.
-pub fn Rhythm.longest_step(self) -> Int {
+fn Rhythm.longest_step(self) -> Int {
   if @weeks > 0 { @weeks * 7 } else { 35 }
 }
 
@@ -187,6 +187,12 @@ fn Schedule.visits_from(self, source: Int, span: Span) -> List<Visit> {
   visits
 }
 
+// The longest step of any rhythm that gives a visit in the span, or else of the oldest.
+pub fn Schedule.longest_step_in(self, span: Span) -> Int {
+  steps = @visits_in(span).map(visit => @pattern_of(visit.number).rhythm.longest_step())
+  steps.max() else @pattern(0).rhythm.longest_step()
+}
+
 // The visits before `day` stay, with their moves, and a new pattern gives all those from then on.
 // It's none if that's beyond what a plan can hold.
 pub fn Schedule.changed_from(self, day: Int, rhythm: Rhythm, anchor: Day) -> Schedule? {
@@ -216,8 +222,10 @@ fn stopped_at(visit: VisitNumber, shifts: [Shift]) -> List<Shift>? {
   if total_shift(kept) > max_total_shift { none } else { kept }
 }
 
-// The schedule with one visit moved to `day`, or none if that's beyond what a plan can hold.
+// The schedule with one visit moved to `day`. It's none if the visit has been dropped, or if that's
+// beyond what a plan can hold.
 pub fn Schedule.moved(self, number: Int, day: Int, reach: Reach) -> Schedule? {
+  if @dropped.has(number) { return none }
   distance = day - @day_of(number)
   if distance == 0 { return self }
   visit = try VisitNumber.of(number)
