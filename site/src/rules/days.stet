@@ -140,7 +140,7 @@ pub fn label(day: Int) -> Text { "{weekday_name(day).first_bytes(3)} {short_labe
 pub fn full_label(day: Int) -> Text { "{label(day)} {date(day).year}" }
 
 // As in "16 Mar 2027".
-fn label_with_year(day: Int) -> Text { "{short_label(day)} {date(day).year}" }
+pub fn label_with_year(day: Int) -> Text { "{short_label(day)} {date(day).year}" }
 
 // Without its years, a span of over a year would be taken for a shorter one.
 pub fn Span.label(self) -> Text {

@@ -256,8 +256,26 @@ fn Schedule.all_moved(self, visit: VisitNumber, distance: Int) -> Schedule? {
   moved
 }
 
+// A date for the latest pattern. Its anchor isn't one of its visits if it took over after that, so
+// then it's the first that would give the same pattern.
+pub fn Schedule.sample_day(self) -> Int {
+  latest = @pattern(@earlier.size)
+  if @source_of(@anchor_visit) == @earlier.size { return @anchor }
+  for visit in @visits_from(@earlier.size, days.all_time) {
+    anchor = Day.of(latest.day_of(visit.number)) else continue
+    if Pattern { ..latest, anchor }.label() == latest.label() { return anchor }
+  }
+
+  @anchor
+}
+
+// How many of a span's visits have been moved off their pattern by hand.
+pub fn Schedule.count_moved_in(self, span: Span) -> Int {
+  @visits_in(span).count(visit => @shift_of(visit.number) != 0)
+}
+
 // As in "Every 4 weeks, Tuesdays" or "Second Tuesday of the month".
-pub fn Schedule.label(self) -> Text {
+fn Pattern.label(self) -> Text {
   weekday = days.weekday_name(@anchor)
   match @rhythm {
     :monthly_date => "Day {days.date(@anchor).day} of the month"
@@ -266,11 +284,39 @@ pub fn Schedule.label(self) -> Text {
   }
 }
 
-// The same, unless visits in the span have been moved off those days, as in "Monthly, 2 moved".
+// Each of the patterns in turn, with the day of its last visit, or of the latest one's first.
+pub fn Schedule.label(self) -> Text {
+  if @earlier.is_empty() { return @pattern(0).label() }
+  var parts = List<Text>()
+  for source in 0..=@earlier.size {
+    visit_days = @visits_from(source, days.all_time).map(visit => visit.day)
+    (word, day) = if source < @earlier.size {
+      ("until", visit_days.max())
+    } else {
+      ("from", visit_days.min())
+    }
+
+    parts.push("{@pattern(source).label()}, {word} {days.label_with_year(day else continue)}")
+  }
+
+  parts.join(". ")
+}
+
+// The span's last pattern, and when it takes over if there's another before it. It names no days if
+// visits have been moved off them, as in "Monthly, 2 moved".
 pub fn Schedule.label_in(self, span: Span) -> Text {
-  moved = @visits_in(span).count(visit => @shift_of(visit.number) != 0)
-  if moved == 0 { return @label() }
-  "{if @rhythm.weeks == 0 { "Monthly" } else { @rhythm.label }}, {moved} moved"
+  visits = @visits_in(span)
+  source = visits.map(visit => @source_of(visit.number)).max() else @earlier.size
+  (pattern, own) = (@pattern(source), @visits_from(source, span).map(visit => visit.day))
+  since = if own.min() is some(first) and own.size < visits.size {
+    ", from {days.short_label(first)}"
+  } else {
+    ""
+  }
+
+  moved = @count_moved_in(span)
+  if moved == 0 { return "{pattern.label()}{since}" }
+  "{if pattern.rhythm.weeks == 0 { "Monthly" } else { pattern.rhythm.label }}{since}, {moved} moved"
 }
 
 table week_name(week: Int) -> Str {

@@ -179,3 +179,33 @@ test "through any moves and new patterns, the past stays and no visit is lost or
     }
   }
 }
+
+test "a schedule's words name each pattern, and a span's words its last one" {
+  june = days.of(2027, 6, 1)
+  schedule = from_march(from_january(:every_3_weeks, 7), :every_4_weeks, 11)
+      ?.changed_from(june, :monthly_date, june + 4)
+    else panic("refused")
+  expect schedule.label()
+    == "Every 3 weeks, Thursdays, until 18 Feb 2027. Every 4 weeks, Thursdays, until 6 May 2027. "
+      + "Day 5 of the month, from 5 Jun 2027"
+  expect schedule.label_in(days.month_of(spring.first)) == "Every 3 weeks, Thursdays"
+  expect schedule.label_in(spring) == "Every 4 weeks, Thursdays, from 11 Mar"
+  expect schedule.label_in(days.month_of(june)) == "Day 5 of the month"
+  expect schedule.moved(0, spring.first, :single)?.label_in(spring)
+    == "Every 4 weeks, from 11 Mar, 1 moved"
+}
+
+test "a new pattern's sample day is one of its visits, and gives the same pattern again" (
+  rhythm: Rhythm,
+  anchor: DayOfYear,
+  offset: DayOfYear,
+) {
+  from = spring.first + offset
+  schedule = from_january(:every_3_weeks, 7).changed_from(from, rhythm, spring.first + anchor)
+    else panic("refused")
+  coming = Span { ..some_years, first: from }
+  visit_days = schedule.visits_in(coming).map(visit => visit.day)
+  expect visit_days.has(schedule.sample_day())
+  expect Schedule { rhythm, anchor: schedule.sample_day() }.visits_in(coming).map(it => it.day)
+    == visit_days
+}
