@@ -50,6 +50,8 @@ test "a village keeps its moved visits, unless its pattern is changed" {
   tab.click("Change Chisale")
   tab.type("Visits repeat", "Every 8 weeks")
   expect tab.has_text(css(".rhythm"), "moved by hand will go back")
+  tab.click("Keep past visits")
+  expect tab.has_text(css(".rhythm"), "moved by hand will go back")
   tab.click("Save")
   expect gaps(tab) == "56 56 56 56 56 56"
 }

@@ -123,8 +123,37 @@ fn choose_pattern(tab: BrowserTab, rhythm: Str, date: Str) {
 test "a new rhythm in the village's form begins today" {
   tab = open_with(three_weekly())
   choose_pattern(tab, "Every 4 weeks", "2027-03-11")
+  expect tab.is_checked("Keep past visits")
   tab.click("Save")
   expect_four_weekly_from_11_march(tab)
+}
+
+test "unless past visits are kept, a new rhythm replaces the whole schedule" {
+  tab = open_with(three_weekly())
+  choose_pattern(tab, "Every 4 weeks", "2027-03-11")
+  tab.click("Keep past visits")
+  expect text(tab, ".rhythm") == "Every 4 weeks, Thursdays. This replaces the past visits too."
+  tab.click("Save")
+  expect first_days(tab, 4) == "14 Jan, 11 Feb, 11 Mar, 8 Apr"
+  expect trips(tab)[3] == "Thu 8 Apr 2027 Chisale 30 27 27 84 100 10"
+}
+
+test "the heading and the form tell of a change of rhythm, and other edits keep it" {
+  tab = open_with(three_weekly())
+  choose_pattern(tab, "Every 4 weeks", "2027-01-14")
+  tab.click("Save")
+  expect text(tab, ".village small") == "Every 4 weeks, Thursdays, from 11 Mar | 30 births a month"
+  tab.click("Change Chisale")
+  expect tab.value("Date of one visit") == "2027-03-11" and not tab.is_visible("Keep past visits")
+  expect text(tab, ".rhythm")
+    == "Every 3 weeks, Thursdays, until 18 Feb 2027. Every 4 weeks, Thursdays, from 11 Mar 2027."
+  tab.type("Name", "Mpando")
+  tab.type("Births a month", "12")
+  tab.type("Turnout, %", "80")
+  tab.click("Save")
+  expect first_days(tab, 6) == "7 Jan, 28 Jan, 18 Feb, 11 Mar, 8 Apr, 6 May"
+  expect text(tab, ".village > *")
+    == "Mpando | Every 4 weeks, Thursdays, from 11 Mar | 12 births a month"
 }
 
 test "no run of new patterns changes a past trip, or what it found and packed" {

@@ -1,7 +1,7 @@
 import time
 import unicode
 import widgets/toasts
-import ../rules/days { Day }
+import ../rules/days { Day, Span }
 import ../rules/plan { MonthlyBirths, Name, Village, max_villages }
 import ../rules/register { Turnout }
 import ../rules/schedule { Rhythm, Schedule }
@@ -17,9 +17,20 @@ pub view VillageForm(existing: Village?) {
   var turnout: Turnout? = existing?.turnout else 100
   var rhythm = existing?.schedule.rhythm else Rhythm.every_4_weeks
   var visit_date: time.Date? = days.date(suggested_day(existing))
+  var keeps_past = true
   var problem: Text? = none
 
-  live chosen_schedule = schedule_for(existing, @rhythm, @visit_date)
+  live anchor = day_from(@visit_date)
+  live is_changed = existing is some(village)
+    and (@rhythm != village.schedule.rhythm or @anchor != village.schedule.sample_day())
+
+  // The whole schedule stays, unless its pattern is changed.
+  live chosen_schedule: Schedule? = match (existing?.schedule, @anchor) {
+    (_, none) => none
+    (some(kept), _) if not @is_changed => kept
+    (some(kept), some(anchor)) if @keeps_past => kept.changed_from(planner.today, @rhythm, anchor)
+    (_, some(anchor)) => Schedule { rhythm: @rhythm, anchor }
+  }
 
   fn refuse(message: Text) { @problem = message }
 
@@ -27,7 +38,8 @@ pub view VillageForm(existing: Village?) {
     valid_name = Name.of(unicode.trim(@name)) else return refuse("Give the village a short name.")
     monthly_births = @births else return refuse("Give the number of births in a month.")
     valid_turnout = @turnout else return refuse("Give the turnout.")
-    schedule = @chosen_schedule else return refuse("Give a date from 2000 to 2099 for one visit.")
+    if @anchor is none { return refuse("Give a date from 2000 to 2099 for one visit.") }
+    schedule = @chosen_schedule else return refuse("The past visits have been moved too far to keep.")
     id = existing?.id else planner.saved.new_village_id()
     if is_name_taken(valid_name, id) { return refuse("Another village has that name.") }
     if planner.saved.village(id) is none and planner.saved.villages.size >= max_villages {
@@ -66,14 +78,16 @@ pub view VillageForm(existing: Village?) {
       </label>
       <label>"Date of one visit" <input type="date" value={edit @visit_date}/></label>
     </div>
+    if @is_changed {
+      <label><input type="checkbox" checked={edit @keeps_past}/>"Keep past visits"</label>
+    }
     if @chosen_schedule is some(schedule) {
       <p class="muted rhythm">
         "{schedule.label()}."
-        if not schedule.shifts.is_empty() {
+        if schedule.count_moved_in(days.all_time) > 0 {
           " Some visits have been moved from this pattern by hand."
-        } else if existing is some(village) and not village.schedule.shifts.is_empty() {
-          " Visits that were moved by hand will go back to this pattern."
         }
+        if @is_changed and existing is some(village) { {losses(village.schedule, @keeps_past)} }
       </p>
     }
     view extra() {
@@ -99,7 +113,7 @@ fn is_name_taken(name: Str, id: Int) -> Bool {
 
 // For a new village, it's the year's first weekday on which the motorbike is free.
 fn suggested_day(existing: Village?) -> Int {
-  if existing is some(village) { return village.schedule.anchor }
+  if existing is some(village) { return village.schedule.sample_day() }
   year = planner.saved.year()
   visits = planner.saved.villages.flat_map(village => village.schedule.visits_in(year))
   for day in year.first..=year.last {
@@ -109,14 +123,15 @@ fn suggested_day(existing: Village?) -> Int {
   year.first
 }
 
-// A village keeps its moves by hand, unless its pattern is changed.
-fn schedule_for(existing: Village?, rhythm: Rhythm, date: time.Date?) -> Schedule? {
-  anchor = try Day.of((try date).day_number())
-  if existing?.schedule is some(kept) and kept.rhythm == rhythm and kept.anchor == anchor {
-    return kept
-  }
+fn day_from(date: time.Date?) -> Day? { Day.of((try date).day_number()) }
 
-  Schedule { rhythm, anchor }
+// What a new pattern will take the place of.
+fn losses(schedule: Schedule, keeps_past: Bool) -> Text {
+  replaced = if keeps_past { Span { ..days.all_time, first: planner.today } } else { days.all_time }
+  past = if keeps_past { "" } else { " This replaces the past visits too." }
+  if schedule.count_moved_in(replaced) == 0 { return past }
+  visits = if keeps_past { "Coming visits" } else { "Visits" }
+  "{past} {visits} that were moved by hand will go back to this pattern."
 }
 
 fn remove(village: Village) {
