@@ -1,12 +1,13 @@
 import ./births
 import ./census
+import ./clinics { DayOfYear, Few, Scenario }
 import ./course { Course, Dose, max_doses }
 import ./example
 import ./model { Call, Child, Evening }
-import ./plan { Closure, SparePercent, VialSize, max_villages }
+import ./plan { Closure, max_villages }
 import ./register { Turnout }
 import ./samples { on, plan_of, village }
-import ./schedule { Reach, Rhythm }
+import ./schedule { Rhythm }
 
 fn average_delay(rhythm: Rhythm) -> Int {
   average = of_plan(plan_of([village(1, rhythm, on(1, 5), births: 300)])).delay.average()
@@ -169,74 +170,6 @@ fn as_call(stop: Stop) -> Call {
     days_short: stop.turned_away?.days_short else 0,
     nearly_due: stop.nearly_due,
   }
-}
-
-type Few = Int where 0 <= it <= 8
-type DayOfYear = Int where 0 <= it < 365
-type Interval = Int where 1 <= it <= 90
-
-// With over 31 births in a month, children share birthdays, and a visit can split their group.
-type SomeBirths = Int where 0 <= it <= 70
-
-// The villages' anchors are close together, so that their visits often clash.
-data Place {
-  rhythm: Rhythm,
-  anchor: Few,
-  births: SomeBirths,
-  turnout: Turnout?,
-  moves: List<(Few, DayOfYear, Reach)>,
-  new_patterns: List<(DayOfYear, Rhythm, Few)>,
-}
-
-// A closure of one village's road, by its place in the list, or of every road.
-data Rain { place: Few?, start: DayOfYear, length: Interval, is_long: Bool }
-
-data Scenario {
-  start: DayOfYear,
-  first_place: Place,
-  other_places: List<Place>,
-  first_age: DayOfYear,
-  later_doses: List<(DayOfYear, Interval)>,
-  vial_size: VialSize,
-  spare_percent: SparePercent,
-  rains: List<Rain>,
-}
-
-fn at_most<T: Copy>(count: Size, items: [T]) -> [T] { items[..min(items.size, count)] }
-
-fn Scenario.plan(self) -> Plan {
-  var plan = Plan { ..plan_of([]), start: on(1, 1) + @start }
-  first_day = plan.year().first
-  later =
-    at_most(max_doses - 1, @later_doses).map(((min_age, min_gap)) => Dose { min_age, min_gap })
-  plan.vaccine.course = Course { doses: [Dose { min_age: @first_age }] + later }
-  (plan.vaccine.vial_size, plan.vaccine.spare_percent) = (@vial_size, @spare_percent)
-
-  // The ids go down, so that one can't be mistaken for a place in the list.
-  for at, place in [@first_place] + at_most(3, @other_places) {
-    added = village(9 - at, place.rhythm, first_day + 30 - place.anchor, births: place.births)
-    plan.put_village(Village { ..added, turnout: place.turnout else 100 })
-    for (number, offset, reach) in at_most(8, place.moves) {
-      plan.move_visit(added.id, number, first_day + offset, reach)
-    }
-
-    // A pattern can take over before the year, in it, or after it.
-    for (offset, rhythm, anchor) in at_most(3, place.new_patterns) {
-      edit schedule = plan.villages[at].schedule
-      from = first_day - 200 + 2 * offset
-      schedule = schedule.changed_from(from, rhythm, first_day + 30 - anchor) else panic("refused")
-    }
-  }
-
-  // A closure can begin before the year, or end after it.
-  for id, rain in at_most(4, @rains) {
-    road = rain.place.map(place => plan.villages[place % plan.villages.size].id)
-    first = first_day - 60 + rain.start * 5 / 4
-    last = first + rain.length * (if rain.is_long { 8 } else { 1 }) - 1
-    plan.put_closure(Closure { id, village: road, first, last })
-  }
-
-  plan
 }
 
 test "the forecast matches a model that follows each child through each day" (scenario: Scenario) {
