@@ -118,3 +118,15 @@ test "the buttons beside a visit move it by a day" {
   for button in ["A day later", "A day later", "A day earlier"] { tab.click(button) }
   expect text(tab, ".story h2") == "Chisale, Wed 28 Jul"
 }
+
+test "a lost December visit's remedies are judged by what they do to next year too" {
+  // Moving it alone to the 17th would make January's too soon, which leaves a saving of only 675.
+  var plan = one_village()
+  plan.put_closure(Closure { id: 1, village: 1, first: on(12, 13), last: on(12, 16) })
+  tab = open_with(plan)
+  tab.click("Chisale, Tue 14 Dec, road closed")
+  expect tab.texts(css(".remedy")) == [
+    "Move it to Fri 17 Dec, with later visits saves 2,128 child-days",
+    "Move it to Fri 10 Dec, with later visits saves 980 child-days",
+  ]
+}
