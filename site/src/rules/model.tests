@@ -46,6 +46,31 @@ pub fn of_clinic(plan: Plan) -> List<Story> {
   stories
 }
 
+// The days that the year's children, carried over or born in it, spend due for a dose in the year
+// and the twelve months after.
+pub fn child_days_waited(plan: Plan) -> Int {
+  (first, last) = first_and_last_day(plan)
+  (_, end) = first_and_last_day(Plan { ..plan, start: last + 1 })
+  course = plan.vaccine.course
+  var waited = 0, days_taken = Set<Int>()
+  for village in plan.villages {
+    calls = calls_to(plan, village, edit days_taken)
+    trip_days = Set.of(calls.filter(call => call.outcome == :made).map(call => call.day))
+    var children = List<Child>(), absence = 0
+    for day in first - days_played_before(first, village, course, calls)..=end {
+      if day <= last { children.grow_by(births_on(day, village.monthly_births), Child { born: day }) }
+      if trip_days.has(day) {
+        _ = vaccinate(edit children, edit absence, course, village.turnout, day)
+        children.retain(child => child.doses.size < course.doses.size)
+      }
+
+      if day >= first { waited += children.count(child => child.is_due(course, day)) }
+    }
+  }
+
+  waited
+}
+
 pub fn first_and_last_day(plan: Plan) -> (Int, Int) {
   start = time.Date.from_day_number(plan.start)
   next = time.Date.of(start.year + 1, start.month, 1) else panic("there's no such month")

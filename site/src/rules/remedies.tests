@@ -1,6 +1,8 @@
+import ./clinics { Few, Scenario }
 import ./days { Day }
 import ./example
 import ./grips
+import ./model
 import ./plan { Closure, Village }
 import ./samples { on, plan_of, village }
 import ./schedule { Schedule }
@@ -52,13 +54,14 @@ test "nothing is offered for a visit that's fine, or when the road never opens" 
 }
 
 test "each remedy in the example saves what it says, and has its visit made" {
+  set_time_limit(120s)
   plan = example.clinic(on(1, 1))
-  now = forecast.of_plan(plan)
+  (now, waited) = (forecast.of_plan(plan), model.child_days_waited(plan))
   for remedy in now.stops().flat_map(stop => for_stop(plan, now, stop)) {
     var changed = copy plan
     apply(edit changed, remedy.visit, remedy.change)
     after = forecast.of_plan(changed)
-    expect now.delay.total() - after.delay.total() == remedy.child_days_saved
+    expect waited - model.child_days_waited(changed) == remedy.child_days_saved
     expect after.outlook(remedy.visit.village)?.stop(remedy.visit.number)?.outcome == :made
   }
 }
@@ -94,4 +97,26 @@ test "whatever schedule a file has, each remedy has its visit made" (
 test "a clash is offered a smaller move as well as one of every visit" {
   changes = changes_for(example.clinic(on(1, 1)), 5, on(4, 14))
   expect changes.map(change => change is :move(_, :every_visit)) == [true, false]
+}
+
+// One of the visits that have gone wrong, counting back from the year's last.
+fn troubled_stop(now: Forecast, count: Int) -> Stop? {
+  troubled = now.stops().filter(stop => stop.problem() is not none).reversed()
+  if troubled.is_empty() { none } else { troubled[count % troubled.size] }
+}
+
+test "in any clinic, a remedy saves the year's children what the model says that it does" (
+  scenario: Scenario,
+  count: Few,
+) {
+  set_time_limit(120s)
+  plan = scenario.plan()
+  now = forecast.of_plan(plan)
+  stop = troubled_stop(now, count) else return
+  for remedy in for_stop(plan, now, stop) {
+    var changed = copy plan
+    apply(edit changed, remedy.visit, remedy.change)
+    expect model.child_days_waited(plan) - model.child_days_waited(changed)
+      == remedy.child_days_saved
+  }
 }
