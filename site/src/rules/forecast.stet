@@ -98,7 +98,7 @@ pub fn of_plan(plan: Plan) -> Forecast {
   Forecast { delay: delay.combined(outlooks.map(outlook => outlook.delay)), outlooks }
 }
 
-fn span_to_play(plan: Plan) -> Span {
+pub fn span_to_play(plan: Plan) -> Span {
   claim result.first <= plan.year().first and plan.year().last <= result.last
 
   year = plan.year()

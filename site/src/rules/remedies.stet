@@ -1,8 +1,9 @@
 // Changes that would help with a visit that has gone wrong. Each one is tried on the whole plan,
-// so what it saves is after anything that it costs later in the year or in another village.
+// so what it saves is after anything that it costs later on or in another village.
 import ./days
 import ./forecast { Forecast, Stop }
 import ./plan { Plan }
+import ./savings
 import ./schedule { Reach, Rhythm }
 import ./trips { PlannedVisit }
 
@@ -20,7 +21,7 @@ pub fn for_stop(plan: Plan, now: Forecast, stop: Stop) -> List<Remedy> {
     apply(edit changed, stop.visit, change)
     after = forecast.of_plan(changed)
     outcome = after.outlook(stop.visit.village)?.stop(stop.visit.number)?.outcome
-    child_days_saved = now.delay.total() - after.delay.total()
+    child_days_saved = savings.of_change(plan, now, changed)
     if outcome == :made and child_days_saved > 0 {
       remedies.push(Remedy { visit: stop.visit, change, child_days_saved })
     }

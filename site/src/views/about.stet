@@ -1,5 +1,6 @@
 // What the figures assume, for whoever has to decide how far to trust them.
 import ../rules/waits { near_miss_days }
+import ./words
 
 pub view About() {
   <div class="about">
@@ -33,6 +34,7 @@ pub view About() {
         <li>
           "A delay is the days that children spend overdue in the year, divided by the year's births."
         </li>
+        <li>"{words.what_a_saving_counts}"</li>
         <li>
           "A visit is too soon if it turns children away with up to {near_miss_days} days of a gap left, and they then wait over a week."
         </li>

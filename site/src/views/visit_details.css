@@ -12,3 +12,4 @@
 .remedies { display: grid; flex: 0 1 27rem; gap: 0.35rem }
 .remedy { justify-content: space-between; height: auto; padding-block: 0.3rem; font-size: 0.84rem; text-align: start; white-space: normal }
 .remedy small { color: inherit; font-weight: 400; white-space: nowrap }
+.remedies .small-print { margin: 0; font-size: 0.72rem }

@@ -65,6 +65,8 @@ view Remedies(stop: Stop) {
     }
     if @offered.is_empty() {
       <p class="muted">"None of the usual moves would help here."</p>
+    } else {
+      <p class="muted small-print">"{words.what_a_saving_counts}"</p>
     }
   </div>
 }

@@ -11,6 +11,10 @@ pub fn day_count(count: Int) -> Text { count.with_noun("day", "days") }
 
 pub fn child_days(count: Int) -> Text { count.with_noun("child-day", "child-days") }
 
+pub const what_a_saving_counts =
+  "A saving counts the waiting of the year's children, carried over or born in it, through the "
+    + "year and the twelve months after. Children born after the year don't count."
+
 // As in "Chisale, Tue 29 Jun, too soon".
 pub fn visit_name(stop: Stop, village_name: Str) -> Text {
   problem = match stop.problem() {

@@ -1,0 +1,47 @@
+// What a change of visits saves the year's children, who were carried over or born in it. They're
+// followed for twelve months more, so waiting that's only pushed past the year's end isn't saved.
+import ./days { Span }
+import ./forecast { Forecast }
+import ./plan { Plan }
+import ./progress
+import ./register { Register, Turnout }
+import ./trips { Trip }
+import ./waits
+
+// The child-days that are saved if `plan`, whose forecast is `now`, has the visits of `changed`.
+pub fn of_change(plan: Plan, now: Forecast, changed: Plan) -> Int {
+  require plan.has_distinct_villages() and changed.has_distinct_villages()
+
+  year = plan.year()
+  span = Span { ..forecast.span_to_play(changed), last: year_after(year).last }
+  (old_trips, new_trips) = (trips.for_plan(plan, span), trips.for_plan(changed, span))
+  changed.villages.sum(village => {
+    old_own = old_trips.filter(trip => trip.visit.village == village.id)
+    new_own = new_trips.filter(trip => trip.visit.village == village.id)
+    if new_own == old_own { return 0 }
+
+    proof trips.each_village_has_its_own(new_trips, changed, span, village)
+    before = now.outlook(village.id) else panic("a change of visits adds no village")
+    after = progress.of_village(village, plan.vaccine.course, new_own, year)
+    child_days_waited(before.register, village.turnout, old_own, year)
+      - child_days_waited(after.register, village.turnout, new_own, year)
+  })
+}
+
+// `at_years_end` has been followed through the year. Nobody who is born after it is added.
+fn child_days_waited(at_years_end: Register, turnout: Turnout, own: [Trip], year: Span) -> Int {
+  next_year = year_after(year)
+  var register = at_years_end
+  for trip in own {
+    if trip.outcome == :made and next_year.has(trip.visit.day) {
+      _ = register.hold_visit(trip.visit.day, turnout)
+    }
+  }
+
+  both_years = Span { ..year, last: next_year.last }
+  waits.in_register(register, own, both_years).sum(wait => wait.child_days_in(both_years))
+}
+
+fn year_after(year: Span) -> Span {
+  Span { first: year.last + 1, last: days.plus_months(year.last + 1, 12) - 1 }
+}
