@@ -1,19 +1,8 @@
 import json
 import test_tabs { BrowserTab, TabStorageArea, css, open_blank_tab, open_tab, role }
-import ./pages { one_village, one_visit_put_off, open_with, text }
+import ./pages { choose, one_village, one_visit_put_off, open_file, open_with, text }
 
 with test_tabs
-
-fn choose(tab: BrowserTab, item: Str) {
-  tab.click("Plan")
-  tab.click(item)
-}
-
-fn open_file(tab: BrowserTab, contents: Str) {
-  tab.add_file("plan.json", "application/json", contents.bytes)
-  choose(tab, "Open a file…")
-  tab.type(css("input[type=file]"), "plan.json")
-}
 
 test "the example says that it is one, and gives way to a plan of one's own" {
   tab = open_tab("/")

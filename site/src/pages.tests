@@ -30,3 +30,14 @@ pub fn one_visit_put_off() -> Plan {
   plan.move_visit(1, 5, on(6, 4), :single)
   plan
 }
+
+pub fn choose(tab: BrowserTab, item: Str) {
+  tab.click("Plan")
+  tab.click(item)
+}
+
+pub fn open_file(tab: BrowserTab, contents: Str) {
+  tab.add_file("plan.json", "application/json", contents.bytes)
+  choose(tab, "Open a file…")
+  tab.type(css("input[type=file]"), "plan.json")
+}

@@ -1,8 +1,8 @@
 // What has already happened stays as it was, unless the nurse sets out to correct it. Today is
 // Monday 1 March 2027.
-import test_tabs { BrowserTab, css, wait }
-import ./pages { one_village, open_with, text }
-import ./rules/plan { Plan }
+import test_tabs { BrowserTab, css, open_tab, wait }
+import ./pages { choose, one_village, open_file, open_with, text }
+import ./rules/plan { Closure, Plan }
 import ./rules/samples { on, village }
 import ./rules/schedule { Reach, Rhythm, Schedule }
 
@@ -173,4 +173,63 @@ test "no run of new patterns changes a past trip, or what it found and packed" {
     tab.click("Save")
     expect made.size == 9 and past_trips(tab) == made
   }
+}
+
+const has_passed = "This visit has passed."
+
+test "a coming visit isn't offered a day that has gone" {
+  var plan = one_village()
+  plan.put_closure(Closure { id: 1, village: 1, first: on(2, 27), last: on(3, 31) })
+  tab = open_with(plan)
+  tab.click("Chisale, Tue 9 Mar, road closed")
+  expect tab.texts(css(".remedy")) == [
+    "Move it to Thu 1 Apr, with later visits saves 405 child-days",
+    "Move it to Thu 1 Apr saves 140 child-days",
+  ]
+}
+
+test "a past visit that wasn't made can be made today" {
+  var plan = one_village()
+  plan.villages[0].schedule.anchor = on(1, 26)
+  plan.put_closure(Closure { id: 1, village: 1, first: on(2, 22), last: on(2, 24) })
+  tab = open_with(plan)
+  tab.click("Chisale, Tue 23 Feb, road closed")
+  expect not tab.is_visible(has_passed)
+  expect tab.texts(css(".remedy")) == [
+    "Move it to Mon 1 Mar, with later visits saves 1,866 child-days",
+    "Move it to Mon 1 Mar saves 616 child-days",
+  ]
+}
+
+test "a past trip that was made has no remedies, and says that it has passed" {
+  tab = open_with(three_weekly())
+  tab.click("Chisale, Thu 18 Feb, too soon")
+  expect tab.is_visible(has_passed) and tab.count(css(".remedy")) == 0
+}
+
+test "the rhythm remedy begins with its visit, and outlasts a reload and a file" {
+  tab = open_with(three_weekly())
+  tab.click("Chisale, Thu 11 Mar, too soon")
+  expect text(tab, ".remedy.primary")
+    == "Visit every 4 weeks from this visit on saves 8,995 child-days"
+  tab.click(css(".remedy.primary"))
+  expect_four_weekly_from_11_march(tab)
+  tab.reload()
+  expect_four_weekly_from_11_march(tab)
+
+  choose(tab, "Save a copy to a file")
+  phone = open_tab("/", browser: "phone")
+  open_file(phone, tab.downloads()[0].text())
+  expect_four_weekly_from_11_march(phone)
+}
+
+test "the example's remedies are those that leave its past alone" {
+  tab = open_tab("/")
+  expect text(tab, ".figure") == "37.3 days"
+  expect text(tab, ".remedy") == "Move it to Fri 2 Jul, with later visits saves 799 child-days"
+  tab.click("Thondo, Wed 14 Apr, motorbike elsewhere")
+  expect tab.texts(css(".remedy")) == [
+    "Move it to Tue 13 Apr, with later visits saves 2,529 child-days",
+    "Move it to Thu 15 Apr, with later visits saves 2,469 child-days",
+  ]
 }
