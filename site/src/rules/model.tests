@@ -71,6 +71,18 @@ pub fn child_days_waited(plan: Plan) -> Int {
   waited
 }
 
+// The days of each village's trips that are made before `today`, from five years before the year.
+pub fn past_trips(plan: Plan, today: Int) -> List<List<Int>> {
+  (first, _) = first_and_last_day(plan)
+  var past = List<List<Int>>(), days_taken = Set<Int>()
+  for village in plan.villages {
+    made = calls_to(plan, village, edit days_taken).filter(call => call.outcome == :made)
+    past.push(made.map(call => call.day).filter(day => first - 260 * 7 <= day < today))
+  }
+
+  past
+}
+
 pub fn first_and_last_day(plan: Plan) -> (Int, Int) {
   start = time.Date.from_day_number(plan.start)
   next = time.Date.of(start.year + 1, start.month, 1) else panic("there's no such month")

@@ -1,4 +1,4 @@
-import ./clinics { Few, Scenario }
+import ./clinics { DayOfYear, Few, Scenario }
 import ./days { Day }
 import ./example
 import ./grips
@@ -118,5 +118,26 @@ test "in any clinic, a remedy saves the year's children what the model says that
     apply(edit changed, remedy.visit, remedy.change)
     expect model.child_days_waited(plan) - model.child_days_waited(changed)
       == remedy.child_days_saved
+  }
+}
+
+test "on any day in any clinic, no remedy names a past day or changes a past trip" (
+  scenario: Scenario,
+  count: Few,
+  offset: DayOfYear,
+) {
+  set_time_limit(120s)
+  plan = scenario.plan()
+  now = forecast.of_plan(plan)
+  stop = troubled_stop(now, count) else return
+
+  // Today is up to three months to either side of the visit.
+  today = stop.visit.day + (offset / 4) * (if offset % 2 == 0 { 1 } else { -1 })
+  for remedy in for_stop(plan, now, stop) {
+    var changed = copy plan
+    apply(edit changed, remedy.visit, remedy.change)
+    expect model.past_trips(changed, today) == model.past_trips(plan, today)
+    if remedy.change is :move(day, _) { expect day >= today }
+    if stop.visit.day < today { expect stop.outcome != :made }
   }
 }
