@@ -108,7 +108,8 @@ test "a village that never has the motorbike isn't promised a next chance" {
   tab = open_with(plan)
   tab.click("Village 2, Tue 14 Dec, motorbike elsewhere")
   expect text(tab, ".story p").ends_with("will stay due. No trip gets through for over a year.")
-  tab.click(css(".remedy.primary", showing: "with every visit"))
+  tab.click("Every visit")
+  tab.click("A day later")
   expect text(tab, "li[data-cause='clash']") == "Motorbike elsewhere 0.0"
 }
 

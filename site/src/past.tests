@@ -233,3 +233,14 @@ test "the example's remedies are those that leave its past alone" {
     "Move it to Thu 15 Apr, with later visits saves 2,469 child-days",
   ]
 }
+
+test "a visit that was put off past the next stays picked when a new rhythm begins with it" {
+  var plan = three_weekly()
+  plan.move_visit(1, 1, on(3, 12), :single)
+  plan.move_visit(1, 3, on(3, 29), :single)
+  tab = open_with(plan)
+  tab.click("Chisale, Fri 12 Mar, too soon")
+  tab.click(css(".remedy", showing: "from this visit on"))
+  expect first_days(tab, 4) == "7 Jan, 18 Feb, 12 Mar, 9 Apr"
+  expect text(tab, ".story h2") == "Chisale, Fri 12 Mar"
+}

@@ -203,6 +203,8 @@ pub fn Stop.problem(self) -> Cause? {
   }
 }
 
+pub fn Stop.has_been_made(self, today: Int) -> Bool { @outcome == :made and @visit.day < today }
+
 pub fn Outlook.stop(self, number: Int) -> Stop? {
   @stops.first_where(stop => stop.visit.number == number)
 }

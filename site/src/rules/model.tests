@@ -58,7 +58,10 @@ pub fn child_days_waited(plan: Plan) -> Int {
     trip_days = Set.of(calls.filter(call => call.outcome == :made).map(call => call.day))
     var children = List<Child>(), absence = 0
     for day in first - days_played_before(first, village, course, calls)..=end {
-      if day <= last { children.grow_by(births_on(day, village.monthly_births), Child { born: day }) }
+      if day <= last {
+        children.grow_by(births_on(day, village.monthly_births), Child { born: day })
+      }
+
       if trip_days.has(day) {
         _ = vaccinate(edit children, edit absence, course, village.turnout, day)
         children.retain(child => child.doses.size < course.doses.size)

@@ -10,13 +10,29 @@ import ./schedule { Schedule }
 fn changes_for(plan: Plan, village: Int, day: Int) -> List<Change> {
   now = forecast.of_plan(plan)
   stop = now.stops().first_where(stop => stop.visit.village == village and stop.visit.day == day)
-  for_stop(plan, now, stop else panic("no visit that day")).map(remedy => remedy.change)
+  for_stop(plan, now, stop else panic("no visit that day"), on(1, 1)).map(remedy => remedy.change)
+}
+
+fn taken(remedy: Remedy, plan: Plan) -> Plan {
+  var changed = copy plan
+  apply(edit changed, remedy.visit, remedy.change)
+  changed
+}
+
+// A visit that's moved keeps its number, and one that a new rhythm begins with keeps its day.
+fn is_made_after(remedy: Remedy, plan: Plan) -> Bool {
+  forecast.of_plan(taken(remedy, plan)).stops().any(stop => {
+    stop.outcome == :made
+      and stop.visit.village == remedy.visit.village
+      and stop.visit.day == remedy.change.day_for(remedy.visit)
+      and (stop.visit.number == remedy.visit.number or remedy.change is :repeat(_))
+  })
 }
 
 test "a visit that's too soon is put off with the later ones, or the next would be too soon" {
   var plan = plan_of([village(1, :every_4_weeks, on(6, 1))])
   plan.move_visit(1, 0, on(6, 4), :single)
-  expect changes_for(plan, 1, on(6, 29)) == [Change.move(on(7, 2), :onward)]
+  expect changes_for(plan, 1, on(6, 29)) == [Change.move(on(7, 2), with_later: true)]
 }
 
 test "three-weekly visits are best made four-weekly" {
@@ -29,21 +45,21 @@ test "a remedy avoids closed roads, weekends and the motorbike's other trips" {
   closure = Closure { id: 1, village: 1, first: on(5, 5), last: on(6, 4) }
   villages = [village(1, :every_4_weeks, on(6, 1)), village(2, :every_4_weeks, on(6, 7))]
   expect changes_for(plan_of(villages, closures: [closure]), 1, on(6, 1))[0]
-    == :move(on(6, 8), :onward)
+    == :move(on(6, 8), with_later: true)
 }
 
 test "a village that shares each of its days with another is best given a new one" {
   plan = plan_of([village(1, :every_4_weeks, on(1, 12)), village(2, :every_4_weeks, on(1, 12))])
-  expect changes_for(plan, 2, on(1, 12))[0] is :move(_, :every_visit)
+  expect changes_for(plan, 2, on(1, 12))[0] is :move(_, true)
 }
 
 test "a visit that was dropped on its own village's last isn't offered a move that takes both" {
   var plan = plan_of([village(1, :every_5_weeks, on(1, 12), births: 30)])
   plan.move_visit(1, 2, on(2, 16), :single)
   now = forecast.of_plan(plan)
-  offered = for_stop(plan, now, now.outlooks[0].stop(2) else panic("it's in February"))
-  expect not offered.is_empty()
-    and offered.all(remedy => remedy.change is not :move(_, :every_visit))
+  stop = now.outlooks[0].stop(2) else panic("it's in February")
+  offered = for_stop(plan, now, stop, on(1, 1))
+  expect not offered.is_empty() and offered.all(remedy => is_made_after(remedy, plan))
 }
 
 test "nothing is offered for a visit that's fine, or when the road never opens" {
@@ -57,18 +73,15 @@ test "each remedy in the example saves what it says, and has its visit made" {
   set_time_limit(120s)
   plan = example.clinic(on(1, 1))
   (now, waited) = (forecast.of_plan(plan), model.child_days_waited(plan))
-  for remedy in now.stops().flat_map(stop => for_stop(plan, now, stop)) {
-    var changed = copy plan
-    apply(edit changed, remedy.visit, remedy.change)
-    after = forecast.of_plan(changed)
-    expect waited - model.child_days_waited(changed) == remedy.child_days_saved
-    expect after.outlook(remedy.visit.village)?.stop(remedy.visit.number)?.outcome == :made
+  for remedy in now.stops().flat_map(stop => for_stop(plan, now, stop, plan.year().first)) {
+    expect waited - model.child_days_waited(taken(remedy, plan)) == remedy.child_days_saved
+    expect is_made_after(remedy, plan)
   }
 }
 
 test "later visits aren't brought back past an earlier one" {
   changes = changes_for(example.clinic(on(1, 1)), 2, on(3, 10))
-  expect not changes.is_empty() and not changes.has(:move(on(1, 27), :onward))
+  expect not changes.is_empty() and not changes.has(:move(on(1, 27), with_later: true))
 }
 
 test "a visit whose number is beyond what a plan can hold has no remedy" {
@@ -87,16 +100,16 @@ test "whatever schedule a file has, each remedy has its visit made" (
   if is_closed { grips.pull(edit plan, :road(1, start), 60) }
   now = forecast.of_plan(plan)
   stop = now.stops().last_where(stop => stop.problem() is not none) else return
-  for remedy in for_stop(plan, now, stop) {
-    var changed = copy plan
-    apply(edit changed, remedy.visit, remedy.change)
-    expect forecast.of_plan(changed).outlooks[0].stop(stop.visit.number)?.outcome == :made
-  }
+  for remedy in for_stop(plan, now, stop, plan.year().first) { expect is_made_after(remedy, plan) }
 }
 
-test "a clash is offered a smaller move as well as one of every visit" {
-  changes = changes_for(example.clinic(on(1, 1)), 5, on(4, 14))
-  expect changes.map(change => change is :move(_, :every_visit)) == [true, false]
+test "a lost visit doesn't take along a later one that has been made since" {
+  // Village 2 loses every other Monday, such as 15 February, and has its trip on the 22nd.
+  plan = plan_of([village(1, :every_2_weeks, on(2, 15)), village(2, :every_week, on(2, 15))])
+  now = forecast.of_plan(plan)
+  lost = now.outlooks[1].stop(0) else panic("it's in February")
+  expect for_stop(plan, now, lost, on(2, 19))[0].change == :move(on(2, 19), with_later: true)
+  expect for_stop(plan, now, lost, on(2, 23)).all(remedy => remedy.change is :move(_, false))
 }
 
 // One of the visits that have gone wrong, counting back from the year's last.
@@ -113,10 +126,8 @@ test "in any clinic, a remedy saves the year's children what the model says that
   plan = scenario.plan()
   now = forecast.of_plan(plan)
   stop = troubled_stop(now, count) else return
-  for remedy in for_stop(plan, now, stop) {
-    var changed = copy plan
-    apply(edit changed, remedy.visit, remedy.change)
-    expect model.child_days_waited(plan) - model.child_days_waited(changed)
+  for remedy in for_stop(plan, now, stop, plan.year().first) {
+    expect model.child_days_waited(plan) - model.child_days_waited(taken(remedy, plan))
       == remedy.child_days_saved
   }
 }
@@ -133,10 +144,9 @@ test "on any day in any clinic, no remedy names a past day or changes a past tri
 
   // Today is up to three months to either side of the visit.
   today = stop.visit.day + (offset / 4) * (if offset % 2 == 0 { 1 } else { -1 })
-  for remedy in for_stop(plan, now, stop) {
-    var changed = copy plan
-    apply(edit changed, remedy.visit, remedy.change)
-    expect model.past_trips(changed, today) == model.past_trips(plan, today)
+  for remedy in for_stop(plan, now, stop, today) {
+    expect model.past_trips(taken(remedy, plan), today) == model.past_trips(plan, today)
+    expect is_made_after(remedy, plan)
     if remedy.change is :move(day, _) { expect day >= today }
     if stop.visit.day < today { expect stop.outcome != :made }
   }

@@ -55,11 +55,6 @@ pub data Schedule {
 
 pub data Visit { number: Int, day: Int }
 
-// The unmoved schedule that has a visit on `day`, or none if that's beyond what a plan can hold.
-pub fn through(number: Int, day: Int, rhythm: Rhythm) -> Schedule? {
-  Schedule { rhythm, anchor: try Day.of(day), anchor_visit: try VisitNumber.of(number) }
-}
-
 fn total_shift(shifts: [Shift]) -> Int { shifts.sum(shift => shift.days.abs()) }
 
 // The patterns are counted from the oldest, so the latest is at `earlier.size`.
@@ -185,6 +180,12 @@ fn Schedule.visits_from(self, source: Int, span: Span) -> List<Visit> {
   }
 
   visits
+}
+
+// The day of the visit whose number comes before this one.
+pub fn Schedule.day_before(self, number: Int) -> Int? {
+  earlier = @visits_in(days.all_time).filter(visit => visit.number < number)
+  earlier.max_by(visit => visit.number)?.day
 }
 
 // The longest step of any rhythm that gives a visit in the span, or else of the oldest.

@@ -18,6 +18,12 @@ pub fn for_plan(plan: Plan, span: Span) -> List<Trip> {
   decide(planned_in(plan, span), plan.closures)
 }
 
+// The village and the day of each trip in a span that's made.
+pub fn made_in(plan: Plan, span: Span) -> List<(Int, Int)> {
+  made = for_plan(plan, span).filter(trip => trip.outcome == :made)
+  made.map(trip => (trip.visit.village, trip.visit.day))
+}
+
 fn planned_in(plan: Plan, span: Span) -> List<PlannedVisit> {
   proved require plan.has_distinct_villages()
   claim lists_each_visit(result, plan.villages, span)

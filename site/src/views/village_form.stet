@@ -38,8 +38,12 @@ pub view VillageForm(existing: Village?) {
     valid_name = Name.of(unicode.trim(@name)) else return refuse("Give the village a short name.")
     monthly_births = @births else return refuse("Give the number of births in a month.")
     valid_turnout = @turnout else return refuse("Give the turnout.")
-    if @anchor is none { return refuse("Give a date from 2000 to 2099 for one visit.") }
-    schedule = @chosen_schedule else return refuse("The past visits have been moved too far to keep.")
+    if @anchor is none {
+      return refuse("Give a date from 2000 to 2099 for one visit.")
+    }
+
+    schedule =
+      @chosen_schedule else return refuse("The past visits have been moved too far to keep.")
     id = existing?.id else planner.saved.new_village_id()
     if is_name_taken(valid_name, id) { return refuse("Another village has that name.") }
     if planner.saved.village(id) is none and planner.saved.villages.size >= max_villages {

@@ -1,10 +1,11 @@
 // What a visit finds, what has gone wrong with it, and what would help.
 import icons { Icon }
-import ../rules/days
+import ../rules/days { Span }
 import ../rules/forecast { Stop }
-import ../rules/remedies { Change }
+import ../rules/remedies { Change, Remedy }
 import ../state/dragging
 import ../state/planner
+import ../state/selection
 import ../state/shown
 import ./words
 
@@ -41,11 +42,15 @@ pub view VisitDetails(stop: Stop, village_name: Str) {
     }
     <div class="pack"><dt>"Doses to pack"</dt><dd>"{stop.pack.doses}"</dd></div>
   </dl>
-  if stop.problem() is not none and not shown.is_dragging { <Remedies stop={stop}/> }
+  if stop.has_been_made(planner.today) {
+    <div class="remedies"><p class="muted">"This visit has passed."</p></div>
+  } else if stop.problem() is not none and not shown.is_dragging {
+    <Remedies stop={stop}/>
+  }
 }
 
 view Remedies(stop: Stop) {
-  live offered = remedies.for_stop(shown.plan, shown.forecast, stop)
+  live offered = remedies.for_stop(shown.plan, shown.forecast, stop, planner.today)
 
   <div class="remedies">
     for position, remedy in @offered key position {
@@ -55,7 +60,7 @@ view Remedies(stop: Stop) {
         on.click={
           // A remedy can bring up another in its place, which a double click mustn't take too.
           if event.click_count > 1 { return }
-          planner.change(plan => remedies.apply(edit plan, remedy.visit, remedy.change))
+          take_remedy(remedy)
         }
       >
         <span>{describe(remedy.change)}</span>
@@ -71,12 +76,22 @@ view Remedies(stop: Stop) {
   </div>
 }
 
+fn take_remedy(remedy: Remedy) {
+  planner.change(plan => remedies.apply(edit plan, remedy.visit, remedy.change))
+  if remedy.change is not :repeat(_) { return }
+
+  // If visits had been moved past each other, a new rhythm gives this one another number.
+  village = planner.saved.village(remedy.visit.village) else return
+  that_day = Span { first: remedy.visit.day, last: remedy.visit.day }
+  visit = village.schedule.visits_in(that_day).first() else return
+  selection.select(:visit(village.id, visit.number))
+}
+
 fn describe(change: Change) -> Text {
   match change {
-    :move(day, :single) => "Move it to {days.label(day)}"
-    :move(day, :every_visit) => "Move it to {days.label(day)}, with every visit"
-    :move(day, :onward) => "Move it to {days.label(day)}, with later visits"
-    :repeat(rhythm) => "Visit {rhythm.label.lower_ascii()} all year"
+    :move(day, false) => "Move it to {days.label(day)}"
+    :move(day, true) => "Move it to {days.label(day)}, with later visits"
+    :repeat(rhythm) => "Visit {rhythm.label.lower_ascii()} from this visit on"
   }
 }
 
