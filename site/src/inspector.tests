@@ -131,3 +131,18 @@ test "a lost December visit's remedies are judged by what they do to next year t
     "Move it to Fri 10 Dec, with later visits saves 980 child-days",
   ]
 }
+
+test "a run of clashes points to \"Every visit\", even from the year's first, and one alone doesn't" {
+  hint = `The visit before clashed too. "Every visit" corrects a day that was entered wrongly.`
+  var plan = one_village()
+  plan.put_village(village(2, :every_8_weeks, on(1, 12)))
+  plan.put_village(village(3, :every_3_weeks, on(4, 6)))
+  tab = open_with(plan)
+  for visit in ["Village 2, Tue 12 Jan", "Village 2, Tue 4 May"] {
+    tab.click("{visit}, motorbike elsewhere")
+    expect tab.is_visible(hint)
+  }
+
+  tab.click("Village 3, Tue 6 Apr, motorbike elsewhere")
+  expect not tab.is_visible(hint)
+}

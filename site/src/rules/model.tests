@@ -29,6 +29,7 @@ pub data Call {
   turned_away: Int = 0,
   days_short: Int = 0,
   nearly_due: Int = 0,
+  clashes_again: Bool = false,
 }
 
 // How things stand at the end of a day. `overdue` has a count for each cause.
@@ -115,7 +116,12 @@ fn calls_to(plan: Plan, village: Village, edit days_taken: Set<Int>) -> List<Cal
     calls.push(Call { number, day, outcome })
   }
 
-  calls.sorted_by(call => call.day)
+  calls.sort_by(call => call.day)
+  for at in 1..calls.size {
+    calls[at].clashes_again = calls[at - 1..=at].all(call => call.outcome == :bike_taken)
+  }
+
+  calls
 }
 
 fn story_of(plan: Plan, village: Village, calls: [Call]) -> Story {

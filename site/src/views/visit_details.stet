@@ -73,6 +73,11 @@ view Remedies(stop: Stop) {
     } else {
       <p class="muted small-print">"{words.what_a_saving_counts}"</p>
     }
+    if stop.clashes_again {
+      <p class="muted">
+        `The visit before clashed too. "Every visit" corrects a day that was entered wrongly.`
+      </p>
+    }
   </div>
 }
 
