@@ -244,3 +244,12 @@ test "a visit that was put off past the next stays picked when a new rhythm begi
   expect first_days(tab, 4) == "7 Jan, 18 Feb, 12 Mar, 9 Apr"
   expect text(tab, ".story h2") == "Chisale, Fri 12 Mar"
 }
+
+test "a line of the biggest delays opens a coming visit, though a past one cost more" {
+  var plan = one_village()
+  plan.put_closure(Closure { id: 1, village: 1, first: on(1, 1), last: on(2, 20) })
+  plan.put_closure(Closure { id: 2, village: 1, first: on(6, 1), last: on(6, 1) })
+  tab = open_with(plan)
+  tab.click(css(".finding", showing: "3 visits lost"))
+  expect text(tab, ".story h2") == "Chisale, Tue 1 Jun"
+}

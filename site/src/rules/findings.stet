@@ -3,23 +3,24 @@ import ./days { Span }
 import ./forecast { Forecast, Outlook, Stop }
 import ./waits { Cause }
 
-// All of one village's visits that have one kind of problem. `worst` costs the most of them.
+// All of one village's visits that have one kind of problem. `worst` costs the most of those that
+// aren't past, or of them all if they all are.
 pub data Finding { village_name: Text, cause: Cause, visits: Int, child_days: Int, worst: Stop }
 
-pub fn in_forecast(forecast: Forecast, year: Span) -> List<Finding> {
+pub fn in_forecast(forecast: Forecast, year: Span, today: Int) -> List<Finding> {
   forecast.outlooks
-    .flat_map(outlook => Cause.all.filter_map(cause => finding_for(outlook, cause, year)))
+    .flat_map(outlook => Cause.all.filter_map(cause => finding_for(outlook, cause, year, today)))
     .sorted_by(finding => -finding.child_days)
 }
 
-fn finding_for(outlook: Outlook, cause: Cause, year: Span) -> Finding? {
+fn finding_for(outlook: Outlook, cause: Cause, year: Span, today: Int) -> Finding? {
   stops = outlook.stops.filter(stop => stop.problem() == cause)
   Finding {
     village_name: outlook.village.name,
     cause,
     visits: stops.size,
     child_days: stops.sum(stop => cost_of(stop, outlook, year)),
-    worst: try stops.max_by(stop => cost_of(stop, outlook, year)),
+    worst: try stops.max_by(stop => (stop.visit.day >= today, cost_of(stop, outlook, year))),
   }
 }
 

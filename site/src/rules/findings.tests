@@ -3,7 +3,8 @@ import ./plan { Closure, Plan, Village }
 import ./samples { on, plan_of, village }
 
 fn costs_in(plan: Plan) -> List<(Cause, Int)> {
-  in_forecast(forecast.of_plan(plan), plan.year()).map(found => (found.cause, found.child_days))
+  in_forecast(forecast.of_plan(plan), plan.year(), on(1, 1))
+    .map(found => (found.cause, found.child_days))
 }
 
 test "a late closure only costs the days that are left in the year" {
@@ -30,6 +31,18 @@ test "each of a run of closed visits is charged for its own days" {
   closure = Closure { id: 1, village: 1, first: on(4, 1), last: on(5, 1) }
   var plan = plan_of([village(1, :monthly_date, on(1, 1), births: 30)], closures: [closure])
   plan.vaccine.course = Course { doses: [Dose { min_age: 0 }] }
-  [found] = in_forecast(forecast.of_plan(plan), plan.year()) else panic("not just one")
+  [found] = in_forecast(forecast.of_plan(plan), plan.year(), on(1, 1)) else panic("not just one")
   expect found.child_days == 30 * 30 + 60 * 31 and found.worst.visit.day == on(5, 1)
+}
+
+test "a line's worst visit is one that isn't past, if it has one, and its cost is the same" {
+  // May's visit is the second of two that are lost, so it costs more than September's.
+  var plan = plan_of([village(1, :monthly_date, on(1, 1), births: 30)], closures: [
+    Closure { id: 1, village: 1, first: on(4, 1), last: on(5, 1) },
+    Closure { id: 2, village: 1, first: on(9, 1), last: on(9, 1) },
+  ])
+  plan.vaccine.course = Course { doses: [Dose { min_age: 0 }] }
+  (today, worst) = each((on(5, 1), on(5, 1)), (on(5, 2), on(9, 1)), (on(9, 2), on(5, 1)))
+  [found] = in_forecast(forecast.of_plan(plan), plan.year(), today) else panic("not just one")
+  expect found.worst.visit.day == worst and found.child_days == costs_in(plan)[0].1
 }

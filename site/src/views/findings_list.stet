@@ -1,11 +1,12 @@
 import icons { Icon }
 import ../rules/findings { Finding }
+import ../state/planner
 import ../state/selection
 import ../state/shown
 import ./words
 
 pub view FindingsList() {
-  live all = findings.in_forecast(shown.forecast, shown.year)
+  live all = findings.in_forecast(shown.forecast, shown.year, planner.today)
 
   if shown.plan.villages.is_empty() {
     <p class="empty">"Once there are visits, any that go wrong are listed here."</p>
@@ -29,7 +30,7 @@ pub view FindingsList() {
       }
     </ul>
     <p class="muted note">
-      "A child-day is one child going one day without a dose that's due. Pick a line to see its worst visit."
+      "A child-day is one child going one day without a dose that's due. Pick a line to see its worst visit, and a coming one if it has any."
     </p>
   }
 }
