@@ -253,3 +253,18 @@ test "a line of the biggest delays opens a coming visit, though a past one cost 
   tab.click(css(".finding", showing: "3 visits lost"))
   expect text(tab, ".story h2") == "Chisale, Tue 1 Jun"
 }
+
+test "a page that's left open overnight knows that yesterday's visit has passed" {
+  var plan = one_village()
+  plan.villages[0].schedule.anchor = on(3, 1)
+  plan.put_closure(Closure { id: 1, village: 1, first: on(3, 2), last: on(3, 31) })
+  tab = open_with(plan)
+  tab.click("Chisale, Mon 1 Mar")
+  wait(14h)
+  expect not tab.is_visible(has_passed)
+  wait(1h)
+  expect tab.is_visible(has_passed)
+  choose_pattern(tab, "Every 3 weeks", "2027-04-01")
+  tab.click("Save")
+  expect first_days(tab, 4) == "4 Jan, 1 Feb, 1 Mar, 1 Apr"
+}
