@@ -1,6 +1,7 @@
 // What has already happened stays as it was, unless the nurse sets out to correct it. Today is
 // Monday 1 March 2027.
-import test_tabs { BrowserTab, css, open_tab, wait }
+import json
+import test_tabs { BrowserTab, css, open_blank_tab, open_tab, wait }
 import ./pages { choose, one_village, open_file, open_with, text }
 import ./rules/plan { Closure, Plan }
 import ./rules/samples { on, village }
@@ -267,4 +268,23 @@ test "a page that's left open overnight knows that yesterday's visit has passed"
   choose_pattern(tab, "Every 3 weeks", "2027-04-01")
   tab.click("Save")
   expect first_days(tab, 4) == "4 Jan, 1 Feb, 1 Mar, 1 Apr"
+}
+
+test "however long the page has been open, it offers what it would if it were opened afresh" {
+  set_time_limit(120s)
+  var plan = one_village()
+  plan.put_closure(Closure { id: 1, village: 1, first: on(2, 9), last: on(2, 9) })
+  tab = open_blank_tab()
+  tab.set_time_zone(each("Africa/Blantyre", "Pacific/Honolulu"))
+  tab.visit("/")
+  tab.store(:unsent, "plan", json.encode(plan))
+  tab.reload()
+  for time in [1h, 12h, 30h] {
+    tab.click("Chisale, Tue 9 Feb, road closed")
+    wait(time)
+    offered = text(tab, ".remedy")
+    tab.reload()
+    tab.click("Chisale, Tue 9 Feb, road closed")
+    expect offered.starts_with("Move it to") and text(tab, ".remedy") == offered
+  }
 }
