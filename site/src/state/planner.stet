@@ -8,6 +8,14 @@ import ../rules/plan { Plan, from_json }
 
 pub var today = local_day()
 
+// The page can be left open for days, and asleep for some of them. So it looks on each minute.
+task follow_the_clock {
+  loop {
+    await sleep(1m - Duration.from_ms(Clock.now().ms().floor_mod(60_000)))
+    @today = local_day()
+  }
+}
+
 var history = History<Plan>.new(max_steps: 200)
 
 // The plan as it was before the latest change, to compare with.
