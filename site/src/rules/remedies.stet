@@ -2,7 +2,7 @@
 // so what it saves is after anything that it costs later on or in another village.
 import ./days { Day, Span }
 import ./forecast { Forecast, Stop }
-import ./plan { Plan }
+import ./plan { Plan, Village }
 import ./savings
 import ./schedule { Rhythm }
 import ./trips { PlannedVisit }
@@ -22,6 +22,8 @@ pub fn for_stop(plan: Plan, now: Forecast, stop: Stop, today: Int) -> List<Remed
   past_trips = trips.made_in(plan, days.past(today))
   var remedies = List<Remedy>()
   for change in ideas(plan, now, stop, today) {
+    invariant every remedy in remedies { remedy.change.day_for(remedy.visit) >= today }
+
     var changed = copy plan
     apply(edit changed, stop.visit, change)
 
@@ -52,15 +54,18 @@ pub fn apply(edit plan: Plan, visit: PlannedVisit, change: Change) {
     :move(day, with_later) =>
       plan.move_visit(visit.village, visit.number, day, if with_later { :onward } else { :single })
     :repeat(rhythm) => {
-      var village = plan.village(visit.village) else return
+      village = plan.village(visit.village) else return
       day = Day.of(visit.day) else return
-      village.schedule = village.schedule.changed_from(day, rhythm, day) else return
-      plan.put_village(village)
+      schedule = village.schedule.changed_from(day, rhythm, day) else return
+      plan.put_village(Village { ..village, schedule })
     }
   }
 }
 
 fn ideas(plan: Plan, now: Forecast, stop: Stop, today: Int) -> List<Change> {
+  proved require not stop.has_been_made(today)
+  claim every change in result { change.day_for(stop.visit) >= today }
+
   day = stop.visit.day
   starts: List<(Int, Int)> = match stop.turned_away {
     some(turned_away) => [(day + turned_away.days_short, 1)]
@@ -78,7 +83,7 @@ fn ideas(plan: Plan, now: Forecast, stop: Stop, today: Int) -> List<Change> {
     if free > (earlier else free) { changes.push(:move(free, with_later: true)) }
   }
 
-  if stop.turned_away is not none and better_rhythm(plan, stop.visit) is some(rhythm) {
+  if stop.problem() == :too_soon and better_rhythm(plan, stop.visit) is some(rhythm) {
     changes.push(:repeat(rhythm))
   }
 

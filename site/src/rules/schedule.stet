@@ -58,9 +58,10 @@ pub data Visit { number: Int, day: Int }
 fn total_shift(shifts: [Shift]) -> Int { shifts.sum(shift => shift.days.abs()) }
 
 // The patterns are counted from the oldest, so the latest is at `earlier.size`.
-fn Schedule.pattern(self, at: Int) -> Pattern {
-  @earlier.get(at)?.pattern
-    else Pattern { rhythm: @rhythm, anchor: @anchor, anchor_visit: @anchor_visit }
+fn Schedule.pattern(self, at: Int) -> Pattern { @earlier.get(at)?.pattern else @latest() }
+
+fn Schedule.latest(self) -> Pattern {
+  Pattern { rhythm: @rhythm, anchor: @anchor, anchor_visit: @anchor_visit }
 }
 
 // Which of the patterns gives a visit.
@@ -77,6 +78,20 @@ pub fn Schedule.day_of(self, number: Int) -> Int {
 // `day_of` panics for a number that's beyond the calendar, and there's no such visit.
 pub spec fn Schedule.has_visit(self, number: Int, day: Int) -> Bool {
   not @dropped.has(number) and @day_of(number) returns _ and @day_of(number) == day
+}
+
+spec fn Schedule.has_visit_in(self, span: Span, visit: Visit) -> Bool {
+  span.has(visit.day) and @has_visit(visit.number, visit.day)
+}
+
+spec fn Pattern.has_visit(self, visit: Visit) -> Bool {
+  @day_of(visit.number) returns _ and @day_of(visit.number) == visit.day
+}
+
+spec fn have_distinct_numbers(visits: [Visit]) -> Bool {
+  every later in 0..visits.size {
+    every earlier in 0..later { visits[earlier].number != visits[later].number }
+  }
 }
 
 fn Pattern.day_of(self, number: Int) -> Int {
@@ -129,10 +144,18 @@ fn Pattern.number_near(self, day: Int) -> Int {
   @anchor_visit + (Int(to.year) - from.year) * 12 + to.month - from.month
 }
 
-// The number of the first visit that's on or after `day`.
-fn Pattern.first_from(self, day: Int) -> Int {
-  near = @number_near(day)
-  if @day_of(near) < day { near + 1 } else { near }
+// A pattern that's numbered so that visit `first` is its first on or after `day`.
+fn starting(rhythm: Rhythm, anchor: Day, first: VisitNumber, day: Int) -> Pattern? {
+  claim if result is some(pattern) {
+    pattern.rhythm == rhythm and pattern.anchor == anchor and every number: Int {
+      if pattern.day_of(number) returns usual { (number >= first) == (usual >= day) }
+    }
+  }
+
+  from_zero = Pattern { rhythm, anchor }
+  near = from_zero.number_near(day)
+  steps = if from_zero.day_of(near) < day { near + 1 } else { near }
+  Pattern { rhythm, anchor, anchor_visit: try VisitNumber.of(first - steps) }
 }
 
 // The visits that fall in a span, earliest first.
@@ -150,26 +173,40 @@ pub fn Schedule.visits_in(self, span: Span) -> List<Visit> {
   }
 
   var visits = List<Visit>()
-  for source in 0..=@earlier.size { visits.append(@visits_from(source, span)) }
+  for source in 0..=@earlier.size {
+    invariant every visit in visits { @source_of(visit.number) < source }
+    invariant have_distinct_numbers(visits)
+    invariant every visit: Visit {
+      if @source_of(visit.number) < source and @has_visit_in(span, visit) { visits.has(visit) }
+    }
+
+    visits.append(@visits_from(source, span))
+  }
+
   visits.sort_by(visit => visit.day)
   visits
 }
 
 // Those of them that one pattern gives, in the order of their numbers.
 fn Schedule.visits_from(self, source: Int, span: Span) -> List<Visit> {
+  claim every visit in result {
+    @source_of(visit.number) == source and @has_visit_in(span, visit)
+  }
+
+  claim have_distinct_numbers(result)
+  claim every visit: Visit {
+    if @source_of(visit.number) == source and @has_visit_in(span, visit) { result.has(visit) }
+  }
+
   (pattern, margin) = (@pattern(source), total_shift(@shifts))
   var visits = List<Visit>()
   for number in pattern.number_near(span.first - margin)..=pattern.number_near(span.last + margin) {
     invariant every visit in visits { visit.number < number }
-    invariant every later in 0..visits.size {
-      every earlier in 0..later { visits[earlier].number != visits[later].number }
-    }
-
+    invariant have_distinct_numbers(visits)
     invariant every visit: Visit {
       if visit.number < number
           and @source_of(visit.number) == source
-          and span.has(visit.day)
-          and @has_visit(visit.number, visit.day) {
+          and @has_visit_in(span, visit) {
         visits.has(visit)
       }
     }
@@ -197,30 +234,78 @@ pub fn Schedule.longest_step_in(self, span: Span) -> Int {
 // The visits before `day` stay, with their moves, and a new pattern gives all those from then on.
 // It's none if that's beyond what a plan can hold.
 pub fn Schedule.changed_from(self, day: Int, rhythm: Rhythm, anchor: Day) -> Schedule? {
+  // No earlier visit is added, moved or removed.
+  claim if result is some(changed) {
+    every visit: Visit {
+      if days.all_time.has(visit.day) and visit.day < day {
+        changed.has_visit(visit.number, visit.day) == @has_visit(visit.number, visit.day)
+      }
+    }
+  }
+
+  // From then on it has just the new pattern's visits, whatever the old ones' moves were.
+  claim if result is some(changed) {
+    changed.rhythm == rhythm and changed.anchor == anchor and every visit: Visit {
+      if days.all_time.has(visit.day) and visit.day >= day {
+        changed.has_visit(visit.number, visit.day) == changed.latest().has_visit(visit)
+      }
+    }
+  }
+
   visits = @visits_in(days.all_time)
   last_kept = try visits.filter(visit => visit.day < day).map(visit => visit.number).max()
   replaced = visits.filter(visit => visit.day >= day).map(visit => visit.number)
-  ended = Ended { pattern: @pattern_of(last_kept), last_visit: try VisitNumber.of(last_kept) }
-  first_new = last_kept + 1
-  Schedule {
-    rhythm,
-    anchor,
-    anchor_visit: try VisitNumber.of(first_new - Pattern { rhythm, anchor }.first_from(day)),
-    shifts: try stopped_at(try VisitNumber.of(first_new), @shifts),
-    earlier: @earlier[..@source_of(last_kept)] + [ended],
-    dropped: (@dropped + replaced).filter(number => number < last_kept),
+  first_new = try VisitNumber.of(last_kept + 1)
+  var changed = try @followed_by(try starting(rhythm, anchor, first_new, day), first_new)
+  changed.dropped.extend(replaced)
+  changed.dropped.retain(number => number < first_new)
+  prove every visit in visits {
+    (visit.day < day) == (visit.number < first_new and not replaced.has(visit.number))
   }
+
+  prove every number: Int {
+    changed.dropped.has(number)
+      == (number < first_new and (@dropped.has(number) or replaced.has(number)))
+  }
+
+  prove every visit: Visit {
+    if visit.number < first_new {
+      changed.has_visit(visit.number, visit.day)
+        == (@has_visit(visit.number, visit.day) and not replaced.has(visit.number))
+    } else {
+      changed.has_visit(visit.number, visit.day) == changed.latest().has_visit(visit)
+    }
+  }
+
+  prove every visit: Visit {
+    if changed.latest().has_visit(visit) { (visit.number >= first_new) == (visit.day >= day) }
+  }
+
+  changed
 }
 
-// Shifts that move the visits before this one as `shifts` do, and none from it on.
-fn stopped_at(visit: VisitNumber, shifts: [Shift]) -> List<Shift>? {
-  var kept = shifts.filter(shift => shift.visit < visit)
-  carried = kept.sum(shift => if shift.is_onward { shift.days } else { 0 })
-  if carried != 0 {
-    kept.push(Shift { visit, days: try ShiftDays.of(-carried), is_onward: true })
+// The same visits up to `first_new`, and from that number on, just those of the pattern.
+fn Schedule.followed_by(self, pattern: Pattern, first_new: VisitNumber) -> Schedule? {
+  claim if result is some(changed) {
+    changed.dropped == @dropped and changed.latest() == pattern and every number: Int {
+      changed.pattern_of(number) == (if number < first_new { @pattern_of(number) } else { pattern })
+        and changed.shift_of(number) == (if number < first_new { @shift_of(number) } else { 0 })
+    }
   }
 
-  if total_shift(kept) > max_total_shift { none } else { kept }
+  // One more shift cancels those that would carry on into the new pattern.
+  var shifts = @shifts.filter(shift => shift.visit < first_new)
+  carried = shifts.sum(shift => if shift.is_onward { shift.days } else { 0 })
+  if carried != 0 {
+    shifts.push(Shift { visit: first_new, days: try ShiftDays.of(-carried), is_onward: true })
+  }
+
+  if total_shift(shifts) > max_total_shift { return none }
+  last_visit = try VisitNumber.of(first_new - 1)
+  var earlier: List<Ended> = copy @earlier[..@source_of(last_visit)]
+  earlier.push(Ended { pattern: @pattern_of(last_visit), last_visit })
+  Pattern { rhythm, anchor, anchor_visit } = pattern
+  Schedule { ..self, rhythm, anchor, anchor_visit, shifts, earlier }
 }
 
 // The schedule with one visit moved to `day`. It's none if the visit has been dropped, or if that's
@@ -260,7 +345,7 @@ fn Schedule.all_moved(self, visit: VisitNumber, distance: Int) -> Schedule? {
 // A date for the latest pattern. Its anchor isn't one of its visits if it took over after that, so
 // then it's the first that would give the same pattern.
 pub fn Schedule.sample_day(self) -> Int {
-  latest = @pattern(@earlier.size)
+  latest = @latest()
   if @source_of(@anchor_visit) == @earlier.size { return @anchor }
   for visit in @visits_from(@earlier.size, days.all_time) {
     anchor = Day.of(latest.day_of(visit.number)) else continue
@@ -287,7 +372,7 @@ fn Pattern.label(self) -> Text {
 
 // Each of the patterns in turn, with the day of its last visit, or of the latest one's first.
 pub fn Schedule.label(self) -> Text {
-  if @earlier.is_empty() { return @pattern(0).label() }
+  if @earlier.is_empty() { return @latest().label() }
   var parts = List<Text>()
   for source in 0..=@earlier.size {
     visit_days = @visits_from(source, days.all_time).map(visit => visit.day)
