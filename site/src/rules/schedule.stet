@@ -202,7 +202,6 @@ fn Schedule.visits_from(self, source: Int, span: Span) -> List<Visit> {
   var visits = List<Visit>()
   for number in pattern.number_near(span.first - margin)..=pattern.number_near(span.last + margin) {
     invariant every visit in visits { visit.number < number }
-    invariant have_distinct_numbers(visits)
     invariant every visit: Visit {
       if visit.number < number
           and @source_of(visit.number) == source
@@ -259,6 +258,9 @@ pub fn Schedule.changed_from(self, day: Int, rhythm: Rhythm, anchor: Day) -> Sch
   var changed = try @followed_by(try starting(rhythm, anchor, first_new, day), first_new)
   changed.dropped.extend(replaced)
   changed.dropped.retain(number => number < first_new)
+
+  // Below `first_new`, the visits that aren't replaced are those before the day. From it on,
+  // they're the new pattern's, and none is before the day.
   prove every visit in visits {
     (visit.day < day) == (visit.number < first_new and not replaced.has(visit.number))
   }
