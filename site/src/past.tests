@@ -288,3 +288,13 @@ test "however long the page has been open, it offers what it would if it were op
     expect offered.starts_with("Move it to") and text(tab, ".remedy") == offered
   }
 }
+
+test "a heading that tells of a change of rhythm stays off the road" {
+  tab = open_with(three_weekly())
+  choose_pattern(tab, "Monthly, on the same weekday", "2027-03-10")
+  tab.click("Save")
+  (delay, road) =
+    (tab.bounding_box(css(".village-delay")), tab.bounding_box(css("[data-road='1']")))
+  expect text(tab, ".village small").starts_with("Second Wednesday of the month, from 10 Mar")
+  expect delay.x + delay.width <= road.x and not tab.overflows_horizontally(css(".village"))
+}

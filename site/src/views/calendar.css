@@ -10,7 +10,7 @@
 }
 .months .heading, .all-roads { color: var(--muted-foreground); font-size: 0.78rem }
 
-.village { display: grid; grid-template-columns: minmax(0, 1fr); gap: 0; min-width: 0; line-height: 1.3; text-align: start }
+.village { display: grid; grid-template-columns: minmax(0, 1fr); gap: 0; flex-shrink: 1; min-width: 0; line-height: 1.3; text-align: start; white-space: normal }
 .name { display: flex; align-items: center; gap: 0.35rem; min-width: 0 }
 .name :global(svg) { flex: none; width: 0.75rem; height: 0.75rem; color: var(--muted-foreground) }
 .village:hover strong { text-decoration: underline }
