@@ -3,6 +3,7 @@
 import json
 import test_tabs { BrowserTab, css, open_blank_tab, open_tab, wait }
 import ./pages { choose, one_village, open_file, open_with, text }
+import ./rules/days
 import ./rules/plan { Closure, Plan }
 import ./rules/samples { on, village }
 import ./rules/schedule { Reach, Rhythm, Schedule }
@@ -297,4 +298,15 @@ test "a heading that tells of a change of rhythm stays off the road" {
     (tab.bounding_box(css(".village-delay")), tab.bounding_box(css("[data-road='1']")))
   expect text(tab, ".village small").starts_with("Second Wednesday of the month, from 10 Mar")
   expect delay.x + delay.width <= road.x and not tab.overflows_horizontally(css(".village"))
+}
+
+test "a visit that was lost as the year ended is offered the first free day after it" {
+  // The calendar ends with February, and village 2 has the motorbike today.
+  var plan = Plan { ..one_village(), start: days.of(2026, 3, 1) }
+  plan.villages[0].schedule.anchor = on(1, 26)
+  plan.put_village(village(2, :every_4_weeks, on(3, 1)))
+  plan.put_closure(Closure { id: 1, village: 1, first: on(2, 22), last: on(2, 24) })
+  tab = open_with(plan)
+  tab.click("Chisale, Tue 23 Feb, road closed")
+  expect text(tab, ".remedy.primary span") == "Move it to Tue 2 Mar 2027, with later visits"
 }

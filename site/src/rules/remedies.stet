@@ -21,7 +21,7 @@ pub fn for_stop(plan: Plan, now: Forecast, stop: Stop, today: Int) -> List<Remed
   if stop.problem() is none or stop.has_been_made(today) { return [] }
   past_trips = trips.made_in(plan, days.past(today))
   var remedies = List<Remedy>()
-  for change in ideas(plan, now, stop, today) {
+  for change in ideas(plan, stop, today) {
     invariant every remedy in remedies { remedy.change.day_for(remedy.visit) >= today }
 
     var changed = copy plan
@@ -62,7 +62,7 @@ pub fn apply(edit plan: Plan, visit: PlannedVisit, change: Change) {
   }
 }
 
-fn ideas(plan: Plan, now: Forecast, stop: Stop, today: Int) -> List<Change> {
+fn ideas(plan: Plan, stop: Stop, today: Int) -> List<Change> {
   proved require not stop.has_been_made(today)
   claim every change in result { change.day_for(stop.visit) >= today }
 
@@ -72,11 +72,15 @@ fn ideas(plan: Plan, now: Forecast, stop: Stop, today: Int) -> List<Change> {
     none => [(max(day + 1, today), 1), (day - 1, -1)]
   }
 
-  still_to_come = Span { ..plan.year(), first: max(plan.year().first, today) }
+  // A coming visit stays in the year. A past one can't always, and is worth moving for as long as a
+  // saving counts.
+  year = plan.year()
+  last = if day < today { savings.year_after(year).last } else { year.last }
+  still_to_come = Span { first: max(year.first, today), last }
   earlier = plan.village(stop.visit.village)?.schedule.day_before(stop.visit.number)
   var changes = List<Change>()
   for (from, step) in starts {
-    free = free_day(plan, now, stop.visit.village, still_to_come, from, step) else continue
+    free = free_day(plan, stop.visit.village, still_to_come, from, step) else continue
     changes.push(:move(free, with_later: false))
 
     // Bringing the later visits back past an earlier one would slip an extra trip into the year.
@@ -92,8 +96,8 @@ fn ideas(plan: Plan, now: Forecast, stop: Stop, today: Int) -> List<Change> {
 
 // The span's nearest weekday, in one direction, on which the road is open and the motorbike is
 // free.
-fn free_day(plan: Plan, now: Forecast, village: Int, span: Span, from: Int, step: Int) -> Int? {
-  taken = Set.of(now.stops().filter(stop => stop.outcome == :made).map(stop => stop.visit.day))
+fn free_day(plan: Plan, village: Int, span: Span, from: Int, step: Int) -> Int? {
+  taken = Set.of(trips.made_in(plan, span).map(((_, day)) => day))
   var day = from
   while span.has(day) {
     is_open = not trips.is_road_closed(plan.closures, village, day)

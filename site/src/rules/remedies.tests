@@ -21,11 +21,11 @@ fn taken(remedy: Remedy, plan: Plan) -> Plan {
 
 // A visit that's moved keeps its number, and one that a new rhythm begins with keeps its day.
 fn is_made_after(remedy: Remedy, plan: Plan) -> Bool {
-  forecast.of_plan(taken(remedy, plan)).stops().any(stop => {
-    stop.outcome == :made
-      and stop.visit.village == remedy.visit.village
-      and stop.visit.day == remedy.change.day_for(remedy.visit)
-      and (stop.visit.number == remedy.visit.number or remedy.change is :repeat(_))
+  day = remedy.change.day_for(remedy.visit)
+  trips.for_plan(taken(remedy, plan), Span { first: day, last: day }).any(trip => {
+    trip.outcome == :made
+      and trip.visit.village == remedy.visit.village
+      and (trip.visit.number == remedy.visit.number or remedy.change is :repeat(_))
   })
 }
 

@@ -42,6 +42,6 @@ fn child_days_waited(at_years_end: Register, turnout: Turnout, own: [Trip], year
   waits.in_register(register, own, both_years).sum(wait => wait.child_days_in(both_years))
 }
 
-fn year_after(year: Span) -> Span {
+pub fn year_after(year: Span) -> Span {
   Span { first: year.last + 1, last: days.plus_months(year.last + 1, 12) - 1 }
 }

@@ -94,10 +94,14 @@ fn take_remedy(remedy: Remedy) {
 
 fn describe(change: Change) -> Text {
   match change {
-    :move(day, false) => "Move it to {days.label(day)}"
-    :move(day, true) => "Move it to {days.label(day)}, with later visits"
+    :move(day, false) => "Move it to {date_of(day)}"
+    :move(day, true) => "Move it to {date_of(day)}, with later visits"
     :repeat(rhythm) => "Visit {rhythm.label.lower_ascii()} from this visit on"
   }
+}
+
+fn date_of(day: Int) -> Text {
+  if shown.year.has(day) { days.label(day) } else { days.full_label(day) }
 }
 
 fn verdict(stop: Stop) -> Text {
