@@ -50,6 +50,7 @@ pub fn Plan.is_sound(self) -> Bool {
   @has_distinct_villages()
     and are_distinct(@closures.map(closure => closure.id))
     and @has_known_roads()
+    and @villages.all(village => village.schedule.is_sound())
     and not @vaccine.course.is_too_long()
 }
 

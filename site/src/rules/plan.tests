@@ -1,4 +1,5 @@
 import ./samples { on, plan_of, village }
+import ./schedule { Ended, Pattern }
 
 fn two_villages() -> Plan {
   plan_of([village(1, :every_4_weeks, on(1, 5)), village(2, :monthly_date, on(1, 6))], closures: [
@@ -38,4 +39,19 @@ test "a file that breaks a rule isn't read" {
   text = json.encode(two_villages())
   expect text.contains(from)
   expect from_json(text.replace(from, to)) is none
+}
+
+test "a file whose latest pattern wouldn't begin for thousands of years isn't read" {
+  var plan = two_villages()
+  plan.villages[0].schedule = Schedule {
+    rhythm: :every_8_weeks,
+    anchor: on(1, 5),
+    earlier: [
+      Ended { pattern: Pattern { rhythm: :monthly_date, anchor: on(1, 5) }, last_visit: 0 },
+    ],
+  }
+
+  expect from_json(json.encode(plan)) == plan
+  plan.villages[0].schedule.anchor_visit = -20_000
+  expect from_json(json.encode(plan)) is none
 }

@@ -97,6 +97,7 @@ test "whatever schedule a file has, each remedy has its visit made" (
 ) {
   set_time_limit(120s)
   var plan = Plan { ..plan_of([Village { ..village(1, :every_week, start), schedule }]), start }
+  if not plan.is_sound() { return }
   if is_closed { grips.pull(edit plan, :road(1, start), 60) }
   now = forecast.of_plan(plan)
   stop = now.stops().last_where(stop => stop.problem() is not none) else return

@@ -69,6 +69,13 @@ fn Schedule.source_of(self, number: Int) -> Int {
   @earlier.find_where(ended => number <= ended.last_visit) else @earlier.size
 }
 
+// A damaged file could put off the latest pattern's visits for thousands of years, and the search
+// for a next trip would then run off the calendar.
+pub fn Schedule.is_sound(self) -> Bool {
+  limit = @latest().number_near(days.all_time.last)
+  @earlier.all(ended => ended.last_visit < limit) and @dropped.all(number => number < limit)
+}
+
 pub fn Schedule.pattern_of(self, number: Int) -> Pattern { @pattern(@source_of(number)) }
 
 pub fn Schedule.day_of(self, number: Int) -> Int {

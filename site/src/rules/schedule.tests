@@ -209,3 +209,18 @@ test "a new pattern's sample day is one of its visits, and gives the same patter
   expect Schedule { rhythm, anchor: schedule.sample_day() }.visits_in(coming).map(it => it.day)
     == visit_days
 }
+
+test "any schedule that a file can hold can be described, and is sound with a new pattern" (
+  schedule: Schedule,
+  rhythm: Rhythm,
+  today: Day,
+) {
+  set_time_limit(120s)
+  if not schedule.is_sound() { return }
+  expect Day.of(schedule.sample_day()) is not none
+  _ = (schedule.label(), schedule.label_in(spring))
+  if schedule.changed_from(today, rhythm, today) is some(changed) {
+    expect changed.is_sound()
+    expect changed.visits_in(days.past(today)) == schedule.visits_in(days.past(today))
+  }
+}
