@@ -224,3 +224,9 @@ test "any schedule that a file can hold can be described, and is sound with a ne
     expect changed.visits_in(days.past(today)) == schedule.visits_in(days.past(today))
   }
 }
+
+test "a visit that a file shifts twice over is still moved to the day that's asked" {
+  var schedule = from_january(:monthly_date, 1)
+  schedule.shifts = [8, 12].map(count => Shift { visit: 1, days: count, is_onward: true })
+  expect dates(schedule.moved(1, days.of(2027, 3, 3), :onward)) == "1 Jan, 3 Mar, 31 Mar"
+}
