@@ -328,8 +328,8 @@ pub fn Schedule.moved(self, number: Int, day: Int, reach: Reach) -> Schedule? {
 
   is_onward = reach == :onward
   var shifts = @shifts.filter(shift => shift.visit != visit or shift.is_onward != is_onward)
-  earlier = @shifts.first_where(shift => shift.visit == visit and shift.is_onward == is_onward)
-  total = try ShiftDays.of(distance + (earlier?.days else 0))
+  earlier = @shifts.filter(shift => shift.visit == visit and shift.is_onward == is_onward)
+  total = try ShiftDays.of(distance + earlier.sum(shift => shift.days))
   if total != 0 { shifts.push(Shift { visit, days: total, is_onward }) }
   if total_shift(shifts) > max_total_shift { return none }
   Schedule { ..self, shifts }
