@@ -20,8 +20,7 @@ pub data TurnedAway { children: Int, days_short: Int }
 // A planned visit in the year, and what comes of it. `due` has a count for each dose. The trips
 // before and after it are the nearest that are really made. `previous_trip` is in the year, and
 // `next_trip` is none only if there's none for over a year. `nearly_due` counts the children, born
-// by then, who come due in the week after it, and are left to wait for the next trip. A visit
-// `clashes_again` if it hasn't the motorbike and nor had the one before, even before the year.
+// by then, who come due in the week after it, and are left to wait for the next trip.
 pub type Stop {
   pub readonly visit: PlannedVisit,
   pub readonly outcome: Outcome,
@@ -32,7 +31,6 @@ pub type Stop {
   pub readonly next_trip: Int?,
   pub readonly turned_away: TurnedAway?,
   pub readonly nearly_due: Int,
-  pub readonly clashes_again: Bool,
 }
   // No trip sets out with fewer doses than there are children due.
   claim @outcome != :made or @pack.doses >= @due.sum()
@@ -178,12 +176,7 @@ fn stop_of(session: Session, plan: Plan, trips: [Trip], waits: [Wait], next_year
     next_trip,
     turned_away: turned_away_at(visit, waits),
     nearly_due: nearly_due_at(visit, next_trip, waits),
-    clashes_again: outcome == :bike_taken and outcome_before(session.trip, trips) == :bike_taken,
   }
-}
-
-fn outcome_before(trip: Trip, trips: [Trip]) -> Outcome? {
-  trips[..try trips.find(trip)].last()?.outcome
 }
 
 fn turned_away_at(visit: PlannedVisit, waits: [Wait]) -> TurnedAway? {

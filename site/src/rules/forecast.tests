@@ -169,7 +169,6 @@ fn as_call(stop: Stop) -> Call {
     turned_away: stop.turned_away?.children else 0,
     days_short: stop.turned_away?.days_short else 0,
     nearly_due: stop.nearly_due,
-    clashes_again: stop.clashes_again,
   }
 }
 

@@ -29,7 +29,6 @@ pub data Call {
   turned_away: Int = 0,
   days_short: Int = 0,
   nearly_due: Int = 0,
-  clashes_again: Bool = false,
 }
 
 // How things stand at the end of a day. `overdue` has a count for each cause.
@@ -94,7 +93,7 @@ pub fn first_and_last_day(plan: Plan) -> (Int, Int) {
 }
 
 // The visits of at least eight years to each side of the village's anchor, earliest first.
-fn calls_to(plan: Plan, village: Village, edit days_taken: Set<Int>) -> List<Call> {
+pub fn calls_to(plan: Plan, village: Village, edit days_taken: Set<Int>) -> List<Call> {
   var calls = List<Call>()
   for number in village.schedule.anchor_visit - 450..village.schedule.anchor_visit + 450 {
     if village.schedule.dropped.has(number) { continue }
@@ -116,12 +115,7 @@ fn calls_to(plan: Plan, village: Village, edit days_taken: Set<Int>) -> List<Cal
     calls.push(Call { number, day, outcome })
   }
 
-  calls.sort_by(call => call.day)
-  for at in 1..calls.size {
-    calls[at].clashes_again = calls[at - 1..=at].all(call => call.outcome == :bike_taken)
-  }
-
-  calls
+  calls.sorted_by(call => call.day)
 }
 
 fn story_of(plan: Plan, village: Village, calls: [Call]) -> Story {

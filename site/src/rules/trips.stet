@@ -24,6 +24,14 @@ pub fn made_in(plan: Plan, span: Span) -> List<(Int, Int)> {
   made.map(trip => (trip.visit.village, trip.visit.day))
 }
 
+// Whether the village's visit before this one lost the motorbike, however long ago that was.
+pub fn follows_a_clash(visit: PlannedVisit, plan: Plan) -> Bool {
+  so_far = for_plan(plan, Span { ..days.all_time, last: visit.day })
+  own = so_far.filter(trip => trip.visit.village == visit.village)
+  at = own.find_where(trip => trip.visit == visit) else panic("the visit is in the plan")
+  own[..at].last()?.outcome == :bike_taken
+}
+
 fn planned_in(plan: Plan, span: Span) -> List<PlannedVisit> {
   proved require plan.has_distinct_villages()
   claim lists_each_visit(result, plan.villages, span)

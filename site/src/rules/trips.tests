@@ -1,3 +1,5 @@
+import ./clinics { Scenario }
+import ./model
 import ./samples { on, plan_of, village }
 
 fn outcomes_in_january(plan: Plan) -> List<Outcome> {
@@ -55,4 +57,26 @@ test "any closure's label gives its own last day, and all the visits in it are c
 
   villages = [village(1, :every_4_weeks, on(1, 12)), village(2, :every_2_weeks, on(1, 6))]
   expect count_stopped_by(closure, villages) == stopped
+}
+
+test "a clash follows another, even after more than a year with no visit" {
+  var plan = plan_of([village(1, :every_week, on(1, 5)), village(2, :every_4_weeks, on(1, 5))])
+  plan.move_visit(2, -20, on(1, 5), :onward)
+  expect follows_a_clash(PlannedVisit { village: 2, number: -20, day: on(1, 5) }, plan)
+}
+
+test "each village's first visits follow a clash just if they do in the model" (
+  scenario: Scenario,
+) {
+  set_time_limit(120s)
+  plan = scenario.plan()
+  var days_taken = Set<Int>()
+  for place in plan.villages {
+    calls = model.calls_to(plan, place, edit days_taken)
+    first = calls.partition_point(call => call.day < plan.year().first)
+    for at in first..first + 3 {
+      visit = PlannedVisit { village: place.id, number: calls[at].number, day: calls[at].day }
+      expect follows_a_clash(visit, plan) == (calls[at - 1].outcome == :bike_taken)
+    }
+  }
 }

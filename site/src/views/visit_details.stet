@@ -3,6 +3,7 @@ import icons { Icon }
 import ../rules/days { Span }
 import ../rules/forecast { Stop }
 import ../rules/remedies { Change, Remedy }
+import ../rules/trips
 import ../state/dragging
 import ../state/planner
 import ../state/selection
@@ -51,6 +52,7 @@ pub view VisitDetails(stop: Stop, village_name: Str) {
 
 view Remedies(stop: Stop) {
   live offered = remedies.for_stop(shown.plan, shown.forecast, stop, planner.today)
+  live clashes_again = stop.outcome == :bike_taken and trips.follows_a_clash(stop.visit, shown.plan)
 
   <div class="remedies">
     for position, remedy in @offered key position {
@@ -73,7 +75,7 @@ view Remedies(stop: Stop) {
     } else {
       <p class="muted small-print">"{words.what_a_saving_counts}"</p>
     }
-    if stop.clashes_again {
+    if @clashes_again {
       <p class="muted">
         `The visit before clashed too. "Every visit" corrects a day that was entered wrongly.`
       </p>
