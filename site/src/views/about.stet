@@ -16,6 +16,9 @@ pub view About() {
         <li>
           "The arrow keys move a visit or a closure by a day, or by a week with Shift. Delete removes a closure, and Escape cancels a drag."
         </li>
+        <li>
+          "Visits before today are past. A remedy never changes a trip that was made, but you can move one by hand to correct the record."
+        </li>
         <li>"The months in blue are the usual rainy season, and the small triangle is today."</li>
       </ul>
     </div>
