@@ -21,9 +21,20 @@ stet test --thorough --scripts    # runs the tests, some of them in Chromium
 stet release                      # writes the site to site/dist
 ```
 
+## Several vaccines
+
+A plan has one to twelve vaccines, in the order they were added, and their names differ as villages' do. They share the villages, births, turnout, visits and closures. Each follows its own course, as though it had always been given. Adding, changing or removing one is one step to undo, and the last can't be removed. A plan or a file from an earlier release opens with its one vaccine.
+
+- **One vaccine is shown,** at first the first, and again if the one that was chosen is removed. The delay figures, the calendar's overdue children and "Follow the children" are about it. Choosing isn't saved or undone, and it clears "days better" or "worse". All the rest covers every vaccine.
+- **A visit is too soon** if it is for any vaccine. Its details give each vaccine's own children and doses. Children are never added up across vaccines, since they're the same children.
+- **"Biggest delays"** has one line for a village and cause, which counts each visit once and adds up the vaccines' child-days. So a child who waits for two vaccines counts twice. A too-soon line names its vaccines.
+- **Remedies** are the changes that would be tried for any of the vaccines alone. Each is judged by the sum of what it saves them all, and names those that it leaves worse off.
+- **The packing list** has a row for each trip and vaccine, and a total for each vaccine. It can't be sorted in a way that would part a trip's rows.
+- **With one vaccine,** the details, the lines, the packing list and its file don't name it, so that file has no Vaccine column.
+
 ## The past, and remedies
 
-A visit is past if its day is before today, by the device's clock. A page that's left open looks at the clock each minute.
+A visit is past if its day is before today, by the device's clock, and its details are then in the past tense. A page that's left open looks at the clock each minute.
 
 - **Moves** start out as "This and later". Past visits can still be moved by hand, and "Every visit" corrects the whole record, earlier rhythms included. The page says so when a move re-dates a past visit besides the one that was picked, or takes another into the past.
 - **A village's rhythm or date** can change any number of times. With "Keep past visits", which starts ticked, the past visits stay with their moves, and the new pattern gives all visits from today on. Unticked, it replaces the whole schedule. Changing only a name, births or turnout keeps the schedule. The heading names the last pattern in the months shown and when it takes over, and the form lists them all.
