@@ -26,8 +26,8 @@ test "the delay is split by its causes" {
   // 2 days on average, which is 14.7 over the year.
   // Closing April's visit keeps March's 30 waiting for April's 30 days: 900 days over 360 births.
   var plan = one_village()
-  plan.vaccine.course.doses = [plan.vaccine.course.doses[0]]
-  plan.vaccine.course.doses[0].min_age = 0
+  plan.vaccines[0].course.doses = [plan.vaccines[0].course.doses[0]]
+  plan.vaccines[0].course.doses[0].min_age = 0
   plan.villages[0].schedule.rhythm = :monthly_date
   plan.villages[0].schedule.anchor = on(1, 1)
   plan.put_closure(Closure { id: 1, village: 1, first: on(4, 1), last: on(4, 1) })

@@ -19,7 +19,10 @@ fn varied_clinic() -> Plan {
     village(5, :monthly_date, on(7, 31), births: 0),
   ])
   plan.start = on(7, 20)
-  plan.vaccine.course = Course { doses: [Dose { min_age: 0 }, Dose { min_age: 42, min_gap: 30 }] }
+  plan.vaccines[0].course = Course {
+    doses: [Dose { min_age: 0 }, Dose { min_age: 42, min_gap: 30 }],
+  }
+
   plan.put_closure(Closure { id: 1, village: 2, first: on(6, 1), last: on(7, 10) })
   plan.put_closure(Closure { id: 2, village: none, first: on(12, 1), last: days.of(2028, 1, 20) })
   plan

@@ -165,6 +165,7 @@ test "a plan or a file from an earlier release has the same visits, delays and p
     and text(tab, ".village-delay strong") == "79.9 | 127.3"
   expect text(tab, ".village small")
     == "Every 8 weeks, 5 moved | 30 births a month | Monthly, 3 moved | 20 births a month"
+  expect text(tab, ".course") == "Penta from 6, 10 and 14 weeks, at least 4 weeks apart"
   tab.click("Packing list")
   expect tab.texts(css("tbody tr"))[..11] == [
     "Tue 12 Jan 2027 Village 1 55 55 55 165 190 19",

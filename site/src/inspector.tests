@@ -24,7 +24,7 @@ test "a visit says who is due, and what to pack" {
 
 test "with a low turnout, some are expected to stay due" {
   var plan = one_village()
-  plan.vaccine.course.doses.truncate(1)
+  plan.vaccines[0].course.doses.truncate(1)
   plan.villages[0].turnout = 50
   tab = open_with(plan)
   tab.click("Chisale, Tue 27 Jul")

@@ -46,7 +46,7 @@ test "no form writes over what has changed since it was opened" {
 
   // Another tab opens a different clinic's plan, which has the same ids.
   var other = with_a_closure()
-  (other.villages[0].name, other.closures[0].last, other.vaccine.vial_size) =
+  (other.villages[0].name, other.closures[0].last, other.vaccines[0].vial_size) =
     ("Mpando", on(3, 9), 5)
   tab.store(:unsent, "plan", json.encode(other))
   if not tab.is_disabled(button) { tab.click(button) }

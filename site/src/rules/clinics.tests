@@ -43,8 +43,8 @@ pub fn Scenario.plan(self) -> Plan {
   first_day = plan.year().first
   later =
     at_most(max_doses - 1, @later_doses).map(((min_age, min_gap)) => Dose { min_age, min_gap })
-  plan.vaccine.course = Course { doses: [Dose { min_age: @first_age }] + later }
-  (plan.vaccine.vial_size, plan.vaccine.spare_percent) = (@vial_size, @spare_percent)
+  plan.vaccines[0].course = Course { doses: [Dose { min_age: @first_age }] + later }
+  (plan.vaccines[0].vial_size, plan.vaccines[0].spare_percent) = (@vial_size, @spare_percent)
 
   // The ids go down, so that one can't be mistaken for a place in the list.
   for at, place in [@first_place] + at_most(3, @other_places) {

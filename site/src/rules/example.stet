@@ -7,13 +7,14 @@ import ./schedule { Rhythm, Schedule, Shift }
 // A plan with no villages, for the calendar year that `today` is in.
 pub fn blank(today: Day) -> Plan {
   vaccine = Vaccine {
+    id: 1,
     name: "Pentavalent",
     course: course.six_ten_fourteen(),
     vial_size: 10,
     spare_percent: 10,
   }
 
-  Plan { start: days.of(days.date(today).year, 1, 1), vaccine }
+  Plan { start: days.of(days.date(today).year, 1, 1), vaccines: [vaccine] }
 }
 
 // The example's visit that comes three days too soon, as its village and its number.

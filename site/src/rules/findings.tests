@@ -11,7 +11,7 @@ test "a late closure only costs the days that are left in the year" {
   // The 29 children born from 21 November to 20 December wait for the year's last 12 days.
   closure = Closure { id: 1, village: 1, first: on(12, 20), last: on(12, 20) }
   var plan = plan_of([village(1, :monthly_date, on(1, 20), births: 30)], closures: [closure])
-  plan.vaccine.course = Course { doses: [Dose { min_age: 0 }] }
+  plan.vaccines[0].course = Course { doses: [Dose { min_age: 0 }] }
   expect costs_in(plan) == [(Cause.closure, 29 * 12)]
 }
 
@@ -30,7 +30,7 @@ test "each of a run of closed visits is charged for its own days" {
   // more waiting for 31.
   closure = Closure { id: 1, village: 1, first: on(4, 1), last: on(5, 1) }
   var plan = plan_of([village(1, :monthly_date, on(1, 1), births: 30)], closures: [closure])
-  plan.vaccine.course = Course { doses: [Dose { min_age: 0 }] }
+  plan.vaccines[0].course = Course { doses: [Dose { min_age: 0 }] }
   [found] = in_forecast(forecast.of_plan(plan), plan.year(), on(1, 1)) else panic("not just one")
   expect found.child_days == 30 * 30 + 60 * 31 and found.worst.visit.day == on(5, 1)
 }
@@ -41,7 +41,7 @@ test "a line's worst visit is one that isn't past, if it has one, and its cost i
     Closure { id: 1, village: 1, first: on(4, 1), last: on(5, 1) },
     Closure { id: 2, village: 1, first: on(9, 1), last: on(9, 1) },
   ])
-  plan.vaccine.course = Course { doses: [Dose { min_age: 0 }] }
+  plan.vaccines[0].course = Course { doses: [Dose { min_age: 0 }] }
   (today, worst) = each((on(5, 1), on(5, 1)), (on(5, 2), on(9, 1)), (on(9, 2), on(5, 1)))
   [found] = in_forecast(forecast.of_plan(plan), plan.year(), today) else panic("not just one")
   expect found.worst.visit.day == worst and found.child_days == costs_in(plan)[0].1

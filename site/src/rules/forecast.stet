@@ -73,14 +73,14 @@ pub fn of_plan(plan: Plan) -> Forecast {
   claim result.outlooks.map(outlook => outlook.village) == plan.villages
 
   // A register keeps to the ages and gaps of its course, so this ties those to what was entered.
-  claim every outlook in result.outlooks { outlook.register.course == plan.vaccine.course }
+  claim every outlook in result.outlooks { outlook.register.course == plan.vaccines[0].course }
 
   claim every outlook in result.outlooks { outlook.has_its_births(plan.year()) }
   claim every outlook in result.outlooks { outlook.has_each_visit_in(plan.year()) }
   claim every outlook in result.outlooks { outlook.keeps_off_closed_roads(plan.closures) }
   claim every outlook in result.outlooks { outlook.has_doses_only_at_stops(plan.year()) }
   claim every outlook in result.outlooks {
-    every stop in outlook.stops { stop.is_packed_for(plan.vaccine) }
+    every stop in outlook.stops { stop.is_packed_for(plan.vaccines[0]) }
   }
 
   claim have_one_trip_a_day(result.outlooks)
@@ -102,23 +102,24 @@ pub fn span_to_play(plan: Plan) -> Span {
   claim result.first <= plan.year().first and plan.year().last <= result.last
 
   year = plan.year()
-  starts = plan.villages.map(village => progress.lead_in_start(village, plan.vaccine.course, year))
+  starts =
+    plan.villages.map(village => progress.lead_in_start(village, plan.vaccines[0].course, year))
   Span { first: starts.min() else year.first, last: year.last + look_ahead_days }
 }
 
 fn outlook_of(village: Village, own_trips: [Trip], plan: Plan) -> Outlook {
   proved require trips.are_trips_to(village, own_trips, plan, plan.year())
-  claim result.village == village and result.register.course == plan.vaccine.course
+  claim result.village == village and result.register.course == plan.vaccines[0].course
   claim result.has_its_births(plan.year())
   claim result.has_each_visit_in(plan.year())
   claim result.keeps_off_closed_roads(plan.closures)
   claim result.has_doses_only_at_stops(plan.year())
-  claim every stop in result.stops { stop.is_packed_for(plan.vaccine) }
+  claim every stop in result.stops { stop.is_packed_for(plan.vaccines[0]) }
   claim result.has_stops_for(own_trips, plan.year())
   claim result.is_visited_only_by(own_trips)
 
   year = plan.year()
-  followed = progress.of_village(village, plan.vaccine.course, own_trips, year)
+  followed = progress.of_village(village, plan.vaccines[0].course, own_trips, year)
   period = Span { ..year, last: year.last + look_ahead_days }
   all_waits = waits.in_register(followed.register, own_trips, period)
   higher = plan.villages[..plan.villages.find(village) else panic("the village is in the plan")]
@@ -160,7 +161,7 @@ fn outlook_of(village: Village, own_trips: [Trip], plan: Plan) -> Outlook {
 fn stop_of(session: Session, plan: Plan, trips: [Trip], waits: [Wait], next_year: Int?) -> Stop {
   claim result.visit == session.trip.visit and result.outcome == session.trip.outcome
   claim result.due == session.due and result.given == session.given
-  claim result.is_packed_for(plan.vaccine)
+  claim result.is_packed_for(plan.vaccines[0])
 
   Trip { visit, outcome } = session.trip
   made_days = trips.filter(trip => trip.outcome == :made).map(trip => trip.visit.day)
@@ -171,7 +172,10 @@ fn stop_of(session: Session, plan: Plan, trips: [Trip], waits: [Wait], next_year
     outcome,
     due: session.due,
     given: session.given,
-    pack: packing.for_children(if outcome == :made { session.due.sum() } else { 0 }, plan.vaccine),
+    pack: packing.for_children(
+      if outcome == :made { session.due.sum() } else { 0 },
+      plan.vaccines[0],
+    ),
     previous_trip: made_days.last_where(day => first_day <= day < visit.day),
     next_trip,
     turned_away: turned_away_at(visit, waits),

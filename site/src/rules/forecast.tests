@@ -47,7 +47,7 @@ test "a trip is only just too early for children whom the next one can dose" {
   // One child a day was born in April, so one a day turns six weeks old from 13 May. The trip on
   // 17 May is the next chance for those who are due on the 15th and 16th, but not after the 17th.
   var plan = plan_of([village(1, :every_4_weeks, on(5, 14), births: 30)])
-  plan.vaccine.course.doses.truncate(1)
+  plan.vaccines[0].course.doses.truncate(1)
   plan.move_visit(1, 1, on(5, 17), :single)
   outlook = of_plan(plan).outlooks[0]
   expect outlook.stop(0)?.next_trip == on(5, 17) and outlook.stop(0)?.nearly_due == 2
@@ -83,7 +83,7 @@ test "children who stayed at home before the year are carried over, and packed f
   // There's one dose, at birth, and a visit on the 30th. Each month adds 40 children and half of
   // those due come, so it settles at 80 due and 40 left over. One more is born on 31 December.
   var plan = plan_of([village(1, :monthly_date, on(1, 30), births: 40)])
-  plan.vaccine.course = Course { doses: [Dose { min_age: 0 }] }
+  plan.vaccines[0].course = Course { doses: [Dose { min_age: 0 }] }
   (turnout, carried_over, due, doses) = each((100, 1, 40, 50), (50, 41, 80, 90))
   plan.villages[0].turnout = turnout
   outlook = of_plan(plan).outlooks[0]
@@ -100,7 +100,7 @@ test "at a low turnout, January finds the whole backlog that the same visits hav
 
 test "a visit isn't too early for children who aren't born yet, in June or in December" {
   var plan = plan_of([village(1, :monthly_date, on(1, 28), births: 60)])
-  plan.vaccine.course = Course { doses: [Dose { min_age: 3 }] }
+  plan.vaccines[0].course = Course { doses: [Dose { min_age: 3 }] }
 
   // Two a day were born on the 26th, 27th and 28th, and come due in the three days after.
   stops = of_plan(plan).stops()
@@ -227,7 +227,7 @@ test "the year's first visit finds much the same backlog if the calendar begins 
   // At a lower turnout, some would still be unfinished at five, which is as far back as is played.
   set_time_limit(120s)
   var plan = plan_of([Village { ..village(1, rhythm, on(1, 5), births: 200), turnout }])
-  plan.vaccine.course.doses = List.filled(dose_count, Dose { min_age: 42 })
+  plan.vaccines[0].course.doses = List.filled(dose_count, Dose { min_age: 42 })
   due = of_plan(plan).stops().first_where(stop => stop.visit.number == 0)?.due.sum() else 0
   earlier = of_plan(Plan { ..plan, start: days.of(2026, 2, 1) }).outlooks[0].stop(0)
   settled = earlier?.due.sum() else panic("that calendar ends with January")
@@ -254,15 +254,15 @@ test "the most villages, with up to the most births, match the model" {
 test "the longest course matches the model" {
   set_time_limit(120s)
   var plan = plan_of([Village { ..village(1, :every_8_weeks, on(1, 5), births: 40), turnout: 60 }])
-  plan.vaccine.course.doses = List.filled(max_doses, Dose { min_age: 0, min_gap: 52 * 7 })
-  expect plan.vaccine.course.shortest_length() == course.longest_course
+  plan.vaccines[0].course.doses = List.filled(max_doses, Dose { min_age: 0, min_gap: 52 * 7 })
+  expect plan.vaccines[0].course.shortest_length() == course.longest_course
   expect_same_as_model(plan)
 }
 
 test "the longest course, with weekly visits that few come to, takes little memory" {
   set_time_limit(120s)
   var plan = plan_of([Village { ..village(1, :every_week, on(1, 5), births: 500), turnout: 1 }])
-  plan.vaccine.course.doses = List.filled(max_doses, Dose { min_age: 0, min_gap: 52 * 7 })
+  plan.vaccines[0].course.doses = List.filled(max_doses, Dose { min_age: 0, min_gap: 52 * 7 })
   expect of_plan(plan).outlooks[0].waits.size < 50_000
 }
 
@@ -293,7 +293,7 @@ test "at any turnout, each child is accounted for and each overdue day is counte
 
   overdue = outlook.register.groups.sum(group => {
     child = Child { born: group.born, doses: group.doses.filter(given => given <= day) }
-    if child.is_due(plan.vaccine.course, day) { group.size } else { 0 }
+    if child.is_due(plan.vaccines[0].course, day) { group.size } else { 0 }
   })
 
   expect delay.overdue_by_day(outlook.waits, year).sum(counts => counts[offset]) == overdue

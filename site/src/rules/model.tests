@@ -51,7 +51,7 @@ pub fn of_clinic(plan: Plan) -> List<Story> {
 pub fn child_days_waited(plan: Plan) -> Int {
   (first, last) = first_and_last_day(plan)
   (_, end) = first_and_last_day(Plan { ..plan, start: last + 1 })
-  course = plan.vaccine.course
+  course = plan.vaccines[0].course
   var waited = 0, days_taken = Set<Int>()
   for village in plan.villages {
     calls = calls_to(plan, village, edit days_taken)
@@ -120,7 +120,7 @@ pub fn calls_to(plan: Plan, village: Village, edit days_taken: Set<Int>) -> List
 
 fn story_of(plan: Plan, village: Village, calls: [Call]) -> Story {
   (first, last) = first_and_last_day(plan)
-  course = plan.vaccine.course
+  course = plan.vaccines[0].course
   start = first - days_played_before(first, village, course, calls)
 
   // A next trip is looked for until a year after the first later visit whose road is open.
@@ -145,8 +145,8 @@ fn story_of(plan: Plan, village: Village, calls: [Call]) -> Story {
       call.next_trip = trip_days.filter(other => other > day).min()
       if call.outcome == :made {
         call.given = vaccinate(edit children, edit absence, course, village.turnout, day)
-        needed = call.due.sum() * (100 + plan.vaccine.spare_percent)
-        while call.vials * plan.vaccine.vial_size * 100 < needed { call.vials += 1 }
+        needed = call.due.sum() * (100 + plan.vaccines[0].spare_percent)
+        while call.vials * plan.vaccines[0].vial_size * 100 < needed { call.vials += 1 }
       }
 
       if at == 0 { blame_those_left(edit children, call.outcome) }

@@ -1,5 +1,6 @@
 // Everything that the nurse enters. All that the page shows is worked out from this.
 import json { Json }
+import unicode
 import ./course { Course }
 import ./days { Day, Span, month_number }
 import ./register { Turnout }
@@ -7,6 +8,7 @@ import ./schedule { Reach, Schedule }
 
 // One motorbike can't reach more villages than a month has days.
 pub const max_villages = 31
+pub const max_vaccines = 12
 
 pub type Name = Text where not it.is_blank() and it.size <= 60, "Give a short name."
 pub type MonthlyBirths = Int where 0 <= it <= 500, "Give a whole number from 0 to 500."
@@ -24,10 +26,40 @@ pub data Village {
 // Days on which the road to a village is closed, or every road if `village` is none.
 pub data Closure { key id: Int, village: Int?, first: Day, last: Day } where first <= last
 
-pub data Vaccine { name: Name, course: Course, vial_size: VialSize, spare_percent: SparePercent }
+// The one vaccine of an earlier release's plan was saved without an id.
+pub data Vaccine {
+  key id: Int = 1,
+  name: Name,
+  course: Course,
+  vial_size: VialSize,
+  spare_percent: SparePercent,
+}
 
 // The plan covers twelve whole months, from the one that `start` is in.
 pub data Plan {
+  start: Day,
+  vaccines: List<Vaccine>,
+  villages: List<Village> = [],
+  closures: List<Closure> = [],
+  is_example: Bool = false,
+} where 1 <= vaccines.size <= max_vaccines and villages.size <= max_villages
+
+pub Plan is Json {
+  is_saved = true
+  version = 2
+  fn upgrade(take old: PlanV1) -> Plan {
+    Plan {
+      start: old.start,
+      vaccines: [old.vaccine],
+      villages: old.villages,
+      closures: old.closures,
+      is_example: old.is_example,
+    }
+  }
+}
+
+// A plan as it was saved when it had just one vaccine.
+data PlanV1 {
   start: Day,
   vaccine: Vaccine,
   villages: List<Village> = [],
@@ -35,7 +67,7 @@ pub data Plan {
   is_example: Bool = false,
 } where villages.size <= max_villages
 
-pub Plan is Json
+pub PlanV1 is Json
 
 // Reads a saved plan, or gives none if the text isn't one.
 pub fn from_json(text: Str) -> Plan? {
@@ -51,7 +83,14 @@ pub fn Plan.is_sound(self) -> Bool {
     and are_distinct(@closures.map(closure => closure.id))
     and @has_known_roads()
     and @villages.all(village => village.schedule.is_sound())
-    and not @vaccine.course.is_too_long()
+    and are_distinct(@vaccines.map(vaccine => vaccine.id))
+    and @vaccines.all(vaccine => not vaccine.course.is_too_long() and not @has_namesake(vaccine))
+}
+
+// Whether another of the plan's vaccines has this one's name.
+pub fn Plan.has_namesake(self, vaccine: Vaccine) -> Bool {
+  name = unicode.name_key(vaccine.name)
+  @vaccines.any(other => other.id != vaccine.id and unicode.name_key(other.name) == name)
 }
 
 pub fn Plan.has_known_roads(self) -> Bool { @closures.all(closure => @has_road(closure.village)) }

@@ -41,6 +41,31 @@ test "a file that breaks a rule isn't read" {
   expect from_json(text.replace(from, to)) is none
 }
 
+test "a plan has from one to twelve vaccines, each with an id and a name of its own" {
+  var plan = two_villages()
+  first = copy plan.vaccines[0]
+  for id in 2..=max_vaccines {
+    plan.vaccines.push(Vaccine { ..first, id, name: "Vaccine {id}" })
+  }
+
+  text = json.encode(plan)
+  expect from_json(text) == plan
+
+  (opening, some(rest)) = text.cut_text(`"vaccines":[`) else panic("it has vaccines")
+  (twelve, some(ending)) = rest.cut_text(`],"villages"`) else panic("it has villages")
+  another = `{"id":13,"name":"BCG","course":{"doses":[{"min_age":0}]},`
+    + `"vial_size":20,"spare_percent":50}`
+  (listed, is_read) = each(
+    (another, true),
+    ("", false),
+    ("{twelve},{another}", false),
+    (twelve.replace("Vaccine 12", "PENTA"), false),
+    (twelve.replace(`"id":12,`, `"id":11,`), false),
+  )
+  edited = "{opening}\"vaccines\":[{listed}],\"villages\"{ending}"
+  expect (from_json(edited) is not none) == is_read
+}
+
 test "a file whose latest pattern wouldn't begin for thousands of years isn't read" {
   var plan = two_villages()
   plan.villages[0].schedule = Schedule {

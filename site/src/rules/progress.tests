@@ -5,7 +5,7 @@ import ./samples { on, plan_of, village }
 // Thirty children are born in each month, so in April it's one a day.
 fn four_weekly(closures: List<Closure> = []) -> Progress {
   plan = plan_of([village(1, :every_4_weeks, on(6, 11), births: 30)], closures: closures)
-  course = plan.vaccine.course
+  course = plan.vaccines[0].course
   span = Span {
     first: lead_in_start(plan.villages[0], course, plan.year()),
     last: plan.year().last,

@@ -110,7 +110,7 @@ fn free_day(plan: Plan, village: Int, span: Span, from: Int, step: Int) -> Int? 
 
 // The quickest rhythm that leaves room for the course's shortest gap, unless the visit is on it.
 fn better_rhythm(plan: Plan, visit: PlannedVisit) -> Rhythm? {
-  gap = try plan.vaccine.course.doses[1..].map(dose => dose.min_gap).min()
+  gap = try plan.vaccines[0].course.doses[1..].map(dose => dose.min_gap).min()
   rhythm = try Rhythm.all.first_where(rhythm => rhythm.weeks * 7 >= gap)
   current = plan.village(visit.village)?.schedule.pattern_of(visit.number).rhythm
   if current == rhythm { none } else { rhythm }

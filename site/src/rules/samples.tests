@@ -17,11 +17,12 @@ pub fn village(id: Int, rhythm: Rhythm, anchor: Day, births: MonthlyBirths = 10)
 
 pub fn plan_of(villages: List<Village>, closures: List<Closure> = []) -> Plan {
   vaccine = Vaccine {
+    id: 1,
     name: "Penta",
     course: course.six_ten_fourteen(),
     vial_size: 10,
     spare_percent: 10,
   }
 
-  Plan { start: on(1, 1), vaccine, villages, closures }
+  Plan { start: on(1, 1), vaccines: [vaccine], villages, closures }
 }

@@ -22,7 +22,7 @@ pub fn of_change(plan: Plan, now: Forecast, changed: Plan) -> Int {
 
     proof trips.each_village_has_its_own(new_trips, changed, span, village)
     before = now.outlook(village.id) else panic("a change of visits adds no village")
-    after = progress.of_village(village, plan.vaccine.course, new_own, year)
+    after = progress.of_village(village, plan.vaccines[0].course, new_own, year)
     child_days_waited(before.register, village.turnout, old_own, year)
       - child_days_waited(after.register, village.turnout, new_own, year)
   })

@@ -11,7 +11,7 @@ pub var form: Form? = none
 pub live is_outdated = match @form {
   some(:village(some(village))) => not planner.saved.villages.has(village)
   some(:closure(some(closure))) => not planner.saved.closures.has(closure)
-  some(:vaccine(vaccine)) => planner.saved.vaccine != vaccine
+  some(:vaccine(vaccine)) => planner.saved.vaccines[0] != vaccine
   some(:village(none) | :closure(none) | :year) | none => false
 }
 

@@ -23,7 +23,7 @@ Row is fields.Fields
 pub view PackingList() {
   var chosen_month: Int? = none
 
-  live vaccine = shown.plan.vaccine
+  live vaccine = shown.plan.vaccines[0]
   live month = shown.year.months().first_where(month => month.first == @chosen_month)
   live rows = rows_in(shown.forecast, @month else shown.year)
   live columns = columns_for(@vaccine.course.doses.size)

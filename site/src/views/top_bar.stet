@@ -12,11 +12,12 @@ pub view TopBar() {
     <button
       class="setting course"
       data-tip="Change the ages and gaps"
-      on.click={editing.open(:vaccine(planner.saved.vaccine))}
+      on.click={editing.open(:vaccine(planner.saved.vaccines[0]))}
     >
       <Icon name={icons.syringe}/>
       <span>
-        <strong>{shown.plan.vaccine.name}</strong>" {words.course(shown.plan.vaccine.course)}"
+        <strong>{shown.plan.vaccines[0].name}</strong>
+        " {words.course(shown.plan.vaccines[0].course)}"
       </span>
     </button>
     <button class="setting year" data-tip="Change the months" on.click={editing.open(:year)}>

@@ -19,6 +19,7 @@ pub view VaccineForm(existing: Vaccine) {
 
   fn entered() -> Vaccine {
     Vaccine {
+      id: existing.id,
       name: Name.of(unicode.trim(@name))
         else fail BadEntry { message: "Give the vaccine a short name." },
       course: course_for(@entries),
@@ -34,7 +35,7 @@ pub view VaccineForm(existing: Vaccine) {
       return
     }
 
-    planner.change(plan => plan.vaccine = copy vaccine)
+    planner.change(plan => plan.vaccines[0] = copy vaccine)
     editing.close()
   }
 
