@@ -33,7 +33,7 @@ fn without_commas(texts: [Text]) -> List<Text> { texts.map(text => text.replace(
 test "the packing list, on the page and in its file, is the model's" {
   plan = varied_clinic()
   var rows = List<(Int, Text, List<Int>)>()
-  for at, story in model.of_clinic(plan) {
+  for at, story in model.of_clinic(plan, plan.vaccines[0]) {
     for call in story.calls.filter(call => call.outcome == :made) {
       counts = call.due + [call.due.sum(), call.vials * 10, call.vials]
       rows.push((call.day, plan.villages[at].name, counts))
@@ -56,7 +56,7 @@ fn joined(counts: [Int], separator: Str) -> Text { counts.map(count => "{count}"
 
 test "each village's census and piles are the model's, on the first, leap and last days" {
   plan = varied_clinic()
-  stories = model.of_clinic(plan)
+  stories = model.of_clinic(plan, plan.vaccines[0])
   tab = open_with(plan)
   tab.click("Follow the children")
   for day in [1, 244, 366] {
@@ -86,6 +86,7 @@ test "the turnout that's entered is the one that's played" {
   tab.click("Save")
 
   plan.villages[1].turnout = 35
-  child_days = model.of_clinic(plan)[1].evenings.sum(evening => evening.overdue.sum())
+  child_days =
+    model.of_clinic(plan, plan.vaccines[0])[1].evenings.sum(evening => evening.overdue.sum())
   expect tab.texts(css(".village-delay strong"))[1] == (F64(child_days) / (12.0 * 45.0)).to_fixed(1)
 }

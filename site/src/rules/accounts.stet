@@ -10,8 +10,8 @@ pub data Account { carried_over: Int, born: Int, census: Census }
 
 // The births are counted afresh, and not from the census, so that a reader can check the sum.
 pub fn on_day(outlook: Outlook, year: Span, day: Int) -> Account {
-  // Every child is waiting, partway or finished. `forecast.of_plan` claims the births of each
-  // outlook.
+  // Every child is waiting, partway or finished. `forecast.of_vaccine` claims the births of
+  // each outlook.
   claim if outlook.has_its_births(year) and year.has(day) {
     result.carried_over + result.born
       == result.census.waiting + result.census.partway + result.census.finished

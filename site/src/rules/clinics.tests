@@ -1,6 +1,6 @@
 // Small clinics for the tests to generate.
 import ./course { Course, Dose, max_doses }
-import ./plan { Closure, Plan, SparePercent, VialSize, Village }
+import ./plan { Closure, Plan, SparePercent, Vaccine, VialSize, Village }
 import ./register { Turnout }
 import ./samples { on, plan_of, village }
 import ./schedule { Reach, Rhythm }
@@ -68,6 +68,34 @@ pub fn Scenario.plan(self) -> Plan {
     first = first_day - 60 + rain.start * 5 / 4
     last = first + rain.length * (if rain.is_long { 8 } else { 1 }) - 1
     plan.put_closure(Closure { id, village: road, first, last })
+  }
+
+  plan
+}
+
+// The gaps are near the rhythms' steps, so that a visit is often too soon for some and not others.
+pub data OtherVaccine {
+  first_age: DayOfYear,
+  gaps: List<(Few, Few)>,
+  vial_size: VialSize,
+  spare_percent: SparePercent,
+}
+
+// The same clinic, with up to two more vaccines. Their ids go down too.
+pub fn Scenario.plan_with(self, others: [OtherVaccine]) -> Plan {
+  var plan = @plan()
+  for at, other in at_most(2, others) {
+    later = at_most(2, other.gaps).map(((weeks, days)) => {
+      Dose { min_age: other.first_age, min_gap: 7 * (weeks % 4 + 2) + days }
+    })
+
+    plan.vaccines.push(Vaccine {
+      id: 9 - at,
+      name: "Other {at + 1}",
+      course: Course { doses: [Dose { min_age: other.first_age }] + later },
+      vial_size: other.vial_size,
+      spare_percent: other.spare_percent,
+    })
   }
 
   plan

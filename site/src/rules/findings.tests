@@ -1,9 +1,9 @@
 import ./course { Course, Dose }
 import ./plan { Closure, Plan, Village }
-import ./samples { on, plan_of, village }
+import ./samples { on, plan_of, sole_forecast, village }
 
 fn costs_in(plan: Plan) -> List<(Cause, Int)> {
-  in_forecast(forecast.of_plan(plan), plan.year(), on(1, 1))
+  in_forecast(sole_forecast(plan), plan.year(), on(1, 1))
     .map(found => (found.cause, found.child_days))
 }
 
@@ -19,7 +19,7 @@ test "a visit that's too soon isn't charged for the children who stay at home" {
   // Those whom it turns away on 6 July wait from the 9th until 3 August, which is 25 days.
   var plan = plan_of([Village { ..village(1, :every_4_weeks, on(6, 8), births: 30), turnout: 50 }])
   plan.move_visit(1, 0, on(6, 11), :single)
-  stop = forecast.of_plan(plan).outlooks[0].stop(1) else panic("there's no visit in July")
+  stop = sole_forecast(plan).outlooks[0].stop(1) else panic("there's no visit in July")
   turned_away = stop.turned_away else panic("it isn't too soon")
   expect stop.given < stop.due.sum()
   expect costs_in(plan) == [(Cause.too_soon, turned_away.children * 25)]
@@ -31,7 +31,7 @@ test "each of a run of closed visits is charged for its own days" {
   closure = Closure { id: 1, village: 1, first: on(4, 1), last: on(5, 1) }
   var plan = plan_of([village(1, :monthly_date, on(1, 1), births: 30)], closures: [closure])
   plan.vaccines[0].course = Course { doses: [Dose { min_age: 0 }] }
-  [found] = in_forecast(forecast.of_plan(plan), plan.year(), on(1, 1)) else panic("not just one")
+  [found] = in_forecast(sole_forecast(plan), plan.year(), on(1, 1)) else panic("not just one")
   expect found.child_days == 30 * 30 + 60 * 31 and found.worst.visit.day == on(5, 1)
 }
 
@@ -43,6 +43,6 @@ test "a line's worst visit is one that isn't past, if it has one, and its cost i
   ])
   plan.vaccines[0].course = Course { doses: [Dose { min_age: 0 }] }
   (today, worst) = each((on(5, 1), on(5, 1)), (on(5, 2), on(9, 1)), (on(9, 2), on(5, 1)))
-  [found] = in_forecast(forecast.of_plan(plan), plan.year(), today) else panic("not just one")
+  [found] = in_forecast(sole_forecast(plan), plan.year(), today) else panic("not just one")
   expect found.worst.visit.day == worst and found.child_days == costs_in(plan)[0].1
 }

@@ -1,9 +1,10 @@
-// Puts the rules together, to say what a plan leads to for each village and each visit.
+// Puts the rules together, to say what a plan leads to for one vaccine, in each village and at each
+// visit.
 import ./births
 import ./days { Span, is_first_of_month, month_number }
 import ./delay { Delay }
 import ./packing { Pack }
-import ./plan { Closure, Plan, Vaccine, Village }
+import ./plan { Closure, Name, Plan, Vaccine, Village }
 import ./progress { Session, matches }
 import ./register { Register, count_born_by }
 import ./trips { Outcome, PlannedVisit, Trip, can_reach, is_road_closed, is_visit_to }
@@ -22,6 +23,7 @@ pub data TurnedAway { children: Int, days_short: Int }
 // `next_trip` is none only if there's none for over a year. `nearly_due` counts the children, born
 // by then, who come due in the week after it, and are left to wait for the next trip.
 pub type Stop {
+  pub readonly vaccine: Name,
   pub readonly visit: PlannedVisit,
   pub readonly outcome: Outcome,
   pub readonly due: List<Int>,
@@ -64,67 +66,71 @@ pub type Outlook {
     @stops[at].due.sum() >= @stops[at - 1].due.sum() - @stops[at - 1].given
   }
 
-pub data Forecast { outlooks: List<Outlook>, delay: Delay }
+pub data Forecast { vaccine: Vaccine, outlooks: List<Outlook>, delay: Delay }
 
-pub fn of_plan(plan: Plan) -> Forecast {
+pub fn of_vaccine(plan: Plan, vaccine: Vaccine) -> Forecast {
   require plan.has_distinct_villages()
+
+  claim result.vaccine == vaccine
 
   // Each village has an outlook, in the plan's order.
   claim result.outlooks.map(outlook => outlook.village) == plan.villages
 
   // A register keeps to the ages and gaps of its course, so this ties those to what was entered.
-  claim every outlook in result.outlooks { outlook.register.course == plan.vaccines[0].course }
+  claim every outlook in result.outlooks { outlook.register.course == vaccine.course }
 
   claim every outlook in result.outlooks { outlook.has_its_births(plan.year()) }
   claim every outlook in result.outlooks { outlook.has_each_visit_in(plan.year()) }
   claim every outlook in result.outlooks { outlook.keeps_off_closed_roads(plan.closures) }
   claim every outlook in result.outlooks { outlook.has_doses_only_at_stops(plan.year()) }
   claim every outlook in result.outlooks {
-    every stop in outlook.stops { stop.is_packed_for(plan.vaccines[0]) }
+    every stop in outlook.stops { stop.is_packed_for(vaccine) }
   }
 
   claim have_one_trip_a_day(result.outlooks)
   claim lose_the_motorbike_only_to_a_trip(result.outlooks)
   claim are_dosed_on_different_days(result.outlooks)
 
-  span = span_to_play(plan)
+  span = span_to_play(plan, vaccine)
   all_trips = trips.for_plan(plan, span)
   outlooks = plan.villages.map(village => {
     proof trips.each_village_has_its_own(all_trips, plan, span, village)
-    outlook_of(village, all_trips.filter(trip => trip.visit.village == village.id), plan)
+    outlook_of(village, all_trips.filter(trip => trip.visit.village == village.id), plan, vaccine)
   })
 
   proof one_motorbike_is_shared(outlooks, all_trips, plan, span)
-  Forecast { delay: delay.combined(outlooks.map(outlook => outlook.delay)), outlooks }
+  Forecast { vaccine, delay: delay.combined(outlooks.map(outlook => outlook.delay)), outlooks }
 }
 
-pub fn span_to_play(plan: Plan) -> Span {
+pub fn span_to_play(plan: Plan, vaccine: Vaccine) -> Span {
   claim result.first <= plan.year().first and plan.year().last <= result.last
 
   year = plan.year()
-  starts =
-    plan.villages.map(village => progress.lead_in_start(village, plan.vaccines[0].course, year))
+  starts = plan.villages.map(village => progress.lead_in_start(village, vaccine.course, year))
   Span { first: starts.min() else year.first, last: year.last + look_ahead_days }
 }
 
-fn outlook_of(village: Village, own_trips: [Trip], plan: Plan) -> Outlook {
+fn outlook_of(village: Village, own_trips: [Trip], plan: Plan, vaccine: Vaccine) -> Outlook {
   proved require trips.are_trips_to(village, own_trips, plan, plan.year())
-  claim result.village == village and result.register.course == plan.vaccines[0].course
+  claim result.village == village and result.register.course == vaccine.course
   claim result.has_its_births(plan.year())
   claim result.has_each_visit_in(plan.year())
   claim result.keeps_off_closed_roads(plan.closures)
   claim result.has_doses_only_at_stops(plan.year())
-  claim every stop in result.stops { stop.is_packed_for(plan.vaccines[0]) }
+  claim every stop in result.stops { stop.is_packed_for(vaccine) }
   claim result.has_stops_for(own_trips, plan.year())
   claim result.is_visited_only_by(own_trips)
 
   year = plan.year()
-  followed = progress.of_village(village, plan.vaccines[0].course, own_trips, year)
+  followed = progress.of_village(village, vaccine.course, own_trips, year)
   period = Span { ..year, last: year.last + look_ahead_days }
   all_waits = waits.in_register(followed.register, own_trips, period)
   higher = plan.villages[..plan.villages.find(village) else panic("the village is in the plan")]
   next_year = trips.first_made_after(year.last, village, higher, plan.closures)
-  stops = followed.sessions.map(session => stop_of(session, plan, own_trips, all_waits, next_year))
+  stops = followed.sessions.map(session => {
+    stop_of(session, year, vaccine, own_trips, all_waits, next_year)
+  })
+
   spec in_year = own_trips.filter(trip => year.has(trip.visit.day))
   prove stops.size == in_year.size
   prove every at, stop in stops { in_year[at] == stop.trip() }
@@ -158,25 +164,29 @@ fn outlook_of(village: Village, own_trips: [Trip], plan: Plan) -> Outlook {
 }
 
 // `next_year` is the day of the village's first trip after the year.
-fn stop_of(session: Session, plan: Plan, trips: [Trip], waits: [Wait], next_year: Int?) -> Stop {
+fn stop_of(
+  session: Session,
+  year: Span,
+  vaccine: Vaccine,
+  trips: [Trip],
+  waits: [Wait],
+  next_year: Int?,
+) -> Stop {
   claim result.visit == session.trip.visit and result.outcome == session.trip.outcome
   claim result.due == session.due and result.given == session.given
-  claim result.is_packed_for(plan.vaccines[0])
+  claim result.is_packed_for(vaccine)
 
   Trip { visit, outcome } = session.trip
   made_days = trips.filter(trip => trip.outcome == :made).map(trip => trip.visit.day)
-  first_day = plan.year().first
   next_trip = made_days.first_where(day => day > visit.day) else next_year
   Stop {
+    vaccine: vaccine.name,
     visit,
     outcome,
     due: session.due,
     given: session.given,
-    pack: packing.for_children(
-      if outcome == :made { session.due.sum() } else { 0 },
-      plan.vaccines[0],
-    ),
-    previous_trip: made_days.last_where(day => first_day <= day < visit.day),
+    pack: packing.for_children(if outcome == :made { session.due.sum() } else { 0 }, vaccine),
+    previous_trip: made_days.last_where(day => year.first <= day < visit.day),
     next_trip,
     turned_away: turned_away_at(visit, waits),
     nearly_due: nearly_due_at(visit, next_trip, waits),
@@ -222,7 +232,7 @@ pub fn Forecast.stops(self) -> List<Stop> {
   @outlooks.flat_map(outlook => outlook.stops).sorted_by(stop => stop.visit.day)
 }
 
-// The rest of this file spells out what `of_plan` claims.
+// The rest of this file spells out what `of_vaccine` claims.
 
 // The children who are born in the year are added to those carried over, and all stay counted.
 pub spec fn Outlook.has_its_births(self, year: Span) -> Bool {
@@ -266,7 +276,8 @@ pub spec fn Outlook.has_doses_only_at_stops(self, year: Span) -> Bool {
 pub spec fn Stop.is_packed_for(self, vaccine: Vaccine) -> Bool {
   children = if @outcome == :made { @due.sum() } else { 0 }
   hundredths_needed = children * (100 + vaccine.spare_percent)
-  @pack.doses == @pack.vials * vaccine.vial_size
+  @vaccine == vaccine.name
+    and @pack.doses == @pack.vials * vaccine.vial_size
     and (@pack.doses - vaccine.vial_size) * 100 < hundredths_needed <= @pack.doses * 100
 }
 

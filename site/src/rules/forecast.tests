@@ -1,16 +1,17 @@
 import ./births
 import ./census
-import ./clinics { DayOfYear, Few, Scenario }
+import ./clinics { DayOfYear, Few, OtherVaccine, Scenario }
 import ./course { Course, Dose, max_doses }
 import ./example
+import ./joint
 import ./model { Call, Child, Evening }
 import ./plan { Closure, max_villages }
 import ./register { Turnout }
-import ./samples { on, plan_of, village }
+import ./samples { on, plan_of, sole_forecast, village }
 import ./schedule { Rhythm }
 
 fn average_delay(rhythm: Rhythm) -> Int {
-  average = of_plan(plan_of([village(1, rhythm, on(1, 5), births: 300)])).delay.average()
+  average = sole_forecast(plan_of([village(1, rhythm, on(1, 5), births: 300)])).delay.average()
   average.round().to_int_clamped(0, 999)
 }
 
@@ -24,7 +25,7 @@ test "visiting every three weeks is slower than every four" {
 test "putting one visit off by three days makes the next one too soon" {
   var plan = plan_of([village(1, :every_4_weeks, on(6, 8), births: 30)])
   plan.move_visit(1, 0, on(6, 11), :single)
-  forecast = of_plan(plan)
+  forecast = sole_forecast(plan)
   [stop] = forecast.stops().filter(stop => stop.problem() is not none) else panic("not just one")
 
   // Those who had dose 1 on 11 June were born from 31 March to 30 April, and those who had dose 2
@@ -40,7 +41,7 @@ test "a visit on the year's last day is too soon, unless one follows within a we
   (following, days_short) = each((14, none), (15, some(7)))
   plan.move_visit(1, 1, on(12, 31), :single)
   plan.move_visit(1, 2, days.of(2028, 1, following), :single)
-  expect of_plan(plan).stops()[12].turned_away?.days_short == days_short
+  expect sole_forecast(plan).stops()[12].turned_away?.days_short == days_short
 }
 
 test "a trip is only just too early for children whom the next one can dose" {
@@ -49,14 +50,14 @@ test "a trip is only just too early for children whom the next one can dose" {
   var plan = plan_of([village(1, :every_4_weeks, on(5, 14), births: 30)])
   plan.vaccines[0].course.doses.truncate(1)
   plan.move_visit(1, 1, on(5, 17), :single)
-  outlook = of_plan(plan).outlooks[0]
+  outlook = sole_forecast(plan).outlooks[0]
   expect outlook.stop(0)?.next_trip == on(5, 17) and outlook.stop(0)?.nearly_due == 2
   expect outlook.stop(1)?.nearly_due == 7
 }
 
 test "nothing is packed for a trip that isn't made" {
   closure = Closure { id: 1, village: none, first: on(1, 1), last: on(1, 31) }
-  stops = of_plan(plan_of([village(1, :monthly_date, on(1, 5))], closures: [closure])).stops()
+  stops = sole_forecast(plan_of([village(1, :monthly_date, on(1, 5))], closures: [closure])).stops()
   expect stops[0].due.sum() > 0 and stops[0].pack.doses == 0
 }
 
@@ -69,14 +70,14 @@ test "a late visit's next chance is found, however long its road is closed" {
     (days.of(2100, 1, 1), days.of(2100, 1, 5)),
   )
   closure = Closure { id: 1, village: 1, first: on(12, 1), last: reopens - 1 }
-  stops = of_plan(plan_of([village(1, :monthly_date, on(1, 5))], closures: [closure])).stops()
+  stops = sole_forecast(plan_of([village(1, :monthly_date, on(1, 5))], closures: [closure])).stops()
   expect stops[10].next_trip == next_trip and stops[11].next_trip == next_trip
 }
 
 test "a late visit's next chance is found when next year's visits have been put off" {
   var plan = plan_of([village(1, :monthly_date, on(1, 5))])
   plan.move_visit(1, 12, days.of(2028, 12, 5), :onward)
-  expect of_plan(plan).stops()[11].next_trip == days.of(2028, 12, 5)
+  expect sole_forecast(plan).stops()[11].next_trip == days.of(2028, 12, 5)
 }
 
 test "children who stayed at home before the year are carried over, and packed for in January" {
@@ -86,7 +87,7 @@ test "children who stayed at home before the year are carried over, and packed f
   plan.vaccines[0].course = Course { doses: [Dose { min_age: 0 }] }
   (turnout, carried_over, due, doses) = each((100, 1, 40, 50), (50, 41, 80, 90))
   plan.villages[0].turnout = turnout
-  outlook = of_plan(plan).outlooks[0]
+  outlook = sole_forecast(plan).outlooks[0]
   expect census.on_day(outlook.register, on(1, 1) - 1).total() == carried_over
   expect outlook.stops[0].due == [due] and outlook.stops[0].pack.doses == doses
 }
@@ -95,7 +96,7 @@ test "at a low turnout, January finds the whole backlog that the same visits hav
   // Each month has to give 3 doses for each of its 100 births. If a fifth of those due come, it
   // settles at 1,500 due. A few in a thousand would be from before the days that are played.
   plan = plan_of([Village { ..village(1, :monthly_date, on(1, 5), births: 100), turnout: 20 }])
-  expect 1_485 <= of_plan(plan).stops()[0].due.sum() <= 1_515
+  expect 1_485 <= sole_forecast(plan).stops()[0].due.sum() <= 1_515
 }
 
 test "a visit isn't too early for children who aren't born yet, in June or in December" {
@@ -103,7 +104,7 @@ test "a visit isn't too early for children who aren't born yet, in June or in De
   plan.vaccines[0].course = Course { doses: [Dose { min_age: 3 }] }
 
   // Two a day were born on the 26th, 27th and 28th, and come due in the three days after.
-  stops = of_plan(plan).stops()
+  stops = sole_forecast(plan).stops()
   expect [stops[5].nearly_due, stops[11].nearly_due] == [6, 6]
 }
 
@@ -119,19 +120,25 @@ test "children who miss the year's last visit to a clash are packed for in the n
   // Dose 1 is due for the 55 born from 6 October to 30 November. The 28 and the 27 before them
   // are still due for doses 2 and 3.
   plan = Plan { ..with_a_december_clash(), start: each(on(7, 1), days.of(2028, 1, 1)) }
-  stop = of_plan(plan).outlooks[1].stop(1) else panic("there's no such visit")
+  stop = sole_forecast(plan).outlooks[1].stop(1) else panic("there's no such visit")
   expect stop.visit.day == days.of(2028, 1, 11) and stop.due.sum() == 110 and stop.pack.doses == 130
 }
 
 test "a visit after the year isn't a next chance if another village has the motorbike" {
   plan = Plan { ..with_a_december_clash(), start: days.of(2026, 12, 1) }
-  expect of_plan(plan).outlooks[1].stop(-1)?.next_trip == days.of(2028, 1, 11)
+  expect sole_forecast(plan).outlooks[1].stop(-1)?.next_trip == days.of(2028, 1, 11)
 }
 
 // The rest of this file checks the forecast against the slow model, in model.tests.
 
 fn expect_same_as_model(plan: Plan) {
-  (year, forecast, stories) = (plan.year(), of_plan(plan), model.of_clinic(plan))
+  forecasts = joint.of_plan(plan).forecasts
+  expect forecasts.map(forecast => forecast.vaccine) == plan.vaccines
+  for forecast in forecasts { expect_modeled(forecast, plan) }
+}
+
+fn expect_modeled(forecast: Forecast, plan: Plan) {
+  (year, stories) = (plan.year(), model.of_clinic(plan, forecast.vaccine))
   expect (year.first, year.last) == model.first_and_last_day(plan)
   expect forecast.outlooks.map(outlook => outlook.village) == plan.villages
   for at, story in stories {
@@ -177,6 +184,14 @@ test "the forecast matches a model that follows each child through each day" (sc
   expect_same_as_model(scenario.plan())
 }
 
+test "each of several vaccines matches the model, which knows of no other" (
+  scenario: Scenario,
+  others: List<OtherVaccine>,
+) {
+  set_time_limit(120s)
+  expect_same_as_model(scenario.plan_with(others))
+}
+
 test "a new pattern changes nothing that any village's earlier visits found or packed" (
   scenario: Scenario,
   place: Few,
@@ -193,7 +208,7 @@ test "a new pattern changes nothing that any village's earlier visits found or p
 }
 
 fn stops_before(day: Int, plan: Plan) -> List<(PlannedVisit, Outcome, List<Int>, Int, Pack)> {
-  stops = of_plan(plan).stops().filter(stop => stop.visit.day < day)
+  stops = sole_forecast(plan).stops().filter(stop => stop.visit.day < day)
   stops.map(stop => (stop.visit, stop.outcome, stop.due, stop.given, stop.pack))
 }
 
@@ -209,8 +224,8 @@ test "a visit has the same figures whichever twelve months are shown" (
   unshifted.first_place.moves.retain(move => move.2 == :every_visit)
   var plan = Plan { ..unshifted.plan(), closures: [] }
   plan.villages = [Village { ..plan.villages[0], turnout: 100 }]
-  shifted = of_plan(Plan { ..plan, start: days.plus_months(plan.start, months) }).outlooks[0]
-  for stop in of_plan(plan).stops() {
+  shifted = sole_forecast(Plan { ..plan, start: days.plus_months(plan.start, months) }).outlooks[0]
+  for stop in sole_forecast(plan).stops() {
     again = shifted.stop(stop.visit.number) else continue
     expect Call { ..as_call(again), previous_trip: stop.previous_trip } == as_call(stop)
   }
@@ -228,8 +243,8 @@ test "the year's first visit finds much the same backlog if the calendar begins 
   set_time_limit(120s)
   var plan = plan_of([Village { ..village(1, rhythm, on(1, 5), births: 200), turnout }])
   plan.vaccines[0].course.doses = List.filled(dose_count, Dose { min_age: 42 })
-  due = of_plan(plan).stops().first_where(stop => stop.visit.number == 0)?.due.sum() else 0
-  earlier = of_plan(Plan { ..plan, start: days.of(2026, 2, 1) }).outlooks[0].stop(0)
+  due = sole_forecast(plan).stops().first_where(stop => stop.visit.number == 0)?.due.sum() else 0
+  earlier = sole_forecast(Plan { ..plan, start: days.of(2026, 2, 1) }).outlooks[0].stop(0)
   settled = earlier?.due.sum() else panic("that calendar ends with January")
 
   // Turnout is rounded to whole children at each visit, which leaves a few either way.
@@ -263,7 +278,7 @@ test "the longest course, with weekly visits that few come to, takes little memo
   set_time_limit(120s)
   var plan = plan_of([Village { ..village(1, :every_week, on(1, 5), births: 500), turnout: 1 }])
   plan.vaccines[0].course.doses = List.filled(max_doses, Dose { min_age: 0, min_gap: 52 * 7 })
-  expect of_plan(plan).outlooks[0].waits.size < 50_000
+  expect sole_forecast(plan).outlooks[0].waits.size < 50_000
 }
 
 test "the waits grow with the children and their doses, and not with the visits that they miss" (
@@ -272,7 +287,7 @@ test "the waits grow with the children and their doses, and not with the visits 
   // With one village and no rain, a dose is waited for between visits, and then at home.
   var plan = Plan { ..scenario.plan(), closures: [] }
   plan.villages.truncate(1)
-  outlook = of_plan(plan).outlooks[0]
+  outlook = sole_forecast(plan).outlooks[0]
   expect outlook.waits.size <= 2 * outlook.register.groups.sum(group => group.doses.size + 1)
 }
 
@@ -283,7 +298,7 @@ test "at any turnout, each child is accounted for and each overdue day is counte
 ) {
   var plan = scenario.plan()
   plan.villages[0].turnout = turnout
-  (year, outlook) = (plan.year(), of_plan(plan).outlooks[0])
+  (year, outlook) = (plan.year(), sole_forecast(plan).outlooks[0])
   day = year.first + offset
   born = births.during(Span { ..year, last: day }, scenario.first_place.births)
   carried_over = census.on_day(outlook.register, year.first - 1)

@@ -4,7 +4,7 @@
 import time
 import ./census { Census }
 import ./course { Course }
-import ./plan { Plan, Village }
+import ./plan { Plan, Vaccine, Village }
 import ./trips { Outcome }
 import ./waits { Cause }
 
@@ -37,10 +37,11 @@ pub data Evening { census: Census, overdue: List<Int> }
 // A village's year. It has a call for each planned visit, and an evening for each day.
 pub data Story { carried_over: Int = 0, calls: List<Call> = [], evenings: List<Evening> = [] }
 
-pub fn of_clinic(plan: Plan) -> List<Story> {
+// Each vaccine follows its own course, so the model takes one at a time.
+pub fn of_clinic(plan: Plan, vaccine: Vaccine) -> List<Story> {
   var stories = List<Story>(), days_taken = Set<Int>()
   for village in plan.villages {
-    stories.push(story_of(plan, village, calls_to(plan, village, edit days_taken)))
+    stories.push(story_of(plan, vaccine, village, calls_to(plan, village, edit days_taken)))
   }
 
   stories
@@ -48,10 +49,10 @@ pub fn of_clinic(plan: Plan) -> List<Story> {
 
 // The days that the year's children, carried over or born in it, spend due for a dose in the year
 // and the twelve months after.
-pub fn child_days_waited(plan: Plan) -> Int {
+pub fn child_days_waited(plan: Plan, vaccine: Vaccine) -> Int {
   (first, last) = first_and_last_day(plan)
   (_, end) = first_and_last_day(Plan { ..plan, start: last + 1 })
-  course = plan.vaccines[0].course
+  course = vaccine.course
   var waited = 0, days_taken = Set<Int>()
   for village in plan.villages {
     calls = calls_to(plan, village, edit days_taken)
@@ -118,9 +119,9 @@ pub fn calls_to(plan: Plan, village: Village, edit days_taken: Set<Int>) -> List
   calls.sorted_by(call => call.day)
 }
 
-fn story_of(plan: Plan, village: Village, calls: [Call]) -> Story {
+fn story_of(plan: Plan, vaccine: Vaccine, village: Village, calls: [Call]) -> Story {
   (first, last) = first_and_last_day(plan)
-  course = plan.vaccines[0].course
+  course = vaccine.course
   start = first - days_played_before(first, village, course, calls)
 
   // A next trip is looked for until a year after the first later visit whose road is open.
@@ -145,8 +146,8 @@ fn story_of(plan: Plan, village: Village, calls: [Call]) -> Story {
       call.next_trip = trip_days.filter(other => other > day).min()
       if call.outcome == :made {
         call.given = vaccinate(edit children, edit absence, course, village.turnout, day)
-        needed = call.due.sum() * (100 + plan.vaccines[0].spare_percent)
-        while call.vials * plan.vaccines[0].vial_size * 100 < needed { call.vials += 1 }
+        needed = call.due.sum() * (100 + vaccine.spare_percent)
+        while call.vials * vaccine.vial_size * 100 < needed { call.vials += 1 }
       }
 
       if at == 0 { blame_those_left(edit children, call.outcome) }

@@ -124,6 +124,11 @@ pub fn Plan.year(self) -> Span {
   Span { first, last: days.plus_months(first, 12) - 1 }
 }
 
+pub fn Plan.vaccine(self, id: Int) -> Vaccine? { @vaccines.first_where(it => it.id == id) }
+
+// The same clinic, if it gave just this vaccine.
+pub fn Plan.with_only(self, vaccine: Vaccine) -> Plan { Plan { ..self, vaccines: [vaccine] } }
+
 pub fn Plan.village(self, id: Int) -> Village? { @villages.first_where(it => it.id == id) }
 
 pub fn Plan.closure(self, id: Int) -> Closure? { @closures.first_where(it => it.id == id) }

@@ -4,11 +4,11 @@ import ./example
 import ./grips
 import ./model
 import ./plan { Closure, Village }
-import ./samples { on, plan_of, village }
+import ./samples { on, plan_of, sole_forecast, village }
 import ./schedule { Schedule }
 
 fn changes_for(plan: Plan, village: Int, day: Int) -> List<Change> {
-  now = forecast.of_plan(plan)
+  now = sole_forecast(plan)
   stop = now.stops().first_where(stop => stop.visit.village == village and stop.visit.day == day)
   for_stop(plan, now, stop else panic("no visit that day"), on(1, 1)).map(remedy => remedy.change)
 }
@@ -17,6 +17,10 @@ fn taken(remedy: Remedy, plan: Plan) -> Plan {
   var changed = copy plan
   apply(edit changed, remedy.visit, remedy.change)
   changed
+}
+
+fn child_days_waited(plan: Plan) -> Int {
+  plan.vaccines.sum(vaccine => model.child_days_waited(plan, vaccine))
 }
 
 // A visit that's moved keeps its number, and one that a new rhythm begins with keeps its day.
@@ -56,7 +60,7 @@ test "a village that shares each of its days with another is best given a new on
 test "a visit that was dropped on its own village's last isn't offered a move that takes both" {
   var plan = plan_of([village(1, :every_5_weeks, on(1, 12), births: 30)])
   plan.move_visit(1, 2, on(2, 16), :single)
-  now = forecast.of_plan(plan)
+  now = sole_forecast(plan)
   stop = now.outlooks[0].stop(2) else panic("it's in February")
   offered = for_stop(plan, now, stop, on(1, 1))
   expect not offered.is_empty() and offered.all(remedy => is_made_after(remedy, plan))
@@ -72,9 +76,9 @@ test "nothing is offered for a visit that's fine, or when the road never opens" 
 test "each remedy in the example saves what it says, and has its visit made" {
   set_time_limit(120s)
   plan = example.clinic(on(1, 1))
-  (now, waited) = (forecast.of_plan(plan), model.child_days_waited(plan))
+  (now, waited) = (sole_forecast(plan), child_days_waited(plan))
   for remedy in now.stops().flat_map(stop => for_stop(plan, now, stop, plan.year().first)) {
-    expect waited - model.child_days_waited(taken(remedy, plan)) == remedy.child_days_saved
+    expect waited - child_days_waited(taken(remedy, plan)) == remedy.child_days_saved
     expect is_made_after(remedy, plan)
   }
 }
@@ -99,7 +103,7 @@ test "whatever schedule a file has, each remedy has its visit made" (
   var plan = Plan { ..plan_of([Village { ..village(1, :every_week, start), schedule }]), start }
   if not plan.is_sound() { return }
   if is_closed { grips.pull(edit plan, :road(1, start), 60) }
-  now = forecast.of_plan(plan)
+  now = sole_forecast(plan)
   stop = now.stops().last_where(stop => stop.problem() is not none) else return
   for remedy in for_stop(plan, now, stop, plan.year().first) { expect is_made_after(remedy, plan) }
 }
@@ -107,7 +111,7 @@ test "whatever schedule a file has, each remedy has its visit made" (
 test "a lost visit doesn't take along a later one that has been made since" {
   // Village 2 loses every other Monday, such as 15 February, and has its trip on the 22nd.
   plan = plan_of([village(1, :every_2_weeks, on(2, 15)), village(2, :every_week, on(2, 15))])
-  now = forecast.of_plan(plan)
+  now = sole_forecast(plan)
   lost = now.outlooks[1].stop(0) else panic("it's in February")
   expect for_stop(plan, now, lost, on(2, 19))[0].change == :move(on(2, 19), with_later: true)
   expect for_stop(plan, now, lost, on(2, 23)).all(remedy => remedy.change is :move(_, false))
@@ -125,10 +129,10 @@ test "in any clinic, a remedy saves the year's children what the model says that
 ) {
   set_time_limit(120s)
   plan = scenario.plan()
-  now = forecast.of_plan(plan)
+  now = sole_forecast(plan)
   stop = troubled_stop(now, count) else return
   for remedy in for_stop(plan, now, stop, plan.year().first) {
-    expect model.child_days_waited(plan) - model.child_days_waited(taken(remedy, plan))
+    expect child_days_waited(plan) - child_days_waited(taken(remedy, plan))
       == remedy.child_days_saved
   }
 }
@@ -140,7 +144,7 @@ test "on any day in any clinic, no remedy names a past day or changes a past tri
 ) {
   set_time_limit(120s)
   plan = scenario.plan()
-  now = forecast.of_plan(plan)
+  now = sole_forecast(plan)
   stop = troubled_stop(now, count) else return
 
   // Today is up to three months to either side of the visit.

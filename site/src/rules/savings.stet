@@ -13,7 +13,7 @@ pub fn of_change(plan: Plan, now: Forecast, changed: Plan) -> Int {
   require plan.has_distinct_villages() and changed.has_distinct_villages()
 
   year = plan.year()
-  span = Span { ..forecast.span_to_play(changed), last: year_after(year).last }
+  span = Span { ..forecast.span_to_play(changed, now.vaccine), last: year_after(year).last }
   (old_trips, new_trips) = (trips.for_plan(plan, span), trips.for_plan(changed, span))
   changed.villages.sum(village => {
     old_own = old_trips.filter(trip => trip.visit.village == village.id)
@@ -22,7 +22,7 @@ pub fn of_change(plan: Plan, now: Forecast, changed: Plan) -> Int {
 
     proof trips.each_village_has_its_own(new_trips, changed, span, village)
     before = now.outlook(village.id) else panic("a change of visits adds no village")
-    after = progress.of_village(village, plan.vaccines[0].course, new_own, year)
+    after = progress.of_village(village, now.vaccine.course, new_own, year)
     child_days_waited(before.register, village.turnout, old_own, year)
       - child_days_waited(after.register, village.turnout, new_own, year)
   })
