@@ -35,6 +35,8 @@ main { padding-bottom: 2rem; display: grid; grid-template-columns: minmax(0, 1fr
 .top h1 svg { color: var(--made) }
 
 .top .row { --gap: 0.1rem }
+.program { display: flex; align-items: center; gap: 0.5rem; min-width: 0 }
+.program .course { flex: 0 1 auto; overflow-wrap: anywhere }
 .setting { height: auto; padding-block: 0.3rem; background: var(--sheet); font-weight: 400; text-align: start; white-space: normal }
 
 .sheet { background: var(--sheet); border: 1px solid var(--rule); border-radius: 12px; overflow: clip }
@@ -50,7 +52,9 @@ form footer .remove { margin-inline-end: auto }
   :root { --heading-width: 7rem }
   .page { padding-inline: 0.6rem }
   .top h1 { flex-basis: 100%; font-size: 1.15rem }
-  .top .course { flex-basis: 100%; justify-content: start; font-size: 0.82rem }
+  .program { flex-basis: 100% }
+  .program .setting { font-size: 0.82rem }
+  .program .course { flex: 1; justify-content: start }
   .top .year { margin-right: auto }
   .results { padding-inline: 0.6rem }
   .results [role="tablist"] { flex-wrap: wrap; row-gap: 0 }
@@ -59,7 +63,7 @@ form footer .remove { margin-inline-end: auto }
 /* On paper, there's only the course and whichever tab is open, which is usually the packing list. */
 @media print {
   html, body { background: none }
-  .summary, .example, .top .row, .sheet:not(.results), .results [role="tablist"] { display: none !important }
+  .summary, .example, .top .row, .top .vaccines, .sheet:not(.results), .results [role="tablist"] { display: none !important }
   .sheet { border: 0; overflow: visible; background: none }
   main { display: block }
 }

@@ -3,7 +3,7 @@ import json
 import test_tabs { BrowserTab, css, open_tab, role }
 import ./pages { one_village, open_with }
 import ./rules/plan { Closure, Plan }
-import ./rules/samples { on }
+import ./rules/samples { bcg, on }
 
 with test_tabs
 
@@ -24,28 +24,33 @@ fn with_a_closure() -> Plan {
 }
 
 // Each of these buttons writes back something that its form read when it was opened.
-type Button = save_village | remove_village | save_closure | save_course
+type Button = save_village | remove_village | save_closure | save_course | remove_vaccine
 
 fn open_form_with(tab: BrowserTab, button: Button) -> Text {
   match button {
     :save_village | :remove_village => tab.click("Change Chisale")
-    :save_course => tab.click(css(".course"))
+    :save_course | :remove_vaccine => tab.click(css(".course"))
     :save_closure => {
       tab.press_in(css("button.closure"), "enter")
       tab.click("Change dates")
     }
   }
 
-  if button == :remove_village { "Remove village" } else { "Save" }
+  match button {
+    :remove_village => "Remove village"
+    :remove_vaccine => "Remove vaccine"
+    else => "Save"
+  }
 }
 
 test "no form writes over what has changed since it was opened" {
   set_time_limit(120s)
-  tab = open_with(with_a_closure())
+  var other = with_a_closure()
+  other.put_vaccine(bcg)
+  tab = open_with(other)
   button = open_form_with(tab, Button.all[each(0..Button.all.size)])
 
   // Another tab opens a different clinic's plan, which has the same ids.
-  var other = with_a_closure()
   (other.villages[0].name, other.closures[0].last, other.vaccines[0].vial_size) =
     ("Mpando", on(3, 9), 5)
   tab.store(:unsent, "plan", json.encode(other))

@@ -126,6 +126,8 @@ pub fn Plan.year(self) -> Span {
 
 pub fn Plan.vaccine(self, id: Int) -> Vaccine? { @vaccines.first_where(it => it.id == id) }
 
+pub fn Plan.has_several_vaccines(self) -> Bool { @vaccines.size > 1 }
+
 // The same clinic, if it gave just this vaccine.
 pub fn Plan.with_only(self, vaccine: Vaccine) -> Plan { Plan { ..self, vaccines: [vaccine] } }
 
@@ -140,6 +142,38 @@ pub fn Plan.new_village_id(self) -> Int {
 }
 
 pub fn Plan.new_closure_id(self) -> Int { unused_id(@closures.map(closure => closure.id)) }
+
+pub fn Plan.new_vaccine_id(self) -> Int {
+  claim every vaccine in @vaccines { vaccine.id != result }
+
+  unused_id(@vaccines.map(vaccine => vaccine.id))
+}
+
+pub fn Plan.has_room_for(self, vaccine: Vaccine) -> Bool {
+  @vaccines.size < max_vaccines or @vaccines.any(other => other.id == vaccine.id)
+}
+
+// Adds the vaccine at the end, or replaces the one that has its id.
+pub fn Plan.put_vaccine(edit self, vaccine: Vaccine) {
+  require @has_room_for(vaccine)
+  claim @vaccines.has(vaccine) and self == Plan { ..old self, vaccines: @vaccines }
+  claim every at, other in old @vaccines { other.id == vaccine.id or @vaccines.get(at) == other }
+
+  match @vaccines.find_where(other => other.id == vaccine.id) {
+    some(at) => @vaccines[at] = vaccine
+    none => @vaccines.push(vaccine)
+  }
+}
+
+// Does nothing if it's the only one.
+pub fn Plan.remove_vaccine(edit self, id: Int) {
+  spec others = (old @vaccines).filter(vaccine => vaccine.id != id)
+  claim @vaccines == (if others.is_empty() { old @vaccines } else { others })
+  claim self == Plan { ..old self, vaccines: @vaccines }
+
+  kept = @vaccines.filter(vaccine => vaccine.id != id)
+  if not kept.is_empty() { @vaccines = kept }
+}
 
 // Adds the village, or replaces the one that has its id.
 pub fn Plan.put_village(edit self, village: Village) {

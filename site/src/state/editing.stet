@@ -3,7 +3,7 @@ import ../rules/plan { Closure, Vaccine, Village }
 import ./planner
 
 // A form holds what it began with, or none if it's adding something.
-pub type Form = village(Village?) | closure(Closure?) | vaccine(Vaccine) | year
+pub type Form = village(Village?) | closure(Closure?) | vaccine(Vaccine?) | year
 
 pub var form: Form? = none
 
@@ -11,8 +11,8 @@ pub var form: Form? = none
 pub live is_outdated = match @form {
   some(:village(some(village))) => not planner.saved.villages.has(village)
   some(:closure(some(closure))) => not planner.saved.closures.has(closure)
-  some(:vaccine(vaccine)) => planner.saved.vaccines[0] != vaccine
-  some(:village(none) | :closure(none) | :year) | none => false
+  some(:vaccine(some(vaccine))) => not planner.saved.vaccines.has(vaccine)
+  some(:village(none) | :closure(none) | :vaccine(none) | :year) | none => false
 }
 
 pub fn open(chosen: Form) { @form = chosen }

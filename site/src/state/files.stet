@@ -43,6 +43,7 @@ fn replace_plan(replacement: Plan, news: Str) {
   if not await may_replace() { return }
 
   selection.clear()
+  selection.show_vaccine(none)
   planner.change(plan => plan = copy replacement)
   planner.stop_comparing()
   toasts.show("{news} Undo brings back the one before.")

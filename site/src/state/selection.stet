@@ -9,12 +9,28 @@ pub var selected: Selection? = opening_selection()
 // The village whose children are followed.
 pub var village: Int? = none
 
+// The vaccine that was chosen to be shown. While there's none, the first is.
+pub var vaccine: Int? = none
+
+// Otherwise the next vaccine to be given its id would be shown, unasked.
+task forget_a_removed_vaccine {
+  restart on planner.saved.vaccines
+
+  if @vaccine is some(id) and planner.saved.vaccine(id) is none { @vaccine = none }
+}
+
 pub fn select(selection: Selection) {
   @selected = selection
   if selection is :visit(id, _) { follow(id) }
 }
 
 pub fn follow(id: Int) { @village = id }
+
+// "Days better" is about the latest change, and would be taken to be about this choice.
+pub fn show_vaccine(id: Int?) {
+  @vaccine = id
+  planner.stop_comparing()
+}
 
 pub fn clear() { @selected = none }
 

@@ -1,18 +1,29 @@
 // The plan that's on the screen, and what it leads to.
+import ../rules/delay { Delay }
 import ../rules/forecast { of_vaccine }
 import ../rules/joint { of_plan }
+import ../rules/plan { Plan }
 import ./dragging
 import ./planner
+import ./selection
 
 pub live plan = dragging.preview else planner.saved
 pub live year = @plan.year()
 pub live joint = of_plan(@plan)
-pub live forecast = @joint.forecasts[0]
+pub live has_several_vaccines = @plan.has_several_vaccines()
+
+// The vaccine that's shown, and its own forecast.
+live position = @plan.vaccines.find_where(vaccine => vaccine.id == selection.vaccine) else 0
+pub live vaccine = @plan.vaccines[@position]
+pub live forecast = @joint.forecasts[@position]
 
 pub live is_dragging = dragging.preview is not none
 
-// The average delay before this drag, or else before the latest change.
+// That vaccine's delay before this drag, or else before the latest change.
 live earlier_plan = if @is_dragging { some(planner.saved) } else { planner.before }
+pub live earlier_delay = delay_in(@earlier_plan, @vaccine.id)
 
-pub live earlier_delay =
-  @earlier_plan.map(earlier => of_vaccine(earlier, earlier.vaccines[0]).delay)
+fn delay_in(earlier: Plan?, vaccine_id: Int) -> Delay? {
+  clinic = try earlier
+  of_vaccine(clinic, try clinic.vaccine(vaccine_id)).delay
+}

@@ -9,6 +9,8 @@
   padding-inline: 1rem 0.9rem; background: var(--sheet); box-shadow: 1px 0 var(--rule);
 }
 .months .heading, .all-roads { color: var(--muted-foreground); font-size: 0.78rem }
+.whose { display: flex; gap: 0.25em; min-width: 0 }
+.whose strong { overflow: hidden; color: var(--foreground); text-overflow: ellipsis; white-space: nowrap }
 
 .village { display: grid; grid-template-columns: minmax(0, 1fr); gap: 0; flex-shrink: 1; min-width: 0; line-height: 1.3; text-align: start; white-space: normal }
 .name { display: flex; align-items: center; gap: 0.35rem; min-width: 0 }
@@ -30,7 +32,7 @@ small { color: var(--muted-foreground); font-size: 0.72rem }
 @media (max-width: 700px) {
   .heading { padding-inline: 0.6rem }
   [role="group"] .heading { flex-direction: column; align-items: stretch; justify-content: center; gap: 0 }
-  .village small { display: none }
+  .village small, .months span:has(+ .whose) { display: none }
   .village-delay { display: block }
   .village-delay strong { font-size: 0.9rem }
 }

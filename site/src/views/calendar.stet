@@ -22,7 +22,14 @@ pub view Calendar() {
   <div id="calendar" class="scroller">
     <div class="calendar">
       <div class="line months">
-        <div class="heading"><span>"Village"</span><span>"Delay"</span></div>
+        <div class="heading">
+          <span>"Village"</span>
+          if shown.has_several_vaccines {
+            <span class="whose"><strong>{shown.vaccine.name}</strong>" delay"</span>
+          } else {
+            <span>"Delay"</span>
+          }
+        </div>
         <Months/>
       </div>
       <div class="line">

@@ -7,6 +7,7 @@ import ../state/shown
 import ./census_table { CensusTable }
 import ./journeys { Journeys }
 import ./piles { Piles }
+import ./vaccine_menu { VaccineMenu }
 
 pub view Children() {
   outlooks = shown.forecast.outlooks
@@ -26,10 +27,11 @@ pub view Children() {
     >
       for village in shown.plan.villages { <option value={village.id}>{village.name}</option> }
     </select>
+    if shown.has_several_vaccines { <VaccineMenu class="followed" title={shown.vaccine.name}/> }
     <Player/>
   </div>
   <div class="pictures">
-    <Piles key={outlook.village.id} outlook={outlook} day={playback.day}/>
+    <Piles key="{outlook.village.id} {shown.vaccine.id}" outlook={outlook} day={playback.day}/>
     <Journeys outlook={outlook} day={playback.day}/>
   </div>
   <CensusTable day={playback.day}/>

@@ -11,7 +11,7 @@ pub view Forms() {
   match form {
     :village(existing) => <VillageForm key={existing?.id else 0} existing={existing}/>
     :closure(existing) => <ClosureForm key={existing?.id else 0} existing={existing}/>
-    :vaccine(existing) => <VaccineForm key={existing.id} existing={existing}/>
+    :vaccine(existing) => <VaccineForm key={existing?.id else 0} existing={existing}/>
     :year => <YearForm/>
   }
 }

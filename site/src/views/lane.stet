@@ -65,13 +65,14 @@ view Backlog(outlook: Outlook) {
   live layers = shapes.stacked(delay.overdue_by_day(outlook.waits, shown.year))
   live peak = @layers.last()?.max() else 0
   live height = max(max(@peak, 5 * outlook.village.monthly_births), 1)
+  live for_what = if shown.has_several_vaccines { " for {shown.vaccine.name}" } else { "" }
 
   <svg
     class="backlog"
     viewBox="0 {-@height} {shown.year.length()} {@height}"
     preserveAspectRatio="none"
     role="img"
-    aria-label="At worst, {words.children(@peak)} overdue in {outlook.village.name}"
+    aria-label="At worst, {words.children(@peak)} overdue{@for_what} in {outlook.village.name}"
   >
     for cause in Cause.all.reversed() {
       <path data-cause={cause.name} d={shapes.area(@layers[Int(cause)])}/>

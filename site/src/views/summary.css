@@ -4,6 +4,7 @@ p { margin: 0 }
 
 .headline { display: flex; flex: 0 1 35rem; align-items: center; gap: 1rem }
 .headline .muted { flex: 1; font-size: 0.9rem; line-height: 1.3 }
+.headline .muted strong { color: var(--foreground); overflow-wrap: anywhere }
 .figure { min-width: 7.6rem; font: 1.2rem var(--font-heading); white-space: nowrap }
 .figure strong { font-size: 2.9rem; line-height: 1; font-variant-numeric: lining-nums tabular-nums }
 .change { flex: none; width: 7.5rem; height: 1.6rem }

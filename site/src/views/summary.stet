@@ -8,7 +8,11 @@ pub view Summary() {
   <section class="summary" aria-label="Summary">
     <div class="headline">
       <p class="figure"><strong>{@delay.average().to_fixed(1)}</strong>" days"</p>
-      <p class="muted">"is how long the average child waits for doses that are already due"</p>
+      <p class="muted">
+        "is how long the average child waits for "
+        if shown.has_several_vaccines { <strong>{shown.vaccine.name}</strong>" " }
+        "doses that are already due"
+      </p>
       <Change/>
     </div>
     <div class="causes">

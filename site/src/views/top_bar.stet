@@ -4,22 +4,23 @@ import ../state/planner
 import ../state/shown
 import ./commands
 import ./plan_menu { PlanMenu }
+import ./vaccine_menu { VaccineMenu }
 import ./words
 
 pub view TopBar() {
   <header class="page top">
     <h1><Icon name={icons.motorbike}/>"Village Outreach Calendar"</h1>
-    <button
-      class="setting course"
-      data-tip="Change the ages and gaps"
-      on.click={editing.open(:vaccine(planner.saved.vaccines[0]))}
-    >
-      <Icon name={icons.syringe}/>
-      <span>
-        <strong>{shown.plan.vaccines[0].name}</strong>
-        " {words.course(shown.plan.vaccines[0].course)}"
-      </span>
-    </button>
+    <div class="program">
+      <button
+        class="setting course"
+        data-tip="Change the ages and gaps"
+        on.click={editing.open(:vaccine(shown.vaccine))}
+      >
+        <Icon name={icons.syringe}/>
+        <span><strong>{shown.vaccine.name}</strong>" {words.course(shown.vaccine.course)}"</span>
+      </button>
+      <VaccineMenu class="setting vaccines" title={shown.plan.vaccines.size.with_noun("vaccine", "vaccines")}/>
+    </div>
     <button class="setting year" data-tip="Change the months" on.click={editing.open(:year)}>
       <Icon name={icons.calendar_range}/>
       {words.year(shown.year)}

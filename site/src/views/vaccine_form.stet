@@ -1,25 +1,28 @@
 import icons { Icon }
 import unicode
+import widgets/toasts
 import ../rules/course { Age, Course, Dose, Gap, longest_course, max_doses }
 import ../rules/lengths { Length, Unit }
 import ../rules/plan { Name, SparePercent, Vaccine, VialSize }
 import ../state/editing
 import ../state/planner
 import ./form_dialog { FormDialog }
+import ./words
 
 data DoseEntry { age: Length, gap: Length }
 type BadEntry { message: Text }
 
-pub view VaccineForm(existing: Vaccine) {
-  var name: Text = existing.name
-  var entries = existing.course.doses.map(entry_for)
-  var vial_size: VialSize? = existing.vial_size
-  var spare_percent: SparePercent? = existing.spare_percent
+// Adds a vaccine, or changes `existing`.
+pub view VaccineForm(existing: Vaccine?) {
+  var name: Text = existing?.name else ""
+  var entries: List<DoseEntry> = existing?.course.doses.map(entry_for) else [new_entry()]
+  var vial_size: VialSize? = existing?.vial_size
+  var spare_percent: SparePercent? = existing?.spare_percent
   var problem: Text? = none
 
   fn entered() -> Vaccine {
-    Vaccine {
-      id: existing.id,
+    vaccine = Vaccine {
+      id: existing?.id else planner.saved.new_vaccine_id(),
       name: Name.of(unicode.trim(@name))
         else fail BadEntry { message: "Give the vaccine a short name." },
       course: course_for(@entries),
@@ -27,6 +30,13 @@ pub view VaccineForm(existing: Vaccine) {
       spare_percent: @spare_percent
         else fail BadEntry { message: "Give the spare, or 0 for none." },
     }
+
+    if planner.saved.has_namesake(vaccine) {
+      fail BadEntry { message: "Another vaccine has that name." }
+    }
+
+    if not planner.saved.has_room_for(vaccine) { fail BadEntry { message: words.no_more_vaccines } }
+    vaccine
   }
 
   fn save() {
@@ -35,16 +45,11 @@ pub view VaccineForm(existing: Vaccine) {
       return
     }
 
-    planner.change(plan => plan.vaccines[0] = copy vaccine)
+    planner.change(plan => plan.put_vaccine(vaccine))
     editing.close()
   }
 
-  // The new dose's age is left blank, since only the nurse knows it.
-  fn add_dose() {
-    @entries.push(DoseEntry { age: Length { count: none, unit: :weeks }, gap: lengths.of_days(28) })
-  }
-
-  <FormDialog title="Your program's course" problem={@problem} on.save={save()}>
+  <FormDialog title={if existing is none { "Add a vaccine" } else { "Your program's course" }} problem={@problem} on.save={save()}>
     <label>"Vaccine" <input autocomplete="off" value={edit @name}/></label>
     <div class="doses">
       <span></span>
@@ -65,7 +70,7 @@ pub view VaccineForm(existing: Vaccine) {
         type="button"
         class="small"
         disabled={@entries.size >= max_doses}
-        on.click={add_dose()}
+        on.click={@entries.push(new_entry())}
       >
         <Icon name={icons.plus}/>
         "Add a dose"
@@ -83,7 +88,25 @@ pub view VaccineForm(existing: Vaccine) {
       <label>"Doses in a vial" <input inputmode="numeric" value={edit @vial_size}/></label>
       <label>"Spare to pack, %" <input inputmode="numeric" value={edit @spare_percent}/></label>
     </div>
+    view extra() {
+      if existing is some(vaccine) {
+        <button
+          type="button"
+          class="ghost danger remove"
+          disabled={editing.is_outdated or not planner.saved.has_several_vaccines()}
+          on.click={remove(vaccine)}
+        >
+          "Remove vaccine"
+        </button>
+      }
+    }
   </FormDialog>
+}
+
+fn remove(vaccine: Vaccine) {
+  planner.change(plan => plan.remove_vaccine(vaccine.id))
+  editing.close()
+  toasts.show("{vaccine.name} was removed. Undo brings it back.")
 }
 
 view LengthField(label: Str, edit length: Length) {
@@ -93,6 +116,11 @@ view LengthField(label: Str, edit length: Length) {
       for unit in Unit.all { <option value={unit.name}>{unit.name}</option> }
     </select>
   </div>
+}
+
+// A new dose's age is left blank, since only the nurse knows it.
+fn new_entry() -> DoseEntry {
+  DoseEntry { age: Length { count: none, unit: :weeks }, gap: lengths.of_days(28) }
 }
 
 fn entry_for(dose: Dose) -> DoseEntry {

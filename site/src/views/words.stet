@@ -3,7 +3,7 @@ import ../rules/course { Course }
 import ../rules/days { Span }
 import ../rules/lengths
 import ../rules/forecast { Stop }
-import ../rules/plan { Closure, Plan }
+import ../rules/plan { Closure, Plan, max_vaccines }
 
 pub fn children(count: Int) -> Text { count.with_noun("child", "children") }
 
@@ -14,6 +14,8 @@ pub fn child_days(count: Int) -> Text { count.with_noun("child-day", "child-days
 pub const what_a_saving_counts =
   "A saving counts the waiting of the year's children, carried over or born in it, through the "
     + "year and the twelve months after. Children born after the year don't count."
+
+pub const no_more_vaccines = "A plan can't have more than {max_vaccines} vaccines."
 
 // As in "Chisale, Tue 29 Jun, too soon".
 pub fn visit_name(stop: Stop, village_name: Str) -> Text {
