@@ -1,10 +1,10 @@
+import ./clinics { OtherVaccine, Scenario }
 import ./course { Course, Dose }
 import ./plan { Closure, Plan, Village }
-import ./samples { on, plan_of, sole_forecast, village }
+import ./samples { bcg, on, pentavalent, plan_of, sole_forecast, trial, village }
 
 fn costs_in(plan: Plan) -> List<(Cause, Int)> {
-  in_forecast(sole_forecast(plan), plan.year(), on(1, 1))
-    .map(found => (found.cause, found.child_days))
+  in_plan(plan, joint.of_plan(plan), on(1, 1)).map(found => (found.cause, found.child_days))
 }
 
 test "a late closure only costs the days that are left in the year" {
@@ -31,8 +31,8 @@ test "each of a run of closed visits is charged for its own days" {
   closure = Closure { id: 1, village: 1, first: on(4, 1), last: on(5, 1) }
   var plan = plan_of([village(1, :monthly_date, on(1, 1), births: 30)], closures: [closure])
   plan.vaccines[0].course = Course { doses: [Dose { min_age: 0 }] }
-  [found] = in_forecast(sole_forecast(plan), plan.year(), on(1, 1)) else panic("not just one")
-  expect found.child_days == 30 * 30 + 60 * 31 and found.worst.visit.day == on(5, 1)
+  [found] = in_plan(plan, joint.of_plan(plan), on(1, 1)) else panic("not just one")
+  expect found.child_days == 30 * 30 + 60 * 31 and found.worst.day == on(5, 1)
 }
 
 test "a line's worst visit is one that isn't past, if it has one, and its cost is the same" {
@@ -43,6 +43,41 @@ test "a line's worst visit is one that isn't past, if it has one, and its cost i
   ])
   plan.vaccines[0].course = Course { doses: [Dose { min_age: 0 }] }
   (today, worst) = each((on(5, 1), on(5, 1)), (on(5, 2), on(9, 1)), (on(9, 2), on(5, 1)))
-  [found] = in_forecast(sole_forecast(plan), plan.year(), today) else panic("not just one")
-  expect found.worst.visit.day == worst and found.child_days == costs_in(plan)[0].1
+  [found] = in_plan(plan, joint.of_plan(plan), today) else panic("not just one")
+  expect found.worst.day == worst and found.child_days == costs_in(plan)[0].1
 }
+
+test "a line names each vaccine that any of its visits is too soon for, in the plan's order" {
+  // Every visit is too soon for Trial, but for 29 June, which is for Pentavalent alone.
+  var plan = plan_of([village(1, :every_4_weeks, on(1, 12), births: 30)])
+  plan.vaccines = [pentavalent, bcg, trial]
+  plan.move_visit(1, 5, on(6, 4), :single)
+  [found] = in_plan(plan, joint.of_plan(plan), on(1, 1)) else panic("not just one")
+  expect found.vaccines == ["Pentavalent", "Trial"] and found.visits == 13
+}
+
+test "the lines add up the child-days that each vaccine has alone, and count a visit once" (
+  scenario: Scenario,
+  others: List<OtherVaccine>,
+) {
+  set_time_limit(120s)
+  plan = scenario.plan_with(others)
+  singles = plan.vaccines.map(vaccine => plan.with_only(vaccine))
+  alone = singles.map(single => in_plan(single, joint.of_plan(single), on(1, 1)))
+  all_stops = singles.flat_map(single => sole_forecast(single).stops())
+  lines = in_plan(plan, joint.of_plan(plan), on(1, 1))
+  expect lines.size == Set.of(alone.flat_map(own => own.map(subject))).size
+  for line in lines {
+    parts = alone.flat_map(own => own.filter(part => subject(part) == subject(line)))
+    expect line.child_days == parts.sum(part => part.child_days)
+    expect line.vaccines == parts.flat_map(part => part.vaccines)
+
+    marked = all_stops.filter(stop => {
+      stop.visit.village == line.worst.village and stop.problem() == line.cause
+    })
+
+    expect line.visits == Set.of(marked.map(stop => stop.visit)).size
+  }
+}
+
+fn subject(finding: Finding) -> (Int, Cause) { (finding.worst.village, finding.cause) }

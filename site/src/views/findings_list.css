@@ -8,7 +8,7 @@ li { margin: 0 }
 }
 .finding:hover { background: color-mix(in srgb, var(--fill) 24%, transparent) }
 strong { grid-area: village; overflow-wrap: anywhere }
-.trouble { grid-area: trouble; font-size: 0.85rem }
+.trouble { grid-area: trouble; font-size: 0.85rem; overflow-wrap: anywhere }
 .cost { grid-area: cost; color: var(--ink); font-weight: 600; font-variant-numeric: tabular-nums }
 
 .note { margin: 0.8rem 0 0; font-size: 0.82rem }

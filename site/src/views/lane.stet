@@ -1,7 +1,8 @@
 // One road through the year: its closures, its visits, and the children who are left waiting.
 import ../rules/days
 import ../rules/delay
-import ../rules/forecast { Outlook, Stop }
+import ../rules/forecast { Outlook }
+import ../rules/joint { JointStop }
 import ../rules/waits { Cause }
 import ../state/dragging
 import ../state/shown
@@ -15,11 +16,13 @@ pub view AllRoadsLane() {
 }
 
 pub view VillageLane(outlook: Outlook) {
+  live stops = shown.joint.stops_in(outlook.village.id)
+
   <Lane village={outlook.village.id}>
     <Backlog outlook={outlook}/>
     <div class="road"></div>
     // In this order, a visit that's dragged past another isn't taken out of the page.
-    for stop in outlook.stops.sorted_by(stop => stop.visit.number) key stop.visit.number {
+    for stop in @stops.sorted_by(stop => stop.visit.number) key stop.visit.number {
       <Gap stop={stop}/>
       <Marker stop={stop} village_name={outlook.village.name}/>
     }
@@ -81,7 +84,7 @@ view Backlog(outlook: Outlook) {
 }
 
 // The days since the trip before, written under the road between the two.
-view Gap(stop: Stop) {
+view Gap(stop: JointStop) {
   previous = stop.previous_trip else return
 
   if stop.outcome != :made { return }
@@ -90,7 +93,7 @@ view Gap(stop: Stop) {
 
   <span
     class="gap"
-    class.short={stop.turned_away is not none}
+    class.short={stop.problem() == :too_soon}
     aria-hidden="true"
     style.left="{scale.left(shown.year, between)}%"
     style.width="{scale.width(shown.year, between)}%"

@@ -1,7 +1,7 @@
 // The things on a road that can be picked and dragged.
 import ../rules/days
-import ../rules/forecast { Stop }
 import ../rules/grips { Grip }
+import ../rules/joint { JointStop }
 import ../rules/plan { Closure }
 import ../state/dragging
 import ../state/planner
@@ -10,7 +10,7 @@ import ../state/shown
 import ./scale
 import ./words
 
-pub view Marker(stop: Stop, village_name: Str) {
+pub view Marker(stop: JointStop, village_name: Str) {
   live picked = selection.Selection.visit(stop.visit.village, stop.visit.number)
   live grip = Grip.visit(stop.visit.village, stop.visit.number, dragging.reach)
 

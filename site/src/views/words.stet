@@ -1,8 +1,8 @@
 // Phrases that several views share.
 import ../rules/course { Course }
 import ../rules/days { Span }
+import ../rules/joint { JointStop }
 import ../rules/lengths
-import ../rules/forecast { Stop }
 import ../rules/plan { Closure, Plan, max_vaccines }
 
 pub fn children(count: Int) -> Text { count.with_noun("child", "children") }
@@ -15,10 +15,13 @@ pub const what_a_saving_counts =
   "A saving counts the waiting of the year's children, carried over or born in it, through the "
     + "year and the twelve months after. Children born after the year don't count."
 
+pub const what_a_sum_counts =
+  "Child-days are added up over all the vaccines, so a child who waits for two counts twice."
+
 pub const no_more_vaccines = "A plan can't have more than {max_vaccines} vaccines."
 
 // As in "Chisale, Tue 29 Jun, too soon".
-pub fn visit_name(stop: Stop, village_name: Str) -> Text {
+pub fn visit_name(stop: JointStop, village_name: Str) -> Text {
   problem = match stop.problem() {
     some(:too_soon) => ", too soon"
     some(:closure) => ", road closed"
@@ -48,7 +51,13 @@ fn list_of_lengths(in_days: [Int]) -> Text {
   if in_days is [only] { return lengths.label(only) }
   unit = if in_days.all(length => length % 7 == 0) { lengths.Unit.weeks } else { lengths.Unit.days }
   counts = in_days.map(length => "{length / unit.day_count}")
-  "{counts[..counts.size - 1].join(", ")} and {counts[counts.size - 1]} {unit.name}"
+  "{list(counts)} {unit.name}"
+}
+
+// As in "BCG, PCV and Rotavirus".
+pub fn list(items: [Text]) -> Text {
+  if items.size < 2 { return items.join("") }
+  "{items[..items.size - 1].join(", ")} and {items[items.size - 1]}"
 }
 
 // As in "2027" or "Jul 2027 to Jun 2028".
