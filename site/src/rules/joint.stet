@@ -9,13 +9,14 @@ pub data Joint { forecasts: List<Forecast> }
 
 // A planned visit in the year. `stops` has what it comes to for each vaccine, in the plan's order.
 // They count the same children, so their counts mustn't be added up.
-pub data JointStop {
-  visit: PlannedVisit,
-  outcome: Outcome,
-  previous_trip: Int?,
-  next_trip: Int?,
-  stops: List<Stop>,
+pub type JointStop {
+  pub readonly visit: PlannedVisit,
+  pub readonly outcome: Outcome,
+  pub readonly previous_trip: Int?,
+  pub readonly next_trip: Int?,
+  pub readonly stops: List<Stop>,
 }
+  claim every stop in @stops { stop.visit == @visit and stop.outcome == @outcome }
 
 pub fn of_plan(plan: Plan) -> Joint {
   require plan.has_distinct_villages()
@@ -56,9 +57,7 @@ pub fn Joint.stop(self, village: Int, number: Int) -> JointStop? {
 fn Joint.joined_with(self, first: Stop) -> JointStop {
   // No vaccine is left out, and each has its own forecast's figures for this very visit.
   claim result.stops.size == @forecasts.size and every at, stop in result.stops {
-    stop.visit == result.visit
-      and stop.outcome == result.outcome
-      and any outlook in @forecasts[at].outlooks { outlook.stops.has(stop) }
+    any outlook in @forecasts[at].outlooks { outlook.stops.has(stop) }
   }
 
   (visit, outcome) = (first.visit, first.outcome)
@@ -73,7 +72,7 @@ fn Joint.joined_with(self, first: Stop) -> JointStop {
 // What has gone wrong with a visit, if anything has for any vaccine.
 pub fn JointStop.problem(self) -> Cause? {
   claim (result is none) == every stop in @stops { stop.problem() is none }
-  claim if every stop in @stops { stop.outcome == :made } {
+  claim if @outcome == :made {
     (result == :too_soon) == any stop in @stops { stop.turned_away is not none }
   }
 

@@ -1,27 +1,34 @@
 // Changes that would help with a visit that has gone wrong. Each one is tried on the whole plan,
-// so what it saves is after anything that it costs later on or in another village.
+// so what it saves is after anything that it costs later on, in another village or for another
+// vaccine.
+import ./course { Course }
 import ./days { Day, Span }
-import ./forecast { Forecast, Stop }
-import ./plan { Plan, Village }
+import ./forecast { Stop }
+import ./joint { Joint, JointStop }
+import ./plan { Name, Plan, Village }
 import ./savings
 import ./schedule { Rhythm }
 import ./trips { PlannedVisit }
 
 pub type Change = move(day: Int, with_later: Bool) | repeat(Rhythm)
 
-pub data Remedy { visit: PlannedVisit, change: Change, child_days_saved: Int }
+// A vaccine that's left worse off, and by how much.
+pub data Loss { vaccine: Name, child_days: Int }
+
+// `child_days_saved` is for all the vaccines, with the `losses` taken off.
+pub data Remedy { visit: PlannedVisit, change: Change, child_days_saved: Int, losses: List<Loss> }
 
 const most_offered = 2
 
-// The best remedies for a visit, best first. `now` is the plan's own forecast.
-pub fn for_stop(plan: Plan, now: Forecast, stop: Stop, today: Int) -> List<Remedy> {
+// The best remedies for a visit, best first. `now` is what the plan leads to.
+pub fn for_stop(plan: Plan, now: Joint, stop: JointStop, today: Int) -> List<Remedy> {
   claim if stop.outcome == :made and stop.visit.day < today { result.is_empty() }
   claim every remedy in result { remedy.change.day_for(remedy.visit) >= today }
 
   if stop.problem() is none or stop.has_been_made(today) { return [] }
   past_trips = trips.made_in(plan, days.past(today))
   var remedies = List<Remedy>()
-  for change in ideas(plan, stop, today) {
+  for change in all_ideas(plan, stop, today) {
     invariant every remedy in remedies { remedy.change.day_for(remedy.visit) >= today }
 
     var changed = copy plan
@@ -29,9 +36,14 @@ pub fn for_stop(plan: Plan, now: Forecast, stop: Stop, today: Int) -> List<Remed
 
     // A lost visit's later ones can be past too, and have been made.
     if trips.made_in(changed, days.past(today)) != past_trips { continue }
-    child_days_saved = savings.of_change(plan, now, changed)
+    saved = now.forecasts.map(own => (own.vaccine.name, savings.of_change(plan, own, changed)))
+    child_days_saved = saved.sum(((_, child_days)) => child_days)
+    losses = saved.filter_map(((vaccine, child_days)) => {
+      if child_days < 0 { Loss { vaccine, child_days: -child_days } } else { none }
+    })
+
     if child_days_saved > 0 {
-      remedies.push(Remedy { visit: stop.visit, change, child_days_saved })
+      remedies.push(Remedy { visit: stop.visit, change, child_days_saved, losses })
     }
   }
 
@@ -62,7 +74,23 @@ pub fn apply(edit plan: Plan, visit: PlannedVisit, change: Change) {
   }
 }
 
-fn ideas(plan: Plan, stop: Stop, today: Int) -> List<Change> {
+// Each change that would be tried for any of the vaccines alone, once.
+fn all_ideas(plan: Plan, joint: JointStop, today: Int) -> List<Change> {
+  proved require not joint.has_been_made(today)
+  claim every change in result { change.day_for(joint.visit) >= today }
+
+  var changes = List<Change>()
+  for at, stop in joint.stops {
+    if stop.problem() is none { continue }
+    for change in ideas(plan, plan.vaccines[at].course, stop, today) {
+      if not changes.has(change) { changes.push(change) }
+    }
+  }
+
+  changes
+}
+
+fn ideas(plan: Plan, course: Course, stop: Stop, today: Int) -> List<Change> {
   proved require not stop.has_been_made(today)
   claim every change in result { change.day_for(stop.visit) >= today }
 
@@ -87,7 +115,7 @@ fn ideas(plan: Plan, stop: Stop, today: Int) -> List<Change> {
     if free > (earlier else free) { changes.push(:move(free, with_later: true)) }
   }
 
-  if stop.problem() == :too_soon and better_rhythm(plan, stop.visit) is some(rhythm) {
+  if stop.problem() == :too_soon and better_rhythm(plan, course, stop.visit) is some(rhythm) {
     changes.push(:repeat(rhythm))
   }
 
@@ -109,8 +137,8 @@ fn free_day(plan: Plan, village: Int, span: Span, from: Int, step: Int) -> Int? 
 }
 
 // The quickest rhythm that leaves room for the course's shortest gap, unless the visit is on it.
-fn better_rhythm(plan: Plan, visit: PlannedVisit) -> Rhythm? {
-  gap = try plan.vaccines[0].course.doses[1..].map(dose => dose.min_gap).min()
+fn better_rhythm(plan: Plan, course: Course, visit: PlannedVisit) -> Rhythm? {
+  gap = try course.doses[1..].map(dose => dose.min_gap).min()
   rhythm = try Rhythm.all.first_where(rhythm => rhythm.weeks * 7 >= gap)
   current = plan.village(visit.village)?.schedule.pattern_of(visit.number).rhythm
   if current == rhythm { none } else { rhythm }

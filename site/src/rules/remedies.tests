@@ -1,15 +1,22 @@
-import ./clinics { DayOfYear, Few, Scenario }
+import ./clinics { DayOfYear, Few, OtherVaccine, Scenario }
+import ./course { Dose }
 import ./days { Day }
 import ./example
 import ./grips
 import ./model
 import ./plan { Closure, Village }
-import ./samples { on, plan_of, sole_forecast, village }
+import ./samples { bcg, on, pentavalent, plan_of, trial, village }
 import ./schedule { Schedule }
 
+// Every village's visits, earliest first.
+fn all_stops(plan: Plan, now: Joint) -> List<JointStop> {
+  plan.villages.flat_map(village => now.stops_in(village.id)).sorted_by(stop => stop.visit.day)
+}
+
 fn changes_for(plan: Plan, village: Int, day: Int) -> List<Change> {
-  now = sole_forecast(plan)
-  stop = now.stops().first_where(stop => stop.visit.village == village and stop.visit.day == day)
+  now = joint.of_plan(plan)
+  stop = all_stops(plan, now)
+    .first_where(stop => stop.visit.village == village and stop.visit.day == day)
   for_stop(plan, now, stop else panic("no visit that day"), on(1, 1)).map(remedy => remedy.change)
 }
 
@@ -60,8 +67,8 @@ test "a village that shares each of its days with another is best given a new on
 test "a visit that was dropped on its own village's last isn't offered a move that takes both" {
   var plan = plan_of([village(1, :every_5_weeks, on(1, 12), births: 30)])
   plan.move_visit(1, 2, on(2, 16), :single)
-  now = sole_forecast(plan)
-  stop = now.outlooks[0].stop(2) else panic("it's in February")
+  now = joint.of_plan(plan)
+  stop = now.stop(1, 2) else panic("it's in February")
   offered = for_stop(plan, now, stop, on(1, 1))
   expect not offered.is_empty() and offered.all(remedy => is_made_after(remedy, plan))
 }
@@ -76,8 +83,9 @@ test "nothing is offered for a visit that's fine, or when the road never opens" 
 test "each remedy in the example saves what it says, and has its visit made" {
   set_time_limit(120s)
   plan = example.clinic(on(1, 1))
-  (now, waited) = (sole_forecast(plan), child_days_waited(plan))
-  for remedy in now.stops().flat_map(stop => for_stop(plan, now, stop, plan.year().first)) {
+  (now, waited) = (joint.of_plan(plan), child_days_waited(plan))
+  for remedy in all_stops(plan, now)
+      .flat_map(stop => for_stop(plan, now, stop, plan.year().first)) {
     expect waited - child_days_waited(taken(remedy, plan)) == remedy.child_days_saved
     expect is_made_after(remedy, plan)
   }
@@ -103,49 +111,90 @@ test "whatever schedule a file has, each remedy has its visit made" (
   var plan = Plan { ..plan_of([Village { ..village(1, :every_week, start), schedule }]), start }
   if not plan.is_sound() { return }
   if is_closed { grips.pull(edit plan, :road(1, start), 60) }
-  now = sole_forecast(plan)
-  stop = now.stops().last_where(stop => stop.problem() is not none) else return
+  now = joint.of_plan(plan)
+  stop = all_stops(plan, now).last_where(stop => stop.problem() is not none) else return
   for remedy in for_stop(plan, now, stop, plan.year().first) { expect is_made_after(remedy, plan) }
 }
 
 test "a lost visit doesn't take along a later one that has been made since" {
   // Village 2 loses every other Monday, such as 15 February, and has its trip on the 22nd.
   plan = plan_of([village(1, :every_2_weeks, on(2, 15)), village(2, :every_week, on(2, 15))])
-  now = sole_forecast(plan)
-  lost = now.outlooks[1].stop(0) else panic("it's in February")
+  now = joint.of_plan(plan)
+  lost = now.stop(2, 0) else panic("it's in February")
   expect for_stop(plan, now, lost, on(2, 19))[0].change == :move(on(2, 19), with_later: true)
   expect for_stop(plan, now, lost, on(2, 23)).all(remedy => remedy.change is :move(_, false))
 }
 
 // One of the visits that have gone wrong, counting back from the year's last.
-fn troubled_stop(now: Forecast, count: Int) -> Stop? {
-  troubled = now.stops().filter(stop => stop.problem() is not none).reversed()
+fn troubled_stop(plan: Plan, now: Joint, count: Int) -> JointStop? {
+  troubled = all_stops(plan, now).filter(stop => stop.problem() is not none).reversed()
   if troubled.is_empty() { none } else { troubled[count % troubled.size] }
 }
 
 test "in any clinic, a remedy saves the year's children what the model says that it does" (
   scenario: Scenario,
+  others: List<OtherVaccine>,
   count: Few,
 ) {
   set_time_limit(120s)
-  plan = scenario.plan()
-  now = sole_forecast(plan)
-  stop = troubled_stop(now, count) else return
+  plan = scenario.plan_with(others)
+  now = joint.of_plan(plan)
+  stop = troubled_stop(plan, now, count) else return
   for remedy in for_stop(plan, now, stop, plan.year().first) {
-    expect child_days_waited(plan) - child_days_waited(taken(remedy, plan))
-      == remedy.child_days_saved
+    added = plan.vaccines.map(vaccine => Loss {
+      vaccine: vaccine.name,
+      child_days: model.child_days_waited(taken(remedy, plan), vaccine)
+        - model.child_days_waited(plan, vaccine),
+    })
+
+    expect remedy.child_days_saved == -added.sum(loss => loss.child_days)
+    expect remedy.losses == added.filter(loss => loss.child_days > 0)
   }
+}
+
+test "the changes that are tried are those for each vaccine alone, once each" (
+  scenario: Scenario,
+  others: List<OtherVaccine>,
+  count: Few,
+) {
+  set_time_limit(120s)
+  plan = scenario.plan_with(others)
+  stop = troubled_stop(plan, joint.of_plan(plan), count) else return
+  alone = plan.vaccines.flat_map(vaccine => {
+    single = plan.with_only(vaccine)
+    own = joint.of_plan(single).stop(stop.visit.village, stop.visit.number) else panic("it's gone")
+    if own.problem() is none { List<Change>() } else { all_ideas(single, own, plan.year().first) }
+  })
+
+  tried = all_ideas(plan, stop, plan.year().first)
+  expect Set.of(tried) == Set.of(alone) and tried.size == Set.of(alone).size
+}
+
+test "a visit that's too soon by different days for two vaccines is tried on the day for each" {
+  // Three weeks after the last, it's 7 days short for Pentavalent and 2 for the other.
+  var plan = plan_of([village(1, :every_3_weeks, on(6, 1))])
+  plan.vaccines = [pentavalent, bcg, trial]
+  plan.vaccines[2].course.doses[1] = Dose { min_age: 0, min_gap: 23 }
+  stop = joint.of_plan(plan).stop(1, 0) else panic("it's in June")
+  expect all_ideas(plan, stop, on(1, 1)) == [
+    Change.move(on(6, 8), with_later: false),
+    Change.move(on(6, 8), with_later: true),
+    Change.repeat(:every_4_weeks),
+    Change.move(on(6, 3), with_later: false),
+    Change.move(on(6, 3), with_later: true),
+  ]
 }
 
 test "on any day in any clinic, no remedy names a past day or changes a past trip" (
   scenario: Scenario,
+  others: List<OtherVaccine>,
   count: Few,
   offset: DayOfYear,
 ) {
   set_time_limit(120s)
-  plan = scenario.plan()
-  now = sole_forecast(plan)
-  stop = troubled_stop(now, count) else return
+  plan = scenario.plan_with(others)
+  now = joint.of_plan(plan)
+  stop = troubled_stop(plan, now, count) else return
 
   // Today is up to three months to either side of the visit.
   today = stop.visit.day + (offset / 4) * (if offset % 2 == 0 { 1 } else { -1 })

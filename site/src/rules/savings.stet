@@ -8,7 +8,8 @@ import ./register { Register, Turnout }
 import ./trips { Trip }
 import ./waits
 
-// The child-days that are saved if `plan`, whose forecast is `now`, has the visits of `changed`.
+// The child-days that one vaccine is saved if `plan` has the visits of `changed`. `now` is that
+// vaccine's forecast.
 pub fn of_change(plan: Plan, now: Forecast, changed: Plan) -> Int {
   require plan.has_distinct_villages() and changed.has_distinct_villages()
 

@@ -37,7 +37,10 @@ pub view About() {
         <li>
           "A delay is the days that children spend overdue in the year, divided by the year's births."
         </li>
-        <li>"{words.what_a_saving_counts}"</li>
+        <li>
+          "Each vaccine follows its own course, as though it had always been given. The delay figures, the hills and the children who are followed are the shown vaccine's, and all the rest covers them all."
+        </li>
+        <li>"{words.what_a_saving_counts} {words.what_a_sum_counts}"</li>
         <li>
           "A visit is too soon if it turns children away with up to {near_miss_days} days of a gap left, and they then wait over a week."
         </li>

@@ -11,10 +11,10 @@ import ./words
 
 pub view Inspector() {
   <section class="inspector" aria-label="Details">
-    if selection.selected is some(:visit(village, number))
-        and shown.forecast.outlook(village) is some(outlook)
-        and outlook.stop(number) is some(stop) {
-      <VisitDetails stop={stop} village_name={outlook.village.name}/>
+    if selection.selected is some(:visit(id, number))
+        and shown.plan.village(id) is some(village)
+        and shown.joint.stop(id, number) is some(stop) {
+      <VisitDetails joint={stop} village_name={village.name}/>
     } else if selection.selected is some(:closure(id)) and shown.plan.closure(id) is some(closure) {
       <ClosureDetails closure={closure}/>
     } else {

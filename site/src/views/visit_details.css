@@ -12,4 +12,6 @@
 .remedies { display: grid; flex: 0 1 27rem; gap: 0.35rem }
 .remedy { justify-content: space-between; height: auto; padding-block: 0.3rem; font-size: 0.84rem; text-align: start; white-space: normal }
 .remedy small { color: inherit; font-weight: 400; white-space: nowrap }
+.remedy:has(.losses) { display: grid; grid-template-columns: minmax(0, 1fr) auto; row-gap: 0 }
+.losses { grid-column: 1 / -1; font-size: 0.76rem; font-weight: 400; overflow-wrap: anywhere }
 .remedies .small-print { margin: 0; font-size: 0.72rem }

@@ -2,7 +2,8 @@
 import icons { Icon }
 import ../rules/days { Span }
 import ../rules/forecast { Stop }
-import ../rules/remedies { Change, Remedy }
+import ../rules/joint { JointStop }
+import ../rules/remedies { Change, Loss, Remedy }
 import ../rules/trips
 import ../state/dragging
 import ../state/planner
@@ -10,12 +11,14 @@ import ../state/selection
 import ../state/shown
 import ./words
 
-pub view VisitDetails(stop: Stop, village_name: Str) {
+pub view VisitDetails(joint: JointStop, village_name: Str) {
   fn move_by(distance: Int) {
-    dragging.pull(:visit(stop.visit.village, stop.visit.number, dragging.reach), distance)
+    dragging.pull(:visit(joint.visit.village, joint.visit.number, dragging.reach), distance)
   }
 
-  <div class="story" data-cause={stop.problem()?.name}>
+  stop = joint.stops[0]
+
+  <div class="story" data-cause={joint.problem()?.name}>
     <div class="row">
       <h2>"{village_name}, {days.label(stop.visit.day)}"</h2>
       <button
@@ -45,13 +48,13 @@ pub view VisitDetails(stop: Stop, village_name: Str) {
   </dl>
   if stop.has_been_made(planner.today) {
     <div class="remedies"><p class="muted">"This visit has passed."</p></div>
-  } else if stop.problem() is not none and not shown.is_dragging {
-    <Remedies stop={stop}/>
+  } else if joint.problem() is not none and not shown.is_dragging {
+    <Remedies stop={joint}/>
   }
 }
 
-view Remedies(stop: Stop) {
-  live offered = remedies.for_stop(shown.plan, shown.forecast, stop, planner.today)
+view Remedies(stop: JointStop) {
+  live offered = remedies.for_stop(shown.plan, shown.joint, stop, planner.today)
   live clashes_again = stop.outcome == :bike_taken and trips.follows_a_clash(stop.visit, shown.plan)
 
   <div class="remedies">
@@ -68,12 +71,16 @@ view Remedies(stop: Stop) {
         <span>{describe(remedy.change)}</span>
         " "
         <small>"saves {words.child_days(remedy.child_days_saved)}"</small>
+        if not remedy.losses.is_empty() { " " <span class="losses">{describe_losses(remedy.losses)}</span> }
       </button>
     }
     if @offered.is_empty() {
       <p class="muted">"None of the usual moves would help here."</p>
     } else {
-      <p class="muted small-print">"{words.what_a_saving_counts}"</p>
+      <p class="muted small-print">
+        "{words.what_a_saving_counts}"
+        if shown.has_several_vaccines { " {words.what_a_sum_counts}" }
+      </p>
     }
     if @clashes_again {
       <p class="muted">
@@ -100,6 +107,13 @@ fn describe(change: Change) -> Text {
     :move(day, true) => "Move it to {date_of(day)}, with later visits"
     :repeat(rhythm) => "Visit {rhythm.label.lower_ascii()} from this visit on"
   }
+}
+
+// As in "It costs BCG 12 and PCV 26 child-days."
+fn describe_losses(losses: [Loss]) -> Text {
+  if losses is [only] { return "It costs {only.vaccine} {words.child_days(only.child_days)}." }
+  each_one = losses.map(loss => "{loss.vaccine} {loss.child_days.with_commas()}")
+  "It costs {words.list(each_one)} child-days."
 }
 
 fn date_of(day: Int) -> Text {
