@@ -4,7 +4,7 @@ import json
 import test_tabs { BrowserTab, css, open_blank_tab, open_tab, wait }
 import ./pages { choose, one_village, open_file, open_with, text }
 import ./rules/days
-import ./rules/plan { Closure, Plan }
+import ./rules/plan { Closure, Plan, Village }
 import ./rules/samples { on, village }
 import ./rules/schedule { Reach, Rhythm, Schedule }
 
@@ -309,4 +309,42 @@ test "a visit that was lost as the year ended is offered the first free day afte
   tab = open_with(plan)
   tab.click("Chisale, Tue 23 Feb, road closed")
   expect text(tab, ".remedy.primary span") == "Move it to Tue 2 Mar 2027, with later visits"
+}
+
+fn story_of(tab: BrowserTab, visit: Str) -> Text {
+  tab.click(visit)
+  text(tab, ".story p")
+}
+
+test "a past trip is told in the past tense, and so is a next chance that has gone" {
+  tab = open_with(one_village())
+  expect story_of(tab, "Chisale, Tue 12 Jan")
+    == "This trip went ahead. 83 children were due. "
+      + "It was up to a week too early for 7 children, whose next chance was Tue 9 Feb."
+  expect story_of(tab, "Chisale, Tue 9 Feb")
+    == "This trip went ahead. 82 children were due. "
+      + "It was up to a week too early for 7 children, whose next chance is Tue 9 Mar."
+}
+
+test "whatever came of a past visit is in the past tense, and today's isn't" {
+  var plan = three_weekly()
+  plan.put_village(village(2, :every_3_weeks, on(1, 7), births: 0))
+  plan.put_village(Village { ..village(3, :every_4_weeks, on(3, 1)), turnout: 50 })
+  plan.put_closure(Closure { id: 1, village: 3, first: on(1, 4), last: on(1, 4) })
+  tab = open_with(plan)
+  expect without_figures(story_of(tab, "Chisale, Thu 28 Jan, too soon"))
+    == "days too soon. The gap since the last dose hadn't passed for children. "
+      + "The next chance was days later, on Thu Feb."
+  expect story_of(tab, "Village 2, Thu 28 Jan, motorbike elsewhere")
+    == "The motorbike had another trip that day. Nobody was due."
+  expect without_figures(story_of(tab, "Village 3, Mon 4 Jan, road closed"))
+    == "The road was closed. children stayed due. The next chance was days later, on Mon Feb."
+  expect without_figures(story_of(tab, "Village 3, Mon 1 Feb")).starts_with(
+    "This trip went ahead. Of children due, about came. The rest stayed due for the next trip."
+  )
+  expect story_of(tab, "Village 3, Mon 1 Mar").starts_with("This trip goes ahead.")
+}
+
+fn without_figures(story: Str) -> Text {
+  story.split(' ').list().filter(word => word.to_int() is none).join(" ")
 }

@@ -1,7 +1,6 @@
 // What a visit finds, what has gone wrong with it, and what would help.
 import icons { Icon }
 import ../rules/days { Span }
-import ../rules/forecast { Stop }
 import ../rules/joint { JointStop }
 import ../rules/remedies { Change, Loss, Remedy }
 import ../rules/trips
@@ -9,6 +8,7 @@ import ../state/dragging
 import ../state/planner
 import ../state/selection
 import ../state/shown
+import ./story
 import ./words
 
 pub view VisitDetails(joint: JointStop, village_name: Str) {
@@ -38,7 +38,10 @@ pub view VisitDetails(joint: JointStop, village_name: Str) {
         <Icon name={icons.chevron_right}/>
       </button>
     </div>
-    <p><strong>{verdict(stop)}</strong>" {consequence(stop)}{near_miss(stop)}"</p>
+    <p>
+      <strong>{story.verdict(stop, planner.today)}</strong>
+      " {story.consequence(stop, planner.today)}{story.near_miss(stop, planner.today)}"
+    </p>
   </div>
   <dl class="counts">
     for number, due in stop.due key number {
@@ -118,50 +121,4 @@ fn describe_losses(losses: [Loss]) -> Text {
 
 fn date_of(day: Int) -> Text {
   if shown.year.has(day) { days.label(day) } else { days.full_label(day) }
-}
-
-fn verdict(stop: Stop) -> Text {
-  if stop.turned_away is some(turned_away) {
-    return "{words.day_count(turned_away.days_short)} too soon."
-  }
-
-  match stop.outcome {
-    :made => "This trip goes ahead."
-    :road_closed => "The road is closed."
-    :bike_taken => "The motorbike has another trip that day."
-  }
-}
-
-fn consequence(stop: Stop) -> Text {
-  due = stop.due.sum()
-  if stop.turned_away is some(turned_away) {
-    "The gap since the last dose hasn't passed for {words.children(turned_away.children)}. {next_chance(stop)}"
-  } else if due == 0 {
-    "Nobody is due."
-  } else if stop.outcome != :made {
-    "{words.children(due)} will stay due. {next_chance(stop)}"
-  } else if stop.given < due {
-    "Of {words.children(due)} due, about {stop.given} will come. The rest stay due for the next trip."
-  } else {
-    "{words.children(due)} will be due."
-  }
-}
-
-// Some child is nearly always a little too young, so this is mentioned but isn't marked as a
-// problem.
-fn near_miss(stop: Stop) -> Text {
-  if stop.problem() is not none or stop.nearly_due == 0 { return "" }
-  too_early = " It's up to a week too early for {words.children(stop.nearly_due)}"
-  next = stop.next_trip else return "{too_early}. {next_chance(stop)}"
-  "{too_early}, whose next chance is {later_date(next, stop)}."
-}
-
-fn next_chance(stop: Stop) -> Text {
-  next = stop.next_trip else return "No trip gets through for over a year."
-  "The next chance is {words.day_count(next - stop.visit.day)} later, on {later_date(next, stop)}."
-}
-
-// Without its year, a date that's a year or more away would be taken for a nearer one.
-fn later_date(next: Int, stop: Stop) -> Text {
-  if next - stop.visit.day < 365 { days.label(next) } else { days.full_label(next) }
 }
