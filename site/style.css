@@ -15,6 +15,7 @@
   --rain: light-dark(#2b6fae, #74b2ea);
   --alarm: light-dark(#c4391f, #ff8a6e);
   --heading-width: 15.5rem;
+  --details-height: 38vh;
 }
 
 /* Each cause of delay has one color, wherever it's drawn. `--fill` is for areas, and `--ink` is for

@@ -4,7 +4,16 @@
 .inspector :global(h2) { margin: 0; font-size: 1.1rem }
 .inspector :global(p) { margin: 0.15rem 0 0; max-width: 44rem; font-size: 0.9rem; line-height: 1.4 }
 
+/* Several vaccines' counts go beside the rest. */
+@media (min-width: 1100px) {
+  .inspector:has(:global(.by-vaccine)) { display: grid; grid-template: "story counts" auto "remedies counts" 1fr / 27rem minmax(0, 1fr); align-items: start }
+  .inspector :global(.by-vaccine) { grid-area: counts }
+}
+
 /* With many villages, the details stay in sight while the calendar scrolls. */
 @media (min-width: 1100px) and (min-height: 700px) {
   .inspector { position: sticky; bottom: 0; z-index: 6; background: var(--sheet); box-shadow: 0 -1px var(--rule) }
+
+  /* However much there is to say, most of the window is left for the calendar. */
+  .inspector:has(:global(.by-vaccine)) { max-height: var(--details-height); overflow-y: auto }
 }

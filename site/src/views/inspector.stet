@@ -14,7 +14,7 @@ pub view Inspector() {
     if selection.selected is some(:visit(id, number))
         and shown.plan.village(id) is some(village)
         and shown.joint.stop(id, number) is some(stop) {
-      <VisitDetails joint={stop} village_name={village.name}/>
+      <VisitDetails stop={stop} village_name={village.name}/>
     } else if selection.selected is some(:closure(id)) and shown.plan.closure(id) is some(closure) {
       <ClosureDetails closure={closure}/>
     } else {

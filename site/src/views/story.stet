@@ -1,22 +1,59 @@
 // Says what comes of a visit, in the past tense once its day has gone.
 import ../rules/days
-import ../rules/forecast { Stop }
+import ../rules/forecast { Stop, TurnedAway }
+import ../rules/joint { JointStop }
 import ./words
 
-pub fn verdict(stop: Stop, today: Int) -> Text {
-  if stop.turned_away is some(turned_away) {
+pub fn verdict(joint: JointStop, today: Int) -> Text {
+  if joint.stops is [only] and only.turned_away is some(turned_away) {
     return "{words.day_count(turned_away.days_short)} too soon."
   }
 
-  is_past = stop.visit.day < today
-  match stop.outcome {
+  if joint.problem() == :too_soon { return "Too soon for {words.list(joint.troubled())}." }
+  is_past = joint.visit.day < today
+  match joint.outcome {
     :made => "This trip {tense(is_past, "goes", "went")} ahead."
     :road_closed => "The road {tense(is_past, "is", "was")} closed."
     :bike_taken => "The motorbike {tense(is_past, "has", "had")} another trip that day."
   }
 }
 
-pub fn consequence(stop: Stop, today: Int) -> Text {
+// With several vaccines it counts no children, since each vaccine has its own `remarks`.
+pub fn explanation(joint: JointStop, today: Int) -> Text {
+  if joint.stops is [only] { return "{consequence(only, today)}{near_miss(only, today)}" }
+
+  is_past = joint.visit.day < today
+  chance = next_chance(joint.stops[0], today)
+  if joint.problem() == :too_soon {
+    "{gap_not_passed(is_past)}. {chance}"
+  } else if joint.stops.all(stop => stop.due.sum() == 0) {
+    "Nobody {tense(is_past, "is", "was")} due."
+  } else if joint.outcome != :made {
+    "The children {tense(is_past, "will stay", "stayed")} due. {chance}"
+  } else if joint.stops.any(stop => stop.given < stop.due.sum()) {
+    "Those who {tense(is_past, "don't come stay", "didn't come stayed")} due. {chance}"
+  } else {
+    chance
+  }
+}
+
+// What there is to say of one vaccine among several, besides its counts.
+pub fn remarks(stop: Stop, today: Int) -> Text {
+  if stop.turned_away is some(TurnedAway { children, days_short }) {
+    return "{words.day_count(days_short)} too soon for {words.children(children)}."
+  }
+
+  if stop.outcome != :made { return "" }
+  var sentences = List<Text>()
+  if stop.given < stop.due.sum() {
+    sentences.push("About {stop.given} {tense(stop.visit.day < today, "will come", "came")}.")
+  }
+
+  if stop.nearly_due > 0 { sentences.push("Up to a week too early for {stop.nearly_due}.") }
+  sentences.join(" ")
+}
+
+fn consequence(stop: Stop, today: Int) -> Text {
   (due, is_past) = (stop.due.sum(), stop.visit.day < today)
   if stop.turned_away is some(turned_away) {
     "{gap_not_passed(is_past)} for {words.children(turned_away.children)}. {next_chance(stop, today)}"
@@ -38,7 +75,7 @@ fn gap_not_passed(is_past: Bool) -> Text {
 
 // Some child is nearly always a little too young, so this is mentioned but isn't marked as a
 // problem.
-pub fn near_miss(stop: Stop, today: Int) -> Text {
+fn near_miss(stop: Stop, today: Int) -> Text {
   if stop.problem() is not none or stop.nearly_due == 0 { return "" }
   it_is = tense(stop.visit.day < today, "It's", "It was")
   too_early = " {it_is} up to a week too early for {words.children(stop.nearly_due)}"

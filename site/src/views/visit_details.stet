@@ -1,6 +1,7 @@
 // What a visit finds, what has gone wrong with it, and what would help.
 import icons { Icon }
 import ../rules/days { Span }
+import ../rules/forecast { Stop }
 import ../rules/joint { JointStop }
 import ../rules/remedies { Change, Loss, Remedy }
 import ../rules/trips
@@ -9,16 +10,15 @@ import ../state/planner
 import ../state/selection
 import ../state/shown
 import ./story
+import ./vaccine_counts { VaccineCounts }
 import ./words
 
-pub view VisitDetails(joint: JointStop, village_name: Str) {
+pub view VisitDetails(stop: JointStop, village_name: Str) {
   fn move_by(distance: Int) {
-    dragging.pull(:visit(joint.visit.village, joint.visit.number, dragging.reach), distance)
+    dragging.pull(:visit(stop.visit.village, stop.visit.number, dragging.reach), distance)
   }
 
-  stop = joint.stops[0]
-
-  <div class="story" data-cause={joint.problem()?.name}>
+  <div class="story" data-cause={stop.problem()?.name}>
     <div class="row">
       <h2>"{village_name}, {days.label(stop.visit.day)}"</h2>
       <button
@@ -40,20 +40,25 @@ pub view VisitDetails(joint: JointStop, village_name: Str) {
     </div>
     <p>
       <strong>{story.verdict(stop, planner.today)}</strong>
-      " {story.consequence(stop, planner.today)}{story.near_miss(stop, planner.today)}"
+      " {story.explanation(stop, planner.today)}"
     </p>
   </div>
+  if stop.stops is [only] { <Counts stop={only}/> }
+  if stop.has_been_made(planner.today) {
+    <div class="remedies"><p class="muted">"This visit has passed."</p></div>
+  } else if stop.problem() is not none and not shown.is_dragging {
+    <Remedies stop={stop}/>
+  }
+  if stop.stops.size > 1 { <VaccineCounts stops={stop.stops}/> }
+}
+
+view Counts(stop: Stop) {
   <dl class="counts">
     for number, due in stop.due key number {
       <div><dt>"Dose {number + 1} due"</dt><dd>"{due}"</dd></div>
     }
     <div class="pack"><dt>"Doses to pack"</dt><dd>"{stop.pack.doses}"</dd></div>
   </dl>
-  if stop.has_been_made(planner.today) {
-    <div class="remedies"><p class="muted">"This visit has passed."</p></div>
-  } else if joint.problem() is not none and not shown.is_dragging {
-    <Remedies stop={joint}/>
-  }
 }
 
 view Remedies(stop: JointStop) {
