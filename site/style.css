@@ -15,7 +15,6 @@
   --rain: light-dark(#2b6fae, #74b2ea);
   --alarm: light-dark(#c4391f, #ff8a6e);
   --heading-width: 15.5rem;
-  --details-height: 38vh;
 }
 
 /* Each cause of delay has one color, wherever it's drawn. `--fill` is for areas, and `--ink` is for
@@ -41,6 +40,11 @@ main { padding-bottom: 2rem; display: grid; grid-template-columns: minmax(0, 1fr
 .setting { height: auto; padding-block: 0.3rem; background: var(--sheet); font-weight: 400; text-align: start; white-space: normal }
 
 .sheet { background: var(--sheet); border: 1px solid var(--rule); border-radius: 12px; overflow: clip }
+
+/* However much there is to say of several vaccines, most of the window is left for the calendar. */
+@media (min-width: 1100px) and (min-height: 700px) {
+  .sheet:has(.by-vaccine) { --details-height: 38vh; --room-for-details: calc(var(--details-height) + 1rem) }
+}
 
 .results { padding: 0.25rem 1rem 1rem }
 .results [role="tabpanel"] { padding-top: 1rem }

@@ -23,6 +23,8 @@ pub var reach = Reach.onward
 // A finger on an empty road scrolls the calendar, unless this is on.
 pub var finger_draws = false
 
+pub live is_held = @drag is not none
+
 // The plan as it would be if the pointer were let go now.
 pub live preview: Plan? = previewed(planner.saved, @drag)
 

@@ -7,19 +7,25 @@ import ../state/editing
 import ../state/planner
 import ../state/selection
 import ../state/shown
+import ./inspector
 import ./lane { AllRoadsLane, VillageLane }
+import ./pieces
 import ./scale
 
 pub view Calendar() {
-  // A narrow screen shows only a few months, so it starts at those that matter.
   task scroll_to_start {
     await next_draw()
-    lanes = page.rect("#calendar .month-names") else return
-    left = lanes.width * scale.middle(shown.year, day_to_start_at()) / 100.0 - 120.0
-    Window.scroll("calendar", left.to_int_clamped(0, 10_000), 0)
+    scroll_to_what_matters()
+
+    // Turning a phone changes its width. Its height changes whenever the address bar slides away.
+    loop {
+      (width, _) = Window.size()
+      while Window.size().0 == width { await Window.wait_for(["resize"]) }
+      if selection.selected is some(:visit(_, _)) { scroll_to_what_matters() }
+    }
   }
 
-  <div id="calendar" class="scroller">
+  <div id="calendar" class="scroller" on.pointerdown={inspector.note_height()}>
     <div class="calendar">
       <div class="line months">
         <div class="heading">
@@ -50,6 +56,17 @@ pub view Calendar() {
       <button class="primary" on.click={editing.open(:village(none))}>"Add a village"</button>
     </div>
   }
+}
+
+// A narrow screen shows only a few months, so it starts at those that matter.
+fn scroll_to_what_matters() {
+  lanes = page.rect("#calendar .month-names") else return
+  left = lanes.width * scale.middle(shown.year, day_to_start_at()) / 100.0 - 120.0
+  Window.scroll("calendar", left.to_int_clamped(0, 10_000), 0)
+
+  // On a phone, the picked visit can be below the window too.
+  (id, visit) = pieces.picked_marker() else return
+  if visit.y + visit.height > F64(Window.size().1) { Window.scroll_into_view(id) }
 }
 
 fn day_to_start_at() -> Int {

@@ -13,7 +13,6 @@
 /* With many villages, the details stay in sight while the calendar scrolls. */
 @media (min-width: 1100px) and (min-height: 700px) {
   .inspector { position: sticky; bottom: 0; z-index: 6; background: var(--sheet); box-shadow: 0 -1px var(--rule) }
-
-  /* However much there is to say, most of the window is left for the calendar. */
   .inspector:has(:global(.by-vaccine)) { max-height: var(--details-height); overflow-y: auto }
+  .inspector.held:has(:global(.by-vaccine)) { height: var(--height-at-press) }
 }

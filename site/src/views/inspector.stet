@@ -1,7 +1,9 @@
 // The strip under the calendar, which explains whatever is picked.
 import icons { Icon }
+import page
 import ../rules/plan { Closure }
 import ../rules/trips
+import ../state/dragging
 import ../state/editing
 import ../state/selection
 import ../state/shown
@@ -9,8 +11,37 @@ import ./pieces
 import ./visit_details { VisitDetails }
 import ./words
 
+// Several vaccines' details are tall. They keep this height while a visit is held, or they could
+// cover it as it's dragged.
+var height_at_press = 0.0
+
+pub fn note_height() { @height_at_press = page.rect(".inspector")?.height else return }
+
 pub view Inspector() {
-  <section class="inspector" aria-label="Details">
+  live picked_day = if selection.selected is some(:visit(id, number)) {
+    shown.plan.village(id)?.schedule.day_of(number)
+  } else {
+    none
+  }
+
+  task uncover_the_picked_visit {
+    run while shown.has_several_vaccines
+    restart on selection.selected, @picked_day
+
+    await until not dragging.is_held
+    await next_draw()
+    (some((id, visit)), some(own)) = (pieces.picked_marker(), page.rect(".inspector")) else return
+    if own.y < visit.y + visit.height and visit.y < own.y + own.height {
+      Window.scroll_into_view(id)
+    }
+  }
+
+  <section
+    class="inspector"
+    class.held={dragging.is_held}
+    style.--height-at-press="{@height_at_press}px"
+    aria-label="Details"
+  >
     if selection.selected is some(:visit(id, number))
         and shown.plan.village(id) is some(village)
         and shown.joint.stop(id, number) is some(stop) {

@@ -1,5 +1,5 @@
 /* The button is larger than its dot, so that it's easy to catch. */
-.visit { position: absolute; bottom: calc(var(--road-at) - 15px); z-index: 2; display: grid; place-items: center; width: 22px; height: 30px; min-height: 0; padding: 0; translate: -50%; background: none; cursor: grab; touch-action: none; scroll-margin: 4rem 2rem 9rem calc(var(--heading-width) + 2rem) }
+.visit { position: absolute; bottom: calc(var(--road-at) - 15px); z-index: 2; display: grid; place-items: center; width: 22px; height: 30px; min-height: 0; padding: 0; translate: -50%; background: none; cursor: grab; touch-action: none; scroll-margin: 4rem 2rem var(--room-for-details, 9rem) calc(var(--heading-width) + 2rem) }
 .dot {
   width: 15px; height: 15px; border-radius: 50%;
   background: var(--ink, var(--made)); color: var(--sheet); box-shadow: 0 0 0 2px var(--sheet);

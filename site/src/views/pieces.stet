@@ -1,4 +1,5 @@
 // The things on a road that can be picked and dragged.
+import page { Rect }
 import ../rules/days
 import ../rules/grips { Grip }
 import ../rules/joint { JointStop }
@@ -34,6 +35,13 @@ pub view Marker(stop: JointStop, village_name: Str) {
     </span>
     <span class="tag">{days.label(stop.visit.day)}</span>
   </button>
+}
+
+// The id of the picked visit's marker, and where it is in the window.
+pub fn picked_marker() -> (Text, Rect)? {
+  some(:visit(village, number)) = selection.selected else return none
+  id = "visit-{village}-{number}"
+  (id, try page.rect("#{id}"))
 }
 
 pub view ClosureBand(closure: Closure) {

@@ -1,6 +1,6 @@
 .story .row { --gap: 0.1rem }
 .story h2 { min-width: 11rem }
-.story strong { color: var(--ink, var(--made)) }
+.story strong { color: var(--ink, var(--made)); overflow-wrap: anywhere }
 
 .counts { display: flex; flex-wrap: wrap; gap: 0.3rem 1rem; margin: 0 }
 .counts dt { color: var(--muted-foreground); font-size: 0.72rem; font-weight: 400 }
