@@ -71,4 +71,7 @@ form footer .remove { margin-inline-end: auto }
   .summary, .example, .top .row, .top .vaccines, .sheet:not(.results), .results [role="tablist"] { display: none !important }
   .sheet { border: 0; overflow: visible; background: none }
   main { display: block }
+
+  /* The shown vaccine's course would be taken to be the whole list's. */
+  .program.several { display: none }
 }

@@ -53,6 +53,8 @@ test "the packing list has the trips that go ahead, and adds them up" {
     == ["Fri 2 Jul 2027 Village 3 1 1 1 3 10 1", "Tue 27 Jul 2027 Chisale 28 27 28 83 100 10"]
   expect text(tab, ".totals") == "110 doses in 11 vials for 2 trips"
   tab.click("Download CSV")
+  expect tab.downloads()[0].text().lines()[0]
+    == "Date,Village,Dose 1,Dose 2,Dose 3,Children due,Doses to pack,Vials"
   expect tab.downloads()[0].text().lines()[1..]
     == ["2027-07-02,Village 3,1,1,1,3,10,1", "2027-07-27,Chisale,28,27,28,83,100,10"]
 }

@@ -6,12 +6,15 @@ import icons { Icon }
 import time
 import extra/data_table { Column }
 import ../rules/days
-import ../rules/forecast { Forecast }
+import ../rules/joint { Joint }
+import ../rules/plan { Plan, Vaccine }
 import ../state/shown
 
+// One vaccine on one trip.
 data Row {
   date: time.Date,
   village: Text,
+  vaccine: Text,
   due: Int,
   due_by_dose: List<Int>,
   doses: Int,
@@ -23,12 +26,14 @@ Row is fields.Fields
 pub view PackingList() {
   var chosen_month: Int? = none
 
-  live vaccine = shown.plan.vaccines[0]
+  live vaccines = shown.plan.vaccines
   live month = shown.year.months().first_where(month => month.first == @chosen_month)
-  live rows = rows_in(shown.forecast, @month else shown.year)
-  live columns = columns_for(@vaccine.course.doses.size)
-  live table =
-    data_table.table(@rows, row => "{row.date}", @columns, default_sort: "date", is_paged: false)
+  live rows = rows_in(shown.plan, shown.joint, @month else shown.year)
+  live trip_count = (@rows.size / @vaccines.size).with_noun("trip", "trips")
+  live columns = columns_for(@vaccines)
+
+  // The motorbike makes one trip in a day, so a trip is known by its date.
+  live table = data_table.table(@rows, row => "{row.date} {row.vaccine}", @columns, default_sort: "date", is_paged: false)
 
   <div class="row controls">
     <select aria-label="Trips in" value={@month?.first} on.change={@chosen_month = value}>
@@ -38,28 +43,23 @@ pub view PackingList() {
       }
     </select>
     <p class="totals">
-      <strong>
-        "{@rows.sum(row => row.doses).with_noun("dose", "doses")} in "
-        {@rows.sum(row => row.vials).with_noun("vial", "vials")}
-      </strong>
-      " for {@rows.size.with_noun("trip", "trips")}"
+      if @vaccines.size == 1 { <strong>{total_of(@rows)}</strong>" for " }
+      {@trip_count}
     </p>
-    <button
-      class="small end"
-      on.click={download(@table.matching_rows(), @vaccine.course.doses.size)}
-    >
+    <button class="small end" on.click={download(@table.matching_rows(), @vaccines)}>
       <Icon name={icons.download}/>
       "Download CSV"
     </button>
     <button class="small" on.click={Window.print()}><Icon name={icons.printer}/>"Print"</button>
   </div>
-  <data_table.Table table={@table} label="Packing list" empty="No trips go ahead." class="packing">
+  if @vaccines.size > 1 { <Totals vaccines={@vaccines} rows={@rows}/> }
+  <data_table.Table table={@table} label="Packing list" empty="No trips go ahead." class="packing" class.several={@vaccines.size > 1}>
     view cell(row, field) {
       match field {
-        "date" => "{days.full_label(row.date.day_number())}"
+        "date" => <span class.trip-begins={row.vaccine == @vaccines[0].name}>"{days.full_label(row.date.day_number())}"</span>
         "doses" => <strong>"{row.doses}"</strong>
         else => if field.strip_prefix("dose_")?.to_int() is some(number) {
-          "{row.due_by_dose.get(number) else 0}"
+          {row.due_for(number)}
         } else {
           {@table.cell_text(row, field)}
         }
@@ -67,18 +67,47 @@ pub view PackingList() {
     }
   </data_table.Table>
   <p class="muted note">
-    "{@vaccine.name} for every child who is due, plus {@vaccine.spare_percent}% spare, "
-    "rounded up to whole vials of {@vaccine.vial_size}."
+    if @vaccines is [only] {
+      "{only.name} for every child who is due, plus {only.spare_percent}% spare, "
+      "rounded up to whole vials of {only.vial_size}."
+    } else {
+      "Each vaccine is for every child who is due, plus its spare, rounded up to its own vials. "
+      "A child can be due for several, so the children on a trip's rows don't add up."
+    }
   </p>
 }
 
-// The motorbike makes one trip in a day, so a row is known by its date.
-fn rows_in(forecast: Forecast, span: days.Span) -> List<Row> {
-  forecast.outlooks.flat_map(outlook => {
-    made = outlook.stops.filter(stop => stop.outcome == :made and span.has(stop.visit.day))
-    made.map(stop => Row {
+view Totals(vaccines: [Vaccine], rows: [Row]) {
+  <dl class="vaccine-totals">
+    for vaccine in vaccines {
+      <div>
+        <dt>{vaccine.name}</dt>
+        <dd>
+          <strong>{total_of(rows.filter(row => row.vaccine == vaccine.name))}</strong>
+          " "
+          <small>"of {vaccine.vial_size}, with {vaccine.spare_percent}% spare"</small>
+        </dd>
+      </div>
+    }
+  </dl>
+}
+
+// As in "1,300 doses in 130 vials". The rows are all of one vaccine.
+fn total_of(rows: [Row]) -> Text {
+  (doses, vials) = (rows.sum(row => row.doses), rows.sum(row => row.vials))
+  "{doses.with_noun("dose", "doses")} in {vials.with_noun("vial", "vials")}"
+}
+
+// It's blank if the course has no such dose.
+fn Row.due_for(self, number: Int) -> Text { @due_by_dose.get(number).map(due => "{due}") else "" }
+
+fn rows_in(plan: Plan, joint: Joint, span: days.Span) -> List<Row> {
+  plan.villages.flat_map(village => {
+    made = joint.stops_in(village.id).filter(trip => trip.outcome == :made and span.has(trip.visit.day))
+    made.flat_map(trip => trip.stops).map(stop => Row {
       date: days.date(stop.visit.day),
-      village: outlook.village.name,
+      village: village.name,
+      vaccine: stop.vaccine,
       due: stop.due.sum(),
       due_by_dose: stop.due,
       doses: stop.pack.doses,
@@ -87,12 +116,22 @@ fn rows_in(forecast: Forecast, span: days.Span) -> List<Row> {
   })
 }
 
-fn columns_for(dose_count: Int) -> List<Column> {
+fn most_doses(vaccines: [Vaccine]) -> Int {
+  vaccines.map(vaccine => vaccine.course.doses.size).max() else panic("a plan has a vaccine")
+}
+
+// Sorting several vaccines by anything but the date or the village would part a trip's rows.
+fn columns_for(vaccines: [Vaccine]) -> List<Column> {
+  is_sole = vaccines.size == 1
   var columns: List<Column> = [
     data_table.column("date", "Date"),
     data_table.column("village", "Village", cell_class: "card-top"),
   ]
-  for number in 0..dose_count {
+  if not is_sole {
+    columns.push(data_table.column("vaccine", "Vaccine", sortable: false, cell_class: "card-top"))
+  }
+
+  for number in 0..most_doses(vaccines) {
     columns.push(
       data_table.column(
         "dose_{number}",
@@ -104,19 +143,28 @@ fn columns_for(dose_count: Int) -> List<Column> {
     )
   }
 
-  columns + [
-    data_table.column("due", "Children due"),
-    data_table.column("doses", "Doses to pack"),
-    data_table.column("vials", "Vials"),
-  ]
+  columns.append([
+    data_table.column("due", "Children due", sortable: is_sole),
+    data_table.column("doses", "Doses to pack", sortable: is_sole),
+    data_table.column("vials", "Vials", sortable: is_sole),
+  ])
+
+  // At the table's usual widths, a long course would push the doses to pack off a laptop's screen.
+  if not is_sole {
+    for edit column in columns[3..] { column.width = if column.has_data { 112 } else { 64 } }
+  }
+
+  columns
 }
 
-fn download(rows: [Row], dose_count: Int) {
+fn download(rows: [Row], vaccines: [Vaccine]) {
   var sheet = csv.Writer.for_people(',')
-  sheet.write_row(columns_for(dose_count).map(column => column.label))
+  sheet.write_row(columns_for(vaccines).map(column => column.label))
   for row in rows {
-    counts = row.due_by_dose + [row.due, row.doses, row.vials]
-    sheet.write_row(["{row.date}", row.village] + counts.map(count => "{count}"))
+    var cells: List<Text> = ["{row.date}", row.village]
+    if vaccines.size > 1 { cells.push(row.vaccine) }
+    for number in 0..most_doses(vaccines) { cells.push(row.due_for(number)) }
+    sheet.write_row(cells + [row.due, row.doses, row.vials].map(count => "{count}"))
   }
 
   // The mark at the start tells a spreadsheet that the text is UTF-8.

@@ -10,7 +10,7 @@ import ./words
 pub view TopBar() {
   <header class="page top">
     <h1><Icon name={icons.motorbike}/>"Village Outreach Calendar"</h1>
-    <div class="program">
+    <div class="program" class.several={shown.has_several_vaccines}>
       <button
         class="setting course"
         data-tip="Change the ages and gaps"

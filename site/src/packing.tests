@@ -1,0 +1,109 @@
+// The packing list of a plan that has several vaccines.
+import test_tabs { BrowserTab, css, open_tab }
+import ./pages {
+  add_vaccine, choose, delays, one_village, open_file, open_with, show, text, three_vaccines,
+  twelve_vaccines,
+}
+import ./rules/course { Dose, max_doses }
+import ./rules/samples { bcg, on, village }
+
+with test_tabs
+
+fn rows(tab: BrowserTab) -> List<Text> { tab.texts(css(".packing tbody tr")) }
+
+fn totals(tab: BrowserTab) -> Text { text(tab, ".totals, .vaccine-totals :is(dt, strong)") }
+
+fn expect_the_years_figures(tab: BrowserTab) {
+  expect delays(tab) == "Pentavalent 13.5 days | Measles-rubella 27.1 days | BCG 13.4 days"
+  tab.click("Packing list")
+  expect totals(tab)
+    == "13 trips | Pentavalent | 1,300 doses in 130 vials | "
+      + "Measles-rubella | 920 doses in 92 vials | BCG | 780 doses in 39 vials"
+  expect rows(tab)[6..9] == [
+    "Tue 9 Mar 2027 Chisale Pentavalent 27 27 28 82 100 10",
+    "Tue 9 Mar 2027 Chisale Measles-rubella 27 28 55 70 7",
+    "Tue 9 Mar 2027 Chisale BCG 29 29 60 3",
+  ]
+}
+
+test "each vaccine has its own rows and total, after a reload and from a file too" {
+  set_time_limit(120s)
+  tab = open_with(three_vaccines())
+  show(tab, "BCG")
+  expect_the_years_figures(tab)
+  tab.reload()
+  expect_the_years_figures(tab)
+  choose(tab, "Save a copy to a file")
+  phone = open_tab("/", browser: "phone")
+  open_file(phone, tab.downloads()[0].text())
+  expect_the_years_figures(phone)
+}
+
+test "a month has its own totals, and its file has a row for each trip and vaccine" {
+  tab = open_with(three_vaccines())
+  tab.click("Packing list")
+  tab.type("Trips in", "March 2027")
+  expect totals(tab)
+    == "1 trip | Pentavalent | 100 doses in 10 vials | "
+      + "Measles-rubella | 70 doses in 7 vials | BCG | 60 doses in 3 vials"
+  tab.click("Download CSV")
+  expect tab.downloads()[0].text().lines() == [
+    "Date,Village,Vaccine,Dose 1,Dose 2,Dose 3,Children due,Doses to pack,Vials",
+    "2027-03-09,Chisale,Pentavalent,27,27,28,82,100,10",
+    "2027-03-09,Chisale,Measles-rubella,27,28,,55,70,7",
+    "2027-03-09,Chisale,BCG,29,,,29,60,3",
+  ]
+}
+
+test "however the list is sorted, a trip's vaccines are together and in the plan's order" {
+  set_time_limit(120s)
+
+  // The longest course isn't the first, and nobody is due in village 2.
+  var plan = three_vaccines()
+  plan.vaccines.reverse()
+  plan.put_village(village(2, :every_4_weeks, on(6, 2), births: 0))
+  tab = open_with(plan)
+  tab.click("Packing list")
+  tab.type("Trips in", "June 2027")
+  expect rows(tab)[3..6] == [
+    "Wed 2 Jun 2027 Village 2 BCG 0 0 0 0",
+    "Wed 2 Jun 2027 Village 2 Measles-rubella 0 0 0 0 0",
+    "Wed 2 Jun 2027 Village 2 Pentavalent 0 0 0 0 0 0",
+  ]
+  expect text(tab, ".packing th button") == "Date | Village"
+  for heading in ["Date", "Village", "Village"] {
+    tab.click(css(".packing th button", showing: heading))
+    dates = tab.texts(css(".packing td:first-child"))
+    expect dates.size == 12 and dates.chunks(3).all(trip => Set.of(trip).size == 1)
+    expect tab.texts(css(".packing td:nth-child(3)"))
+      .chunks(3)
+      .all(trip => trip == ["BCG", "Measles-rubella", "Pentavalent"])
+  }
+}
+
+test "a list that was sorted by its counts isn't once there's a second vaccine" {
+  tab = open_with(one_village())
+  tab.click("Packing list")
+  tab.click(css(".packing th button", showing: "Children due"))
+  add_vaccine(tab, bcg)
+  expect tab.texts(css(".packing td:nth-child(3)"))[..4] == ["Penta", "BCG", "Penta", "BCG"]
+}
+
+test "every column fits a laptop, and every trip and vaccine is printed within A4" {
+  set_time_limit(120s)
+  var plan = twelve_vaccines()
+  plan.villages[0].name = "W".repeat(60)
+  plan.vaccines[11].name = "M".repeat(60)
+  plan.vaccines[11].course.doses = List.filled(max_doses, Dose { min_age: 0 })
+  tab = open_with(plan)
+  tab.resize(1280, 720)
+  tab.click("Packing list")
+  expect not tab.overflows_horizontally(css("html, .packing, .packing td"))
+
+  // That's the width of A4, inside margins of 12 mm.
+  tab.resize(703, 1030)
+  tab.set_printing(true)
+  expect rows(tab).size == 13 * 12 and tab.count(css(".vaccine-totals dt")) == 12
+  expect tab.texts(css(".packing th")).size == 12 and not tab.is_visible(css(".course"))
+  expect not tab.overflows_horizontally(css("html, .packing, .packing td"))
+}
