@@ -1,6 +1,6 @@
 // The plan that's on the screen, and what it leads to.
 import ../rules/delay { Delay }
-import ../rules/forecast { of_vaccine }
+import ../rules/forecast { Forecast, of_vaccine }
 import ../rules/joint { of_plan }
 import ../rules/plan { Plan }
 import ./dragging
@@ -12,10 +12,12 @@ pub live year = @plan.year()
 pub live joint = of_plan(@plan)
 pub live has_several_vaccines = @plan.has_several_vaccines()
 
-// The vaccine that's shown, and its own forecast.
+// The vaccine that's shown.
 live position = @plan.vaccines.find_where(vaccine => vaccine.id == selection.vaccine) else 0
 pub live vaccine = @plan.vaccines[@position]
-pub live forecast = @joint.forecasts[@position]
+
+// As a live value, this would be gone through and copied at each change.
+pub fn forecast() -> Forecast { @joint.forecasts[@position] }
 
 pub live is_dragging = dragging.preview is not none
 

@@ -42,7 +42,7 @@ pub view Calendar() {
         <div class="heading all-roads">"All roads"</div>
         <AllRoadsLane/>
       </div>
-      for outlook in shown.forecast.outlooks key outlook.village.id {
+      for outlook in shown.forecast().outlooks key outlook.village.id {
         <div class="line" role="group" aria-label={outlook.village.name}>
           <VillageHeading outlook={outlook}/>
           <VillageLane outlook={outlook}/>

@@ -19,7 +19,7 @@ data Row {
 Row is fields.Fields
 
 pub view CensusTable(day: Int) {
-  live rows = shown.forecast.outlooks.map(outlook => row_for(outlook, shown.year, day))
+  live rows = shown.forecast().outlooks.map(outlook => row_for(outlook, shown.year, day))
   live columns = [
     data_table.column("village", "Village"),
     data_table.column("carried_over", "Carried over"),

@@ -10,7 +10,7 @@ import ./piles { Piles }
 import ./vaccine_menu { VaccineMenu }
 
 pub view Children() {
-  outlooks = shown.forecast.outlooks
+  outlooks = shown.forecast().outlooks
 
   if outlooks.is_empty() {
     <p class="empty">"Add a village to follow its children."</p>

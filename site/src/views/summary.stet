@@ -3,7 +3,7 @@ import ../rules/waits { Cause }
 import ../state/shown
 
 pub view Summary() {
-  live delay = shown.forecast.delay
+  live delay = shown.forecast().delay
 
   <section class="summary" aria-label="Summary">
     <div class="headline">
@@ -38,9 +38,9 @@ view Change() {
   <p class="change" role="status">
     if shown.earlier_delay is some(earlier)
         and earlier.births > 0
-        and shown.forecast.delay.births > 0 {
+        and shown.forecast().delay.births > 0 {
       // Both are rounded first, so that this is the difference between the figures that were shown.
-      change = to_a_tenth(shown.forecast.delay.average()) - to_a_tenth(earlier.average())
+      change = to_a_tenth(shown.forecast().delay.average()) - to_a_tenth(earlier.average())
       if change <= -0.05 {
         <span class="badge success">"{change.abs().to_fixed(1)} days better"</span>
       } else if change >= 0.05 {
