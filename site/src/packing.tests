@@ -104,6 +104,19 @@ test "every column fits a laptop, and every trip and vaccine is printed within A
   tab.resize(703, 1030)
   tab.set_printing(true)
   expect rows(tab).size == 13 * 12 and tab.count(css(".vaccine-totals dt")) == 12
+  expect tab.count(css(".packing tbody")) == 13
+  expect rows(tab)[2 * 12 + 1] == "Tue 9 Mar 2027 {"W".repeat(60)} Measles-rubella 27 28 55 70 7"
   expect tab.texts(css(".packing th")).size == 12 and not tab.is_visible(css(".course"))
   expect not tab.overflows_horizontally(css("html, .packing, .packing td"))
+  tab.set_printing(false)
+  expect tab.count(css(".packing tbody")) == 1
+}
+
+test "the Print button lays out every row before the browser is asked to print" {
+  var plan = three_vaccines()
+  plan.vaccines.truncate(each(1, 3))
+  tab = open_with(plan)
+  tab.click("Packing list")
+  tab.click("Print")
+  expect tab.count(css(".on-paper tbody tr")) == 13 * plan.vaccines.size
 }

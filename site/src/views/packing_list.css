@@ -8,24 +8,24 @@
 .vaccine-totals dt { color: var(--foreground); font-size: inherit; overflow-wrap: anywhere }
 .vaccine-totals small { display: block; color: var(--muted-foreground); font-size: inherit }
 
-/* Each row has its date, so that it can be read on any sheet, and a trip's first stands out. */
+/* A trip's first row stands out. */
 .several .trip-begins { font-weight: 700 }
+.several :global(tr):has(.trip-begins) { --row-background: color-mix(in srgb, var(--on-track) 35%, var(--sheet)) }
 .several :global(td:is(:nth-child(2), :nth-child(3))) { overflow-wrap: anywhere; white-space: normal }
 
-@media screen {
-  .packing { max-height: 70vh }
-  .several :global(tr):has(.trip-begins) { --row-background: color-mix(in srgb, var(--on-track) 35%, var(--sheet)) }
-}
+/* Up to twelve columns have to fit A4. */
+.on-paper { width: 100%; border-collapse: collapse }
+.on-paper tbody { break-inside: avoid }
+.on-paper tr + tr:last-child td { border-bottom: 1pt solid black }
+.on-paper :is(th, td) { height: auto; padding: 1pt 3pt; font-size: 9pt; line-height: 1.2; white-space: normal }
+.on-paper th { font-size: 8pt; vertical-align: bottom }
+.on-paper td:first-child { width: 1%; white-space: nowrap }
+.on-paper td:not(.count) { overflow-wrap: anywhere }
+.on-paper .count { width: 1%; text-align: end }
+.on-paper td:nth-last-child(2), .on-paper tr:first-child:not(:last-child) td:nth-child(-n + 2) { font-weight: 700 }
 
-/* Several vaccines have up to twelve columns and thousands of rows, which have to fit A4. */
+@media screen { .packing { max-height: 70vh } }
 @media print {
   .controls button { display: none }
   .vaccine-totals { font-size: 8pt }
-  .several :global(:is(tr, th, td)) { height: auto; break-inside: avoid }
-  .several :global(:is(th, td)) { padding: 1pt 3pt; font-size: 9pt; line-height: 1.2 }
-  .several :global(th) { font-size: 8pt; white-space: normal }
-  .several :global(th svg) { display: none }
-  .several :global(:is(th, td).numeric) { width: 1%; min-width: 0; max-width: none }
-  .several :global(td:first-child) { width: 1%; white-space: nowrap }
-  .several :global(tr):has(.trip-begins) :global(td) { border-top: 1pt solid black }
 }

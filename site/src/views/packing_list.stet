@@ -25,6 +25,7 @@ Row is fields.Fields
 
 pub view PackingList() {
   var chosen_month: Int? = none
+  var is_printing = false
 
   live vaccines = shown.plan.vaccines
   live month = shown.year.months().first_where(month => month.first == @chosen_month)
@@ -34,6 +35,27 @@ pub view PackingList() {
 
   // The motorbike makes one trip in a day, so a trip is known by its date.
   live table = data_table.table(@rows, row => "{row.date} {row.vaccine}", @columns, default_sort: "date", is_paged: false)
+
+  task notice_printing {
+    loop {
+      await Window.wait_for(["beforeprint"])
+      @is_printing = true
+    }
+  }
+
+  task notice_printed {
+    loop {
+      await Window.wait_for(["afterprint"])
+      @is_printing = false
+    }
+  }
+
+  // Nothing is drawn while `Window.print` runs, so the rows have to be there first.
+  fn print() {
+    @is_printing = true
+    await next_draw()
+    Window.print()
+  }
 
   <div class="row controls">
     <select aria-label="Trips in" value={@month?.first} on.change={@chosen_month = value}>
@@ -50,22 +72,26 @@ pub view PackingList() {
       <Icon name={icons.download}/>
       "Download CSV"
     </button>
-    <button class="small" on.click={Window.print()}><Icon name={icons.printer}/>"Print"</button>
+    <button class="small" on.click={await print()}><Icon name={icons.printer}/>"Print"</button>
   </div>
   if @vaccines.size > 1 { <Totals vaccines={@vaccines} rows={@rows}/> }
-  <data_table.Table table={@table} label="Packing list" empty="No trips go ahead." class="packing" class.several={@vaccines.size > 1}>
-    view cell(row, field) {
-      match field {
-        "date" => <span class.trip-begins={row.vaccine == @vaccines[0].name}>"{days.full_label(row.date.day_number())}"</span>
-        "doses" => <strong>"{row.doses}"</strong>
-        else => if field.strip_prefix("dose_")?.to_int() is some(number) {
-          {row.due_for(number)}
-        } else {
-          {@table.cell_text(row, field)}
+  if @is_printing {
+    <OnPaper rows={@table.matching_rows()} vaccines={@vaccines}/>
+  } else {
+    <data_table.Table table={@table} label="Packing list" empty="No trips go ahead." class="packing" class.several={@vaccines.size > 1}>
+      view cell(row, field) {
+        match field {
+          "date" => <span class.trip-begins={row.vaccine == @vaccines[0].name}>"{days.full_label(row.date.day_number())}"</span>
+          "doses" => <strong>"{row.doses}"</strong>
+          else => if field.strip_prefix("dose_")?.to_int() is some(number) {
+            {row.due_for(number)}
+          } else {
+            {@table.cell_text(row, field)}
+          }
         }
       }
-    }
-  </data_table.Table>
+    </data_table.Table>
+  }
   <p class="muted note">
     if @vaccines is [only] {
       "{only.name} for every child who is due, plus {only.spare_percent}% spare, "
@@ -75,6 +101,30 @@ pub view PackingList() {
       "A child can be due for several, so the children on a trip's rows don't add up."
     }
   </p>
+}
+
+// This keeps each trip on one sheet. The data table also takes over a minute to print a busy year's
+// thousands of rows.
+view OnPaper(rows: [Row], vaccines: [Vaccine]) {
+  <table class="packing on-paper" aria-label="Packing list">
+    <thead>
+      <tr>
+        for column in columns_for(vaccines) key column.field { <th scope="col" class.count={column.field is not "date" | "village" | "vaccine"}>{column.label}</th> }
+      </tr>
+    </thead>
+    for trip in rows.chunks(vaccines.size) key "{trip[0].date}" {
+      <tbody>
+        for at, row in trip key at {
+          <tr>
+            <td>{days.full_label(row.date.day_number())}</td>
+            <td>{row.village}</td>
+            if vaccines.size > 1 { <td>{row.vaccine}</td> }
+            for place, count in row.counts(most_doses(vaccines)) key place { <td class="count">{count}</td> }
+          </tr>
+        }
+      </tbody>
+    }
+  </table>
 }
 
 view Totals(vaccines: [Vaccine], rows: [Row]) {
@@ -100,6 +150,11 @@ fn total_of(rows: [Row]) -> Text {
 
 // It's blank if the course has no such dose.
 fn Row.due_for(self, number: Int) -> Text { @due_by_dose.get(number).map(due => "{due}") else "" }
+
+// The cells that follow the names.
+fn Row.counts(self, dose_count: Int) -> List<Text> {
+  List.filled_by(dose_count, number => @due_for(number)) + ["{@due}", "{@doses}", "{@vials}"]
+}
 
 fn rows_in(plan: Plan, joint: Joint, span: days.Span) -> List<Row> {
   plan.villages.flat_map(village => {
@@ -163,8 +218,7 @@ fn download(rows: [Row], vaccines: [Vaccine]) {
   for row in rows {
     var cells: List<Text> = ["{row.date}", row.village]
     if vaccines.size > 1 { cells.push(row.vaccine) }
-    for number in 0..most_doses(vaccines) { cells.push(row.due_for(number)) }
-    sheet.write_row(cells + [row.due, row.doses, row.vials].map(count => "{count}"))
+    sheet.write_row(cells + row.counts(most_doses(vaccines)))
   }
 
   // The mark at the start tells a spreadsheet that the text is UTF-8.
