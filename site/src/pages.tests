@@ -43,11 +43,16 @@ pub fn open_file(tab: BrowserTab, contents: Str) {
 }
 
 // The same village, with Pentavalent, Measles-rubella and BCG.
-pub fn three_vaccines() -> Plan { Plan { ..one_village(), vaccines: [pentavalent, measles, bcg] } }
+pub fn three_vaccines() -> Plan {
+  Plan { ..one_village(), vaccines: [pentavalent, measles, bcg] }
+}
 
 pub fn twelve_vaccines() -> Plan {
   var plan = three_vaccines()
-  for id in 4..=max_vaccines { plan.put_vaccine(Vaccine { ..pentavalent, id, name: "Vaccine {id}" }) }
+  for id in 4..=max_vaccines {
+    plan.put_vaccine(Vaccine { ..pentavalent, id, name: "Vaccine {id}" })
+  }
+
   plan
 }
 

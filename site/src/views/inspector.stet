@@ -15,7 +15,9 @@ import ./words
 // cover it as it's dragged.
 var height_at_press = 0.0
 
-pub fn note_height() { @height_at_press = page.rect(".inspector")?.height else return }
+pub fn note_height() {
+  @height_at_press = page.rect(".inspector")?.height else return
+}
 
 pub view Inspector() {
   live picked_day = if selection.selected is some(:visit(id, number)) {

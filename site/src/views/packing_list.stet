@@ -34,7 +34,13 @@ pub view PackingList() {
   live columns = columns_for(@vaccines)
 
   // The motorbike makes one trip in a day, so a trip is known by its date.
-  live table = data_table.table(@rows, row => "{row.date} {row.vaccine}", @columns, default_sort: "date", is_paged: false)
+  live table = data_table.table(
+    @rows,
+    row => "{row.date} {row.vaccine}",
+    @columns,
+    default_sort: "date",
+    is_paged: false,
+  )
 
   task notice_printing {
     loop {
@@ -78,10 +84,18 @@ pub view PackingList() {
   if @is_printing {
     <OnPaper rows={@table.matching_rows()} vaccines={@vaccines}/>
   } else {
-    <data_table.Table table={@table} label="Packing list" empty="No trips go ahead." class="packing" class.several={@vaccines.size > 1}>
+    <data_table.Table
+      table={@table}
+      label="Packing list"
+      empty="No trips go ahead."
+      class="packing"
+      class.several={@vaccines.size > 1}
+    >
       view cell(row, field) {
         match field {
-          "date" => <span class.trip-begins={row.vaccine == @vaccines[0].name}>"{days.full_label(row.date.day_number())}"</span>
+          "date" => <span class.trip-begins={row.vaccine == @vaccines[0].name}>
+            "{days.full_label(row.date.day_number())}"
+          </span>
           "doses" => <strong>"{row.doses}"</strong>
           else => if field.strip_prefix("dose_")?.to_int() is some(number) {
             {row.due_for(number)}
@@ -109,7 +123,11 @@ view OnPaper(rows: [Row], vaccines: [Vaccine]) {
   <table class="packing on-paper" aria-label="Packing list">
     <thead>
       <tr>
-        for column in columns_for(vaccines) key column.field { <th scope="col" class.count={column.field is not "date" | "village" | "vaccine"}>{column.label}</th> }
+        for column in columns_for(vaccines) key column.field {
+          <th scope="col" class.count={column.field is not "date" | "village" | "vaccine"}>
+            {column.label}
+          </th>
+        }
       </tr>
     </thead>
     for trip in rows.chunks(vaccines.size) key "{trip[0].date}" {
@@ -119,7 +137,9 @@ view OnPaper(rows: [Row], vaccines: [Vaccine]) {
             <td>{days.full_label(row.date.day_number())}</td>
             <td>{row.village}</td>
             if vaccines.size > 1 { <td>{row.vaccine}</td> }
-            for place, count in row.counts(most_doses(vaccines)) key place { <td class="count">{count}</td> }
+            for place, count in row.counts(most_doses(vaccines)) key place {
+              <td class="count">{count}</td>
+            }
           </tr>
         }
       </tbody>
@@ -158,7 +178,8 @@ fn Row.counts(self, dose_count: Int) -> List<Text> {
 
 fn rows_in(plan: Plan, joint: Joint, span: days.Span) -> List<Row> {
   plan.villages.flat_map(village => {
-    made = joint.stops_in(village.id).filter(trip => trip.outcome == :made and span.has(trip.visit.day))
+    made =
+      joint.stops_in(village.id).filter(trip => trip.outcome == :made and span.has(trip.visit.day))
     made.flat_map(trip => trip.stops).map(stop => Row {
       date: days.date(stop.visit.day),
       village: village.name,
@@ -206,7 +227,9 @@ fn columns_for(vaccines: [Vaccine]) -> List<Column> {
 
   // At the table's usual widths, a long course would push the doses to pack off a laptop's screen.
   if not is_sole {
-    for edit column in columns[3..] { column.width = if column.has_data { 112 } else { 64 } }
+    for edit column in columns[3..] {
+      column.width = if column.has_data { 112 } else { 64 }
+    }
   }
 
   columns

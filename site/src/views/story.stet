@@ -49,7 +49,10 @@ pub fn remarks(stop: Stop, today: Int) -> Text {
     sentences.push("About {stop.given} {tense(stop.visit.day < today, "will come", "came")}.")
   }
 
-  if stop.nearly_due > 0 { sentences.push("Up to a week too early for {stop.nearly_due}.") }
+  if stop.nearly_due > 0 {
+    sentences.push("Up to a week too early for {stop.nearly_due}.")
+  }
+
   sentences.join(" ")
 }
 
@@ -95,4 +98,6 @@ fn later_date(next: Int, stop: Stop) -> Text {
   if next - stop.visit.day < 365 { days.label(next) } else { days.full_label(next) }
 }
 
-fn tense(is_past: Bool, coming: Text, past: Text) -> Text { if is_past { past } else { coming } }
+fn tense(is_past: Bool, coming: Text, past: Text) -> Text {
+  if is_past { past } else { coming }
+}

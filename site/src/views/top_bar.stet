@@ -19,7 +19,10 @@ pub view TopBar() {
         <Icon name={icons.syringe}/>
         <span><strong>{shown.vaccine.name}</strong>" {words.course(shown.vaccine.course)}"</span>
       </button>
-      <VaccineMenu class="setting vaccines" title={shown.plan.vaccines.size.with_noun("vaccine", "vaccines")}/>
+      <VaccineMenu
+        class="setting vaccines"
+        title={shown.plan.vaccines.size.with_noun("vaccine", "vaccines")}
+      />
     </div>
     <button class="setting year" data-tip="Change the months" on.click={editing.open(:year)}>
       <Icon name={icons.calendar_range}/>

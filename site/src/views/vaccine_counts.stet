@@ -17,16 +17,23 @@ pub view VaccineCounts(stops: [Stop]) {
     remarks: story.remarks(stop, planner.today),
     is_too_soon: stop.turned_away is not none,
   })
+
   live columns = columns_for(stops.map(stop => stop.due.size).max() else 0)
   live table = data_table.table(@rows, row => row.vaccine, @columns)
 
-  <data_table.Table table={@table} label="Children due and doses to pack" class="by-vaccine" cards={false}>
+  <data_table.Table
+    table={@table}
+    label="Children due and doses to pack"
+    class="by-vaccine"
+    cards={false}
+  >
     view cell(row, field) {
       match field {
         "vaccine" => <span class="vaccine" class.too-soon={row.is_too_soon}>{row.vaccine}</span>
         "doses" => <strong class="to-pack">"{row.doses}"</strong>
         "remarks" => <span class="remarks" class.too-soon={row.is_too_soon}>{row.remarks}</span>
-        else => if field.strip_prefix("dose_")?.to_int() is some(number) and row.due.get(number) is some(due) {
+        else => if field.strip_prefix("dose_")?.to_int() is some(number)
+            and row.due.get(number) is some(due) {
           "{due}"
         }
       }

@@ -49,7 +49,11 @@ pub view VaccineForm(existing: Vaccine?) {
     editing.close()
   }
 
-  <FormDialog title={if existing is none { "Add a vaccine" } else { "Your program's course" }} problem={@problem} on.save={save()}>
+  <FormDialog
+    title={if existing is none { "Add a vaccine" } else { "Your program's course" }}
+    problem={@problem}
+    on.save={save()}
+  >
     <label>"Vaccine" <input autocomplete="off" value={edit @name}/></label>
     <div class="doses">
       <span></span>

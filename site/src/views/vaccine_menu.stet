@@ -9,7 +9,9 @@ import ./words
 
 pub view VaccineMenu(title: Str, ...button) {
   <menus.Menu popup_label="Vaccine to show" popup_class="vaccine-menu" ...>
-    view label() { <span class="title">{title}</span><Icon name={icons.chevron_down}/> }
+    view label() {
+      <span class="title">{title}</span><Icon name={icons.chevron_down}/>
+    }
     for forecast in shown.joint.forecasts key forecast.vaccine.id {
       is_shown = forecast.vaccine.id == shown.vaccine.id
       <menus.RadioItem

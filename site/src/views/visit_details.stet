@@ -79,7 +79,9 @@ view Remedies(stop: JointStop) {
         <span>{describe(remedy.change)}</span>
         " "
         <small>"saves {words.child_days(remedy.child_days_saved)}"</small>
-        if not remedy.losses.is_empty() { " " <span class="losses">{describe_losses(remedy.losses)}</span> }
+        if not remedy.losses.is_empty() {
+          " " <span class="losses">{describe_losses(remedy.losses)}</span>
+        }
       </button>
     }
     if @offered.is_empty() {
@@ -119,7 +121,10 @@ fn describe(change: Change) -> Text {
 
 // As in "It costs BCG 12 and PCV 26 child-days."
 fn describe_losses(losses: [Loss]) -> Text {
-  if losses is [only] { return "It costs {only.vaccine} {words.child_days(only.child_days)}." }
+  if losses is [only] {
+    return "It costs {only.vaccine} {words.child_days(only.child_days)}."
+  }
+
   each_one = losses.map(loss => "{loss.vaccine} {loss.child_days.with_commas()}")
   "It costs {words.list(each_one)} child-days."
 }
