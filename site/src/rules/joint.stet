@@ -36,7 +36,9 @@ pub fn of_plan(plan: Plan) -> Joint {
 pub proof fn no_vaccine_alters_another(plan: Plan, changed: Plan, from: Int, to: Int) {
   require plan.has_distinct_villages() and changed == Plan { ..plan, vaccines: changed.vaccines }
   require plan.vaccines.get(from) is some(kept) and changed.vaccines.get(to) == kept
-  claim of_plan(changed).forecasts[to] == of_plan(plan).forecasts[from]
+  claim if of_plan(plan) returns earlier {
+    if of_plan(changed) returns later { later.forecasts[to] == earlier.forecasts[from] }
+  }
 }
 
 // A village's outlook for each vaccine. There are none if it isn't in the plan.
@@ -66,7 +68,13 @@ fn Joint.joined_with(self, first: Stop) -> JointStop {
       else panic("the vaccines go on the same trips")
   })
 
-  JointStop { visit, outcome, previous_trip: first.previous_trip, next_trip: first.next_trip, stops }
+  JointStop {
+    visit,
+    outcome,
+    previous_trip: first.previous_trip,
+    next_trip: first.next_trip,
+    stops,
+  }
 }
 
 // What has gone wrong with a visit, if anything has for any vaccine.
@@ -84,4 +92,6 @@ pub fn JointStop.troubled(self) -> List<Name> {
   @stops.filter(stop => stop.problem() is not none).map(stop => stop.vaccine)
 }
 
-pub fn JointStop.has_been_made(self, today: Int) -> Bool { @outcome == :made and @visit.day < today }
+pub fn JointStop.has_been_made(self, today: Int) -> Bool {
+  @outcome == :made and @visit.day < today
+}

@@ -129,7 +129,12 @@ pub fn Plan.vaccine(self, id: Int) -> Vaccine? { @vaccines.first_where(it => it.
 pub fn Plan.has_several_vaccines(self) -> Bool { @vaccines.size > 1 }
 
 // The same clinic, if it gave just this vaccine.
-pub fn Plan.with_only(self, vaccine: Vaccine) -> Plan { Plan { ..self, vaccines: [vaccine] } }
+pub fn Plan.with_only(self, vaccine: Vaccine) -> Plan {
+  claim result.vaccines == [vaccine]
+  claim result.start == @start and result.villages == @villages and result.closures == @closures
+
+  Plan { ..self, vaccines: [vaccine] }
+}
 
 pub fn Plan.village(self, id: Int) -> Village? { @villages.first_where(it => it.id == id) }
 
