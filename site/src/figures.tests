@@ -2,12 +2,12 @@
 // compare them with the slow model's.
 import test_tabs { css }
 import time
-import ./pages { open_with, text }
+import ./pages { open_with, show, text }
 import ./rules/course { Course, Dose }
 import ./rules/days
 import ./rules/model
 import ./rules/plan { Closure, Plan, Village }
-import ./rules/samples { on, plan_of, village }
+import ./rules/samples { bcg, measles, on, plan_of, village }
 
 with test_tabs
 
@@ -50,6 +50,33 @@ test "the packing list, on the page and in its file, is the model's" {
     ((day, name, counts)) => "{time.Date.from_day_number(day)},{name},{joined(counts, ",")}"
   )
   expect tab.downloads()[0].text().lines()[1..].join("\n") == lines.join("\n")
+}
+
+test "with several vaccines, the file and the shown vaccine's delays are the model's" {
+  set_time_limit(120s)
+  var plan = varied_clinic()
+  plan.vaccines = [bcg, plan.vaccines[0], measles]
+  var rows = List<(Int, Text)>()
+  for vaccine in plan.vaccines {
+    for at, story in model.of_clinic(plan, vaccine) {
+      for call in story.calls.filter(call => call.outcome == :made) {
+        names = "{time.Date.from_day_number(call.day)},{plan.villages[at].name},{vaccine.name}"
+        by_dose = joined(call.due, ",") + ",".repeat(2 - call.due.size)
+        pack = [call.due.sum(), call.vials * vaccine.vial_size, call.vials]
+        rows.push((call.day, "{names},{by_dose},{joined(pack, ",")}"))
+      }
+    }
+  }
+
+  tab = open_with(plan)
+  show(tab, "Measles-rubella")
+  tab.click("Packing list")
+  tab.click("Download CSV")
+  expect tab.downloads()[0].text().lines()[1..].join("\n")
+    == rows.sorted_by(row => row.0).map(row => row.1).join("\n")
+
+  child_days = model.of_clinic(plan, measles)[1].evenings.sum(evening => evening.overdue.sum())
+  expect tab.texts(css(".village-delay strong"))[1] == (F64(child_days) / (12.0 * 45.0)).to_fixed(1)
 }
 
 fn joined(counts: [Int], separator: Str) -> Text { counts.map(count => "{count}").join(separator) }

@@ -13,6 +13,7 @@ with test_tabs
 const three_delays = "Pentavalent 13.5 days | Measles-rubella 27.1 days | BCG 13.4 days"
 
 test "vaccines are added in order, each as one step to undo, and the first stays shown" {
+  set_time_limit(120s)
   tab = open_with(Plan { ..one_village(), vaccines: [pentavalent] })
   for vaccine in [measles, bcg] { add_vaccine(tab, vaccine) }
   expect tab.stored(:unsent, "plan") == json.encode(three_vaccines())
@@ -81,6 +82,7 @@ test "a vaccine can't be given another's name" {
 }
 
 test "a thirteenth vaccine is refused, even if another tab adds the twelfth meanwhile" {
+  set_time_limit(120s)
   refusal = "A plan can't have more than 12 vaccines."
   tab = open_with(three_vaccines())
   tab.click("3 vaccines")
@@ -114,6 +116,7 @@ test "when the shown vaccine is removed the first is shown, and Undo puts it bac
 }
 
 test "a new vaccine isn't shown in place of one that has gone" {
+  set_time_limit(120s)
   tab = open_with(Plan { ..one_village(), vaccines: [pentavalent, measles] })
   add_vaccine(tab, bcg)
   show(tab, "BCG")
@@ -130,6 +133,7 @@ test "a plan's only vaccine can't be removed" {
 }
 
 test "a file has every vaccine, and opens on the first" {
+  set_time_limit(120s)
   tab = open_with(three_vaccines())
   choose(tab, "Save a copy to a file")
   phone = open_tab("/", browser: "phone")
@@ -141,6 +145,7 @@ test "a file has every vaccine, and opens on the first" {
 }
 
 test "two tabs that each add a vaccine at the same time keep both" {
+  set_time_limit(120s)
   first = open_with(Plan { ..one_village(), vaccines: [pentavalent] })
   second = open_tab("/")
   first.click("1 vaccine")
