@@ -1,6 +1,6 @@
 # Village Outreach Calendar
 
-A planner for a clinic that has one motorbike. It shows how the spacing of village visits, and roads that close in the rains, delay a course of vaccine doses, and it says what to pack for each trip. It follows estimated groups of children, and holds no personal records. The plan stays in the browser, and once the page has loaded it opens without a network.
+A planner for a clinic that has one motorbike. It shows how the spacing of village visits, and roads that close in the rains, delay each vaccine's course of doses, and it says what to pack for each trip. It follows estimated groups of children, and holds no personal records. The plan stays in the browser, and once the page has loaded it opens without a network.
 
 It's written in Stet, whose pages are experimental. It has only been tried in Chromium.
 
@@ -8,7 +8,7 @@ It's written in Stet, whose pages are experimental. It has only been tried in Ch
 
 The page opens on a made-up clinic. Try things on that, or choose **Start your own plan**.
 
-1. Enter your program's minimum ages and gaps, with the button that names the vaccine. The ones that it starts with are only an example.
+1. Enter your program's minimum ages and gaps, with the button that names the vaccine. The ones that it starts with are only an example. The menu beside it adds more vaccines, and chooses the one that's shown.
 2. Add each village, with its births in a month and how often it's visited.
 3. Drag a visit to move it, along with the later ones, all its repeats or none. Drag along a road to close it. The arrow keys and the forms do the same jobs.
 4. Pick a visit that's marked `!` or `×` to see what it costs, and any moves that would help.
@@ -23,13 +23,13 @@ stet release                      # writes the site to site/dist
 
 ## Several vaccines
 
-A plan has one to twelve vaccines, in the order they were added, and their names differ as villages' do. They share the villages, births, turnout, visits and closures. Each follows its own course, as though it had always been given. Adding, changing or removing one is one step to undo, and the last can't be removed. A plan or a file from an earlier release opens with its one vaccine.
+A plan has one to twelve vaccines, in the order they were added, and their names differ as villages' do. They share the villages, births, turnout, visits and closures. Each follows its own course, as though it had always been given. Adding, changing or removing one is one step to undo, and the last can't be removed. A plan or a file from an earlier release opens with its one vaccine, but an earlier release can't read what this one saves.
 
-- **One vaccine is shown,** at first the first, and again if the one that was chosen is removed. The delay figures, the calendar's overdue children and "Follow the children" are about it. Choosing isn't saved or undone, and it clears "days better" or "worse". All the rest covers every vaccine.
+- **One vaccine is shown,** at first the first, and again if the one that was chosen is removed or another plan is opened. The delay figures, the calendar's overdue children and "Follow the children" are about it. Choosing isn't saved or undone, and it clears "days better" or "worse". All the rest covers every vaccine.
 - **A visit is too soon** if it is for any vaccine. Its details give each vaccine's own children and doses. Children are never added up across vaccines, since they're the same children.
 - **"Biggest delays"** has one line for a village and cause, which counts each visit once and adds up the vaccines' child-days. So a child who waits for two vaccines counts twice. A too-soon line names its vaccines.
 - **Remedies** are the changes that would be tried for any of the vaccines alone. Each is judged by the sum of what it saves them all, and names those that it leaves worse off.
-- **The packing list** has a row for each trip and vaccine, and a total for each vaccine. It can't be sorted in a way that would part a trip's rows.
+- **The packing list** has a row for each trip and vaccine, and a total for each vaccine. It can't be sorted in a way that would part a trip's rows, and on paper a trip is kept on one sheet.
 - **With one vaccine,** the details, the lines, the packing list and its file don't name it, so that file has no Vaccine column.
 
 ## The past, and remedies
@@ -50,8 +50,10 @@ A visit is past if its day is before today, by the device's clock, and its detai
 
 ### Proved
 
-These hold of the forecast that the page draws (`forecast.of_plan`, in site/src/rules), for every plan. Each says where its proof stops.
+These hold of each vaccine's forecast (`joint.of_plan` and `forecast.of_vaccine`, in site/src/rules), for every plan. Each says where its proof stops.
 
+- **Each vaccine's counts, delays and packs are just what it would have alone in the plan.** So adding, changing or removing one never alters another's. That the page shows the right vaccine's is only tested. (joint, plan)
+- **A visit that's made is marked too soon just if it is for some vaccine.** Whether it is for a vaccine is only tested. (joint)
 - **A dose is never counted before the minimum age or gap has passed,** by the course that was entered. So no child has a dose before birth, two in a day, or more than the course has. (course, register, forecast)
 - **A visit's children due are just those whom the course allows a dose that day, and who haven't had it,** dose by dose. If a village has a second visit on the day of a trip, that visit's counts are only tested. (register, progress, forecast)
 - **A trip that's made gives its doses,** to the share of those due that the village's turnout says, to within one child. The register is proved to keep to that for each dose as well, at each visit that it holds. The visits before the year are played at that turnout too. Which of a dose's children stay at home is only tested. (register, progress, forecast)
@@ -72,20 +74,22 @@ The proofs are about calls that return. Nothing proves that the page never panic
 
 The proofs need each village to have an id of its own. Every forecast checks that first, and panics rather than mix two villages up. Opening a file and saving a village are proved to keep the ids apart.
 
+A visit's vaccines are put together only if each one's forecast has that visit, with the same outcome. Otherwise it panics.
+
 Each remedy is tried before it's offered, and is left out if any village's trips that were made before today would differ.
 
 Every change to the plan is checked, before it's saved, by the rules that it will be read back by. One that broke them would panic, and leave the saved plan as it was.
 
 ### Only tested
 
-That's all the rest: the delays and their causes, which visits are too soon, each visit's next chance, the ranking of troubles, which remedies are offered and what they save, dragging, saving, and all that's drawn.
+That's all the rest: the delays and their causes, which visits are too soon, each visit's next chance, the ranking of troubles and their sums over the vaccines, which remedies are offered and what they save or cost, the packing totals, dragging, saving, and all that's drawn.
 
-- A slow model (model.tests) takes a whole clinic one child and one day at a time, and borrows only the visits' dates and rhythms. It's compared with each visit's outcome, counts, pack, near misses and trips before and after, and with each day's census and overdue children by cause. That's done for generated plans of up to four villages at any turnout and with changes of rhythm, for 31 villages of up to 500 births, and for the longest course.
-- Remedies in generated clinics are compared with the model too, for what they save and for the past trips that they leave.
+- A slow model (model.tests) takes a whole clinic one vaccine, one child and one day at a time, and borrows only the visits' dates and rhythms. It's compared with each visit's outcome, counts, pack, near misses and trips before and after, and with each day's census and overdue children by cause. That's done for generated plans of up to four villages and three vaccines, at any turnout and with changes of rhythm, for 31 villages of up to 500 births, and for the longest course.
+- Remedies in generated clinics are compared with the model too, for what they save or cost each vaccine and for the past trips that they leave. The changes that are tried, and the lines of "Biggest delays", are compared with those of each vaccine alone.
 - The model plays the same days before the year as the code does. So other tests check that a visit's figures don't depend on which twelve months are shown: exactly at full turnout, and the first visit's children due to about 2% at turnouts from 30%. Those have one village and no closures.
 - The rhythms' dates are compared with a walk through the calendar, in any year.
-- Page tests read figures and drawings back, and compare them with answers that were worked out by hand. For one clinic, the packing list, its file, the census and the piles are compared with the model.
-- No test starts the service worker or kills the browser, so opening without a network, and keeping the plan through a power cut, have only been tried by hand.
+- Page tests read figures and drawings back, and compare them with answers that were worked out by hand. For one clinic, the packing list, its file, the census and the piles are compared with the model, and so is its file with three vaccines.
+- No test starts the service worker or kills the browser, so opening without a network, and keeping the plan through a power cut, have only been tried by hand. Speed, and how a printout falls onto sheets, have only been checked by hand too.
 
 ## What it assumes
 
@@ -98,14 +102,16 @@ The brief leaves these open, so check that they suit your clinic.
 - A visit is marked as too soon if it turns children away up to 7 days before they're due, because a gap hasn't passed, and no visit is planned in the week after they come due. Children who are only a little too young are mentioned but not marked, since some nearly always are. Those born after the visit aren't among them.
 - Visits repeat for ever, so a next chance is found even if a closure puts it years off. If higher villages then have the motorbike on each of its days for a year, the page says that no trip gets through for over a year.
 - The page asks before it replaces any plan but the untouched example or an untouched blank one. A form can't be saved once another tab has changed what it's about.
-- A plan has one course, of up to six doses that end by 260 weeks of age. Ages and gaps are in days or weeks, since months vary. It has up to 31 villages, of up to 500 births a month. With all of those at their limits and a very low turnout, each change takes several seconds.
+- A vaccine's course has up to six doses that end by 260 weeks of age. Ages and gaps are in days or weeks, since months vary. A plan has up to 31 villages, of up to 500 births a month.
+- Each change works out every vaccine afresh. With 20 villages of 40 births and nine vaccines, a move takes about half a second, and one to two seconds at a turnout of 30%. With everything at its limit it takes 3 seconds. At a very low turnout too, it takes about 4 seconds for each vaccine, and twelve need more memory than a phone has.
 
 ## The code
 
-site/src/rules has the plain functions and their claims, and forecast.stet there is the place to start. The longer lemmas are in its proofs folder. site/src/state has the saved plan and what's being done to it, and site/src/views draws it.
+site/src/rules has the plain functions and their claims, and forecast.stet there is the place to start. It's about one vaccine, and joint.stet puts them together. The longer lemmas are in its proofs folder. site/src/state has the saved plan and what's being done to it, and site/src/views draws it.
 
 It uses Stet's look, icons, data table, undo, dialogs, menus, tabs, toasts, tooltips, shortcuts and file button. It leaves these:
 
+- The data table isn't used on paper. It took a minute and a half to print a busy year, and doesn't keep a trip's rows on one sheet.
 - extra/sortable puts rows in order, and a visit is dragged to a date.
 - extra/zoomable pans on a drag, which here draws a closure. The calendar scrolls sideways instead.
 - extra/panes and the combobox aren't needed, since nothing is resized and each list of choices is short.
