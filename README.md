@@ -103,7 +103,7 @@ The brief leaves these open, so check that they suit your clinic.
 - Visits repeat for ever, so a next chance is found even if a closure puts it years off. If higher villages then have the motorbike on each of its days for a year, the page says that no trip gets through for over a year.
 - The page asks before it replaces any plan but the untouched example or an untouched blank one. A form can't be saved once another tab has changed what it's about.
 - A vaccine's course has up to six doses that end by 260 weeks of age. Ages and gaps are in days or weeks, since months vary. A plan has up to 31 villages, of up to 500 births a month.
-- Each change works out every vaccine afresh. With 20 villages of 40 births and nine vaccines, a move takes about half a second, and one to two seconds at a turnout of 30%. With everything at its limit it takes 3 seconds. At a very low turnout too, it takes about 4 seconds for each vaccine, and twelve need more memory than a phone has.
+- Each change works out every vaccine afresh. With 20 villages of 40 births and nine vaccines, a move takes about half a second, and one to two seconds at a turnout of 30%. With everything at its limit it takes 3 seconds. At a very low turnout too, it takes 4 to 6 seconds for each vaccine, and twelve use about 2 GB of memory.
 
 ## The code
 
