@@ -33,6 +33,7 @@ pub data Scenario {
   later_doses: List<(DayOfYear, Interval)>,
   vial_size: VialSize,
   spare_percent: SparePercent,
+  rounds_to_nearest: Bool,
   rains: List<Rain>,
 }
 
@@ -45,6 +46,7 @@ pub fn Scenario.plan(self) -> Plan {
     at_most(max_doses - 1, @later_doses).map(((min_age, min_gap)) => Dose { min_age, min_gap })
   plan.vaccines[0].course = Course { doses: [Dose { min_age: @first_age }] + later }
   (plan.vaccines[0].vial_size, plan.vaccines[0].spare_percent) = (@vial_size, @spare_percent)
+  plan.vaccines[0].rounds_to_nearest = @rounds_to_nearest
 
   // The ids go down, so that one can't be mistaken for a place in the list.
   for at, place in [@first_place] + at_most(3, @other_places) {
@@ -79,6 +81,7 @@ pub data OtherVaccine {
   gaps: List<(Few, Few)>,
   vial_size: VialSize,
   spare_percent: SparePercent,
+  rounds_to_nearest: Bool,
 }
 
 // The same clinic, with up to two more vaccines. Their ids go down too.
@@ -95,6 +98,7 @@ pub fn Scenario.plan_with(self, others: [OtherVaccine]) -> Plan {
       course: Course { doses: [Dose { min_age: other.first_age }] + later },
       vial_size: other.vial_size,
       spare_percent: other.spare_percent,
+      rounds_to_nearest: other.rounds_to_nearest,
     })
   }
 

@@ -272,13 +272,10 @@ pub spec fn Outlook.has_doses_only_at_stops(self, year: Span) -> Bool {
   }
 }
 
-// A trip has the fewest whole vials that cover the children due and the spare.
+// A trip has whole vials for the children due and the spare, rounded as the vaccine says.
 pub spec fn Stop.is_packed_for(self, vaccine: Vaccine) -> Bool {
   children = if @outcome == :made { @due.sum() } else { 0 }
-  hundredths_needed = children * (100 + vaccine.spare_percent)
-  @vaccine == vaccine.name
-    and @pack.doses == @pack.vials * vaccine.vial_size
-    and (@pack.doses - vaccine.vial_size) * 100 < hundredths_needed <= @pack.doses * 100
+  @vaccine == vaccine.name and @pack.is_right_for(children, vaccine)
 }
 
 // The motorbike is never in two places on one day.

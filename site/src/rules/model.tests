@@ -146,8 +146,7 @@ fn story_of(plan: Plan, vaccine: Vaccine, village: Village, calls: [Call]) -> St
       call.next_trip = trip_days.filter(other => other > day).min()
       if call.outcome == :made {
         call.given = vaccinate(edit children, edit absence, course, village.turnout, day)
-        needed = call.due.sum() * (100 + vaccine.spare_percent)
-        while call.vials * vaccine.vial_size * 100 < needed { call.vials += 1 }
+        call.vials = vials_for(call.due.sum(), vaccine)
       }
 
       if at == 0 { blame_those_left(edit children, call.outcome) }
@@ -163,6 +162,21 @@ fn story_of(plan: Plan, vaccine: Vaccine, village: Village, calls: [Call]) -> St
   }
 
   story
+}
+
+// With the tick, the last vial is put back if that's nearer the aim and every child still has a
+// dose.
+pub fn vials_for(children: Int, vaccine: Vaccine) -> Int {
+  aim = children * (100 + vaccine.spare_percent)
+  var vials = 0
+  while vials * vaccine.vial_size * 100 < aim { vials += 1 }
+  (above, below) = (vials * vaccine.vial_size, (vials - 1) * vaccine.vial_size)
+  is_below_nearer = aim - below * 100 < above * 100 - aim
+  if vaccine.rounds_to_nearest and is_below_nearer and below >= children {
+    vials - 1
+  } else {
+    vials
+  }
 }
 
 // Begins the wait of each child who is due from today, and notes it on the past week's visits.

@@ -33,6 +33,7 @@ pub data Vaccine {
   course: Course,
   vial_size: VialSize,
   spare_percent: SparePercent,
+  rounds_to_nearest: Bool = false,
 }
 
 // The plan covers twelve whole months, from the one that `start` is in.
