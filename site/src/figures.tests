@@ -56,6 +56,7 @@ test "with several vaccines, the file and the shown vaccine's delays are the mod
   set_time_limit(120s)
   var plan = varied_clinic()
   plan.vaccines = [bcg, plan.vaccines[0], measles]
+  plan.vaccines[1].rounds_to_nearest = each(false, true)
   var rows = List<(Int, Text)>()
   for vaccine in plan.vaccines {
     for at, story in model.of_clinic(plan, vaccine) {

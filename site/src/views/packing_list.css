@@ -1,7 +1,7 @@
 .controls { margin-bottom: 0.75rem }
 .controls select { width: auto }
 .totals { margin: 0 }
-.note { margin: 0.8rem 0 0; font-size: 0.82rem }
+.note { margin: 0.8rem 0 0; font-size: 0.82rem; overflow-wrap: anywhere }
 
 .vaccine-totals { display: grid; grid-template-columns: repeat(auto-fill, minmax(9.5rem, 1fr)); gap: 0.5rem 1rem; margin: 0 0 0.75rem; font-size: 0.82rem; line-height: 1.3 }
 .vaccine-totals > div, .vaccine-totals dd { margin: 0 }

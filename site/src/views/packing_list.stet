@@ -9,6 +9,7 @@ import ../rules/days
 import ../rules/joint { Joint }
 import ../rules/plan { Plan, Vaccine }
 import ../state/shown
+import ./words
 
 // One vaccine on one trip.
 data Row {
@@ -109,12 +110,29 @@ pub view PackingList() {
   <p class="muted note">
     if @vaccines is [only] {
       "{only.name} for every child who is due, plus {only.spare_percent}% spare, "
-      "rounded up to whole vials of {only.vial_size}."
+      if only.rounds_to_nearest {
+        "rounded to the nearest vial of {only.vial_size}, {never_short}."
+      } else {
+        "rounded up to whole vials of {only.vial_size}."
+      }
     } else {
-      "Each vaccine is for every child who is due, plus its spare, rounded up to its own vials. "
+      "{rounding_of(@vaccines)} "
       "A child can be due for several, so the children on a trip's rows don't add up."
     }
   </p>
+}
+
+const never_short = "but never to fewer doses than there are children due"
+
+fn rounding_of(vaccines: [Vaccine]) -> Text {
+  aim = "Each vaccine is for every child who is due, plus its spare"
+  ticked: List<Text> = vaccines.filter(it => it.rounds_to_nearest).map(it => it.name)
+  if ticked.is_empty() { return "{aim}, rounded up to its own vials." }
+
+  verb = if ticked.size == 1 { "goes" } else { "go" }
+  nearest = "{aim}. {words.list(ticked)} {verb} to the nearest vial, {never_short}."
+  if ticked.size == vaccines.size { return nearest }
+  "{nearest} Any other is rounded up to its own vials."
 }
 
 // This keeps each trip on one sheet. The data table also takes over a minute to print a busy year's
@@ -155,7 +173,10 @@ view Totals(vaccines: [Vaccine], rows: [Row]) {
         <dd>
           <strong>{total_of(rows.filter(row => row.vaccine == vaccine.name))}</strong>
           " "
-          <small>"of {vaccine.vial_size}, with {vaccine.spare_percent}% spare"</small>
+          <small>
+            "of {vaccine.vial_size}, with {vaccine.spare_percent}% spare"
+            if vaccine.rounds_to_nearest { ", to the nearest vial" }
+          </small>
         </dd>
       </div>
     }

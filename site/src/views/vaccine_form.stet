@@ -18,6 +18,7 @@ pub view VaccineForm(existing: Vaccine?) {
   var entries: List<DoseEntry> = existing?.course.doses.map(entry_for) else [new_entry()]
   var vial_size: VialSize? = existing?.vial_size
   var spare_percent: SparePercent? = existing?.spare_percent
+  var rounds_to_nearest = existing?.rounds_to_nearest else false
   var problem: Text? = none
 
   fn entered() -> Vaccine {
@@ -29,6 +30,7 @@ pub view VaccineForm(existing: Vaccine?) {
       vial_size: @vial_size else fail BadEntry { message: "Give the number of doses in a vial." },
       spare_percent: @spare_percent
         else fail BadEntry { message: "Give the spare, or 0 for none." },
+      rounds_to_nearest: @rounds_to_nearest,
     }
 
     if planner.saved.has_namesake(vaccine) {
@@ -92,6 +94,10 @@ pub view VaccineForm(existing: Vaccine?) {
       <label>"Doses in a vial" <input inputmode="numeric" value={edit @vial_size}/></label>
       <label>"Spare to pack, %" <input inputmode="numeric" value={edit @spare_percent}/></label>
     </div>
+    <label>
+      <input type="checkbox" checked={edit @rounds_to_nearest}/>
+      "Round to the nearest vial"
+    </label>
     view extra() {
       if existing is some(vaccine) {
         <button
