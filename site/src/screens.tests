@@ -1,4 +1,4 @@
-// The calendar and its picked visit stay in sight, on a laptop and on a phone.
+// The page fits a laptop and a phone, and the calendar and its picked visit stay in sight.
 import test_tabs { BrowserTab, css, open_blank_tab, open_tab }
 import ./pages { open_with, twelve_vaccines }
 import ./rules/course { Dose, max_doses }
@@ -75,4 +75,40 @@ test "with twelve vaccines, a phone's details leave the calendar alone and fit i
   expect not tab.bounding_box(css(".inspector")).overlaps(tab.bounding_box(css("#calendar")))
   expect_pick_in_sight(tab, 360, 640)
   expect not tab.overflows_horizontally(css("html, .inspector, .by-vaccine"))
+}
+
+fn open_on_a_phone(width: Int, has_touch: Bool) -> BrowserTab {
+  tab = open_blank_tab()
+  if has_touch { tab.add_touch_screen() }
+  tab.resize(width, 640)
+  tab.visit("/")
+  tab
+}
+
+test "on a small phone, the vaccine form's units are as wide as on a laptop" {
+  set_time_limit(120s)
+  tab = open_on_a_phone(1280, has_touch: each(false, true))
+  tab.click(css(".course"))
+  in_full = tab.bounding_box("Dose 1 age unit").width
+  for width in [480, 412, 360, 320] {
+    tab.resize(width, 640)
+    for field in ["Dose 1 age", "Dose 2 age", "Dose 2 gap", "Dose 3 age", "Dose 3 gap"] {
+      expect tab.bounding_box("{field} unit").width >= in_full
+      expect tab.bounding_box(field).width >= 40.0
+    }
+
+    expect not tab.overflows_horizontally(css("dialog, .doses, .length"))
+  }
+}
+
+test "on a small phone, the example is no wider than the screen, whichever tab is open" {
+  set_time_limit(120s)
+  tab = open_on_a_phone(320, has_touch: each(false, true))
+  for name in ["Biggest delays", "Follow the children", "Packing list", "How it works"] {
+    tab.click(name)
+    for width in [360, 320] {
+      tab.resize(width, 640)
+      expect not tab.overflows_horizontally(css("html, .summary, .toolbar"))
+    }
+  }
 }

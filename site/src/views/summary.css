@@ -22,3 +22,4 @@ li strong { display: block; color: var(--foreground); font-size: 0.9rem; font-va
   .headline .muted { grid-area: words; font-size: 0.8rem }
   ul { grid-template-columns: repeat(3, auto) }
 }
+@media (max-width: 359px) { ul { grid-template-columns: repeat(2, auto) } }

@@ -8,3 +8,4 @@
   .toolbar > button { padding-inline: 0.5rem; font-size: 0.8rem }
   .toolbar > button :global(svg) { display: none }
 }
+@media (max-width: 359px) { .segmented button { padding-inline: 0.35rem } }
