@@ -73,7 +73,7 @@ These hold of each vaccine's forecast (`joint.of_plan` and `forecast.of_vaccine`
 - **Each village's children are accounted for.** Every village is in the forecast, and each of the year's twelve months adds the births that were entered for it. On any day of the year, the children carried over and those born since add up to the waiting, who've had no dose, the finished, who've had them all, and the partway. How many are carried over, and which days of a month the births fall on, are only tested. (births, census, accounts, forecast)
 - **Each village has all its own visits in the year, once each, and no others.** No dose is counted on a day when it has no visit or its road is closed, and in the year, only on a trip that's made. The date that the rhythms and their moves give each visit is only tested. (schedule, trips, forecast)
 - **A trip is made unless its road is closed or another trip has the motorbike,** and there's at most one on any day of the year. Even before the year, no two villages have doses on one day. That the higher village wins is only tested. (trips, forecast)
-- **A trip packs a dose for every child who is due,** in the fewest whole vials that cover them and the spare. Nothing is packed for a trip that isn't made. (packing, forecast)
+- **A trip packs a dose for every child who is due,** whether or not its vaccine is ticked. Unticked, it takes the fewest whole vials that cover them and the spare. Ticked, it takes the nearest, with half a vial going up, or the fewest that cover the children if that's more. Nothing is packed for a trip that isn't made. That the tick changes none of its own vaccine's counts, delays or marks, and no remedy, is only tested. (packing, forecast)
 
 Two more hold of the changes that the page offers. Both would also be true of code that refused every change, so that a change goes through is only tested.
 
@@ -96,8 +96,9 @@ Every change to the plan is checked, before it's saved, by the rules that it wil
 
 That's all the rest: the delays and their causes, which visits are too soon, each visit's next chance, the ranking of troubles and their sums over the vaccines, which remedies are offered and what they save or cost, the packing totals, dragging, saving, and all that's drawn.
 
-- A slow model (model.tests) takes a whole clinic one vaccine, one child and one day at a time, and borrows only the visits' dates and rhythms. It's compared with each visit's outcome, counts, pack, near misses and trips before and after, and with each day's census and overdue children by cause. That's done for generated plans of up to four villages and three vaccines, at any turnout and with changes of rhythm, for 31 villages of up to 500 births, and for the longest course.
+- A slow model (model.tests) takes a whole clinic one vaccine, one child and one day at a time, and borrows only the visits' dates and rhythms. It's compared with each visit's outcome, counts, pack, near misses and trips before and after, and with each day's census and overdue children by cause. That's done for generated plans of up to four villages and three vaccines, at any turnout, with either rounding and with changes of rhythm, for 31 villages of up to 500 births, and for the longest course.
 - Remedies in generated clinics are compared with the model too, for what they save or cost each vaccine and for the past trips that they leave. The changes that are tried, and the lines of "Biggest delays", are compared with those of each vaccine alone.
+- A generated clinic is compared with itself once one vaccine's tick is changed, for its counts, delays and lines, and for its worst visit's remedies.
 - The model plays the same days before the year as the code does. So other tests check that a visit's figures don't depend on which twelve months are shown: exactly at full turnout, and the first visit's children due to about 2% at turnouts from 30%. Those have one village and no closures.
 - The rhythms' dates are compared with a walk through the calendar, in any year.
 - Page tests read figures and drawings back, and compare them with answers that were worked out by hand. For one clinic, the packing list, its file, the census and the piles are compared with the model, and so is its file with three vaccines.
