@@ -62,25 +62,29 @@ A visit is past if its day is before today, by the device's clock, and its detai
 
 ### Proved
 
-These hold of each vaccine's forecast (`joint.of_plan` and `forecast.of_vaccine`, in site/src/rules), for every plan. Each says where its proof stops.
+These hold for each vaccine, in every plan. The names in brackets are the files in site/src/rules that have the claims.
 
-- **Each vaccine's counts, delays and packs are just what it would have alone in the plan.** So adding, changing or removing one never alters another's. That the page shows the right vaccine's is only tested. (joint, plan)
-- **A visit that's made is marked too soon just if it is for some vaccine.** Whether it is for a vaccine is only tested. (joint)
-- **A dose is never counted before the minimum age or gap has passed,** by the course that was entered. So no child has a dose before birth, two in a day, or more than the course has. (course, register, forecast)
-- **A visit's children due are just those whom the course allows a dose that day, and who haven't had it,** dose by dose. If a village has a second visit on the day of a trip, that visit's counts are only tested. (register, progress, forecast)
-- **A trip that's made gives its doses,** to the share of those due that the village's turnout says, to within one child. The register is proved to keep to that for each dose as well, at each visit that it holds. The visits before the year are played at that turnout too. Which of a dose's children stay at home is only tested. (register, progress, forecast)
-- **Children who miss a visit stay due,** that day and every later one, until a visit gives them the dose. Each visit finds at least as many due as the one before left. (register, forecast)
-- **Each village's children are accounted for.** Every village is in the forecast, and each of the year's twelve months adds the births that were entered for it. On any day of the year, the children carried over and those born since add up to the waiting, who've had no dose, the finished, who've had them all, and the partway. How many are carried over, and which days of a month the births fall on, are only tested. (births, census, accounts, forecast)
-- **Each village has all its own visits in the year, once each, and no others.** No dose is counted on a day when it has no visit or its road is closed, and in the year, only on a trip that's made. The date that the rhythms and their moves give each visit is only tested. (schedule, trips, forecast)
-- **A trip is made unless its road is closed or another trip has the motorbike,** and there's at most one on any day of the year. Even before the year, no two villages have doses on one day. That the higher village wins is only tested. (trips, forecast)
-- **A trip packs a dose for every child who is due,** whether or not its vaccine is ticked. Unticked, it takes the fewest whole vials that cover them and the spare. Ticked, it takes the nearest, with half a vial going up, or the fewest that cover the children if that's more. Nothing is packed for a trip that isn't made. That the tick changes none of its own vaccine's counts, delays or marks, and no remedy, is only tested. (packing, forecast)
+- **A dose is never counted before its minimum age or gap has passed.** So no child has a dose before birth, two of one vaccine in a day, or more than the course has. (course, register, forecast)
+- **The children due at a visit are exactly those who may have a dose that day and haven't had it,** dose by dose. If a village has a second visit on the day of a trip, that visit's counts are only tested. (register, progress, forecast)
+- **At a turnout of 80%, a trip vaccinates 80% of the children due,** and likewise at any turnout. That's to within one child, in all and for each dose. Which children stay at home is only tested. (register, progress, forecast)
+- **Children who miss a visit stay due,** until a visit gives them the dose. (register, forecast)
+- **Each village's children are accounted for.** Each month adds the births that were entered. On any day of the year, the children carried over and those born since add up to those waiting, partway and finished. Which days of a month the births fall on is only tested. (births, census, accounts, forecast)
+- **Each village has all its own visits in the year, once each, and no others.** Doses in the year are counted only on its trips that are made. The dates that a rhythm gives, and which visits a move takes along, are only tested. (schedule, trips, forecast)
+- **A trip is made unless its road is closed or another trip has the motorbike,** and there's at most one in a day. Even before the year, no dose is counted behind a closed road, or in two villages on one day. That the village higher in the list gets the motorbike is only tested. (trips, forecast)
+- **A trip packs a dose for every child who is due.** It takes the fewest whole vials that cover them and the spare. With "Round to the nearest vial", it takes the nearest, with half a vial going up, or the fewest that cover the children if that's more. Nothing is packed for a trip that isn't made. That the tick changes nothing else for its vaccine, and no remedy, is only tested. (packing, forecast)
+- **Adding, changing or removing a vaccine never alters another's counts, delays or packs.** (joint, plan)
+- **A trip that's too soon for any vaccine is marked too soon, and no other is.** Deciding that it's too soon for a vaccine is only tested. (joint)
 
-Two more hold of the changes that the page offers. Both would also be true of code that refused every change, so that a change goes through is only tested.
+Two more are about the changes that the page offers. That a change is offered, or goes through at all, is only tested.
 
-- **A new pattern that begins on some day leaves the village's visits before that day as they were, and from then on it has just the new pattern's,** for the years 1990 to 2109. That the form and the rhythm remedy begin it on the right day, and that the earlier trips then find and pack the same, are only tested. (schedule)
-- **A remedy names no past day, and a past trip that was made has no remedies.** (remedies)
+- **When a village's rhythm changes from some day on, its earlier visits stay as they were,** and all the others follow the new rhythm, for the years 1990 to 2109. That the form and the remedy choose the right day, and that the earlier trips keep their counts and packs, are only tested. (schedule)
+- **A remedy never names a past day, and a past trip that was made has no remedies.** (remedies)
 
-The proofs are about calls that return. Nothing proves that the page never panics or always finishes, and no claim covers what a form hands to the rules or what a view draws.
+The proofs share three gaps.
+
+- **How many children are carried over into the year is only tested.** The rules above count those children and the year's births, and no others. So it isn't proved that a child who missed a visit before the year is still due, or is packed for. A village that has long been cut off, or whose turnout is under about 30%, does open with too few.
+- **They cover the calculation, and not the screen.** Reading the forms, and putting the right figures in the calendar, the details, the packing list and its file, are only tested.
+- **Nothing proves that the page always finishes,** or never stops with an error.
 
 ### Checked as it runs
 
