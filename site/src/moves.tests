@@ -1,0 +1,120 @@
+// Which visits come along with the one that's moved. Today is Monday 1 March 2027.
+import test_tabs { BrowserTab, css, open_tab }
+import ./pages { one_village, open_file, open_with, text, three_vaccines }
+import ./rules/plan { Closure, Plan }
+import ./rules/samples { on }
+
+with test_tabs
+
+// The packing list's rows, as in "27 Jul 83 100", with the children due and the doses to pack.
+fn trips(tab: BrowserTab) -> List<Text> {
+  tab.click("Packing list")
+  tab.texts(css(".packing tbody tr")).map(row => {
+    words = row.words().list()
+    "{words[1]} {words[2]} {words[words.size - 3]} {words[words.size - 2]}"
+  })
+}
+
+// The same without the doses, as in "27 Jul 83, 24 Aug 85".
+fn children_due(tab: BrowserTab, first: Int, count: Int) -> Text {
+  trips(tab)[first..first + count].map(trip => trip.cut_last(' ').0).join(", ")
+}
+
+test "putting off a visit that a remedy moved past February's leaves February's trip alone" {
+  set_time_limit(120s)
+  var plan = three_vaccines()
+  plan.put_closure(Closure { id: 1, village: 1, first: on(1, 10), last: on(1, 20) })
+  tab = open_with(plan)
+  tab.click("Chisale, Tue 12 Jan, road closed")
+  tab.click(css(".remedy", showing: "Move it to Mon 1 Mar"))
+  tab.reload()
+  tab.click(css("#visit-1-0"))
+  tab.click("A day later")
+  for _ in 0..2 {
+    expect tab.count(css(".toast")) == 0
+    rows = trips(tab)
+    expect rows[..3] == ["9 Feb 110 130", "9 Feb 111 140", "9 Feb 55 100"]
+    expect rows[3..6] == ["2 Mar 20 30", "2 Mar 41 60", "2 Mar 22 40"]
+    expect rows[6].starts_with("10 Mar") and rows[9].starts_with("7 Apr")
+    tab.reload()
+  }
+}
+
+// The visit of 1 June is number 5, and that of 29 June is number 6.
+fn with_1_june_on(day: Int) -> Plan {
+  var plan = one_village()
+  plan.move_visit(1, 5, day, :single)
+  plan
+}
+
+type Way = button | key | drag
+
+fn put_off_by_two_days(tab: BrowserTab, number: Int, way: Way) {
+  (visit, road) = (css("#visit-1-{number}"), css("[data-road='1']"))
+  tab.press_in(visit, "enter")
+  match way {
+    :button => for _ in 0..2 { tab.click("A day later") }
+    :key => for _ in 0..2 { tab.press_in(visit, "right") }
+    :drag => {
+      (lane, dot) = (tab.bounding_box(road), tab.bounding_box(visit))
+      (x, y) = (dot.x + dot.width / 2.0 - lane.x, dot.y + dot.height / 2.0 - lane.y)
+      tab.point_at(road, x, y)
+      tab.pointer_down()
+
+      // On its way, it passes other visits in both directions.
+      for distance in [40.0, -40.0, 2.0] {
+        tab.point_at(road, x + distance * lane.width / 365.0, y)
+      }
+
+      tab.pointer_up()
+    }
+  }
+}
+
+test "once two visits have crossed, the later ones are those on later days" {
+  set_time_limit(120s)
+  way = Way.all[each(0..Way.all.size)]
+  (number, expected) =
+    each((5, "29 Jun 112, 8 Jul 9, 29 Jul 103"), (6, "1 Jul 114, 8 Jul 7, 29 Jul 105"))
+  tab = open_with(with_1_june_on(on(7, 6)))
+  planned = trips(tab)
+  put_off_by_two_days(tab, number, way)
+  expect children_due(tab, 5, 3) == expected
+  if way == :drag {
+    tab.click("Undo")
+    expect trips(tab) == planned and tab.is_disabled("Undo")
+  }
+}
+
+test "another visit on the same day stays, whichever of the two is moved" {
+  set_time_limit(120s)
+  tab = open_with(with_1_june_on(on(6, 29)))
+  put_off_by_two_days(tab, each(5, 6), Way.all[each(0..Way.all.size)])
+  expect children_due(tab, 4, 4) == "4 May 84, 29 Jun 112, 1 Jul 2, 29 Jul 112"
+}
+
+// A release whose "This and later" went by the visits' numbers wrote this.
+const earlier_plan = `{"stet_version":2,"start":20819,"vaccines":[{"id":1,"name":"Pentavalent",`
+  + `"course":{"doses":[{"min_age":42,"min_gap":28},{"min_age":70,"min_gap":28},`
+  + `{"min_age":98,"min_gap":28}]},"vial_size":10,"spare_percent":10,"rounds_to_nearest":false}],`
+  + `"villages":[{"id":1,"name":"Chisale","monthly_births":30,"turnout":100,"schedule":`
+  + `{"rhythm":"every_4_weeks","anchor":20830,"anchor_visit":0,"shifts":[`
+  + `{"visit":5,"days":35,"is_onward":false},{"visit":6,"days":2,"is_onward":true}],`
+  + `"earlier":[],"dropped":[]}}],"closures":[],"is_example":false}`
+
+fn open_saved(plan: Str, is_a_file: Bool) -> BrowserTab {
+  tab = open_tab("/")
+  if is_a_file {
+    open_file(tab, plan)
+  } else {
+    tab.store(:unsent, "plan", plan)
+    tab.reload()
+  }
+
+  tab
+}
+
+test "visits that had crossed in an earlier release open on the days that they had" {
+  tab = open_saved(earlier_plan, is_a_file: each(true, false))
+  expect children_due(tab, 4, 4) == "4 May 84, 1 Jul 114, 6 Jul 5, 29 Jul 107"
+}
