@@ -96,6 +96,29 @@ test "later visits aren't brought back past an earlier one" {
   expect not changes.is_empty() and not changes.has(:move(on(1, 27), with_later: true))
 }
 
+test "a day is tried with the later visits just if it's after all those that would stay" (
+  first_day: DayOfYear,
+  moves: List<(Few, DayOfYear)>,
+  closed_days: Few,
+) {
+  set_time_limit(120s)
+  var plan = plan_of([village(1, :every_4_weeks, on(1, 12))])
+  for (number, offset) in moves + [(4, first_day)] {
+    plan.move_visit(1, number, on(1, 1) + offset, :single)
+  }
+
+  lost_day = on(1, 1) + first_day
+  plan.put_closure(Closure { id: 1, village: 1, first: lost_day - closed_days, last: lost_day })
+  stop = joint.of_plan(plan).stop(1, 4) else panic("it's in the year")
+  staying = plan.villages[0].schedule.visits_in(Span { first: on(1, 1) - 60, last: lost_day })
+    .filter(visit => visit.number != 4)
+  tried = all_ideas(plan, stop, on(1, 1))
+  for change in tried {
+    :move(day, false) = change else continue
+    expect tried.has(:move(day, with_later: true)) == staying.all(visit => visit.day < day)
+  }
+}
+
 test "a visit whose number is beyond what a plan can hold has no remedy" {
   var plan = plan_of([village(1, :every_3_weeks, on(6, 1))])
   plan.villages[0].schedule.anchor_visit = 20_000

@@ -320,6 +320,17 @@ fn Schedule.followed_by(self, pattern: Pattern, first_new: VisitNumber) -> Sched
 // The schedule with one visit moved to `day`. It's none if the visit has been dropped, or if that's
 // beyond what a plan can hold.
 pub fn Schedule.moved(self, number: Int, day: Int, reach: Reach) -> Schedule? {
+  // "This and later" moves the visit and each one on a later day, all as far, and no other.
+  claim if reach == :onward and result is some(moved) {
+    moved.dropped == @dropped and every other: Visit {
+      if @has_visit_in(days.all_time, other) {
+        comes_along = other.number == number or other.day > @day_of(number)
+        moved.day_of(other.number)
+          == other.day + if comes_along { day - @day_of(number) } else { 0 }
+      }
+    }
+  }
+
   if @dropped.has(number) { return none }
   distance = day - @day_of(number)
   if distance == 0 { return self }

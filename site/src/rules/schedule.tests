@@ -180,6 +180,50 @@ test "through any moves and new patterns, the past stays and no visit is lost or
   }
 }
 
+fn after_edits(first_rhythm: Rhythm, edits: [Edit]) -> Schedule {
+  var schedule = from_january(first_rhythm, 31)
+  for step in edits[..min(edits.size, 8)] {
+    schedule = match step {
+      :move(number, offset, reach) => {
+        if schedule.dropped.has(number) { continue }
+        schedule.moved(number, spring.first + offset, reach) else panic("refused")
+      }
+      :change(from, rhythm, anchor) => schedule.changed_from(
+        spring.first + from,
+        rhythm,
+        spring.first + anchor,
+      ) else panic("refused")
+    }
+  }
+
+  schedule
+}
+
+type Distance = Int where -365 <= it <= 365
+
+// One of the visits that are on the calendar, or soon after it.
+fn pick(schedule: Schedule, count: Small) -> Visit {
+  schedule.visits_in(Span { ..some_years, first: spring.first })[count]
+}
+
+test "whatever came before, a move takes along the visits on later days, or none" (
+  first_rhythm: Rhythm,
+  edits: List<Edit>,
+  count: Small,
+  distance: Distance,
+  with_later: Bool,
+) {
+  set_time_limit(120s)
+  schedule = after_edits(first_rhythm, edits)
+  picked = pick(schedule, count)
+  reach = if with_later { Reach.onward } else { Reach.single }
+  moved = schedule.moved(picked.number, picked.day + distance, reach) else panic("refused")
+  for visit in schedule.visits_in(some_years) {
+    comes_along = visit == picked or (with_later and visit.day > picked.day)
+    expect moved.day_of(visit.number) - visit.day == if comes_along { distance } else { 0 }
+  }
+}
+
 test "a schedule's words name each pattern, and a span's words its last one" {
   june = days.of(2027, 6, 1)
   schedule = from_march(from_january(:every_3_weeks, 7), :every_4_weeks, 11)
