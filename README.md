@@ -48,7 +48,8 @@ A trip aims at the children due plus the spare, and rounds that up to whole vial
 
 A visit is past if its day is before today, by the device's clock, and its details are then in the past tense. A page that's left open looks at the clock each minute.
 
-- **Moves** start out as "This and later". Past visits can still be moved by hand, and "Every visit" corrects the whole record, earlier rhythms included. The page says so when a move re-dates a past visit besides the one that was picked, or takes another into the past.
+- **Moves** start out as "This and later". That moves the picked visit and each of the village's visits on a later day, by the same number of days. It goes by where they stood before the move, or before the drag began, so earlier visits stay, and so does another on the same day. A remedy's "with later visits" means the same.
+- **Past visits** can still be moved by hand, and "Every visit" corrects the whole record, earlier rhythms included. The page says so when a move re-dates a past visit besides the one that was picked, or takes another into the past.
 - **A village's rhythm or date** can change any number of times. With "Keep past visits", which starts ticked, the past visits stay with their moves, and the new pattern gives all visits from today on. Unticked, it replaces the whole schedule. Changing only a name, births or turnout keeps the schedule. The heading names the last pattern in the months shown and when it takes over, and the form lists them all.
 - **A remedy** never names a past day, and never adds, moves or removes a past trip that was made, in any village. A past visit that was made has none, and says that it has passed. One that wasn't can be moved to the first free, open weekday from today on, even after the year, and takes the later visits along only if none of them has been made. A coming visit's remedies stay in the year.
 - **The rhythm remedy** begins with its visit. That one and all earlier ones keep their days.
@@ -69,14 +70,15 @@ These hold for each vaccine, in every plan. The names in brackets are the files 
 - **At a turnout of 80%, a trip vaccinates 80% of the children due,** and likewise at any turnout. That's to within one child, in all and for each dose. Which children stay at home is only tested. (register, progress, forecast)
 - **Children who miss a visit stay due,** until a visit gives them the dose. (register, forecast)
 - **Each village's children are accounted for.** Each month adds the births that were entered. On any day of the year, the children carried over and those born since add up to those waiting, partway and finished. Which days of a month the births fall on is only tested. (births, census, accounts, forecast)
-- **Each village has all its own visits in the year, once each, and no others.** Doses in the year are counted only on its trips that are made. The dates that a rhythm gives, and which visits a move takes along, are only tested. (schedule, trips, forecast)
+- **Each village has all its own visits in the year, once each, and no others.** Doses in the year are counted only on its trips that are made. The dates that a rhythm gives are only tested. (schedule, trips, forecast)
 - **A trip is made unless its road is closed or another trip has the motorbike,** and there's at most one in a day. Even before the year, no dose is counted behind a closed road, or in two villages on one day. That the village higher in the list gets the motorbike is only tested. (trips, forecast)
 - **A trip packs a dose for every child who is due.** It takes the fewest whole vials that cover them and the spare. With "Round to the nearest vial", it takes the nearest, with half a vial going up, or the fewest that cover the children if that's more. Nothing is packed for a trip that isn't made. That the tick changes nothing else for its vaccine, and no remedy, is only tested. (packing, forecast)
 - **Adding, changing or removing a vaccine never alters another's counts, delays or packs.** (joint, plan)
 - **A trip that's too soon for any vaccine is marked too soon, and no other is.** Deciding that it's too soon for a vaccine is only tested. (joint)
 
-Two more are about the changes that the page offers. That a change is offered, or goes through at all, is only tested.
+The rest are about the changes that the page offers. That a change is offered, or goes through at all, is only tested.
 
+- **"This and later" moves the picked visit and each one on a later day, all by the same number of days, and no other,** for the years 1990 to 2109. That a drag, a key, a button or a remedy asks for the right move is only tested, and so is "Only this one". (schedule)
 - **When a village's rhythm changes from some day on, its earlier visits stay as they were,** and all the others follow the new rhythm, for the years 1990 to 2109. That the form and the remedy choose the right day, and that the earlier trips keep their counts and packs, are only tested. (schedule)
 - **A remedy never names a past day, and a past trip that was made has no remedies.** (remedies)
 

@@ -32,7 +32,7 @@ const max_total_shift = 20_000
 type VisitNumber = Int where -20_000 <= it <= 20_000
 type ShiftDays = Int where -max_total_shift <= it <= max_total_shift
 
-// A move by hand, of one visit, or of that one and all those after it.
+// A move by hand, of one visit, or of that one and all those with higher numbers.
 pub data Shift { visit: VisitNumber, days: ShiftDays, is_onward: Bool }
 
 // Before any shifts, visit number `anchor_visit` falls on `anchor`.
@@ -225,10 +225,10 @@ fn Schedule.visits_from(self, source: Int, span: Span) -> List<Visit> {
   visits
 }
 
-// The day of the visit whose number comes before this one.
+// The day of the last visit that would stay if this one were moved with the later ones.
 pub fn Schedule.day_before(self, number: Int) -> Int? {
-  earlier = @visits_in(days.all_time).filter(visit => visit.number < number)
-  earlier.max_by(visit => visit.number)?.day
+  so_far = @visits_in(Span { ..days.all_time, last: @day_of(number) })
+  so_far.last_where(visit => visit.number != number)?.day
 }
 
 // The longest step of any rhythm that gives a visit in the span, or else of the oldest.
@@ -335,9 +335,58 @@ pub fn Schedule.moved(self, number: Int, day: Int, reach: Reach) -> Schedule? {
   distance = day - @day_of(number)
   if distance == 0 { return self }
   visit = try VisitNumber.of(number)
-  if reach == :every_visit { return @all_moved(visit, distance) }
+  match reach {
+    :every_visit => @all_moved(visit, distance)
+    :onward => @later_moved(visit, distance)
+    :single => @shifted(visit, distance, is_onward: false)
+  }
+}
 
-  is_onward = reach == :onward
+// Shifts go by numbers, which needn't be in the calendar's order. So one begins at each run of
+// numbers that comes along, and another cancels it where that run ends.
+fn Schedule.later_moved(self, number: Int, distance: Int) -> Schedule? {
+  claim if result is some(moved) {
+    moved == Schedule { ..self, shifts: moved.shifts } and every other: Visit {
+      if @has_visit_in(days.all_time, other) {
+        moved.shift_of(other.number) - @shift_of(other.number)
+          == if other.number == number or other.day > @day_of(number) { distance } else { 0 }
+      }
+    }
+  }
+
+  from = @day_of(number)
+  visits = @visits_in(days.all_time).sorted_by(visit => visit.number)
+  var moved = self, is_in_run = false
+  for at, visit in visits {
+    invariant moved == Schedule { ..self, shifts: moved.shifts }
+    invariant every done in visits[..at] {
+      moved.shift_of(done.number) - @shift_of(done.number)
+        == if done.number == number or done.day > from { distance } else { 0 }
+    }
+
+    invariant every rest in visits[at..] {
+      moved.shift_of(rest.number) - @shift_of(rest.number) == if is_in_run { distance } else { 0 }
+    }
+
+    comes_along = visit.number == number or visit.day > from
+    if comes_along == is_in_run { continue }
+    step = if comes_along { distance } else { -distance }
+    moved = try moved.shifted(try VisitNumber.of(visit.number), step, is_onward: true)
+    is_in_run = comes_along
+  }
+
+  moved
+}
+
+// Adds to the visit's shift of this kind, if it has one already.
+fn Schedule.shifted(take self, visit: VisitNumber, distance: Int, is_onward: Bool) -> Schedule? {
+  claim if result is some(moved) {
+    moved == Schedule { ..self, shifts: moved.shifts } and every number: Int {
+      moved.shift_of(number) - @shift_of(number)
+        == if number == visit or (is_onward and number > visit) { distance } else { 0 }
+    }
+  }
+
   var shifts = @shifts.filter(shift => shift.visit != visit or shift.is_onward != is_onward)
   earlier = @shifts.filter(shift => shift.visit == visit and shift.is_onward == is_onward)
   total = try ShiftDays.of(distance + earlier.sum(shift => shift.days))
