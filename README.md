@@ -18,6 +18,8 @@ The page opens on a made-up clinic. Try things on that, or choose **Start your o
 4. Pick a visit that's marked `!` or `×` to see what it costs, and any moves that would help.
 5. Under the calendar, play the children through the year, or print the packing list.
 
+On a touch screen, a finger that starts on a visit or a closure, and sets off more up or down than sideways, scrolls the page and leaves the plan alone. One that sets off sideways drags, even if it wanders afterwards. That's judged once it has gone 8 pixels. A closure has to be picked before a finger can drag it, unless "Draw a closure" is on.
+
 ```sh
 stet run --watch                  # serves it at http://127.0.0.1:8080, and needs Node 22.15 or later
 stet prove --thorough             # proves the claims

@@ -27,7 +27,12 @@ fn swipe(tab: BrowserTab, piece: Str, path: [(F64, F64)]) {
   (box, page) = (tab.bounding_box(piece), tab.bounding_box(css("html")))
   (x, y) = (box.x + box.width / 2.0 - page.x, box.y + box.height / 2.0 - page.y)
   tab.finger_down(css("html"), x, y)
-  for (right, down) in path { tab.finger_move(css("html"), x + right, y + down) }
+  for at, (right, down) in path {
+    // A real finger is slow enough for the page to be drawn as it goes, and this waits for that.
+    if at > 0 { tab.screenshot("swipe") }
+    tab.finger_move(css("html"), x + right, y + down)
+  }
+
   tab.finger_up()
 }
 
@@ -78,15 +83,15 @@ test "from any piece, a finger that sets off up or down scrolls, and leaves the 
   tab = open_on_a_phone()
   if each(false, true) { tab.click("Draw a closure") }
   piece = Piece.all[each(0..Piece.all.size)]
-  for (right, down) in [(0.0, 90.0), (-9.0, 90.0), (80.0, -90.0)] {
+  for (right, down) in [(0.0, 90.0), (-9.0, 90.0), (-80.0, -90.0)] {
     target = offer(tab, piece)
     before = scrolled(tab)
-    swipe(tab, target, [(right, down)])
+    swipe(tab, target, [(right / 9.0, down / 9.0), (right, down)])
     expect (before - scrolled(tab)) / down > 0.5 and tab.is_disabled("Undo")
   }
 
   // One is too short to scroll, and the other turns sideways before it has.
-  for path in [[(3.0, -4.0), (5.0, -7.0)], [(0.0, -10.0), (3.0 * week, -10.0)]] {
+  for path in [[(3.0, -4.0), (5.0, -7.0)], [(0.0, -10.0), (-3.0 * week, -10.0)]] {
     swipe(tab, offer(tab, piece), path)
     expect tab.is_disabled("Undo")
   }

@@ -10,10 +10,25 @@ import ./selection
 // A day is only about three pixels wide, so a shaky click mustn't count as a drag.
 const slack_pixels = 4.0
 
+// By the time that a finger has gone this far, it has shown which way it's setting off.
+const set_off_pixels = 8.0
+
 const time_to_read = 8s
 
-// `distance` is in days, and is none until the pointer has really moved.
-data Drag { grip: Grip, pointer: Int, start_x: F64, distance: Int? = none }
+// A finger on a visit or a closure is `unclear` until it has set off. All else is a drag at once.
+type Intent = unclear | drag | scroll
+
+data Drag {
+  grip: Grip,
+  pointer: Int,
+  start_x: F64,
+  start_y: F64,
+  intent: Intent,
+  // A long closure can fill a phone, so a finger scrolls sideways too from one that wasn't picked.
+  may_scroll_sideways: Bool,
+  // This is in days, and is none until the pointer has really moved.
+  distance: Int? = none,
+}
 
 var drag: Drag? = none
 
@@ -24,6 +39,15 @@ pub var reach = Reach.onward
 pub var finger_draws = false
 
 pub live is_held = @drag is not none
+
+// Whichever way the finger goes from now on, the browser mustn't take it to scroll.
+pub live keeps_the_finger = @drag is some(held)
+  and held.intent == :drag
+  and not held.may_scroll_sideways
+
+// If the finger scrolls at all, it's to be the page, and not the calendar.
+pub live only_page_scrolls = @drag is some(held)
+  and (held.intent == :scroll or (held.intent == :unclear and not held.may_scroll_sideways))
 
 // The plan as it would be if the pointer were let go now.
 pub live preview: Plan? = previewed(planner.saved, @drag)
@@ -42,24 +66,43 @@ pub fn toggle_finger_draws() { @finger_draws = not @finger_draws }
 // A press bubbles from a visit or a closure to its road, and the first to hear of it has it.
 pub fn begin(grip: Grip, event: PointerEvent) {
   if event.button != 0 or @drag is not none { return }
+  may_scroll_sideways = grip is :closure(id, _)
+    and selection.selected != :closure(id)
+    and not @finger_draws
   match grip {
     :visit(village, number, _) => selection.select(:visit(village, number))
     :closure(id, _) => selection.select(:closure(id))
     :road(_, _) => if event.touch and not @finger_draws { return }
   }
 
-  @drag = Drag { grip, pointer: event.id, start_x: event.client_x }
+  @drag = Drag {
+    grip,
+    pointer: event.id,
+    start_x: event.client_x,
+    start_y: event.client_y,
+    intent: if event.touch and grip is not :road(_, _) { :unclear } else { :drag },
+    may_scroll_sideways,
+  }
 }
 
 pub fn follow(event: PointerEvent, pixels_per_day: F64) {
-  held = @drag else return
-  pixels = event.client_x - held.start_x
-  if event.id != held.pointer or (held.distance is none and pixels.abs() < slack_pixels) { return }
+  var held = @drag else return
+  if event.id != held.pointer or held.intent == :scroll { return }
 
-  distance = (pixels / pixels_per_day).round().to_int_clamped(-366, 366)
-  if distance == held.distance { return }
-  if held.grip is :road(_, _) { selection.select(:closure(planner.saved.new_closure_id())) }
-  @drag = Drag { ..held, distance }
+  (right, down) = (event.client_x - held.start_x, event.client_y - held.start_y)
+  is_upright = held.intent == :unclear and down.abs() > right.abs()
+  if max(right.abs(), down.abs()) >= set_off_pixels {
+    held.intent = if is_upright { :scroll } else { :drag }
+  }
+
+  if is_upright {
+    held.distance = none
+  } else if held.distance is not none or right.abs() >= slack_pixels {
+    held.distance = (right / pixels_per_day).round().to_int_clamped(-366, 366)
+    if held.grip is :road(_, _) { selection.select(:closure(planner.saved.new_closure_id())) }
+  }
+
+  if @drag != held { @drag = held }
 }
 
 pub fn finish(event: PointerEvent) {

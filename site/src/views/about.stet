@@ -13,6 +13,7 @@ pub view About() {
         <li>
           "Drag a visit to move it. Drag along a road to close it, and drag a closure's ends to stretch it."
         </li>
+        <li>"With a finger, set off sideways to drag, or up or down to scroll."</li>
         <li>
           "The arrow keys move a visit or a closure by a day, or by a week with Shift. Delete removes a closure, and Escape cancels a drag."
         </li>

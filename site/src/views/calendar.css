@@ -1,4 +1,8 @@
 .scroller { overflow-x: auto }
+
+/* Otherwise the browser gives a steeply slanted swipe to the calendar, and the page doesn't scroll. */
+.scroller.still { overflow-x: hidden }
+
 .calendar { min-width: calc(var(--heading-width) + 54rem); user-select: none }
 
 .line { display: grid; grid-template-columns: var(--heading-width) minmax(0, 1fr); padding-right: 0.9rem; border-bottom: 1px solid var(--rule) }

@@ -3,6 +3,7 @@ import icons { Icon }
 import page
 import ../rules/days
 import ../rules/forecast { Outlook }
+import ../state/dragging
 import ../state/editing
 import ../state/planner
 import ../state/selection
@@ -25,7 +26,7 @@ pub view Calendar() {
     }
   }
 
-  <div id="calendar" class="scroller" on.pointerdown={inspector.note_height()}>
+  <div id="calendar" class="scroller" class.still={dragging.only_page_scrolls} on.pointerdown={inspector.note_height()}>
     <div class="calendar">
       <div class="line months">
         <div class="heading">

@@ -1,5 +1,5 @@
 .lane { --road-at: 22px; position: relative; display: flex; height: 70px; cursor: crosshair }
-.lane.finger-draws { touch-action: none }
+.lane.finger-draws { touch-action: pan-y }
 .lane.thin { height: 28px }
 .month { border-left: 1px solid var(--rule); pointer-events: none }
 

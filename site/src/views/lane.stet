@@ -44,6 +44,7 @@ view Lane(village: Int?, children: view()) {
     data-road={village else 0}
     on.pointerdown={press(event)}
     on.pointermove={dragging.follow(event, pixels_per_day(event))}
+    on.touchmove={if dragging.keeps_the_finger { event.prevent_default() }}
     on.pointerup={dragging.finish(event)}
     on.pointercancel={dragging.cancel()}
     on.lostpointercapture={if event.target_is_self { dragging.cancel() }}

@@ -1,5 +1,5 @@
 /* The button is larger than its dot, so that it's easy to catch. */
-.visit { position: absolute; bottom: calc(var(--road-at) - 15px); z-index: 2; display: grid; place-items: center; width: 22px; height: 30px; min-height: 0; padding: 0; translate: -50%; background: none; cursor: grab; touch-action: none; scroll-margin: 4rem 2rem var(--room-for-details, 9rem) calc(var(--heading-width) + 2rem) }
+.visit { position: absolute; bottom: calc(var(--road-at) - 15px); z-index: 2; display: grid; place-items: center; width: 22px; height: 30px; min-height: 0; padding: 0; translate: -50%; background: none; cursor: grab; touch-action: pan-y; scroll-margin: 4rem 2rem var(--room-for-details, 9rem) calc(var(--heading-width) + 2rem) }
 .dot {
   width: 15px; height: 15px; border-radius: 50%;
   background: var(--ink, var(--made)); color: var(--sheet); box-shadow: 0 0 0 2px var(--sheet);
@@ -20,7 +20,7 @@ button.closure { box-shadow: inset 2px 0 var(--rain), inset -2px 0 var(--rain) }
 .visit[aria-pressed="true"] .dot { outline: 2px solid var(--foreground); outline-offset: 2px }
 
 button.closure { z-index: 1; cursor: grab }
-button.closure[aria-pressed="true"] { box-shadow: inset 0 0 0 2px var(--rain); touch-action: none }
+button.closure[aria-pressed="true"] { box-shadow: inset 0 0 0 2px var(--rain); touch-action: pan-y }
 
 /* The ends reach mostly outward, so that a short closure still has a middle to hold. */
 .edge { position: absolute; inset-block: 0; width: 9px; cursor: ew-resize }
