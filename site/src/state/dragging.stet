@@ -41,9 +41,8 @@ pub var finger_draws = false
 pub live is_held = @drag is not none
 
 // Whichever way the finger goes from now on, the browser mustn't take it to scroll.
-pub live keeps_the_finger = @drag is some(held)
-  and held.intent == :drag
-  and not held.may_scroll_sideways
+pub live keeps_the_finger =
+  @drag is some(held) and held.intent == :drag and not held.may_scroll_sideways
 
 // If the finger scrolls at all, it's to be the page, and not the calendar.
 pub live only_page_scrolls = @drag is some(held)
@@ -66,9 +65,8 @@ pub fn toggle_finger_draws() { @finger_draws = not @finger_draws }
 // A press bubbles from a visit or a closure to its road, and the first to hear of it has it.
 pub fn begin(grip: Grip, event: PointerEvent) {
   if event.button != 0 or @drag is not none { return }
-  may_scroll_sideways = grip is :closure(id, _)
-    and selection.selected != :closure(id)
-    and not @finger_draws
+  may_scroll_sideways =
+    grip is :closure(id, _) and selection.selected != :closure(id) and not @finger_draws
   match grip {
     :visit(village, number, _) => selection.select(:visit(village, number))
     :closure(id, _) => selection.select(:closure(id))

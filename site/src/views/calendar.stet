@@ -26,7 +26,12 @@ pub view Calendar() {
     }
   }
 
-  <div id="calendar" class="scroller" class.still={dragging.only_page_scrolls} on.pointerdown={inspector.note_height()}>
+  <div
+    id="calendar"
+    class="scroller"
+    class.still={dragging.only_page_scrolls}
+    on.pointerdown={inspector.note_height()}
+  >
     <div class="calendar">
       <div class="line months">
         <div class="heading">
