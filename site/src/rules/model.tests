@@ -87,6 +87,23 @@ pub fn past_trips(plan: Plan, today: Int) -> List<List<Int>> {
   past
 }
 
+// For each village, how many of the trips that it has in the year and the twelve months after
+// aren't made in the changed plan.
+pub fn trips_lost(plan: Plan, changed: Plan) -> List<Int> {
+  (first, last) = first_and_last_day(plan)
+  (_, end) = first_and_last_day(Plan { ..plan, start: last + 1 })
+  var lost = List<Int>(), taken_before = Set<Int>(), taken_after = Set<Int>()
+  for at, village in plan.villages {
+    before = calls_to(plan, village, edit taken_before)
+    after = calls_to(changed, changed.villages[at], edit taken_after)
+    lost.push(before.count(call => {
+      call.outcome == :made and first <= call.day <= end and not after.has(call)
+    }))
+  }
+
+  lost
+}
+
 pub fn first_and_last_day(plan: Plan) -> (Int, Int) {
   start = time.Date.from_day_number(plan.start)
   next = time.Date.of(start.year + 1, start.month, 1) else panic("there's no such month")

@@ -15,8 +15,17 @@ pub type Change = move(day: Int, with_later: Bool) | repeat(Rhythm)
 // A vaccine that's left worse off, and by how much.
 pub data Loss { vaccine: Name, child_days: Int }
 
+// Another village, and how many of its trips would no longer be made.
+pub data TripsTaken { village: Name, count: Int }
+
 // `child_days_saved` is for all the vaccines, with the `losses` taken off.
-pub data Remedy { visit: PlannedVisit, change: Change, child_days_saved: Int, losses: List<Loss> }
+pub data Remedy {
+  visit: PlannedVisit,
+  change: Change,
+  child_days_saved: Int,
+  losses: List<Loss>,
+  trips_taken: List<TripsTaken> = [],
+}
 
 const most_offered = 2
 
@@ -25,14 +34,22 @@ pub fn for_stop(plan: Plan, now: Joint, stop: JointStop, today: Int) -> List<Rem
   claim if stop.outcome == :made and stop.visit.day < today { result.is_empty() }
   claim every remedy in result { remedy.change.day_for(remedy.visit) >= today }
 
+  // No other village loses a trip in the two years without being named.
+  claim every remedy in result {
+    remedy.names_all_who_lose(
+      plan.villages,
+      trips.made_in(plan, savings.both_years(plan.year())),
+      trips.made_in(applied(plan, remedy.visit, remedy.change), savings.both_years(plan.year())),
+    )
+  }
+
   if stop.problem() is none or stop.has_been_made(today) { return [] }
   past_trips = trips.made_in(plan, days.past(today))
   var remedies = List<Remedy>()
   for change in all_ideas(plan, stop, today) {
     invariant every remedy in remedies { remedy.change.day_for(remedy.visit) >= today }
 
-    var changed = copy plan
-    apply(edit changed, stop.visit, change)
+    changed = applied(plan, stop.visit, change)
 
     // A lost visit's later ones can be past too, and have been made.
     if trips.made_in(changed, days.past(today)) != past_trips { continue }
@@ -72,6 +89,12 @@ pub fn apply(edit plan: Plan, visit: PlannedVisit, change: Change) {
       plan.put_village(Village { ..village, schedule })
     }
   }
+}
+
+fn applied(plan: Plan, visit: PlannedVisit, change: Change) -> Plan {
+  var changed = copy plan
+  apply(edit changed, visit, change)
+  changed
 }
 
 // Each change that would be tried for any of the vaccines alone, once.
@@ -142,4 +165,20 @@ fn better_rhythm(plan: Plan, course: Course, visit: PlannedVisit) -> Rhythm? {
   rhythm = try Rhythm.all.first_where(rhythm => rhythm.weeks * 7 >= gap)
   current = plan.village(visit.village)?.schedule.pattern_of(visit.number).rhythm
   if current == rhythm { none } else { rhythm }
+}
+
+// `before` and `after` have the village and the day of each trip that's made.
+spec fn Remedy.names_all_who_lose(
+  self,
+  villages: [Village],
+  before: [(Int, Int)],
+  after: [(Int, Int)],
+) -> Bool {
+  every village in villages {
+    every trip in before {
+      if trip.0 == village.id and village.id != @visit.village and not after.has(trip) {
+        any taken in @trips_taken { taken.village == village.name and taken.count > 0 }
+      }
+    }
+  }
 }

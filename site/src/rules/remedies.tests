@@ -228,3 +228,31 @@ test "on any day in any clinic, no remedy names a past day or changes a past tri
     if stop.visit.day < today { expect stop.outcome != :made }
   }
 }
+
+test "in any clinic, a remedy counts the trips that each other village loses, in the list's order" (
+  scenario: Scenario,
+  neighbors: List<(Rhythm, Few)>,
+  count: Few,
+) {
+  set_time_limit(120s)
+
+  // Nobody waits in these villages, so no remedy is put off by taking their trips.
+  var plan = scenario.plan()
+  for at, (rhythm, offset) in neighbors[..min(neighbors.size, 3)] {
+    plan.put_village(village(3 - at, rhythm, plan.year().first + 25 + offset, births: 0))
+  }
+
+  now = joint.of_plan(plan)
+  stop = troubled_stop(plan, now, count) else return
+  for remedy in for_stop(plan, now, stop, plan.year().first) {
+    var expected = List<TripsTaken>()
+    for at, lost in model.trips_lost(plan, taken(remedy, plan)) {
+      other = plan.villages[at]
+      if lost > 0 and other.id != stop.visit.village {
+        expected.push(TripsTaken { village: other.name, count: lost })
+      }
+    }
+
+    expect remedy.trips_taken == expected
+  }
+}

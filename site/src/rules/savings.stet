@@ -39,9 +39,12 @@ fn child_days_waited(at_years_end: Register, turnout: Turnout, own: [Trip], year
     }
   }
 
-  both_years = Span { ..year, last: next_year.last }
-  waits.in_register(register, own, both_years).sum(wait => wait.child_days_in(both_years))
+  span = both_years(year)
+  waits.in_register(register, own, span).sum(wait => wait.child_days_in(span))
 }
+
+// The year and the twelve months after.
+pub fn both_years(year: Span) -> Span { Span { ..year, last: year_after(year).last } }
 
 pub fn year_after(year: Span) -> Span {
   Span { first: year.last + 1, last: days.plus_months(year.last + 1, 12) - 1 }
