@@ -57,6 +57,7 @@ A visit is past if its day is before today, by the device's clock, and its detai
 - **The rhythm remedy** begins with its visit. That one and all earlier ones keep their days.
 - **No remedy moves every visit.** If a clashing visit's previous one clashed too, its details say that "Every visit" corrects a day that was entered wrongly.
 - **A saving** counts the waiting of the year's children, carried over or born in it, through the year and the twelve months after. Children born after the year don't count. The two remedies that save most are offered, unless one saves nothing or under a quarter of the best. The delay figures and the costs in "Biggest delays" count only the year.
+- **A remedy names each other village that would lose trips,** in the list's order, and says how many. It counts the trips that the plan makes now and then wouldn't, through the year and the twelve months after, and names those months. Trips that a village gains aren't taken off, and if none is lost it says nothing more. This has no part in which remedies are offered, or in their order.
 - **A line in "Biggest delays"** opens its worst visit that isn't past, if it has one.
 - **Children never leave the count by age.** The days before the year are only played back so far, so a village that has been cut off for longer than that, or whose turnout is under about 30%, opens with less than its whole backlog.
 - **A clash before the year counts,** since its children stay due and have to be packed for. If the clinic really sorted it out, move that visit on the earlier calendar.
@@ -83,6 +84,7 @@ The rest are about the changes that the page offers. That a change is offered, o
 - **"This and later" moves the picked visit and each one on a later day, all by the same number of days, and no other,** for the years 1990 to 2109. That a drag, a key, a button or a remedy asks for the right move is only tested, and so is "Only this one". (schedule)
 - **When a village's rhythm changes from some day on, its earlier visits stay as they were,** and all the others follow the new rhythm, for the years 1990 to 2109. That the form and the remedy choose the right day, and that the earlier trips keep their counts and packs, are only tested. (schedule)
 - **A remedy never names a past day, and a past trip that was made has no remedies.** (remedies)
+- **A remedy names every other village that would lose a trip in the year or the twelve months after.** How many it says, their order, that it names no other village, and which months those are, are only tested. (remedies)
 
 The proofs share three gaps.
 
@@ -105,7 +107,7 @@ Every change to the plan is checked, before it's saved, by the rules that it wil
 That's all the rest: the delays and their causes, which visits are too soon, each visit's next chance, the ranking of troubles and their sums over the vaccines, which remedies are offered and what they save or cost, the packing totals, dragging, saving, and all that's drawn.
 
 - A slow model (model.tests) takes a whole clinic one vaccine, one child and one day at a time, and borrows only the visits' dates and rhythms. It's compared with each visit's outcome, counts, pack, near misses and trips before and after, and with each day's census and overdue children by cause. That's done for generated plans of up to four villages and three vaccines, at any turnout, with either rounding and with changes of rhythm, for 31 villages of up to 500 births, and for the longest course.
-- Remedies in generated clinics are compared with the model too, for what they save or cost each vaccine and for the past trips that they leave. The changes that are tried, and the lines of "Biggest delays", are compared with those of each vaccine alone.
+- Remedies in generated clinics are compared with the model too, for what they save or cost each vaccine, the trips that they take from other villages and the past trips that they leave. The changes that are tried, and the lines of "Biggest delays", are compared with those of each vaccine alone.
 - A generated clinic is compared with itself once one vaccine's tick is changed, for its counts, delays and lines, and for its worst visit's remedies.
 - The model plays the same days before the year as the code does. So other tests check that a visit's figures don't depend on which twelve months are shown: exactly at full turnout, and the first visit's children due to about 2% at turnouts from 30%. Those have one village and no closures.
 - The rhythms' dates are compared with a walk through the calendar, in any year.

@@ -1,6 +1,7 @@
 // A remedy says which other villages it would take trips from. Today is Monday 1 March 2027.
 import test_tabs { BrowserTab, css }
 import ./pages { open_with }
+import ./rules/days
 import ./rules/plan { Closure, Plan, Village }
 import ./rules/samples { on, plan_of, village }
 
@@ -40,4 +41,15 @@ test "a new rhythm says how many trips it takes from another village" {
     "Visit every 4 weeks from this visit on saves 13,832 child-days "
       + "From Jan 2027 to Dec 2028, it takes 8 trips from Mpando.",
   ]
+}
+
+test "each village that loses trips is named in the list's order, for the months that are shown" {
+  // Thondo and Kalimba take turns on Wednesdays. Kalimba's road doesn't open until May 2029.
+  var plan = Plan { ..a_day_apart(), start: on(7, 1) }
+  plan.villages[1] = Village { ..village(9, :every_8_weeks, on(12, 15), births: 0), name: "Thondo" }
+  plan.put_village(Village { ..village(2, :every_8_weeks, on(11, 17), births: 0), name: "Kalimba" })
+  plan.put_closure(Closure { id: 2, village: 2, first: on(11, 15), last: days.of(2029, 4, 30) })
+  plan.put_closure(Closure { id: 1, village: 1, first: on(11, 1), last: on(11, 16) })
+  expect remedies_for(open_with(plan), "Chisale, Tue 16 Nov, road closed")[0]
+    .ends_with("From Jul 2027 to Jun 2029, it takes 11 trips from Thondo and 1 trip from Kalimba.")
 }

@@ -85,7 +85,8 @@ test "the example's best remedy is another once it has more vaccines" {
       + "Move it to Wed 24 Mar, with later visits | saves 2,625 child-days"
   for vaccine in [measles, bcg] { remove_vaccine(tab, vaccine.name) }
   expect tab.texts(css(".remedy")) == [
-    "Move it to Wed 24 Mar, with later visits saves 693 child-days",
+    "Move it to Wed 24 Mar, with later visits saves 693 child-days "
+      + "From Jan 2027 to Dec 2028, it takes 4 trips from Thondo.",
     "Move it to Wed 24 Mar saves 336 child-days",
   ]
   expect not tab.has_text(css("main"), counts_twice)

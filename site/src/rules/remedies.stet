@@ -24,7 +24,7 @@ pub data Remedy {
   change: Change,
   child_days_saved: Int,
   losses: List<Loss>,
-  trips_taken: List<TripsTaken> = [],
+  trips_taken: List<TripsTaken>,
 }
 
 const most_offered = 2
@@ -45,9 +45,18 @@ pub fn for_stop(plan: Plan, now: Joint, stop: JointStop, today: Int) -> List<Rem
 
   if stop.problem() is none or stop.has_been_made(today) { return [] }
   past_trips = trips.made_in(plan, days.past(today))
+  span = savings.both_years(plan.year())
+  made = trips.made_in(plan, span)
   var remedies = List<Remedy>()
   for change in all_ideas(plan, stop, today) {
     invariant every remedy in remedies { remedy.change.day_for(remedy.visit) >= today }
+    invariant every remedy in remedies {
+      remedy.names_all_who_lose(
+        plan.villages,
+        made,
+        trips.made_in(applied(plan, remedy.visit, remedy.change), span),
+      )
+    }
 
     changed = applied(plan, stop.visit, change)
 
@@ -60,7 +69,8 @@ pub fn for_stop(plan: Plan, now: Joint, stop: JointStop, today: Int) -> List<Rem
     })
 
     if child_days_saved > 0 {
-      remedies.push(Remedy { visit: stop.visit, change, child_days_saved, losses })
+      trips_taken = taken_by(stop.visit.village, plan.villages, made, trips.made_in(changed, span))
+      remedies.push(Remedy { visit: stop.visit, change, child_days_saved, losses, trips_taken })
     }
   }
 
@@ -71,6 +81,23 @@ pub fn for_stop(plan: Plan, now: Joint, stop: JointStop, today: Int) -> List<Rem
   most_saved = remedies.first()?.child_days_saved else 0
   remedies.retain(remedy => remedy.child_days_saved * 4 >= most_saved)
   remedies
+}
+
+// The other villages that lose trips, in the list's order. Trips that they gain aren't taken off.
+fn taken_by(
+  taker: Int,
+  villages: [Village],
+  before: [(Int, Int)],
+  after: [(Int, Int)],
+) -> List<TripsTaken> {
+  kept = Set.of(after)
+  lost = before.filter(trip => trip.0 != taker and not kept.has(trip))
+  villages
+    .map(village => TripsTaken {
+      village: village.name,
+      count: lost.count(trip => trip.0 == village.id),
+    })
+    .filter(taken => taken.count > 0)
 }
 
 // The day that the visit is on, once the change has been made.

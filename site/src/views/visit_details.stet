@@ -3,7 +3,8 @@ import icons { Icon }
 import ../rules/days { Span }
 import ../rules/forecast { Stop }
 import ../rules/joint { JointStop }
-import ../rules/remedies { Change, Loss, Remedy }
+import ../rules/remedies { Change, Loss, Remedy, TripsTaken }
+import ../rules/savings
 import ../rules/trips
 import ../state/dragging
 import ../state/planner
@@ -82,6 +83,9 @@ view Remedies(stop: JointStop) {
         if not remedy.losses.is_empty() {
           " " <span class="losses">{describe_losses(remedy.losses)}</span>
         }
+        if not remedy.trips_taken.is_empty() {
+          " " <span class="losses">{describe_trips_taken(remedy.trips_taken)}</span>
+        }
       </button>
     }
     if @offered.is_empty() {
@@ -127,6 +131,13 @@ fn describe_losses(losses: [Loss]) -> Text {
 
   each_one = losses.map(loss => "{loss.vaccine} {loss.child_days.with_commas()}")
   "It costs {words.list(each_one)} child-days."
+}
+
+// As in "From Jan 2027 to Dec 2028, it takes 14 trips from Mpando and 1 trip from Thondo."
+fn describe_trips_taken(trips_taken: [TripsTaken]) -> Text {
+  each_one =
+    trips_taken.map(taken => "{taken.count.with_noun("trip", "trips")} from {taken.village}")
+  "From {words.year(savings.both_years(shown.year))}, it takes {words.list(each_one)}."
 }
 
 fn date_of(day: Int) -> Text {
