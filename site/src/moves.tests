@@ -1,8 +1,10 @@
 // Which visits come along with the one that's moved. Today is Monday 1 March 2027.
 import test_tabs { BrowserTab, css, open_tab }
 import ./pages { one_village, open_file, open_with, text, three_vaccines }
+import ./rules/days { Day }
 import ./rules/plan { Closure, Plan }
 import ./rules/samples { on }
+import ./rules/schedule { Schedule }
 
 with test_tabs
 
@@ -93,6 +95,49 @@ test "another visit on the same day stays, whichever of the two is moved" {
   expect children_due(tab, 4, 4) == "4 May 84, 29 Jun 112, 1 Jul 2, 29 Jul 112"
 }
 
+// Chisale is visited on second Thursdays, which were entered by this one of them.
+fn open_monthly(anchor: Day) -> BrowserTab {
+  var plan = one_village()
+  plan.villages[0].schedule = Schedule { rhythm: :monthly_weekday, anchor }
+  open_with(plan)
+}
+
+fn change_to_four_weekly(tab: BrowserTab) {
+  tab.click("Change Chisale")
+  tab.type("Visits repeat", "Every 4 weeks")
+  tab.type("Date of one visit", "2027-03-11")
+  tab.click("Save")
+}
+
+fn put_off_every_visit(tab: BrowserTab, visit: Str) {
+  tab.click("Every visit")
+  tab.click(visit)
+  tab.click("A day later")
+}
+
+test "with every visit, an earlier monthly rhythm moves as far, however it was entered" {
+  set_time_limit(120s)
+  tab = open_monthly(each(on(1, 14), on(2, 11)))
+  change_to_four_weekly(tab)
+  put_off_every_visit(tab, "Chisale, Thu 11 Mar")
+  for _ in 0..2 {
+    expect trips(tab)[..4] == ["15 Jan 97 110", "12 Feb 89 100", "12 Mar 89 100", "9 Apr 84 100"]
+    tab.reload()
+  }
+
+  expect text(tab, ".village small").starts_with("Every 4 weeks, Fridays, from 12 Mar")
+  tab.click("Change Chisale")
+  expect text(tab, ".rhythm")
+    == "Monthly, Fridays, until 12 Feb 2027. Every 4 weeks, Fridays, from 12 Mar 2027."
+}
+
+test "with every visit, the picked visit's own monthly rhythm follows it" {
+  tab = open_monthly(on(1, 14))
+  put_off_every_visit(tab, "Chisale, Thu 11 Mar")
+  expect text(tab, ".village small").starts_with("Second Friday of the month")
+  expect trips(tab)[..3].map(trip => trip.first_bytes(6).trim()) == ["8 Jan", "12 Feb", "12 Mar"]
+}
+
 // A release whose "This and later" went by the visits' numbers wrote this.
 const earlier_plan = `{"stet_version":2,"start":20819,"vaccines":[{"id":1,"name":"Pentavalent",`
   + `"course":{"doses":[{"min_age":42,"min_gap":28},{"min_age":70,"min_gap":28},`
@@ -117,4 +162,14 @@ fn open_saved(plan: Str, is_a_file: Bool) -> BrowserTab {
 test "visits that had crossed in an earlier release open on the days that they had" {
   tab = open_saved(earlier_plan, is_a_file: each(true, false))
   expect children_due(tab, 4, 4) == "4 May 84, 1 Jul 114, 6 Jul 5, 29 Jul 107"
+}
+
+test "so do monthly visits that an earlier release moved along with another rhythm" {
+  (opening, _) = earlier_plan.cut_text(`{"rhythm"`)
+  plan = opening
+    + `{"rhythm":"every_4_weeks","anchor":20889,"anchor_visit":2,"shifts":[],"earlier":[{"pattern":`
+    + `{"rhythm":"monthly_weekday","anchor":20833,"anchor_visit":0},"last_visit":1}],`
+    + `"dropped":[]}}],"closures":[],"is_example":false}`
+  tab = open_saved(plan, is_a_file: each(true, false))
+  expect trips(tab)[..3].map(trip => trip.first_bytes(6)) == ["15 Jan", "19 Feb", "12 Mar"]
 }
