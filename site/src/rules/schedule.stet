@@ -331,6 +331,15 @@ pub fn Schedule.moved(self, number: Int, day: Int, reach: Reach) -> Schedule? {
     }
   }
 
+  // "Every visit" moves each visit of the other rhythms exactly as far as this one.
+  claim if reach == :every_visit and result is some(moved) {
+    moved.dropped == @dropped and every other: Visit {
+      if @has_visit(other.number, other.day) and @source_of(other.number) != @source_of(number) {
+        moved.day_of(other.number) == other.day + day - @day_of(number)
+      }
+    }
+  }
+
   if @dropped.has(number) { return none }
   distance = day - @day_of(number)
   if distance == 0 { return self }

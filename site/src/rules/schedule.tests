@@ -224,6 +224,72 @@ test "whatever came before, a move takes along the visits on later days, or none
   }
 }
 
+test "with every visit, the picked one's rhythm follows it, and the others move just as far" (
+  first_rhythm: Rhythm,
+  edits: List<Edit>,
+  count: Small,
+  distance: Distance,
+) {
+  set_time_limit(120s)
+  schedule = after_edits(first_rhythm, edits)
+  picked = pick(schedule, count)
+  moved = schedule.moved(picked.number, picked.day + distance, :every_visit) else panic("refused")
+  expect moved.day_of(picked.number) == picked.day + distance
+  if distance == 0 { return }
+
+  // Moves by hand stay on top of the rhythm.
+  model_day = picked.day + distance - schedule.shift_of(picked.number)
+  for visit in schedule.visits_in(some_years) {
+    day = moved.day_of(visit.number)
+    if schedule.source_of(visit.number) == schedule.source_of(picked.number) {
+      rhythm = schedule.pattern_of(visit.number).rhythm
+      expect fits(rhythm, model_day, day - schedule.shift_of(visit.number))
+    } else {
+      expect day == visit.day + distance
+    }
+  }
+}
+
+// Whether the day is on each weekday, week or date that the words name, by the calendar alone.
+fn is_as_named(label: Str, day: Int) -> Bool {
+  date = time.Date.from_day_number(day)
+  days_left = time.days_in_month(date.year, date.month) - date.day
+  words = label.words().list()
+  if words[0] == "Day" and words[1].to_int() is some(named) {
+    return date.day == named or (date.day < named and days_left == 0)
+  }
+
+  week = ["First", "Second", "Third", "Fourth"].find_where(name => name == words[0])
+  (week is none or week == (Int(date.day) - 1) / 7)
+    and (words[0] != "Last" or days_left < 7)
+    and (not label.contains("day") or label.contains(days.weekday_name(day)))
+}
+
+test "however often every visit is moved, the heading and the form name only days that they're on" (
+  first_rhythm: Rhythm,
+  changes: List<(DayOfYear, Rhythm, DayOfYear)>,
+  moves: List<(Small, Distance)>,
+) {
+  set_time_limit(120s)
+  edits = changes.map(((from, rhythm, anchor)) => Edit.change(from, rhythm, anchor))
+  var schedule = after_edits(first_rhythm, edits)
+  for (count, distance) in moves[..min(moves.size, 4)] {
+    picked = pick(schedule, count)
+    schedule =
+      schedule.moved(picked.number, picked.day + distance / 10, :every_visit) else panic("refused")
+  }
+
+  (in_the_form, visits) = (schedule.label(), schedule.visits_in(some_years))
+  for visit in visits {
+    // Two rhythms can meet on one day, and the heading then names the later.
+    if visits.count(other => other.day == visit.day) > 1 { continue }
+    heading = schedule.label_in(Span { first: visit.day, last: visit.day })
+    expect is_as_named(heading, visit.day) and in_the_form.contains(heading)
+  }
+
+  expect schedule.visits_in(days.all_time).any(visit => visit.day == schedule.sample_day())
+}
+
 test "a schedule's words name each pattern, and a span's words its last one" {
   june = days.of(2027, 6, 1)
   schedule = from_march(from_january(:every_3_weeks, 7), :every_4_weeks, 11)
