@@ -51,7 +51,8 @@ A trip aims at the children due plus the spare, and rounds that up to whole vial
 A visit is past if its day is before today, by the device's clock, and its details are then in the past tense. A page that's left open looks at the clock each minute.
 
 - **Moves** start out as "This and later". That moves the picked visit and each of the village's visits on a later day, by the same number of days. It goes by where they stood before the move, or before the drag began, so earlier visits stay, and so does another on the same day. A remedy's "with later visits" means the same.
-- **Past visits** can still be moved by hand, and "Every visit" corrects the whole record, earlier rhythms included. The page says so when a move re-dates a past visit besides the one that was picked, or takes another into the past.
+- **"Every visit"** corrects the whole record. The picked visit's own rhythm follows it, so second Thursdays can become second Fridays. Every visit of the village's other rhythms, earlier or later, moves by exactly as many days as the picked one. The heading and the form then name only what's still true of such a rhythm, as in "Monthly, Fridays" or just "Monthly". An earlier release would open those monthly visits where they were before the move.
+- **Past visits** can still be moved by hand. The page says so when a move re-dates a past visit besides the one that was picked, or takes another into the past.
 - **A village's rhythm or date** can change any number of times. With "Keep past visits", which starts ticked, the past visits stay with their moves, and the new pattern gives all visits from today on. Unticked, it replaces the whole schedule. Changing only a name, births or turnout keeps the schedule. The heading names the last pattern in the months shown and when it takes over, and the form lists them all.
 - **A remedy** never names a past day, and never adds, moves or removes a past trip that was made, in any village. A past visit that was made has none, and says that it has passed. One that wasn't can be moved to the first free, open weekday from today on, even after the year, and takes the later visits along only if none of them has been made. A coming visit's remedies stay in the year.
 - **The rhythm remedy** begins with its visit. That one and all earlier ones keep their days.
@@ -82,6 +83,7 @@ These hold for each vaccine, in every plan. The names in brackets are the files 
 The rest are about the changes that the page offers. That a change is offered, or goes through at all, is only tested.
 
 - **"This and later" moves the picked visit and each one on a later day, all by the same number of days, and no other,** for the years 1990 to 2109. That a drag, a key, a button or a remedy asks for the right move is only tested, and so is "Only this one". (schedule)
+- **"Every visit" moves each visit of the village's other rhythms by exactly as many days as was asked for the picked one.** Where the picked visit and its own rhythm end up, and what the heading and the form then say, are only tested. (schedule)
 - **When a village's rhythm changes from some day on, its earlier visits stay as they were,** and all the others follow the new rhythm, for the years 1990 to 2109. That the form and the remedy choose the right day, and that the earlier trips keep their counts and packs, are only tested. (schedule)
 - **A remedy never names a past day, and a past trip that was made has no remedies.** (remedies)
 - **A remedy names every other village that would lose a trip in the year or the twelve months after.** How many it says, their order, that it names no other village, and which months those are, are only tested. (remedies)

@@ -131,6 +131,22 @@ test "with every visit, an earlier monthly rhythm moves as far, however it was e
     == "Monthly, Fridays, until 12 Feb 2027. Every 4 weeks, Fridays, from 12 Mar 2027."
 }
 
+test "a later monthly rhythm moves as far too, and keeps its days when its form is saved" {
+  var plan = one_village()
+  edit schedule = plan.villages[0].schedule
+  schedule = schedule.changed_from(on(3, 1), :monthly_weekday, on(4, 8)) else panic("refused")
+  tab = open_with(plan)
+  put_off_every_visit(tab, "Chisale, Tue 9 Feb")
+  expect text(tab, ".village small").starts_with("Monthly, Fridays, from 12 Mar")
+  tab.click("Change Chisale")
+  expect tab.value("Date of one visit") == "2027-03-12"
+  tab.type("Births a month", "12")
+  tab.click("Save")
+
+  // The second Friday of October would be the 8th.
+  expect tab.is_visible("12 births a month") and tab.is_visible("Chisale, Fri 15 Oct")
+}
+
 test "with every visit, the picked visit's own monthly rhythm follows it" {
   tab = open_monthly(on(1, 14))
   put_off_every_visit(tab, "Chisale, Thu 11 Mar")

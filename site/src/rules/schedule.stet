@@ -35,19 +35,26 @@ type ShiftDays = Int where -max_total_shift <= it <= max_total_shift
 // A move by hand, of one visit, or of that one and all those with higher numbers.
 pub data Shift { visit: VisitNumber, days: ShiftDays, is_onward: Bool }
 
-// Before any shifts, visit number `anchor_visit` falls on `anchor`.
-pub data Pattern { rhythm: Rhythm, anchor: Day, anchor_visit: VisitNumber = 0 }
+// By the rhythm, visit number `anchor_visit` falls on `anchor`. Each visit is then `offset` days
+// later, since no anchor gives such days as "the day after the second Thursday".
+pub data Pattern {
+  rhythm: Rhythm,
+  anchor: Day,
+  anchor_visit: VisitNumber = 0,
+  offset: ShiftDays = 0,
+}
 
 // A pattern that gave the visits up to one, until another took over.
 pub data Ended { pattern: Pattern, last_visit: VisitNumber }
 
-// The first three fields are the latest pattern, and `earlier` has those before it, oldest first.
+// The first four fields are the latest pattern, and `earlier` has those before it, oldest first.
 // A visit that had been moved past later ones can be replaced while they're kept, and then its
 // number is `dropped`.
 pub data Schedule {
   rhythm: Rhythm,
   anchor: Day,
   anchor_visit: VisitNumber = 0,
+  offset: ShiftDays = 0,
   shifts: List<Shift> = [],
   earlier: List<Ended> = [],
   dropped: List<Int> = [],
@@ -61,7 +68,12 @@ fn total_shift(shifts: [Shift]) -> Int { shifts.sum(shift => shift.days.abs()) }
 fn Schedule.pattern(self, at: Int) -> Pattern { @earlier.get(at)?.pattern else @latest() }
 
 fn Schedule.latest(self) -> Pattern {
-  Pattern { rhythm: @rhythm, anchor: @anchor, anchor_visit: @anchor_visit }
+  Pattern { rhythm: @rhythm, anchor: @anchor, anchor_visit: @anchor_visit, offset: @offset }
+}
+
+fn Schedule.with_patterns(self, earlier: List<Ended>, latest: Pattern) -> Schedule {
+  Pattern { rhythm, anchor, anchor_visit, offset } = latest
+  Schedule { ..self, rhythm, anchor, anchor_visit, offset, earlier }
 }
 
 // Which of the patterns gives a visit.
@@ -101,7 +113,9 @@ spec fn have_distinct_numbers(visits: [Visit]) -> Bool {
   }
 }
 
-fn Pattern.day_of(self, number: Int) -> Int {
+fn Pattern.day_of(self, number: Int) -> Int { @day_by_rhythm(number) + @offset }
+
+fn Pattern.day_by_rhythm(self, number: Int) -> Int {
   claim if @rhythm.weeks > 0 {
     result == @anchor + (number - @anchor_visit) * @rhythm.weeks * 7
   } else {
@@ -144,10 +158,10 @@ fn Pattern.number_near(self, day: Int) -> Int {
   }
 
   if @rhythm.weeks > 0 {
-    return @anchor_visit + (day - @anchor).floor_div(@rhythm.weeks * 7)
+    return @anchor_visit + (day - @offset - @anchor).floor_div(@rhythm.weeks * 7)
   }
 
-  (from, to) = (days.date(@anchor), days.date(day))
+  (from, to) = (days.date(@anchor), days.date(day - @offset))
   @anchor_visit + (Int(to.year) - from.year) * 12 + to.month - from.month
 }
 
@@ -313,8 +327,7 @@ fn Schedule.followed_by(self, pattern: Pattern, first_new: VisitNumber) -> Sched
   last_visit = try VisitNumber.of(first_new - 1)
   var earlier: List<Ended> = copy @earlier[..@source_of(last_visit)]
   earlier.push(Ended { pattern: @pattern_of(last_visit), last_visit })
-  Pattern { rhythm, anchor, anchor_visit } = pattern
-  Schedule { ..self, rhythm, anchor, anchor_visit, shifts, earlier }
+  Schedule { ..self, shifts }.with_patterns(earlier, pattern)
 }
 
 // The schedule with one visit moved to `day`. It's none if the visit has been dropped, or if that's
@@ -335,7 +348,7 @@ pub fn Schedule.moved(self, number: Int, day: Int, reach: Reach) -> Schedule? {
   claim if reach == :every_visit and result is some(moved) {
     moved.dropped == @dropped and every other: Visit {
       if @has_visit(other.number, other.day) and @source_of(other.number) != @source_of(number) {
-        moved.day_of(other.number) == other.day + day - @day_of(number)
+        if moved.day_of(other.number) returns after { after == other.day + day - @day_of(number) }
       }
     }
   }
@@ -406,28 +419,50 @@ fn Schedule.shifted(take self, visit: VisitNumber, distance: Int, is_onward: Boo
 
 // The visit's own pattern is set by its new day, and each other is moved as far.
 fn Schedule.all_moved(self, visit: VisitNumber, distance: Int) -> Schedule? {
-  var patterns = List<Pattern>()
-  for source in 0..=@earlier.size {
-    pattern = @pattern(source)
-    anchor_visit = if source == @source_of(visit) { visit } else { pattern.anchor_visit }
-    anchor = try Day.of(pattern.day_of(anchor_visit) + distance)
-    patterns.push(Pattern { ..pattern, anchor, anchor_visit })
+  claim if result is some(moved) {
+    moved.dropped == @dropped and moved.shifts == @shifts and every number: Int {
+      if @source_of(number) != @source_of(visit) {
+        moved.pattern_of(number) == @pattern_of(number).moved_by(distance)
+      }
+    }
   }
 
-  var moved = Schedule { ..self, anchor: patterns[@earlier.size].anchor }
-  moved.anchor_visit = patterns[@earlier.size].anchor_visit
-  for at, edit ended in moved.earlier { ended.pattern = patterns[at] }
-  moved
+  var patterns = List<Pattern>()
+  for source in 0..=@earlier.size {
+    invariant every at, done in patterns {
+      at == @source_of(visit) or done == @pattern(at).moved_by(distance)
+    }
+
+    pattern = @pattern(source)
+    if source == @source_of(visit) {
+      anchor = try Day.of(pattern.day_of(visit) + distance)
+      patterns.push(Pattern { ..pattern, anchor, anchor_visit: visit, offset: 0 })
+    } else {
+      patterns.push(try pattern.moved_by(distance))
+    }
+  }
+
+  earlier = List.filled_by(@earlier.size, at => Ended { ..@earlier[at], pattern: patterns[at] })
+  @with_patterns(earlier, patterns[@earlier.size])
+}
+
+// The same visits, each of them that many days later.
+fn Pattern.moved_by(self, distance: Int) -> Pattern? {
+  if @rhythm.weeks > 0 {
+    return Pattern { ..self, anchor: try Day.of(@anchor + distance) }
+  }
+
+  Pattern { ..self, offset: try ShiftDays.of(@offset + distance) }
 }
 
 // A date for the latest pattern. Its anchor isn't one of its visits if it took over after that, so
-// then it's the first that would give the same pattern.
+// then it's the first that would give the same pattern. With an offset none would, and any will do.
 pub fn Schedule.sample_day(self) -> Int {
   latest = @latest()
-  if @source_of(@anchor_visit) == @earlier.size { return @anchor }
+  if @offset == 0 and @source_of(@anchor_visit) == @earlier.size { return @anchor }
   for visit in @visits_from(@earlier.size, days.all_time) {
     anchor = Day.of(latest.day_of(visit.number)) else continue
-    if Pattern { ..latest, anchor }.label() == latest.label() { return anchor }
+    if @offset != 0 or Pattern { ..latest, anchor }.label() == latest.label() { return anchor }
   }
 
   @anchor
@@ -438,11 +473,15 @@ pub fn Schedule.count_moved_in(self, span: Span) -> Int {
   @visits_in(span).count(visit => @shift_of(visit.number) != 0)
 }
 
-// As in "Every 4 weeks, Tuesdays" or "Second Tuesday of the month".
+// As in "Every 4 weeks, Tuesdays" or "Second Tuesday of the month". With an offset, it names only
+// what's still the same in every month.
 fn Pattern.label(self) -> Text {
-  weekday = days.weekday_name(@anchor)
+  (weekday, date) = (days.weekday_name(@anchor + @offset), Int(days.date(@anchor).day))
   match @rhythm {
-    :monthly_date => "Day {days.date(@anchor).day} of the month"
+    :monthly_date if @offset == 0 or (date <= 28 and 1 <= date + @offset <= 28) =>
+      "Day {date + @offset} of the month"
+    :monthly_date => "Monthly"
+    :monthly_weekday if @offset != 0 => "Monthly, {weekday}s"
     :monthly_weekday => "{week_name(week_of_month(@anchor))} {weekday} of the month"
     else => "{@rhythm.label}, {weekday}s"
   }

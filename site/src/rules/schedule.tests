@@ -305,6 +305,21 @@ test "a schedule's words name each pattern, and a span's words its last one" {
     == "Every 4 weeks, from 11 Mar, 1 moved"
 }
 
+test "a monthly rhythm that was moved with another keeps just the words that are still true" {
+  (rhythm, day_of_month, distance, expected) = each(
+    (Rhythm.monthly_date, 5, 1, "Day 6 of the month, from 6 Mar 2027"),
+    (Rhythm.monthly_date, 28, 1, "Monthly, from 29 Mar 2027"),
+    (Rhythm.monthly_date, 31, -3, "Monthly, from 28 Mar 2027"),
+    (Rhythm.monthly_date, 2, -2, "Monthly, from 28 Feb 2027"),
+    (Rhythm.monthly_weekday, 11, 1, "Monthly, Fridays, from 12 Mar 2027"),
+  )
+  schedule =
+    from_march(from_january(:every_4_weeks, 12), rhythm, day_of_month) else panic("refused")
+  moved = schedule.moved(0, schedule.day_of(0) + distance, :every_visit) else panic("refused")
+  expect moved.label().ends_with(". {expected}")
+  expect moved.moved(0, schedule.day_of(0), :every_visit) == schedule
+}
+
 test "a new pattern's sample day is one of its visits, and gives the same pattern again" (
   rhythm: Rhythm,
   anchor: DayOfYear,
