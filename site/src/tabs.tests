@@ -1,7 +1,7 @@
 // The plan is the same in every tab, and what's done in one mustn't wipe out another's work.
 import json
 import test_tabs { BrowserTab, css, open_tab, role }
-import ./pages { one_village, open_with }
+import ./pages { one_village, open_with, text }
 import ./rules/plan { Closure, Plan }
 import ./rules/samples { bcg, on }
 
@@ -68,4 +68,26 @@ test "a form is still saved if another tab changes something else, and both chan
   first.click("Save")
   expect second.is_visible("12 births a month")
   expect second.is_visible("Road to Chisale closed, 2 Feb to 21 Feb")
+}
+
+test "the months form is refused once another tab has chosen other months" {
+  first = open_with(one_village())
+  second = open_tab("/")
+  for tab in [first, second] { tab.click(css(".year")) }
+  second.type("First month", "July")
+  second.click("Save")
+  expect first.is_disabled("Save")
+  first.press_in("Year", "enter")
+  expect first.has_text(role(:alert), "This has been changed in another tab")
+  for tab in [first, second] { expect text(tab, ".year") == "Jul 2027 to Jun 2028" }
+}
+
+test "the months form is saved if another tab has only moved a visit, and the move is kept" {
+  first = open_with(one_village())
+  second = open_tab("/")
+  first.click(css(".year"))
+  first.type("First month", "March")
+  second.press_in("Chisale, Tue 1 Jun", "right")
+  first.click("Save")
+  expect text(second, ".year") == "Mar 2027 to Feb 2028" and second.is_visible("Chisale, Wed 2 Jun")
 }
