@@ -2,7 +2,7 @@
 import json
 import test_tabs { BrowserTab, css, open_tab, role }
 import ./pages { one_village, open_with, text }
-import ./rules/plan { Closure, Plan }
+import ./rules/plan { Closure, Plan, from_json }
 import ./rules/samples { bcg, on }
 
 with test_tabs
@@ -24,12 +24,19 @@ fn with_a_closure() -> Plan {
 }
 
 // Each of these buttons writes back something that its form read when it was opened.
-type Button = save_village | remove_village | save_closure | save_course | remove_vaccine
+type Button =
+  | save_village
+  | remove_village
+  | save_closure
+  | save_course
+  | remove_vaccine
+  | save_months
 
 fn open_form_with(tab: BrowserTab, button: Button) -> Text {
   match button {
     :save_village | :remove_village => tab.click("Change Chisale")
     :save_course | :remove_vaccine => tab.click(css(".course"))
+    :save_months => tab.click(css(".year"))
     :save_closure => {
       tab.press_in(css("button.closure"), "enter")
       tab.click("Change dates")
@@ -53,6 +60,7 @@ test "no form writes over what has changed since it was opened" {
   // Another tab opens a different clinic's plan, which has the same ids.
   (other.villages[0].name, other.closures[0].last, other.vaccines[0].vial_size) =
     ("Mpando", on(3, 9), 5)
+  other.start = on(2, 1)
   tab.store(:unsent, "plan", json.encode(other))
   if not tab.is_disabled(button) { tab.click(button) }
   expect tab.stored(:unsent, "plan") == json.encode(other)
@@ -90,4 +98,41 @@ test "the months form is saved if another tab has only moved a visit, and the mo
   second.press_in("Chisale, Tue 1 Jun", "right")
   first.click("Save")
   expect text(second, ".year") == "Mar 2027 to Feb 2028" and second.is_visible("Chisale, Wed 2 Jun")
+}
+
+type Part = months | vaccines | villages | closures
+
+fn changed(plan: Plan, part: Part) -> Plan {
+  var other = copy plan
+  match part {
+    :months => other.start = on(7, 1)
+    :vaccines => other.vaccines[0].vial_size = 5
+    :villages => other.villages[0].monthly_births = 12
+    :closures => other.closures[0].last = on(3, 9)
+  }
+
+  other
+}
+
+test "whichever part another tab changes, it's kept, and just that part's form is refused" {
+  set_time_limit(120s)
+  form = Part.all[each(0..Part.all.size)]
+  tab = open_with(with_a_closure())
+  for part in Part.all {
+    tab.store(:unsent, "plan", json.encode(with_a_closure()))
+    tab.reload()
+    _ = open_form_with(tab, match form {
+      :months => :save_months
+      :vaccines => :save_course
+      :villages => :save_village
+      :closures => :save_closure
+    })
+
+    other = changed(with_a_closure(), part)
+    tab.store(:unsent, "plan", json.encode(other))
+    is_refused = tab.is_disabled("Save")
+    if not is_refused { tab.click("Save") }
+    expect from_json(tab.stored(:unsent, "plan") else "") == other
+    expect is_refused == (part == form)
+  }
 }
