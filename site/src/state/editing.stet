@@ -1,9 +1,10 @@
 // The form that's open, if any. A form changes the plan only when it's saved.
+import ../rules/days { Span }
 import ../rules/plan { Closure, Vaccine, Village }
 import ./planner
 
 // A form holds what it began with, or none if it's adding something.
-pub type Form = village(Village?) | closure(Closure?) | vaccine(Vaccine?) | year
+pub type Form = village(Village?) | closure(Closure?) | vaccine(Vaccine?) | year(Span)
 
 pub var form: Form? = none
 
@@ -12,7 +13,8 @@ pub live is_outdated = match @form {
   some(:village(some(village))) => not planner.saved.villages.has(village)
   some(:closure(some(closure))) => not planner.saved.closures.has(closure)
   some(:vaccine(some(vaccine))) => not planner.saved.vaccines.has(vaccine)
-  some(:village(none) | :closure(none) | :vaccine(none) | :year) | none => false
+  some(:year(months)) => planner.saved.year() != months
+  some(:village(none) | :closure(none) | :vaccine(none)) | none => false
 }
 
 pub fn open(chosen: Form) { @form = chosen }

@@ -12,6 +12,6 @@ pub view Forms() {
     :village(existing) => <VillageForm key={existing?.id else 0} existing={existing}/>
     :closure(existing) => <ClosureForm key={existing?.id else 0} existing={existing}/>
     :vaccine(existing) => <VaccineForm key={existing?.id else 0} existing={existing}/>
-    :year => <YearForm/>
+    :year(_) => <YearForm/>
   }
 }

@@ -24,7 +24,11 @@ pub view TopBar() {
         title={shown.plan.vaccines.size.with_noun("vaccine", "vaccines")}
       />
     </div>
-    <button class="setting year" data-tip="Change the months" on.click={editing.open(:year)}>
+    <button
+      class="setting year"
+      data-tip="Change the months"
+      on.click={editing.open(:year(shown.year))}
+    >
       <Icon name={icons.calendar_range}/>
       {words.year(shown.year)}
     </button>
