@@ -4,10 +4,6 @@ A planner for a clinic that has one motorbike. It shows how the spacing of villa
 
 It's written in Stet, whose pages are experimental. It has only been tried in Chromium.
 
-## A question for the owner
-
-**Should "Round to the nearest vial" ever leave a child who is due without a dose?** Taken to the letter it would: 22 children and 10% spare come to 24.2 doses, and the nearest vial of 20 leaves two without. With 6 children it would pack nothing. The page has always packed a dose for every child who is due, so it keeps to that, and those trips pack 40 and 20. It happens only where the spare comes to less than half a vial.
-
 ## Using it
 
 The page opens on a made-up clinic. Try things on that, or choose **Start your own plan**.
@@ -43,7 +39,7 @@ A plan has one to twelve vaccines, in the order they were added, and their names
 A trip aims at the children due plus the spare, and rounds that up to whole vials. A vaccine whose form has **Round to the nearest vial** ticked goes to the nearest instead. Exactly half a vial goes up, and the spare isn't rounded to whole doses first.
 
 - **Rounding down only takes from the spare.** If the nearest vial would leave a child who is due without a dose, the trip takes one more.
-- **Each vaccine has its own tick,** which changes only its doses and vials to pack. It's saved with the plan, and is one step to undo. It starts unticked, for a new vaccine, in the made-up clinic, and in plans and files that were saved earlier.
+- **Each vaccine has its own tick,** which changes only its doses and vials to pack. It's saved with the plan, and is one step to undo. It starts unticked, for a new vaccine, in the made-up clinic, and in plans and files that were saved earlier. An earlier release drops it.
 - **The packing list says which are ticked,** on screen and on paper. Its file has the same packs, and no column for the tick.
 
 ## The past, and remedies
