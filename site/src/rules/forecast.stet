@@ -146,6 +146,12 @@ fn outlook_of(village: Village, own_trips: [Trip], plan: Plan, vaccine: Vaccine)
     }
   }
 
+  prove every visit: PlannedVisit {
+    if is_visit_to(village, visit) and year.has(visit.day) {
+      any stop in stops { stop.visit == visit }
+    }
+  }
+
   prove every stop in stops { own_trips.has(stop.trip()) and year.has(stop.visit.day) }
   prove every trip in own_trips {
     if year.has(trip.visit.day) {
