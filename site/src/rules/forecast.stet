@@ -146,12 +146,6 @@ fn outlook_of(village: Village, own_trips: [Trip], plan: Plan, vaccine: Vaccine)
     }
   }
 
-  prove every visit: PlannedVisit {
-    if is_visit_to(village, visit) and year.has(visit.day) {
-      any stop in stops { stop.visit == visit }
-    }
-  }
-
   prove every stop in stops { own_trips.has(stop.trip()) and year.has(stop.visit.day) }
   prove every trip in own_trips {
     if year.has(trip.visit.day) {
@@ -160,13 +154,16 @@ fn outlook_of(village: Village, own_trips: [Trip], plan: Plan, vaccine: Vaccine)
   }
 
   prove every day in followed.register.visit_days { can_reach(village, plan.closures, day) }
-  Outlook {
+  outlook = Outlook {
     village,
     stops,
     delay: delay.of_waits(all_waits, year, 12 * village.monthly_births),
     waits: all_waits,
     register: followed.register,
   }
+
+  proof each_visit_has_a_stop(outlook, own_trips, plan, year)
+  outlook
 }
 
 // `next_year` is the day of the village's first trip after the year.

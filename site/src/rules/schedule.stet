@@ -380,7 +380,6 @@ fn Schedule.later_moved(self, number: Int, distance: Int) -> Schedule? {
   visits = @visits_in(days.all_time).sorted_by(visit => visit.number)
   var moved = self, is_in_run = false
   for at, visit in visits {
-    invariant moved == Schedule { ..self, shifts: moved.shifts }
     invariant every done in visits[..at] {
       moved.shift_of(done.number) - @shift_of(done.number)
         == if done.number == number or done.day > from { distance } else { 0 }

@@ -11,6 +11,7 @@ proof fn one_motorbike_is_shared(outlooks: [Outlook], all_trips: [Trip], plan: P
   claim lose_the_motorbike_only_to_a_trip(outlooks)
   claim are_dosed_on_different_days(outlooks)
 
+  // No two trips are made on one day.
   prove every trip in all_trips {
     every rival in all_trips {
       if trip.is_made_on(rival.visit.day) and rival.outcome == :made { rival == trip }
@@ -32,4 +33,11 @@ proof fn one_motorbike_is_shared(outlooks: [Outlook], all_trips: [Trip], plan: P
       have_trip_on(outlooks, trip.visit.day)
     }
   }
+}
+
+// Each visit has a trip, and each trip a stop.
+proof fn each_visit_has_a_stop(outlook: Outlook, own_trips: [Trip], plan: Plan, year: Span) {
+  require trips.are_trips_to(outlook.village, own_trips, plan, year)
+  require outlook.has_stops_for(own_trips, year)
+  claim outlook.has_each_visit_in(year)
 }
