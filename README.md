@@ -54,7 +54,7 @@ A visit is past if its day is before today, by the device's clock, and its detai
 - **The rhythm remedy** begins with its visit. That one and all earlier ones keep their days.
 - **No remedy moves every visit.** If a clashing visit's previous one clashed too, its details say that "Every visit" corrects a day that was entered wrongly.
 - **A saving** counts the waiting of the year's children, carried over or born in it, through the year and the twelve months after. Children born after the year don't count. The two remedies that save most are offered, unless one saves nothing or under a quarter of the best. The delay figures and the costs in "Biggest delays" count only the year.
-- **A remedy names each other village that would lose trips,** in the list's order, and says how many. It counts the trips that the plan makes now and then wouldn't, through the year and the twelve months after, and names those months. Trips that a village gains aren't taken off, and if none is lost it says nothing more. This has no part in which remedies are offered, or in their order.
+- **A remedy names each other village that would lose trips,** in the list's order, and says how many. It counts the trips that the plan makes now and then wouldn't, through the year and the twelve months after, and names those months. Trips that a village gains aren't taken off, and if none is lost it says nothing more, even if the two villages would first clash after those months. This has no part in which remedies are offered, or in their order.
 - **A line in "Biggest delays"** opens its worst visit that isn't past, if it has one.
 - **Children never leave the count by age.** The days before the year are only played back so far, so a village that has been cut off for longer than that, or whose turnout is under about 30%, opens with less than its whole backlog.
 - **A clash before the year counts,** since its children stay due and have to be packed for. If the clinic really sorted it out, move that visit on the earlier calendar.
@@ -108,8 +108,9 @@ That's all the rest: the delays and their causes, which visits are too soon, eac
 - Remedies in generated clinics are compared with the model too, for what they save or cost each vaccine, the trips that they take from other villages and the past trips that they leave. The changes that are tried, and the lines of "Biggest delays", are compared with those of each vaccine alone.
 - A generated clinic is compared with itself once one vaccine's tick is changed, for its counts, delays and lines, and for its worst visit's remedies.
 - The model plays the same days before the year as the code does. So other tests check that a visit's figures don't depend on which twelve months are shown: exactly at full turnout, and the first visit's children due to about 2% at turnouts from 30%. Those have one village and no closures.
-- The rhythms' dates are compared with a walk through the calendar, in any year.
+- The rhythms' dates are compared with a walk through the calendar, in any year. Each kind of move is checked after generated runs of moves and changes of rhythm, and so are the days that the heading and the form name after "Every visit".
 - Page tests read figures and drawings back, and compare them with answers that were worked out by hand. For one clinic, the packing list, its file, the census and the piles are compared with the model, and so is its file with three vaccines.
+- Swipes and drags by finger are tested in Chromium with an emulated touch screen, and haven't been tried on a real phone.
 - No test starts the service worker or kills the browser, so opening without a network, and keeping the plan through a power cut, have only been tried by hand. Speed, and how a printout falls onto sheets, have only been checked by hand too.
 
 ## What it assumes
