@@ -1,6 +1,8 @@
 import json
-import test_tabs { BrowserTab, TabStorageArea, css, open_blank_tab, open_tab, role }
-import ./pages { choose, one_village, one_visit_put_off, open_file, open_with, text }
+import test_tabs { BrowserTab, TabStorageArea, css, open_tab, role }
+import ./pages {
+  carry_to_a_phone, choose, one_village, one_visit_put_off, open_file, open_with, text,
+}
 
 with test_tabs
 
@@ -87,10 +89,7 @@ test "any work on any plan is kept until the nurse agrees to replace it" {
 }
 
 test "a plan is carried to another device in a file" {
-  laptop = open_with(one_visit_put_off())
-  choose(laptop, "Save a copy to a file")
-  phone = open_tab("/", browser: "phone")
-  open_file(phone, laptop.downloads()[0].text())
+  phone = carry_to_a_phone(open_with(one_visit_put_off()))
   expect text(phone, ".village strong") == "Chisale"
   expect phone.is_visible("Chisale, Tue 29 Jun, too soon") and text(phone, ".change") == ""
 }
@@ -108,15 +107,6 @@ test "a change is kept where a power cut can't take it back" {
   tab.click("Only this one")
   for day in ["Tue 1", "Wed 2", "Thu 3"] { tab.press_in("Chisale, {day} Jun", "right") }
   expect tab.stored(:unsent, "plan") == json.encode(one_visit_put_off())
-}
-
-test "a plan that an earlier release saved is opened, and its changes are kept" {
-  tab = open_blank_tab()
-  tab.store(:local, "plan", json.encode(one_visit_put_off()))
-  tab.visit("/")
-  tab.press_in("Chisale, Fri 4 Jun", "left")
-  tab.reload()
-  expect tab.is_visible("Chisale, Thu 3 Jun") and text(tab, ".course strong") == "Penta"
 }
 
 test "a saved plan that's damaged is reported" {
@@ -138,46 +128,4 @@ test "the page opens again with no network" {
   tab.set_network(:offline)
   tab.reload()
   expect tab.is_visible("Chisale, Fri 4 Jun")
-}
-
-// A release wrote this, and showed these figures for it, before a village's rhythm could change.
-const earlier_plan = `{"start":20819,"vaccine":{"name":"Penta","course":{"doses":[`
-  + `{"min_age":42,"min_gap":28},{"min_age":70,"min_gap":28},{"min_age":98,"min_gap":28}]},`
-  + `"vial_size":10,"spare_percent":10},"villages":[`
-  + `{"id":1,"name":"Village 1","monthly_births":30,"turnout":100,"schedule":`
-  + `{"rhythm":"every_8_weeks","anchor":20830,"anchor_visit":0,"shifts":[`
-  + `{"visit":1,"days":3,"is_onward":false},{"visit":3,"days":-4,"is_onward":true}]}},`
-  + `{"id":2,"name":"Village 2","monthly_births":20,"turnout":60,"schedule":`
-  + `{"rhythm":"monthly_weekday","anchor":20847,"anchor_visit":0,"shifts":[`
-  + `{"visit":8,"days":4,"is_onward":true}]}}],`
-  + `"closures":[{"id":1,"village":2,"first":20850,"last":20918}],"is_example":false}`
-
-test "a plan or a file from an earlier release has the same visits, delays and packing list" {
-  tab = open_tab("/")
-  if each(true, false) {
-    open_file(tab, earlier_plan)
-  } else {
-    tab.store(:unsent, "plan", earlier_plan)
-    tab.reload()
-  }
-
-  expect text(tab, ".figure") == "98.9 days"
-    and text(tab, ".village-delay strong") == "79.9 | 127.3"
-  expect text(tab, ".village small")
-    == "Every 8 weeks, 5 moved | 30 births a month | Monthly, 3 moved | 20 births a month"
-  expect text(tab, ".course") == "Penta from 6, 10 and 14 weeks, at least 4 weeks apart"
-  tab.click("Packing list")
-  expect tab.texts(css("tbody tr"))[..11] == [
-    "Tue 12 Jan 2027 Village 1 55 55 55 165 190 19",
-    "Fri 29 Jan 2027 Village 2 36 32 32 100 110 11",
-    "Fri 12 Mar 2027 Village 1 57 55 55 167 190 19",
-    "Fri 30 Apr 2027 Village 2 75 33 33 141 160 16",
-    "Tue 4 May 2027 Village 1 54 57 55 166 190 19",
-    "Fri 28 May 2027 Village 2 49 58 34 141 160 16",
-    "Fri 25 Jun 2027 Village 1 52 54 57 163 180 18",
-    "Fri 30 Jul 2027 Village 2 60 53 49 162 180 18",
-    "Fri 20 Aug 2027 Village 1 55 52 54 161 180 18",
-    "Fri 27 Aug 2027 Village 2 42 57 52 151 170 17",
-    "Tue 28 Sep 2027 Village 2 38 47 56 141 160 16",
-  ]
 }

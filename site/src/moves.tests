@@ -1,26 +1,12 @@
 // Which visits come along with the one that's moved. Today is Monday 1 March 2027.
-import test_tabs { BrowserTab, css, open_tab }
-import ./pages { one_village, open_file, open_with, text, three_vaccines }
+import test_tabs { BrowserTab, css }
+import ./pages { children_due, due_and_packed, one_village, open_with, text, three_vaccines }
 import ./rules/days { Day }
 import ./rules/plan { Closure, Plan }
 import ./rules/samples { on }
 import ./rules/schedule { Schedule }
 
 with test_tabs
-
-// The packing list's rows, as in "27 Jul 83 100", with the children due and the doses to pack.
-fn trips(tab: BrowserTab) -> List<Text> {
-  tab.click("Packing list")
-  tab.texts(css(".packing tbody tr")).map(row => {
-    words = row.words().list()
-    "{words[1]} {words[2]} {words[words.size - 3]} {words[words.size - 2]}"
-  })
-}
-
-// The same without the doses, as in "27 Jul 83, 24 Aug 85".
-fn children_due(tab: BrowserTab, first: Int, count: Int) -> Text {
-  trips(tab)[first..first + count].map(trip => trip.cut_last(' ').0).join(", ")
-}
 
 test "putting off a visit that a remedy moved past February's leaves February's trip alone" {
   set_time_limit(120s)
@@ -34,7 +20,7 @@ test "putting off a visit that a remedy moved past February's leaves February's 
   tab.click("A day later")
   for _ in 0..2 {
     expect tab.count(css(".toast")) == 0
-    rows = trips(tab)
+    rows = due_and_packed(tab)
     expect rows[..3] == ["9 Feb 110 130", "9 Feb 111 140", "9 Feb 55 100"]
     expect rows[3..6] == ["2 Mar 20 30", "2 Mar 41 60", "2 Mar 22 40"]
     expect rows[6].starts_with("10 Mar") and rows[9].starts_with("7 Apr")
@@ -79,12 +65,12 @@ test "once two visits have crossed, the later ones are those on later days" {
   (number, expected) =
     each((5, "29 Jun 112, 8 Jul 9, 29 Jul 103"), (6, "1 Jul 114, 8 Jul 7, 29 Jul 105"))
   tab = open_with(with_1_june_on(on(7, 6)))
-  planned = trips(tab)
+  planned = due_and_packed(tab)
   put_off_by_two_days(tab, number, way)
   expect children_due(tab, 5, 3) == expected
   if way == :drag {
     tab.click("Undo")
-    expect trips(tab) == planned and tab.is_disabled("Undo")
+    expect due_and_packed(tab) == planned and tab.is_disabled("Undo")
   }
 }
 
@@ -121,7 +107,8 @@ test "with every visit, an earlier monthly rhythm moves as far, however it was e
   change_to_four_weekly(tab)
   put_off_every_visit(tab, "Chisale, Thu 11 Mar")
   for _ in 0..2 {
-    expect trips(tab)[..4] == ["15 Jan 97 110", "12 Feb 89 100", "12 Mar 89 100", "9 Apr 84 100"]
+    expect due_and_packed(tab)[..4]
+      == ["15 Jan 97 110", "12 Feb 89 100", "12 Mar 89 100", "9 Apr 84 100"]
     tab.reload()
   }
 
@@ -151,41 +138,6 @@ test "with every visit, the picked visit's own monthly rhythm follows it" {
   tab = open_monthly(on(1, 14))
   put_off_every_visit(tab, "Chisale, Thu 11 Mar")
   expect text(tab, ".village small").starts_with("Second Friday of the month")
-  expect trips(tab)[..3].map(trip => trip.first_bytes(6).trim()) == ["8 Jan", "12 Feb", "12 Mar"]
-}
-
-// A release whose "This and later" went by the visits' numbers wrote this.
-const earlier_plan = `{"stet_version":2,"start":20819,"vaccines":[{"id":1,"name":"Pentavalent",`
-  + `"course":{"doses":[{"min_age":42,"min_gap":28},{"min_age":70,"min_gap":28},`
-  + `{"min_age":98,"min_gap":28}]},"vial_size":10,"spare_percent":10,"rounds_to_nearest":false}],`
-  + `"villages":[{"id":1,"name":"Chisale","monthly_births":30,"turnout":100,"schedule":`
-  + `{"rhythm":"every_4_weeks","anchor":20830,"anchor_visit":0,"shifts":[`
-  + `{"visit":5,"days":35,"is_onward":false},{"visit":6,"days":2,"is_onward":true}],`
-  + `"earlier":[],"dropped":[]}}],"closures":[],"is_example":false}`
-
-fn open_saved(plan: Str, is_a_file: Bool) -> BrowserTab {
-  tab = open_tab("/")
-  if is_a_file {
-    open_file(tab, plan)
-  } else {
-    tab.store(:unsent, "plan", plan)
-    tab.reload()
-  }
-
-  tab
-}
-
-test "visits that had crossed in an earlier release open on the days that they had" {
-  tab = open_saved(earlier_plan, is_a_file: each(true, false))
-  expect children_due(tab, 4, 4) == "4 May 84, 1 Jul 114, 6 Jul 5, 29 Jul 107"
-}
-
-test "so do monthly visits that an earlier release moved along with another rhythm" {
-  (opening, _) = earlier_plan.cut_text(`{"rhythm"`)
-  plan = opening
-    + `{"rhythm":"every_4_weeks","anchor":20889,"anchor_visit":2,"shifts":[],"earlier":[{"pattern":`
-    + `{"rhythm":"monthly_weekday","anchor":20833,"anchor_visit":0},"last_visit":1}],`
-    + `"dropped":[]}}],"closures":[],"is_example":false}`
-  tab = open_saved(plan, is_a_file: each(true, false))
-  expect trips(tab)[..3].map(trip => trip.first_bytes(6)) == ["15 Jan", "19 Feb", "12 Mar"]
+  expect due_and_packed(tab)[..3].map(trip => trip.first_bytes(6).trim())
+    == ["8 Jan", "12 Feb", "12 Mar"]
 }

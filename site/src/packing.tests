@@ -1,15 +1,13 @@
 // The packing list of a plan that has several vaccines.
-import test_tabs { BrowserTab, css, open_tab }
+import test_tabs { BrowserTab, css }
 import ./pages {
-  add_vaccine, choose, delays, one_village, open_file, open_with, show, text, three_vaccines,
-  twelve_vaccines,
+  add_vaccine, carry_to_a_phone, delays, one_village, open_with, packing_rows, show, text,
+  three_vaccines, twelve_vaccines,
 }
 import ./rules/course { Dose, max_doses }
 import ./rules/samples { bcg, on, village }
 
 with test_tabs
-
-fn rows(tab: BrowserTab) -> List<Text> { tab.texts(css(".packing tbody tr")) }
 
 fn totals(tab: BrowserTab) -> Text { text(tab, ".totals, .vaccine-totals :is(dt, strong)") }
 
@@ -19,7 +17,7 @@ fn expect_the_years_figures(tab: BrowserTab) {
   expect totals(tab)
     == "13 trips | Pentavalent | 1,300 doses in 130 vials | "
       + "Measles-rubella | 920 doses in 92 vials | BCG | 780 doses in 39 vials"
-  expect rows(tab)[6..9] == [
+  expect packing_rows(tab)[6..9] == [
     "Tue 9 Mar 2027 Chisale Pentavalent 27 27 28 82 100 10",
     "Tue 9 Mar 2027 Chisale Measles-rubella 27 28 55 70 7",
     "Tue 9 Mar 2027 Chisale BCG 29 29 60 3",
@@ -33,9 +31,7 @@ test "each vaccine has its own rows and total, after a reload and from a file to
   expect_the_years_figures(tab)
   tab.reload()
   expect_the_years_figures(tab)
-  choose(tab, "Save a copy to a file")
-  phone = open_tab("/", browser: "phone")
-  open_file(phone, tab.downloads()[0].text())
+  phone = carry_to_a_phone(tab)
   expect_the_years_figures(phone)
 }
 
@@ -65,7 +61,7 @@ test "however the list is sorted, a trip's vaccines are together and in the plan
   tab = open_with(plan)
   tab.click("Packing list")
   tab.type("Trips in", "June 2027")
-  expect rows(tab)[3..6] == [
+  expect packing_rows(tab)[3..6] == [
     "Wed 2 Jun 2027 Village 2 BCG 0 0 0 0",
     "Wed 2 Jun 2027 Village 2 Measles-rubella 0 0 0 0 0",
     "Wed 2 Jun 2027 Village 2 Pentavalent 0 0 0 0 0 0",
@@ -103,9 +99,10 @@ test "every column fits a laptop, and every trip and vaccine is printed within A
   // That's the width of A4, inside margins of 12 mm.
   tab.resize(703, 1030)
   tab.set_printing(true)
-  expect rows(tab).size == 13 * 12 and tab.count(css(".vaccine-totals dt")) == 12
+  expect packing_rows(tab).size == 13 * 12 and tab.count(css(".vaccine-totals dt")) == 12
   expect tab.count(css(".packing tbody")) == 13
-  expect rows(tab)[2 * 12 + 1] == "Tue 9 Mar 2027 {"W".repeat(60)} Measles-rubella 27 28 55 70 7"
+  expect packing_rows(tab)[2 * 12 + 1]
+    == "Tue 9 Mar 2027 {"W".repeat(60)} Measles-rubella 27 28 55 70 7"
   expect tab.texts(css(".packing th")).size == 12 and not tab.is_visible(css(".course"))
   expect not tab.overflows_horizontally(css("html, .packing, .packing td"))
   tab.set_printing(false)

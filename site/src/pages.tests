@@ -1,6 +1,6 @@
 // Helpers for the page tests. Their clock says Monday 1 March 2027.
 import json
-import test_tabs { BrowserTab, css, open_blank_tab }
+import test_tabs { BrowserTab, css, open_blank_tab, open_tab }
 import ./rules/plan { Plan, Vaccine, max_vaccines }
 import ./rules/samples { bcg, measles, on, pentavalent, plan_of, village }
 
@@ -15,8 +15,28 @@ pub fn open_with(plan: Plan, has_touch: Bool = false) -> BrowserTab {
   tab = open_blank_tab()
   if has_touch { tab.add_touch_screen() }
   tab.visit("/")
-  tab.store(:unsent, "plan", json.encode(plan))
+  reload_with(tab, json.encode(plan))
+  tab
+}
+
+// Loads the page again, as though the browser had this text as its saved plan.
+pub fn reload_with(tab: BrowserTab, saved: Str) {
+  tab.store(:unsent, "plan", saved)
   tab.reload()
+}
+
+// The window has its size from the start. With no plan, the page opens on the example.
+pub fn open_on_a_phone(
+  plan: Plan? = none,
+  width: Int = 360,
+  height: Int = 640,
+  has_touch: Bool = true,
+) -> BrowserTab {
+  tab = open_blank_tab()
+  if has_touch { tab.add_touch_screen() }
+  tab.resize(width, height)
+  tab.visit("/")
+  if plan is some(saved) { reload_with(tab, json.encode(saved)) }
   tab
 }
 
@@ -40,6 +60,19 @@ pub fn open_file(tab: BrowserTab, contents: Str) {
   tab.add_file("plan.json", "application/json", contents.bytes)
   choose(tab, "Open a file…")
   tab.type(css("input[type=file]"), "plan.json")
+}
+
+// Gives the text of the file.
+pub fn save_a_copy(tab: BrowserTab) -> Text {
+  choose(tab, "Save a copy to a file")
+  tab.downloads().last()?.text() else panic("nothing was downloaded")
+}
+
+// Opens a copy of the tab's plan in another browser, whose tab it gives.
+pub fn carry_to_a_phone(tab: BrowserTab) -> BrowserTab {
+  phone = open_tab("/", browser: "phone")
+  open_file(phone, save_a_copy(tab))
+  phone
 }
 
 // The same village, with Pentavalent, Measles-rubella and BCG.
@@ -88,4 +121,41 @@ pub fn remove_vaccine(tab: BrowserTab, name: Str) {
   show(tab, name)
   tab.click(css(".course"))
   tab.click("Remove vaccine")
+}
+
+pub const nearest_vial = "Round to the nearest vial"
+
+pub fn toggle_nearest_vial(tab: BrowserTab, vaccine: Str) {
+  show(tab, vaccine)
+  tab.click(css(".course"))
+  tab.click(nearest_vial)
+  tab.click("Save")
+}
+
+// The doses that Chisale's visit packs, as in "100 | 70 | 60".
+pub fn packs_on(tab: BrowserTab, date: Str) -> Text {
+  tab.click("Chisale, {date}")
+  text(tab, ".to-pack, .pack dd")
+}
+
+// As in "Tue 27 Jul 2027 Chisale 28 27 28 83 100 10". The list has to be open, or being printed.
+pub fn packing_rows(tab: BrowserTab) -> List<Text> { tab.texts(css(".packing tbody tr")) }
+
+// Opens the packing list, and gives its rows.
+pub fn trips(tab: BrowserTab) -> List<Text> {
+  tab.click("Packing list")
+  packing_rows(tab)
+}
+
+// The same in short, as in "27 Jul 83 100", with the children due and the doses to pack.
+pub fn due_and_packed(tab: BrowserTab) -> List<Text> {
+  trips(tab).map(row => {
+    words = row.words().list()
+    "{words[1]} {words[2]} {words[words.size - 3]} {words[words.size - 2]}"
+  })
+}
+
+// Some of them without the doses, as in "27 Jul 83, 24 Aug 85".
+pub fn children_due(tab: BrowserTab, first: Int, count: Int) -> Text {
+  due_and_packed(tab)[first..first + count].map(trip => trip.cut_last(' ').0).join(", ")
 }

@@ -2,7 +2,7 @@
 // Monday 1 March 2027.
 import json
 import test_tabs { BrowserTab, css, open_blank_tab, open_tab, wait }
-import ./pages { choose, one_village, open_file, open_with, text }
+import ./pages { carry_to_a_phone, one_village, open_with, reload_with, text, trips }
 import ./rules/days
 import ./rules/plan { Closure, Plan, Village }
 import ./rules/samples { on, village }
@@ -11,12 +11,6 @@ import ./rules/schedule { Reach, Rhythm, Schedule }
 with test_tabs
 
 const past_has_moved = "Past visits have moved too. Undo puts them back."
-
-// The packing list's rows, as in "Tue 27 Jul 2027 Chisale 28 27 28 83 100 10".
-fn trips(tab: BrowserTab) -> List<Text> {
-  tab.click("Packing list")
-  tab.texts(css("tbody tr"))
-}
 
 fn past_trips(tab: BrowserTab) -> List<Text> {
   trips(tab).filter(row => row.contains(" Jan ") or row.contains(" Feb "))
@@ -219,9 +213,7 @@ test "the rhythm remedy begins with its visit, and outlasts a reload and a file"
   tab.reload()
   expect_four_weekly_from_11_march(tab)
 
-  choose(tab, "Save a copy to a file")
-  phone = open_tab("/", browser: "phone")
-  open_file(phone, tab.downloads()[0].text())
+  phone = carry_to_a_phone(tab)
   expect_four_weekly_from_11_march(phone)
 }
 
@@ -278,8 +270,7 @@ test "however long the page has been open, it offers what it would if it were op
   tab = open_blank_tab()
   tab.set_time_zone(each("Africa/Blantyre", "Pacific/Honolulu"))
   tab.visit("/")
-  tab.store(:unsent, "plan", json.encode(plan))
-  tab.reload()
+  reload_with(tab, json.encode(plan))
   for time in [1h, 12h, 30h] {
     tab.click("Chisale, Tue 9 Feb, road closed")
     wait(time)

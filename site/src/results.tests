@@ -1,4 +1,4 @@
-import test_tabs { css, open_tab }
+import test_tabs { css }
 import ./pages { one_village, one_visit_put_off, open_with, text }
 import ./rules/plan { Closure }
 import ./rules/samples { on, plan_of, village }

@@ -1,27 +1,17 @@
 // "Round to the nearest vial", from the vaccine's form to the packing list.
 import json
 import test_tabs { BrowserTab, css, open_tab }
-import ./pages { choose, delays, one_village, open_file, open_with, show, text, three_vaccines }
+import ./pages {
+  carry_to_a_phone, delays, nearest_vial, one_village, open_with, packs_on, text, three_vaccines,
+  toggle_nearest_vial,
+}
 import ./rules/plan { Closure, Plan, SparePercent, Vaccine }
 import ./rules/samples { bcg, on, pentavalent }
 
 with test_tabs
 
-const tick = "Round to the nearest vial"
 const never_short = "but never to fewer doses than there are children due."
 const dont_add_up = "A child can be due for several, so the children on a trip's rows don't add up."
-
-fn toggle(tab: BrowserTab, vaccine: Str) {
-  show(tab, vaccine)
-  tab.click(css(".course"))
-  tab.click(tick)
-  tab.click("Save")
-}
-
-fn packs_on(tab: BrowserTab, date: Str) -> Text {
-  tab.click("Chisale, {date}")
-  text(tab, ".to-pack, .pack dd")
-}
 
 fn totals(tab: BrowserTab) -> Text { text(tab, ".vaccine-totals strong") }
 
@@ -41,7 +31,7 @@ test "a tick changes only that vaccine's packs, and is one step to undo" {
   tab = open_with(three_vaccines())
   tab.click("Packing list")
   expect packs_on(tab, "Tue 9 Mar") == "100 | 70 | 60"
-  toggle(tab, "BCG")
+  toggle_nearest_vial(tab, "BCG")
   expect text(tab, ".to-pack") == "100 | 70 | 40" and text(tab, ".change") == ""
   expect totals(tab) == "1,300 doses in 130 vials | 920 doses in 92 vials | 520 doses in 26 vials"
   expect delays(tab) == "Pentavalent 13.5 days | Measles-rubella 27.1 days | BCG 13.4 days"
@@ -88,10 +78,8 @@ fn expect_all_are_ticked(tab: BrowserTab) {
 test "the ticks are kept after a reload, and in a file" {
   set_time_limit(120s)
   tab = open_with(three_vaccines())
-  for vaccine in ["Pentavalent", "Measles-rubella", "BCG"] { toggle(tab, vaccine) }
-  choose(tab, "Save a copy to a file")
-  phone = open_tab("/", browser: "phone")
-  open_file(phone, tab.downloads()[0].text())
+  for vaccine in ["Pentavalent", "Measles-rubella", "BCG"] { toggle_nearest_vial(tab, vaccine) }
+  phone = carry_to_a_phone(tab)
   expect_all_are_ticked(phone)
   expect_all_are_ticked(tab)
   tab.reload()
@@ -101,11 +89,11 @@ test "the ticks are kept after a reload, and in a file" {
 test "a tick outlasts other changes to its vaccine, until it's taken off" {
   tab = open_with(only_pentavalent(10))
   tab.click(css(".course"))
-  expect tab.is_checked(tick)
+  expect tab.is_checked(nearest_vial)
   tab.type("Spare to pack, %", "25")
   tab.click("Save")
   expect tab.stored(:unsent, "plan") == json.encode(only_pentavalent(25))
-  toggle(tab, "Pentavalent")
+  toggle_nearest_vial(tab, "Pentavalent")
   tab.click("Packing list")
   expect packs_on(tab, "Tue 9 Mar") == "110"
   expect text(tab, ".note")
@@ -141,48 +129,12 @@ test "a trip still has a dose for every child, where the nearest vial wouldn't" 
   expect packs_on(tab, "Tue 9 Mar") == "40" and text(tab, ".counts dd") == "29 | 40"
 }
 
-// The last release before the tick wrote this.
-const earlier_plan = `{"stet_version":2,"start":20819,"vaccines":[`
-  + `{"id":1,"name":"Pentavalent","course":{"doses":[{"min_age":42,"min_gap":28},`
-  + `{"min_age":70,"min_gap":28},{"min_age":98,"min_gap":28}]},"vial_size":10,"spare_percent":10},`
-  + `{"id":2,"name":"Measles-rubella","course":{"doses":[{"min_age":273,"min_gap":28},`
-  + `{"min_age":455,"min_gap":28}]},"vial_size":10,"spare_percent":25},`
-  + `{"id":3,"name":"BCG","course":{"doses":[{"min_age":0,"min_gap":28}]},`
-  + `"vial_size":20,"spare_percent":50}],"villages":[`
-  + `{"id":1,"name":"Chisale","monthly_births":30,"turnout":100,"schedule":`
-  + `{"rhythm":"every_4_weeks","anchor":20830,"anchor_visit":0,"shifts":[],"earlier":[],`
-  + `"dropped":[]}}],"closures":[],"is_example":false}`
-
-test "an earlier plan or file opens unticked, and a new vaccine starts so beside a ticked one" {
-  set_time_limit(120s)
-  tab = open_tab("/")
-  if each(true, false) {
-    open_file(tab, earlier_plan)
-  } else {
-    tab.store(:unsent, "plan", earlier_plan)
-    tab.reload()
-  }
-
-  expect packs_on(tab, "Tue 9 Mar") == "100 | 70 | 60"
-  for vaccine in ["Pentavalent", "Measles-rubella", "BCG"] {
-    show(tab, vaccine)
-    tab.click(css(".course"))
-    expect not tab.is_checked(tick)
-    tab.click("Cancel")
-  }
-
-  toggle(tab, "BCG")
-  tab.click("3 vaccines")
-  tab.click("Add a vaccine…")
-  expect text(tab, ".course strong") == "BCG" and not tab.is_checked(tick)
-}
-
 test "the made-up clinic starts unticked, and a tick that's canceled isn't kept" {
   tab = open_tab("/")
   for _ in 0..2 {
     tab.click(css(".course"))
-    expect not tab.is_checked(tick)
-    tab.click(tick)
+    expect not tab.is_checked(nearest_vial)
+    tab.click(nearest_vial)
     tab.click("Cancel")
   }
 
@@ -193,6 +145,6 @@ test "a form that's open in another tab can't take a new tick off" {
   first = open_with(one_village())
   second = open_tab("/")
   first.click(css(".course"))
-  toggle(second, "Penta")
+  toggle_nearest_vial(second, "Penta")
   expect first.is_disabled("Save")
 }

@@ -1,6 +1,6 @@
 // The page fits a laptop and a phone, and the calendar and its picked visit stay in sight.
-import test_tabs { BrowserTab, css, open_blank_tab, open_tab }
-import ./pages { open_with, twelve_vaccines }
+import test_tabs { BrowserTab, css, open_tab }
+import ./pages { open_on_a_phone, open_with, twelve_vaccines }
 import ./rules/course { Dose, max_doses }
 import ./rules/plan { Plan }
 import ./rules/samples { on, village }
@@ -19,10 +19,7 @@ fn expect_pick_in_sight(tab: BrowserTab, width: Int, height: Int) {
 test "on a phone, the example opens with its picked visit in sight" {
   set_time_limit(120s)
   (width, height) = each((390, 844), (360, 560), (740, 360))
-  tab = open_blank_tab()
-  tab.add_touch_screen()
-  tab.resize(width, height)
-  tab.visit("/")
+  tab = open_on_a_phone(width: width, height: height)
   expect_pick_in_sight(tab, width, height)
 }
 
@@ -77,17 +74,9 @@ test "with twelve vaccines, a phone's details leave the calendar alone and fit i
   expect not tab.overflows_horizontally(css("html, .inspector, .by-vaccine"))
 }
 
-fn open_on_a_phone(width: Int, has_touch: Bool) -> BrowserTab {
-  tab = open_blank_tab()
-  if has_touch { tab.add_touch_screen() }
-  tab.resize(width, 640)
-  tab.visit("/")
-  tab
-}
-
 test "on a small phone, the vaccine form's units are as wide as on a laptop" {
   set_time_limit(120s)
-  tab = open_on_a_phone(1280, has_touch: each(false, true))
+  tab = open_on_a_phone(width: 1280, has_touch: each(false, true))
   tab.click(css(".course"))
   in_full = tab.bounding_box("Dose 1 age unit").width
   for width in [480, 412, 360, 320] {
@@ -103,7 +92,7 @@ test "on a small phone, the vaccine form's units are as wide as on a laptop" {
 
 test "on a small phone, the example is no wider than the screen, whichever tab is open" {
   set_time_limit(120s)
-  tab = open_on_a_phone(320, has_touch: each(false, true))
+  tab = open_on_a_phone(width: 320, has_touch: each(false, true))
   for name in ["Biggest delays", "Follow the children", "Packing list", "How it works"] {
     tab.click(name)
     for width in [360, 320] {

@@ -1,7 +1,7 @@
 // The plan is the same in every tab, and what's done in one mustn't wipe out another's work.
 import json
 import test_tabs { BrowserTab, css, open_tab, role }
-import ./pages { one_village, open_with, text }
+import ./pages { one_village, open_with, reload_with, text }
 import ./rules/plan { Closure, Plan, from_json }
 import ./rules/samples { bcg, on }
 
@@ -119,8 +119,7 @@ test "whichever part another tab changes, it's kept, and just that part's form i
   form = Part.all[each(0..Part.all.size)]
   tab = open_with(with_a_closure())
   for part in Part.all {
-    tab.store(:unsent, "plan", json.encode(with_a_closure()))
-    tab.reload()
+    reload_with(tab, json.encode(with_a_closure()))
     _ = open_form_with(tab, match form {
       :months => :save_months
       :vaccines => :save_course

@@ -1,7 +1,7 @@
 // A finger on a phone's calendar either scrolls or drags, and never does one in place of the other.
 import test_tabs { BrowserTab, css }
-import ./pages { one_village, open_with, text }
-import ./rules/plan { Closure }
+import ./pages { one_village, open_on_a_phone, text }
+import ./rules/plan { Closure, Plan }
 import ./rules/samples { on }
 
 with test_tabs
@@ -12,13 +12,10 @@ const closure = css("button.closure")
 // The calendar is 850 pixels wide, so a week is 16.3.
 const week = 16.3
 
-fn open_on_a_phone() -> BrowserTab {
+fn with_late_march_closed() -> Plan {
   var plan = one_village()
   plan.put_closure(Closure { id: 1, village: 1, first: on(3, 20), last: on(3, 30) })
-  tab = open_with(plan, has_touch: true)
-  tab.resize(360, 640)
-  tab.reload()
-  tab
+  plan
 }
 
 // Puts a finger on the middle of a piece, and slides it through points that are measured from
@@ -40,7 +37,7 @@ fn scrolled(tab: BrowserTab) -> F64 { -tab.bounding_box(css("html")).y }
 
 test "a swipe up from a visit scrolls the page, and leaves the visit where it is" {
   set_time_limit(120s)
-  tab = open_on_a_phone()
+  tab = open_on_a_phone(plan: with_late_march_closed())
   swipe(tab, ninth_of_march, [(each(-5.0, 20.0), -200.0)])
   expect scrolled(tab) > 150.0 and tab.is_disabled("Undo")
   tab.click("Chisale, Tue 9 Mar")
@@ -49,7 +46,7 @@ test "a swipe up from a visit scrolls the page, and leaves the visit where it is
 
 test "so does one from a closure that's picked" {
   set_time_limit(120s)
-  tab = open_on_a_phone()
+  tab = open_on_a_phone(plan: with_late_march_closed())
   tab.tap(closure)
   swipe(tab, closure, [(each(-5.0, 20.0), -200.0)])
   expect scrolled(tab) > 150.0 and tab.is_disabled("Undo")
@@ -57,7 +54,7 @@ test "so does one from a closure that's picked" {
 }
 
 test "a finger that goes a week to the right, and a little up, moves a visit by a week" {
-  tab = open_on_a_phone()
+  tab = open_on_a_phone(plan: with_late_march_closed())
   swipe(tab, ninth_of_march, [(week, -5.0)])
   expect tab.is_visible("Chisale, Tue 16 Mar") and scrolled(tab) == 0.0
 }
@@ -80,7 +77,7 @@ fn offer(tab: BrowserTab, piece: Piece) -> Text {
 
 test "from any piece, a finger that sets off up or down scrolls, and leaves the plan alone" {
   set_time_limit(120s)
-  tab = open_on_a_phone()
+  tab = open_on_a_phone(plan: with_late_march_closed())
   if each(false, true) { tab.click("Draw a closure") }
   piece = Piece.all[each(0..Piece.all.size)]
   for (right, down) in [(0.0, 90.0), (-9.0, 90.0), (-80.0, -90.0)] {
@@ -99,7 +96,7 @@ test "from any piece, a finger that sets off up or down scrolls, and leaves the 
 
 test "a finger that sets off sideways drags, however soon it wanders" {
   set_time_limit(120s)
-  tab = open_on_a_phone()
+  tab = open_on_a_phone(plan: with_late_march_closed())
   if each(false, true) { tab.click("Draw a closure") }
   (piece, expected) = each(
     (Piece.visit, "Chisale, Tue 16 Mar"),
@@ -117,7 +114,7 @@ test "a finger that sets off sideways drags, however soon it wanders" {
 }
 
 test "sideways from a closure that isn't picked, a finger scrolls the calendar and picks it" {
-  tab = open_on_a_phone()
+  tab = open_on_a_phone(plan: with_late_march_closed())
   before = tab.bounding_box(closure).x
   swipe(tab, closure, [(-80.0, 0.0)])
   expect tab.bounding_box(closure).x < before - 40.0 and tab.is_disabled("Undo")
@@ -125,7 +122,7 @@ test "sideways from a closure that isn't picked, a finger scrolls the calendar a
 }
 
 test "a finger that's asked to draw a closure does, whichever way it sets off" {
-  tab = open_on_a_phone()
+  tab = open_on_a_phone(plan: with_late_march_closed())
   tab.click("Draw a closure")
   (road, before) = (css("[data-road='1']"), scrolled(tab))
 
@@ -137,7 +134,7 @@ test "a finger that's asked to draw a closure does, whichever way it sets off" {
 }
 
 test "the mouse drags, whichever way it sets off" {
-  tab = open_on_a_phone()
+  tab = open_on_a_phone(plan: with_late_march_closed())
   tab.point_at(ninth_of_march, 11.0, 15.0)
   tab.pointer_down()
   tab.point_at(ninth_of_march, 11.0 + week, -120.0)

@@ -2,7 +2,7 @@
 import json
 import test_tabs { css, open_tab, role }
 import ./pages {
-  add_vaccine, choose, delays, one_village, open_file, open_with, remove_vaccine, show, text,
+  add_vaccine, delays, one_village, open_file, open_with, remove_vaccine, save_a_copy, show, text,
   three_vaccines, twelve_vaccines,
 }
 import ./rules/plan { Plan, Vaccine }
@@ -135,11 +135,10 @@ test "a plan's only vaccine can't be removed" {
 test "a file has every vaccine, and opens on the first" {
   set_time_limit(120s)
   tab = open_with(three_vaccines())
-  choose(tab, "Save a copy to a file")
   phone = open_tab("/", browser: "phone")
   add_vaccine(phone, bcg)
   show(phone, "BCG")
-  open_file(phone, tab.downloads()[0].text())
+  open_file(phone, save_a_copy(tab))
   phone.click("Replace")
   expect delays(phone) == three_delays and text(phone, ".course strong") == "Pentavalent"
 }
