@@ -1,5 +1,5 @@
 import test_tabs { css }
-import ./pages { gaps, one_village, one_visit_put_off, open_with, text }
+import ./pages { one_village, open_with, text }
 import ./rules/days
 import ./rules/plan { Closure }
 import ./rules/samples { on, village }
@@ -34,37 +34,6 @@ test "with a low turnout, some are expected to stay due" {
   expect text(tab, ".story p")
     == "This trip goes ahead. Of 55 children due, about 27 will come. The rest stay due for the next trip. "
       + "It's up to a week too early for 7 children, whose next chance is Tue 24 Aug."
-}
-
-test "a visit that's too soon says what that costs, and a click mends it" {
-  tab = open_with(one_visit_put_off())
-  tab.click("Chisale, Tue 29 Jun, too soon")
-
-  // On 4 June, dose 1 went to the 31 born from 24 March to 23 April, and dose 2 to the 27 born
-  // from 24 February to 23 March.
-  expect text(tab, ".story p")
-    == "3 days too soon. The gap since the last dose hasn't passed for "
-      + "58 children. The next chance is 28 days later, on Tue 27 Jul."
-  expect text(tab, ".counts dd") == "24 | 0 | 0 | 30"
-  tab.double_click(css(".remedy.primary", showing: "Move it to Fri 2 Jul, with later visits"))
-  expect gaps(tab) == "28 28 28 28 31 28 28 28 28 28 28 28"
-  expect text(tab, ".story h2") == "Chisale, Fri 2 Jul" and tab.count(css(".remedy")) == 0
-  expect text(tab, ".change").ends_with("days better")
-}
-
-test "a remedy saves what its button says" {
-  tab = open_with(one_visit_put_off())
-  tab.click("Chisale, Tue 29 Jun, too soon")
-  promised = number_in(text(tab, ".remedy.primary small"))
-  tab.click(css(".remedy.primary"))
-
-  // The change is for one child of the year's 360, and is rounded.
-  expect (promised / 360.0 - number_in(text(tab, ".change"))).abs() <= 0.1
-}
-
-fn number_in(words: Str) -> F64 {
-  numbers = words.replace(",", "").split(' ').list().filter_map(word => word.to_float())
-  numbers.first() else panic("there's no number")
 }
 
 test "a closure says what it stops, and its visit says who stays due" {
@@ -118,31 +87,4 @@ test "the buttons beside a visit move it by a day" {
   tab.click("Chisale, Tue 27 Jul")
   for button in ["A day later", "A day later", "A day earlier"] { tab.click(button) }
   expect text(tab, ".story h2") == "Chisale, Wed 28 Jul"
-}
-
-test "a lost December visit's remedies are judged by what they do to next year too" {
-  // Moving it alone to the 17th would make January's too soon, which leaves a saving of only 675.
-  var plan = one_village()
-  plan.put_closure(Closure { id: 1, village: 1, first: on(12, 13), last: on(12, 16) })
-  tab = open_with(plan)
-  tab.click("Chisale, Tue 14 Dec, road closed")
-  expect tab.texts(css(".remedy")) == [
-    "Move it to Fri 17 Dec, with later visits saves 2,128 child-days",
-    "Move it to Fri 10 Dec, with later visits saves 980 child-days",
-  ]
-}
-
-test "a run of clashes points to \"Every visit\", even from the year's first, and one alone doesn't" {
-  hint = `The visit before clashed too. "Every visit" corrects a day that was entered wrongly.`
-  var plan = one_village()
-  plan.put_village(village(2, :every_8_weeks, on(1, 12)))
-  plan.put_village(village(3, :every_3_weeks, on(4, 6)))
-  tab = open_with(plan)
-  for visit in ["Village 2, Tue 12 Jan", "Village 2, Tue 4 May"] {
-    tab.click("{visit}, motorbike elsewhere")
-    expect tab.is_visible(hint)
-  }
-
-  tab.click("Village 3, Tue 6 Apr, motorbike elsewhere")
-  expect not tab.is_visible(hint)
 }

@@ -1,8 +1,9 @@
 // Helpers for the page tests. Their clock says Monday 1 March 2027.
 import json
 import test_tabs { BrowserTab, css, open_blank_tab, open_tab }
-import ./rules/plan { Plan, Vaccine, max_vaccines }
-import ./rules/samples { bcg, measles, on, pentavalent, plan_of, village }
+import ./rules/plan { Closure, Plan, Vaccine, max_vaccines }
+import ./rules/samples { bcg, measles, on, pcv, pentavalent, plan_of, trial, village }
+import ./rules/schedule { Schedule }
 
 // One village, visited every fourth Tuesday from 12 January, where 30 children are born a month.
 pub fn one_village() -> Plan {
@@ -51,6 +52,13 @@ pub fn one_visit_put_off() -> Plan {
   plan
 }
 
+// Chisale is visited every third Thursday from 7 January.
+pub fn three_weekly() -> Plan {
+  var plan = one_village()
+  plan.villages[0].schedule = Schedule { rhythm: :every_3_weeks, anchor: on(1, 7) }
+  plan
+}
+
 pub fn choose(tab: BrowserTab, item: Str) {
   tab.click("Plan")
   tab.click(item)
@@ -89,6 +97,16 @@ pub fn twelve_vaccines() -> Plan {
   plan
 }
 
+// The three vaccines, with the visit of 9 March behind a closed road.
+pub fn with_march_closed() -> Plan {
+  var plan = three_vaccines()
+  plan.put_closure(Closure { id: 1, village: 1, first: on(2, 27), last: on(3, 31) })
+  plan
+}
+
+// The second vaccine's gap is five weeks, so every visit is too soon for it.
+pub fn with_a_trial() -> Plan { Plan { ..one_village(), vaccines: [pentavalent, trial] } }
+
 pub fn show(tab: BrowserTab, vaccine: Str) {
   tab.click(css(".top .vaccines"))
   tab.click(css("[role=menuitemradio]", showing: vaccine))
@@ -122,6 +140,18 @@ pub fn remove_vaccine(tab: BrowserTab, name: Str) {
   tab.click(css(".course"))
   tab.click("Remove vaccine")
 }
+
+// PCV is added, BCG is shown, and 9 March is brought forward by a day with the later visits.
+pub fn with_a_visit_a_day_early() -> BrowserTab {
+  tab = open_with(three_vaccines())
+  add_vaccine(tab, pcv)
+  show(tab, "BCG")
+  tab.click("Chisale, Tue 9 Mar")
+  tab.click("A day earlier")
+  tab
+}
+
+pub const counts_twice = "a child who waits for two counts twice"
 
 pub const nearest_vial = "Round to the nearest vial"
 
@@ -159,3 +189,16 @@ pub fn due_and_packed(tab: BrowserTab) -> List<Text> {
 pub fn children_due(tab: BrowserTab, first: Int, count: Int) -> Text {
   due_and_packed(tab)[first..first + count].map(trip => trip.cut_last(' ').0).join(", ")
 }
+
+// The days of the first trips, as in "7 Jan, 28 Jan".
+pub fn first_days(tab: BrowserTab, count: Int) -> Text {
+  trips(tab)[..count].map(row => row.cut_text(" 2027").0[4..]).join(", ")
+}
+
+// The trips of `three_weekly`, once its rhythm has been changed.
+pub fn expect_four_weekly_from_11_march(tab: BrowserTab) {
+  expect first_days(tab, 6) == "7 Jan, 28 Jan, 18 Feb, 11 Mar, 8 Apr, 6 May"
+  expect trips(tab)[4] == "Thu 8 Apr 2027 Chisale 30 41 41 112 130 13"
+}
+
+pub const has_passed = "This visit has passed."

@@ -1,12 +1,13 @@
 // What has already happened stays as it was, unless the nurse sets out to correct it. Today is
 // Monday 1 March 2027.
-import json
-import test_tabs { BrowserTab, css, open_blank_tab, open_tab, wait }
-import ./pages { carry_to_a_phone, one_village, open_with, reload_with, text, trips }
-import ./rules/days
-import ./rules/plan { Closure, Plan, Village }
+import test_tabs { BrowserTab, css, wait }
+import ./pages {
+  expect_four_weekly_from_11_march, first_days, has_passed, one_village, open_with, text,
+  three_weekly, trips,
+}
+import ./rules/plan { Closure, Village }
 import ./rules/samples { on, village }
-import ./rules/schedule { Reach, Rhythm, Schedule }
+import ./rules/schedule { Reach, Rhythm }
 
 with test_tabs
 
@@ -94,22 +95,6 @@ test "a run of key presses says once that past visits have moved" {
   expect tab.is_visible(past_has_moved)
 }
 
-// Chisale is visited every third Thursday from 7 January.
-fn three_weekly() -> Plan {
-  var plan = one_village()
-  plan.villages[0].schedule = Schedule { rhythm: :every_3_weeks, anchor: on(1, 7) }
-  plan
-}
-
-fn first_days(tab: BrowserTab, count: Int) -> Text {
-  trips(tab)[..count].map(row => row.cut_text(" 2027").0[4..]).join(", ")
-}
-
-fn expect_four_weekly_from_11_march(tab: BrowserTab) {
-  expect first_days(tab, 6) == "7 Jan, 28 Jan, 18 Feb, 11 Mar, 8 Apr, 6 May"
-  expect trips(tab)[4] == "Thu 8 Apr 2027 Chisale 30 41 41 112 130 13"
-}
-
 fn choose_pattern(tab: BrowserTab, rhythm: Str, date: Str) {
   tab.click("Change Chisale")
   tab.type("Visits repeat", rhythm)
@@ -171,74 +156,6 @@ test "no run of new patterns changes a past trip, or what it found and packed" {
   }
 }
 
-const has_passed = "This visit has passed."
-
-test "a coming visit isn't offered a day that has gone" {
-  var plan = one_village()
-  plan.put_closure(Closure { id: 1, village: 1, first: on(2, 27), last: on(3, 31) })
-  tab = open_with(plan)
-  tab.click("Chisale, Tue 9 Mar, road closed")
-  expect tab.texts(css(".remedy")) == [
-    "Move it to Thu 1 Apr, with later visits saves 405 child-days",
-    "Move it to Thu 1 Apr saves 140 child-days",
-  ]
-}
-
-test "a past visit that wasn't made can be made today" {
-  var plan = one_village()
-  plan.villages[0].schedule.anchor = on(1, 26)
-  plan.put_closure(Closure { id: 1, village: 1, first: on(2, 22), last: on(2, 24) })
-  tab = open_with(plan)
-  tab.click("Chisale, Tue 23 Feb, road closed")
-  expect not tab.is_visible(has_passed)
-  expect tab.texts(css(".remedy")) == [
-    "Move it to Mon 1 Mar, with later visits saves 1,866 child-days",
-    "Move it to Mon 1 Mar saves 616 child-days",
-  ]
-}
-
-test "a past trip that was made has no remedies, and says that it has passed" {
-  tab = open_with(three_weekly())
-  tab.click("Chisale, Thu 18 Feb, too soon")
-  expect tab.is_visible(has_passed) and tab.count(css(".remedy")) == 0
-}
-
-test "the rhythm remedy begins with its visit, and outlasts a reload and a file" {
-  tab = open_with(three_weekly())
-  tab.click("Chisale, Thu 11 Mar, too soon")
-  expect text(tab, ".remedy.primary")
-    == "Visit every 4 weeks from this visit on saves 8,995 child-days"
-  tab.click(css(".remedy.primary"))
-  expect_four_weekly_from_11_march(tab)
-  tab.reload()
-  expect_four_weekly_from_11_march(tab)
-
-  phone = carry_to_a_phone(tab)
-  expect_four_weekly_from_11_march(phone)
-}
-
-test "the example's remedies are those that leave its past alone" {
-  tab = open_tab("/")
-  expect text(tab, ".figure") == "37.3 days"
-  expect text(tab, ".remedy") == "Move it to Fri 2 Jul, with later visits saves 799 child-days"
-  tab.click("Thondo, Wed 14 Apr, motorbike elsewhere")
-  expect tab.texts(css(".remedy")) == [
-    "Move it to Tue 13 Apr, with later visits saves 2,529 child-days",
-    "Move it to Thu 15 Apr, with later visits saves 2,469 child-days",
-  ]
-}
-
-test "a visit that was put off past the next stays picked when a new rhythm begins with it" {
-  var plan = three_weekly()
-  plan.move_visit(1, 1, on(3, 12), :single)
-  plan.move_visit(1, 3, on(3, 29), :single)
-  tab = open_with(plan)
-  tab.click("Chisale, Fri 12 Mar, too soon")
-  tab.click(css(".remedy", showing: "from this visit on"))
-  expect first_days(tab, 4) == "7 Jan, 18 Feb, 12 Mar, 9 Apr"
-  expect text(tab, ".story h2") == "Chisale, Fri 12 Mar"
-}
-
 test "a line of the biggest delays opens a coming visit, though a past one cost more" {
   var plan = one_village()
   plan.put_closure(Closure { id: 1, village: 1, first: on(1, 1), last: on(2, 20) })
@@ -263,24 +180,6 @@ test "a page that's left open overnight knows that yesterday's visit has passed"
   expect first_days(tab, 4) == "4 Jan, 1 Feb, 1 Mar, 1 Apr"
 }
 
-test "however long the page has been open, it offers what it would if it were opened afresh" {
-  set_time_limit(120s)
-  var plan = one_village()
-  plan.put_closure(Closure { id: 1, village: 1, first: on(2, 9), last: on(2, 9) })
-  tab = open_blank_tab()
-  tab.set_time_zone(each("Africa/Blantyre", "Pacific/Honolulu"))
-  tab.visit("/")
-  reload_with(tab, json.encode(plan))
-  for time in [1h, 12h, 30h] {
-    tab.click("Chisale, Tue 9 Feb, road closed")
-    wait(time)
-    offered = text(tab, ".remedy")
-    tab.reload()
-    tab.click("Chisale, Tue 9 Feb, road closed")
-    expect offered.starts_with("Move it to") and text(tab, ".remedy") == offered
-  }
-}
-
 test "a heading that tells of a change of rhythm stays off the road" {
   tab = open_with(three_weekly())
   choose_pattern(tab, "Monthly, on the same weekday", "2027-03-10")
@@ -289,17 +188,6 @@ test "a heading that tells of a change of rhythm stays off the road" {
     (tab.bounding_box(css(".village-delay")), tab.bounding_box(css("[data-road='1']")))
   expect text(tab, ".village small").starts_with("Second Wednesday of the month, from 10 Mar")
   expect delay.x + delay.width <= road.x and not tab.overflows_horizontally(css(".village"))
-}
-
-test "a visit that was lost as the year ended is offered the first free day after it" {
-  // The calendar ends with February, and village 2 has the motorbike today.
-  var plan = Plan { ..one_village(), start: days.of(2026, 3, 1) }
-  plan.villages[0].schedule.anchor = on(1, 26)
-  plan.put_village(village(2, :every_4_weeks, on(3, 1)))
-  plan.put_closure(Closure { id: 1, village: 1, first: on(2, 22), last: on(2, 24) })
-  tab = open_with(plan)
-  tab.click("Chisale, Tue 23 Feb, road closed")
-  expect text(tab, ".remedy.primary span") == "Move it to Tue 2 Mar 2027, with later visits"
 }
 
 fn story_of(tab: BrowserTab, visit: Str) -> Text {
