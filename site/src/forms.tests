@@ -1,5 +1,5 @@
 import test_tabs { css, open_tab, role }
-import ./pages { gaps, one_village, one_visit_put_off, open_with, text }
+import ./pages { one_village, open_with, text }
 import ./rules/samples { plan_of }
 
 with test_tabs
@@ -39,21 +39,6 @@ test "births that aren't a whole number in range aren't saved" {
   expect tab.is_visible(role(:dialog))
   tab.press("escape")
   expect tab.is_visible("30 births a month")
-}
-
-test "a village keeps its moved visits, unless its pattern is changed" {
-  tab = open_with(one_visit_put_off())
-  tab.click("Change Chisale")
-  tab.type("Births a month", "0")
-  tab.click("Save")
-  expect tab.is_visible("Chisale, Fri 4 Jun") and text(tab, ".figure") == "0.0 days"
-  tab.click("Change Chisale")
-  tab.type("Visits repeat", "Every 8 weeks")
-  expect tab.has_text(css(".rhythm"), "moved by hand will go back")
-  tab.click("Keep past visits")
-  expect tab.has_text(css(".rhythm"), "moved by hand will go back")
-  tab.click("Save")
-  expect gaps(tab) == "56 56 56 56 56 56"
 }
 
 test "a village that's removed comes back with its closures" {

@@ -1,7 +1,9 @@
-import test_tabs { css }
-import ./pages { one_village, open_with, text }
+import test_tabs { BrowserTab, css, wait }
+import ./pages {
+  choose_pattern, first_days, has_passed, one_village, open_with, text, three_weekly,
+}
 import ./rules/days
-import ./rules/plan { Closure }
+import ./rules/plan { Closure, Village }
 import ./rules/samples { on, village }
 
 with test_tabs
@@ -82,9 +84,57 @@ test "a village that never has the motorbike isn't promised a next chance" {
   expect text(tab, "li[data-cause='clash']") == "Motorbike elsewhere 0.0"
 }
 
-test "the buttons beside a visit move it by a day" {
+// Tenses
+
+fn story_of(tab: BrowserTab, visit: Str) -> Text {
+  tab.click(visit)
+  text(tab, ".story p")
+}
+
+test "a past trip is told in the past tense, and so is a next chance that has gone" {
   tab = open_with(one_village())
-  tab.click("Chisale, Tue 27 Jul")
-  for button in ["A day later", "A day later", "A day earlier"] { tab.click(button) }
-  expect text(tab, ".story h2") == "Chisale, Wed 28 Jul"
+  expect story_of(tab, "Chisale, Tue 12 Jan")
+    == "This trip went ahead. 83 children were due. "
+      + "It was up to a week too early for 7 children, whose next chance was Tue 9 Feb."
+  expect story_of(tab, "Chisale, Tue 9 Feb")
+    == "This trip went ahead. 82 children were due. "
+      + "It was up to a week too early for 7 children, whose next chance is Tue 9 Mar."
+}
+
+test "whatever came of a past visit is in the past tense, and today's isn't" {
+  var plan = three_weekly()
+  plan.put_village(village(2, :every_3_weeks, on(1, 7), births: 0))
+  plan.put_village(Village { ..village(3, :every_4_weeks, on(3, 1)), turnout: 50 })
+  plan.put_closure(Closure { id: 1, village: 3, first: on(1, 4), last: on(1, 4) })
+  tab = open_with(plan)
+  expect without_figures(story_of(tab, "Chisale, Thu 28 Jan, too soon"))
+    == "days too soon. The gap since the last dose hadn't passed for children. "
+      + "The next chance was days later, on Thu Feb."
+  expect story_of(tab, "Village 2, Thu 28 Jan, motorbike elsewhere")
+    == "The motorbike had another trip that day. Nobody was due."
+  expect without_figures(story_of(tab, "Village 3, Mon 4 Jan, road closed"))
+    == "The road was closed. children stayed due. The next chance was days later, on Mon Feb."
+  expect without_figures(story_of(tab, "Village 3, Mon 1 Feb")).starts_with(
+    "This trip went ahead. Of children due, about came. The rest stayed due for the next trip."
+  )
+  expect story_of(tab, "Village 3, Mon 1 Mar").starts_with("This trip goes ahead.")
+}
+
+fn without_figures(story: Str) -> Text {
+  story.split(' ').list().filter(word => word.to_int() is none).join(" ")
+}
+
+test "a page that's left open overnight knows that yesterday's visit has passed" {
+  var plan = one_village()
+  plan.villages[0].schedule.anchor = on(3, 1)
+  plan.put_closure(Closure { id: 1, village: 1, first: on(3, 2), last: on(3, 31) })
+  tab = open_with(plan)
+  tab.click("Chisale, Mon 1 Mar")
+  wait(14h)
+  expect not tab.is_visible(has_passed)
+  wait(1h)
+  expect tab.is_visible(has_passed)
+  choose_pattern(tab, "Every 3 weeks", "2027-04-01")
+  tab.click("Save")
+  expect first_days(tab, 4) == "4 Jan, 1 Feb, 1 Mar, 1 Apr"
 }

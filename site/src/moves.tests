@@ -1,12 +1,66 @@
-// Which visits come along with the one that's moved. Today is Monday 1 March 2027.
-import test_tabs { BrowserTab, css }
-import ./pages { children_due, due_and_packed, one_village, open_with, text, three_vaccines }
+// Moving a visit: which others come along, and what the page says if past ones do. Today is Monday
+// 1 March 2027.
+import test_tabs { BrowserTab, css, wait }
+import ./pages {
+  children_due, choose_pattern, drag, due_and_packed, gaps, on_visits, one_village, open_with,
+  past_trips, road, text, three_vaccines, trips,
+}
 import ./rules/days { Day }
 import ./rules/plan { Closure, Plan }
 import ./rules/samples { on }
-import ./rules/schedule { Schedule }
+import ./rules/schedule { Reach, Schedule }
 
 with test_tabs
+
+type Way = button | key | drag
+
+// Picks one of Chisale's visits, and moves it some days later.
+fn put_off(tab: BrowserTab, visit: Str, distance: Int, way: Way) {
+  tab.press_in(visit, "enter")
+  match way {
+    :button => for _ in 0..distance { tab.click("A day later") }
+    :key => for _ in 0..distance { tab.press_in(visit, "right") }
+    :drag => {
+      // On its way, it passes other visits in both directions.
+      day = day_under(tab, visit)
+      drag(tab, day, day + distance, on_visits, via: [day + 40, day - 40])
+    }
+  }
+}
+
+fn day_under(tab: BrowserTab, visit: Str) -> Int {
+  (lane, dot) = (tab.bounding_box(road), tab.bounding_box(visit))
+  share = (dot.x + dot.width / 2.0 - lane.x) / lane.width
+  on(1, 1) + (share * 365.0).floor().to_int_clamped(0, 364)
+}
+
+test "the buttons beside a visit move it by a day" {
+  tab = open_with(one_village())
+  tab.click("Chisale, Tue 27 Jul")
+  for button in ["A day later", "A day later", "A day earlier"] { tab.click(button) }
+  expect text(tab, ".story h2") == "Chisale, Wed 28 Jul"
+}
+
+test "the arrow keys move a visit by a day, or a week with Shift" {
+  tab = open_with(one_village())
+  tab.click("This and later")
+  tab.press_in("Chisale, Tue 9 Mar", "right")
+  tab.press("shift+right")
+  expect tab.is_focused("Chisale, Wed 17 Mar")
+  expect gaps(tab) == "28 36 28 28 28 28 28 28 28 28 28 28"
+}
+
+test "a village whose visits have all been moved isn't said to be visited on its old weekday" {
+  tab = open_with(one_village())
+  tab.click("This and later")
+  tab.press_in("Chisale, Tue 12 Jan", "right")
+  expect text(tab, ".village small") == "Every 4 weeks, 13 moved | 30 births a month"
+  tab.click("Change Chisale")
+  expect text(tab, ".rhythm")
+    == "Every 4 weeks, Tuesdays. Some visits have been moved from this pattern by hand."
+}
+
+// "This and later"
 
 test "putting off a visit that a remedy moved past February's leaves February's trip alone" {
   set_time_limit(120s)
@@ -35,30 +89,6 @@ fn with_1_june_on(day: Int) -> Plan {
   plan
 }
 
-type Way = button | key | drag
-
-fn put_off_by_two_days(tab: BrowserTab, number: Int, way: Way) {
-  (visit, road) = (css("#visit-1-{number}"), css("[data-road='1']"))
-  tab.press_in(visit, "enter")
-  match way {
-    :button => for _ in 0..2 { tab.click("A day later") }
-    :key => for _ in 0..2 { tab.press_in(visit, "right") }
-    :drag => {
-      (lane, dot) = (tab.bounding_box(road), tab.bounding_box(visit))
-      (x, y) = (dot.x + dot.width / 2.0 - lane.x, dot.y + dot.height / 2.0 - lane.y)
-      tab.point_at(road, x, y)
-      tab.pointer_down()
-
-      // On its way, it passes other visits in both directions.
-      for distance in [40.0, -40.0, 2.0] {
-        tab.point_at(road, x + distance * lane.width / 365.0, y)
-      }
-
-      tab.pointer_up()
-    }
-  }
-}
-
 test "once two visits have crossed, the later ones are those on later days" {
   set_time_limit(120s)
   way = Way.all[each(0..Way.all.size)]
@@ -66,7 +96,7 @@ test "once two visits have crossed, the later ones are those on later days" {
     each((5, "29 Jun 112, 8 Jul 9, 29 Jul 103"), (6, "1 Jul 114, 8 Jul 7, 29 Jul 105"))
   tab = open_with(with_1_june_on(on(7, 6)))
   planned = due_and_packed(tab)
-  put_off_by_two_days(tab, number, way)
+  put_off(tab, css("#visit-1-{number}"), 2, way)
   expect children_due(tab, 5, 3) == expected
   if way == :drag {
     tab.click("Undo")
@@ -77,9 +107,11 @@ test "once two visits have crossed, the later ones are those on later days" {
 test "another visit on the same day stays, whichever of the two is moved" {
   set_time_limit(120s)
   tab = open_with(with_1_june_on(on(6, 29)))
-  put_off_by_two_days(tab, each(5, 6), Way.all[each(0..Way.all.size)])
+  put_off(tab, css("#visit-1-{each(5, 6)}"), 2, Way.all[each(0..Way.all.size)])
   expect children_due(tab, 4, 4) == "4 May 84, 29 Jun 112, 1 Jul 2, 29 Jul 112"
 }
+
+// "Every visit"
 
 // Chisale is visited on second Thursdays, which were entered by this one of them.
 fn open_monthly(anchor: Day) -> BrowserTab {
@@ -88,23 +120,16 @@ fn open_monthly(anchor: Day) -> BrowserTab {
   open_with(plan)
 }
 
-fn change_to_four_weekly(tab: BrowserTab) {
-  tab.click("Change Chisale")
-  tab.type("Visits repeat", "Every 4 weeks")
-  tab.type("Date of one visit", "2027-03-11")
-  tab.click("Save")
-}
-
 fn put_off_every_visit(tab: BrowserTab, visit: Str) {
   tab.click("Every visit")
-  tab.click(visit)
-  tab.click("A day later")
+  put_off(tab, visit, 1, :button)
 }
 
 test "with every visit, an earlier monthly rhythm moves as far, however it was entered" {
   set_time_limit(120s)
   tab = open_monthly(each(on(1, 14), on(2, 11)))
-  change_to_four_weekly(tab)
+  choose_pattern(tab, "Every 4 weeks", "2027-03-11")
+  tab.click("Save")
   put_off_every_visit(tab, "Chisale, Thu 11 Mar")
   for _ in 0..2 {
     expect due_and_packed(tab)[..4]
@@ -140,4 +165,68 @@ test "with every visit, the picked visit's own monthly rhythm follows it" {
   expect text(tab, ".village small").starts_with("Second Friday of the month")
   expect due_and_packed(tab)[..3].map(trip => trip.first_bytes(6).trim())
     == ["8 Jan", "12 Feb", "12 Mar"]
+}
+
+// Past visits
+
+const past_has_moved = "Past visits have moved too. Undo puts them back."
+
+test "bringing a coming visit forward leaves February's trip, and so is a day too soon" {
+  tab = open_with(one_village())
+  tab.click("Chisale, Tue 9 Mar")
+  tab.click("A day earlier")
+  expect tab.is_visible("Chisale, Tue 9 Feb") and not tab.is_visible(past_has_moved)
+  expect text(tab, ".story p")
+    .starts_with("1 day too soon. The gap since the last dose hasn't passed for 55 children.")
+  expect text(tab, ".counts dd") == "26 | 0 | 0 | 30"
+  tab.click("Chisale, Mon 5 Apr")
+  expect text(tab, ".counts dd") == "30 | 53 | 28 | 130"
+}
+
+test "moving every visit corrects the past ones too, says so, and is one step to undo" {
+  tab = open_with(one_village())
+  planned = trips(tab)
+  tab.click("Every visit")
+  tab.click("Chisale, Tue 9 Mar")
+  tab.click("A day earlier")
+  expect tab.is_visible("Chisale, Mon 8 Feb") and tab.is_visible(past_has_moved)
+  expect text(tab, ".counts dd") == "27 | 27 | 28 | 100"
+  tab.click("Undo")
+  expect planned.size == 13 and trips(tab) == planned and tab.is_disabled("Undo")
+}
+
+test "however a visit is moved, the page speaks up just if another past trip has moved" {
+  set_time_limit(120s)
+  way = Way.all[each(0..Way.all.size)]
+  tab = open_with(one_village())
+  for reach in [Reach.onward, Reach.single, Reach.every_visit] {
+    for day in ["Tue 12 Jan", "Tue 9 Feb", "Tue 9 Mar"] {
+      tab.reload()
+      tab.click(reach.label)
+      others = past_trips(tab).map(row => row.cut_text(" 2027").0).filter(other => other != day)
+      put_off(tab, "Chisale, {day}", 1, way)
+      is_told = tab.is_visible(past_has_moved)
+      now = past_trips(tab)
+      expect is_told == others.any(other => not now.any(row => row.starts_with(other)))
+      tab.click("Undo")
+    }
+  }
+}
+
+test "on a page that's just been opened, no way of moving a coming visit changes a past trip" {
+  tab = open_with(one_village())
+  made = past_trips(tab)
+  put_off(tab, "Chisale, Tue 9 Mar", 1, Way.all[each(0..Way.all.size)])
+  expect not tab.is_disabled("Undo") and made.size == 2 and past_trips(tab) == made
+}
+
+test "a run of key presses says once that past visits have moved" {
+  tab = open_with(one_village())
+  tab.press_in("Chisale, Tue 12 Jan", "right")
+  for _ in 0..2 { tab.press("right") }
+  expect tab.count(css(".toast")) == 1
+  wait(10s)
+  expect not tab.is_visible(past_has_moved)
+  tab.press("right")
+  expect tab.is_visible(past_has_moved)
 }

@@ -141,6 +141,13 @@ pub fn remove_vaccine(tab: BrowserTab, name: Str) {
   tab.click("Remove vaccine")
 }
 
+// Fills in Chisale's form, and leaves it open.
+pub fn choose_pattern(tab: BrowserTab, rhythm: Str, date: Str) {
+  tab.click("Change Chisale")
+  tab.type("Visits repeat", rhythm)
+  tab.type("Date of one visit", date)
+}
+
 // PCV is added, BCG is shown, and 9 March is brought forward by a day with the later visits.
 pub fn with_a_visit_a_day_early() -> BrowserTab {
   tab = open_with(three_vaccines())
@@ -190,6 +197,10 @@ pub fn children_due(tab: BrowserTab, first: Int, count: Int) -> Text {
   due_and_packed(tab)[first..first + count].map(trip => trip.cut_last(' ').0).join(", ")
 }
 
+pub fn past_trips(tab: BrowserTab) -> List<Text> {
+  trips(tab).filter(row => row.contains(" Jan ") or row.contains(" Feb "))
+}
+
 // The days of the first trips, as in "7 Jan, 28 Jan".
 pub fn first_days(tab: BrowserTab, count: Int) -> Text {
   trips(tab)[..count].map(row => row.cut_text(" 2027").0[4..]).join(", ")
@@ -202,3 +213,27 @@ pub fn expect_four_weekly_from_11_march(tab: BrowserTab) {
 }
 
 pub const has_passed = "This visit has passed."
+
+// Chisale's lane.
+pub const road = css("[data-road='1']")
+
+// The heights in a lane, in pixels, of its visits and of the empty space above them.
+pub const on_visits = 48.0
+pub const above_visits = 12.0
+
+// How far along the lane the middle of a day of 2027 is.
+pub fn x_of(tab: BrowserTab, day: Int) -> F64 {
+  (F64(day - on(1, 1)) + 0.5) * tab.bounding_box(road).width / 365.0
+}
+
+// Presses the mouse on one day, and takes it to another by way of the days in `via`.
+pub fn hold_and_move(tab: BrowserTab, from: Int, to: Int, y: F64, via: List<Int> = []) {
+  tab.point_at(road, x_of(tab, from), y)
+  tab.pointer_down()
+  for day in via + [(from + to) / 2, to] { tab.point_at(road, x_of(tab, day), y) }
+}
+
+pub fn drag(tab: BrowserTab, from: Int, to: Int, y: F64, via: List<Int> = []) {
+  hold_and_move(tab, from, to, y, via: via)
+  tab.pointer_up()
+}

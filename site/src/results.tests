@@ -65,3 +65,12 @@ test "an empty plan has an empty packing list" {
   expect tab.is_visible("No trips go ahead.")
   expect text(tab, ".totals") == "0 doses in 0 vials for 0 trips"
 }
+
+test "a line of the biggest delays opens a coming visit, though a past one cost more" {
+  var plan = one_village()
+  plan.put_closure(Closure { id: 1, village: 1, first: on(1, 1), last: on(2, 20) })
+  plan.put_closure(Closure { id: 2, village: 1, first: on(6, 1), last: on(6, 1) })
+  tab = open_with(plan)
+  tab.click(css(".finding", showing: "3 visits lost"))
+  expect text(tab, ".story h2") == "Chisale, Tue 1 Jun"
+}

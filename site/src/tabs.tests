@@ -1,7 +1,7 @@
 // The plan is the same in every tab, and what's done in one mustn't wipe out another's work.
 import json
 import test_tabs { BrowserTab, css, open_tab, role }
-import ./pages { one_village, open_with, reload_with, text }
+import ./pages { above_visits, hold_and_move, one_village, open_with, reload_with, text }
 import ./rules/plan { Closure, Plan, from_json }
 import ./rules/samples { bcg, on }
 
@@ -134,4 +134,24 @@ test "whichever part another tab changes, it's kept, and just that part's form i
     expect from_json(tab.stored(:unsent, "plan") else "") == other
     expect is_refused == (part == form)
   }
+}
+
+test "a closure that is being drawn goes with its village, and the plan can still be read" {
+  tab = open_with(one_village())
+  other = open_tab("/")
+  hold_and_move(tab, on(2, 1), on(2, 25), above_visits)
+  other.click("Change Chisale")
+  other.click("Remove village")
+  tab.point_at(css(".lane.thin"), 200.0, above_visits)
+  tab.pointer_up()
+  tab.reload()
+  expect text(tab, ".course strong") == "Penta" and tab.count(css(".closure")) == 0
+}
+
+test "two tabs share the plan, and neither can undo the other's work" {
+  first = open_with(one_village())
+  second = open_tab("/")
+  first.press_in("Chisale, Tue 1 Jun", "right")
+  second.press_in("Chisale, Wed 2 Jun", "right")
+  expect first.is_visible("Chisale, Thu 3 Jun") and first.is_disabled("Undo")
 }

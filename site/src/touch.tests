@@ -1,6 +1,8 @@
 // A finger on a phone's calendar either scrolls or drags, and never does one in place of the other.
 import test_tabs { BrowserTab, css }
-import ./pages { one_village, open_on_a_phone, text }
+import ./pages {
+  above_visits, on_visits, one_village, open_on_a_phone, open_with, road, text, x_of,
+}
 import ./rules/plan { Closure, Plan }
 import ./rules/samples { on }
 
@@ -124,7 +126,7 @@ test "sideways from a closure that isn't picked, a finger scrolls the calendar a
 test "a finger that's asked to draw a closure does, whichever way it sets off" {
   tab = open_on_a_phone(plan: with_late_march_closed())
   tab.click("Draw a closure")
-  (road, before) = (css("[data-road='1']"), scrolled(tab))
+  before = scrolled(tab)
 
   // This is on 1 March.
   tab.finger_down(road, 138.5, 12.0)
@@ -140,4 +142,24 @@ test "the mouse drags, whichever way it sets off" {
   tab.point_at(ninth_of_march, 11.0 + week, -120.0)
   tab.pointer_up()
   expect tab.is_visible("Chisale, Tue 16 Mar")
+}
+
+test "a touch that's interrupted changes nothing" {
+  tab = open_with(one_village())
+  tab.finger_down(road, x_of(tab, on(6, 1)), on_visits)
+  tab.finger_move(road, x_of(tab, on(6, 10)), on_visits)
+  expect tab.is_visible("Chisale, Thu 10 Jun")
+  tab.cancel_touch()
+  expect tab.is_visible("Chisale, Tue 1 Jun") and tab.is_disabled("Undo")
+}
+
+test "a finger only draws a closure when it's asked to" {
+  tab = open_with(one_village(), has_touch: true)
+  for closures in [0, 1] {
+    tab.finger_down(road, x_of(tab, on(7, 5)), above_visits)
+    tab.finger_move(road, x_of(tab, on(7, 20)), above_visits)
+    tab.finger_up()
+    expect tab.count(css(".closure")) == closures
+    tab.click("Draw a closure")
+  }
 }
