@@ -1,3 +1,4 @@
+// "Follow the children", which plays a village through the year.
 import test_tabs { BrowserTab, css, open_tab, wait }
 import ./pages { one_visit_put_off, open_with, text }
 import ./rules/samples { on, plan_of }

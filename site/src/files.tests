@@ -1,7 +1,8 @@
+// Keeping the plan, replacing it, and carrying it in a file. releases.tests has older plans.
 import json
 import test_tabs { BrowserTab, TabStorageArea, css, open_tab, role }
 import ./pages {
-  carry_to_a_phone, choose, one_village, one_visit_put_off, open_file, open_with, text,
+  Form, carry_to_a_phone, choose, one_village, one_visit_put_off, open_file, open_with, text,
 }
 
 with test_tabs
@@ -39,10 +40,8 @@ test "a course that was entered before any village isn't thrown away without a q
   expect text(tab, ".course strong") == "Rota" and tab.is_visible("Replace your plan?")
 }
 
-type Work = village | closure | course | months
-
-fn do_some(tab: BrowserTab, work: Work) {
-  match work {
+fn do_some_work(tab: BrowserTab, form: Form) {
+  match form {
     :village => {
       tab.click("Add village")
       tab.type("Name", "Mbalame")
@@ -53,7 +52,7 @@ fn do_some(tab: BrowserTab, work: Work) {
       tab.type("First day closed", "2027-03-01")
       tab.type("Last day closed", "2027-03-02")
     }
-    :course => {
+    :vaccine => {
       tab.click(css(".course"))
       tab.type("Doses in a vial", "5")
     }
@@ -70,7 +69,7 @@ test "any work on any plan is kept until the nurse agrees to replace it" {
   set_time_limit(120s)
   tab = open_tab("/")
   if each(true, false) { tab.click("Start your own plan") }
-  do_some(tab, Work.all[each(0..Work.all.size)])
+  do_some_work(tab, Form.all[each(0..Form.all.size)])
   tab.reload()
   saved = tab.stored(:unsent, "plan")
   expect saved is not none

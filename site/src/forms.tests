@@ -1,3 +1,4 @@
+// What the four forms save, and what they refuse. rhythms.tests has a change of rhythm.
 import test_tabs { css, open_tab, role }
 import ./pages { one_village, open_with, text }
 import ./rules/samples { plan_of }

@@ -1,18 +1,61 @@
-// The packing list of a plan that has several vaccines.
-import test_tabs { BrowserTab, css }
+// The packing list, on screen, on paper and in its file. rounding.tests has the nearest vial.
+import test_tabs { BrowserTab, css, open_tab }
 import ./pages {
-  add_vaccine, carry_to_a_phone, delays, one_village, open_with, packing_rows, show, text,
-  three_vaccines, twelve_vaccines,
+  add_vaccine, carry_to_a_phone, delays, one_village, one_visit_put_off, open_with, packing_rows,
+  show, text, three_delays, three_vaccines, twelve_vaccines,
 }
 import ./rules/course { Dose, max_doses }
-import ./rules/samples { bcg, on, village }
+import ./rules/samples { bcg, on, plan_of, village }
 
 with test_tabs
+
+test "the packing list has the trips that go ahead, and adds them up" {
+  var plan = one_village()
+  plan.put_village(village(2, :monthly_date, on(7, 27)))
+  plan.put_village(village(3, :monthly_date, on(7, 2), births: 1))
+  tab = open_with(plan)
+  tab.click("Packing list")
+  tab.type("Trips in", "July 2027")
+
+  // Village 2 doesn't get the motorbike on the 27th.
+  expect tab.texts(css("tbody tr"))
+    == ["Fri 2 Jul 2027 Village 3 1 1 1 3 10 1", "Tue 27 Jul 2027 Chisale 28 27 28 83 100 10"]
+  expect text(tab, ".totals") == "110 doses in 11 vials for 2 trips"
+  tab.click("Download CSV")
+  expect tab.downloads()[0].text().lines()[0]
+    == "Date,Village,Dose 1,Dose 2,Dose 3,Children due,Doses to pack,Vials"
+  expect tab.downloads()[0].text().lines()[1..]
+    == ["2027-07-02,Village 3,1,1,1,3,10,1", "2027-07-27,Chisale,28,27,28,83,100,10"]
+}
+
+test "nothing is packed for the children whom a visit turns away" {
+  tab = open_with(one_visit_put_off())
+  tab.click("Packing list")
+  tab.type("Trips in", "June 2027")
+  expect tab.texts(css("tbody tr"))[1] == "Tue 29 Jun 2027 Chisale 24 0 0 24 30 3"
+}
+
+test "an empty plan has an empty packing list" {
+  tab = open_with(plan_of([]))
+  tab.click("Packing list")
+  expect tab.is_visible("No trips go ahead.")
+  expect text(tab, ".totals") == "0 doses in 0 vials for 0 trips"
+}
+
+test "the printed packing list has every trip, and not the calendar" {
+  tab = open_tab("/")
+  tab.click("Packing list")
+  expect text(tab, ".totals").ends_with("for 59 trips") and tab.is_visible(css(".calendar"))
+  tab.set_printing(true)
+  expect tab.texts(css("tbody tr")).size == 59 and not tab.is_visible(css(".calendar"))
+}
+
+// Several vaccines
 
 fn totals(tab: BrowserTab) -> Text { text(tab, ".totals, .vaccine-totals :is(dt, strong)") }
 
 fn expect_the_years_figures(tab: BrowserTab) {
-  expect delays(tab) == "Pentavalent 13.5 days | Measles-rubella 27.1 days | BCG 13.4 days"
+  expect delays(tab) == three_delays
   tab.click("Packing list")
   expect totals(tab)
     == "13 trips | Pentavalent | 1,300 doses in 130 vials | "

@@ -120,6 +120,9 @@ pub fn delays(tab: BrowserTab) -> Text {
   lines
 }
 
+// What `delays` gives for `three_vaccines`.
+pub const three_delays = "Pentavalent 13.5 days | Measles-rubella 27.1 days | BCG 13.4 days"
+
 // Fills in the form for a vaccine whose ages are whole weeks and whose gaps are four, and saves it.
 pub fn add_vaccine(tab: BrowserTab, vaccine: Vaccine) {
   tab.click(css(".top .vaccines"))
@@ -237,3 +240,6 @@ pub fn drag(tab: BrowserTab, from: Int, to: Int, y: F64, via: List<Int> = []) {
   hold_and_move(tab, from, to, y, via: via)
   tab.pointer_up()
 }
+
+// Each form is about one part of the plan.
+pub type Form = village | closure | vaccine | months

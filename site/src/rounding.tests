@@ -2,8 +2,8 @@
 import json
 import test_tabs { BrowserTab, css, open_tab }
 import ./pages {
-  carry_to_a_phone, delays, nearest_vial, one_village, open_with, packs_on, text, three_vaccines,
-  toggle_nearest_vial,
+  carry_to_a_phone, delays, nearest_vial, one_village, open_with, packs_on, text, three_delays,
+  three_vaccines, toggle_nearest_vial,
 }
 import ./rules/plan { Closure, Plan, SparePercent, Vaccine }
 import ./rules/samples { bcg, on, pentavalent }
@@ -34,7 +34,7 @@ test "a tick changes only that vaccine's packs, and is one step to undo" {
   toggle_nearest_vial(tab, "BCG")
   expect text(tab, ".to-pack") == "100 | 70 | 40" and text(tab, ".change") == ""
   expect totals(tab) == "1,300 doses in 130 vials | 920 doses in 92 vials | 520 doses in 26 vials"
-  expect delays(tab) == "Pentavalent 13.5 days | Measles-rubella 27.1 days | BCG 13.4 days"
+  expect delays(tab) == three_delays
 
   tab.click("Undo")
   expect text(tab, ".to-pack") == "100 | 70 | 60" and tab.is_disabled("Undo")
@@ -139,12 +139,4 @@ test "the made-up clinic starts unticked, and a tick that's canceled isn't kept"
   }
 
   expect tab.is_disabled("Undo")
-}
-
-test "a form that's open in another tab can't take a new tick off" {
-  first = open_with(one_village())
-  second = open_tab("/")
-  first.click(css(".course"))
-  toggle_nearest_vial(second, "Penta")
-  expect first.is_disabled("Save")
 }

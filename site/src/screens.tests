@@ -101,3 +101,15 @@ test "on a small phone, the example is no wider than the screen, whichever tab i
     }
   }
 }
+
+test "nothing but the calendar and the tables scrolls sideways on a phone" {
+  tab = open_tab("/")
+  tab.resize(360, 740)
+  for name in ["Biggest delays", "Follow the children", "Packing list", "How it works"] {
+    tab.click(name)
+    expect not tab.overflows_horizontally(css("html"))
+  }
+
+  tab.click(css(".course"))
+  expect not tab.overflows_horizontally(css("dialog"))
+}

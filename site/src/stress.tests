@@ -1,3 +1,4 @@
+// Busy clinics, and random use.
 import test_tabs { css, open_tab }
 import ./pages { open_with, three_vaccines, twelve_vaccines }
 import ./rules/plan { Plan, Village }

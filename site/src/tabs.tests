@@ -1,9 +1,12 @@
 // The plan is the same in every tab, and what's done in one mustn't wipe out another's work.
 import json
 import test_tabs { BrowserTab, css, open_tab, role }
-import ./pages { above_visits, hold_and_move, one_village, open_with, reload_with, text }
+import ./pages {
+  Form, above_visits, add_vaccine, delays, hold_and_move, one_village, open_with, reload_with, text,
+  three_delays, toggle_nearest_vial,
+}
 import ./rules/plan { Closure, Plan, from_json }
-import ./rules/samples { bcg, on }
+import ./rules/samples { bcg, measles, on, pentavalent }
 
 with test_tabs
 
@@ -23,30 +26,24 @@ fn with_a_closure() -> Plan {
   plan
 }
 
-// Each of these buttons writes back something that its form read when it was opened.
-type Button =
-  | save_village
-  | remove_village
-  | save_closure
-  | save_course
-  | remove_vaccine
-  | save_months
-
-fn open_form_with(tab: BrowserTab, button: Button) -> Text {
-  match button {
-    :save_village | :remove_village => tab.click("Change Chisale")
-    :save_course | :remove_vaccine => tab.click(css(".course"))
-    :save_months => tab.click(css(".year"))
-    :save_closure => {
+fn open_form(tab: BrowserTab, form: Form) {
+  match form {
+    :village => tab.click("Change Chisale")
+    :vaccine => tab.click(css(".course"))
+    :months => tab.click(css(".year"))
+    :closure => {
       tab.press_in(css("button.closure"), "enter")
       tab.click("Change dates")
     }
   }
+}
 
-  match button {
-    :remove_village => "Remove village"
-    :remove_vaccine => "Remove vaccine"
-    else => "Save"
+// Each of these buttons writes back something that the form read when it was opened.
+fn buttons_of(form: Form) -> List<Text> {
+  match form {
+    :village => ["Save", "Remove village"]
+    :vaccine => ["Save", "Remove vaccine"]
+    :closure | :months => ["Save"]
   }
 }
 
@@ -55,16 +52,19 @@ test "no form writes over what has changed since it was opened" {
   var other = with_a_closure()
   other.put_vaccine(bcg)
   tab = open_with(other)
-  button = open_form_with(tab, Button.all[each(0..Button.all.size)])
+  form = Form.all[each(0..Form.all.size)]
+  open_form(tab, form)
 
   // Another tab opens a different clinic's plan, which has the same ids.
   (other.villages[0].name, other.closures[0].last, other.vaccines[0].vial_size) =
     ("Mpando", on(3, 9), 5)
   other.start = on(2, 1)
   tab.store(:unsent, "plan", json.encode(other))
-  if not tab.is_disabled(button) { tab.click(button) }
-  expect tab.stored(:unsent, "plan") == json.encode(other)
-  expect tab.has_text(role(:alert), "changed in another tab")
+  for button in buttons_of(form) {
+    if not tab.is_disabled(button) { tab.click(button) }
+    expect tab.stored(:unsent, "plan") == json.encode(other)
+    expect tab.has_text(role(:alert), "changed in another tab")
+  }
 }
 
 test "a form is still saved if another tab changes something else, and both changes are kept" {
@@ -100,15 +100,14 @@ test "the months form is saved if another tab has only moved a visit, and the mo
   expect text(second, ".year") == "Mar 2027 to Feb 2028" and second.is_visible("Chisale, Wed 2 Jun")
 }
 
-type Part = months | vaccines | villages | closures
-
-fn changed(plan: Plan, part: Part) -> Plan {
+// The plan, with a change to the part that a form is about.
+fn changed(plan: Plan, part: Form) -> Plan {
   var other = copy plan
   match part {
     :months => other.start = on(7, 1)
-    :vaccines => other.vaccines[0].vial_size = 5
-    :villages => other.villages[0].monthly_births = 12
-    :closures => other.closures[0].last = on(3, 9)
+    :vaccine => other.vaccines[0].vial_size = 5
+    :village => other.villages[0].monthly_births = 12
+    :closure => other.closures[0].last = on(3, 9)
   }
 
   other
@@ -116,17 +115,11 @@ fn changed(plan: Plan, part: Part) -> Plan {
 
 test "whichever part another tab changes, it's kept, and just that part's form is refused" {
   set_time_limit(120s)
-  form = Part.all[each(0..Part.all.size)]
+  form = Form.all[each(0..Form.all.size)]
   tab = open_with(with_a_closure())
-  for part in Part.all {
+  for part in Form.all {
     reload_with(tab, json.encode(with_a_closure()))
-    _ = open_form_with(tab, match form {
-      :months => :save_months
-      :vaccines => :save_course
-      :villages => :save_village
-      :closures => :save_closure
-    })
-
+    open_form(tab, form)
     other = changed(with_a_closure(), part)
     tab.store(:unsent, "plan", json.encode(other))
     is_refused = tab.is_disabled("Save")
@@ -154,4 +147,27 @@ test "two tabs share the plan, and neither can undo the other's work" {
   first.press_in("Chisale, Tue 1 Jun", "right")
   second.press_in("Chisale, Wed 2 Jun", "right")
   expect first.is_visible("Chisale, Thu 3 Jun") and first.is_disabled("Undo")
+}
+
+test "a form that's open in another tab can't take a new tick off" {
+  first = open_with(one_village())
+  second = open_tab("/")
+  first.click(css(".course"))
+  toggle_nearest_vial(second, "Penta")
+  expect first.is_disabled("Save")
+}
+
+test "two tabs that each add a vaccine at the same time keep both" {
+  set_time_limit(120s)
+  first = open_with(Plan { ..one_village(), vaccines: [pentavalent] })
+  second = open_tab("/")
+  first.click("1 vaccine")
+  first.click("Add a vaccine…")
+  first.type("Vaccine", "BCG")
+  first.type("Dose 1 age", "0")
+  first.type("Doses in a vial", "20")
+  first.type("Spare to pack, %", "50")
+  add_vaccine(second, measles)
+  first.click("Save")
+  expect delays(first) == three_delays and delays(second) == three_delays
 }

@@ -3,14 +3,12 @@ import json
 import test_tabs { css, open_tab, role }
 import ./pages {
   add_vaccine, delays, one_village, open_file, open_with, remove_vaccine, save_a_copy, show, text,
-  three_vaccines, twelve_vaccines,
+  three_delays, three_vaccines, twelve_vaccines,
 }
 import ./rules/plan { Plan, Vaccine }
 import ./rules/samples { bcg, measles, pcv, pentavalent }
 
 with test_tabs
-
-const three_delays = "Pentavalent 13.5 days | Measles-rubella 27.1 days | BCG 13.4 days"
 
 test "vaccines are added in order, each as one step to undo, and the first stays shown" {
   set_time_limit(120s)
@@ -141,19 +139,4 @@ test "a file has every vaccine, and opens on the first" {
   open_file(phone, save_a_copy(tab))
   phone.click("Replace")
   expect delays(phone) == three_delays and text(phone, ".course strong") == "Pentavalent"
-}
-
-test "two tabs that each add a vaccine at the same time keep both" {
-  set_time_limit(120s)
-  first = open_with(Plan { ..one_village(), vaccines: [pentavalent] })
-  second = open_tab("/")
-  first.click("1 vaccine")
-  first.click("Add a vaccine…")
-  first.type("Vaccine", "BCG")
-  first.type("Dose 1 age", "0")
-  first.type("Doses in a vial", "20")
-  first.type("Spare to pack, %", "50")
-  add_vaccine(second, measles)
-  first.click("Save")
-  expect delays(first) == three_delays and delays(second) == three_delays
 }
