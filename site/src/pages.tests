@@ -5,12 +5,54 @@ import ./rules/plan { Closure, Plan, Vaccine, max_vaccines }
 import ./rules/samples { bcg, measles, on, pcv, pentavalent, plan_of, trial, village }
 import ./rules/schedule { Schedule }
 
+// Plans
+
 // One village, visited every fourth Tuesday from 12 January, where 30 children are born a month.
 pub fn one_village() -> Plan {
   var plan = plan_of([village(1, :every_4_weeks, on(1, 12), births: 30)])
   plan.villages[0].name = "Chisale"
   plan
 }
+
+// The same village, with the visit of 1 June put off by three days.
+pub fn one_visit_put_off() -> Plan {
+  var plan = one_village()
+  plan.move_visit(1, 5, on(6, 4), :single)
+  plan
+}
+
+// Chisale is visited every third Thursday from 7 January.
+pub fn three_weekly() -> Plan {
+  var plan = one_village()
+  plan.villages[0].schedule = Schedule { rhythm: :every_3_weeks, anchor: on(1, 7) }
+  plan
+}
+
+// Chisale, with Pentavalent, Measles-rubella and BCG.
+pub fn three_vaccines() -> Plan {
+  Plan { ..one_village(), vaccines: [pentavalent, measles, bcg] }
+}
+
+pub fn twelve_vaccines() -> Plan {
+  var plan = three_vaccines()
+  for id in 4..=max_vaccines {
+    plan.put_vaccine(Vaccine { ..pentavalent, id, name: "Vaccine {id}" })
+  }
+
+  plan
+}
+
+// The three vaccines, with the visit of 9 March behind a closed road.
+pub fn with_march_closed() -> Plan {
+  var plan = three_vaccines()
+  plan.put_closure(Closure { id: 1, village: 1, first: on(2, 27), last: on(3, 31) })
+  plan
+}
+
+// The second vaccine's gap is five weeks, so every visit is too soon for it.
+pub fn with_a_trial() -> Plan { Plan { ..one_village(), vaccines: [pentavalent, trial] } }
+
+// Opening the page
 
 pub fn open_with(plan: Plan, has_touch: Bool = false) -> BrowserTab {
   tab = open_blank_tab()
@@ -41,23 +83,83 @@ pub fn open_on_a_phone(
   tab
 }
 
+// PCV is added, BCG is shown, and 9 March is brought forward by a day with the later visits.
+pub fn with_a_visit_a_day_early() -> BrowserTab {
+  tab = open_with(three_vaccines())
+  add_vaccine(tab, pcv)
+  show(tab, "BCG")
+  tab.click("Chisale, Tue 9 Mar")
+  tab.click("A day earlier")
+  tab
+}
+
+// Reading the page
+
 pub fn text(tab: BrowserTab, selector: Str) -> Text { tab.texts(css(selector)).join(" | ") }
 
 pub fn gaps(tab: BrowserTab) -> Text { tab.texts(css(".gap")).join(" ") }
 
-// The same village, with the visit of 1 June put off by three days.
-pub fn one_visit_put_off() -> Plan {
-  var plan = one_village()
-  plan.move_visit(1, 5, on(6, 4), :single)
-  plan
+// The doses that Chisale's visit packs, as in "100 | 70 | 60".
+pub fn packs_on(tab: BrowserTab, date: Str) -> Text {
+  tab.click("Chisale, {date}")
+  text(tab, ".to-pack, .pack dd")
 }
 
-// Chisale is visited every third Thursday from 7 January.
-pub fn three_weekly() -> Plan {
-  var plan = one_village()
-  plan.villages[0].schedule = Schedule { rhythm: :every_3_weeks, anchor: on(1, 7) }
-  plan
+// The menu's lines, as in "BCG 13.4 days".
+pub fn delays(tab: BrowserTab) -> Text {
+  tab.click(css(".top .vaccines"))
+  lines = text(tab, "[role=menuitemradio]")
+  tab.press("escape")
+  lines
 }
+
+// What `delays` gives for `three_vaccines`.
+pub const three_delays = "Pentavalent 13.5 days | Measles-rubella 27.1 days | BCG 13.4 days"
+
+pub const has_passed = "This visit has passed."
+
+pub const counts_twice = "a child who waits for two counts twice"
+
+// Reading the packing list
+
+// As in "Tue 27 Jul 2027 Chisale 28 27 28 83 100 10". The list has to be open, or being printed.
+pub fn packing_rows(tab: BrowserTab) -> List<Text> { tab.texts(css(".packing tbody tr")) }
+
+// Opens the packing list, and gives its rows.
+pub fn trips(tab: BrowserTab) -> List<Text> {
+  tab.click("Packing list")
+  packing_rows(tab)
+}
+
+pub fn past_trips(tab: BrowserTab) -> List<Text> {
+  trips(tab).filter(row => row.contains(" Jan ") or row.contains(" Feb "))
+}
+
+// The same in short, as in "27 Jul 83 100", with the children due and the doses to pack.
+pub fn due_and_packed(tab: BrowserTab) -> List<Text> {
+  trips(tab).map(row => {
+    words = row.words().list()
+    "{words[1]} {words[2]} {words[words.size - 3]} {words[words.size - 2]}"
+  })
+}
+
+// Some of them without the doses, as in "27 Jul 83, 24 Aug 85".
+pub fn children_due(tab: BrowserTab, first: Int, count: Int) -> Text {
+  due_and_packed(tab)[first..first + count].map(trip => trip.cut_last(' ').0).join(", ")
+}
+
+// The days of the first trips, as in "7 Jan, 28 Jan".
+pub fn first_days(tab: BrowserTab, count: Int) -> Text {
+  trips(tab)[..count].map(row => row.cut_text(" 2027").0[4..]).join(", ")
+}
+
+// The trips of `three_weekly`, once its rhythm has been changed.
+pub fn expect_four_weekly_from_11_march(tab: BrowserTab) {
+  expect first_days(tab, 6) == "7 Jan, 28 Jan, 18 Feb, 11 Mar, 8 Apr, 6 May"
+  expect trips(tab)[4] == "Thu 8 Apr 2027 Chisale 30 41 41 112 130 13"
+}
+
+// The Plan menu
 
 pub fn choose(tab: BrowserTab, item: Str) {
   tab.click("Plan")
@@ -83,45 +185,15 @@ pub fn carry_to_a_phone(tab: BrowserTab) -> BrowserTab {
   phone
 }
 
-// The same village, with Pentavalent, Measles-rubella and BCG.
-pub fn three_vaccines() -> Plan {
-  Plan { ..one_village(), vaccines: [pentavalent, measles, bcg] }
-}
+// Vaccines and forms
 
-pub fn twelve_vaccines() -> Plan {
-  var plan = three_vaccines()
-  for id in 4..=max_vaccines {
-    plan.put_vaccine(Vaccine { ..pentavalent, id, name: "Vaccine {id}" })
-  }
-
-  plan
-}
-
-// The three vaccines, with the visit of 9 March behind a closed road.
-pub fn with_march_closed() -> Plan {
-  var plan = three_vaccines()
-  plan.put_closure(Closure { id: 1, village: 1, first: on(2, 27), last: on(3, 31) })
-  plan
-}
-
-// The second vaccine's gap is five weeks, so every visit is too soon for it.
-pub fn with_a_trial() -> Plan { Plan { ..one_village(), vaccines: [pentavalent, trial] } }
+// Each form is about one part of the plan.
+pub type Form = village | closure | vaccine | months
 
 pub fn show(tab: BrowserTab, vaccine: Str) {
   tab.click(css(".top .vaccines"))
   tab.click(css("[role=menuitemradio]", showing: vaccine))
 }
-
-// The menu's lines, as in "BCG 13.4 days".
-pub fn delays(tab: BrowserTab) -> Text {
-  tab.click(css(".top .vaccines"))
-  lines = text(tab, "[role=menuitemradio]")
-  tab.press("escape")
-  lines
-}
-
-// What `delays` gives for `three_vaccines`.
-pub const three_delays = "Pentavalent 13.5 days | Measles-rubella 27.1 days | BCG 13.4 days"
 
 // Fills in the form for a vaccine whose ages are whole weeks and whose gaps are four, and saves it.
 pub fn add_vaccine(tab: BrowserTab, vaccine: Vaccine) {
@@ -144,25 +216,6 @@ pub fn remove_vaccine(tab: BrowserTab, name: Str) {
   tab.click("Remove vaccine")
 }
 
-// Fills in Chisale's form, and leaves it open.
-pub fn choose_pattern(tab: BrowserTab, rhythm: Str, date: Str) {
-  tab.click("Change Chisale")
-  tab.type("Visits repeat", rhythm)
-  tab.type("Date of one visit", date)
-}
-
-// PCV is added, BCG is shown, and 9 March is brought forward by a day with the later visits.
-pub fn with_a_visit_a_day_early() -> BrowserTab {
-  tab = open_with(three_vaccines())
-  add_vaccine(tab, pcv)
-  show(tab, "BCG")
-  tab.click("Chisale, Tue 9 Mar")
-  tab.click("A day earlier")
-  tab
-}
-
-pub const counts_twice = "a child who waits for two counts twice"
-
 pub const nearest_vial = "Round to the nearest vial"
 
 pub fn toggle_nearest_vial(tab: BrowserTab, vaccine: Str) {
@@ -172,50 +225,14 @@ pub fn toggle_nearest_vial(tab: BrowserTab, vaccine: Str) {
   tab.click("Save")
 }
 
-// The doses that Chisale's visit packs, as in "100 | 70 | 60".
-pub fn packs_on(tab: BrowserTab, date: Str) -> Text {
-  tab.click("Chisale, {date}")
-  text(tab, ".to-pack, .pack dd")
+// Fills in Chisale's form, and leaves it open.
+pub fn choose_pattern(tab: BrowserTab, rhythm: Str, date: Str) {
+  tab.click("Change Chisale")
+  tab.type("Visits repeat", rhythm)
+  tab.type("Date of one visit", date)
 }
 
-// As in "Tue 27 Jul 2027 Chisale 28 27 28 83 100 10". The list has to be open, or being printed.
-pub fn packing_rows(tab: BrowserTab) -> List<Text> { tab.texts(css(".packing tbody tr")) }
-
-// Opens the packing list, and gives its rows.
-pub fn trips(tab: BrowserTab) -> List<Text> {
-  tab.click("Packing list")
-  packing_rows(tab)
-}
-
-// The same in short, as in "27 Jul 83 100", with the children due and the doses to pack.
-pub fn due_and_packed(tab: BrowserTab) -> List<Text> {
-  trips(tab).map(row => {
-    words = row.words().list()
-    "{words[1]} {words[2]} {words[words.size - 3]} {words[words.size - 2]}"
-  })
-}
-
-// Some of them without the doses, as in "27 Jul 83, 24 Aug 85".
-pub fn children_due(tab: BrowserTab, first: Int, count: Int) -> Text {
-  due_and_packed(tab)[first..first + count].map(trip => trip.cut_last(' ').0).join(", ")
-}
-
-pub fn past_trips(tab: BrowserTab) -> List<Text> {
-  trips(tab).filter(row => row.contains(" Jan ") or row.contains(" Feb "))
-}
-
-// The days of the first trips, as in "7 Jan, 28 Jan".
-pub fn first_days(tab: BrowserTab, count: Int) -> Text {
-  trips(tab)[..count].map(row => row.cut_text(" 2027").0[4..]).join(", ")
-}
-
-// The trips of `three_weekly`, once its rhythm has been changed.
-pub fn expect_four_weekly_from_11_march(tab: BrowserTab) {
-  expect first_days(tab, 6) == "7 Jan, 28 Jan, 18 Feb, 11 Mar, 8 Apr, 6 May"
-  expect trips(tab)[4] == "Thu 8 Apr 2027 Chisale 30 41 41 112 130 13"
-}
-
-pub const has_passed = "This visit has passed."
+// The pointer
 
 // Chisale's lane.
 pub const road = css("[data-road='1']")
@@ -240,6 +257,3 @@ pub fn drag(tab: BrowserTab, from: Int, to: Int, y: F64, via: List<Int> = []) {
   hold_and_move(tab, from, to, y, via: via)
   tab.pointer_up()
 }
-
-// Each form is about one part of the plan.
-pub type Form = village | closure | vaccine | months
