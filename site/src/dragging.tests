@@ -1,7 +1,10 @@
-// The mouse on the calendar. touch.tests has a finger's ways, and moves.tests says which visits
-// come along.
+// Dragging with the mouse, and the keys that do the same for a closure. touch.tests has a finger's
+// ways, and moves.tests says which visits come along.
 import test_tabs { css }
-import ./pages { above_visits, drag, hold_and_move, on_visits, one_village, open_with, text }
+import ./pages {
+  above_visits, drag, hold_and_move, on_visits, one_village, open_with, text,
+  with_late_march_closed,
+}
 import ./rules/samples { on }
 
 with test_tabs
@@ -64,4 +67,20 @@ test "a closure is drawn where its days are" {
   drag(tab, on(7, 1), on(7, 31), above_visits)
   (band, july) = (tab.bounding_box(css(".closure")), tab.bounding_box(css("span", text: "Jul")))
   expect (band.x - july.x).abs() < 1.0 and (band.width - july.width).abs() < 1.0
+}
+
+test "the keys move a closure by a week, remove it, and undo and redo that" {
+  tab = open_with(with_late_march_closed())
+  tab.press_in(css("button.closure"), "shift+left")
+  expect text(tab, ".story h2") == "Road to Chisale closed, 13 Mar to 23 Mar"
+  expect text(tab, ".story p") == "It lasts 11 days, and no visit falls in it."
+  tab.press("shift+left")
+  expect text(tab, ".story h2") == "Road to Chisale closed, 6 Mar to 16 Mar"
+  expect text(tab, ".story p").starts_with("It lasts 11 days, and stops 1 visit.")
+  tab.press("backspace")
+  expect tab.count(css(".closure")) == 0
+  tab.press("ctrl+z")
+  expect tab.is_visible("Road to Chisale closed, 6 Mar to 16 Mar")
+  tab.press("ctrl+y")
+  expect tab.count(css(".closure")) == 0
 }

@@ -4,6 +4,8 @@ import test_tabs { BrowserTab, TabStorageArea, css, open_tab, role }
 import ./pages {
   Form, carry_to_a_phone, choose, one_village, one_visit_put_off, open_file, open_with, text,
 }
+import ./rules/plan { Village }
+import ./rules/samples { on, village }
 
 with test_tabs
 
@@ -91,6 +93,15 @@ test "a plan is carried to another device in a file" {
   phone = carry_to_a_phone(open_with(one_visit_put_off()))
   expect text(phone, ".village strong") == "Chisale"
   expect phone.is_visible("Chisale, Tue 29 Jun, too soon") and text(phone, ".change") == ""
+}
+
+test "a file opens though two of its villages have one name" {
+  var plan = one_village()
+  plan.put_village(Village { ..village(2, :every_4_weeks, on(1, 13), births: 30), name: "Chisale" })
+  tab = open_tab("/")
+  open_file(tab, json.encode(plan))
+  tab.click("Packing list")
+  expect text(tab, ".totals") == "2,600 doses in 260 vials for 26 trips"
 }
 
 test "a file that isn't a plan changes nothing" {

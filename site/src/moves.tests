@@ -113,7 +113,7 @@ test "another visit on the same day stays, whichever of the two is moved" {
 
 // "Every visit"
 
-// Chisale is visited on second Thursdays, which were entered by this one of them.
+// Chisale is visited monthly, on this day's weekday and in its week.
 fn open_monthly(anchor: Day) -> BrowserTab {
   var plan = one_village()
   plan.villages[0].schedule = Schedule { rhythm: :monthly_weekday, anchor }
@@ -165,6 +165,15 @@ test "with every visit, the picked visit's own monthly rhythm follows it" {
   expect text(tab, ".village small").starts_with("Second Friday of the month")
   expect due_and_packed(tab)[..3].map(trip => trip.first_bytes(6).trim())
     == ["8 Jan", "12 Feb", "12 Mar"]
+}
+
+test "with every visit, a day earlier and back turns a month's last Friday into its fourth" {
+  tab = open_monthly(on(1, 29))
+  tab.click("Every visit")
+  tab.click("Chisale, Fri 26 Mar")
+  for button in ["A day earlier", "A day later"] { tab.click(button) }
+  expect tab.texts(css(".village small"))[0] == "Fourth Friday of the month"
+  expect children_due(tab, 0, 4) == "22 Jan 90, 26 Feb 90, 26 Mar 90, 23 Apr 91"
 }
 
 // Past visits

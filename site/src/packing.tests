@@ -1,11 +1,14 @@
 // The packing list, on screen, on paper and in its file. rounding.tests has the nearest vial.
 import test_tabs { BrowserTab, css, open_tab }
+import time
 import ./pages {
-  add_vaccine, carry_to_a_phone, delays, one_village, one_visit_put_off, open_with, packing_rows,
-  show, text, three_delays, three_vaccines, twelve_vaccines,
+  add_vaccine, carry_to_a_phone, children_due, delays, one_village, one_visit_put_off, open_with,
+  packing_rows, show, text, three_delays, three_vaccines, twelve_vaccines,
 }
 import ./rules/course { Dose, max_doses }
-import ./rules/samples { bcg, on, plan_of, village }
+import ./rules/days
+import ./rules/plan { Plan }
+import ./rules/samples { bcg, on, pentavalent, plan_of, village }
 
 with test_tabs
 
@@ -48,6 +51,23 @@ test "the printed packing list has every trip, and not the calendar" {
   expect text(tab, ".totals").ends_with("for 59 trips") and tab.is_visible(css(".calendar"))
   tab.set_printing(true)
   expect tab.texts(css("tbody tr")).size == 59 and not tab.is_visible(css(".calendar"))
+}
+
+test "sorted by the children due, the list has one order on screen, in its file and on paper" {
+  set_time_limit(120s)
+  tab = open_with(one_village())
+  tab.click("Packing list")
+  tab.click(css(".packing th button", showing: "Children due"))
+  expect children_due(tab, 0, 3) == "9 Feb 82, 9 Mar 82, 29 Jun 82"
+  expect children_due(tab, 12, 1) == "1 Jun 85"
+  on_screen = packing_rows(tab)
+
+  tab.click("Download CSV")
+  dates = tab.downloads()[0].text().lines()[1..].filter_map(line => time.Date.parse(line[..10]))
+  expect dates.map(date => days.full_label(date.day_number()))
+    == on_screen.map(row => copy row.cut_text(" Chisale").0)
+  tab.set_printing(true)
+  expect tab.is_visible(css(".on-paper")) and packing_rows(tab) == on_screen
 }
 
 // Several vaccines
@@ -126,6 +146,23 @@ test "a list that was sorted by its counts isn't once there's a second vaccine" 
   tab.click(css(".packing th button", showing: "Children due"))
   add_vaccine(tab, bcg)
   expect tab.texts(css(".packing td:nth-child(3)"))[..4] == ["Penta", "BCG", "Penta", "BCG"]
+}
+
+test "in the file, a name with a comma is quoted, and a dose that a course hasn't got is blank" {
+  set_time_limit(120s)
+  tab = open_with(Plan { ..one_village(), vaccines: [pentavalent] })
+  tab.click("Packing list")
+  tab.click(css(".packing th button", showing: "Children due"))
+  add_vaccine(tab, bcg)
+  tab.click("Change Chisale")
+  tab.type("Name", "Chisale, east")
+  tab.click("Save")
+  tab.type("Trips in", "March 2027")
+  tab.click("Download CSV")
+  expect tab.downloads()[0].text().lines()[1..] == [
+    `2027-03-09,"Chisale, east",Pentavalent,27,27,28,82,100,10`,
+    `2027-03-09,"Chisale, east",BCG,29,,,29,60,3`,
+  ]
 }
 
 test "every column fits a laptop, and every trip and vaccine is printed within A4" {

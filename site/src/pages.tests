@@ -28,6 +28,12 @@ pub fn three_weekly() -> Plan {
   plan
 }
 
+pub fn with_late_march_closed() -> Plan {
+  var plan = one_village()
+  plan.put_closure(Closure { id: 1, village: 1, first: on(3, 20), last: on(3, 30) })
+  plan
+}
+
 // Chisale, with Pentavalent, Measles-rubella and BCG.
 pub fn three_vaccines() -> Plan {
   Plan { ..one_village(), vaccines: [pentavalent, measles, bcg] }

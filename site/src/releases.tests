@@ -4,7 +4,7 @@ import json
 import test_tabs { BrowserTab, css, open_blank_tab, open_tab }
 import ./pages {
   children_due, due_and_packed, nearest_vial, one_visit_put_off, open_file, packs_on, reload_with,
-  show, text, toggle_nearest_vial,
+  save_a_copy, show, text, toggle_nearest_vial,
 }
 
 with test_tabs
@@ -103,6 +103,30 @@ test "so do monthly visits that an earlier release moved along with another rhyt
     + `"dropped":[]}}],"closures":[],"is_example":false}`
   tab = open_saved(plan, is_a_file: each(true, false))
   expect due_and_packed(tab)[..3].map(trip => trip.first_bytes(6)) == ["15 Jan", "19 Feb", "12 Mar"]
+}
+
+// A release wrote this after moves of all three kinds and a change of rhythm.
+const plan_with_every_field = `{"stet_version":2,"start":20819,"vaccines":[{"id":1,`
+  + `"name":"Pentavalent","course":{"doses":[{"min_age":42,"min_gap":28},{"min_age":70,`
+  + `"min_gap":28},{"min_age":98,"min_gap":28}]},"vial_size":10,"spare_percent":10,`
+  + `"rounds_to_nearest":false}],"villages":[{"id":1,"name":"Chisale","monthly_births":30,`
+  + `"turnout":100,"schedule":{"rhythm":"every_4_weeks","anchor":20889,"anchor_visit":2,`
+  + `"offset":0,"shifts":[{"visit":0,"days":49,"is_onward":false},{"visit":5,"days":3,`
+  + `"is_onward":true}],"earlier":[{"pattern":{"rhythm":"monthly_weekday","anchor":20832,`
+  + `"anchor_visit":0,"offset":1},"last_visit":1}],"dropped":[0]}}],"closures":[],`
+  + `"is_example":false}`
+
+test "a schedule that uses every field opens as it was, and is saved as the same text" {
+  set_time_limit(120s)
+  tab = open_saved(plan_with_every_field, is_a_file: each(true, false))
+  expect due_and_packed(tab)[..5]
+    == ["12 Feb 124 140", "12 Mar 116 130", "9 Apr 119 140", "7 May 84 100", "7 Jun 88 100"]
+  expect tab.texts(css(".village small"))[0] == "Every 4 weeks, from 12 Mar, 8 moved"
+  expect save_a_copy(tab) == plan_with_every_field
+  tab.click("Change Chisale")
+  expect text(tab, ".rhythm")
+    == "Monthly, Fridays, until 12 Feb 2027. Every 4 weeks, Fridays, from 12 Mar 2027. "
+      + "Some visits have been moved from this pattern by hand."
 }
 
 test "a plan that an earlier release saved is opened, and its changes are kept" {

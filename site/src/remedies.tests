@@ -2,13 +2,15 @@
 import json
 import test_tabs { BrowserTab, css, open_blank_tab, open_tab, wait }
 import ./pages {
-  add_vaccine, carry_to_a_phone, counts_twice, delays, expect_four_weekly_from_11_march, first_days,
-  gaps, has_passed, one_village, one_visit_put_off, open_with, reload_with, remove_vaccine, text,
-  three_weekly, with_a_trial, with_a_visit_a_day_early, with_march_closed,
+  add_vaccine, carry_to_a_phone, counts_twice, delays, due_and_packed,
+  expect_four_weekly_from_11_march, first_days, gaps, has_passed, one_village, one_visit_put_off,
+  open_with, reload_with, remove_vaccine, text, three_weekly, with_a_trial,
+  with_a_visit_a_day_early, with_march_closed,
 }
 import ./rules/days
 import ./rules/plan { Closure, Plan, Village }
 import ./rules/samples { bcg, measles, on, plan_of, village }
+import ./rules/schedule { Schedule }
 
 with test_tabs
 
@@ -100,6 +102,31 @@ test "a visit that was put off past the next stays picked when a new rhythm begi
   tab.click(css(".remedy", showing: "from this visit on"))
   expect first_days(tab, 4) == "7 Jan, 18 Feb, 12 Mar, 9 Apr"
   expect text(tab, ".story h2") == "Chisale, Fri 12 Mar"
+}
+
+test "the rhythm remedy drops a later move that was made by hand" {
+  var plan = three_weekly()
+  plan.put_closure(Closure { id: 1, village: 1, first: on(11, 15), last: on(11, 19) })
+  plan.move_visit(1, 15, on(11, 22), :single)
+  tab = open_with(plan)
+  expect tab.is_visible("Chisale, Mon 22 Nov, too soon")
+  expect remedies_for(tab, "Chisale, Thu 11 Mar, too soon")
+    == ["Visit every 4 weeks from this visit on saves 6,699 child-days"]
+  tab.click(css(".remedy"))
+  expect tab.is_visible("Chisale, Thu 18 Nov, road closed")
+  expect due_and_packed(tab).last() == "16 Dec 109 120"
+}
+
+test "a coming visit's remedies stay in the months that are shown" {
+  (first_month, day, with_later, alone) =
+    each((1, "Wed 31 Mar", 870, 784), (4, "Mon 26 Apr", 304, 81))
+  var plan = Plan { ..one_village(), start: on(first_month, 1) }
+  plan.villages[0].schedule = Schedule { rhythm: :every_4_weeks, anchor: on(4, 1) }
+  plan.put_closure(Closure { id: 1, village: 1, first: on(4, 1), last: on(4, 25) })
+  expect remedies_for(open_with(plan), "Chisale, Thu 1 Apr, road closed") == [
+    "Move it to {day}, with later visits saves {with_later} child-days",
+    "Move it to {day} saves {alone} child-days",
+  ]
 }
 
 // The past

@@ -1,9 +1,9 @@
 // A finger on a phone's calendar either scrolls or drags, and never does one in place of the other.
 import test_tabs { BrowserTab, css }
 import ./pages {
-  above_visits, on_visits, one_village, open_on_a_phone, open_with, road, text, x_of,
+  above_visits, on_visits, one_village, open_on_a_phone, open_with, road, text,
+  with_late_march_closed, x_of,
 }
-import ./rules/plan { Closure, Plan }
 import ./rules/samples { on }
 
 with test_tabs
@@ -13,12 +13,6 @@ const closure = css("button.closure")
 
 // The calendar is 850 pixels wide, so a week is 16.3.
 const week = 16.3
-
-fn with_late_march_closed() -> Plan {
-  var plan = one_village()
-  plan.put_closure(Closure { id: 1, village: 1, first: on(3, 20), last: on(3, 30) })
-  plan
-}
 
 // Puts a finger on the middle of a piece, and slides it through points that are measured from
 // there.
