@@ -5,8 +5,8 @@ import ./pages {
   choose_pattern, expect_four_weekly_from_11_march, first_days, gaps, one_visit_put_off, open_with,
   past_trips, road, text, three_weekly, trips,
 }
+import ./rules/patterns { Rhythm }
 import ./rules/samples { on, village }
-import ./rules/schedule { Rhythm }
 
 with test_tabs
 

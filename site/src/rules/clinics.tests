@@ -1,9 +1,10 @@
 // Small clinics for the tests to generate.
 import ./course { Course, Dose, max_doses }
+import ./patterns { Rhythm }
 import ./plan { Closure, Plan, SparePercent, Vaccine, VialSize, Village }
 import ./register { Turnout }
 import ./samples { on, plan_of, village }
-import ./schedule { Reach, Rhythm }
+import ./schedule { Reach }
 
 pub type Few = Int where 0 <= it <= 8
 pub type DayOfYear = Int where 0 <= it < 365

@@ -1,8 +1,9 @@
 // The plans that the page can start from.
 import ./course
 import ./days { Day }
+import ./patterns { Rhythm }
 import ./plan { Closure, Plan, Vaccine, Village }
-import ./schedule { Rhythm, Schedule, Shift }
+import ./schedule { Schedule, Shift }
 
 // A plan with no villages, for the calendar year that `today` is in.
 pub fn blank(today: Day) -> Plan {

@@ -5,10 +5,10 @@ import ./course { Course, Dose, max_doses }
 import ./example
 import ./joint
 import ./model { Call, Child, Evening }
+import ./patterns { Rhythm }
 import ./plan { Closure, max_villages }
 import ./register { Turnout }
 import ./samples { on, plan_of, sole_forecast, village }
-import ./schedule { Rhythm }
 
 fn average_delay(rhythm: Rhythm) -> Int {
   average = sole_forecast(plan_of([village(1, rhythm, on(1, 5), births: 300)])).delay.average()

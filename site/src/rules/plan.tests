@@ -1,5 +1,6 @@
+import ./patterns { Pattern }
 import ./samples { on, plan_of, village }
-import ./schedule { Ended, Pattern }
+import ./schedule { Ended }
 
 fn two_villages() -> Plan {
   plan_of([village(1, :every_4_weeks, on(1, 5)), village(2, :monthly_date, on(1, 6))], closures: [

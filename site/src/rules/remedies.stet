@@ -5,9 +5,9 @@ import ./course { Course }
 import ./days { Day, Span }
 import ./forecast { Stop }
 import ./joint { Joint, JointStop }
+import ./patterns { Rhythm }
 import ./plan { Name, Plan, Village }
 import ./savings
-import ./schedule { Rhythm }
 import ./trips { PlannedVisit }
 
 pub type Change = move(day: Int, with_later: Bool) | repeat(Rhythm)

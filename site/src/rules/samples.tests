@@ -2,8 +2,9 @@
 import ./course { Course, Dose }
 import ./days { Day }
 import ./forecast { Forecast }
+import ./patterns { Rhythm }
 import ./plan { Closure, MonthlyBirths, Plan, Vaccine, Village }
-import ./schedule { Rhythm, Schedule }
+import ./schedule { Schedule }
 
 pub fn on(month: Int, day_of_month: Int) -> Day { days.of(2027, month, day_of_month) }
 

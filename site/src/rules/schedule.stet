@@ -1,23 +1,8 @@
 // A village's repeating visits. They go on for ever in both directions, and each has a number that
 // it keeps however it's moved.
-import ./days { Day, Span, month_number }
-
-// `weeks` is 0 for the rhythms that follow the months.
-pub table Rhythm  | label: Str                     | weeks: Int {
-  every_week      | "Every week"                   | 1
-  every_2_weeks   | "Every 2 weeks"                | 2
-  every_3_weeks   | "Every 3 weeks"                | 3
-  every_4_weeks   | "Every 4 weeks"                | 4
-  every_5_weeks   | "Every 5 weeks"                | 5
-  every_6_weeks   | "Every 6 weeks"                | 6
-  every_8_weeks   | "Every 8 weeks"                | 8
-  monthly_weekday | "Monthly, on the same weekday" | 0
-  monthly_date    | "Monthly, on the same date"    | 0
-}
-
-// How many days apart its visits can be.
-fn Rhythm.longest_step(self) -> Int {
-  if @weeks > 0 { @weeks * 7 } else { 35 }
+import ./days { Day, Span }
+import ./patterns {
+  Pattern, Rhythm, ShiftDays, VisitNumber, max_total_shift, starting, week_of_month,
 }
 
 // Which visits come along when one is moved.
@@ -27,22 +12,8 @@ pub table Reach | label: Str {
   single        | "Only this one"
 }
 
-// These limits are far beyond any real plan, and keep a damaged file's dates inside the calendar.
-const max_total_shift = 20_000
-type VisitNumber = Int where -20_000 <= it <= 20_000
-type ShiftDays = Int where -max_total_shift <= it <= max_total_shift
-
 // A move by hand, of one visit, or of that one and all those with higher numbers.
 pub data Shift { visit: VisitNumber, days: ShiftDays, is_onward: Bool }
-
-// By the rhythm, visit number `anchor_visit` falls on `anchor`. Each visit is then `offset` days
-// later, since no anchor gives such days as "the day after the second Thursday".
-pub data Pattern {
-  rhythm: Rhythm,
-  anchor: Day,
-  anchor_visit: VisitNumber = 0,
-  offset: ShiftDays = 0,
-}
 
 // A pattern that gave the visits up to one, until another took over.
 pub data Ended { pattern: Pattern, last_visit: VisitNumber }
@@ -103,41 +74,11 @@ spec fn Schedule.has_visit_in(self, span: Span, visit: Visit) -> Bool {
   span.has(visit.day) and @has_visit(visit.number, visit.day)
 }
 
-spec fn Pattern.has_visit(self, visit: Visit) -> Bool {
-  @day_of(visit.number) returns _ and @day_of(visit.number) == visit.day
-}
-
 spec fn have_distinct_numbers(visits: [Visit]) -> Bool {
   every later in 0..visits.size {
     every earlier in 0..later { visits[earlier].number != visits[later].number }
   }
 }
-
-fn Pattern.day_of(self, number: Int) -> Int { @day_by_rhythm(number) + @offset }
-
-fn Pattern.day_by_rhythm(self, number: Int) -> Int {
-  claim if @rhythm.weeks > 0 {
-    result == @anchor + (number - @anchor_visit) * @rhythm.weeks * 7
-  } else {
-    month_number(result) == month_number(@anchor) + number - @anchor_visit
-  }
-
-  steps = number - @anchor_visit
-  match @rhythm {
-    :monthly_date => days.plus_months(@anchor, steps)
-    :monthly_weekday => same_weekday_in(days.month_of(days.plus_months(@anchor, steps)), @anchor)
-    else => @anchor + steps * @rhythm.weeks * 7
-  }
-}
-
-// If `model` is its month's second Tuesday, this is `month`'s. A fifth one stands for the last.
-fn same_weekday_in(month: Span, model: Int) -> Int {
-  earliest = month.first + (model - month.first).floor_mod(7)
-  day = earliest + week_of_month(model) * 7
-  if day > month.last { day - 7 } else { day }
-}
-
-fn week_of_month(day: Int) -> Int { (days.date(day).day - 1) / 7 }
 
 // How many days a visit has been moved by hand.
 pub fn Schedule.shift_of(self, number: Int) -> Int {
@@ -147,36 +88,6 @@ pub fn Schedule.shift_of(self, number: Int) -> Int {
     applies = shift.visit == number or (shift.is_onward and shift.visit < number)
     if applies { shift.days } else { 0 }
   })
-}
-
-// The number of a visit that's less than one step of the rhythm from `day`.
-fn Pattern.number_near(self, day: Int) -> Int {
-  claim every number: Int {
-    if @day_of(number) returns usual {
-      (number >= result or usual < day) and (number <= result or usual > day)
-    }
-  }
-
-  if @rhythm.weeks > 0 {
-    return @anchor_visit + (day - @offset - @anchor).floor_div(@rhythm.weeks * 7)
-  }
-
-  (from, to) = (days.date(@anchor), days.date(day - @offset))
-  @anchor_visit + (Int(to.year) - from.year) * 12 + to.month - from.month
-}
-
-// A pattern that's numbered so that visit `first` is its first on or after `day`.
-fn starting(rhythm: Rhythm, anchor: Day, first: VisitNumber, day: Int) -> Pattern? {
-  claim if result is some(pattern) {
-    pattern.rhythm == rhythm and pattern.anchor == anchor and every number: Int {
-      if pattern.day_of(number) returns usual { (number >= first) == (usual >= day) }
-    }
-  }
-
-  from_zero = Pattern { rhythm, anchor }
-  near = from_zero.number_near(day)
-  steps = if from_zero.day_of(near) < day { near + 1 } else { near }
-  Pattern { rhythm, anchor, anchor_visit: try VisitNumber.of(first - steps) }
 }
 
 // The visits that fall in a span, earliest first.
@@ -267,7 +178,8 @@ pub fn Schedule.changed_from(self, day: Int, rhythm: Rhythm, anchor: Day) -> Sch
   claim if result is some(changed) {
     changed.rhythm == rhythm and changed.anchor == anchor and every visit: Visit {
       if days.all_time.has(visit.day) and visit.day >= day {
-        changed.has_visit(visit.number, visit.day) == changed.latest().has_visit(visit)
+        changed.has_visit(visit.number, visit.day)
+          == changed.latest().has_visit(visit.number, visit.day)
       }
     }
   }
@@ -296,12 +208,15 @@ pub fn Schedule.changed_from(self, day: Int, rhythm: Rhythm, anchor: Day) -> Sch
       changed.has_visit(visit.number, visit.day)
         == (@has_visit(visit.number, visit.day) and not replaced.has(visit.number))
     } else {
-      changed.has_visit(visit.number, visit.day) == changed.latest().has_visit(visit)
+      changed.has_visit(visit.number, visit.day)
+        == changed.latest().has_visit(visit.number, visit.day)
     }
   }
 
   prove every visit: Visit {
-    if changed.latest().has_visit(visit) { (visit.number >= first_new) == (visit.day >= day) }
+    if changed.latest().has_visit(visit.number, visit.day) {
+      (visit.number >= first_new) == (visit.day >= day)
+    }
   }
 
   changed
@@ -434,8 +349,7 @@ fn Schedule.all_moved(self, visit: VisitNumber, distance: Int) -> Schedule? {
 
     pattern = @pattern(source)
     if source == @source_of(visit) {
-      anchor = try Day.of(pattern.day_of(visit) + distance)
-      patterns.push(Pattern { ..pattern, anchor, anchor_visit: visit, offset: 0 })
+      patterns.push(try pattern.led_by(visit, distance))
     } else {
       patterns.push(try pattern.moved_by(distance))
     }
@@ -445,15 +359,6 @@ fn Schedule.all_moved(self, visit: VisitNumber, distance: Int) -> Schedule? {
   @with_patterns(earlier, patterns[@earlier.size])
 }
 
-// The same visits, each of them that many days later.
-fn Pattern.moved_by(self, distance: Int) -> Pattern? {
-  if @rhythm.weeks > 0 {
-    return Pattern { ..self, anchor: try Day.of(@anchor + distance) }
-  }
-
-  Pattern { ..self, offset: try ShiftDays.of(@offset + distance) }
-}
-
 // A date for the latest pattern. Its anchor isn't one of its visits if it took over after that, so
 // then it's the first that would give the same pattern. With an offset none would, and any will do.
 pub fn Schedule.sample_day(self) -> Int {
@@ -461,7 +366,7 @@ pub fn Schedule.sample_day(self) -> Int {
   if @offset == 0 and @source_of(@anchor_visit) == @earlier.size { return @anchor }
   for visit in @visits_from(@earlier.size, days.all_time) {
     anchor = Day.of(latest.day_of(visit.number)) else continue
-    if @offset != 0 or Pattern { ..latest, anchor }.label() == latest.label() { return anchor }
+    if @offset != 0 or label_of(Pattern { ..latest, anchor }) == label_of(latest) { return anchor }
   }
 
   @anchor
@@ -474,21 +379,22 @@ pub fn Schedule.count_moved_in(self, span: Span) -> Int {
 
 // As in "Every 4 weeks, Tuesdays" or "Second Tuesday of the month". With an offset, it names only
 // what's still the same in every month.
-fn Pattern.label(self) -> Text {
-  (weekday, date) = (days.weekday_name(@anchor + @offset), Int(days.date(@anchor).day))
-  match @rhythm {
-    :monthly_date if @offset == 0 or (date <= 28 and 1 <= date + @offset <= 28) =>
-      "Day {date + @offset} of the month"
+fn label_of(pattern: Pattern) -> Text {
+  (weekday, date) =
+    (days.weekday_name(pattern.anchor + pattern.offset), Int(days.date(pattern.anchor).day))
+  match pattern.rhythm {
+    :monthly_date if pattern.offset == 0 or (date <= 28 and 1 <= date + pattern.offset <= 28) =>
+      "Day {date + pattern.offset} of the month"
     :monthly_date => "Monthly"
-    :monthly_weekday if @offset != 0 => "Monthly, {weekday}s"
-    :monthly_weekday => "{week_name(week_of_month(@anchor))} {weekday} of the month"
-    else => "{@rhythm.label}, {weekday}s"
+    :monthly_weekday if pattern.offset != 0 => "Monthly, {weekday}s"
+    :monthly_weekday => "{week_name(week_of_month(pattern.anchor))} {weekday} of the month"
+    else => "{pattern.rhythm.label}, {weekday}s"
   }
 }
 
 // Each of the patterns in turn, with the day of its last visit, or of the latest one's first.
 pub fn Schedule.label(self) -> Text {
-  if @earlier.is_empty() { return @latest().label() }
+  if @earlier.is_empty() { return label_of(@latest()) }
   var parts = List<Text>()
   for source in 0..=@earlier.size {
     visit_days = @visits_from(source, days.all_time).map(visit => visit.day)
@@ -498,7 +404,7 @@ pub fn Schedule.label(self) -> Text {
       ("from", visit_days.min())
     }
 
-    parts.push("{@pattern(source).label()}, {word} {days.label_with_year(day else continue)}")
+    parts.push("{label_of(@pattern(source))}, {word} {days.label_with_year(day else continue)}")
   }
 
   parts.join(". ")
@@ -517,7 +423,7 @@ pub fn Schedule.label_in(self, span: Span) -> Text {
   }
 
   moved = @count_moved_in(span)
-  if moved == 0 { return "{pattern.label()}{since}" }
+  if moved == 0 { return "{label_of(pattern)}{since}" }
   "{if pattern.rhythm.weeks == 0 { "Monthly" } else { pattern.rhythm.label }}{since}, {moved} moved"
 }
 

@@ -2,9 +2,10 @@ import time
 import unicode
 import widgets/toasts
 import ../rules/days { Day, Span }
+import ../rules/patterns { Rhythm }
 import ../rules/plan { MonthlyBirths, Name, Village, max_villages }
 import ../rules/register { Turnout }
-import ../rules/schedule { Rhythm, Schedule }
+import ../rules/schedule { Schedule }
 import ../state/editing
 import ../state/planner
 import ../state/selection
