@@ -6,6 +6,7 @@ import ./pages {
 }
 import ./rules/plan { Closure }
 import ./rules/samples { on, village }
+import ./rules/schedule { Schedule }
 
 with test_tabs
 
@@ -16,8 +17,7 @@ test "the delay is split by its causes" {
   var plan = one_village()
   plan.vaccines[0].course.doses = [plan.vaccines[0].course.doses[0]]
   plan.vaccines[0].course.doses[0].min_age = 0
-  plan.villages[0].schedule.rhythm = :monthly_date
-  plan.villages[0].schedule.anchor = on(1, 1)
+  plan.villages[0].schedule = Schedule(:monthly_date, on(1, 1))
   plan.put_closure(Closure { id: 1, village: 1, first: on(4, 1), last: on(4, 1) })
   tab = open_with(plan)
   expect tab.texts(css(".causes li")) == [

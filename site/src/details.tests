@@ -8,6 +8,7 @@ import ./pages {
 import ./rules/days
 import ./rules/plan { Closure, Village }
 import ./rules/samples { on, village }
+import ./rules/schedule { Schedule }
 
 with test_tabs
 
@@ -129,7 +130,7 @@ fn without_figures(story: Str) -> Text {
 
 test "a page that's left open overnight knows that yesterday's visit has passed" {
   var plan = one_village()
-  plan.villages[0].schedule.anchor = on(3, 1)
+  plan.villages[0].schedule = Schedule(:every_4_weeks, on(3, 1))
   plan.put_closure(Closure { id: 1, village: 1, first: on(3, 2), last: on(3, 31) })
   tab = open_with(plan)
   tab.click("Chisale, Mon 1 Mar")

@@ -116,7 +116,7 @@ test "another visit on the same day stays, whichever of the two is moved" {
 // Chisale is visited monthly, on this day's weekday and in its week.
 fn open_monthly(anchor: Day) -> BrowserTab {
   var plan = one_village()
-  plan.villages[0].schedule = Schedule { rhythm: :monthly_weekday, anchor }
+  plan.villages[0].schedule = Schedule(:monthly_weekday, anchor)
   open_with(plan)
 }
 

@@ -24,7 +24,7 @@ pub fn one_visit_put_off() -> Plan {
 // Chisale is visited every third Thursday from 7 January.
 pub fn three_weekly() -> Plan {
   var plan = one_village()
-  plan.villages[0].schedule = Schedule { rhythm: :every_3_weeks, anchor: on(1, 7) }
+  plan.villages[0].schedule = Schedule(:every_3_weeks, on(1, 7))
   plan
 }
 

@@ -121,7 +121,7 @@ test "a coming visit's remedies stay in the months that are shown" {
   (first_month, day, with_later, alone) =
     each((1, "Wed 31 Mar", 870, 784), (4, "Mon 26 Apr", 304, 81))
   var plan = Plan { ..one_village(), start: on(first_month, 1) }
-  plan.villages[0].schedule = Schedule { rhythm: :every_4_weeks, anchor: on(4, 1) }
+  plan.villages[0].schedule = Schedule(:every_4_weeks, on(4, 1))
   plan.put_closure(Closure { id: 1, village: 1, first: on(4, 1), last: on(4, 25) })
   expect remedies_for(open_with(plan), "Chisale, Thu 1 Apr, road closed") == [
     "Move it to {day}, with later visits saves {with_later} child-days",
@@ -144,7 +144,7 @@ test "a coming visit isn't offered a day that has gone" {
 
 test "a past visit that wasn't made can be made today" {
   var plan = one_village()
-  plan.villages[0].schedule.anchor = on(1, 26)
+  plan.villages[0].schedule = Schedule(:every_4_weeks, on(1, 26))
   plan.put_closure(Closure { id: 1, village: 1, first: on(2, 22), last: on(2, 24) })
   tab = open_with(plan)
   tab.click("Chisale, Tue 23 Feb, road closed")
@@ -175,7 +175,7 @@ test "the example's remedies are those that leave its past alone" {
 test "a visit that was lost as the year ended is offered the first free day after it" {
   // The calendar ends with February, and village 2 has the motorbike today.
   var plan = Plan { ..one_village(), start: days.of(2026, 3, 1) }
-  plan.villages[0].schedule.anchor = on(1, 26)
+  plan.villages[0].schedule = Schedule(:every_4_weeks, on(1, 26))
   plan.put_village(village(2, :every_4_weeks, on(3, 1)))
   plan.put_closure(Closure { id: 1, village: 1, first: on(2, 22), last: on(2, 24) })
   tab = open_with(plan)

@@ -27,12 +27,12 @@ pub fn clinic(today: Day) -> Plan {
   var plan = Plan { ..blank(today), is_example: true }
   monday = plan.start + (7 - days.weekday(plan.start)) % 7
 
-  var chisale = Schedule { rhythm: :every_4_weeks, anchor: monday + 8 }
+  var chisale = Schedule(:every_4_weeks, monday + 8)
   chisale.shifts.push(Shift { visit: 5, days: 3, is_onward: false })
-  mpando = Schedule { rhythm: :monthly_weekday, anchor: monday + 9 }
-  nkhwazi = Schedule { rhythm: :every_3_weeks, anchor: monday + 3 }
-  kalimba = Schedule { rhythm: :every_4_weeks, anchor: monday + 14 }
-  thondo = Schedule { rhythm: :every_6_weeks, anchor: monday + 16 }
+  mpando = Schedule(:monthly_weekday, monday + 9)
+  nkhwazi = Schedule(:every_3_weeks, monday + 3)
+  kalimba = Schedule(:every_4_weeks, monday + 14)
+  thondo = Schedule(:every_6_weeks, monday + 16)
 
   plan.villages = [
     Village { id: 1, name: "Chisale", monthly_births: 16, schedule: chisale },

@@ -113,7 +113,8 @@ pub fn first_and_last_day(plan: Plan) -> (Int, Int) {
 // The visits of at least eight years to each side of the village's anchor, earliest first.
 pub fn calls_to(plan: Plan, village: Village, edit days_taken: Set<Int>) -> List<Call> {
   var calls = List<Call>()
-  for number in village.schedule.anchor_visit - 450..village.schedule.anchor_visit + 450 {
+  middle = village.schedule.latest.value.anchor_visit
+  for number in middle - 450..middle + 450 {
     if village.schedule.dropped.has(number) { continue }
     day = village.schedule.day_of(number)
     is_closed = plan.closures.any(closure => {

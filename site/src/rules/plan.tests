@@ -70,14 +70,13 @@ test "a plan has from one to twelve vaccines, each with an id and a name of its 
 test "a file whose latest pattern wouldn't begin for thousands of years isn't read" {
   var plan = two_villages()
   plan.villages[0].schedule = Schedule {
-    rhythm: :every_8_weeks,
-    anchor: on(1, 5),
+    ..Schedule(:every_8_weeks, on(1, 5)),
     earlier: [
       Ended { pattern: Pattern { rhythm: :monthly_date, anchor: on(1, 5) }, last_visit: 0 },
     ],
   }
 
   expect from_json(json.encode(plan)) == plan
-  plan.villages[0].schedule.anchor_visit = -20_000
+  plan.villages[0].schedule.latest.value.anchor_visit = -20_000
   expect from_json(json.encode(plan)) is none
 }

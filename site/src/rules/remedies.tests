@@ -121,7 +121,7 @@ test "a day is tried with the later visits just if it's after all those that wou
 
 test "a visit whose number is beyond what a plan can hold has no remedy" {
   var plan = plan_of([village(1, :every_3_weeks, on(6, 1))])
-  plan.villages[0].schedule.anchor_visit = 20_000
+  plan.villages[0].schedule.latest.value.anchor_visit = 20_000
   expect changes_for(plan, 1, on(6, 22)).is_empty()
 }
 

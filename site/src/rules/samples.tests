@@ -9,12 +9,7 @@ import ./schedule { Schedule }
 pub fn on(month: Int, day_of_month: Int) -> Day { days.of(2027, month, day_of_month) }
 
 pub fn village(id: Int, rhythm: Rhythm, anchor: Day, births: MonthlyBirths = 10) -> Village {
-  Village {
-    id,
-    name: "Village {id}",
-    monthly_births: births,
-    schedule: Schedule { rhythm, anchor },
-  }
+  Village { id, name: "Village {id}", monthly_births: births, schedule: Schedule(rhythm, anchor) }
 }
 
 pub fn plan_of(villages: List<Village>, closures: List<Closure> = []) -> Plan {

@@ -1,5 +1,6 @@
 // A village's repeating visits. They go on for ever in both directions, and each has a number that
 // it keeps however it's moved.
+import format { Flat }
 import ./days { Day, Span }
 import ./patterns {
   Pattern, Rhythm, ShiftDays, VisitNumber, max_total_shift, starting, week_of_month,
@@ -18,14 +19,11 @@ pub data Shift { visit: VisitNumber, days: ShiftDays, is_onward: Bool }
 // A pattern that gave the visits up to one, until another took over.
 pub data Ended { pattern: Pattern, last_visit: VisitNumber }
 
-// The first four fields are the latest pattern, and `earlier` has those before it, oldest first.
-// A visit that had been moved past later ones can be replaced while they're kept, and then its
-// number is `dropped`.
+// `earlier` has the patterns before the latest, oldest first. The first release had just the one,
+// so its fields are saved as the schedule's own, which is what `Flat` does. A visit that had been
+// moved past later ones can be replaced while they're kept, and then its number is `dropped`.
 pub data Schedule {
-  rhythm: Rhythm,
-  anchor: Day,
-  anchor_visit: VisitNumber = 0,
-  offset: ShiftDays = 0,
+  latest: Flat<Pattern>,
   shifts: List<Shift> = [],
   earlier: List<Ended> = [],
   dropped: List<Int> = [],
@@ -33,19 +31,15 @@ pub data Schedule {
 
 pub data Visit { number: Int, day: Int }
 
+// One pattern, with a visit on `anchor` and none moved.
+pub fn Schedule.new(rhythm: Rhythm, anchor: Day) -> Schedule {
+  Schedule { latest: Flat(Pattern { rhythm, anchor }) }
+}
+
 fn total_shift(shifts: [Shift]) -> Int { shifts.sum(shift => shift.days.abs()) }
 
 // The patterns are counted from the oldest, so the latest is at `earlier.size`.
-fn Schedule.pattern(self, at: Int) -> Pattern { @earlier.get(at)?.pattern else @latest() }
-
-fn Schedule.latest(self) -> Pattern {
-  Pattern { rhythm: @rhythm, anchor: @anchor, anchor_visit: @anchor_visit, offset: @offset }
-}
-
-fn Schedule.with_patterns(self, earlier: List<Ended>, latest: Pattern) -> Schedule {
-  Pattern { rhythm, anchor, anchor_visit, offset } = latest
-  Schedule { ..self, rhythm, anchor, anchor_visit, offset, earlier }
-}
+fn Schedule.pattern(self, at: Int) -> Pattern { @earlier.get(at)?.pattern else @latest.value }
 
 // Which of the patterns gives a visit.
 fn Schedule.source_of(self, number: Int) -> Int {
@@ -55,7 +49,7 @@ fn Schedule.source_of(self, number: Int) -> Int {
 // A damaged file could put off the latest pattern's visits for thousands of years, and the search
 // for a next trip would then run off the calendar.
 pub fn Schedule.is_sound(self) -> Bool {
-  limit = @latest().number_near(days.all_time.last)
+  limit = @latest.value.number_near(days.all_time.last)
   @earlier.all(ended => ended.last_visit < limit) and @dropped.all(number => number < limit)
 }
 
@@ -176,12 +170,14 @@ pub fn Schedule.changed_from(self, day: Int, rhythm: Rhythm, anchor: Day) -> Sch
 
   // From then on it has just the new pattern's visits, whatever the old ones' moves were.
   claim if result is some(changed) {
-    changed.rhythm == rhythm and changed.anchor == anchor and every visit: Visit {
-      if days.all_time.has(visit.day) and visit.day >= day {
-        changed.has_visit(visit.number, visit.day)
-          == changed.latest().has_visit(visit.number, visit.day)
+    changed.latest.value.rhythm == rhythm
+      and changed.latest.value.anchor == anchor
+      and every visit: Visit {
+        if days.all_time.has(visit.day) and visit.day >= day {
+          changed.has_visit(visit.number, visit.day)
+            == changed.latest.value.has_visit(visit.number, visit.day)
+        }
       }
-    }
   }
 
   visits = @visits_in(days.all_time)
@@ -209,12 +205,12 @@ pub fn Schedule.changed_from(self, day: Int, rhythm: Rhythm, anchor: Day) -> Sch
         == (@has_visit(visit.number, visit.day) and not replaced.has(visit.number))
     } else {
       changed.has_visit(visit.number, visit.day)
-        == changed.latest().has_visit(visit.number, visit.day)
+        == changed.latest.value.has_visit(visit.number, visit.day)
     }
   }
 
   prove every visit: Visit {
-    if changed.latest().has_visit(visit.number, visit.day) {
+    if changed.latest.value.has_visit(visit.number, visit.day) {
       (visit.number >= first_new) == (visit.day >= day)
     }
   }
@@ -225,7 +221,7 @@ pub fn Schedule.changed_from(self, day: Int, rhythm: Rhythm, anchor: Day) -> Sch
 // The same visits up to `first_new`, and from that number on, just those of the pattern.
 fn Schedule.followed_by(self, pattern: Pattern, first_new: VisitNumber) -> Schedule? {
   claim if result is some(changed) {
-    changed.dropped == @dropped and changed.latest() == pattern and every number: Int {
+    changed.dropped == @dropped and changed.latest.value == pattern and every number: Int {
       changed.pattern_of(number) == (if number < first_new { @pattern_of(number) } else { pattern })
         and changed.shift_of(number) == (if number < first_new { @shift_of(number) } else { 0 })
     }
@@ -242,7 +238,7 @@ fn Schedule.followed_by(self, pattern: Pattern, first_new: VisitNumber) -> Sched
   last_visit = try VisitNumber.of(first_new - 1)
   var earlier: List<Ended> = copy @earlier[..@source_of(last_visit)]
   earlier.push(Ended { pattern: @pattern_of(last_visit), last_visit })
-  Schedule { ..self, shifts }.with_patterns(earlier, pattern)
+  Schedule { ..self, latest: Flat(pattern), shifts, earlier }
 }
 
 // The schedule with one visit moved to `day`. It's none if the visit has been dropped, or if that's
@@ -356,20 +352,25 @@ fn Schedule.all_moved(self, visit: VisitNumber, distance: Int) -> Schedule? {
   }
 
   earlier = List.filled_by(@earlier.size, at => Ended { ..@earlier[at], pattern: patterns[at] })
-  @with_patterns(earlier, patterns[@earlier.size])
+  Schedule { ..self, latest: Flat(patterns[@earlier.size]), earlier }
 }
 
 // A date for the latest pattern. Its anchor isn't one of its visits if it took over after that, so
 // then it's the first that would give the same pattern. With an offset none would, and any will do.
 pub fn Schedule.sample_day(self) -> Int {
-  latest = @latest()
-  if @offset == 0 and @source_of(@anchor_visit) == @earlier.size { return @anchor }
-  for visit in @visits_from(@earlier.size, days.all_time) {
-    anchor = Day.of(latest.day_of(visit.number)) else continue
-    if @offset != 0 or label_of(Pattern { ..latest, anchor }) == label_of(latest) { return anchor }
+  latest = @latest.value
+  if latest.offset == 0 and @source_of(latest.anchor_visit) == @earlier.size {
+    return latest.anchor
   }
 
-  @anchor
+  for visit in @visits_from(@earlier.size, days.all_time) {
+    anchor = Day.of(latest.day_of(visit.number)) else continue
+    if latest.offset != 0 or label_of(Pattern { ..latest, anchor }) == label_of(latest) {
+      return anchor
+    }
+  }
+
+  latest.anchor
 }
 
 // How many of a span's visits have been moved off their pattern by hand.
@@ -394,7 +395,7 @@ fn label_of(pattern: Pattern) -> Text {
 
 // Each of the patterns in turn, with the day of its last visit, or of the latest one's first.
 pub fn Schedule.label(self) -> Text {
-  if @earlier.is_empty() { return label_of(@latest()) }
+  if @earlier.is_empty() { return label_of(@latest.value) }
   var parts = List<Text>()
   for source in 0..=@earlier.size {
     visit_days = @visits_from(source, days.all_time).map(visit => visit.day)

@@ -3,7 +3,7 @@ import time
 const spring = Span { first: days.of(2027, 1, 1), last: days.of(2027, 4, 30) }
 
 fn from_january(rhythm: Rhythm, day_of_month: Int) -> Schedule {
-  Schedule { rhythm, anchor: days.of(2027, 1, day_of_month) }
+  Schedule(rhythm, days.of(2027, 1, day_of_month))
 }
 
 fn dates(schedule: Schedule?) -> Text {
@@ -73,7 +73,8 @@ test "after any moves, a label names a day only if each visit is on it" (
   }
 
   if schedule.label_in(spring) == schedule.label() {
-    expect schedule.visits_in(spring).all(visit => fits(rhythm, schedule.anchor, visit.day))
+    expect schedule.visits_in(spring)
+      .all(visit => fits(rhythm, schedule.latest.value.anchor, visit.day))
   } else {
     expect not schedule.shifts.is_empty() and not schedule.label_in(spring).contains("day")
   }
@@ -103,7 +104,7 @@ fn weeks_between(rhythm: Rhythm) -> Int {
 test "in any year, visits fall on just the days that fit their rhythm" (anchor: Day, first: Day) {
   rhythm = Rhythm.all[each(0..Rhythm.all.size)]
   span = Span { first, last: first + 400 }
-  found = Schedule { rhythm, anchor }.visits_in(span).map(visit => visit.day)
+  found = Schedule(rhythm, anchor).visits_in(span).map(visit => visit.day)
   var expected = List<Int>()
   for day in span.first..=span.last {
     if fits(rhythm, anchor, day) { expected.push(day) }
@@ -331,8 +332,7 @@ test "a new pattern's sample day is one of its visits, and gives the same patter
   coming = Span { ..some_years, first: from }
   visit_days = schedule.visits_in(coming).map(visit => visit.day)
   expect visit_days.has(schedule.sample_day())
-  expect Schedule { rhythm, anchor: schedule.sample_day() }.visits_in(coming).map(it => it.day)
-    == visit_days
+  expect Schedule(rhythm, schedule.sample_day()).visits_in(coming).map(it => it.day) == visit_days
 }
 
 test "any schedule that a file can hold can be described, and is sound with a new pattern" (

@@ -16,21 +16,22 @@ pub view VillageForm(existing: Village?) {
   var name: Text = existing?.name else ""
   var births: MonthlyBirths? = existing?.monthly_births
   var turnout: Turnout? = existing?.turnout else 100
-  var rhythm = existing?.schedule.rhythm else Rhythm.every_4_weeks
+  var rhythm = existing?.schedule.latest.value.rhythm else Rhythm.every_4_weeks
   var visit_date: time.Date? = days.date(suggested_day(existing))
   var keeps_past = true
   var problem: Text? = none
 
   live anchor = day_from(@visit_date)
   live is_changed = existing is some(village)
-    and (@rhythm != village.schedule.rhythm or @anchor != village.schedule.sample_day())
+    and (@rhythm != village.schedule.latest.value.rhythm
+      or @anchor != village.schedule.sample_day())
 
   // The whole schedule stays, unless its pattern is changed.
   live chosen_schedule: Schedule? = match (existing?.schedule, @anchor) {
     (_, none) => none
     (some(kept), _) if not @is_changed => kept
     (some(kept), some(anchor)) if @keeps_past => kept.changed_from(planner.today, @rhythm, anchor)
-    (_, some(anchor)) => Schedule { rhythm: @rhythm, anchor }
+    (_, some(anchor)) => Schedule(@rhythm, anchor)
   }
 
   fn refuse(message: Text) { @problem = message }
