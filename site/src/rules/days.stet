@@ -30,7 +30,7 @@ pub fn past(today: Int) -> Span { Span { ..all_time, last: today - 1 } }
 // 1 January of the year 0, where Stet's calendar begins.
 const earliest_day = -719_528
 
-const weekday_names: List<Text> = [
+pub const weekday_names: List<Text> = [
   "Monday", "Tuesday", "Wednesday", "Thursday", "Friday", "Saturday", "Sunday",
 ]
 

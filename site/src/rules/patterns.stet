@@ -60,7 +60,7 @@ fn same_weekday_in(month: Span, model: Int) -> Int {
   if day > month.last { day - 7 } else { day }
 }
 
-pub fn week_of_month(day: Int) -> Int { (days.date(day).day - 1) / 7 }
+fn week_of_month(day: Int) -> Int { (days.date(day).day - 1) / 7 }
 
 // The number of a visit that's less than one step of the rhythm from `day`.
 pub fn Pattern.number_near(self, day: Int) -> Int {
@@ -106,6 +106,30 @@ pub fn Pattern.moved_by(self, distance: Int) -> Pattern? {
 // The same rhythm, as though one visit's date had been entered as that many days later.
 pub fn Pattern.led_by(self, visit: VisitNumber, distance: Int) -> Pattern? {
   Pattern { rhythm: @rhythm, anchor: try Day.of(@day_of(visit) + distance), anchor_visit: visit }
+}
+
+// What all of a pattern's visits have in common. Weekdays and weeks are counted from 0.
+pub type UsualDay = weekday(Int) | weekday_in_week(weekday: Int, week: Int) | date(Int) | varies
+
+// An offset can carry a monthly visit into another week, or over a month's end.
+pub fn Pattern.usual_day(self) -> UsualDay {
+  (weekday, date) = (days.weekday(@anchor + @offset), Int(days.date(@anchor).day))
+  match @rhythm {
+    :monthly_weekday if @offset == 0 => :weekday_in_week(weekday, week_of_month(@anchor))
+    :monthly_date if @offset == 0 => :date(date)
+    :monthly_date if is_in_every_month(date) and is_in_every_month(date + @offset) =>
+      :date(date + @offset)
+    :monthly_date => :varies
+    else => :weekday(weekday)
+  }
+}
+
+fn is_in_every_month(date: Int) -> Bool { 1 <= date <= 28 }
+
+// Whether entering this visit's day would give the same pattern, which a last Friday that's also
+// the fourth wouldn't. No day gives an offset, so then one is as good as another.
+pub fn Pattern.is_typical(self, day: Day) -> Bool {
+  @offset != 0 or Pattern { ..self, anchor: day }.usual_day() == @usual_day()
 }
 
 // `day_of` panics for a number that's beyond the calendar, and there's no such visit.

@@ -2,9 +2,7 @@
 // it keeps however it's moved.
 import format { Flat }
 import ./days { Day, Span }
-import ./patterns {
-  Pattern, Rhythm, ShiftDays, VisitNumber, max_total_shift, starting, week_of_month,
-}
+import ./patterns { Pattern, Rhythm, ShiftDays, VisitNumber, max_total_shift, starting }
 
 // Which visits come along when one is moved.
 pub table Reach | label: Str {
@@ -30,6 +28,9 @@ pub data Schedule {
 } where total_shift(shifts) <= max_total_shift
 
 pub data Visit { number: Int, day: Int }
+
+// One of the patterns, and the days from its first visit to its last.
+pub data Run { pattern: Pattern, is_latest: Bool, days: Span }
 
 // One pattern, with a visit on `anchor` and none moved.
 pub fn Schedule.new(rhythm: Rhythm, anchor: Day) -> Schedule {
@@ -355,19 +356,27 @@ fn Schedule.all_moved(self, visit: VisitNumber, distance: Int) -> Schedule? {
   Schedule { ..self, latest: Flat(patterns[@earlier.size]), earlier }
 }
 
-// A date for the latest pattern. Its anchor isn't one of its visits if it took over after that, so
-// then it's the first that would give the same pattern. With an offset none would, and any will do.
-pub fn Schedule.sample_day(self) -> Int {
-  latest = @latest.value
-  if latest.offset == 0 and @source_of(latest.anchor_visit) == @earlier.size {
-    return latest.anchor
+// The patterns that have a visit in the span, oldest first. Only those visits count.
+pub fn Schedule.runs_in(self, span: Span) -> List<Run> {
+  var runs = List<Run>()
+  for source in 0..=@earlier.size {
+    own = @visits_from(source, span).map(visit => visit.day)
+    (some(first), some(last)) = (own.min(), own.max()) else continue
+    is_latest = source == @earlier.size
+    runs.push(Run { pattern: @pattern(source), is_latest, days: Span { first, last } })
   }
 
+  runs
+}
+
+// The date of one visit, by which the latest pattern could be entered again. That's its anchor,
+// unless the pattern took over after that day, or has been moved off it.
+pub fn Schedule.sample_day(self) -> Int {
+  latest = @latest.value
+  is_anchor_a_visit = latest.offset == 0 and @source_of(latest.anchor_visit) == @earlier.size
+  if is_anchor_a_visit { return latest.anchor }
   for visit in @visits_from(@earlier.size, days.all_time) {
-    anchor = Day.of(latest.day_of(visit.number)) else continue
-    if latest.offset != 0 or label_of(Pattern { ..latest, anchor }) == label_of(latest) {
-      return anchor
-    }
+    if Day.of(latest.day_of(visit.number)) is some(day) and latest.is_typical(day) { return day }
   }
 
   latest.anchor
@@ -376,62 +385,4 @@ pub fn Schedule.sample_day(self) -> Int {
 // How many of a span's visits have been moved off their pattern by hand.
 pub fn Schedule.count_moved_in(self, span: Span) -> Int {
   @visits_in(span).count(visit => @shift_of(visit.number) != 0)
-}
-
-// As in "Every 4 weeks, Tuesdays" or "Second Tuesday of the month". With an offset, it names only
-// what's still the same in every month.
-fn label_of(pattern: Pattern) -> Text {
-  (weekday, date) =
-    (days.weekday_name(pattern.anchor + pattern.offset), Int(days.date(pattern.anchor).day))
-  match pattern.rhythm {
-    :monthly_date if pattern.offset == 0 or (date <= 28 and 1 <= date + pattern.offset <= 28) =>
-      "Day {date + pattern.offset} of the month"
-    :monthly_date => "Monthly"
-    :monthly_weekday if pattern.offset != 0 => "Monthly, {weekday}s"
-    :monthly_weekday => "{week_name(week_of_month(pattern.anchor))} {weekday} of the month"
-    else => "{pattern.rhythm.label}, {weekday}s"
-  }
-}
-
-// Each of the patterns in turn, with the day of its last visit, or of the latest one's first.
-pub fn Schedule.label(self) -> Text {
-  if @earlier.is_empty() { return label_of(@latest.value) }
-  var parts = List<Text>()
-  for source in 0..=@earlier.size {
-    visit_days = @visits_from(source, days.all_time).map(visit => visit.day)
-    (word, day) = if source < @earlier.size {
-      ("until", visit_days.max())
-    } else {
-      ("from", visit_days.min())
-    }
-
-    parts.push("{label_of(@pattern(source))}, {word} {days.label_with_year(day else continue)}")
-  }
-
-  parts.join(". ")
-}
-
-// The span's last pattern, and when it takes over if there's another before it. It names no days if
-// visits have been moved off them, as in "Monthly, 2 moved".
-pub fn Schedule.label_in(self, span: Span) -> Text {
-  visits = @visits_in(span)
-  source = visits.map(visit => @source_of(visit.number)).max() else @earlier.size
-  (pattern, own) = (@pattern(source), @visits_from(source, span).map(visit => visit.day))
-  since = if own.min() is some(first) and own.size < visits.size {
-    ", from {days.short_label(first)}"
-  } else {
-    ""
-  }
-
-  moved = @count_moved_in(span)
-  if moved == 0 { return "{label_of(pattern)}{since}" }
-  "{if pattern.rhythm.weeks == 0 { "Monthly" } else { pattern.rhythm.label }}{since}, {moved} moved"
-}
-
-table week_name(week: Int) -> Str {
-  0    => "First"
-  1    => "Second"
-  2    => "Third"
-  3    => "Fourth"
-  else => "Last"
 }

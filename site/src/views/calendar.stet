@@ -3,6 +3,7 @@ import icons { Icon }
 import page
 import ../rules/days
 import ../rules/forecast { Outlook }
+import ../rules/schedule_words
 import ../state/dragging
 import ../state/editing
 import ../state/planner
@@ -109,7 +110,7 @@ view VillageHeading(outlook: Outlook) {
       on.click={editing.open(:village(village))}
     >
       <span class="name"><strong>{village.name}</strong><Icon name={icons.pencil}/></span>
-      <small>{village.schedule.label_in(shown.year)}</small>
+      <small>{schedule_words.heading(village.schedule, shown.year)}</small>
       <small>"{village.monthly_births.with_noun("birth", "births")} a month"</small>
     </button>
     <div class="village-delay">

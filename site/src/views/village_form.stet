@@ -6,6 +6,7 @@ import ../rules/patterns { Rhythm }
 import ../rules/plan { MonthlyBirths, Name, Village, max_villages }
 import ../rules/register { Turnout }
 import ../rules/schedule { Schedule }
+import ../rules/schedule_words
 import ../state/editing
 import ../state/planner
 import ../state/selection
@@ -89,7 +90,7 @@ pub view VillageForm(existing: Village?) {
     }
     if @chosen_schedule is some(schedule) {
       <p class="muted rhythm">
-        "{schedule.label()}."
+        "{schedule_words.in_full(schedule)}."
         if schedule.count_moved_in(days.all_time) > 0 {
           " Some visits have been moved from this pattern by hand."
         }
