@@ -3,7 +3,7 @@ import ./days { Span }
 import ./forecast { Outlook, Stop }
 import ./joint { Joint, JointStop }
 import ./plan { Name, Plan, Village }
-import ./trips { PlannedVisit }
+import ./trips { VillageVisit }
 import ./waits { Cause }
 
 // All of one village's visits that have one kind of problem, and the vaccines that they have it
@@ -15,7 +15,7 @@ pub data Finding {
   visits: Int,
   vaccines: List<Name>,
   child_days: Int,
-  worst: PlannedVisit,
+  worst: VillageVisit,
 }
 
 // `now` is what the plan leads to.

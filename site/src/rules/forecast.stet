@@ -5,9 +5,9 @@ import ./days { Span, is_first_of_month, month_number }
 import ./delay { Delay }
 import ./packing { Pack }
 import ./plan { Closure, Name, Plan, Vaccine, Village }
-import ./progress { Session, matches }
+import ./progress { Tally, matches }
 import ./register { Register, count_born_by }
-import ./trips { Outcome, PlannedVisit, Trip, can_reach, is_road_closed, is_visit_to }
+import ./trips { Attempt, Outcome, VillageVisit, can_reach, is_road_closed, is_visit_to }
 import ./waits { Cause, Wait, near_miss_days }
 
 part proofs/forecast
@@ -24,7 +24,7 @@ pub data TurnedAway { children: Int, days_short: Int }
 // by then, who come due in the week after it, and are left to wait for the next trip.
 pub type Stop {
   pub readonly vaccine: Name,
-  pub readonly visit: PlannedVisit,
+  pub readonly visit: VillageVisit,
   pub readonly outcome: Outcome,
   pub readonly due: List<Int>,
   pub readonly given: Int,
@@ -92,13 +92,18 @@ pub fn of_vaccine(plan: Plan, vaccine: Vaccine) -> Forecast {
   claim are_dosed_on_different_days(result.outlooks)
 
   span = span_to_play(plan, vaccine)
-  all_trips = trips.for_plan(plan, span)
+  all_attempts = trips.attempts_in(plan, span)
   outlooks = plan.villages.map(village => {
-    proof trips.each_village_has_its_own(all_trips, plan, span, village)
-    outlook_of(village, all_trips.filter(trip => trip.visit.village == village.id), plan, vaccine)
+    proof trips.each_village_has_its_own(all_attempts, plan, span, village)
+    outlook_of(
+      village,
+      all_attempts.filter(attempt => attempt.visit.village == village.id),
+      plan,
+      vaccine,
+    )
   })
 
-  proof one_motorbike_is_shared(outlooks, all_trips, plan, span)
+  proof one_motorbike_is_shared(outlooks, all_attempts, plan, span)
   Forecast { vaccine, delay: delay.combined(outlooks.map(outlook => outlook.delay)), outlooks }
 }
 
@@ -110,46 +115,51 @@ pub fn span_to_play(plan: Plan, vaccine: Vaccine) -> Span {
   Span { first: starts.min() else year.first, last: year.last + look_ahead_days }
 }
 
-fn outlook_of(village: Village, own_trips: [Trip], plan: Plan, vaccine: Vaccine) -> Outlook {
-  proved require trips.are_trips_to(village, own_trips, plan, plan.year())
+fn outlook_of(village: Village, own_attempts: [Attempt], plan: Plan, vaccine: Vaccine) -> Outlook {
+  proved require trips.are_attempts_at(village, own_attempts, plan, plan.year())
   claim result.village == village and result.register.course == vaccine.course
   claim result.has_its_births(plan.year())
   claim result.has_each_visit_in(plan.year())
   claim result.keeps_off_closed_roads(plan.closures)
   claim result.has_doses_only_at_stops(plan.year())
   claim every stop in result.stops { stop.is_packed_for(vaccine) }
-  claim result.has_stops_for(own_trips, plan.year())
-  claim result.is_visited_only_by(own_trips)
+  claim result.has_stops_for(own_attempts, plan.year())
+  claim result.is_visited_only_by(own_attempts)
 
   year = plan.year()
-  followed = progress.of_village(village, vaccine.course, own_trips, year)
+  followed = progress.of_village(village, vaccine.course, own_attempts, year)
   period = Span { ..year, last: year.last + look_ahead_days }
-  all_waits = waits.in_register(followed.register, own_trips, period)
+  all_waits = waits.in_register(followed.register, own_attempts, period)
   higher = plan.villages[..plan.villages.find(village) else panic("the village is in the plan")]
   next_year = trips.first_made_after(year.last, village, higher, plan.closures)
-  stops = followed.sessions.map(session => {
-    stop_of(session, year, vaccine, own_trips, all_waits, next_year)
+  stops = followed.tallies.map(tally => {
+    stop_of(tally, year, vaccine, own_attempts, all_waits, next_year)
   })
 
-  spec in_year = own_trips.filter(trip => year.has(trip.visit.day))
+  spec in_year = own_attempts.filter(attempt => year.has(attempt.visit.day))
   prove stops.size == in_year.size
-  prove every at, stop in stops { in_year[at] == stop.trip() }
+  prove every at, stop in stops { in_year[at] == stop.attempt() }
   prove every later in 0..in_year.size {
     every earlier in 0..later { in_year[earlier].visit.comes_before(in_year[later].visit) }
   }
 
   prove every at, stop in stops { stop.visit == in_year[at].visit }
 
-  prove every trip in own_trips {
-    if year.has(trip.visit.day) {
-      any stop in stops { stop.visit == trip.visit and stop.outcome == trip.outcome }
+  prove every attempt in own_attempts {
+    if year.has(attempt.visit.day) {
+      any stop in stops {
+        stop.visit == attempt.visit and stop.outcome == attempt.outcome
+      }
     }
   }
 
-  prove every stop in stops { own_trips.has(stop.trip()) and year.has(stop.visit.day) }
-  prove every trip in own_trips {
-    if year.has(trip.visit.day) {
-      any stop in stops { stop.trip() == trip }
+  prove every stop in stops {
+    own_attempts.has(stop.attempt()) and year.has(stop.visit.day)
+  }
+
+  prove every attempt in own_attempts {
+    if year.has(attempt.visit.day) {
+      any stop in stops { stop.attempt() == attempt }
     }
   }
 
@@ -162,33 +172,33 @@ fn outlook_of(village: Village, own_trips: [Trip], plan: Plan, vaccine: Vaccine)
     register: followed.register,
   }
 
-  proof each_visit_has_a_stop(outlook, own_trips, plan, year)
+  proof each_visit_has_a_stop(outlook, own_attempts, plan, year)
   outlook
 }
 
 // `next_year` is the day of the village's first trip after the year.
 fn stop_of(
-  session: Session,
+  tally: Tally,
   year: Span,
   vaccine: Vaccine,
-  trips: [Trip],
+  attempts: [Attempt],
   waits: [Wait],
   next_year: Int?,
 ) -> Stop {
-  claim result.visit == session.trip.visit and result.outcome == session.trip.outcome
-  claim result.due == session.due and result.given == session.given
+  claim result.visit == tally.attempt.visit and result.outcome == tally.attempt.outcome
+  claim result.due == tally.due and result.given == tally.given
   claim result.is_packed_for(vaccine)
 
-  Trip { visit, outcome } = session.trip
-  made_days = trips.filter(trip => trip.outcome == :made).map(trip => trip.visit.day)
+  Attempt { visit, outcome } = tally.attempt
+  made_days = attempts.filter(attempt => attempt.outcome == :made).map(attempt => attempt.visit.day)
   next_trip = made_days.first_where(day => day > visit.day) else next_year
   Stop {
     vaccine: vaccine.name,
     visit,
     outcome,
-    due: session.due,
-    given: session.given,
-    pack: packing.for_children(if outcome == :made { session.due.sum() } else { 0 }, vaccine),
+    due: tally.due,
+    given: tally.given,
+    pack: packing.for_children(if outcome == :made { tally.due.sum() } else { 0 }, vaccine),
     previous_trip: made_days.last_where(day => year.first <= day < visit.day),
     next_trip,
     turned_away: turned_away_at(visit, waits),
@@ -196,13 +206,13 @@ fn stop_of(
   }
 }
 
-fn turned_away_at(visit: PlannedVisit, waits: [Wait]) -> TurnedAway? {
+fn turned_away_at(visit: VillageVisit, waits: [Wait]) -> TurnedAway? {
   caused = waits.filter(wait => wait.cause == :too_soon and wait.visit == visit.number)
   all_due = try caused.map(wait => wait.span.first).max()
   TurnedAway { children: caused.sum(wait => wait.children), days_short: all_due - visit.day }
 }
 
-fn nearly_due_at(visit: PlannedVisit, next_trip: Int?, waits: [Wait]) -> Int {
+fn nearly_due_at(visit: VillageVisit, next_trip: Int?, waits: [Wait]) -> Int {
   week_later = visit.day + near_miss_days
   week_after = Span { first: visit.day + 1, last: min(week_later, next_trip else week_later) }
   waits.sum(wait => {
@@ -249,7 +259,7 @@ pub spec fn Outlook.has_its_births(self, year: Span) -> Bool {
 
 // Each of the village's visits in the year has a stop, and no other does.
 pub spec fn Outlook.has_each_visit_in(self, year: Span) -> Bool {
-  (every stop in @stops { year.has(stop.visit.day) }) and every visit: PlannedVisit {
+  (every stop in @stops { year.has(stop.visit.day) }) and every visit: VillageVisit {
     if is_visit_to(@village, visit) and year.has(visit.day) {
       any stop in @stops { stop.visit == visit }
     }
@@ -324,20 +334,22 @@ spec fn have_trip_on(outlooks: [Outlook], day: Int) -> Bool {
 
 spec fn Stop.is_made_on(self, day: Int) -> Bool { @outcome == :made and @visit.day == day }
 
-spec fn Stop.trip(self) -> Trip { Trip { visit: @visit, outcome: @outcome } }
+spec fn Stop.attempt(self) -> Attempt { Attempt { visit: @visit, outcome: @outcome } }
 
-spec fn Outlook.is_visited_only_by(self, trips: [Trip]) -> Bool {
+spec fn Outlook.is_visited_only_by(self, attempts: [Attempt]) -> Bool {
   every day in @register.visit_days {
-    any trip in trips { trip.visit.village == @village.id and trip.is_made_on(day) }
+    any attempt in attempts {
+      attempt.visit.village == @village.id and attempt.is_made_on(day)
+    }
   }
 }
 
-// The stops are just those of the trips that go to this village in the year.
-spec fn Outlook.has_stops_for(self, trips: [Trip], year: Span) -> Bool {
-  (every stop in @stops { trips.has(stop.trip()) and year.has(stop.visit.day) })
-    and every trip in trips {
-      if trip.visit.village == @village.id and year.has(trip.visit.day) {
-        any stop in @stops { stop.trip() == trip }
+// The stops are just those of the attempts at this village in the year.
+spec fn Outlook.has_stops_for(self, attempts: [Attempt], year: Span) -> Bool {
+  (every stop in @stops { attempts.has(stop.attempt()) and year.has(stop.visit.day) })
+    and every attempt in attempts {
+      if attempt.visit.village == @village.id and year.has(attempt.visit.day) {
+        any stop in @stops { stop.attempt() == attempt }
       }
     }
 }

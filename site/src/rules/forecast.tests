@@ -207,7 +207,7 @@ test "a new pattern changes nothing that any village's earlier visits found or p
   expect stops_before(today, plan) == past
 }
 
-fn stops_before(day: Int, plan: Plan) -> List<(PlannedVisit, Outcome, List<Int>, Int, Pack)> {
+fn stops_before(day: Int, plan: Plan) -> List<(VillageVisit, Outcome, List<Int>, Int, Pack)> {
   stops = sole_forecast(plan).stops().filter(stop => stop.visit.day < day)
   stops.map(stop => (stop.visit, stop.outcome, stop.due, stop.given, stop.pack))
 }

@@ -1,7 +1,7 @@
 // All of a plan's vaccines together. They go on the same trips, and each follows its own course.
 import ./forecast { Forecast, Outlook, Stop }
 import ./plan { Name, Plan }
-import ./trips { Outcome, PlannedVisit }
+import ./trips { Outcome, VillageVisit }
 import ./waits { Cause }
 
 // There's a forecast for each vaccine, in the plan's order.
@@ -10,7 +10,7 @@ pub data Joint { forecasts: List<Forecast> }
 // A planned visit in the year. `stops` has what it comes to for each vaccine, in the plan's order.
 // They count the same children, so their counts mustn't be added up.
 pub type JointStop {
-  pub readonly visit: PlannedVisit,
+  pub readonly visit: VillageVisit,
   pub readonly outcome: Outcome,
   pub readonly previous_trip: Int?,
   pub readonly next_trip: Int?,

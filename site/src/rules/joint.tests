@@ -4,7 +4,7 @@ import ./forecast { TurnedAway }
 import ./remedies
 
 // A stop's children, and what it's marked for.
-fn counts_of(stop: Stop) -> (PlannedVisit, Outcome, List<Int>, Int, TurnedAway?, Int) {
+fn counts_of(stop: Stop) -> (VillageVisit, Outcome, List<Int>, Int, TurnedAway?, Int) {
   (stop.visit, stop.outcome, stop.due, stop.given, stop.turned_away, stop.nearly_due)
 }
 

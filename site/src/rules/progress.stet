@@ -4,13 +4,13 @@ import ./course { Course, longest_course }
 import ./days { Span }
 import ./plan { Village }
 import ./register { Register, Turnout, count_born_by, count_due, count_due_for, count_given_on }
-import ./trips { Outcome, Trip, are_in_order }
+import ./trips { Attempt, Outcome, are_in_order }
 
-// What a planned visit found. `due` has a count for each dose of the course, even if the trip
-// wasn't made.
-pub data Session { trip: Trip, due: List<Int>, given: Int }
+// The children at an attempt. `due` has a count for each dose of the course, even if the visit
+// isn't made.
+pub data Tally { attempt: Attempt, due: List<Int>, given: Int }
 
-pub data Progress { register: Register, sessions: List<Session> }
+pub data Progress { register: Register, tallies: List<Tally> }
 
 // A year doesn't open on an empty village: some children are already waiting or partway. To
 // estimate them, the visits are played from this day, a year and a whole course earlier. Children
@@ -29,10 +29,10 @@ pub fn lead_in_start(village: Village, course: Course, year: Span) -> Int {
   year.first - max(usual, min(usual + missed, longest_course))
 }
 
-// `trips` are the village's own, earliest first.
-pub fn of_village(village: Village, course: Course, trips: [Trip], year: Span) -> Progress {
-  spec in_year = trips.filter(trip => year.has(trip.visit.day))
-  proved require year.first <= year.last and are_in_order(trips)
+// `attempts` are the village's own, earliest first.
+pub fn of_village(village: Village, course: Course, attempts: [Attempt], year: Span) -> Progress {
+  spec in_year = attempts.filter(attempt => year.has(attempt.visit.day))
+  proved require year.first <= year.last and are_in_order(attempts)
   claim result.register.course == course
 
   // The year's births are added to the children who are carried over, and nobody is lost after.
@@ -42,10 +42,10 @@ pub fn of_village(village: Village, course: Course, trips: [Trip], year: Span) -
         + births.count_by(births.during(year, village.monthly_births), day)
   }
 
-  // Each trip in the year has a session, and no visit is held but on a trip that's made.
-  claim result.sessions.map(session => session.trip) == in_year
+  // Each attempt in the year has a tally, and no visit is held but on a trip.
+  claim result.tallies.map(tally => tally.attempt) == in_year
   claim every day in result.register.visit_days {
-    day <= year.last and trips.any(trip => trip.is_made_on(day))
+    day <= year.last and attempts.any(attempt => attempt.is_made_on(day))
   }
 
   claim result.matches_register() and result.keeps_turnout(village.turnout)
@@ -55,10 +55,10 @@ pub fn of_village(village: Village, course: Course, trips: [Trip], year: Span) -
   claim before follow(_, _, _, turnout) { turnout == village.turnout }
 
   lead_in = Span { first: lead_in_start(village, course, year), last: year.first - 1 }
-  var carried_over = follow_during(lead_in, Register(course), village, trips).register
+  var carried_over = follow_during(lead_in, Register(course), village, attempts).register
   carried_over.drop_finished()
   prove every day in carried_over.visit_days {
-    day < year.first and trips.any(trip => trip.is_made_on(day))
+    day < year.first and attempts.any(attempt => attempt.is_made_on(day))
   }
 
   prove every group in carried_over.groups { group.born < year.first }
@@ -66,20 +66,30 @@ pub fn of_village(village: Village, course: Course, trips: [Trip], year: Span) -
     count_born_by(carried_over.groups, day) == count_born_by(carried_over.groups, year.first - 1)
   }
 
-  follow_during(year, carried_over, village, trips)
+  follow_during(year, carried_over, village, attempts)
 }
 
-fn follow_during(span: Span, take register: Register, village: Village, trips: [Trip]) -> Progress {
-  proved require are_in_order(trips) and every day in register.visit_days { day < span.first }
+fn follow_during(
+  span: Span,
+  take register: Register,
+  village: Village,
+  attempts: [Attempt],
+) -> Progress {
+  proved require are_in_order(attempts) and every day in register.visit_days { day < span.first }
 
   newborns = births.during(span, village.monthly_births)
-  follow(register, newborns, trips.filter(trip => span.has(trip.visit.day)), village.turnout)
+  follow(
+    register,
+    newborns,
+    attempts.filter(attempt => span.has(attempt.visit.day)),
+    village.turnout,
+  )
 }
 
-fn follow(start: Register, newborns: [Births], trips: [Trip], turnout: Turnout) -> Progress {
-  proved require are_in_order(trips)
+fn follow(start: Register, newborns: [Births], attempts: [Attempt], turnout: Turnout) -> Progress {
+  proved require are_in_order(attempts)
   proved require every day in start.visit_days {
-    every trip in trips { day < trip.visit.day }
+    every attempt in attempts { day < attempt.visit.day }
   }
 
   // On any day, the register has the children that it began with and those who were born since.
@@ -93,11 +103,11 @@ fn follow(start: Register, newborns: [Births], trips: [Trip], turnout: Turnout) 
       or newborns.any(born => born.day == group.born)
   }
 
-  // Each trip has a session, and a visit is held on just those that are made.
-  claim result.sessions.map(session => session.trip) == trips
+  // Each attempt has a tally, and a visit is held on just those that are made.
+  claim result.tallies.map(tally => tally.attempt) == attempts
   claim every day: Int {
     result.register.visit_days.has(day)
-      == (start.visit_days.has(day) or trips.any(trip => trip.is_made_on(day)))
+      == (start.visit_days.has(day) or attempts.any(attempt => attempt.is_made_on(day)))
   }
 
   claim result.keeps_turnout(turnout)
@@ -107,58 +117,63 @@ fn follow(start: Register, newborns: [Births], trips: [Trip], turnout: Turnout) 
   var register = start
   for born in newborns { register.add_births(born.day, born.count) }
 
-  var sessions = List<Session>()
-  for at, trip in trips {
-    invariant sessions.map(session => session.trip) == trips[..at]
+  var tallies = List<Tally>()
+  for at, attempt in attempts {
+    invariant tallies.map(tally => tally.attempt) == attempts[..at]
 
     // A later visit doesn't change who was due at an earlier one.
-    invariant every session in sessions { session.matches(register) }
+    invariant every tally in tallies { tally.matches(register) }
 
-    invariant if sessions.last() is some(last) {
+    invariant if tallies.last() is some(last) {
       every later: Int {
-        later < last.trip.visit.day
+        later < last.attempt.visit.day
           or count_due(register.groups, register.course, later) >= last.due.sum() - last.given
       }
     }
 
-    // No visit has yet been held on a later day, nor on this one if this trip is made.
-    prove every day in register.visit_days { day <= trip.visit.day }
-    prove if trip.outcome == :made { not register.visit_days.has(trip.visit.day) }
-    prove every session in sessions { session.trip.comes_before(trip) }
+    // No visit has yet been held on a later day, nor on this one if this attempt is made.
+    prove every day in register.visit_days { day <= attempt.visit.day }
+    prove if attempt.outcome == :made { not register.visit_days.has(attempt.visit.day) }
+    prove every tally in tallies { tally.attempt.comes_before(attempt) }
 
-    due = register.due_by_dose(trip.visit.day)
-    given = if trip.outcome == :made { register.hold_visit(trip.visit.day, turnout) } else { 0 }
-    sessions.push(Session { trip, due, given })
+    due = register.due_by_dose(attempt.visit.day)
+    given = if attempt.outcome == :made {
+      register.hold_visit(attempt.visit.day, turnout)
+    } else {
+      0
+    }
+
+    tallies.push(Tally { attempt, due, given })
   }
 
-  Progress { register, sessions }
+  Progress { register, tallies }
 }
 
-// A trip that's made gives doses to the turnout's share of those due, to within one child, and
+// A visit that's made gives doses to the turnout's share of those due, to within one child, and
 // never to more than are due. No other gives any.
 pub spec fn Progress.keeps_turnout(self, turnout: Turnout) -> Bool {
-  every session in @sessions {
-    session.given <= session.due.sum()
-      and if session.trip.outcome == :made {
-        -100 < session.given * 100 - session.due.sum() * turnout < 100
+  every tally in @tallies {
+    tally.given <= tally.due.sum()
+      and if tally.attempt.outcome == :made {
+        -100 < tally.given * 100 - tally.due.sum() * turnout < 100
       } else {
-        session.given == 0
+        tally.given == 0
       }
   }
 }
 
 pub spec fn Progress.keeps_the_missed_due(self) -> Bool {
-  every at in 1..@sessions.size {
-    @sessions[at].due.sum() >= @sessions[at - 1].due.sum() - @sessions[at - 1].given
+  every at in 1..@tallies.size {
+    @tallies[at].due.sum() >= @tallies[at - 1].due.sum() - @tallies[at - 1].given
   }
 }
 
 pub spec fn Progress.matches_register(self) -> Bool {
-  every session in @sessions { session.matches(@register) }
+  every tally in @tallies { tally.matches(@register) }
 }
 
-spec fn Session.matches(self, register: Register) -> Bool {
-  matches(register, @trip.visit.day, @trip.outcome, @due, @given)
+spec fn Tally.matches(self, register: Register) -> Bool {
+  matches(register, @attempt.visit.day, @attempt.outcome, @due, @given)
 }
 
 // A visit's figures are those of the children in the register. A village's second visit on one day

@@ -11,32 +11,32 @@ fn four_weekly(closures: List<Closure> = []) -> Progress {
     last: plan.year().last,
   }
 
-  of_village(plan.villages[0], course, trips.for_plan(plan, span), plan.year())
+  of_village(plan.villages[0], course, trips.attempts_in(plan, span), plan.year())
 }
 
-fn Progress.session_on(self, day: Int) -> Session {
-  @sessions.first_where(session => session.trip.visit.day == day) else panic("no visit that day")
+fn Progress.tally_on(self, day: Int) -> Tally {
+  @tallies.first_where(tally => tally.attempt.visit.day == day) else panic("no visit that day")
 }
 
 test "a visit finds the children who came of age since the one before" {
   // On 11 June, those born from 3 to 30 April have newly turned six weeks old.
   progress = four_weekly()
-  expect progress.session_on(on(6, 11)).due[0] == 28
-  expect progress.session_on(on(7, 9)).due[1] == 28
-  expect progress.session_on(on(8, 6)).due[2] == 28
+  expect progress.tally_on(on(6, 11)).due[0] == 28
+  expect progress.tally_on(on(7, 9)).due[1] == 28
+  expect progress.tally_on(on(8, 6)).due[2] == 28
 }
 
 test "the year's first visit finds children who are already partway" {
-  expect four_weekly().sessions[0].due.all(count => 27 <= count <= 28)
+  expect four_weekly().tallies[0].due.all(count => 27 <= count <= 28)
 }
 
 test "the children of a visit that's rained off are all due at the next" {
   open = four_weekly()
   closed = four_weekly(closures: [Closure { id: 1, village: 1, first: on(6, 1), last: on(6, 20) }])
-  missed = closed.session_on(on(6, 11))
-  newly_of_age = open.session_on(on(7, 9)).due[0]
+  missed = closed.tally_on(on(6, 11))
+  newly_of_age = open.tally_on(on(7, 9)).due[0]
   expect missed.given == 0
-  expect closed.session_on(on(7, 9)).due == [28 + newly_of_age, missed.due[1], missed.due[2]]
+  expect closed.tally_on(on(7, 9)).due == [28 + newly_of_age, missed.due[1], missed.due[2]]
 }
 
 test "a census counts the doses of its own day" {

@@ -8,7 +8,7 @@ import ./joint { Joint, JointStop }
 import ./patterns { Rhythm }
 import ./plan { Name, Plan, Village }
 import ./savings
-import ./trips { PlannedVisit }
+import ./trips { Trip, VillageVisit }
 
 pub type Change = move(day: Int, with_later: Bool) | repeat(Rhythm)
 
@@ -20,7 +20,7 @@ pub data TripsTaken { village: Name, count: Int }
 
 // `child_days_saved` is for all the vaccines, with the `losses` taken off.
 pub data Remedy {
-  visit: PlannedVisit,
+  visit: VillageVisit,
   change: Change,
   child_days_saved: Int,
   losses: List<Loss>,
@@ -84,28 +84,23 @@ pub fn for_stop(plan: Plan, now: Joint, stop: JointStop, today: Int) -> List<Rem
 }
 
 // The other villages that lose trips, in the list's order. Trips that they gain aren't taken off.
-fn taken_by(
-  taker: Int,
-  villages: [Village],
-  before: [(Int, Int)],
-  after: [(Int, Int)],
-) -> List<TripsTaken> {
+fn taken_by(taker: Int, villages: [Village], before: [Trip], after: [Trip]) -> List<TripsTaken> {
   kept = Set.of(after)
-  lost = before.filter(trip => trip.0 != taker and not kept.has(trip))
+  lost = before.filter(trip => trip.village != taker and not kept.has(trip))
   villages
     .map(village => TripsTaken {
       village: village.name,
-      count: lost.count(trip => trip.0 == village.id),
+      count: lost.count(trip => trip.village == village.id),
     })
     .filter(taken => taken.count > 0)
 }
 
 // The day that the visit is on, once the change has been made.
-pub fn Change.day_for(self, visit: PlannedVisit) -> Int {
+pub fn Change.day_for(self, visit: VillageVisit) -> Int {
   if self is :move(day, _) { day } else { visit.day }
 }
 
-pub fn apply(edit plan: Plan, visit: PlannedVisit, change: Change) {
+pub fn apply(edit plan: Plan, visit: VillageVisit, change: Change) {
   match change {
     :move(day, with_later) =>
       plan.move_visit(visit.village, visit.number, day, if with_later { :onward } else { :single })
@@ -118,7 +113,7 @@ pub fn apply(edit plan: Plan, visit: PlannedVisit, change: Change) {
   }
 }
 
-fn applied(plan: Plan, visit: PlannedVisit, change: Change) -> Plan {
+fn applied(plan: Plan, visit: VillageVisit, change: Change) -> Plan {
   var changed = copy plan
   apply(edit changed, visit, change)
   changed
@@ -175,7 +170,7 @@ fn ideas(plan: Plan, course: Course, stop: Stop, today: Int) -> List<Change> {
 // The span's nearest weekday, in one direction, on which the road is open and the motorbike is
 // free.
 fn free_day(plan: Plan, village: Int, span: Span, from: Int, step: Int) -> Int? {
-  taken = Set.of(trips.made_in(plan, span).map(((_, day)) => day))
+  taken = Set.of(trips.made_in(plan, span).map(trip => trip.day))
   var day = from
   while span.has(day) {
     is_open = not trips.is_road_closed(plan.closures, village, day)
@@ -187,23 +182,22 @@ fn free_day(plan: Plan, village: Int, span: Span, from: Int, step: Int) -> Int? 
 }
 
 // The quickest rhythm that leaves room for the course's shortest gap, unless the visit is on it.
-fn better_rhythm(plan: Plan, course: Course, visit: PlannedVisit) -> Rhythm? {
+fn better_rhythm(plan: Plan, course: Course, visit: VillageVisit) -> Rhythm? {
   gap = try course.doses[1..].map(dose => dose.min_gap).min()
   rhythm = try Rhythm.all.first_where(rhythm => rhythm.weeks * 7 >= gap)
   current = plan.village(visit.village)?.schedule.pattern_of(visit.number).rhythm
   if current == rhythm { none } else { rhythm }
 }
 
-// `before` and `after` have the village and the day of each trip that's made.
 spec fn Remedy.names_all_who_lose(
   self,
   villages: [Village],
-  before: [(Int, Int)],
-  after: [(Int, Int)],
+  before: [Trip],
+  after: [Trip],
 ) -> Bool {
   every village in villages {
     every trip in before {
-      if trip.0 == village.id and village.id != @visit.village and not after.has(trip) {
+      if trip.village == village.id and village.id != @visit.village and not after.has(trip) {
         any taken in @trips_taken { taken.village == village.name and taken.count > 0 }
       }
     }

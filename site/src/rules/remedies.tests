@@ -33,10 +33,10 @@ fn child_days_waited(plan: Plan) -> Int {
 // A visit that's moved keeps its number, and one that a new rhythm begins with keeps its day.
 fn is_made_after(remedy: Remedy, plan: Plan) -> Bool {
   day = remedy.change.day_for(remedy.visit)
-  trips.for_plan(taken(remedy, plan), Span { first: day, last: day }).any(trip => {
-    trip.outcome == :made
-      and trip.visit.village == remedy.visit.village
-      and (trip.visit.number == remedy.visit.number or remedy.change is :repeat(_))
+  trips.attempts_in(taken(remedy, plan), Span { first: day, last: day }).any(attempt => {
+    attempt.outcome == :made
+      and attempt.visit.village == remedy.visit.village
+      and (attempt.visit.number == remedy.visit.number or remedy.change is :repeat(_))
   })
 }
 

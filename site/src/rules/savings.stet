@@ -5,7 +5,7 @@ import ./forecast { Forecast }
 import ./plan { Plan }
 import ./progress
 import ./register { Register, Turnout }
-import ./trips { Trip }
+import ./trips { Attempt }
 import ./waits
 
 // The child-days that one vaccine is saved if `plan` has the visits of `changed`. `now` is that
@@ -15,13 +15,13 @@ pub fn of_change(plan: Plan, now: Forecast, changed: Plan) -> Int {
 
   year = plan.year()
   span = Span { ..forecast.span_to_play(changed, now.vaccine), last: year_after(year).last }
-  (old_trips, new_trips) = (trips.for_plan(plan, span), trips.for_plan(changed, span))
+  (old_attempts, new_attempts) = (trips.attempts_in(plan, span), trips.attempts_in(changed, span))
   changed.villages.sum(village => {
-    old_own = old_trips.filter(trip => trip.visit.village == village.id)
-    new_own = new_trips.filter(trip => trip.visit.village == village.id)
+    old_own = old_attempts.filter(attempt => attempt.visit.village == village.id)
+    new_own = new_attempts.filter(attempt => attempt.visit.village == village.id)
     if new_own == old_own { return 0 }
 
-    proof trips.each_village_has_its_own(new_trips, changed, span, village)
+    proof trips.each_village_has_its_own(new_attempts, changed, span, village)
     before = now.outlook(village.id) else panic("a change of visits adds no village")
     after = progress.of_village(village, now.vaccine.course, new_own, year)
     child_days_waited(before.register, village.turnout, old_own, year)
@@ -30,12 +30,12 @@ pub fn of_change(plan: Plan, now: Forecast, changed: Plan) -> Int {
 }
 
 // `at_years_end` has been followed through the year. Nobody who is born after it is added.
-fn child_days_waited(at_years_end: Register, turnout: Turnout, own: [Trip], year: Span) -> Int {
+fn child_days_waited(at_years_end: Register, turnout: Turnout, own: [Attempt], year: Span) -> Int {
   next_year = year_after(year)
   var register = at_years_end
-  for trip in own {
-    if trip.outcome == :made and next_year.has(trip.visit.day) {
-      _ = register.hold_visit(trip.visit.day, turnout)
+  for attempt in own {
+    if attempt.outcome == :made and next_year.has(attempt.visit.day) {
+      _ = register.hold_visit(attempt.visit.day, turnout)
     }
   }
 

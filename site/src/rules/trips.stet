@@ -6,42 +6,47 @@ part proofs/trips
 
 pub type Outcome = made | road_closed | bike_taken
 
-pub data PlannedVisit { village: Int, number: Int, day: Int }
-pub data Trip { visit: PlannedVisit, outcome: Outcome }
+// One of a schedule's visits, with the id of its village.
+pub data VillageVisit { village: Int, number: Int, day: Int }
+
+// A visit, and whether it's made.
+pub data Attempt { visit: VillageVisit, outcome: Outcome }
+
+// A visit that's made. Nothing else is called a trip.
+pub data Trip { village: Int, day: Int }
 
 // Every village's visits in a span. They're listed village by village, and then by day.
-pub fn for_plan(plan: Plan, span: Span) -> List<Trip> {
+pub fn attempts_in(plan: Plan, span: Span) -> List<Attempt> {
   require plan.has_distinct_villages()
-  claim lists_each_visit(result.map(trip => trip.visit), plan.villages, span)
+  claim lists_each_visit(result.map(attempt => attempt.visit), plan.villages, span)
   claim are_well_decided(result, plan.closures)
 
   decide(planned_in(plan, span), plan.closures)
 }
 
-// The village and the day of each trip in a span that's made.
-pub fn made_in(plan: Plan, span: Span) -> List<(Int, Int)> {
-  made = for_plan(plan, span).filter(trip => trip.outcome == :made)
-  made.map(trip => (trip.visit.village, trip.visit.day))
+pub fn made_in(plan: Plan, span: Span) -> List<Trip> {
+  made = attempts_in(plan, span).filter(attempt => attempt.outcome == :made)
+  made.map(attempt => Trip { village: attempt.visit.village, day: attempt.visit.day })
 }
 
 // Whether the village's visit before this one lost the motorbike, however long ago that was.
-pub fn follows_a_clash(visit: PlannedVisit, plan: Plan) -> Bool {
-  so_far = for_plan(plan, Span { ..days.all_time, last: visit.day })
-  own = so_far.filter(trip => trip.visit.village == visit.village)
-  at = own.find_where(trip => trip.visit == visit) else panic("the visit is in the plan")
+pub fn follows_a_clash(visit: VillageVisit, plan: Plan) -> Bool {
+  so_far = attempts_in(plan, Span { ..days.all_time, last: visit.day })
+  own = so_far.filter(attempt => attempt.visit.village == visit.village)
+  at = own.find_where(attempt => attempt.visit == visit) else panic("the visit is in the plan")
   own[..at].last()?.outcome == :bike_taken
 }
 
-fn planned_in(plan: Plan, span: Span) -> List<PlannedVisit> {
+fn planned_in(plan: Plan, span: Span) -> List<VillageVisit> {
   proved require plan.has_distinct_villages()
   claim lists_each_visit(result, plan.villages, span)
 
-  var visits = List<PlannedVisit>()
+  var visits = List<VillageVisit>()
   for at, village in plan.villages {
     invariant lists_each_visit(visits, plan.villages[..at], span)
 
     own = village.schedule.visits_in(span)
-    visits.append(own.map(visit => PlannedVisit {
+    visits.append(own.map(visit => VillageVisit {
       village: village.id,
       number: visit.number,
       day: visit.day,
@@ -116,55 +121,56 @@ pub fn count_stopped_by(closure: Closure, villages: [Village]) -> Int {
 }
 
 // When two visits want the motorbike on one day, the first in the list has it.
-fn decide(visits: [PlannedVisit], closures: [Closure]) -> List<Trip> {
-  claim result.map(trip => trip.visit) == visits
+fn decide(visits: [VillageVisit], closures: [Closure]) -> List<Attempt> {
+  claim result.map(attempt => attempt.visit) == visits
   claim are_well_decided(result, closures)
 
   // Nobody rides down a closed road, and no open one is taken for closed.
-  claim every trip in result {
-    (trip.outcome == :road_closed) == is_road_closed(closures, trip.visit.village, trip.visit.day)
+  claim every attempt in result {
+    (attempt.outcome == :road_closed)
+      == is_road_closed(closures, attempt.visit.village, attempt.visit.day)
   }
 
   // The motorbike is never in two places on one day.
   claim every day: Int { count_made_on(result, day) <= 1 }
 
   // A visit is only refused the motorbike if another really has it.
-  claim every trip in result {
-    trip.outcome != :bike_taken or count_made_on(result, trip.visit.day) == 1
+  claim every attempt in result {
+    attempt.outcome != :bike_taken or count_made_on(result, attempt.visit.day) == 1
   }
 
-  var trips = List<Trip>(), days_taken = Set<Int>()
+  var attempts = List<Attempt>(), busy_days = Set<Int>()
   for visit in visits {
     // The set has just the days on which a trip is made.
     invariant every day: Int {
-      days_taken.has(day) == trips.any(trip => trip.is_made_on(day))
+      busy_days.has(day) == attempts.any(attempt => attempt.is_made_on(day))
     }
 
     var outcome = Outcome.made
     if is_road_closed(closures, visit.village, visit.day) {
       outcome = :road_closed
-    } else if days_taken.has(visit.day) {
+    } else if busy_days.has(visit.day) {
       outcome = :bike_taken
     } else {
-      days_taken.add(visit.day)
+      busy_days.add(visit.day)
     }
 
-    trips.push(Trip { visit, outcome })
+    attempts.push(Attempt { visit, outcome })
   }
 
-  trips
+  attempts
 }
 
-// The rest of this file spells out what's claimed of the trips.
+// The rest of this file spells out what's claimed of the attempts.
 
 // Each village's visits in the span are there, once each and earliest first, and there are no
 // others.
-pub spec fn lists_each_visit(visits: [PlannedVisit], villages: [Village], span: Span) -> Bool {
+pub spec fn lists_each_visit(visits: [VillageVisit], villages: [Village], span: Span) -> Bool {
   (every visit in visits {
     span.has(visit.day) and any village in villages { is_visit_to(village, visit) }
   })
     and (every village in villages {
-      every visit: PlannedVisit {
+      every visit: VillageVisit {
         if span.has(visit.day) and is_visit_to(village, visit) { visits.has(visit) }
       }
     })
@@ -176,31 +182,32 @@ pub spec fn lists_each_visit(visits: [PlannedVisit], villages: [Village], span: 
     })
 }
 
-// These are all of one village's trips in the span, in order, and stopped just by its own closures.
-pub spec fn are_trips_to(village: Village, trips: [Trip], plan: Plan, span: Span) -> Bool {
-  (every trip in trips {
-    is_visit_to(village, trip.visit)
-      and (trip.outcome == :road_closed)
-        == is_road_closed(plan.closures, village.id, trip.visit.day)
+// These are all of one village's attempts in the span, in order, and stopped just by its own
+// closures.
+pub spec fn are_attempts_at(village: Village, attempts: [Attempt], plan: Plan, span: Span) -> Bool {
+  (every attempt in attempts {
+    is_visit_to(village, attempt.visit)
+      and (attempt.outcome == :road_closed)
+        == is_road_closed(plan.closures, village.id, attempt.visit.day)
   })
-    and (every visit: PlannedVisit {
+    and (every visit: VillageVisit {
       if span.has(visit.day) and is_visit_to(village, visit) {
-        any trip in trips { trip.visit == visit }
+        any attempt in attempts { attempt.visit == visit }
       }
     })
-    and every later in 0..trips.size {
+    and every later in 0..attempts.size {
       every earlier in 0..later {
-        trips[earlier].visit.comes_before(trips[later].visit)
-          and trips[earlier].comes_before(trips[later])
+        attempts[earlier].visit.comes_before(attempts[later].visit)
+          and attempts[earlier].comes_before(attempts[later])
       }
     }
 }
 
-pub spec fn PlannedVisit.comes_before(self, later: PlannedVisit) -> Bool {
+pub spec fn VillageVisit.comes_before(self, later: VillageVisit) -> Bool {
   @day <= later.day and @number != later.number
 }
 
-pub spec fn is_visit_to(village: Village, visit: PlannedVisit) -> Bool {
+pub spec fn is_visit_to(village: Village, visit: VillageVisit) -> Bool {
   visit.village == village.id and village.schedule.has_visit(visit.number, visit.day)
 }
 
@@ -215,30 +222,30 @@ spec fn gets_through(village: Village, higher: [Village], closures: [Closure], d
     and every rival in higher { not can_reach(rival, closures, day) }
 }
 
-// A trip is made unless its road is closed, or one before it in the list has the motorbike.
-pub spec fn are_well_decided(trips: [Trip], closures: [Closure]) -> Bool {
-  every at, trip in trips {
-    day = trip.visit.day
-    is_closed = is_road_closed(closures, trip.visit.village, day)
-    is_taken = any earlier in 0..at { trips[earlier].is_made_on(day) }
-    (trip.outcome == :road_closed) == is_closed
-      and (trip.outcome == :made) == not (is_closed or is_taken)
+// A visit is made unless its road is closed, or one before it in the list has the motorbike.
+pub spec fn are_well_decided(attempts: [Attempt], closures: [Closure]) -> Bool {
+  every at, attempt in attempts {
+    day = attempt.visit.day
+    is_closed = is_road_closed(closures, attempt.visit.village, day)
+    is_busy = any earlier in 0..at { attempts[earlier].is_made_on(day) }
+    (attempt.outcome == :road_closed) == is_closed
+      and (attempt.outcome == :made) == not (is_closed or is_busy)
   }
 }
 
-pub spec fn Trip.is_made_on(self, day: Int) -> Bool { @outcome == :made and @visit.day == day }
+pub spec fn Attempt.is_made_on(self, day: Int) -> Bool { @outcome == :made and @visit.day == day }
 
-spec fn count_made_on(trips: [Trip], day: Int) -> Int {
-  trips.count(trip => trip.outcome == :made and trip.visit.day == day)
+spec fn count_made_on(attempts: [Attempt], day: Int) -> Int {
+  attempts.count(attempt => attempt.outcome == :made and attempt.visit.day == day)
 }
 
-// One village's trips are earliest first, and of those on one day, only the first can be made.
-pub spec fn are_in_order(trips: [Trip]) -> Bool {
-  every later in 0..trips.size {
-    every earlier in 0..later { trips[earlier].comes_before(trips[later]) }
+// One village's attempts are earliest first, and of those on one day, only the first can be made.
+pub spec fn are_in_order(attempts: [Attempt]) -> Bool {
+  every later in 0..attempts.size {
+    every earlier in 0..later { attempts[earlier].comes_before(attempts[later]) }
   }
 }
 
-pub spec fn Trip.comes_before(self, later: Trip) -> Bool {
+pub spec fn Attempt.comes_before(self, later: Attempt) -> Bool {
   @visit.day < later.visit.day or (@visit.day == later.visit.day and later.outcome != :made)
 }

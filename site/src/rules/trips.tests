@@ -3,7 +3,7 @@ import ./model
 import ./samples { on, plan_of, village }
 
 fn outcomes_in_january(plan: Plan) -> List<Outcome> {
-  for_plan(plan, Span { first: on(1, 1), last: on(1, 31) }).map(trip => trip.outcome)
+  attempts_in(plan, Span { first: on(1, 1), last: on(1, 31) }).map(attempt => attempt.outcome)
 }
 
 test "a closure includes its first and last days" {
@@ -28,7 +28,7 @@ test "the first village has the motorbike, unless its road is closed" {
 test "a clash before the year counts too" {
   plan = plan_of([village(1, :monthly_date, on(1, 5)), village(2, :monthly_date, on(1, 5))])
   december = Span { first: on(1, 1) - 31, last: on(1, 1) - 1 }
-  expect for_plan(plan, december).map(trip => trip.outcome) == [:made, :bike_taken]
+  expect attempts_in(plan, december).map(attempt => attempt.outcome) == [:made, :bike_taken]
 }
 
 type Offset = Int where -400 <= it < 365
@@ -62,7 +62,7 @@ test "any closure's label gives its own last day, and all the visits in it are c
 test "a clash follows another, even after more than a year with no visit" {
   var plan = plan_of([village(1, :every_week, on(1, 5)), village(2, :every_4_weeks, on(1, 5))])
   plan.move_visit(2, -20, on(1, 5), :onward)
-  expect follows_a_clash(PlannedVisit { village: 2, number: -20, day: on(1, 5) }, plan)
+  expect follows_a_clash(VillageVisit { village: 2, number: -20, day: on(1, 5) }, plan)
 }
 
 test "each village's first visits follow a clash just if they do in the model" (
@@ -70,12 +70,12 @@ test "each village's first visits follow a clash just if they do in the model" (
 ) {
   set_time_limit(120s)
   plan = scenario.plan()
-  var days_taken = Set<Int>()
+  var busy_days = Set<Int>()
   for place in plan.villages {
-    calls = model.calls_to(plan, place, edit days_taken)
+    calls = model.calls_to(plan, place, edit busy_days)
     first = calls.partition_point(call => call.day < plan.year().first)
     for at in first..first + 3 {
-      visit = PlannedVisit { village: place.id, number: calls[at].number, day: calls[at].day }
+      visit = VillageVisit { village: place.id, number: calls[at].number, day: calls[at].day }
       expect follows_a_clash(visit, plan) == (calls[at - 1].outcome == :bike_taken)
     }
   }

@@ -1,7 +1,7 @@
 // The days that children spend due for a dose without getting it, and what each day is down to.
 import ./days { Span }
 import ./register { Group, Register }
-import ./trips { Outcome, Trip }
+import ./trips { Attempt, Outcome }
 
 pub table Cause | label: Str {
   spacing       | "Between visits"
@@ -21,8 +21,9 @@ pub data Wait { group: Int, born: Int, children: Int, span: Span, cause: Cause, 
 
 pub fn Wait.child_days_in(self, span: Span) -> Int { @children * @span.overlap(span) }
 
-// The waits that reach into a period, up to its end. `trips` are the village's own, earliest first.
-pub fn in_register(register: Register, trips: [Trip], period: Span) -> List<Wait> {
+// The waits that reach into a period, up to its end. `attempts` are the village's own, earliest
+// first.
+pub fn in_register(register: Register, attempts: [Attempt], period: Span) -> List<Wait> {
   var waits = List<Wait>()
   for position, group in register.groups {
     for number in 0..=group.doses.size {
@@ -31,10 +32,10 @@ pub fn in_register(register: Register, trips: [Trip], period: Span) -> List<Wait
       if span.overlap(period) == 0 { continue }
 
       gap = gap_before(register, group, number)
-      visit = visit_too_soon(trips, due, gap)
+      visit = visit_too_soon(attempts, due, gap)
       cause = if visit is none { Cause.spacing } else { Cause.too_soon }
       whole = Wait { group: position, born: group.born, children: group.size, span, cause, visit }
-      split_at_visits(whole, trips, period.first, edit waits)
+      split_at_visits(whole, attempts, period.first, edit waits)
     }
   }
 
@@ -49,12 +50,14 @@ fn gap_before(register: Register, group: Group, number: Int) -> Span? {
 }
 
 // The number of the visit that turned children away just before they were `due`, if there is one.
-fn visit_too_soon(trips: [Trip], due: Int, gap: Span?) -> Int? {
+fn visit_too_soon(attempts: [Attempt], due: Int, gap: Span?) -> Int? {
   unfinished_gap = try gap
-  next = trips.partition_point(trip => trip.visit.day < due)
-  if trips.get(next) is some(trip) and trip.visit.day - due <= near_miss_days { return none }
+  next = attempts.partition_point(attempt => attempt.visit.day < due)
+  if attempts.get(next) is some(attempt) and attempt.visit.day - due <= near_miss_days {
+    return none
+  }
 
-  latest = try trips[..next].last_where(trip => trip.outcome == :made)
+  latest = try attempts[..next].last_where(attempt => attempt.outcome == :made)
   if due - latest.visit.day > near_miss_days or not unfinished_gap.has(latest.visit.day) {
     return none
   }
@@ -64,14 +67,16 @@ fn visit_too_soon(trips: [Trip], due: Int, gap: Span?) -> Int? {
 
 // Each planned visit that passes without a dose gives the cause from that day on. A run of visits
 // with one cause makes one wait, since a group can miss hundreds.
-fn split_at_visits(whole: Wait, trips: [Trip], first_day: Int, edit waits: List<Wait>) {
+fn split_at_visits(whole: Wait, attempts: [Attempt], first_day: Int, edit waits: List<Wait>) {
   var rest = whole
-  for at in trips.partition_point(trip => trip.visit.day < whole.span.first)..trips.size {
-    (day, cause) = (trips[at].visit.day, cause_of_missing(trips[at].outcome))
+  for at in attempts.partition_point(
+    attempt => attempt.visit.day < whole.span.first
+  )..attempts.size {
+    (day, cause) = (attempts[at].visit.day, cause_of_missing(attempts[at].outcome))
     if day > whole.span.last { break }
 
     // Of two visits on one day, only the first could have been made.
-    if cause == rest.cause or (at > 0 and trips[at - 1].visit.day == day) { continue }
+    if cause == rest.cause or (at > 0 and attempts[at - 1].visit.day == day) { continue }
     if day > max(rest.span.first, first_day) {
       waits.push(Wait { ..rest, span: Span { first: rest.span.first, last: day - 1 } })
     }

@@ -1,17 +1,17 @@
 import ./course { six_ten_fourteen }
 import ./register { Turnout }
-import ./trips { PlannedVisit }
+import ./trips { VillageVisit }
 
 // The waits of four children who were born on day 0, and so are first due on day 42.
 fn waits_with(visits: [(Int, Outcome)], turnout: Turnout = 100, last_day: Int = 300) -> List<Text> {
-  var register = Register(six_ten_fourteen()), trips = List<Trip>()
+  var register = Register(six_ten_fourteen()), attempts = List<Attempt>()
   register.add_births(0, 4)
   for number, (day, outcome) in visits {
-    trips.push(Trip { visit: PlannedVisit { village: 1, number, day }, outcome })
+    attempts.push(Attempt { visit: VillageVisit { village: 1, number, day }, outcome })
     if outcome == :made { _ = register.hold_visit(day, turnout) }
   }
 
-  in_register(register, trips, Span { first: 0, last: last_day }).map(wait => {
+  in_register(register, attempts, Span { first: 0, last: last_day }).map(wait => {
     "{wait.children} {wait.cause.name} {wait.span.first}-{wait.span.last}"
   })
 }

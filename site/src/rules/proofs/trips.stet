@@ -1,11 +1,16 @@
 part of trips
 
-// No two villages share an id, so picking trips by it gives a village its own and no others.
-pub proof fn each_village_has_its_own(all: [Trip], plan: Plan, span: Span, village: Village) {
+// No two villages share an id, so picking attempts by it gives a village its own and no others.
+pub proof fn each_village_has_its_own(all: [Attempt], plan: Plan, span: Span, village: Village) {
   require plan.has_distinct_villages() and plan.villages.has(village)
-  require lists_each_visit(all.map(trip => trip.visit), plan.villages, span)
+  require lists_each_visit(all.map(attempt => attempt.visit), plan.villages, span)
   require are_well_decided(all, plan.closures)
-  claim are_trips_to(village, all.filter(trip => trip.visit.village == village.id), plan, span)
+  claim are_attempts_at(
+    village,
+    all.filter(attempt => attempt.visit.village == village.id),
+    plan,
+    span,
+  )
 
   prove every later in 0..all.size {
     every earlier in 0..later {
