@@ -1,7 +1,7 @@
 // The plan's troubles, ranked by the waiting that they cause.
 import ./days { Span }
-import ./forecast { Outlook, Stop }
-import ./joint { Joint, JointStop }
+import ./forecast { Outlook, Report }
+import ./joint { Joint, JointReport }
 import ./plan { Name, Plan, Village }
 import ./trips { VillageVisit }
 import ./waits { Cause }
@@ -26,17 +26,17 @@ pub fn in_plan(plan: Plan, now: Joint, today: Int) -> List<Finding> {
 }
 
 fn in_village(village: Village, now: Joint, year: Span, today: Int) -> List<Finding> {
-  (all, outlooks) = (now.stops_in(village.id), now.outlooks(village.id))
+  (all, outlooks) = (now.reports_in(village.id), now.outlooks(village.id))
   names = now.forecasts.map(own => own.vaccine.name)
   Cause.all.filter_map(cause => {
-    stops = all.filter(stop => stop.problem() == cause)
-    costs = stops.map(stop => (stop.visit, cost_to_all(stop, outlooks, year)))
+    reports = all.filter(report => report.problem() == cause)
+    costs = reports.map(report => (report.visit, cost_to_all(report, outlooks, year)))
     (worst, _) = try costs.max_by(((visit, cost)) => (visit.day >= today, cost))
     Finding {
       village_name: village.name,
       cause,
-      visits: stops.size,
-      vaccines: names.filter(name => stops.any(stop => stop.troubled().has(name))),
+      visits: reports.size,
+      vaccines: names.filter(name => reports.any(report => report.troubled().has(name))),
       child_days: costs.sum(((_, cost)) => cost),
       worst,
     }
@@ -44,22 +44,22 @@ fn in_village(village: Village, now: Joint, year: Span, today: Int) -> List<Find
 }
 
 // `outlooks` has the village's for each vaccine.
-fn cost_to_all(joint: JointStop, outlooks: [Outlook], year: Span) -> Int {
+fn cost_to_all(joint: JointReport, outlooks: [Outlook], year: Span) -> Int {
   var child_days = 0
-  for at, stop in joint.stops { child_days += cost_of(stop, outlooks[at], year) }
+  for at, report in joint.reports { child_days += cost_of(report, outlooks[at], year) }
   child_days
 }
 
 // A visit that isn't made is charged for the days until the next one that's planned.
-fn cost_of(stop: Stop, outlook: Outlook, year: Span) -> Int {
-  cause = stop.problem() else return 0
+fn cost_of(report: Report, outlook: Outlook, year: Span) -> Int {
+  cause = report.problem() else return 0
   if cause == :too_soon {
-    caused = outlook.waits.filter(wait => wait.visit == stop.visit.number)
+    caused = outlook.waits.filter(wait => wait.visit == report.visit.number)
     return caused.sum(wait => wait.child_days_in(year))
   }
 
-  at = outlook.stops.find(stop) else panic("the stop is this village's")
-  until = outlook.stops.get(at + 1)?.visit.day else year.last + 1
-  charged = Span { first: stop.visit.day, last: until - 1 }
+  at = outlook.reports.find(report) else panic("the report is this village's")
+  until = outlook.reports.get(at + 1)?.visit.day else year.last + 1
+  charged = Span { first: report.visit.day, last: until - 1 }
   outlook.waits.sum(wait => if wait.cause == cause { wait.child_days_in(charged) } else { 0 })
 }

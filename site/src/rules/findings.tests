@@ -19,9 +19,9 @@ test "a visit that's too soon isn't charged for the children who stay at home" {
   // Those whom it turns away on 6 July wait from the 9th until 3 August, which is 25 days.
   var plan = plan_of([Village { ..village(1, :every_4_weeks, on(6, 8), births: 30), turnout: 50 }])
   plan.move_visit(1, 0, on(6, 11), :single)
-  stop = sole_forecast(plan).outlooks[0].stop(1) else panic("there's no visit in July")
-  turned_away = stop.turned_away else panic("it isn't too soon")
-  expect stop.given < stop.due.sum()
+  report = sole_forecast(plan).outlooks[0].report(1) else panic("there's no visit in July")
+  turned_away = report.turned_away else panic("it isn't too soon")
+  expect report.given < report.due.sum()
   expect costs_in(plan) == [(Cause.too_soon, turned_away.children * 25)]
 }
 
@@ -64,7 +64,7 @@ test "the lines add up the child-days that each vaccine has alone, and count a v
   plan = scenario.plan_with(others)
   singles = plan.vaccines.map(vaccine => plan.with_only(vaccine))
   alone = singles.map(single => in_plan(single, joint.of_plan(single), on(1, 1)))
-  all_stops = singles.flat_map(single => sole_forecast(single).stops())
+  all_reports = singles.flat_map(single => sole_forecast(single).reports())
   lines = in_plan(plan, joint.of_plan(plan), on(1, 1))
   expect lines.size == Set.of(alone.flat_map(own => own.map(subject))).size
   for line in lines {
@@ -72,11 +72,11 @@ test "the lines add up the child-days that each vaccine has alone, and count a v
     expect line.child_days == parts.sum(part => part.child_days)
     expect line.vaccines == parts.flat_map(part => part.vaccines)
 
-    marked = all_stops.filter(stop => {
-      stop.visit.village == line.worst.village and stop.problem() == line.cause
+    marked = all_reports.filter(report => {
+      report.visit.village == line.worst.village and report.problem() == line.cause
     })
 
-    expect line.visits == Set.of(marked.map(stop => stop.visit)).size
+    expect line.visits == Set.of(marked.map(report => report.visit)).size
   }
 }
 

@@ -1,5 +1,16 @@
 // Puts the rules together, to say what a plan leads to for one vaccine, in each village and at each
 // visit.
+//
+// A visit gathers facts on its way here, and has a name at each stage:
+//
+//   schedule.Visit       Its number and its day.
+//   trips.VillageVisit   That, and its village.
+//   trips.Attempt        That, and whether it's made, or is lost to a closure or a clash.
+//   progress.Tally       That, and how many children are due for one vaccine and have it.
+//   Report               That, and what to pack, who just misses it, and their next chance.
+//   joint.JointReport    A Report for each of the plan's vaccines.
+//
+// A trip, as in `trips.Trip`, is always a visit that's made.
 import ./births
 import ./days { Span, is_first_of_month, month_number }
 import ./delay { Delay }
@@ -18,11 +29,11 @@ const look_ahead_days = 2 * near_miss_days
 
 pub data TurnedAway { children: Int, days_short: Int }
 
-// A planned visit in the year, and what comes of it. `due` has a count for each dose. The trips
-// before and after it are the nearest that are really made. `previous_trip` is in the year, and
-// `next_trip` is none only if there's none for over a year. `nearly_due` counts the children, born
-// by then, who come due in the week after it, and are left to wait for the next trip.
-pub type Stop {
+// What comes of a visit in the year, for one vaccine. `due` has a count for each dose.
+// `previous_trip` is in the year, and `next_trip` is none only if there's none for over a year.
+// `nearly_due` counts the children, born by then, who come due in the week after it, and are left
+// to wait for the next trip.
+pub type Report {
   pub readonly vaccine: Name,
   pub readonly visit: VillageVisit,
   pub readonly outcome: Outcome,
@@ -37,33 +48,34 @@ pub type Stop {
   // No trip sets out with fewer doses than there are children due.
   claim @outcome != :made or @pack.doses >= @due.sum()
 
+// What the year holds for one village.
 pub type Outlook {
   pub readonly village: Village,
   pub readonly register: Register,
-  pub readonly stops: List<Stop>,
+  pub readonly reports: List<Report>,
   pub readonly waits: List<Wait>,
   pub readonly delay: Delay,
 }
-  // The stops are the village's own visits, once each and earliest first.
-  claim every stop in @stops { is_visit_to(@village, stop.visit) }
-  claim every later in 0..@stops.size {
-    every earlier in 0..later { @stops[earlier].visit.comes_before(@stops[later].visit) }
+  // The reports are of the village's own visits, once each and earliest first.
+  claim every report in @reports { is_visit_to(@village, report.visit) }
+  claim every later in 0..@reports.size {
+    every earlier in 0..later { @reports[earlier].visit.comes_before(@reports[later].visit) }
   }
-  // A stop's children due, dose by dose, and its doses given, are those of the register.
-  claim every stop in @stops {
-    matches(@register, stop.visit.day, stop.outcome, stop.due, stop.given)
+  // A report's children due, dose by dose, and its doses given, are those of the register.
+  claim every report in @reports {
+    matches(@register, report.visit.day, report.outcome, report.due, report.given)
   }
-  // A trip that's made gives doses to the turnout's share of those due, to within one child.
-  claim every stop in @stops {
-    if stop.outcome == :made {
-      -100 < stop.given * 100 - stop.due.sum() * @village.turnout < 100
+  // A visit that's made gives doses to the turnout's share of those due, to within one child.
+  claim every report in @reports {
+    if report.outcome == :made {
+      -100 < report.given * 100 - report.due.sum() * @village.turnout < 100
     } else {
-      stop.given == 0
+      report.given == 0
     }
   }
-  // Whoever is left without a dose is still due at the next stop.
-  claim every at in 1..@stops.size {
-    @stops[at].due.sum() >= @stops[at - 1].due.sum() - @stops[at - 1].given
+  // Whoever is left without a dose is still due at the next visit.
+  claim every at in 1..@reports.size {
+    @reports[at].due.sum() >= @reports[at - 1].due.sum() - @reports[at - 1].given
   }
 
 pub data Forecast { vaccine: Vaccine, outlooks: List<Outlook>, delay: Delay }
@@ -82,9 +94,9 @@ pub fn of_vaccine(plan: Plan, vaccine: Vaccine) -> Forecast {
   claim every outlook in result.outlooks { outlook.has_its_births(plan.year()) }
   claim every outlook in result.outlooks { outlook.has_each_visit_in(plan.year()) }
   claim every outlook in result.outlooks { outlook.keeps_off_closed_roads(plan.closures) }
-  claim every outlook in result.outlooks { outlook.has_doses_only_at_stops(plan.year()) }
+  claim every outlook in result.outlooks { outlook.has_doses_only_on_trips(plan.year()) }
   claim every outlook in result.outlooks {
-    every stop in outlook.stops { stop.is_packed_for(vaccine) }
+    every report in outlook.reports { report.is_packed_for(vaccine) }
   }
 
   claim have_one_trip_a_day(result.outlooks)
@@ -121,9 +133,9 @@ fn outlook_of(village: Village, own_attempts: [Attempt], plan: Plan, vaccine: Va
   claim result.has_its_births(plan.year())
   claim result.has_each_visit_in(plan.year())
   claim result.keeps_off_closed_roads(plan.closures)
-  claim result.has_doses_only_at_stops(plan.year())
-  claim every stop in result.stops { stop.is_packed_for(vaccine) }
-  claim result.has_stops_for(own_attempts, plan.year())
+  claim result.has_doses_only_on_trips(plan.year())
+  claim every report in result.reports { report.is_packed_for(vaccine) }
+  claim result.has_reports_for(own_attempts, plan.year())
   claim result.is_visited_only_by(own_attempts)
 
   year = plan.year()
@@ -132,59 +144,59 @@ fn outlook_of(village: Village, own_attempts: [Attempt], plan: Plan, vaccine: Va
   all_waits = waits.in_register(followed.register, own_attempts, period)
   higher = plan.villages[..plan.villages.find(village) else panic("the village is in the plan")]
   next_year = trips.first_made_after(year.last, village, higher, plan.closures)
-  stops = followed.tallies.map(tally => {
-    stop_of(tally, year, vaccine, own_attempts, all_waits, next_year)
+  reports = followed.tallies.map(tally => {
+    report_of(tally, year, vaccine, own_attempts, all_waits, next_year)
   })
 
   spec in_year = own_attempts.filter(attempt => year.has(attempt.visit.day))
-  prove stops.size == in_year.size
-  prove every at, stop in stops { in_year[at] == stop.attempt() }
+  prove reports.size == in_year.size
+  prove every at, report in reports { in_year[at] == report.attempt() }
   prove every later in 0..in_year.size {
     every earlier in 0..later { in_year[earlier].visit.comes_before(in_year[later].visit) }
   }
 
-  prove every at, stop in stops { stop.visit == in_year[at].visit }
+  prove every at, report in reports { report.visit == in_year[at].visit }
 
   prove every attempt in own_attempts {
     if year.has(attempt.visit.day) {
-      any stop in stops {
-        stop.visit == attempt.visit and stop.outcome == attempt.outcome
+      any report in reports {
+        report.visit == attempt.visit and report.outcome == attempt.outcome
       }
     }
   }
 
-  prove every stop in stops {
-    own_attempts.has(stop.attempt()) and year.has(stop.visit.day)
+  prove every report in reports {
+    own_attempts.has(report.attempt()) and year.has(report.visit.day)
   }
 
   prove every attempt in own_attempts {
     if year.has(attempt.visit.day) {
-      any stop in stops { stop.attempt() == attempt }
+      any report in reports { report.attempt() == attempt }
     }
   }
 
   prove every day in followed.register.visit_days { can_reach(village, plan.closures, day) }
   outlook = Outlook {
     village,
-    stops,
+    reports,
     delay: delay.of_waits(all_waits, year, 12 * village.monthly_births),
     waits: all_waits,
     register: followed.register,
   }
 
-  proof each_visit_has_a_stop(outlook, own_attempts, plan, year)
+  proof each_visit_has_a_report(outlook, own_attempts, plan, year)
   outlook
 }
 
 // `next_year` is the day of the village's first trip after the year.
-fn stop_of(
+fn report_of(
   tally: Tally,
   year: Span,
   vaccine: Vaccine,
   attempts: [Attempt],
   waits: [Wait],
   next_year: Int?,
-) -> Stop {
+) -> Report {
   claim result.visit == tally.attempt.visit and result.outcome == tally.attempt.outcome
   claim result.due == tally.due and result.given == tally.given
   claim result.is_packed_for(vaccine)
@@ -192,7 +204,7 @@ fn stop_of(
   Attempt { visit, outcome } = tally.attempt
   made_days = attempts.filter(attempt => attempt.outcome == :made).map(attempt => attempt.visit.day)
   next_trip = made_days.first_where(day => day > visit.day) else next_year
-  Stop {
+  Report {
     vaccine: vaccine.name,
     visit,
     outcome,
@@ -222,7 +234,7 @@ fn nearly_due_at(visit: VillageVisit, next_trip: Int?, waits: [Wait]) -> Int {
 }
 
 // What has gone wrong with a visit, if anything has.
-pub fn Stop.problem(self) -> Cause? {
+pub fn Report.problem(self) -> Cause? {
   match @outcome {
     :road_closed => :closure
     :bike_taken => :clash
@@ -230,10 +242,10 @@ pub fn Stop.problem(self) -> Cause? {
   }
 }
 
-pub fn Stop.has_been_made(self, today: Int) -> Bool { @outcome == :made and @visit.day < today }
+pub fn Report.has_been_made(self, today: Int) -> Bool { @outcome == :made and @visit.day < today }
 
-pub fn Outlook.stop(self, number: Int) -> Stop? {
-  @stops.first_where(stop => stop.visit.number == number)
+pub fn Outlook.report(self, number: Int) -> Report? {
+  @reports.first_where(report => report.visit.number == number)
 }
 
 pub fn Forecast.outlook(self, village: Int) -> read Outlook? {
@@ -241,8 +253,8 @@ pub fn Forecast.outlook(self, village: Int) -> read Outlook? {
 }
 
 // Every village's visits, earliest first.
-pub fn Forecast.stops(self) -> List<Stop> {
-  @outlooks.flat_map(outlook => outlook.stops).sorted_by(stop => stop.visit.day)
+pub fn Forecast.reports(self) -> List<Report> {
+  @outlooks.flat_map(outlook => outlook.reports).sorted_by(report => report.visit.day)
 }
 
 // The rest of this file spells out what `of_vaccine` claims.
@@ -257,36 +269,36 @@ pub spec fn Outlook.has_its_births(self, year: Span) -> Bool {
   }
 }
 
-// Each of the village's visits in the year has a stop, and no other does.
+// Each of the village's visits in the year has a report, and no other does.
 pub spec fn Outlook.has_each_visit_in(self, year: Span) -> Bool {
-  (every stop in @stops { year.has(stop.visit.day) }) and every visit: VillageVisit {
+  (every report in @reports { year.has(report.visit.day) }) and every visit: VillageVisit {
     if is_visit_to(@village, visit) and year.has(visit.day) {
-      any stop in @stops { stop.visit == visit }
+      any report in @reports { report.visit == visit }
     }
   }
 }
 
-// A stop is lost to a closure just if its road is closed. Even before the year, no dose is counted
+// A visit is lost to a closure just if its road is closed. Even before the year, no dose is counted
 // but on a day when the village has a visit and its road is open.
 pub spec fn Outlook.keeps_off_closed_roads(self, closures: [Closure]) -> Bool {
-  (every stop in @stops {
-    (stop.outcome == :road_closed) == is_road_closed(closures, @village.id, stop.visit.day)
+  (every report in @reports {
+    (report.outcome == :road_closed) == is_road_closed(closures, @village.id, report.visit.day)
   })
     and every group in @register.groups {
       every day in group.doses { can_reach(@village, closures, day) }
     }
 }
 
-pub spec fn Outlook.has_doses_only_at_stops(self, year: Span) -> Bool {
+pub spec fn Outlook.has_doses_only_on_trips(self, year: Span) -> Bool {
   every group in @register.groups {
     every day in group.doses {
-      day < year.first or any stop in @stops { stop.is_made_on(day) }
+      day < year.first or any report in @reports { report.is_made_on(day) }
     }
   }
 }
 
 // A trip has whole vials for the children due and the spare, rounded as the vaccine says.
-pub spec fn Stop.is_packed_for(self, vaccine: Vaccine) -> Bool {
+pub spec fn Report.is_packed_for(self, vaccine: Vaccine) -> Bool {
   children = if @outcome == :made { @due.sum() } else { 0 }
   @vaccine == vaccine.name and @pack.is_right_for(children, vaccine)
 }
@@ -295,10 +307,10 @@ pub spec fn Stop.is_packed_for(self, vaccine: Vaccine) -> Bool {
 pub spec fn have_one_trip_a_day(outlooks: [Outlook]) -> Bool {
   every outlook in outlooks {
     every other in outlooks {
-      every stop in outlook.stops {
-        every rival in other.stops {
-          if stop.outcome == :made and rival.is_made_on(stop.visit.day) {
-            rival.visit == stop.visit
+      every report in outlook.reports {
+        every rival in other.reports {
+          if report.outcome == :made and rival.is_made_on(report.visit.day) {
+            rival.visit == report.visit
           }
         }
       }
@@ -320,21 +332,21 @@ pub spec fn are_dosed_on_different_days(outlooks: [Outlook]) -> Bool {
 // A visit is only refused the motorbike if another really has it.
 pub spec fn lose_the_motorbike_only_to_a_trip(outlooks: [Outlook]) -> Bool {
   every outlook in outlooks {
-    every stop in outlook.stops {
-      stop.outcome != :bike_taken or have_trip_on(outlooks, stop.visit.day)
+    every report in outlook.reports {
+      report.outcome != :bike_taken or have_trip_on(outlooks, report.visit.day)
     }
   }
 }
 
 spec fn have_trip_on(outlooks: [Outlook], day: Int) -> Bool {
   any outlook in outlooks {
-    any stop in outlook.stops { stop.is_made_on(day) }
+    any report in outlook.reports { report.is_made_on(day) }
   }
 }
 
-spec fn Stop.is_made_on(self, day: Int) -> Bool { @outcome == :made and @visit.day == day }
+spec fn Report.is_made_on(self, day: Int) -> Bool { @outcome == :made and @visit.day == day }
 
-spec fn Stop.attempt(self) -> Attempt { Attempt { visit: @visit, outcome: @outcome } }
+spec fn Report.attempt(self) -> Attempt { Attempt { visit: @visit, outcome: @outcome } }
 
 spec fn Outlook.is_visited_only_by(self, attempts: [Attempt]) -> Bool {
   every day in @register.visit_days {
@@ -344,12 +356,14 @@ spec fn Outlook.is_visited_only_by(self, attempts: [Attempt]) -> Bool {
   }
 }
 
-// The stops are just those of the attempts at this village in the year.
-spec fn Outlook.has_stops_for(self, attempts: [Attempt], year: Span) -> Bool {
-  (every stop in @stops { attempts.has(stop.attempt()) and year.has(stop.visit.day) })
+// The reports are just those of the attempts at this village in the year.
+spec fn Outlook.has_reports_for(self, attempts: [Attempt], year: Span) -> Bool {
+  (every report in @reports {
+    attempts.has(report.attempt()) and year.has(report.visit.day)
+  })
     and every attempt in attempts {
       if attempt.visit.village == @village.id and year.has(attempt.visit.day) {
-        any stop in @stops { stop.attempt() == attempt }
+        any report in @reports { report.attempt() == attempt }
       }
     }
 }

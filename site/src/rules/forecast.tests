@@ -26,12 +26,13 @@ test "putting one visit off by three days makes the next one too soon" {
   var plan = plan_of([village(1, :every_4_weeks, on(6, 8), births: 30)])
   plan.move_visit(1, 0, on(6, 11), :single)
   forecast = sole_forecast(plan)
-  [stop] = forecast.stops().filter(stop => stop.problem() is not none) else panic("not just one")
+  [report] =
+    forecast.reports().filter(report => report.problem() is not none) else panic("not just one")
 
   // Those who had dose 1 on 11 June were born from 31 March to 30 April, and those who had dose 2
   // from 3 to 30 March. March has 30 births in its 31 days.
-  expect stop.visit.day == on(7, 6) and stop.next_trip == on(8, 3)
-  expect stop.turned_away == TurnedAway { children: 31 + 27, days_short: 3 }
+  expect report.visit.day == on(7, 6) and report.next_trip == on(8, 3)
+  expect report.turned_away == TurnedAway { children: 31 + 27, days_short: 3 }
   expect forecast.delay.child_days[Int(Cause.too_soon)] == 58 * 25
 }
 
@@ -41,7 +42,7 @@ test "a visit on the year's last day is too soon, unless one follows within a we
   (following, days_short) = each((14, none), (15, some(7)))
   plan.move_visit(1, 1, on(12, 31), :single)
   plan.move_visit(1, 2, days.of(2028, 1, following), :single)
-  expect sole_forecast(plan).stops()[12].turned_away?.days_short == days_short
+  expect sole_forecast(plan).reports()[12].turned_away?.days_short == days_short
 }
 
 test "a trip is only just too early for children whom the next one can dose" {
@@ -51,14 +52,15 @@ test "a trip is only just too early for children whom the next one can dose" {
   plan.vaccines[0].course.doses.truncate(1)
   plan.move_visit(1, 1, on(5, 17), :single)
   outlook = sole_forecast(plan).outlooks[0]
-  expect outlook.stop(0)?.next_trip == on(5, 17) and outlook.stop(0)?.nearly_due == 2
-  expect outlook.stop(1)?.nearly_due == 7
+  expect outlook.report(0)?.next_trip == on(5, 17) and outlook.report(0)?.nearly_due == 2
+  expect outlook.report(1)?.nearly_due == 7
 }
 
 test "nothing is packed for a trip that isn't made" {
   closure = Closure { id: 1, village: none, first: on(1, 1), last: on(1, 31) }
-  stops = sole_forecast(plan_of([village(1, :monthly_date, on(1, 5))], closures: [closure])).stops()
-  expect stops[0].due.sum() > 0 and stops[0].pack.doses == 0
+  reports =
+    sole_forecast(plan_of([village(1, :monthly_date, on(1, 5))], closures: [closure])).reports()
+  expect reports[0].due.sum() > 0 and reports[0].pack.doses == 0
 }
 
 test "a late visit's next chance is found, however long its road is closed" {
@@ -70,14 +72,15 @@ test "a late visit's next chance is found, however long its road is closed" {
     (days.of(2100, 1, 1), days.of(2100, 1, 5)),
   )
   closure = Closure { id: 1, village: 1, first: on(12, 1), last: reopens - 1 }
-  stops = sole_forecast(plan_of([village(1, :monthly_date, on(1, 5))], closures: [closure])).stops()
-  expect stops[10].next_trip == next_trip and stops[11].next_trip == next_trip
+  reports =
+    sole_forecast(plan_of([village(1, :monthly_date, on(1, 5))], closures: [closure])).reports()
+  expect reports[10].next_trip == next_trip and reports[11].next_trip == next_trip
 }
 
 test "a late visit's next chance is found when next year's visits have been put off" {
   var plan = plan_of([village(1, :monthly_date, on(1, 5))])
   plan.move_visit(1, 12, days.of(2028, 12, 5), :onward)
-  expect sole_forecast(plan).stops()[11].next_trip == days.of(2028, 12, 5)
+  expect sole_forecast(plan).reports()[11].next_trip == days.of(2028, 12, 5)
 }
 
 test "children who stayed at home before the year are carried over, and packed for in January" {
@@ -89,14 +92,14 @@ test "children who stayed at home before the year are carried over, and packed f
   plan.villages[0].turnout = turnout
   outlook = sole_forecast(plan).outlooks[0]
   expect census.on_day(outlook.register, on(1, 1) - 1).total() == carried_over
-  expect outlook.stops[0].due == [due] and outlook.stops[0].pack.doses == doses
+  expect outlook.reports[0].due == [due] and outlook.reports[0].pack.doses == doses
 }
 
 test "at a low turnout, January finds the whole backlog that the same visits have left" {
   // Each month has to give 3 doses for each of its 100 births. If a fifth of those due come, it
   // settles at 1,500 due. A few in a thousand would be from before the days that are played.
   plan = plan_of([Village { ..village(1, :monthly_date, on(1, 5), births: 100), turnout: 20 }])
-  expect 1_485 <= sole_forecast(plan).stops()[0].due.sum() <= 1_515
+  expect 1_485 <= sole_forecast(plan).reports()[0].due.sum() <= 1_515
 }
 
 test "a visit isn't too early for children who aren't born yet, in June or in December" {
@@ -104,8 +107,8 @@ test "a visit isn't too early for children who aren't born yet, in June or in De
   plan.vaccines[0].course = Course { doses: [Dose { min_age: 3 }] }
 
   // Two a day were born on the 26th, 27th and 28th, and come due in the three days after.
-  stops = sole_forecast(plan).stops()
-  expect [stops[5].nearly_due, stops[11].nearly_due] == [6, 6]
+  reports = sole_forecast(plan).reports()
+  expect [reports[5].nearly_due, reports[11].nearly_due] == [6, 6]
 }
 
 // Village 1 has the motorbike on 14 December 2027, and their next visits are on different days.
@@ -120,13 +123,15 @@ test "children who miss the year's last visit to a clash are packed for in the n
   // Dose 1 is due for the 55 born from 6 October to 30 November. The 28 and the 27 before them
   // are still due for doses 2 and 3.
   plan = Plan { ..with_a_december_clash(), start: each(on(7, 1), days.of(2028, 1, 1)) }
-  stop = sole_forecast(plan).outlooks[1].stop(1) else panic("there's no such visit")
-  expect stop.visit.day == days.of(2028, 1, 11) and stop.due.sum() == 110 and stop.pack.doses == 130
+  report = sole_forecast(plan).outlooks[1].report(1) else panic("there's no such visit")
+  expect report.visit.day == days.of(2028, 1, 11)
+    and report.due.sum() == 110
+    and report.pack.doses == 130
 }
 
 test "a visit after the year isn't a next chance if another village has the motorbike" {
   plan = Plan { ..with_a_december_clash(), start: days.of(2026, 12, 1) }
-  expect sole_forecast(plan).outlooks[1].stop(-1)?.next_trip == days.of(2028, 1, 11)
+  expect sole_forecast(plan).outlooks[1].report(-1)?.next_trip == days.of(2028, 1, 11)
 }
 
 // The rest of this file checks the forecast against the slow model, in model.tests.
@@ -143,7 +148,7 @@ fn expect_modeled(forecast: Forecast, plan: Plan) {
   expect forecast.outlooks.map(outlook => outlook.village) == plan.villages
   for at, story in stories {
     outlook = forecast.outlooks[at]
-    expect outlook.stops.map(as_call) == story.calls
+    expect outlook.reports.map(as_call) == story.calls
     expect census.on_day(outlook.register, year.first - 1).total() == story.carried_over
     expect outlook.delay.child_days == child_days_by_cause(story.evenings)
 
@@ -163,19 +168,19 @@ fn child_days_by_cause(evenings: [Evening]) -> List<Int> {
   Cause.all.map(cause => evenings.sum(evening => evening.overdue[Int(cause)]))
 }
 
-fn as_call(stop: Stop) -> Call {
+fn as_call(report: Report) -> Call {
   Call {
-    number: stop.visit.number,
-    day: stop.visit.day,
-    outcome: stop.outcome,
-    due: stop.due,
-    given: stop.given,
-    vials: stop.pack.vials,
-    previous_trip: stop.previous_trip,
-    next_trip: stop.next_trip,
-    turned_away: stop.turned_away?.children else 0,
-    days_short: stop.turned_away?.days_short else 0,
-    nearly_due: stop.nearly_due,
+    number: report.visit.number,
+    day: report.visit.day,
+    outcome: report.outcome,
+    due: report.due,
+    given: report.given,
+    vials: report.pack.vials,
+    previous_trip: report.previous_trip,
+    next_trip: report.next_trip,
+    turned_away: report.turned_away?.children else 0,
+    days_short: report.turned_away?.days_short else 0,
+    nearly_due: report.nearly_due,
   }
 }
 
@@ -201,15 +206,15 @@ test "a new pattern changes nothing that any village's earlier visits found or p
   set_time_limit(120s)
   var plan = scenario.plan()
   today = plan.year().first + offset
-  past = stops_before(today, plan)
+  past = reports_before(today, plan)
   edit schedule = plan.villages[place % plan.villages.size].schedule
   schedule = schedule.changed_from(today, rhythm, on(1, 5)) else panic("refused")
-  expect stops_before(today, plan) == past
+  expect reports_before(today, plan) == past
 }
 
-fn stops_before(day: Int, plan: Plan) -> List<(VillageVisit, Outcome, List<Int>, Int, Pack)> {
-  stops = sole_forecast(plan).stops().filter(stop => stop.visit.day < day)
-  stops.map(stop => (stop.visit, stop.outcome, stop.due, stop.given, stop.pack))
+fn reports_before(day: Int, plan: Plan) -> List<(VillageVisit, Outcome, List<Int>, Int, Pack)> {
+  reports = sole_forecast(plan).reports().filter(report => report.visit.day < day)
+  reports.map(report => (report.visit, report.outcome, report.due, report.given, report.pack))
 }
 
 type Later = Int where 1 <= it <= 11
@@ -225,9 +230,9 @@ test "a visit has the same figures whichever twelve months are shown" (
   var plan = Plan { ..unshifted.plan(), closures: [] }
   plan.villages = [Village { ..plan.villages[0], turnout: 100 }]
   shifted = sole_forecast(Plan { ..plan, start: days.plus_months(plan.start, months) }).outlooks[0]
-  for stop in sole_forecast(plan).stops() {
-    again = shifted.stop(stop.visit.number) else continue
-    expect Call { ..as_call(again), previous_trip: stop.previous_trip } == as_call(stop)
+  for report in sole_forecast(plan).reports() {
+    again = shifted.report(report.visit.number) else continue
+    expect Call { ..as_call(again), previous_trip: report.previous_trip } == as_call(report)
   }
 }
 
@@ -243,8 +248,9 @@ test "the year's first visit finds much the same backlog if the calendar begins 
   set_time_limit(120s)
   var plan = plan_of([Village { ..village(1, rhythm, on(1, 5), births: 200), turnout }])
   plan.vaccines[0].course.doses = List.filled(dose_count, Dose { min_age: 42 })
-  due = sole_forecast(plan).stops().first_where(stop => stop.visit.number == 0)?.due.sum() else 0
-  earlier = sole_forecast(Plan { ..plan, start: days.of(2026, 2, 1) }).outlooks[0].stop(0)
+  due = sole_forecast(plan).reports().first_where(report => report.visit.number == 0)?.due.sum()
+    else 0
+  earlier = sole_forecast(Plan { ..plan, start: days.of(2026, 2, 1) }).outlooks[0].report(0)
   settled = earlier?.due.sum() else panic("that calendar ends with January")
 
   // Turnout is rounded to whole children at each visit, which leaves a few either way.

@@ -1,5 +1,5 @@
 // All of a plan's vaccines together. They go on the same trips, and each follows its own course.
-import ./forecast { Forecast, Outlook, Stop }
+import ./forecast { Forecast, Outlook, Report }
 import ./plan { Name, Plan }
 import ./trips { Outcome, VillageVisit }
 import ./waits { Cause }
@@ -7,16 +7,16 @@ import ./waits { Cause }
 // There's a forecast for each vaccine, in the plan's order.
 pub data Joint { forecasts: List<Forecast> }
 
-// A planned visit in the year. `stops` has what it comes to for each vaccine, in the plan's order.
-// They count the same children, so their counts mustn't be added up.
-pub type JointStop {
+// What comes of a visit in the year. `reports` has one for each vaccine, in the plan's order. They
+// count the same children, so their counts mustn't be added up.
+pub type JointReport {
   pub readonly visit: VillageVisit,
   pub readonly outcome: Outcome,
   pub readonly previous_trip: Int?,
   pub readonly next_trip: Int?,
-  pub readonly stops: List<Stop>,
+  pub readonly reports: List<Report>,
 }
-  claim every stop in @stops { stop.visit == @visit and stop.outcome == @outcome }
+  claim every report in @reports { report.visit == @visit and report.outcome == @outcome }
 
 pub fn of_plan(plan: Plan) -> Joint {
   require plan.has_distinct_villages()
@@ -47,51 +47,52 @@ pub fn Joint.outlooks(self, village: Int) -> List<Outlook> {
 }
 
 // A village's visits, earliest first.
-pub fn Joint.stops_in(self, village: Int) -> List<JointStop> {
+pub fn Joint.reports_in(self, village: Int) -> List<JointReport> {
   outlook = @forecasts.first()?.outlook(village) else return []
-  outlook.stops.map(stop => @joined_with(stop))
+  outlook.reports.map(report => @joined_with(report))
 }
 
-pub fn Joint.stop(self, village: Int, number: Int) -> JointStop? {
-  @joined_with(try @forecasts.first()?.outlook(village)?.stop(number))
+pub fn Joint.report(self, village: Int, number: Int) -> JointReport? {
+  @joined_with(try @forecasts.first()?.outlook(village)?.report(number))
 }
 
-fn Joint.joined_with(self, first: Stop) -> JointStop {
+fn Joint.joined_with(self, first: Report) -> JointReport {
   // No vaccine is left out, and each has its own forecast's figures for this very visit.
-  claim result.stops.size == @forecasts.size and every at, stop in result.stops {
-    any outlook in @forecasts[at].outlooks { outlook.stops.has(stop) }
+  claim result.reports.size == @forecasts.size and every at, report in result.reports {
+    any outlook in @forecasts[at].outlooks { outlook.reports.has(report) }
   }
 
   (visit, outcome) = (first.visit, first.outcome)
-  stops = @forecasts.map(own => {
-    own.outlook(visit.village)?.stops.first_where(it => it.visit == visit and it.outcome == outcome)
+  reports = @forecasts.map(own => {
+    own.outlook(visit.village)?.reports
+        .first_where(it => it.visit == visit and it.outcome == outcome)
       else panic("the vaccines go on the same trips")
   })
 
-  JointStop {
+  JointReport {
     visit,
     outcome,
     previous_trip: first.previous_trip,
     next_trip: first.next_trip,
-    stops,
+    reports,
   }
 }
 
 // What has gone wrong with a visit, if anything has for any vaccine.
-pub fn JointStop.problem(self) -> Cause? {
-  claim (result is none) == every stop in @stops { stop.problem() is none }
+pub fn JointReport.problem(self) -> Cause? {
+  claim (result is none) == every report in @reports { report.problem() is none }
   claim if @outcome == :made {
-    (result == :too_soon) == any stop in @stops { stop.turned_away is not none }
+    (result == :too_soon) == any report in @reports { report.turned_away is not none }
   }
 
-  @stops.first_where(stop => stop.problem() is not none)?.problem()
+  @reports.first_where(report => report.problem() is not none)?.problem()
 }
 
 // The vaccines that it has gone wrong for.
-pub fn JointStop.troubled(self) -> List<Name> {
-  @stops.filter(stop => stop.problem() is not none).map(stop => stop.vaccine)
+pub fn JointReport.troubled(self) -> List<Name> {
+  @reports.filter(report => report.problem() is not none).map(report => report.vaccine)
 }
 
-pub fn JointStop.has_been_made(self, today: Int) -> Bool {
+pub fn JointReport.has_been_made(self, today: Int) -> Bool {
   @outcome == :made and @visit.day < today
 }

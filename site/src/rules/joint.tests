@@ -3,9 +3,9 @@ import ./findings
 import ./forecast { TurnedAway }
 import ./remedies
 
-// A stop's children, and what it's marked for.
-fn counts_of(stop: Stop) -> (VillageVisit, Outcome, List<Int>, Int, TurnedAway?, Int) {
-  (stop.visit, stop.outcome, stop.due, stop.given, stop.turned_away, stop.nearly_due)
+// A report's children, and what it's marked for.
+fn counts_of(report: Report) -> (VillageVisit, Outcome, List<Int>, Int, TurnedAway?, Int) {
+  (report.visit, report.outcome, report.due, report.given, report.turned_away, report.nearly_due)
 }
 
 test "rounding to the nearest vial changes only that vaccine's packs" (
@@ -21,7 +21,7 @@ test "rounding to the nearest vial changes only that vaccine's packs" (
   (earlier, later) = (of_plan(plan), of_plan(changed))
   for at, own in later.forecasts {
     if at != chosen { expect own == earlier.forecasts[at] }
-    expect own.stops().map(counts_of) == earlier.forecasts[at].stops().map(counts_of)
+    expect own.reports().map(counts_of) == earlier.forecasts[at].reports().map(counts_of)
     expect own.delay == earlier.forecasts[at].delay
   }
 
@@ -30,8 +30,8 @@ test "rounding to the nearest vial changes only that vaccine's packs" (
   expect findings.in_plan(changed, later, today) == lines
 
   worst = lines.first()?.worst else return
-  stop_before = earlier.stop(worst.village, worst.number) else panic("it's in the year")
-  stop_after = later.stop(worst.village, worst.number) else panic("it's in the year")
-  expect remedies.for_stop(changed, later, stop_after, today)
-    == remedies.for_stop(plan, earlier, stop_before, today)
+  report_before = earlier.report(worst.village, worst.number) else panic("it's in the year")
+  report_after = later.report(worst.village, worst.number) else panic("it's in the year")
+  expect remedies.for_visit(changed, later, report_after, today)
+    == remedies.for_visit(plan, earlier, report_before, today)
 }

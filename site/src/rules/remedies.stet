@@ -3,8 +3,8 @@
 // vaccine.
 import ./course { Course }
 import ./days { Day, Span }
-import ./forecast { Stop }
-import ./joint { Joint, JointStop }
+import ./forecast { Report }
+import ./joint { Joint, JointReport }
 import ./patterns { Rhythm }
 import ./plan { Name, Plan, Village }
 import ./savings
@@ -30,8 +30,8 @@ pub data Remedy {
 const most_offered = 2
 
 // The best remedies for a visit, best first. `now` is what the plan leads to.
-pub fn for_stop(plan: Plan, now: Joint, stop: JointStop, today: Int) -> List<Remedy> {
-  claim if stop.outcome == :made and stop.visit.day < today { result.is_empty() }
+pub fn for_visit(plan: Plan, now: Joint, report: JointReport, today: Int) -> List<Remedy> {
+  claim if report.outcome == :made and report.visit.day < today { result.is_empty() }
   claim every remedy in result { remedy.change.day_for(remedy.visit) >= today }
 
   // No other village loses a trip in the two years without being named.
@@ -43,12 +43,12 @@ pub fn for_stop(plan: Plan, now: Joint, stop: JointStop, today: Int) -> List<Rem
     )
   }
 
-  if stop.problem() is none or stop.has_been_made(today) { return [] }
+  if report.problem() is none or report.has_been_made(today) { return [] }
   past_trips = trips.made_in(plan, days.past(today))
   span = savings.both_years(plan.year())
   made = trips.made_in(plan, span)
   var remedies = List<Remedy>()
-  for change in all_ideas(plan, stop, today) {
+  for change in all_ideas(plan, report, today) {
     invariant every remedy in remedies { remedy.change.day_for(remedy.visit) >= today }
     invariant every remedy in remedies {
       remedy.names_all_who_lose(
@@ -58,7 +58,7 @@ pub fn for_stop(plan: Plan, now: Joint, stop: JointStop, today: Int) -> List<Rem
       )
     }
 
-    changed = applied(plan, stop.visit, change)
+    changed = applied(plan, report.visit, change)
 
     // A lost visit's later ones can be past too, and have been made.
     if trips.made_in(changed, days.past(today)) != past_trips { continue }
@@ -69,8 +69,9 @@ pub fn for_stop(plan: Plan, now: Joint, stop: JointStop, today: Int) -> List<Rem
     })
 
     if child_days_saved > 0 {
-      trips_taken = taken_by(stop.visit.village, plan.villages, made, trips.made_in(changed, span))
-      remedies.push(Remedy { visit: stop.visit, change, child_days_saved, losses, trips_taken })
+      trips_taken =
+        taken_by(report.visit.village, plan.villages, made, trips.made_in(changed, span))
+      remedies.push(Remedy { visit: report.visit, change, child_days_saved, losses, trips_taken })
     }
   }
 
@@ -120,14 +121,14 @@ fn applied(plan: Plan, visit: VillageVisit, change: Change) -> Plan {
 }
 
 // Each change that would be tried for any of the vaccines alone, once.
-fn all_ideas(plan: Plan, joint: JointStop, today: Int) -> List<Change> {
+fn all_ideas(plan: Plan, joint: JointReport, today: Int) -> List<Change> {
   proved require not joint.has_been_made(today)
   claim every change in result { change.day_for(joint.visit) >= today }
 
   var changes = List<Change>()
-  for at, stop in joint.stops {
-    if stop.problem() is none { continue }
-    for change in ideas(plan, plan.vaccines[at].course, stop, today) {
+  for at, report in joint.reports {
+    if report.problem() is none { continue }
+    for change in ideas(plan, plan.vaccines[at].course, report, today) {
       if not changes.has(change) { changes.push(change) }
     }
   }
@@ -135,12 +136,12 @@ fn all_ideas(plan: Plan, joint: JointStop, today: Int) -> List<Change> {
   changes
 }
 
-fn ideas(plan: Plan, course: Course, stop: Stop, today: Int) -> List<Change> {
-  proved require not stop.has_been_made(today)
-  claim every change in result { change.day_for(stop.visit) >= today }
+fn ideas(plan: Plan, course: Course, report: Report, today: Int) -> List<Change> {
+  proved require not report.has_been_made(today)
+  claim every change in result { change.day_for(report.visit) >= today }
 
-  day = stop.visit.day
-  starts: List<(Int, Int)> = match stop.turned_away {
+  day = report.visit.day
+  starts: List<(Int, Int)> = match report.turned_away {
     some(turned_away) => [(day + turned_away.days_short, 1)]
     none => [(max(day + 1, today), 1), (day - 1, -1)]
   }
@@ -150,17 +151,17 @@ fn ideas(plan: Plan, course: Course, stop: Stop, today: Int) -> List<Change> {
   year = plan.year()
   last = if day < today { savings.year_after(year).last } else { year.last }
   still_to_come = Span { first: max(year.first, today), last }
-  earlier = plan.village(stop.visit.village)?.schedule.day_before(stop.visit.number)
+  earlier = plan.village(report.visit.village)?.schedule.day_before(report.visit.number)
   var changes = List<Change>()
   for (from, step) in starts {
-    free = free_day(plan, stop.visit.village, still_to_come, from, step) else continue
+    free = free_day(plan, report.visit.village, still_to_come, from, step) else continue
     changes.push(:move(free, with_later: false))
 
     // Bringing the later visits back past an earlier one would slip an extra trip into the year.
     if free > (earlier else free) { changes.push(:move(free, with_later: true)) }
   }
 
-  if stop.problem() == :too_soon and better_rhythm(plan, course, stop.visit) is some(rhythm) {
+  if report.problem() == :too_soon and better_rhythm(plan, course, report.visit) is some(rhythm) {
     changes.push(:repeat(rhythm))
   }
 

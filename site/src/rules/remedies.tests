@@ -9,15 +9,18 @@ import ./samples { bcg, on, pentavalent, plan_of, trial, village }
 import ./schedule { Schedule }
 
 // Every village's visits, earliest first.
-fn all_stops(plan: Plan, now: Joint) -> List<JointStop> {
-  plan.villages.flat_map(village => now.stops_in(village.id)).sorted_by(stop => stop.visit.day)
+fn all_reports(plan: Plan, now: Joint) -> List<JointReport> {
+  plan.villages
+    .flat_map(village => now.reports_in(village.id))
+    .sorted_by(report => report.visit.day)
 }
 
 fn changes_for(plan: Plan, village: Int, day: Int) -> List<Change> {
   now = joint.of_plan(plan)
-  stop = all_stops(plan, now)
-    .first_where(stop => stop.visit.village == village and stop.visit.day == day)
-  for_stop(plan, now, stop else panic("no visit that day"), on(1, 1)).map(remedy => remedy.change)
+  report = all_reports(plan, now)
+    .first_where(report => report.visit.village == village and report.visit.day == day)
+  for_visit(plan, now, report else panic("no visit that day"), on(1, 1))
+    .map(remedy => remedy.change)
 }
 
 fn taken(remedy: Remedy, plan: Plan) -> Plan {
@@ -68,8 +71,8 @@ test "a visit that was dropped on its own village's last isn't offered a move th
   var plan = plan_of([village(1, :every_5_weeks, on(1, 12), births: 30)])
   plan.move_visit(1, 2, on(2, 16), :single)
   now = joint.of_plan(plan)
-  stop = now.stop(1, 2) else panic("it's in February")
-  offered = for_stop(plan, now, stop, on(1, 1))
+  report = now.report(1, 2) else panic("it's in February")
+  offered = for_visit(plan, now, report, on(1, 1))
   expect not offered.is_empty() and offered.all(remedy => is_made_after(remedy, plan))
 }
 
@@ -84,8 +87,8 @@ test "each remedy in the example saves what it says, and has its visit made" {
   set_time_limit(120s)
   plan = example.clinic(on(1, 1))
   (now, waited) = (joint.of_plan(plan), child_days_waited(plan))
-  for remedy in all_stops(plan, now)
-      .flat_map(stop => for_stop(plan, now, stop, plan.year().first)) {
+  for remedy in all_reports(plan, now)
+      .flat_map(report => for_visit(plan, now, report, plan.year().first)) {
     expect waited - child_days_waited(taken(remedy, plan)) == remedy.child_days_saved
     expect is_made_after(remedy, plan)
   }
@@ -109,10 +112,10 @@ test "a day is tried with the later visits just if it's after all those that wou
 
   lost_day = on(1, 1) + first_day
   plan.put_closure(Closure { id: 1, village: 1, first: lost_day - closed_days, last: lost_day })
-  stop = joint.of_plan(plan).stop(1, 4) else panic("it's in the year")
+  report = joint.of_plan(plan).report(1, 4) else panic("it's in the year")
   staying = plan.villages[0].schedule.visits_in(Span { first: on(1, 1) - 60, last: lost_day })
     .filter(visit => visit.number != 4)
-  tried = all_ideas(plan, stop, on(1, 1))
+  tried = all_ideas(plan, report, on(1, 1))
   for change in tried {
     :move(day, false) = change else continue
     expect tried.has(:move(day, with_later: true)) == staying.all(visit => visit.day < day)
@@ -135,22 +138,24 @@ test "whatever schedule a file has, each remedy has its visit made" (
   if not plan.is_sound() { return }
   if is_closed { grips.pull(edit plan, :road(1, start), 60) }
   now = joint.of_plan(plan)
-  stop = all_stops(plan, now).last_where(stop => stop.problem() is not none) else return
-  for remedy in for_stop(plan, now, stop, plan.year().first) { expect is_made_after(remedy, plan) }
+  report = all_reports(plan, now).last_where(report => report.problem() is not none) else return
+  for remedy in for_visit(plan, now, report, plan.year().first) {
+    expect is_made_after(remedy, plan)
+  }
 }
 
 test "a lost visit doesn't take along a later one that has been made since" {
   // Village 2 loses every other Monday, such as 15 February, and has its trip on the 22nd.
   plan = plan_of([village(1, :every_2_weeks, on(2, 15)), village(2, :every_week, on(2, 15))])
   now = joint.of_plan(plan)
-  lost = now.stop(2, 0) else panic("it's in February")
-  expect for_stop(plan, now, lost, on(2, 19))[0].change == :move(on(2, 19), with_later: true)
-  expect for_stop(plan, now, lost, on(2, 23)).all(remedy => remedy.change is :move(_, false))
+  lost = now.report(2, 0) else panic("it's in February")
+  expect for_visit(plan, now, lost, on(2, 19))[0].change == :move(on(2, 19), with_later: true)
+  expect for_visit(plan, now, lost, on(2, 23)).all(remedy => remedy.change is :move(_, false))
 }
 
 // One of the visits that have gone wrong, counting back from the year's last.
-fn troubled_stop(plan: Plan, now: Joint, count: Int) -> JointStop? {
-  troubled = all_stops(plan, now).filter(stop => stop.problem() is not none).reversed()
+fn troubled_report(plan: Plan, now: Joint, count: Int) -> JointReport? {
+  troubled = all_reports(plan, now).filter(report => report.problem() is not none).reversed()
   if troubled.is_empty() { none } else { troubled[count % troubled.size] }
 }
 
@@ -162,8 +167,8 @@ test "in any clinic, a remedy saves the year's children what the model says that
   set_time_limit(120s)
   plan = scenario.plan_with(others)
   now = joint.of_plan(plan)
-  stop = troubled_stop(plan, now, count) else return
-  for remedy in for_stop(plan, now, stop, plan.year().first) {
+  report = troubled_report(plan, now, count) else return
+  for remedy in for_visit(plan, now, report, plan.year().first) {
     added = plan.vaccines.map(vaccine => Loss {
       vaccine: vaccine.name,
       child_days: model.child_days_waited(taken(remedy, plan), vaccine)
@@ -182,14 +187,15 @@ test "the changes that are tried are those for each vaccine alone, once each" (
 ) {
   set_time_limit(120s)
   plan = scenario.plan_with(others)
-  stop = troubled_stop(plan, joint.of_plan(plan), count) else return
+  report = troubled_report(plan, joint.of_plan(plan), count) else return
   alone = plan.vaccines.flat_map(vaccine => {
     single = plan.with_only(vaccine)
-    own = joint.of_plan(single).stop(stop.visit.village, stop.visit.number) else panic("it's gone")
+    own = joint.of_plan(single).report(report.visit.village, report.visit.number)
+      else panic("it's gone")
     if own.problem() is none { List<Change>() } else { all_ideas(single, own, plan.year().first) }
   })
 
-  tried = all_ideas(plan, stop, plan.year().first)
+  tried = all_ideas(plan, report, plan.year().first)
   expect Set.of(tried) == Set.of(alone) and tried.size == Set.of(alone).size
 }
 
@@ -198,8 +204,8 @@ test "a visit that's too soon by different days for two vaccines is tried on the
   var plan = plan_of([village(1, :every_3_weeks, on(6, 1))])
   plan.vaccines = [pentavalent, bcg, trial]
   plan.vaccines[2].course.doses[1] = Dose { min_age: 0, min_gap: 23 }
-  stop = joint.of_plan(plan).stop(1, 0) else panic("it's in June")
-  expect all_ideas(plan, stop, on(1, 1)) == [
+  report = joint.of_plan(plan).report(1, 0) else panic("it's in June")
+  expect all_ideas(plan, report, on(1, 1)) == [
     Change.move(on(6, 8), with_later: false),
     Change.move(on(6, 8), with_later: true),
     Change.repeat(:every_4_weeks),
@@ -217,15 +223,15 @@ test "on any day in any clinic, no remedy names a past day or changes a past tri
   set_time_limit(120s)
   plan = scenario.plan_with(others)
   now = joint.of_plan(plan)
-  stop = troubled_stop(plan, now, count) else return
+  report = troubled_report(plan, now, count) else return
 
   // Today is up to three months to either side of the visit.
-  today = stop.visit.day + (offset / 4) * (if offset % 2 == 0 { 1 } else { -1 })
-  for remedy in for_stop(plan, now, stop, today) {
+  today = report.visit.day + (offset / 4) * (if offset % 2 == 0 { 1 } else { -1 })
+  for remedy in for_visit(plan, now, report, today) {
     expect model.past_trips(taken(remedy, plan), today) == model.past_trips(plan, today)
     expect is_made_after(remedy, plan)
     if remedy.change is :move(day, _) { expect day >= today }
-    if stop.visit.day < today { expect stop.outcome != :made }
+    if report.visit.day < today { expect report.outcome != :made }
   }
 }
 
@@ -243,12 +249,12 @@ test "in any clinic, a remedy counts the trips that each other village loses, in
   }
 
   now = joint.of_plan(plan)
-  stop = troubled_stop(plan, now, count) else return
-  for remedy in for_stop(plan, now, stop, plan.year().first) {
+  report = troubled_report(plan, now, count) else return
+  for remedy in for_visit(plan, now, report, plan.year().first) {
     var expected = List<TripsTaken>()
     for at, lost in model.trips_lost(plan, taken(remedy, plan)) {
       other = plan.villages[at]
-      if lost > 0 and other.id != stop.visit.village {
+      if lost > 0 and other.id != report.visit.village {
         expected.push(TripsTaken { village: other.name, count: lost })
       }
     }

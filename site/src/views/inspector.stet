@@ -46,8 +46,8 @@ pub view Inspector() {
   >
     if selection.selected is some(:visit(id, number))
         and shown.plan.village(id) is some(village)
-        and shown.joint.stop(id, number) is some(stop) {
-      <VisitDetails stop={stop} village_name={village.name}/>
+        and shown.joint.report(id, number) is some(report) {
+      <VisitDetails report={report} village_name={village.name}/>
     } else if selection.selected is some(:closure(id)) and shown.plan.closure(id) is some(closure) {
       <ClosureDetails closure={closure}/>
     } else {

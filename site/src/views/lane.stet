@@ -2,7 +2,7 @@
 import ../rules/days
 import ../rules/delay
 import ../rules/forecast { Outlook }
-import ../rules/joint { JointStop }
+import ../rules/joint { JointReport }
 import ../rules/waits { Cause }
 import ../state/dragging
 import ../state/shown
@@ -16,15 +16,15 @@ pub view AllRoadsLane() {
 }
 
 pub view VillageLane(outlook: Outlook) {
-  live stops = shown.joint.stops_in(outlook.village.id)
+  live reports = shown.joint.reports_in(outlook.village.id)
 
   <Lane village={outlook.village.id}>
     <Backlog outlook={outlook}/>
     <div class="road"></div>
     // In this order, a visit that's dragged past another isn't taken out of the page.
-    for stop in @stops.sorted_by(stop => stop.visit.number) key stop.visit.number {
-      <Gap stop={stop}/>
-      <Marker stop={stop} village_name={outlook.village.name}/>
+    for report in @reports.sorted_by(report => report.visit.number) key report.visit.number {
+      <Gap report={report}/>
+      <Marker report={report} village_name={outlook.village.name}/>
     }
   </Lane>
 }
@@ -85,20 +85,20 @@ view Backlog(outlook: Outlook) {
 }
 
 // The days since the trip before, written under the road between the two.
-view Gap(stop: JointStop) {
-  previous = stop.previous_trip else return
+view Gap(report: JointReport) {
+  previous = report.previous_trip else return
 
-  if stop.outcome != :made { return }
+  if report.outcome != :made { return }
 
-  between = days.Span { first: previous, last: stop.visit.day }
+  between = days.Span { first: previous, last: report.visit.day }
 
   <span
     class="gap"
-    class.short={stop.problem() == :too_soon}
+    class.short={report.problem() == :too_soon}
     aria-hidden="true"
     style.left="{scale.left(shown.year, between)}%"
     style.width="{scale.width(shown.year, between)}%"
   >
-    "{stop.visit.day - previous}"
+    "{report.visit.day - previous}"
   </span>
 }

@@ -199,16 +199,16 @@ fn Row.counts(self, dose_count: Int) -> List<Text> {
 
 fn rows_in(plan: Plan, joint: Joint, span: days.Span) -> List<Row> {
   plan.villages.flat_map(village => {
-    made =
-      joint.stops_in(village.id).filter(trip => trip.outcome == :made and span.has(trip.visit.day))
-    made.flat_map(trip => trip.stops).map(stop => Row {
-      date: days.date(stop.visit.day),
+    made = joint.reports_in(village.id)
+      .filter(trip => trip.outcome == :made and span.has(trip.visit.day))
+    made.flat_map(trip => trip.reports).map(report => Row {
+      date: days.date(report.visit.day),
       village: village.name,
-      vaccine: stop.vaccine,
-      due: stop.due.sum(),
-      due_by_dose: stop.due,
-      doses: stop.pack.doses,
-      vials: stop.pack.vials,
+      vaccine: report.vaccine,
+      due: report.due.sum(),
+      due_by_dose: report.due,
+      doses: report.pack.doses,
+      vials: report.pack.vials,
     })
   })
 }

@@ -2,7 +2,7 @@
 import page { Rect }
 import ../rules/days
 import ../rules/grips { Grip }
-import ../rules/joint { JointStop }
+import ../rules/joint { JointReport }
 import ../rules/plan { Closure }
 import ../state/dragging
 import ../state/planner
@@ -11,29 +11,29 @@ import ../state/shown
 import ./scale
 import ./words
 
-pub view Marker(stop: JointStop, village_name: Str) {
-  live picked = selection.Selection.visit(stop.visit.village, stop.visit.number)
-  live grip = Grip.visit(stop.visit.village, stop.visit.number, dragging.reach)
+pub view Marker(report: JointReport, village_name: Str) {
+  live picked = selection.Selection.visit(report.visit.village, report.visit.number)
+  live grip = Grip.visit(report.visit.village, report.visit.number, dragging.reach)
 
   <button
-    id="visit-{stop.visit.village}-{stop.visit.number}"
+    id="visit-{report.visit.village}-{report.visit.number}"
     class="plain visit"
-    data-cause={stop.problem()?.name}
-    aria-label={words.visit_name(stop, village_name)}
+    data-cause={report.problem()?.name}
+    aria-label={words.visit_name(report, village_name)}
     aria-pressed={selection.selected == @picked}
-    style.left="{scale.middle(shown.year, stop.visit.day)}%"
+    style.left="{scale.middle(shown.year, report.visit.day)}%"
     on.pointerdown={dragging.begin(@grip, event)}
     on.click={selection.select(@picked)}
     on.keydown={nudge(@grip, @picked, event)}
   >
     <span class="dot">
-      match stop.problem() {
+      match report.problem() {
         some(:too_soon) => "!"
         some(_) => "×"
         none => ""
       }
     </span>
-    <span class="tag">{days.label(stop.visit.day)}</span>
+    <span class="tag">{days.label(report.visit.day)}</span>
   </button>
 }
 

@@ -1,7 +1,7 @@
 // What one visit finds and packs, with a row for each vaccine.
 import fields
 import extra/data_table { Column }
-import ../rules/forecast { Stop }
+import ../rules/forecast { Report }
 import ../state/planner
 import ./story
 
@@ -9,16 +9,16 @@ data Row { vaccine: Text, due: List<Int>, doses: Int, remarks: Text, is_too_soon
 
 Row is fields.Fields
 
-pub view VaccineCounts(stops: [Stop]) {
-  live rows = stops.map(stop => Row {
-    vaccine: stop.vaccine,
-    due: stop.due,
-    doses: stop.pack.doses,
-    remarks: story.remarks(stop, planner.today),
-    is_too_soon: stop.turned_away is not none,
+pub view VaccineCounts(reports: [Report]) {
+  live rows = reports.map(report => Row {
+    vaccine: report.vaccine,
+    due: report.due,
+    doses: report.pack.doses,
+    remarks: story.remarks(report, planner.today),
+    is_too_soon: report.turned_away is not none,
   })
 
-  live columns = columns_for(stops.map(stop => stop.due.size).max() else 0)
+  live columns = columns_for(reports.map(report => report.due.size).max() else 0)
   live table = data_table.table(@rows, row => row.vaccine, @columns)
 
   <data_table.Table

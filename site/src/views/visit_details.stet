@@ -1,8 +1,8 @@
 // What a visit finds, what has gone wrong with it, and what would help.
 import icons { Icon }
 import ../rules/days { Span }
-import ../rules/forecast { Stop }
-import ../rules/joint { JointStop }
+import ../rules/forecast { Report }
+import ../rules/joint { JointReport }
 import ../rules/remedies { Change, Loss, Remedy, TripsTaken }
 import ../rules/savings
 import ../rules/trips
@@ -14,14 +14,14 @@ import ./story
 import ./vaccine_counts { VaccineCounts }
 import ./words
 
-pub view VisitDetails(stop: JointStop, village_name: Str) {
+pub view VisitDetails(report: JointReport, village_name: Str) {
   fn move_by(distance: Int) {
-    dragging.pull(:visit(stop.visit.village, stop.visit.number, dragging.reach), distance)
+    dragging.pull(:visit(report.visit.village, report.visit.number, dragging.reach), distance)
   }
 
-  <div class="story" data-cause={stop.problem()?.name}>
+  <div class="story" data-cause={report.problem()?.name}>
     <div class="row">
-      <h2>"{village_name}, {days.label(stop.visit.day)}"</h2>
+      <h2>"{village_name}, {days.label(report.visit.day)}"</h2>
       <button
         class="ghost icon small"
         aria-label="A day earlier"
@@ -40,31 +40,32 @@ pub view VisitDetails(stop: JointStop, village_name: Str) {
       </button>
     </div>
     <p>
-      <strong>{story.verdict(stop, planner.today)}</strong>
-      " {story.explanation(stop, planner.today)}"
+      <strong>{story.verdict(report, planner.today)}</strong>
+      " {story.explanation(report, planner.today)}"
     </p>
   </div>
-  if stop.stops is [only] { <Counts stop={only}/> }
-  if stop.has_been_made(planner.today) {
+  if report.reports is [only] { <Counts report={only}/> }
+  if report.has_been_made(planner.today) {
     <div class="remedies"><p class="muted">"This visit has passed."</p></div>
-  } else if stop.problem() is not none and not shown.is_dragging {
-    <Remedies stop={stop}/>
+  } else if report.problem() is not none and not shown.is_dragging {
+    <Remedies report={report}/>
   }
-  if stop.stops.size > 1 { <VaccineCounts stops={stop.stops}/> }
+  if report.reports.size > 1 { <VaccineCounts reports={report.reports}/> }
 }
 
-view Counts(stop: Stop) {
+view Counts(report: Report) {
   <dl class="counts">
-    for number, due in stop.due key number {
+    for number, due in report.due key number {
       <div><dt>"Dose {number + 1} due"</dt><dd>"{due}"</dd></div>
     }
-    <div class="pack"><dt>"Doses to pack"</dt><dd>"{stop.pack.doses}"</dd></div>
+    <div class="pack"><dt>"Doses to pack"</dt><dd>"{report.pack.doses}"</dd></div>
   </dl>
 }
 
-view Remedies(stop: JointStop) {
-  live offered = remedies.for_stop(shown.plan, shown.joint, stop, planner.today)
-  live clashes_again = stop.outcome == :bike_taken and trips.follows_a_clash(stop.visit, shown.plan)
+view Remedies(report: JointReport) {
+  live offered = remedies.for_visit(shown.plan, shown.joint, report, planner.today)
+  live clashes_again =
+    report.outcome == :bike_taken and trips.follows_a_clash(report.visit, shown.plan)
 
   <div class="remedies">
     for position, remedy in @offered key position {

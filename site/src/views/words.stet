@@ -1,7 +1,7 @@
 // Phrases that several views share.
 import ../rules/course { Course }
 import ../rules/days { Span }
-import ../rules/joint { JointStop }
+import ../rules/joint { JointReport }
 import ../rules/lengths
 import ../rules/plan { Closure, Plan, max_vaccines }
 
@@ -21,15 +21,15 @@ pub const what_a_sum_counts =
 pub const no_more_vaccines = "A plan can't have more than {max_vaccines} vaccines."
 
 // As in "Chisale, Tue 29 Jun, too soon".
-pub fn visit_name(stop: JointStop, village_name: Str) -> Text {
-  problem = match stop.problem() {
+pub fn visit_name(report: JointReport, village_name: Str) -> Text {
+  problem = match report.problem() {
     some(:too_soon) => ", too soon"
     some(:closure) => ", road closed"
     some(:clash) => ", motorbike elsewhere"
     else => ""
   }
 
-  "{village_name}, {days.label(stop.visit.day)}{problem}"
+  "{village_name}, {days.label(report.visit.day)}{problem}"
 }
 
 pub fn closed_road(plan: Plan, closure: Closure) -> Text {

@@ -1,6 +1,6 @@
 part of forecast
 
-// What holds of the list of all attempts holds of the stops, since each attempt in the year has
+// What holds of the list of all attempts holds of the reports, since each attempt in the year has
 // one.
 proof fn one_motorbike_is_shared(
   outlooks: [Outlook],
@@ -9,7 +9,7 @@ proof fn one_motorbike_is_shared(
   span: Span,
 ) {
   require outlooks.map(outlook => outlook.village) == plan.villages
-  require every outlook in outlooks { outlook.has_stops_for(all_attempts, plan.year()) }
+  require every outlook in outlooks { outlook.has_reports_for(all_attempts, plan.year()) }
   require every outlook in outlooks { outlook.is_visited_only_by(all_attempts) }
   require trips.lists_each_visit(all_attempts.map(attempt => attempt.visit), plan.villages, span)
   require trips.are_well_decided(all_attempts, plan.closures)
@@ -41,9 +41,14 @@ proof fn one_motorbike_is_shared(
   }
 }
 
-// Each visit has an attempt, and each attempt a stop.
-proof fn each_visit_has_a_stop(outlook: Outlook, own_attempts: [Attempt], plan: Plan, year: Span) {
+// Each visit has an attempt, and each attempt a report.
+proof fn each_visit_has_a_report(
+  outlook: Outlook,
+  own_attempts: [Attempt],
+  plan: Plan,
+  year: Span,
+) {
   require trips.are_attempts_at(outlook.village, own_attempts, plan, year)
-  require outlook.has_stops_for(own_attempts, year)
+  require outlook.has_reports_for(own_attempts, year)
   claim outlook.has_each_visit_in(year)
 }
