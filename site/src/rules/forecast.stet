@@ -242,8 +242,6 @@ pub fn Report.problem(self) -> Cause? {
   }
 }
 
-pub fn Report.has_been_made(self, today: Int) -> Bool { @outcome == :made and @visit.day < today }
-
 pub fn Outlook.report(self, number: Int) -> Report? {
   @reports.first_where(report => report.visit.number == number)
 }

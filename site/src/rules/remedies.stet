@@ -7,27 +7,20 @@ import ./forecast { Report }
 import ./joint { Joint, JointReport }
 import ./patterns { Rhythm }
 import ./plan { Name, Plan, Village }
-import ./savings
+import ./savings { Saving }
 import ./trips { Trip, VillageVisit }
 
 pub type Change = move(day: Int, with_later: Bool) | repeat(Rhythm)
 
-// A vaccine that's left worse off, and by how much.
-pub data Loss { vaccine: Name, child_days: Int }
-
 // Another village, and how many of its trips would no longer be made.
-pub data TripsTaken { village: Name, count: Int }
+pub data LostTrips { village: Name, count: Int }
 
-// `child_days_saved` is for all the vaccines, with the `losses` taken off.
-pub data Remedy {
-  visit: VillageVisit,
-  change: Change,
-  child_days_saved: Int,
-  losses: List<Loss>,
-  trips_taken: List<TripsTaken>,
-}
+pub data Remedy { visit: VillageVisit, change: Change, saving: Saving, lost_trips: List<LostTrips> }
 
 const most_offered = 2
+
+// A change that saves far less than the best one has only moved the trouble somewhere else.
+const least_percent_of_best = 25
 
 // The best remedies for a visit, best first. `now` is what the plan leads to.
 pub fn for_visit(plan: Plan, now: Joint, report: JointReport, today: Int) -> List<Remedy> {
@@ -44,56 +37,45 @@ pub fn for_visit(plan: Plan, now: Joint, report: JointReport, today: Int) -> Lis
   }
 
   if report.problem() is none or report.has_been_made(today) { return [] }
-  past_trips = trips.made_in(plan, days.past(today))
-  span = savings.both_years(plan.year())
-  made = trips.made_in(plan, span)
-  var remedies = List<Remedy>()
-  for change in all_ideas(plan, report, today) {
-    invariant every remedy in remedies { remedy.change.day_for(remedy.visit) >= today }
-    invariant every remedy in remedies {
-      remedy.names_all_who_lose(
-        plan.villages,
-        made,
-        trips.made_in(applied(plan, remedy.visit, remedy.change), span),
-      )
-    }
-
+  (past, counted) = (days.past(today), savings.both_years(plan.year()))
+  (past_trips, counted_trips) = (trips.made_in(plan, past), trips.made_in(plan, counted))
+  helpful = ideas(plan, report, today).filter_map(change => {
     changed = applied(plan, report.visit, change)
 
     // A lost visit's later ones can be past too, and have been made.
-    if trips.made_in(changed, days.past(today)) != past_trips { continue }
-    saved = now.forecasts.map(own => (own.vaccine.name, savings.of_change(plan, own, changed)))
-    child_days_saved = saved.sum(((_, child_days)) => child_days)
-    losses = saved.filter_map(((vaccine, child_days)) => {
-      if child_days < 0 { Loss { vaccine, child_days: -child_days } } else { none }
-    })
+    if trips.made_in(changed, past) != past_trips { return none }
+    saving = savings.of_change(plan, now, changed)
+    if saving.child_days <= 0 { return none }
+    lost_trips = lost_by_others(plan, report.visit, counted_trips, trips.made_in(changed, counted))
+    Remedy { visit: report.visit, change, saving, lost_trips }
+  })
 
-    if child_days_saved > 0 {
-      trips_taken =
-        taken_by(report.visit.village, plan.villages, made, trips.made_in(changed, span))
-      remedies.push(Remedy { visit: report.visit, change, child_days_saved, losses, trips_taken })
-    }
-  }
-
-  remedies.sort_by(remedy => -remedy.child_days_saved)
-  remedies.truncate(most_offered)
-
-  // A change that saves far less than the best one has only moved the trouble somewhere else.
-  most_saved = remedies.first()?.child_days_saved else 0
-  remedies.retain(remedy => remedy.child_days_saved * 4 >= most_saved)
-  remedies
+  best_of(helpful)
 }
 
-// The other villages that lose trips, in the list's order. Trips that they gain aren't taken off.
-fn taken_by(taker: Int, villages: [Village], before: [Trip], after: [Trip]) -> List<TripsTaken> {
+fn best_of(remedies: [Remedy]) -> List<Remedy> {
+  var best = remedies.sorted_by(remedy => -remedy.saving.child_days)
+  best.truncate(most_offered)
+  most_saved = best.first()?.saving.child_days else 0
+  best.filter(remedy => remedy.saving.child_days * 100 >= most_saved * least_percent_of_best)
+}
+
+// The villages besides the visit's own that lose trips, in the list's order. Trips that they gain
+// aren't set against those.
+fn lost_by_others(
+  plan: Plan,
+  visit: VillageVisit,
+  before: [Trip],
+  after: [Trip],
+) -> List<LostTrips> {
   kept = Set.of(after)
-  lost = before.filter(trip => trip.village != taker and not kept.has(trip))
-  villages
-    .map(village => TripsTaken {
+  gone = before.filter(trip => trip.village != visit.village and not kept.has(trip))
+  plan.villages
+    .map(village => LostTrips {
       village: village.name,
-      count: lost.count(trip => trip.village == village.id),
+      count: gone.count(trip => trip.village == village.id),
     })
-    .filter(taken => taken.count > 0)
+    .filter(lost => lost.count > 0)
 }
 
 // The day that the visit is on, once the change has been made.
@@ -121,14 +103,20 @@ fn applied(plan: Plan, visit: VillageVisit, change: Change) -> Plan {
 }
 
 // Each change that would be tried for any of the vaccines alone, once.
-fn all_ideas(plan: Plan, joint: JointReport, today: Int) -> List<Change> {
+fn ideas(plan: Plan, joint: JointReport, today: Int) -> List<Change> {
   proved require not joint.has_been_made(today)
   claim every change in result { change.day_for(joint.visit) >= today }
 
   var changes = List<Change>()
   for at, report in joint.reports {
     if report.problem() is none { continue }
-    for change in ideas(plan, plan.vaccines[at].course, report, today) {
+    var own = moves_for(plan, report, today)
+    if report.problem() == :too_soon
+        and better_rhythm(plan, plan.vaccines[at].course, report.visit) is some(rhythm) {
+      own.push(:repeat(rhythm))
+    }
+
+    for change in own {
       if not changes.has(change) { changes.push(change) }
     }
   }
@@ -136,47 +124,56 @@ fn all_ideas(plan: Plan, joint: JointReport, today: Int) -> List<Change> {
   changes
 }
 
-fn ideas(plan: Plan, course: Course, report: Report, today: Int) -> List<Change> {
-  proved require not report.has_been_made(today)
+// Moves to the nearest free days, each alone and with the later visits.
+fn moves_for(plan: Plan, report: Report, today: Int) -> List<Change> {
   claim every change in result { change.day_for(report.visit) >= today }
-
-  day = report.visit.day
-  starts: List<(Int, Int)> = match report.turned_away {
-    some(turned_away) => [(day + turned_away.days_short, 1)]
-    none => [(max(day + 1, today), 1), (day - 1, -1)]
-  }
 
   // A coming visit stays in the year. A past one can't always, and is worth moving for as long as a
   // saving counts.
-  year = plan.year()
-  last = if day < today { savings.year_after(year).last } else { year.last }
+  (visit, year) = (report.visit, plan.year())
+  last = if visit.day < today { savings.year_after(year).last } else { year.last }
   still_to_come = Span { first: max(year.first, today), last }
-  earlier = plan.village(report.visit.village)?.schedule.day_before(report.visit.number)
+  earlier = plan.village(visit.village)?.schedule.day_before(visit.number)
   var changes = List<Change>()
-  for (from, step) in starts {
-    free = free_day(plan, report.visit.village, still_to_come, from, step) else continue
+  for search in searches_for(report, today) {
+    free = free_day(plan, visit.village, still_to_come, search) else continue
     changes.push(:move(free, with_later: false))
 
     // Bringing the later visits back past an earlier one would slip an extra trip into the year.
     if free > (earlier else free) { changes.push(:move(free, with_later: true)) }
   }
 
-  if report.problem() == :too_soon and better_rhythm(plan, course, report.visit) is some(rhythm) {
-    changes.push(:repeat(rhythm))
-  }
-
   changes
 }
 
-// The span's nearest weekday, in one direction, on which the road is open and the motorbike is
-// free.
-fn free_day(plan: Plan, village: Int, span: Span, from: Int, step: Int) -> Int? {
-  taken = Set.of(trips.made_in(plan, span).map(trip => trip.day))
-  var day = from
+table Direction | step: Int {
+  later         | 1
+  earlier       | -1
+}
+
+// Where to look for a free day.
+data Search { from: Int, direction: Direction }
+
+// A visit that's too soon waits until the gap has passed. One that's lost can go either way.
+fn searches_for(report: Report, today: Int) -> List<Search> {
+  day = report.visit.day
+  match report.turned_away {
+    some(turned_away) => [Search { from: day + turned_away.days_short, direction: :later }]
+    none => [
+      Search { from: max(day + 1, today), direction: :later },
+      Search { from: day - 1, direction: :earlier },
+    ]
+  }
+}
+
+// The first weekday that the search finds in the span, with the road open and the motorbike free.
+fn free_day(plan: Plan, village: Int, span: Span, search: Search) -> Int? {
+  busy_days = Set.of(trips.made_in(plan, span).map(trip => trip.day))
+  var day = search.from
   while span.has(day) {
     is_open = not trips.is_road_closed(plan.closures, village, day)
-    if is_open and not days.is_weekend(day) and not taken.has(day) { return day }
-    day += step
+    if is_open and not days.is_weekend(day) and not busy_days.has(day) { return day }
+    day += search.direction.step
   }
 
   none
@@ -199,7 +196,7 @@ spec fn Remedy.names_all_who_lose(
   every village in villages {
     every trip in before {
       if trip.village == village.id and village.id != @visit.village and not after.has(trip) {
-        any taken in @trips_taken { taken.village == village.name and taken.count > 0 }
+        any lost in @lost_trips { lost.village == village.name and lost.count > 0 }
       }
     }
   }

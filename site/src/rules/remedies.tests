@@ -6,6 +6,7 @@ import ./grips
 import ./model
 import ./plan { Closure, Village }
 import ./samples { bcg, on, pentavalent, plan_of, trial, village }
+import ./savings { Cost }
 import ./schedule { Schedule }
 
 // Every village's visits, earliest first.
@@ -23,12 +24,6 @@ fn changes_for(plan: Plan, village: Int, day: Int) -> List<Change> {
     .map(remedy => remedy.change)
 }
 
-fn taken(remedy: Remedy, plan: Plan) -> Plan {
-  var changed = copy plan
-  apply(edit changed, remedy.visit, remedy.change)
-  changed
-}
-
 fn child_days_waited(plan: Plan) -> Int {
   plan.vaccines.sum(vaccine => model.child_days_waited(plan, vaccine))
 }
@@ -36,11 +31,12 @@ fn child_days_waited(plan: Plan) -> Int {
 // A visit that's moved keeps its number, and one that a new rhythm begins with keeps its day.
 fn is_made_after(remedy: Remedy, plan: Plan) -> Bool {
   day = remedy.change.day_for(remedy.visit)
-  trips.attempts_in(taken(remedy, plan), Span { first: day, last: day }).any(attempt => {
-    attempt.outcome == :made
-      and attempt.visit.village == remedy.visit.village
-      and (attempt.visit.number == remedy.visit.number or remedy.change is :repeat(_))
-  })
+  trips.attempts_in(applied(plan, remedy.visit, remedy.change), Span { first: day, last: day })
+    .any(attempt => {
+      attempt.outcome == :made
+        and attempt.visit.village == remedy.visit.village
+        and (attempt.visit.number == remedy.visit.number or remedy.change is :repeat(_))
+    })
 }
 
 test "a visit that's too soon is put off with the later ones, or the next would be too soon" {
@@ -89,7 +85,8 @@ test "each remedy in the example saves what it says, and has its visit made" {
   (now, waited) = (joint.of_plan(plan), child_days_waited(plan))
   for remedy in all_reports(plan, now)
       .flat_map(report => for_visit(plan, now, report, plan.year().first)) {
-    expect waited - child_days_waited(taken(remedy, plan)) == remedy.child_days_saved
+    expect waited - child_days_waited(applied(plan, remedy.visit, remedy.change))
+      == remedy.saving.child_days
     expect is_made_after(remedy, plan)
   }
 }
@@ -115,7 +112,7 @@ test "a day is tried with the later visits just if it's after all those that wou
   report = joint.of_plan(plan).report(1, 4) else panic("it's in the year")
   staying = plan.villages[0].schedule.visits_in(Span { first: on(1, 1) - 60, last: lost_day })
     .filter(visit => visit.number != 4)
-  tried = all_ideas(plan, report, on(1, 1))
+  tried = ideas(plan, report, on(1, 1))
   for change in tried {
     :move(day, false) = change else continue
     expect tried.has(:move(day, with_later: true)) == staying.all(visit => visit.day < day)
@@ -169,14 +166,14 @@ test "in any clinic, a remedy saves the year's children what the model says that
   now = joint.of_plan(plan)
   report = troubled_report(plan, now, count) else return
   for remedy in for_visit(plan, now, report, plan.year().first) {
-    added = plan.vaccines.map(vaccine => Loss {
+    added = plan.vaccines.map(vaccine => Cost {
       vaccine: vaccine.name,
-      child_days: model.child_days_waited(taken(remedy, plan), vaccine)
+      child_days: model.child_days_waited(applied(plan, remedy.visit, remedy.change), vaccine)
         - model.child_days_waited(plan, vaccine),
     })
 
-    expect remedy.child_days_saved == -added.sum(loss => loss.child_days)
-    expect remedy.losses == added.filter(loss => loss.child_days > 0)
+    expect remedy.saving.child_days == -added.sum(cost => cost.child_days)
+    expect remedy.saving.costs == added.filter(cost => cost.child_days > 0)
   }
 }
 
@@ -192,10 +189,10 @@ test "the changes that are tried are those for each vaccine alone, once each" (
     single = plan.with_only(vaccine)
     own = joint.of_plan(single).report(report.visit.village, report.visit.number)
       else panic("it's gone")
-    if own.problem() is none { List<Change>() } else { all_ideas(single, own, plan.year().first) }
+    if own.problem() is none { List<Change>() } else { ideas(single, own, plan.year().first) }
   })
 
-  tried = all_ideas(plan, report, plan.year().first)
+  tried = ideas(plan, report, plan.year().first)
   expect Set.of(tried) == Set.of(alone) and tried.size == Set.of(alone).size
 }
 
@@ -205,7 +202,7 @@ test "a visit that's too soon by different days for two vaccines is tried on the
   plan.vaccines = [pentavalent, bcg, trial]
   plan.vaccines[2].course.doses[1] = Dose { min_age: 0, min_gap: 23 }
   report = joint.of_plan(plan).report(1, 0) else panic("it's in June")
-  expect all_ideas(plan, report, on(1, 1)) == [
+  expect ideas(plan, report, on(1, 1)) == [
     Change.move(on(6, 8), with_later: false),
     Change.move(on(6, 8), with_later: true),
     Change.repeat(:every_4_weeks),
@@ -228,7 +225,8 @@ test "on any day in any clinic, no remedy names a past day or changes a past tri
   // Today is up to three months to either side of the visit.
   today = report.visit.day + (offset / 4) * (if offset % 2 == 0 { 1 } else { -1 })
   for remedy in for_visit(plan, now, report, today) {
-    expect model.past_trips(taken(remedy, plan), today) == model.past_trips(plan, today)
+    expect model.past_trips(applied(plan, remedy.visit, remedy.change), today)
+      == model.past_trips(plan, today)
     expect is_made_after(remedy, plan)
     if remedy.change is :move(day, _) { expect day >= today }
     if report.visit.day < today { expect report.outcome != :made }
@@ -251,14 +249,14 @@ test "in any clinic, a remedy counts the trips that each other village loses, in
   now = joint.of_plan(plan)
   report = troubled_report(plan, now, count) else return
   for remedy in for_visit(plan, now, report, plan.year().first) {
-    var expected = List<TripsTaken>()
-    for at, lost in model.trips_lost(plan, taken(remedy, plan)) {
+    var expected = List<LostTrips>()
+    for at, lost in model.trips_lost(plan, applied(plan, remedy.visit, remedy.change)) {
       other = plan.villages[at]
       if lost > 0 and other.id != report.visit.village {
-        expected.push(TripsTaken { village: other.name, count: lost })
+        expected.push(LostTrips { village: other.name, count: lost })
       }
     }
 
-    expect remedy.trips_taken == expected
+    expect remedy.lost_trips == expected
   }
 }

@@ -2,15 +2,34 @@
 // followed for twelve months more, so waiting that's only pushed past the year's end isn't saved.
 import ./days { Span }
 import ./forecast { Forecast }
-import ./plan { Plan }
+import ./joint { Joint }
+import ./plan { Name, Plan }
 import ./progress
 import ./register { Register, Turnout }
 import ./trips { Attempt }
 import ./waits
 
-// The child-days that one vaccine is saved if `plan` has the visits of `changed`. `now` is that
-// vaccine's forecast.
-pub fn of_change(plan: Plan, now: Forecast, changed: Plan) -> Int {
+// A vaccine that's left worse off, and by how much.
+pub data Cost { vaccine: Name, child_days: Int }
+
+// `child_days` is for all the vaccines, with the `costs` taken off.
+pub data Saving { child_days: Int, costs: List<Cost> }
+
+// What's saved if `plan` has the visits of `changed`. `now` is what the plan leads to.
+pub fn of_change(plan: Plan, now: Joint, changed: Plan) -> Saving {
+  var saving = Saving { child_days: 0, costs: [] }
+  for own in now.forecasts {
+    saved = saved_for_one_vaccine(plan, own, changed)
+    saving.child_days += saved
+    if saved < 0 {
+      saving.costs.push(Cost { vaccine: own.vaccine.name, child_days: -saved })
+    }
+  }
+
+  saving
+}
+
+fn saved_for_one_vaccine(plan: Plan, now: Forecast, changed: Plan) -> Int {
   require plan.has_distinct_villages() and changed.has_distinct_villages()
 
   year = plan.year()

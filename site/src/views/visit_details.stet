@@ -3,8 +3,8 @@ import icons { Icon }
 import ../rules/days { Span }
 import ../rules/forecast { Report }
 import ../rules/joint { JointReport }
-import ../rules/remedies { Change, Loss, Remedy, TripsTaken }
-import ../rules/savings
+import ../rules/remedies { Change, LostTrips, Remedy }
+import ../rules/savings { Cost }
 import ../rules/trips
 import ../state/dragging
 import ../state/planner
@@ -80,12 +80,12 @@ view Remedies(report: JointReport) {
       >
         <span>{describe(remedy.change)}</span>
         " "
-        <small>"saves {words.child_days(remedy.child_days_saved)}"</small>
-        if not remedy.losses.is_empty() {
-          " " <span class="losses">{describe_losses(remedy.losses)}</span>
+        <small>"saves {words.child_days(remedy.saving.child_days)}"</small>
+        if not remedy.saving.costs.is_empty() {
+          " " <span class="losses">{describe_costs(remedy.saving.costs)}</span>
         }
-        if not remedy.trips_taken.is_empty() {
-          " " <span class="losses">{describe_trips_taken(remedy.trips_taken)}</span>
+        if not remedy.lost_trips.is_empty() {
+          " " <span class="losses">{describe_lost_trips(remedy.lost_trips)}</span>
         }
       </button>
     }
@@ -125,19 +125,18 @@ fn describe(change: Change) -> Text {
 }
 
 // As in "It costs BCG 12 and PCV 26 child-days."
-fn describe_losses(losses: [Loss]) -> Text {
-  if losses is [only] {
+fn describe_costs(costs: [Cost]) -> Text {
+  if costs is [only] {
     return "It costs {only.vaccine} {words.child_days(only.child_days)}."
   }
 
-  each_one = losses.map(loss => "{loss.vaccine} {loss.child_days.with_commas()}")
+  each_one = costs.map(cost => "{cost.vaccine} {cost.child_days.with_commas()}")
   "It costs {words.list(each_one)} child-days."
 }
 
 // As in "From Jan 2027 to Dec 2028, it takes 14 trips from Mpando and 1 trip from Thondo."
-fn describe_trips_taken(trips_taken: [TripsTaken]) -> Text {
-  each_one =
-    trips_taken.map(taken => "{taken.count.with_noun("trip", "trips")} from {taken.village}")
+fn describe_lost_trips(lost_trips: [LostTrips]) -> Text {
+  each_one = lost_trips.map(lost => "{lost.count.with_noun("trip", "trips")} from {lost.village}")
   "From {words.year(savings.both_years(shown.year))}, it takes {words.list(each_one)}."
 }
 
