@@ -29,8 +29,10 @@ pub fn for_visit(plan: Plan, now: Joint, report: JointReport, today: Int) -> Lis
 
   // No other village loses a trip in the two years without being named.
   claim every remedy in result {
-    remedy.names_all_who_lose(
+    names_all_who_lose(
+      remedy.lost_trips,
       plan.villages,
+      remedy.visit,
       trips.made_in(plan, savings.both_years(plan.year())),
       trips.made_in(applied(plan, remedy.visit, remedy.change), savings.both_years(plan.year())),
     )
@@ -54,6 +56,8 @@ pub fn for_visit(plan: Plan, now: Joint, report: JointReport, today: Int) -> Lis
 }
 
 fn best_of(remedies: [Remedy]) -> List<Remedy> {
+  claim every remedy in result { remedies.has(remedy) }
+
   var best = remedies.sorted_by(remedy => -remedy.saving.child_days)
   best.truncate(most_offered)
   most_saved = best.first()?.saving.child_days else 0
@@ -68,6 +72,8 @@ fn lost_by_others(
   before: [Trip],
   after: [Trip],
 ) -> List<LostTrips> {
+  claim names_all_who_lose(result, plan.villages, visit, before, after)
+
   kept = Set.of(after)
   gone = before.filter(trip => trip.village != visit.village and not kept.has(trip))
   plan.villages
@@ -187,16 +193,17 @@ fn better_rhythm(plan: Plan, course: Course, visit: VillageVisit) -> Rhythm? {
   if current == rhythm { none } else { rhythm }
 }
 
-spec fn Remedy.names_all_who_lose(
-  self,
+spec fn names_all_who_lose(
+  named: [LostTrips],
   villages: [Village],
+  visit: VillageVisit,
   before: [Trip],
   after: [Trip],
 ) -> Bool {
   every village in villages {
     every trip in before {
-      if trip.village == village.id and village.id != @visit.village and not after.has(trip) {
-        any lost in @lost_trips { lost.village == village.name and lost.count > 0 }
+      if trip.village == village.id and village.id != visit.village and not after.has(trip) {
+        any lost in named { lost.village == village.name and lost.count > 0 }
       }
     }
   }
