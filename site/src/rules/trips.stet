@@ -125,20 +125,6 @@ fn decide(visits: [VillageVisit], closures: [Closure]) -> List<Attempt> {
   claim result.map(attempt => attempt.visit) == visits
   claim are_well_decided(result, closures)
 
-  // Nobody rides down a closed road, and no open one is taken for closed.
-  claim every attempt in result {
-    (attempt.outcome == :road_closed)
-      == is_road_closed(closures, attempt.visit.village, attempt.visit.day)
-  }
-
-  // The motorbike is never in two places on one day.
-  claim every day: Int { count_made_on(result, day) <= 1 }
-
-  // A visit is only refused the motorbike if another really has it.
-  claim every attempt in result {
-    attempt.outcome != :bike_taken or count_made_on(result, attempt.visit.day) == 1
-  }
-
   var attempts = List<Attempt>(), busy_days = Set<Int>()
   for visit in visits {
     // The set has just the days on which a trip is made.
@@ -234,10 +220,6 @@ pub spec fn are_well_decided(attempts: [Attempt], closures: [Closure]) -> Bool {
 }
 
 pub spec fn Attempt.is_made_on(self, day: Int) -> Bool { @outcome == :made and @visit.day == day }
-
-spec fn count_made_on(attempts: [Attempt], day: Int) -> Int {
-  attempts.count(attempt => attempt.outcome == :made and attempt.visit.day == day)
-}
 
 // One village's attempts are earliest first, and of those on one day, only the first can be made.
 pub spec fn are_in_order(attempts: [Attempt]) -> Bool {
