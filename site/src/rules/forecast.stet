@@ -148,44 +148,14 @@ fn outlook_of(village: Village, own_attempts: [Attempt], plan: Plan, vaccine: Va
     report_of(tally, year, vaccine, own_attempts, all_waits, next_year)
   })
 
-  spec in_year = own_attempts.filter(attempt => year.has(attempt.visit.day))
-  prove reports.size == in_year.size
-  prove every at, report in reports { in_year[at] == report.attempt() }
-  prove every later in 0..in_year.size {
-    every earlier in 0..later { in_year[earlier].visit.comes_before(in_year[later].visit) }
-  }
-
-  prove every at, report in reports { report.visit == in_year[at].visit }
-
-  prove every attempt in own_attempts {
-    if year.has(attempt.visit.day) {
-      any report in reports {
-        report.visit == attempt.visit and report.outcome == attempt.outcome
-      }
-    }
-  }
-
-  prove every report in reports {
-    own_attempts.has(report.attempt()) and year.has(report.visit.day)
-  }
-
-  prove every attempt in own_attempts {
-    if year.has(attempt.visit.day) {
-      any report in reports { report.attempt() == attempt }
-    }
-  }
-
-  prove every day in followed.register.visit_days { can_reach(village, plan.closures, day) }
-  outlook = Outlook {
+  proof reports_follow_the_attempts(reports, own_attempts, village, plan)
+  Outlook {
     village,
     reports,
     delay: delay.of_waits(all_waits, year, 12 * village.monthly_births),
     waits: all_waits,
     register: followed.register,
   }
-
-  proof each_visit_has_a_report(outlook, own_attempts, plan, year)
-  outlook
 }
 
 // `next_year` is the day of the village's first trip after the year.

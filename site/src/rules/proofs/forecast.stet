@@ -41,14 +41,36 @@ proof fn one_motorbike_is_shared(
   }
 }
 
-// Each visit has an attempt, and each attempt a report.
-proof fn each_visit_has_a_report(
-  outlook: Outlook,
-  own_attempts: [Attempt],
+// Each visit in the year has an attempt, and each of those a report, in the same order.
+proof fn reports_follow_the_attempts(
+  reports: [Report],
+  own: [Attempt],
+  village: Village,
   plan: Plan,
-  year: Span,
 ) {
-  require trips.are_attempts_at(outlook.village, own_attempts, plan, year)
-  require outlook.has_reports_for(own_attempts, year)
-  claim outlook.has_each_visit_in(year)
+  spec in_year = own.filter(attempt => plan.year().has(attempt.visit.day))
+
+  require trips.are_attempts_at(village, own, plan, plan.year())
+  require reports.size == in_year.size
+    and every at, report in reports { report.attempt() == in_year[at] }
+
+  claim every report in reports {
+    own.has(report.attempt()) and plan.year().has(report.visit.day)
+  }
+
+  claim every attempt in own {
+    if plan.year().has(attempt.visit.day) {
+      any report in reports { report.attempt() == attempt }
+    }
+  }
+
+  claim every visit: VillageVisit {
+    if is_visit_to(village, visit) and plan.year().has(visit.day) {
+      any report in reports { report.visit == visit }
+    }
+  }
+
+  claim every later in 0..reports.size {
+    every earlier in 0..later { reports[earlier].visit.comes_before(reports[later].visit) }
+  }
 }
