@@ -1,13 +1,17 @@
 // What one visit finds and packs, with a row for each vaccine.
 import fields
-import extra/data_table { Column }
+import extra/data_table
 import ../rules/forecast { Report }
 import ../state/planner
+import ./columns { Column, content_of }
 import ./story
 
 data Row { vaccine: Text, due: List<Int>, doses: Int, remarks: Text, is_too_soon: Bool }
 
 Row is fields.Fields
+
+// What a column holds. A course's doses are counted from 0.
+type Content = vaccine | due_for_dose(Int) | doses | remarks
 
 pub view VaccineCounts(reports: [Report]) {
   live rows = reports.map(report => Row {
@@ -19,7 +23,7 @@ pub view VaccineCounts(reports: [Report]) {
   })
 
   live columns = columns_for(reports.map(report => report.due.size).max() else 0)
-  live table = data_table.table(@rows, row => row.vaccine, @columns)
+  live table = data_table.table(@rows, row => row.vaccine, @columns.map(column => column.in_table))
 
   <data_table.Table
     table={@table}
@@ -28,26 +32,30 @@ pub view VaccineCounts(reports: [Report]) {
     cards={false}
   >
     view cell(row, field) {
-      match field {
-        "vaccine" => <span class="vaccine" class.too-soon={row.is_too_soon}>{row.vaccine}</span>
-        "doses" => <strong class="to-pack">"{row.doses}"</strong>
-        "remarks" => <span class="remarks" class.too-soon={row.is_too_soon}>{row.remarks}</span>
-        else => if field.strip_prefix("dose_")?.to_int() is some(number)
-            and row.due.get(number) is some(due) {
-          "{due}"
-        }
+      content = content_of(@columns, field) else return
+      match content {
+        :vaccine => <span class="vaccine" class.too-soon={row.is_too_soon}>{row.vaccine}</span>
+        :due_for_dose(number) => if row.due.get(number) is some(due) { "{due}" }
+        :doses => <strong class="to-pack">"{row.doses}"</strong>
+        :remarks => <span class="remarks" class.too-soon={row.is_too_soon}>{row.remarks}</span>
       }
     }
   </data_table.Table>
 }
 
-fn columns_for(dose_count: Int) -> List<Column> {
-  doses = List.filled_by(dose_count, number => {
-    data_table.column("dose_{number}", "Dose {number + 1} due", numeric: true, has_data: false)
-  })
+fn columns_for(dose_count: Int) -> List<Column<Content>> {
+  var contents: List<Content> = [:vaccine]
+  for number in 0..dose_count { contents.push(:due_for_dose(number)) }
+  contents.append([:doses, :remarks])
+  contents.map(content => Column { content, in_table: content.column() })
+}
 
-  [data_table.column("vaccine", "Vaccine", sortable: false, cell_class: "wrap")] + doses + [
-    data_table.column("doses", "Doses to pack", sortable: false),
-    data_table.column("remarks", "Notes", sortable: false, cell_class: "wrap"),
-  ]
+fn Content.column(self) -> data_table.Column {
+  match self {
+    :vaccine => data_table.column("vaccine", "Vaccine", sortable: false, cell_class: "wrap")
+    :due_for_dose(number) =>
+      data_table.column("dose_{number}", "Dose {number + 1} due", numeric: true, has_data: false)
+    :doses => data_table.column("doses", "Doses to pack", sortable: false)
+    :remarks => data_table.column("remarks", "Notes", sortable: false, cell_class: "wrap")
+  }
 }
