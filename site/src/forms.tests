@@ -36,6 +36,16 @@ test "a village that's half filled in is refused, and Cancel leaves the plan alo
   expect text(tab, ".village strong") == "Chisale" and tab.is_disabled("Undo")
 }
 
+test "a form doesn't open with what the last one was told" {
+  tab = open_with(one_village())
+  for button in ["Add village", "Add village", "Add closure"] {
+    tab.click(button)
+    expect tab.count(role(:alert)) == 0
+    expect refusal(tab).starts_with("Give the")
+    tab.click("Cancel")
+  }
+}
+
 test "a new village is given the first free weekday, and told of one problem at a time" {
   tab = open_with(plan_of([Village { ..village(1, :every_4_weeks, on(1, 1)), name: "Chisale" }]))
   tab.click("Add village")

@@ -41,6 +41,9 @@ const month_names: List<Text> = [
 
 pub fn date(day: Int) -> time.Date { time.Date.from_day_number(day) }
 
+// It's none for a date that's blank, or that a plan can't hold.
+pub fn from_date(entered: time.Date?) -> Day? { Day.of((try entered).day_number()) }
+
 pub fn of(year: Int, month: Int, day_of_month: Int) -> Int {
   (time.Date.of(year, month, day_of_month) else panic("there's no such date")).day_number()
 }

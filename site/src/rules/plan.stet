@@ -85,13 +85,9 @@ pub fn Plan.is_sound(self) -> Bool {
     and @has_known_roads()
     and @villages.all(village => village.schedule.is_sound())
     and are_distinct(@vaccines.map(vaccine => vaccine.id))
-    and @vaccines.all(vaccine => not vaccine.course.is_too_long() and not @has_namesake(vaccine))
-}
-
-// Whether another of the plan's vaccines has this one's name.
-pub fn Plan.has_namesake(self, vaccine: Vaccine) -> Bool {
-  name = unicode.name_key(vaccine.name)
-  @vaccines.any(other => other.id != vaccine.id and unicode.name_key(other.name) == name)
+    and @vaccines.all(
+      vaccine => not vaccine.course.is_too_long() and not @has_vaccine_named_like(vaccine)
+    )
 }
 
 pub fn Plan.has_known_roads(self) -> Bool { @closures.all(closure => @has_road(closure.village)) }
@@ -155,13 +151,29 @@ pub fn Plan.new_vaccine_id(self) -> Int {
   unused_id(@vaccines.map(vaccine => vaccine.id))
 }
 
-pub fn Plan.has_room_for(self, vaccine: Vaccine) -> Bool {
+pub fn Plan.has_room_for_vaccine(self, vaccine: Vaccine) -> Bool {
   @vaccines.size < max_vaccines or @vaccines.any(other => other.id == vaccine.id)
+}
+
+pub fn Plan.has_room_for_village(self, village: Village) -> Bool {
+  @villages.size < max_villages or @villages.any(other => other.id == village.id)
+}
+
+// Whether another of the plan's vaccines has this one's name.
+pub fn Plan.has_vaccine_named_like(self, vaccine: Vaccine) -> Bool {
+  name = unicode.name_key(vaccine.name)
+  @vaccines.any(other => other.id != vaccine.id and unicode.name_key(other.name) == name)
+}
+
+// The same for a village. This is no part of `is_sound`, so a file with two of one name opens.
+pub fn Plan.has_village_named_like(self, village: Village) -> Bool {
+  name = unicode.name_key(village.name)
+  @villages.any(other => other.id != village.id and unicode.name_key(other.name) == name)
 }
 
 // Adds the vaccine at the end, or replaces the one that has its id.
 pub fn Plan.put_vaccine(edit self, vaccine: Vaccine) {
-  require @has_room_for(vaccine)
+  require @has_room_for_vaccine(vaccine)
   claim @vaccines.has(vaccine) and self == Plan { ..old self, vaccines: @vaccines }
   claim every at, other in old @vaccines { other.id == vaccine.id or @vaccines.get(at) == other }
 

@@ -8,6 +8,12 @@ pub type Form = village(Village?) | closure(Closure?) | vaccine(Vaccine?) | year
 
 pub var form: Form? = none
 
+// Why a form can't be saved as it's filled in, in words for the nurse.
+pub data Refusal { message: Text }
+
+// What the open form was told when it was last submitted.
+pub var refusal: Refusal? = none
+
 // Another tab has changed what the form began with, so saving it would wipe out that change.
 pub live is_outdated = match @form {
   some(:village(some(village))) => not planner.saved.villages.has(village)
@@ -17,6 +23,17 @@ pub live is_outdated = match @form {
   some(:village(none) | :closure(none) | :vaccine(none)) | none => false
 }
 
-pub fn open(chosen: Form) { @form = chosen }
+pub fn open(chosen: Form) { (@form, @refusal) = (chosen, none) }
+
+// `save` changes the plan, or fails with the first thing that's wrong, and the form then stays
+// open.
+pub fn submit(save: fn() fails Refusal) {
+  save() catch Refusal(found) {
+    @refusal = found
+    return
+  }
+
+  close()
+}
 
 pub fn close() { @form = none }

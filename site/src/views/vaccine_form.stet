@@ -4,13 +4,12 @@ import widgets/toasts
 import ../rules/course { Age, Course, Dose, Gap, longest_course, max_doses }
 import ../rules/lengths { Length, Unit }
 import ../rules/plan { Name, SparePercent, Vaccine, VialSize }
-import ../state/editing
+import ../state/editing { Refusal }
 import ../state/planner
 import ./form_dialog { FormDialog }
 import ./words
 
 data DoseEntry { age: Length, gap: Length }
-type BadEntry { message: Text }
 
 // Adds a vaccine, or changes `existing`.
 pub view VaccineForm(existing: Vaccine?) {
@@ -19,42 +18,32 @@ pub view VaccineForm(existing: Vaccine?) {
   var vial_size: VialSize? = existing?.vial_size
   var spare_percent: SparePercent? = existing?.spare_percent
   var rounds_to_nearest = existing?.rounds_to_nearest else false
-  var problem: Text? = none
 
-  fn entered() -> Vaccine {
+  fn save() {
     vaccine = Vaccine {
       id: existing?.id else planner.saved.new_vaccine_id(),
       name: Name.of(unicode.trim(@name))
-        else fail BadEntry { message: "Give the vaccine a short name." },
+        else fail Refusal { message: "Give the vaccine a short name." },
       course: course_for(@entries),
-      vial_size: @vial_size else fail BadEntry { message: "Give the number of doses in a vial." },
-      spare_percent: @spare_percent
-        else fail BadEntry { message: "Give the spare, or 0 for none." },
+      vial_size: @vial_size else fail Refusal { message: "Give the number of doses in a vial." },
+      spare_percent: @spare_percent else fail Refusal { message: "Give the spare, or 0 for none." },
       rounds_to_nearest: @rounds_to_nearest,
     }
 
-    if planner.saved.has_namesake(vaccine) {
-      fail BadEntry { message: "Another vaccine has that name." }
+    if planner.saved.has_vaccine_named_like(vaccine) {
+      fail Refusal { message: "Another vaccine has that name." }
     }
 
-    if not planner.saved.has_room_for(vaccine) { fail BadEntry { message: words.no_more_vaccines } }
-    vaccine
-  }
-
-  fn save() {
-    vaccine = entered() catch bad {
-      @problem = bad.message
-      return
+    if not planner.saved.has_room_for_vaccine(vaccine) {
+      fail Refusal { message: words.no_more_vaccines }
     }
 
     planner.change(plan => plan.put_vaccine(vaccine))
-    editing.close()
   }
 
   <FormDialog
     title={if existing is none { "Add a vaccine" } else { "Your program's course" }}
-    problem={@problem}
-    on.save={save()}
+    on.save={editing.submit(() => save())}
   >
     <label>"Vaccine" <input autocomplete="off" value={edit @name}/></label>
     <div class="doses">
@@ -142,15 +131,15 @@ fn course_for(entries: [DoseEntry]) -> Course {
   var doses = List<Dose>()
   for at, entry in entries {
     min_age = Age.of(entry.age.in_days() else -1)
-      else fail BadEntry { message: "Dose {at + 1} needs a minimum age, of up to {limit}." }
+      else fail Refusal { message: "Dose {at + 1} needs a minimum age, of up to {limit}." }
     min_gap = Gap.of(entry.gap.in_days() else -1)
-      else fail BadEntry { message: "Dose {at + 1} needs a gap, from 1 day to {limit}." }
+      else fail Refusal { message: "Dose {at + 1} needs a gap, from 1 day to {limit}." }
     doses.push(Dose { min_age, min_gap })
   }
 
   course = Course { doses }
   if course.is_too_long() {
-    fail BadEntry { message: "The course has to end by the age of {limit}." }
+    fail Refusal { message: "The course has to end by the age of {limit}." }
   }
 
   course

@@ -1,13 +1,13 @@
 import time
 import unicode
 import widgets/toasts
-import ../rules/days { Day, Span }
+import ../rules/days { Span }
 import ../rules/patterns { Rhythm }
 import ../rules/plan { MonthlyBirths, Name, Village, max_villages }
 import ../rules/register { Turnout }
 import ../rules/schedule { Schedule }
 import ../rules/schedule_words
-import ../state/editing
+import ../state/editing { Refusal }
 import ../state/planner
 import ../state/selection
 import ./form_dialog { FormDialog }
@@ -20,9 +20,8 @@ pub view VillageForm(existing: Village?) {
   var rhythm = existing?.schedule.latest.value.rhythm else Rhythm.every_4_weeks
   var visit_date: time.Date? = days.date(suggested_day(existing))
   var keeps_past = true
-  var problem: Text? = none
 
-  live anchor = day_from(@visit_date)
+  live anchor = days.from_date(@visit_date)
   live is_changed = existing is some(village)
     and (@rhythm != village.schedule.latest.value.rhythm
       or @anchor != village.schedule.sample_day())
@@ -35,33 +34,40 @@ pub view VillageForm(existing: Village?) {
     (_, some(anchor)) => Schedule(@rhythm, anchor)
   }
 
-  fn refuse(message: Text) { @problem = message }
-
   fn save() {
-    valid_name = Name.of(unicode.trim(@name)) else return refuse("Give the village a short name.")
-    monthly_births = @births else return refuse("Give the number of births in a month.")
-    valid_turnout = @turnout else return refuse("Give the turnout.")
-    if @anchor is none {
-      return refuse("Give a date from 2000 to 2099 for one visit.")
+    village = Village {
+      id: existing?.id else planner.saved.new_village_id(),
+      name: Name.of(unicode.trim(@name))
+        else fail Refusal { message: "Give the village a short name." },
+      monthly_births: @births
+        else fail Refusal { message: "Give the number of births in a month." },
+      turnout: @turnout else fail Refusal { message: "Give the turnout." },
+      schedule: entered_schedule(),
     }
 
-    schedule =
-      @chosen_schedule else return refuse("The past visits have been moved too far to keep.")
-    id = existing?.id else planner.saved.new_village_id()
-    if is_name_taken(valid_name, id) { return refuse("Another village has that name.") }
-    if planner.saved.village(id) is none and planner.saved.villages.size >= max_villages {
-      return refuse("One motorbike can't reach more than {max_villages} villages.")
+    if planner.saved.has_village_named_like(village) {
+      fail Refusal { message: "Another village has that name." }
     }
 
-    village = Village { id, name: valid_name, monthly_births, turnout: valid_turnout, schedule }
+    if not planner.saved.has_room_for_village(village) {
+      fail Refusal { message: "One motorbike can't reach more than {max_villages} villages." }
+    }
+
     planner.change(plan => plan.put_village(village))
-    editing.close()
+  }
+
+  fn entered_schedule() -> Schedule {
+    if @anchor is none {
+      fail Refusal { message: "Give a date from 2000 to 2099 for one visit." }
+    }
+
+    @chosen_schedule
+      else fail Refusal { message: "The past visits have been moved too far to keep." }
   }
 
   <FormDialog
     title={if existing is none { "Add a village" } else { "Change the village" }}
-    problem={@problem}
-    on.save={save()}
+    on.save={editing.submit(() => save())}
   >
     <label>"Name" <input autofocus autocomplete="off" value={edit @name}/></label>
     <div class="pair">
@@ -94,7 +100,9 @@ pub view VillageForm(existing: Village?) {
         if schedule.count_moved_in(days.all_time) > 0 {
           " Some visits have been moved from this pattern by hand."
         }
-        if @is_changed and existing is some(village) { {losses(village.schedule, @keeps_past)} }
+        if @is_changed and existing is some(village) {
+          {what_is_replaced(village.schedule, @keeps_past)}
+        }
       </p>
     }
     view extra() {
@@ -112,12 +120,6 @@ pub view VillageForm(existing: Village?) {
   </FormDialog>
 }
 
-fn is_name_taken(name: Str, id: Int) -> Bool {
-  planner.saved.villages.any(other => {
-    other.id != id and unicode.name_key(other.name) == unicode.name_key(name)
-  })
-}
-
 // For a new village, it's the year's first weekday on which the motorbike is free.
 fn suggested_day(existing: Village?) -> Int {
   if existing is some(village) { return village.schedule.sample_day() }
@@ -130,10 +132,8 @@ fn suggested_day(existing: Village?) -> Int {
   year.first
 }
 
-fn day_from(date: time.Date?) -> Day? { Day.of((try date).day_number()) }
-
-// What a new pattern will take the place of.
-fn losses(schedule: Schedule, keeps_past: Bool) -> Text {
+// Warns of what a new pattern will take the place of.
+fn what_is_replaced(schedule: Schedule, keeps_past: Bool) -> Text {
   replaced = if keeps_past { Span { ..days.all_time, first: planner.today } } else { days.all_time }
   past = if keeps_past { "" } else { " This replaces the past visits too." }
   if schedule.count_moved_in(replaced) == 0 { return past }

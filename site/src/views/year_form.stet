@@ -1,5 +1,5 @@
 import ../rules/days
-import ../state/editing
+import ../state/editing { Refusal }
 import ../state/planner
 import ./form_dialog { FormDialog }
 
@@ -8,20 +8,14 @@ type Year = Int where 2000 <= it <= 2098, "Give a year from 2000 to 2098."
 pub view YearForm() {
   var month: Int = days.date(planner.saved.start).month
   var year: Year? = Year.of(days.date(planner.saved.start).year)
-  var problem: Text? = none
 
   fn save() {
-    chosen_year = @year else {
-      @problem = "Give the year."
-      return
-    }
-
+    chosen_year = @year else fail Refusal { message: "Give the year." }
     start = days.of(chosen_year, @month, 1)
     planner.change(plan => plan.start = start)
-    editing.close()
   }
 
-  <FormDialog title="The twelve months to plan" problem={@problem} on.save={save()}>
+  <FormDialog title="The twelve months to plan" on.save={editing.submit(() => save())}>
     <div class="pair">
       <label>
         "First month"
