@@ -106,6 +106,8 @@ fn Schedule.all_moved(self, visit: VisitNumber, distance: Int) -> Schedule? {
 
   var patterns = List<Pattern>()
   for source in 0..=@earlier.size {
+    // Without the first of these, the second takes a long search to prove.
+    invariant patterns.size == source
     invariant every at, done in patterns {
       at == @source_of(visit) or done == @pattern(at).moved_by(distance)
     }
