@@ -209,6 +209,8 @@ Each rule's claims are on its function, and the longer lemmas are in rules/proof
 
 The page tests are in site/src, with a file for each subject. Their shared helpers are in pages.tests, and the texts that earlier releases saved are in releases.tests.
 
+Most of a move's time goes on asking whether each group of children is due, in course and register. A slice there makes the page slower, so test/no_slices.sh checks their JavaScript for one. To time a move by hand, reload the page first, so that the plan is read from the browser's saved copy.
+
 The page uses Stet's look, icons, data table, undo, dialogs, menus, tabs, toasts, tooltips, shortcuts and file button. It leaves these parts:
 
 - The data table isn't used on paper. It took a minute and a half to print a busy year, and doesn't keep a trip's rows on one sheet.

@@ -13,18 +13,20 @@ pub data Dose { min_age: Age, min_gap: Gap = 28 }
 
 pub data Course { doses: List<Dose> } where 1 <= doses.size <= max_doses
 
-// The first day on which a child may have their next dose, or none if they've had them all.
-// `given` has the days of the doses that they've had.
-pub fn Course.next_due(self, born: Int, given: [Int]) -> Int? {
-  claim (result is none) == (given.size >= @doses.size)
+// The first day on which a child may have dose `number`, counted from 0, or none if the course has
+// no such dose. `given` has the days of the doses that they've had. It's a List because this is the
+// page's busiest function, and a slice would have to be made for each call.
+pub fn Course.due_day(self, born: Int, given: List<Int>, number: Int) -> Int? {
+  proved require 0 <= number <= given.size
+  claim (result is none) == (number >= @doses.size)
   claim if result is some(due) {
-    every day: Int { (day >= due) == @allows(born, given, given.size, day) }
+    every day: Int { (day >= due) == @allows(born, given, number, day) }
   }
 
-  dose = try @doses.get(given.size)
+  dose = try @doses.get(number)
   old_enough = born + dose.min_age
-  previous = given.last() else return old_enough
-  max(old_enough, previous + dose.min_gap)
+  if number == 0 { return old_enough }
+  max(old_enough, given[number - 1] + dose.min_gap)
 }
 
 // The program's rule, as the claims use it: dose `number` may be counted on `day` if the child is
@@ -39,7 +41,7 @@ pub spec fn Course.allows(self, born: Int, given: [Int], number: Int, day: Int) 
 // The age at which a child would finish, if each dose came on the first day that it's allowed.
 pub fn Course.shortest_length(self) -> Int {
   var given = List<Int>()
-  while @next_due(0, given) is some(day) { given.push(day) }
+  while @due_day(0, given, given.size) is some(day) { given.push(day) }
   given.last() else panic("a course has a dose")
 }
 

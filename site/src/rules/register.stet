@@ -58,7 +58,7 @@ pub fn Group.doses_by(self, day: Int) -> Int { @doses.count(given => given <= da
 pub fn Group.is_due(self, course: Course, day: Int) -> Bool {
   claim result == course.allows(@born, @doses, @doses.size, day)
 
-  course.next_due(@born, @doses) is some(due) and due <= day
+  course.due_day(@born, @doses, @doses.size) is some(due) and due <= day
 }
 
 pub spec fn count_due(groups: [Group], course: Course, day: Int) -> Int {

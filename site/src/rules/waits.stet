@@ -27,7 +27,7 @@ pub fn in_register(register: Register, attempts: [Attempt], period: Span) -> Lis
   var waits = List<Wait>()
   for position, group in register.groups {
     for number in 0..=group.doses.size {
-      due = register.course.next_due(group.born, group.doses[..number]) else break
+      due = register.course.due_day(group.born, group.doses, number) else break
       span = Span { first: due, last: (group.doses.get(number) else period.last + 1) - 1 }
       if span.overlap(period) == 0 { continue }
 
